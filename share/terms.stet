@@ -1,0 +1,11 @@
+// What a steward says about a sheet when they open it.
+import ./geometry { Plate }
+import ./measures { Percent, Price }
+
+pub type Metal = Text
+  where not it.is_blank() and it.char_count() <= 60, "Name the metal, in up to 60 characters."
+
+pub type Note = Text where it.char_count() <= 500, "Keep the note to 500 characters."
+
+// `target` is the share that has to be claimed before the sheet is worth buying.
+pub data Terms { metal: Metal, plate: Plate, price: Price, target: Percent, note: Note = "" }

@@ -1,0 +1,19 @@
+// What the tests start from.
+import server/scenarios { TestClient }
+import ../share/geometry { Plate }
+import ../share/terms { Terms }
+import ./people { invited }
+import ./steward
+
+// Half a square meter for $200, so each 100 × 100 mm is 2% of it, and costs $4.
+pub fn steel() -> Terms {
+  plate = Plate { width: 1000, height: 500, gap: 5 }
+  Terms { metal: "Mild steel, 2 mm", plate, price: 200, target: 60 }
+}
+
+// Returns Sam, who is a steward, and the id of the sheet that they've opened.
+pub fn sam_and_sheet() -> (TestClient, Text) {
+  (sam, _) = invited("sam", :steward)
+  id = sam.send(Server.steward.open_sheet(steel()))
+  (sam, id)
+}
