@@ -1,0 +1,92 @@
+// Where there's still room on a sheet. A space already allows for the cutting gap, so a piece of
+// just its size fits in it.
+import ./geometry { Plate, Rect, are_apart, rect_between }
+import ./measures { Gap, Mm }
+import ./rows { Row, rows_of }
+
+// Returns every space that a piece could have the top left corner of. They may overlap.
+pub fn free_spaces(plate: Plate, taken: [Rect]) -> List<Rect> {
+  rows = rows_of(taken, plate.gap)
+  var spaces = List<Rect>(), next_top: Mm = 0
+  for i, row in rows {
+    limit = if rows.get(i + 1) is some(next) { next.top - plate.gap } else { plate.height }
+    spaces.extend(room_for_a_row(plate, next_top, row.top - plate.gap))
+    spaces.extend(spaces_in_row(plate, taken, row, limit))
+    next_top = row.bottom + plate.gap
+  }
+
+  spaces + room_for_a_row(plate, next_top, plate.height)
+}
+
+fn room_for_a_row(plate: Plate, top: Mm, bottom: Mm) -> List<Rect> {
+  if rect_between(0, top, plate.width, bottom) is some(strip) { [strip] } else { [] }
+}
+
+// A piece on the row's top line may deepen the row as far as `limit`. One that's tucked under
+// another has to stay inside it, or the rows would soon run together.
+fn spaces_in_row(plate: Plate, taken: [Rect], row: Row, limit: Mm) -> List<Rect> {
+  var spaces = room_for_a_row(plate, row.top, limit)
+  for place in taken {
+    if row.top <= place.top < row.bottom { spaces = carve(spaces, place, plate.gap) }
+  }
+
+  spaces.filter_map(space => {
+    bottom = if space.top == row.top { space.bottom } else { min(space.bottom, row.bottom) }
+    rect_between(space.left, space.top, space.right, bottom)
+  })
+}
+
+// Takes `place` and the gap round it out of the spaces, and returns the largest rectangles that are
+// left.
+fn carve(spaces: [Rect], place: Rect, gap: Gap) -> List<Rect> {
+  var kept = spaces.filter(space => are_apart(space, place, gap))
+  parts = spaces
+    .filter(space => not are_apart(space, place, gap))
+    .flat_map(space => parts_around(space, place, gap))
+
+  // A part can only be inside one that's as large, so those go first.
+  for part in parts.sorted_by(part => -part.area()) {
+    if not kept.any(space => space.contains(part)) { kept.push(part) }
+  }
+
+  kept
+}
+
+// What's left of `space` to the left of `place`, above it, to its right and below it.
+fn parts_around(space: Rect, place: Rect, gap: Gap) -> List<Rect> {
+  Rect { left, top, right, bottom } = space
+  sides = [
+    rect_between(left, top, place.left - gap, bottom),
+    rect_between(left, top, right, place.top - gap),
+    rect_between(place.right + gap, top, right, bottom),
+    rect_between(left, place.bottom + gap, right, bottom),
+  ]
+
+  sides.filter_map(side => side)
+}
+
+// A narrower space is a sliver, which isn't worth listing.
+const narrowest_listed: Mm = 10
+
+// Returns up to `count` spaces, largest first. Each is cut back to be clear of those before it, so
+// that they can be drawn side by side, and all be ordered.
+pub fn largest_spaces(plate: Plate, taken: [Rect], count: Int) -> List<Rect> {
+  var listed = List<Rect>(), rest = free_spaces(plate, taken).filter(is_worth_listing)
+  while listed.size < count {
+    largest = rest.min_by(space => (-space.area(), space.top, space.left)) else break
+    listed.push(largest)
+    rest = rest.filter_map(space => cut_back(space, largest, plate.gap))
+  }
+
+  listed
+}
+
+fn is_worth_listing(space: Rect) -> Bool { min(space.width(), space.height()) >= narrowest_listed }
+
+// The result keeps the top left corner of `space`, since that's where a piece would be put.
+fn cut_back(space: Rect, listed: Rect, gap: Gap) -> Rect? {
+  if are_apart(space, listed, gap) { return space }
+  parts_around(space, listed, gap)
+    .filter(part => part.left == space.left and part.top == space.top and is_worth_listing(part))
+    .max_by(part => part.area())
+}
