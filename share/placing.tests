@@ -1,0 +1,120 @@
+import ./geometry { rect }
+import ./rows { rows_of }
+import ./spaces { largest_spaces }
+
+const plate = Plate { width: 1000, height: 500, gap: 5 }
+
+pub fn blanks(quantity: Quantity, width: Length, height: Length, may_turn: Bool = false) -> Wanted {
+  Wanted { blank: Blank { width, height, may_turn }, quantity }
+}
+
+test "pieces fill a row from the left, and then start the next" {
+  expect find_places(plate, [], blanks(4, 330, 100)) == [
+    rect(0, 0, 330, 100), rect(335, 0, 330, 100), rect(670, 0, 330, 100), rect(0, 105, 330, 100),
+  ]
+  expect find_places(plate, [], blanks(3, 330.1, 100))[2] == rect(0, 105, 330.1, 100)
+}
+
+test "a small part goes in a gap before it starts a row" {
+  taken = [rect(0, 0, 600, 200), rect(605, 0, 395, 100)]
+  expect find_places(plate, taken, blanks(1, 200, 95)) == [rect(605, 105, 200, 95)]
+  expect find_places(plate, taken, blanks(1, 200, 96)) == [rect(0, 205, 200, 96)]
+}
+
+test "a piece is turned only if it may be, and only if that helps" {
+  expect find_places(plate, [], blanks(1, 100, 600)).is_empty()
+  expect find_places(plate, [], blanks(1, 100, 600, may_turn: true)) == [rect(0, 0, 600, 100)]
+  expect find_places(plate, [rect(0, 0, 400, 300)], blanks(1, 100, 200, may_turn: true))
+    == [rect(405, 0, 100, 200)]
+}
+
+test "pieces all lie one way if more fit like that" {
+  expect find_places(plate, [], blanks(3, 500, 330, may_turn: true))
+    == [rect(0, 0, 330, 500), rect(335, 0, 330, 500), rect(670, 0, 330, 500)]
+}
+
+test "an order for a chosen space goes there or nowhere" {
+  taken = [rect(0, 0, 400, 200)]
+  in_new_row = Wanted { ..blanks(1, 100, 100), within: rect(0, 205, 1000, 295) }
+  expect find_places(plate, taken, in_new_row) == [rect(0, 205, 100, 100)]
+  expect find_places(plate, taken, Wanted { ..in_new_row, within: rect(0, 0, 400, 200) }).is_empty()
+
+  // A made-up space can't strand a piece in the middle of the sheet.
+  expect find_places(plate, [], Wanted { ..in_new_row, within: rect(300, 200, 200, 200) })
+    .is_empty()
+}
+
+// ## On generated sheets
+// These are small and in whole millimeters, so that exact fits are common and every place can be
+// tried.
+
+type Side = Int where 1 <= it <= 40
+type Few = Int where 0 <= it <= 3
+type Step = order(width: Side, height: Side, more: Few, may_turn: Bool) | withdraw(u8)
+
+fn small_plate(gap: Few) -> Plate { Plate { width: 90, height: 70, gap: Mm(gap) } }
+
+fn after_steps(small: Plate, steps: [Step]) -> List<Rect> {
+  var taken = List<Rect>()
+  for step in steps {
+    match step {
+      :order(width, height, more, may_turn) =>
+        taken.append(find_places(small, taken, blanks(more + 1, Mm(width), Mm(height), may_turn)))
+      :withdraw(which) => if not taken.is_empty() { _ = taken.remove(Int(which) % taken.size) }
+    }
+  }
+
+  taken
+}
+
+test "every listed space can be ordered at its full size" (gap: Few, steps: List<Step>) {
+  small = small_plate(gap)
+  taken = after_steps(small, steps)
+  listed = largest_spaces(small, taken, 6)
+  for i, space in listed {
+    wanted = Wanted { ..blanks(1, space.width(), space.height()), within: space }
+    expect find_places(small, taken, wanted) == [space]
+    expect listed[..i].all(earlier => earlier.area() >= space.area())
+    expect small.is_free(listed[..i], space)
+  }
+}
+
+// A slow model of the rule about rows. A piece touches at most one row, and either starts on its
+// top line or stays inside it.
+fn keeps_to_rows(taken: [Rect], place: Rect, gap: Mm) -> Bool {
+  touched =
+    rows_of(taken, gap).filter(row => place.top < row.bottom + gap and row.top < place.bottom + gap)
+  match touched {
+    [] => true
+    [row] => place.top == row.top or (row.top < place.top and place.bottom <= row.bottom)
+    else => false
+  }
+}
+
+test "a piece keeps to the rows, and is refused only if no place would" (
+  gap: Few,
+  steps: List<Step>,
+  width: Side,
+  height: Side,
+) {
+  small = small_plate(gap)
+  taken = after_steps(small, steps)
+  if find_places(small, taken, blanks(1, Mm(width), Mm(height))) is [place] {
+    expect keeps_to_rows(taken, place, small.gap)
+    return
+  }
+
+  for left in 0..90 {
+    for top in 0..70 {
+      tried = rect(Mm(left), Mm(top), Mm(width), Mm(height))
+      expect not (small.is_free(taken, tried) and keeps_to_rows(taken, tried, small.gap))
+    }
+  }
+}
+
+test "letting pieces turn never fits fewer" (steps: List<Step>, width: Side, height: Side) {
+  small = small_plate(2)
+  taken = after_steps(small, steps)
+  fixed = find_places(small, taken, blanks(8, Mm(width), Mm(height)))
+  expect find_places(small, taken, blanks(8, Mm(width), Mm(height), true)).size >= fixed.size
+}
