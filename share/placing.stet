@@ -13,14 +13,7 @@ type Footprint = (Length, Length)
 
 // Returns a place for as many of the pieces as it can, which may be fewer than were wanted.
 pub fn find_places(plate: Plate, taken: [Rect], wanted: Wanted) -> List<Rect> {
-  claim result.size <= wanted.quantity
-  claim every place in result {
-    plate.is_free(taken, place) and wanted.blank.is_cut_by(place) and wanted.allows(place)
-  }
-
-  claim every i in 0..result.size {
-    every j in 0..i { are_apart(result[i], result[j], plate.gap) }
-  }
+  claim is_fair_answer(plate, taken, wanted, result)
 
   Blank { width, height, may_turn } = wanted.blank
   upright: Footprint = (width, height)
@@ -36,6 +29,17 @@ pub fn find_places(plate: Plate, taken: [Rect], wanted: Wanted) -> List<Rect> {
   if is_better(mixed, best, taken) { mixed } else { best }
 }
 
+// Each place is on the sheet and clear of the old pieces and the other new ones, and is what the
+// member asked for.
+pub spec fn is_fair_answer(plate: Plate, taken: [Rect], wanted: Wanted, places: [Rect]) -> Bool {
+  places.size <= wanted.quantity and every i in 0..places.size {
+    plate.is_free(taken, places[i])
+      and wanted.blank.is_cut_by(places[i])
+      and wanted.allows(places[i])
+      and every j in 0..i { are_apart(places[i], places[j], plate.gap) }
+  }
+}
+
 pub fn Wanted.allows(self, place: Rect) -> Bool {
   if @within is some(space) { space.contains(place) } else { true }
 }
@@ -49,8 +53,13 @@ fn is_better(places: [Rect], other: [Rect], taken: [Rect]) -> Bool {
 fn depth(places: [Rect]) -> Mm { places.map(place => place.bottom).max() else 0 }
 
 fn fill(plate: Plate, taken: [Rect], wanted: Wanted, footprints: [Footprint]) -> List<Rect> {
+  proved require every footprint in footprints { is_permitted(wanted.blank, footprint) }
+  claim is_fair_answer(plate, taken, wanted, result)
+
   var places = List<Rect>(), occupied: List<Rect> = taken
   while places.size < wanted.quantity {
+    invariant occupied == taken + places and is_fair_answer(plate, taken, wanted, places)
+
     place = next_place(plate, occupied, wanted, footprints) else break
     places.push(place)
     occupied.push(place)
@@ -59,9 +68,20 @@ fn fill(plate: Plate, taken: [Rect], wanted: Wanted, footprints: [Footprint]) ->
   places
 }
 
+spec fn is_permitted(blank: Blank, footprint: Footprint) -> Bool {
+  footprint == (blank.width, blank.height)
+    or (blank.may_turn and footprint == (blank.height, blank.width))
+}
+
 // Takes the place that uses the least fresh metal, and of those the first in reading order. So rows
 // fill from the left, and small parts go in the gaps.
 fn next_place(plate: Plate, taken: [Rect], wanted: Wanted, footprints: [Footprint]) -> Rect? {
+  claim if result is some(place) {
+    plate.is_free(taken, place)
+      and wanted.allows(place)
+      and footprints.has((place.width(), place.height()))
+  }
+
   used = depth(taken)
   free_spaces(plate, taken)
     .flat_map(space => footprints.filter_map(footprint => in_corner(space, footprint)))

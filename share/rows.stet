@@ -6,10 +6,22 @@ import ./measures { Gap }
 // From the top of a row's highest piece to the bottom of its lowest.
 pub data Row { top: Offset, bottom: Offset }
 
+pub fn Row.holds(self, place: Rect) -> Bool { @top <= place.top and place.bottom <= @bottom }
+
 // Returns the rows from the top down.
 pub fn rows_of(places: [Rect], gap: Gap) -> List<Row> {
+  claim every place in places { result.any(row => row.holds(place)) }
+  claim every row in result { row.top < row.bottom }
+  claim every i in 0..result.size {
+    every j in 0..i { result[j].bottom + gap <= result[i].top }
+  }
+
   var rows = List<Row>()
-  for place in places.sorted_by(place => place.top) {
+  from_the_top = places.sorted_by(place => place.top)
+  for done, place in from_the_top {
+    invariant every i in 0..done { rows.any(row => row.holds(from_the_top[i])) }
+    invariant every i in done..from_the_top.size { rows.all(row => row.top <= from_the_top[i].top) }
+
     if rows.last() is some(row) and place.top < row.bottom + gap {
       rows[rows.size - 1].bottom = max(row.bottom, place.bottom)
     } else {

@@ -6,9 +6,14 @@ import ./rows { Row, rows_of }
 
 // Returns every space that a piece could have the top left corner of. They may overlap.
 pub fn free_spaces(plate: Plate, taken: [Rect]) -> List<Rect> {
+  claim every space in result { plate.is_free(taken, space) }
+
   rows = rows_of(taken, plate.gap)
   var spaces = List<Rect>(), next_top: Mm = 0
   for i, row in rows {
+    invariant every space in spaces { plate.is_free(taken, space) }
+    invariant every j in 0..i { rows[j].bottom + plate.gap <= next_top }
+
     limit = if rows.get(i + 1) is some(next) { next.top - plate.gap } else { plate.height }
     spaces.extend(room_for_a_row(plate, next_top, row.top - plate.gap))
     spaces.extend(spaces_in_row(plate, taken, row, limit))
@@ -19,15 +24,24 @@ pub fn free_spaces(plate: Plate, taken: [Rect]) -> List<Rect> {
 }
 
 fn room_for_a_row(plate: Plate, top: Mm, bottom: Mm) -> List<Rect> {
-  if rect_between(0, top, plate.width, bottom) is some(strip) { [strip] } else { [] }
+  claim every space in result {
+    plate.holds(space) and top <= space.top and space.bottom <= bottom
+  }
+
+  strip = rect_between(0, top, plate.width, min(bottom, plate.height)) else return []
+  [strip]
 }
 
 // A piece on the row's top line may deepen the row as far as `limit`. One that's tucked under
 // another has to stay inside it, or the rows would soon run together.
 fn spaces_in_row(plate: Plate, taken: [Rect], row: Row, limit: Mm) -> List<Rect> {
+  claim every space in result { is_clear_in_row(plate, taken, row, limit, space) }
+
   var spaces = room_for_a_row(plate, row.top, limit)
-  for place in taken {
-    if row.top <= place.top < row.bottom { spaces = carve(spaces, place, plate.gap) }
+  for done, place in taken {
+    invariant every space in spaces { is_clear_in_row(plate, taken[..done], row, limit, space) }
+
+    if row.holds(place) { spaces = carve(spaces, place, plate.gap) }
   }
 
   spaces.filter_map(space => {
@@ -36,9 +50,20 @@ fn spaces_in_row(plate: Plate, taken: [Rect], row: Row, limit: Mm) -> List<Rect>
   })
 }
 
+spec fn is_clear_in_row(plate: Plate, taken: [Rect], row: Row, limit: Mm, space: Rect) -> Bool {
+  plate.holds(space)
+    and row.top <= space.top
+    and space.bottom <= limit
+    and every place in taken { not row.holds(place) or are_apart(space, place, plate.gap) }
+}
+
 // Takes `place` and the gap round it out of the spaces, and returns the largest rectangles that are
 // left.
 fn carve(spaces: [Rect], place: Rect, gap: Gap) -> List<Rect> {
+  claim every part in result {
+    are_apart(part, place, gap) and spaces.any(space => space.contains(part))
+  }
+
   var kept = spaces.filter(space => are_apart(space, place, gap))
   parts = spaces
     .filter(space => not are_apart(space, place, gap))
@@ -71,8 +96,13 @@ const narrowest_listed: Mm = 10
 // Returns up to `count` spaces, largest first. Each is cut back to be clear of those before it, so
 // that they can be drawn side by side, and all be ordered.
 pub fn largest_spaces(plate: Plate, taken: [Rect], count: Int) -> List<Rect> {
+  claim every space in result { plate.is_free(taken, space) }
+
   var listed = List<Rect>(), rest = free_spaces(plate, taken).filter(is_worth_listing)
   while listed.size < count {
+    invariant every space in listed { plate.is_free(taken, space) }
+    invariant every space in rest { plate.is_free(taken, space) }
+
     largest = rest.min_by(space => (-space.area(), space.top, space.left)) else break
     listed.push(largest)
     rest = rest.filter_map(space => cut_back(space, largest, plate.gap))
@@ -85,6 +115,8 @@ fn is_worth_listing(space: Rect) -> Bool { min(space.width(), space.height()) >=
 
 // The result keeps the top left corner of `space`, since that's where a piece would be put.
 fn cut_back(space: Rect, listed: Rect, gap: Gap) -> Rect? {
+  claim if result is some(part) { space.contains(part) }
+
   if are_apart(space, listed, gap) { return space }
   parts_around(space, listed, gap)
     .filter(part => part.left == space.left and part.top == space.top and is_worth_listing(part))
