@@ -9,3 +9,8 @@ pub type Note = Text where it.char_count() <= 500, "Keep the note to 500 charact
 
 // `target` is the share that has to be claimed before the sheet is worth buying.
 pub data Terms { metal: Metal, plate: Plate, price: Price, target: Percent, note: Note = "" }
+
+// The part of the terms that a member agrees to by ordering.
+pub data Offer { metal: Metal, plate: Plate, price: Price }
+
+pub fn Terms.offer(self) -> Offer { Offer { metal: @metal, plate: @plate, price: @price } }

@@ -1,10 +1,33 @@
 // Who may see and do what. Queries and mutations get their rows from these functions, and don't
 // test the user themselves. What only a steward may do is in steward.stet, whose exports all take
 // `Staff`.
+import calls
 import server/backend { User }
-import ./state { Sheet, State }
+import server/private_rows { Private }
+import ./roles { Role }
+import ./sheet { Sheet }
+import ./state { Order, State }
+
+pub fn is_steward(user: User) -> Bool { user.role >= Role.steward.rank() }
 
 // Every member may see every sheet. These are by id, newest first.
 pub fn sheets(db: State, _user: User) -> List<(Text, Sheet)> {
   db.sheets.all().reversed().to_list()
+}
+
+pub fn sheet(db: State, _user: User, id: Str) -> Sheet {
+  db.sheets.get(id) else fail calls.not_found("There's no such sheet.")
+}
+
+// Returns none if there's no such order, or the user may not read it.
+pub fn order(db: State, user: User, owner_id: Str, id: Str) -> Order? {
+  read_order(user, try db.orders.get((owner_id, id)))
+}
+
+// This is the only way to look inside an order, as main.stet claims.
+pub fn read_order(user: User, stored: Private<Order>) -> Order? {
+  claim (result is not none) == (stored.owner == user.id or user.role >= Role.steward.rank())
+
+  if stored.owner != user.id and not is_steward(user) { return none }
+  copy try stored.read(private_rows.read_as(stored.owner))
 }

@@ -1,9 +1,14 @@
+import calls { Seen }
 import server/access_test { Customer }
 import server/scenarios { anonymous }
 import server/two_worlds
+import ../share/placing { blanks }
 import ./account { joined, signed_in }
+import ./fixtures { ordering, sam_and_sheet, steel }
 import ./main { play }
 import ./people { invited }
+import ./steward
+import ./orders
 
 // This fails if a user can see or change what's another's, or use what's only for staff. It finds
 // each export by itself. What the app is meant to share is listed here.
@@ -12,14 +17,14 @@ test "each route keeps users apart" with scenarios {
   access_test.run(play, set_up_users, [
     :shared("/_calls/account/join"),
     :shared("/_calls/reset/*"),
-    :shared("/_calls/sheets/current"),
+    :shared("/_calls/sheets/*"),
+    :shared_input("/_calls/orders/place", "sheet_id"),
   ])
 }
 
-// The test above lets a `:shared` route send anything. This one plays a scene twice, changing only
-// a secret, and fails if any route then sends an outsider something different. Copy it for each
-// thing that your app hides, such as a private title or a bid.
-test "only staff can tell what a member's email address is" with scenarios {
+// The test above lets a `:shared` route send anything. The next two play a scene twice, changing
+// only a secret, and fail if any route then sends an outsider something different.
+test "only stewards can tell what a member's email address is" with scenarios {
   set_time_limit(5m)
   two_worlds.run(play, worlds => {
     (admin, (bo, _)) = (signed_in("admin"), invited("bo"))
@@ -29,6 +34,24 @@ test "only staff can tell what a member's email address is" with scenarios {
       () => admin.post_call(Server.people.invite("Ann", "ann@example.com", :member)),
       () => admin.post_call(Server.people.invite("Ann", "amy@example.com", :member)),
     )
+
+    bo.send(ordering(admin.send(Server.steward.open_sheet(steel())), blanks(1, 100, 100)))
+  })
+}
+
+test "no other member can tell what a part is called, or what its note says" with scenarios {
+  set_time_limit(5m)
+  two_worlds.run(play, worlds => {
+    ((_, id), ann, bo) = (sam_and_sheet(), joined("ann"), joined("bo"))
+    (offer, wanted) = (Seen.of(steel().offer()), blanks(1, 100, 100))
+    _ = worlds.secretly_either(
+      owner: ann,
+      outsiders: [copy bo, anonymous()],
+      () => ann.post_call(Server.orders.place(id, offer, wanted, "Rose", "For Bo's birthday")),
+      () => ann.post_call(Server.orders.place(id, offer, wanted, "Hinge", "")),
+    )
+
+    bo.send(ordering(id, wanted))
   })
 }
 
@@ -45,6 +68,8 @@ fn set_up_users(name: Str) -> Customer {
   expect signed_out.post("/_calls/sign_out", "").status() == 204
   ((clerk, _), (leaver, leaver_id)) =
     (invited("clerk-{name}", :steward), invited("left-{name}", :steward))
+  sheet_id = admin.send(Server.steward.open_sheet(steel()))
+  for member in [copy user, copy leaver] { member.send(ordering(sheet_id, blanks(1, 100, 100))) }
   Customer {
     people: [user],
     staff: [copy admin, copy clerk],  // They may see every user's data.

@@ -1,8 +1,12 @@
 // What the tests start from.
+import calls { ExportCall, Seen }
 import server/scenarios { TestClient }
-import ../share/geometry { Plate }
+import ../share/geometry { Plate, Rect }
+import ../share/placing { Wanted }
 import ../share/terms { Terms }
+import ./orders { Label }
 import ./people { invited }
+import ./sheets
 import ./steward
 
 // Half a square meter for $200, so each 100 × 100 mm is 2% of it, and costs $4.
@@ -16,4 +20,13 @@ pub fn sam_and_sheet() -> (TestClient, Text) {
   (sam, _) = invited("sam", :steward)
   id = sam.send(Server.steward.open_sheet(steel()))
   (sam, id)
+}
+
+pub fn ordering(sheet_id: Str, wanted: Wanted, label: Label = "Plate") -> ExportCall<()> {
+  Server.orders.place(sheet_id, Seen.of(steel().offer()), wanted, label, "")
+}
+
+// Where each piece on the sheet is, oldest first.
+pub fn layout(member: TestClient, sheet_id: Str) -> List<Rect> {
+  member.send(Server.sheets.one(sheet_id)).orders.flat_map(order => order.places)
 }

@@ -1,21 +1,33 @@
 // What the server saves, and the rules that it follows. Rows are held in memory, and each change is
 // synced to a log on disk before the reply is sent.
 import server/members
+import server/private_rows { Private }
 import server/saved_state
 import server/store
-import ../share/terms { Terms }
+import ../share/geometry { Blank }
+import ../share/placing { Quantity }
+import ../share/terms { Note }
 import ./roles { Role }
+import ./sheet { Sheet }
+import ./sheet_rules
 
 // A form shows the message that follows each `where`.
 pub type UserName = Text
   where not it.is_blank() and it.char_count() <= 100, "Enter a name of up to 100 characters."
 
-pub data Sheet { terms: Terms, opened_at: Moment }
+pub type Label = Text
+  where not it.is_blank() and it.char_count() <= 60, "Name the part, in up to 60 characters."
+
+// What a member asked for, and what they said about it. Its pieces are on the sheet.
+pub data Order { sheet_id: Text, blank: Blank, quantity: Quantity, label: Label, note: Note }
 
 pub type State {
   // By user id. Show these to others, and not email addresses.
   pub names: store.Table<Text, UserName> = store.Table(),
   pub sheets: store.Table<Text, Sheet> = store.Table(),  // by id
+
+  // By the owner's id, and then the order's.
+  pub orders: store.Table<(Text, Text), Private<Order>> = store.Table(),
 }
 
 pub State is store.Tables
@@ -40,7 +52,7 @@ pub State is saved_state.Stored {
   // This runs after every change, whichever mutation, job or sign-up made it. If a rule is broken,
   // nothing is saved.
   fn rules(before: State, after: State, edit tx: saved_state.Tx) {
-    State { names, sheets } = after
+    State { names, sheets, orders } = after
     is_steward = tx.role >= Role.steward.rank()
 
     only_own_name = names.all_changes(before.names, (member_id, _, _) => member_id == tx.user_id)
@@ -49,5 +61,37 @@ pub State is saved_state.Stored {
     by_steward = sheets.all_new_values(before.sheets, sheet => sheet.terms, _ => is_steward)
     kept_by_steward = tx.keeps_rule("only a steward sets a sheet's terms", by_steward)
     proved require kept_by_steward
+
+    pieces_stay = sheets.all_changes(before.sheets, (_, old_sheet, new_sheet) => {
+      sheet_rules.keeps_pieces(old_sheet, new_sheet)
+    })
+
+    kept_pieces = tx.keeps_rule("an accepted piece is never displaced", pieces_stay)
+    proved require kept_pieces
+
+    in_own_name = sheets.all_changes(before.sheets, (_, old_sheet, new_sheet) => {
+      sheet_rules.adds_only_for(tx.user_id, old_sheet, new_sheet)
+    })
+
+    kept_own_name = tx.keeps_rule("nobody orders in someone else's name", in_own_name)
+    proved require kept_own_name
+
+    only_own_orders = orders.all_changes(before.orders, (key, _, order) => {
+      key.0 == tx.user_id and (order?.owner else key.0) == key.0
+    })
+
+    tx.guard_rule("only its owner changes an order", only_own_orders)
+  }
+
+  // This runs after every change too, and a new release tests it on the rows that it starts with.
+  fn invariants(before: State, after: State, edit checks: saved_state.Checks) {
+    // Every sheet is new at a start, so none can be unsafe before a change. A proof doesn't know
+    // that, which is why this lets off one that was.
+    stays_safe = after.sheets.all_changes(before.sheets, (_, old_sheet, new_sheet) => {
+      new_sheet?.is_safe_to_cut() != false or old_sheet?.is_safe_to_cut() == false
+    })
+
+    kept_safe = checks.keeps_rule("every layout is safe to cut", stays_safe)
+    proved require kept_safe
   }
 }

@@ -1,6 +1,18 @@
 // These tests break each rule in `State.rules` on purpose. The mutations never do, so nothing else
 // would notice if a rule were weakened or removed.
+import ../share/geometry { Rect, rect }
 import ./fixtures { steel }
+import ./sheet { Piece }
+
+fn piece(owner_id: Str, place: Rect) -> Piece {
+  blank = Blank { width: place.width(), height: place.height(), may_turn: false }
+  Piece { order_id: "{owner_id}'s", owner_id, blank, place }
+}
+
+// Ann has claimed 60% of the sheet, at its left.
+fn anns_sheet() -> Sheet {
+  Sheet { terms: steel(), opened_at: Moment.epoch(), pieces: [piece("ann", rect(0, 0, 600, 500))] }
+}
 
 // Returns the rule that stops `user_id` from making this edit, or none. Sam is the only steward.
 fn broken_rule(before: State, user_id: Str, make_edit: fn(edit State)) -> Text? {
@@ -9,6 +21,17 @@ fn broken_rule(before: State, user_id: Str, make_edit: fn(edit State)) -> Text? 
   make_edit(edit after)
   saved_state.run_rules(before, after, edit tx)
   tx.broken_rule.map(rule => "{rule.text()}")
+}
+
+fn rule_against(user_id: Str, sheet: Sheet, make_edit: fn(edit Sheet)) -> Text? {
+  var before = State {}, edited = copy sheet
+  before.sheets.put("1", sheet)
+  make_edit(edit edited)
+  broken_rule(before, user_id, db => db.sheets.put("1", edited))
+}
+
+fn rule_against_adding(user_id: Str, added: Piece) -> Text? {
+  rule_against(user_id, anns_sheet(), sheet => sheet.pieces.push(added))
 }
 
 test "only a steward can set someone else's name" {
@@ -22,4 +45,37 @@ test "only a steward opens a sheet" {
   expect broken_rule(State {}, "sam", db => db.sheets.put("1", sheet)) is none
   expect broken_rule(State {}, "ann", db => db.sheets.put("1", sheet))
     == "only a steward sets a sheet's terms"
+}
+
+test "a piece can't overlap another, come too close or cross the edge" {
+  expect rule_against_adding("bo", piece("bo", rect(605, 0, 395, 500))) is none
+  bad = each(rect(10, 10, 5, 5), rect(604.9, 0, 9, 9), rect(605, 0, 395.1, 9), rect(605, 1, 9, 500))
+  expect rule_against_adding("bo", piece("bo", bad)) == "every layout is safe to cut"
+}
+
+test "a piece is turned only with permission" {
+  var turned = Piece { ..piece("bo", rect(0, 0, 30, 20)), place: rect(700, 0, 20, 30) }
+  expect rule_against_adding("bo", turned) == "every layout is safe to cut"
+  turned.blank.may_turn = true
+  expect rule_against_adding("bo", turned) is none
+}
+
+test "nobody orders in someone else's name" {
+  expect rule_against_adding(each("bo", "sam"), piece("ann", rect(700, 0, 9, 9)))
+    == "nobody orders in someone else's name"
+}
+
+test "nobody moves a piece or takes its place, not even a steward or its owner" {
+  user_id = each("ann", "bo", "sam")
+  replacement = piece(user_id, rect(1, 0, 600, 500))
+  expect rule_against(user_id, anns_sheet(), sheet => sheet.pieces[0] = replacement)
+    == "an accepted piece is never displaced"
+}
+
+test "only its owner changes an order" {
+  blank = Blank { width: 9, height: 9, may_turn: false }
+  anns = Private("ann", Order { sheet_id: "1", blank, quantity: 1, label: "Shim", note: "" })
+  expect broken_rule(State {}, "ann", db => db.orders.put(("ann", "1"), anns)) is none
+  expect broken_rule(State {}, "bo", db => db.orders.put((each("ann", "bo"), "1"), anns))
+    == "only its owner changes an order"
 }

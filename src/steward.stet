@@ -1,7 +1,8 @@
 // What only a steward may do with a sheet.
 import server/backend { Staff, Tx }
 import ../share/terms { Terms }
-import ./state { Sheet, State }
+import ./sheet { Sheet }
+import ./state { State }
 
 // Returns the new sheet's id.
 export mutation open_sheet(_: Staff, edit db: State, edit tx: Tx, terms: Terms) -> Text {
