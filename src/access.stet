@@ -11,11 +11,9 @@ import ./state { Order, State }
 pub fn is_steward(user: User) -> Bool { user.role >= Role.steward.rank() }
 
 // Every member may see every sheet. These are by id, newest first.
-pub fn sheets(db: State, _user: User) -> List<(Text, Sheet)> {
-  db.sheets.all().reversed().to_list()
-}
+pub fn sheets(db: State) -> List<(Text, Sheet)> { db.sheets.all().reversed().to_list() }
 
-pub fn sheet(db: State, _user: User, id: Str) -> Sheet {
+pub fn sheet(db: State, id: Str) -> Sheet {
   db.sheets.get(id) else fail calls.not_found("There's no such sheet.")
 }
 

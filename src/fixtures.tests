@@ -3,6 +3,7 @@ import calls { ExportCall, Seen }
 import server/scenarios { TestClient }
 import ../share/geometry { Plate, Rect }
 import ../share/placing { Wanted }
+import ../share/stages { Stage }
 import ../share/terms { Terms }
 import ./orders { Label }
 import ./people { invited }
@@ -29,4 +30,12 @@ pub fn ordering(sheet_id: Str, wanted: Wanted, label: Label = "Plate") -> Export
 // Where each piece on the sheet is, oldest first.
 pub fn layout(member: TestClient, sheet_id: Str) -> List<Rect> {
   member.send(Server.sheets.one(sheet_id)).orders.flat_map(order => order.places)
+}
+
+// Takes the sheet through these stages, as a steward who is up to date.
+pub fn move(steward: TestClient, sheet_id: Str, stages: [Stage]) {
+  for stage in stages {
+    seen = Seen.of(steward.send(Server.sheets.one(sheet_id)).revision)
+    steward.send(Server.steward.set_stage(sheet_id, seen, stage))
+  }
 }

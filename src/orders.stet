@@ -23,7 +23,8 @@ export mutation place(
   label: Label,
   note: Note = "",
 ) {
-  var sheet = access.sheet(db, user, sheet_id)
+  var sheet = access.sheet(db, sheet_id)
+  sheet.check_is_open()
   seen.check_unchanged(sheet.terms.offer())
   if sheet.pieces.size + wanted.quantity > refusals.most_pieces {
     fail calls.invalid(refusals.too_many_pieces)

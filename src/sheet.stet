@@ -1,14 +1,34 @@
 // A sheet as it's saved, with the pieces that have been accepted on it.
+import calls
 import ../share/geometry { Blank, Rect, are_apart }
 import ../share/placing { Wanted }
+import ../share/shares
+import ../share/stages { Stage }
 import ../share/terms { Terms }
 
 pub data Piece { order_id: Text, owner_id: Text, blank: Blank, place: Rect }
 
 // The whole layout is one row of the store, so one change sees and replaces all of it.
-pub data Sheet { terms: Terms, opened_at: Moment, pieces: List<Piece> = [] }
+pub data Sheet {
+  terms: Terms,
+  opened_at: Moment,
+  stage: Stage = :open,
+  pieces: List<Piece> = [],
+
+  // This goes up when the terms, the stage or the pieces change, so that a steward can only lock or
+  // cut the layout that they were looking at.
+  revision: Int = 1,
+}
 
 pub fn Sheet.places(self) -> List<Rect> { @pieces.map(piece => piece.place) }
+
+pub fn Sheet.places_of(self, order_id: Str) -> List<Rect> {
+  @pieces.filter(piece => piece.order_id == order_id).map(piece => piece.place)
+}
+
+pub fn Sheet.is_worth_buying(self) -> Bool {
+  shares.is_worth_buying(@terms, shares.area_of(@places()))
+}
 
 // No piece crosses the edge, is too close to another, or isn't what its owner asked for.
 pub fn Sheet.is_safe_to_cut(self) -> Bool {
@@ -20,11 +40,31 @@ pub fn Sheet.is_safe_to_cut(self) -> Bool {
   }
 }
 
+pub fn Sheet.check_is_open(self) {
+  if @stage is not :open {
+    fail calls.invalid("This sheet {@stage.description()}, so it can't be changed.")
+  }
+}
+
+pub fn Sheet.move_to(edit self, stage: Stage) {
+  if not @stage.may_become(stage) {
+    fail calls.invalid("That can't be done to a sheet that {@stage.description()}.")
+  }
+
+  if stage is :locked and not @is_worth_buying() {
+    fail calls.invalid("This sheet can't be locked until {@terms.target}% of it is claimed.")
+  }
+
+  @stage = stage
+  @revision += 1
+}
+
 // Adds all of an order's pieces, or else fails and adds none.
 pub fn Sheet.add_order(edit self, order_id: Str, owner_id: Str, wanted: Wanted) {
   places = placing.find_places(@terms.plate, @places(), wanted)
   if places.size < wanted.quantity { fail NoRoom { fitting: places.size } }
   @pieces.append(places.map(place => Piece { order_id, owner_id, blank: wanted.blank, place }))
+  @revision += 1
 }
 
 pub data NoRoom { fitting: Int }

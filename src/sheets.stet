@@ -1,11 +1,14 @@
 // What every member sees of the sheets.
 import server/backend { User }
 import ../share/geometry { Blank, Rect }
+import ../share/measures { Money }
+import ../share/shares { Share, area_of }
 import ../share/spaces
+import ../share/stages { Stage }
 import ../share/terms { Terms }
 import ./access
 import ./account
-import ./sheet { Sheet }
+import ./sheet { Piece, Sheet }
 import ./state { State }
 
 // `label` and `note` are blank unless the user may read them.
@@ -15,51 +18,64 @@ pub data ShownOrder {
   is_mine: Bool,
   blank: Blank,
   places: List<Rect>,
+  cost: Money,
   label: Text,
   note: Text,
 }
 
 // The orders are oldest first, and the spaces largest first.
-pub data ShownSheet { key id: Text, terms: Terms, orders: List<ShownOrder>, spaces: List<Rect> }
+pub data ShownSheet {
+  key id: Text,
+  revision: Int,
+  terms: Terms,
+  stage: Stage,
+  claimed: Share,
+  is_worth_buying: Bool,
+  orders: List<ShownOrder>,
+  spaces: List<Rect>,
+}
 
 const spaces_listed = 6
 
 export query current(user: User, db: State) -> List<ShownSheet> {
-  access.sheets(db, user).map(((id, sheet)) => shown(db, user, id, sheet))
+  access.sheets(db).map(((id, sheet)) => shown(db, user, id, sheet))
 }
 
 export query one(user: User, db: State, id: Text) -> ShownSheet {
-  shown(db, user, id, access.sheet(db, user, id))
+  shown(db, user, id, access.sheet(db, id))
 }
 
 fn shown(db: State, user: User, id: Str, sheet: Sheet) -> ShownSheet {
+  (terms, places) = (sheet.terms, sheet.places())
   ShownSheet {
     id,
-    terms: sheet.terms,
+    revision: sheet.revision,
+    terms,
+    stage: sheet.stage,
+    claimed: shares.share_of(terms, area_of(places)),
+    is_worth_buying: sheet.is_worth_buying(),
     orders: shown_orders(db, user, sheet),
-    spaces: spaces.largest_spaces(sheet.terms.plate, sheet.places(), spaces_listed),
+    spaces: spaces.largest_spaces(terms.plate, places, spaces_listed),
   }
 }
 
 fn shown_orders(db: State, user: User, sheet: Sheet) -> List<ShownOrder> {
-  var orders = Map<Text, ShownOrder>()
-  for piece in sheet.pieces {
-    if edit orders.get(piece.order_id) is some(earlier) {
-      earlier.places.push(piece.place)
-      continue
-    }
+  one_of_each = Map.of(sheet.pieces, piece => (piece.order_id, piece)).values()
+  one_of_each.map(piece => shown_order(db, user, sheet, piece))
+}
 
-    order = access.order(db, user, piece.owner_id, piece.order_id)
-    orders[piece.order_id] = ShownOrder {
-      id: piece.order_id,
-      owner: account.name_of(db, piece.owner_id),
-      is_mine: piece.owner_id == user.id,
-      blank: piece.blank,
-      places: [piece.place],
-      label: order?.label else "",
-      note: order?.note else "",
-    }
+// Describes the order that `piece` belongs to.
+fn shown_order(db: State, user: User, sheet: Sheet, piece: Piece) -> ShownOrder {
+  order = access.order(db, user, piece.owner_id, piece.order_id)
+  places = sheet.places_of(piece.order_id)
+  ShownOrder {
+    id: piece.order_id,
+    owner: account.name_of(db, piece.owner_id),
+    is_mine: piece.owner_id == user.id,
+    blank: piece.blank,
+    cost: shares.cost_of(sheet.terms, area_of(places)),
+    places,
+    label: order?.label else "",
+    note: order?.note else "",
   }
-
-  orders.values()
 }

@@ -9,7 +9,9 @@ import ../share/placing { Quantity }
 import ../share/terms { Note }
 import ./roles { Role }
 import ./sheet { Sheet }
-import ./sheet_rules
+import ./sheet_rules {
+  adds_only_for, changes_only_while_open, follows_stages, is_locked_in_time, keeps_pieces,
+}
 
 // A form shows the message that follows each `where`.
 pub type UserName = Text
@@ -58,23 +60,30 @@ pub State is saved_state.Stored {
     only_own_name = names.all_changes(before.names, (member_id, _, _) => member_id == tx.user_id)
     tx.guard_rule("only a steward can set someone else's name", only_own_name or is_steward)
 
-    by_steward = sheets.all_new_values(before.sheets, sheet => sheet.terms, _ => is_steward)
-    kept_by_steward = tx.keeps_rule("only a steward sets a sheet's terms", by_steward)
+    by_steward =
+      sheets.all_new_values(before.sheets, sheet => (sheet.terms, sheet.stage), _ => is_steward)
+    kept_by_steward = tx.keeps_rule("only a steward runs a sheet", by_steward)
     proved require kept_by_steward
 
-    pieces_stay = sheets.all_changes(before.sheets, (_, old_sheet, new_sheet) => {
-      sheet_rules.keeps_pieces(old_sheet, new_sheet)
-    })
-
-    kept_pieces = tx.keeps_rule("an accepted piece is never displaced", pieces_stay)
+    pieces = sheets.all_changes(before.sheets, (_, was, now) => keeps_pieces(was, now))
+    kept_pieces = tx.keeps_rule("an accepted piece is never displaced", pieces)
     proved require kept_pieces
 
-    in_own_name = sheets.all_changes(before.sheets, (_, old_sheet, new_sheet) => {
-      sheet_rules.adds_only_for(tx.user_id, old_sheet, new_sheet)
-    })
+    owners = sheets.all_changes(before.sheets, (_, was, now) => adds_only_for(tx.user_id, was, now))
+    kept_owners = tx.keeps_rule("nobody orders in someone else's name", owners)
+    proved require kept_owners
 
-    kept_own_name = tx.keeps_rule("nobody orders in someone else's name", in_own_name)
-    proved require kept_own_name
+    stages = sheets.all_changes(before.sheets, (_, was, now) => follows_stages(was, now))
+    kept_stages = tx.keeps_rule("a sheet goes through its stages in order", stages)
+    proved require kept_stages
+
+    target = sheets.all_changes(before.sheets, (_, was, now) => is_locked_in_time(was, now))
+    kept_target = tx.keeps_rule("a sheet is locked only when enough is claimed", target)
+    proved require kept_target
+
+    lock = sheets.all_changes(before.sheets, (_, was, now) => changes_only_while_open(was, now))
+    kept_lock = tx.keeps_rule("only an open sheet can be changed", lock)
+    proved require kept_lock
 
     only_own_orders = orders.all_changes(before.orders, (key, _, order) => {
       key.0 == tx.user_id and (order?.owner else key.0) == key.0
@@ -87,8 +96,8 @@ pub State is saved_state.Stored {
   fn invariants(before: State, after: State, edit checks: saved_state.Checks) {
     // Every sheet is new at a start, so none can be unsafe before a change. A proof doesn't know
     // that, which is why this lets off one that was.
-    stays_safe = after.sheets.all_changes(before.sheets, (_, old_sheet, new_sheet) => {
-      new_sheet?.is_safe_to_cut() != false or old_sheet?.is_safe_to_cut() == false
+    stays_safe = after.sheets.all_changes(before.sheets, (_, was, now) => {
+      now?.is_safe_to_cut() != false or was?.is_safe_to_cut() == false
     })
 
     kept_safe = checks.keeps_rule("every layout is safe to cut", stays_safe)

@@ -1,6 +1,7 @@
 // These tests break each rule in `State.rules` on purpose. The mutations never do, so nothing else
 // would notice if a rule were weakened or removed.
 import ../share/geometry { Rect, rect }
+import ../share/stages { Stage }
 import ./fixtures { steel }
 import ./sheet { Piece }
 
@@ -10,8 +11,9 @@ fn piece(owner_id: Str, place: Rect) -> Piece {
 }
 
 // Ann has claimed 60% of the sheet, at its left.
-fn anns_sheet() -> Sheet {
-  Sheet { terms: steel(), opened_at: Moment.epoch(), pieces: [piece("ann", rect(0, 0, 600, 500))] }
+fn anns_sheet(stage: Stage = :open) -> Sheet {
+  pieces: List<Piece> = [piece("ann", rect(0, 0, 600, 500))]
+  Sheet { terms: steel(), opened_at: Moment.epoch(), stage, pieces }
 }
 
 // Returns the rule that stops `user_id` from making this edit, or none. Sam is the only steward.
@@ -44,7 +46,7 @@ test "only a steward opens a sheet" {
   sheet = Sheet { terms: steel(), opened_at: Moment.epoch() }
   expect broken_rule(State {}, "sam", db => db.sheets.put("1", sheet)) is none
   expect broken_rule(State {}, "ann", db => db.sheets.put("1", sheet))
-    == "only a steward sets a sheet's terms"
+    == "only a steward runs a sheet"
 }
 
 test "a piece can't overlap another, come too close or cross the edge" {
@@ -78,4 +80,37 @@ test "only its owner changes an order" {
   expect broken_rule(State {}, "ann", db => db.orders.put(("ann", "1"), anns)) is none
   expect broken_rule(State {}, "bo", db => db.orders.put((each("ann", "bo"), "1"), anns))
     == "only its owner changes an order"
+}
+
+test "only a steward locks a sheet, and only when enough is claimed" {
+  expect rule_against("sam", anns_sheet(), sheet => sheet.stage = :locked) is none
+  expect rule_against("ann", anns_sheet(), sheet => sheet.stage = :locked)
+    == "only a steward runs a sheet"
+
+  var short = anns_sheet()
+  short.terms.target = 61
+  expect rule_against("sam", short, sheet => sheet.stage = :locked)
+    == "a sheet is locked only when enough is claimed"
+}
+
+test "a sheet can't skip a stage, come back from its last, or be deleted" {
+  in_order = "a sheet goes through its stages in order"
+  expect rule_against("sam", anns_sheet(), sheet => sheet.stage = :cut) == in_order
+  expect rule_against("sam", anns_sheet(each(:cut, :canceled)), sheet => sheet.stage = :open)
+    == in_order
+
+  empty = Sheet { ..anns_sheet(), pieces: [] }
+  expect broken_rule(State {}, "sam", db => db.sheets.put("1", Sheet { ..empty, stage: :cut }))
+    == in_order
+  var before = State {}
+  before.sheets.put("1", empty)
+  expect broken_rule(before, "sam", db => db.sheets.remove("1")) == in_order
+}
+
+test "only an open sheet can be changed" {
+  closed = anns_sheet(each(:locked, :cut, :canceled))
+  expect rule_against("bo", closed, sheet => sheet.pieces.push(piece("bo", rect(700, 0, 9, 9))))
+    == "only an open sheet can be changed"
+  expect rule_against("sam", closed, sheet => sheet.terms.target = 10)
+    == "only an open sheet can be changed"
 }

@@ -1,0 +1,69 @@
+// A steward's calls, as anyone could send them to the server.
+import tasks
+import server/scenarios
+import ../share/placing { blanks }
+import ./account { joined }
+import ./fixtures { layout, move, ordering, sam_and_sheet, steel }
+import ./main { play }
+import ./sheets
+
+with scenarios
+
+test "a sheet is locked once enough is claimed, and then takes no orders until it's reopened" {
+  play(() => {
+    ((sam, id), ann) = (sam_and_sheet(), joined("ann"))
+    ann.send(ordering(id, blanks(1, 599.9, 500)))
+    expect move(sam, id, [:locked]) fails e
+      and e.message == "This sheet can't be locked until 60% of it is claimed."
+
+    ann.send(ordering(id, blanks(1, 10, 5)))
+    move(sam, id, [:locked])
+    expect ann.send(ordering(id, blanks(1, 10, 5))) fails e
+      and e.message == "This sheet is locked for cutting, so it can't be changed."
+
+    move(sam, id, [:open])
+    ann.send(ordering(id, blanks(1, 10, 5)))
+  })
+}
+
+test "a sheet is cut only after it's locked, and then stays cut" {
+  play(() => {
+    (sam, id) = sam_and_sheet()
+    sam.send(ordering(id, blanks(1, 600, 500)))
+    expect move(sam, id, [:cut]) fails e
+      and e.message == "That can't be done to a sheet that is open for orders."
+    move(sam, id, [:locked, :cut])
+    for stage in Stage.all {
+      expect move(sam, id, [stage]) fails e and e.message.contains("has been cut")
+    }
+  })
+}
+
+test "a member can't open a sheet or change its stage" {
+  play(() => {
+    ((_, id), ann) = (sam_and_sheet(), joined("ann"))
+    ann.send(ordering(id, blanks(1, 600, 500)))
+    expect ann.send(Server.steward.open_sheet(steel())) fails e and e.kind is :forbidden
+    for stage in Stage.all {
+      expect move(ann, id, [stage]) fails e and e.kind is :forbidden
+    }
+  })
+}
+
+test "if an order races the lock, just one of them goes through" {
+  play(() => {
+    simulate(only: [], () => {
+      ((sam, id), ann) = (sam_and_sheet(), joined("ann"))
+      ann.send(ordering(id, blanks(1, 600, 500)))
+      locking =
+        Server.steward.set_stage(id, Seen.of(sam.send(Server.sheets.one(id)).revision), :locked)
+      replies = tasks.map_index(2, i => {
+        if i == 0 { sam.post_call(locking) } else { ann.post_call(ordering(id, blanks(1, 9, 9))) }
+      })
+
+      expect replies.count(reply => reply.status() == 200) == 1
+      is_locked = sam.send(Server.sheets.one(id)).stage is :locked
+      expect layout(sam, id).size == if is_locked { 1 } else { 2 }
+    })
+  })
+}
