@@ -39,3 +39,7 @@ pub fn move(steward: TestClient, sheet_id: Str, stages: [Stage]) {
     steward.send(Server.steward.set_stage(sheet_id, seen, stage))
   }
 }
+
+pub fn newest_order(member: TestClient, sheet_id: Str) -> Text {
+  member.send(Server.sheets.one(sheet_id)).orders.last()?.id else panic("it has no orders")
+}

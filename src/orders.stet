@@ -24,7 +24,6 @@ export mutation place(
   note: Note = "",
 ) {
   var sheet = access.sheet(db, sheet_id)
-  sheet.check_is_open()
   seen.check_unchanged(sheet.terms.offer())
   if sheet.pieces.size + wanted.quantity > refusals.most_pieces {
     fail calls.invalid(refusals.too_many_pieces)
@@ -40,4 +39,17 @@ export mutation place(
   db.sheets.put(sheet_id, sheet)
   order = Order { sheet_id, blank: wanted.blank, quantity: wanted.quantity, label, note }
   db.orders.insert((user.id, id), Private(user.id, order))
+}
+
+// The other pieces stay where they are, and the room that's freed is listed as a space.
+export mutation withdraw(user: User, edit db: State, id: Text) {
+  order = access.order(db, user, user.id, id) else fail calls.not_found("You have no such order.")
+  if db.removals.has(id) {
+    fail calls.invalid("A steward has already removed that order.")
+  }
+
+  var sheet = access.sheet(db, order.sheet_id)
+  sheet.remove_order(user.id, id)
+  db.sheets.put(order.sheet_id, sheet)
+  db.orders.remove((user.id, id))
 }

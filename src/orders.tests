@@ -1,12 +1,15 @@
 // Orders, as anyone could send them to the server.
+import calls { Edit }
 import tasks
 import server/scenarios { anonymous, kill, start }
 import ../share/geometry { rect }
 import ../share/placing { blanks }
+import ../share/terms { Terms }
 import ./account { joined }
-import ./fixtures { layout, ordering, sam_and_sheet, steel }
+import ./fixtures { layout, move, newest_order, ordering, sam_and_sheet, steel }
 import ./main { play }
 import ./sheets
+import ./steward
 
 with scenarios
 
@@ -72,5 +75,40 @@ test "a sheet takes 500 pieces, and no more" {
     (sam, id) = sam_and_sheet()
     for _ in 0..10 { sam.send(ordering(id, blanks(50, 10, 10))) }
     expect sam.send(ordering(id, blanks(1, 10, 10))) fails e and e.message.contains("up to 500")
+  })
+}
+
+test "a withdrawn order leaves a space, and the other pieces stay where they are" {
+  play(() => {
+    ((sam, id), ann, bo) = (sam_and_sheet(), joined("ann"), joined("bo"))
+    ann.send(ordering(id, blanks(2, 100, 500)))
+    withdrawing = Server.orders.withdraw(newest_order(ann, id))
+    ann.send(ordering(id, blanks(1, 790, 500)))
+    for other in [sam, bo] {
+      expect other.send(withdrawing) fails e and e.kind is :not_found
+    }
+
+    ann.send(withdrawing)
+    expect layout(ann, id) == [rect(210, 0, 790, 500)]
+    expect ann.send(Server.sheets.one(id)).spaces == [rect(0, 0, 205, 500)]
+    expect ann.send(withdrawing) fails e and e.message == "You have no such order."
+  })
+}
+
+test "an order can't be withdrawn from a locked sheet" {
+  play(() => {
+    ((sam, id), ann) = (sam_and_sheet(), joined("ann"))
+    ann.send(ordering(id, blanks(1, 600, 500)))
+    move(sam, id, [:locked])
+    expect ann.send(Server.orders.withdraw(newest_order(ann, id))) fails e
+      and e.message.contains("is locked for cutting")
+  })
+}
+
+test "an order isn't taken at a price that the member wasn't shown" {
+  play(() => {
+    ((sam, id), ann) = (sam_and_sheet(), joined("ann"))
+    _ = sam.send(Server.steward.set_terms(id, Edit.of(steel(), Terms { ..steel(), price: 900 })))
+    expect ann.send(ordering(id, blanks(1, 9, 9))) fails e and e.code == "changed_elsewhere"
   })
 }

@@ -40,7 +40,7 @@ pub fn Sheet.is_safe_to_cut(self) -> Bool {
   }
 }
 
-pub fn Sheet.check_is_open(self) {
+fn Sheet.check_is_open(self) {
   if @stage is not :open {
     fail calls.invalid("This sheet {@stage.description()}, so it can't be changed.")
   }
@@ -61,6 +61,7 @@ pub fn Sheet.move_to(edit self, stage: Stage) {
 
 // Adds all of an order's pieces, or else fails and adds none.
 pub fn Sheet.add_order(edit self, order_id: Str, owner_id: Str, wanted: Wanted) {
+  @check_is_open()
   places = placing.find_places(@terms.plate, @places(), wanted)
   if places.size < wanted.quantity { fail NoRoom { fitting: places.size } }
   @pieces.append(places.map(place => Piece { order_id, owner_id, blank: wanted.blank, place }))
@@ -68,3 +69,25 @@ pub fn Sheet.add_order(edit self, order_id: Str, owner_id: Str, wanted: Wanted) 
 }
 
 pub data NoRoom { fitting: Int }
+
+pub fn Sheet.remove_order(edit self, owner_id: Str, order_id: Str) {
+  @check_is_open()
+  @pieces.retain(piece => piece.owner_id != owner_id or piece.order_id != order_id)
+  @revision += 1
+}
+
+pub fn Sheet.set_terms(edit self, terms: Terms) {
+  @check_is_open()
+  if not @pieces.is_empty() {
+    if terms.metal != @terms.metal or terms.plate != @terms.plate {
+      fail calls.invalid("This sheet has orders, so its metal, size and gap can't be changed.")
+    }
+
+    if terms.price > @terms.price {
+      fail calls.invalid("This sheet has orders, so its price can only go down.", field: "price")
+    }
+  }
+
+  @terms = terms
+  @revision += 1
+}

@@ -4,10 +4,16 @@ import ./sheet { Piece, Sheet }
 
 fn pieces_of(sheet: Sheet?) -> List<Piece> { sheet?.pieces else [] }
 
-// Every piece is still just where it was.
-pub fn keeps_pieces(before: Sheet?, after: Sheet?) -> Bool {
+// A change may add pieces or take some off, but never both. So nobody's piece can be moved or
+// replaced, even by a steward who is ordering.
+pub fn displaces_nothing(before: Sheet?, after: Sheet?) -> Bool {
+  (was, now) = (pieces_of(before), pieces_of(after))
+  was.all(piece => now.has(piece)) or now.all(piece => was.has(piece))
+}
+
+pub fn removes_only_for(user_id: Str, before: Sheet?, after: Sheet?) -> Bool {
   now = pieces_of(after)
-  pieces_of(before).all(piece => now.has(piece))
+  pieces_of(before).all(piece => piece.owner_id == user_id or now.has(piece))
 }
 
 // A piece carries its permission to be turned, so this is what makes that the owner's own.
@@ -33,4 +39,13 @@ pub fn changes_only_while_open(before: Sheet?, after: Sheet?) -> Bool {
   (some(was), some(now)) = (before, after) else return true
   (was.stage is :open and now.stage is :open)
     or (now.pieces == was.pieces and now.terms == was.terms)
+}
+
+// Members get the metal that they ordered from, and pay no more than they were told.
+pub fn honors_offer(before: Sheet?, after: Sheet?) -> Bool {
+  (some(was), some(now)) = (before, after) else return true
+  was.pieces.is_empty()
+    or (now.terms.metal == was.terms.metal
+      and now.terms.plate == was.terms.plate
+      and now.terms.price <= was.terms.price)
 }

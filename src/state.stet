@@ -10,7 +10,8 @@ import ../share/terms { Note }
 import ./roles { Role }
 import ./sheet { Sheet }
 import ./sheet_rules {
-  adds_only_for, changes_only_while_open, follows_stages, is_locked_in_time, keeps_pieces,
+  adds_only_for, changes_only_while_open, follows_stages, is_locked_in_time, displaces_nothing,
+  honors_offer, removes_only_for,
 }
 
 // A form shows the message that follows each `where`.
@@ -23,6 +24,12 @@ pub type Label = Text
 // What a member asked for, and what they said about it. Its pieces are on the sheet.
 pub data Order { sheet_id: Text, blank: Blank, quantity: Quantity, label: Label, note: Note }
 
+pub type Reason = Text
+  where not it.is_blank() and it.char_count() <= 200, "Give a reason, in up to 200 characters."
+
+// Why a steward took an order off its sheet.
+pub data Removal { reason: Reason }
+
 pub type State {
   // By user id. Show these to others, and not email addresses.
   pub names: store.Table<Text, UserName> = store.Table(),
@@ -30,6 +37,7 @@ pub type State {
 
   // By the owner's id, and then the order's.
   pub orders: store.Table<(Text, Text), Private<Order>> = store.Table(),
+  pub removals: store.Table<Text, Private<Removal>> = store.Table(),  // by order id
 }
 
 pub State is store.Tables
@@ -54,7 +62,7 @@ pub State is saved_state.Stored {
   // This runs after every change, whichever mutation, job or sign-up made it. If a rule is broken,
   // nothing is saved.
   fn rules(before: State, after: State, edit tx: saved_state.Tx) {
-    State { names, sheets, orders } = after
+    State { names, sheets, orders, removals } = after
     is_steward = tx.role >= Role.steward.rank()
 
     only_own_name = names.all_changes(before.names, (member_id, _, _) => member_id == tx.user_id)
@@ -65,13 +73,25 @@ pub State is saved_state.Stored {
     kept_by_steward = tx.keeps_rule("only a steward runs a sheet", by_steward)
     proved require kept_by_steward
 
-    pieces = sheets.all_changes(before.sheets, (_, was, now) => keeps_pieces(was, now))
+    pieces = sheets.all_changes(before.sheets, (_, was, now) => displaces_nothing(was, now))
     kept_pieces = tx.keeps_rule("an accepted piece is never displaced", pieces)
     proved require kept_pieces
 
     owners = sheets.all_changes(before.sheets, (_, was, now) => adds_only_for(tx.user_id, was, now))
     kept_owners = tx.keeps_rule("nobody orders in someone else's name", owners)
     proved require kept_owners
+
+    removers = sheets.all_changes(before.sheets, (_, was, now) => {
+      is_steward or removes_only_for(tx.user_id, was, now)
+    })
+
+    kept_removers = tx.keeps_rule("only its owner or a steward takes a piece off", removers)
+    proved require kept_removers
+
+    offer = sheets.all_changes(before.sheets, (_, was, now) => honors_offer(was, now))
+    kept_offer =
+      tx.keeps_rule("a sheet with orders keeps its metal, size and gap, and gets no dearer", offer)
+    proved require kept_offer
 
     stages = sheets.all_changes(before.sheets, (_, was, now) => follows_stages(was, now))
     kept_stages = tx.keeps_rule("a sheet goes through its stages in order", stages)
@@ -90,6 +110,11 @@ pub State is saved_state.Stored {
     })
 
     tx.guard_rule("only its owner changes an order", only_own_orders)
+
+    tx.guard_rule(
+      "only a steward says why an order was removed",
+      removals.all_changes(before.removals, (_, _, _) => is_steward),
+    )
   }
 
   // This runs after every change too, and a new release tests it on the rows that it starts with.

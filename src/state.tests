@@ -1,7 +1,8 @@
 // These tests break each rule in `State.rules` on purpose. The mutations never do, so nothing else
 // would notice if a rule were weakened or removed.
-import ../share/geometry { Rect, rect }
+import ../share/geometry { Plate, Rect, rect }
 import ../share/stages { Stage }
+import ../share/terms { Terms }
 import ./fixtures { steel }
 import ./sheet { Piece }
 
@@ -113,4 +114,33 @@ test "only an open sheet can be changed" {
     == "only an open sheet can be changed"
   expect rule_against("sam", closed, sheet => sheet.terms.target = 10)
     == "only an open sheet can be changed"
+}
+
+test "only its owner or a steward takes a piece off" {
+  expect rule_against(each("ann", "sam"), anns_sheet(), sheet => sheet.pieces.clear()) is none
+  expect rule_against("bo", anns_sheet(), sheet => sheet.pieces.clear())
+    == "only its owner or a steward takes a piece off"
+}
+
+test "a sheet with orders keeps its metal, size and gap, and gets no dearer" {
+  plate = steel().plate
+  changed = each(
+    Terms { ..steel(), metal: "Tin" },
+    Terms { ..steel(), plate: Plate { ..plate, width: 2000 } },
+    Terms { ..steel(), plate: Plate { ..plate, gap: 1 } },
+    Terms { ..steel(), price: 200.01 },
+  )
+
+  expect rule_against("sam", anns_sheet(), sheet => sheet.terms = changed)
+    == "a sheet with orders keeps its metal, size and gap, and gets no dearer"
+  expect rule_against("sam", Sheet { ..anns_sheet(), pieces: [] }, sheet => sheet.terms = changed)
+    is none
+  expect rule_against("sam", anns_sheet(), sheet => sheet.terms.price = 199) is none
+}
+
+test "only a steward says why an order was removed" {
+  removal = Private("ann", Removal { reason: "Asked me to" })
+  expect broken_rule(State {}, "sam", db => db.removals.put("1", removal)) is none
+  expect broken_rule(State {}, "ann", db => db.removals.put("1", removal))
+    == "only a steward says why an order was removed"
 }

@@ -1,17 +1,44 @@
 // What only a steward may do with a sheet.
-import calls { Seen }
+import calls { Edit, Seen }
 import server/backend { Staff, Tx }
+import server/private_rows { Private }
 import ../share/stages { Stage }
 import ../share/terms { Terms }
 import ./access
 import ./sheet { Sheet }
-import ./state { State }
+import ./state { Removal, State }
+
+pub type Reason = state.Reason
 
 // Returns the new sheet's id.
 export mutation open_sheet(_: Staff, edit db: State, edit tx: Tx, terms: Terms) -> Text {
   id = tx.new_id()
   db.sheets.insert(id, Sheet { terms, opened_at: tx.now })
   id
+}
+
+export mutation set_terms(_: Staff, edit db: State, id: Text, change: Edit<Terms>) -> Terms {
+  var sheet = access.sheet(db, id)
+  terms = change.over(sheet.terms)
+  sheet.set_terms(terms)
+  db.sheets.put(id, sheet)
+  terms
+}
+
+// The order stays in its owner's list, with the reason.
+export mutation remove_order(
+  _: Staff,
+  edit db: State,
+  sheet_id: Text,
+  order_id: Text,
+  reason: Reason,
+) {
+  var sheet = access.sheet(db, sheet_id)
+  owner_id = sheet.pieces.first_where(piece => piece.order_id == order_id)?.owner_id
+    else fail calls.not_found("That order is no longer on this sheet.")
+  sheet.remove_order(owner_id, order_id)
+  db.sheets.put(sheet_id, sheet)
+  db.removals.put(order_id, Private(owner_id, Removal { reason }))
 }
 
 // Locks, reopens, cuts or cancels a sheet, if it's still at the revision that the steward saw.

@@ -3,8 +3,9 @@ import tasks
 import server/scenarios
 import ../share/placing { blanks }
 import ./account { joined }
-import ./fixtures { layout, move, ordering, sam_and_sheet, steel }
+import ./fixtures { layout, move, newest_order, ordering, sam_and_sheet, steel }
 import ./main { play }
+import ./orders
 import ./sheets
 
 with scenarios
@@ -66,4 +67,42 @@ test "if an order races the lock, just one of them goes through" {
       expect layout(sam, id).size == if is_locked { 1 } else { 2 }
     })
   })
+}
+
+test "only a steward removes another's order, and only from an open sheet" {
+  play(() => {
+    ((sam, id), ann, bo) = (sam_and_sheet(), joined("ann"), joined("bo"))
+    ann.send(ordering(id, blanks(1, 600, 500)))
+    order_id = newest_order(ann, id)
+    removing = Server.steward.remove_order(id, order_id, "Too big for the brake")
+    expect bo.send(removing) fails e and e.kind is :forbidden
+    move(sam, id, [:locked])
+    expect sam.send(removing) fails e and e.message.contains("is locked for cutting")
+
+    move(sam, id, [:open])
+    sam.send(removing)
+    expect layout(ann, id).is_empty()
+    expect sam.send(removing) fails e and e.message == "That order is no longer on this sheet."
+    expect ann.send(Server.orders.withdraw(order_id)) fails e
+      and e.message == "A steward has already removed that order."
+  })
+}
+
+test "once a sheet has an order, a steward can lower its price, but not change what's on offer" {
+  play(() => {
+    ((sam, id), ann) = (sam_and_sheet(), joined("ann"))
+    ann.send(ordering(id, blanks(1, 100, 100)))
+    expect change_terms(sam, id, Terms { ..steel(), price: 200.01 }) fails e
+      and e.message.contains("can only go down")
+    expect change_terms(sam, id, Terms { ..steel(), metal: "Tin" }) fails e
+      and e.message.contains("its metal, size and gap can't be changed")
+    expect change_terms(ann, id, Terms { ..steel(), price: 1 }) fails e and e.kind is :forbidden
+
+    change_terms(sam, id, Terms { ..steel(), price: 150 })
+    expect ann.send(Server.sheets.one(id)).orders[0].cost == 3
+  })
+}
+
+fn change_terms(client: scenarios.TestClient, id: Str, terms: Terms) {
+  _ = client.send(Server.steward.set_terms(id, Edit.of(steel(), terms)))
 }
