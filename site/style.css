@@ -13,3 +13,51 @@ fieldset[name=code] { display: contents }
 
 .account-link { display: flex; align-items: center; gap: 0.5rem; color: inherit; text-decoration: none }
 .form-card { max-width: 30rem }
+
+/* The drawing */
+:root {
+  --metal: light-dark(#d3d9e1, #2b3139);
+  --metal-edge: light-dark(#8b96a4, #66717f);
+  --others: light-dark(#4f6783, #5d7796);
+  --mine: light-dark(#c2410c, #c8500f);
+  --free: light-dark(#11703f, #6fdc9f);
+  --free-soft: light-dark(#e6f4ea, #22372f);
+}
+.drawing { display: block; width: 100%; max-height: 68vh; user-select: none }
+.drawing :is(rect, line) { vector-effect: non-scaling-stroke }
+.drawing text { text-anchor: middle; dominant-baseline: central; pointer-events: none }
+.drawing .name { font-weight: 600 }
+.drawing .size { font-size: 0.88em }
+.dimension line { stroke: var(--metal-edge) }
+.dimension text { fill: var(--muted-foreground) }
+.metal { fill: var(--metal); stroke: var(--metal-edge) }
+.row-line { stroke: var(--metal-edge); stroke-dasharray: 8 3 2 3 }
+.piece { fill: var(--others); stroke: var(--metal); stroke-width: 0.75 }
+.piece.mine { fill: var(--mine) }
+.piece text { fill: white; stroke: none }
+.space rect { fill: var(--free-soft); stroke: var(--free); stroke-dasharray: 4 3 }
+.space text { fill: var(--free) }
+.sheet-map { margin: 0 }
+/* This keeps the zoom buttons off the metal. */
+.sheet-map .drawing { padding-bottom: 2.75rem }
+.legend { display: flex; flex-wrap: wrap; gap: 0.25rem 1.25rem; margin: -2rem 8rem 0 0; min-height: 2rem; font-size: 0.85rem; color: var(--muted-foreground) }
+.legend span::before { content: ""; display: inline-block; width: 0.8em; height: 0.8em; margin-inline-end: 0.45em; vertical-align: -0.05em }
+.legend .mine::before { background: var(--mine) }
+.legend .others::before { background: var(--others) }
+.legend .free::before { border: 1px dashed var(--free); background: var(--free-soft) }
+
+/* A sheet's screen */
+.workbench { display: grid; grid-template-columns: minmax(0, 1fr) 21rem; gap: 1.5rem 2rem; align-items: start }
+@media (width < 56rem) { .workbench { grid-template-columns: minmax(0, 1fr) } }
+h1 .badge { vertical-align: middle }
+.sheet-note { color: var(--muted-foreground); white-space: pre-line; overflow-wrap: anywhere }
+.spaces { display: grid; grid-template-columns: repeat(auto-fill, minmax(12rem, 1fr)); gap: 0.5rem; margin: 0.75rem 0 0; padding: 0; list-style: none }
+.letter { display: inline-grid; place-items: center; flex: none; width: 1.75rem; height: 1.75rem; border: 1px dashed var(--free); border-radius: 3px; color: var(--free) }
+
+.claim-meter p { display: flex; flex-wrap: wrap; justify-content: space-between; align-items: baseline; gap: 0 1rem; margin: 0 0 0.5rem }
+.claim-meter span { font-size: 0.875rem; color: var(--muted-foreground) }
+.claim-meter .track { position: relative; height: 0.6rem; border-radius: 2px; background: var(--metal) }
+.claim-meter .fill { height: 100%; border-radius: 2px; background: var(--others); transition: width 0.3s }
+.claim-meter .target { position: absolute; inset-block: -0.2rem; width: 2px; background: var(--foreground) }
+.claim-meter.reached .fill { background: var(--success-mark) }
+.claim-meter.reached span { color: var(--success); font-weight: 600 }

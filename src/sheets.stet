@@ -3,7 +3,7 @@ import server/backend { User }
 import ../share/geometry { Blank, Rect }
 import ../share/measures { Money }
 import ../share/shares { Share, area_of }
-import ../share/spaces
+import ../share/spaces { largest_spaces }
 import ../share/stages { Stage }
 import ../share/terms { Terms }
 import ./access
@@ -23,7 +23,7 @@ pub data ShownOrder {
   note: Text,
 }
 
-// The orders are oldest first, and the spaces largest first.
+// The orders are oldest first, and the spaces largest first. Only an open sheet lists any spaces.
 pub data ShownSheet {
   key id: Text,
   revision: Int,
@@ -55,7 +55,11 @@ fn shown(db: State, user: User, id: Str, sheet: Sheet) -> ShownSheet {
     claimed: shares.share_of(terms, area_of(places)),
     is_worth_buying: sheet.is_worth_buying(),
     orders: shown_orders(db, user, sheet),
-    spaces: spaces.largest_spaces(terms.plate, places, spaces_listed),
+    spaces: if sheet.stage is :open {
+      largest_spaces(terms.plate, places, spaces_listed)
+    } else {
+      []
+    },
   }
 }
 

@@ -6,6 +6,7 @@ import ./account_screen
 import ./home_screen
 import ./people_screen
 import ./reset_screens
+import ./sheet_screen
 import ./sign_in { SignInForm }
 
 const config = site.Config {}

@@ -12,7 +12,7 @@ view HomeScreen() at "/" in Shell {
   }
   for card in @cards {
     <article class="card sheet-card">
-      <h3>{card.terms.metal}</h3>
+      <h3><a href="/sheets/{card.id}">{card.terms.metal}</a></h3>
       <p class="muted">{size_text(card.terms.plate.width, card.terms.plate.height)}</p>
     </article>
   }
