@@ -37,6 +37,11 @@ fieldset[name=code] { display: contents }
 .piece text { fill: white; stroke: none }
 .space rect { fill: var(--free-soft); stroke: var(--free); stroke-dasharray: 4 3 }
 .space text { fill: var(--free) }
+.sheet-map .space { cursor: pointer }
+.sheet-map .space:is(:hover, .chosen) rect { fill: color-mix(in srgb, var(--free) 14%, var(--free-soft)); stroke-width: 2; stroke-dasharray: none }
+.ghost-piece { pointer-events: none }
+.ghost-piece rect { fill: color-mix(in srgb, var(--mine) 22%, var(--card)); stroke: var(--mine); stroke-width: 2; stroke-dasharray: 6 3 }
+.ghost-piece text { fill: var(--foreground) }
 .sheet-map { margin: 0 }
 /* This keeps the zoom buttons off the metal. */
 .sheet-map .drawing { padding-bottom: 2.75rem }
@@ -52,6 +57,8 @@ fieldset[name=code] { display: contents }
 h1 .badge { vertical-align: middle }
 .sheet-note { color: var(--muted-foreground); white-space: pre-line; overflow-wrap: anywhere }
 .spaces { display: grid; grid-template-columns: repeat(auto-fill, minmax(12rem, 1fr)); gap: 0.5rem; margin: 0.75rem 0 0; padding: 0; list-style: none }
+.spaces button { justify-content: start; gap: 0.65rem; width: 100%; height: auto; padding: 0.4rem }
+.spaces button[aria-pressed=true] { border-color: var(--free); background: var(--free-soft) }
 .letter { display: inline-grid; place-items: center; flex: none; width: 1.75rem; height: 1.75rem; border: 1px dashed var(--free); border-radius: 3px; color: var(--free) }
 
 .claim-meter p { display: flex; flex-wrap: wrap; justify-content: space-between; align-items: baseline; gap: 0 1rem; margin: 0 0 0.5rem }
@@ -61,3 +68,10 @@ h1 .badge { vertical-align: middle }
 .claim-meter .target { position: absolute; inset-block: -0.2rem; width: 2px; background: var(--foreground) }
 .claim-meter.reached .fill { background: var(--success-mark) }
 .claim-meter.reached span { color: var(--success); font-weight: 600 }
+
+.fields { display: grid; grid-auto-flow: column; grid-auto-columns: minmax(0, 1fr); gap: 0.6rem; align-items: start }
+.fields input { width: 100%; min-width: 0 }
+.order-form { gap: 0.75rem }
+.chosen-space { display: flex; justify-content: space-between; gap: 0.5rem; padding: 0.4rem 0.6rem; border-radius: var(--radius); background: var(--free-soft) }
+.verdict p { display: flex; gap: 0.4rem; margin: 0 }
+.verdict svg { flex: none; margin-top: 0.2em }

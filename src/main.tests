@@ -1,9 +1,7 @@
 // Scenes run the real main on a simulated network, disk and clock.
 import server/scenarios
-
-// These are for `stet eval`.
-import ./account { joined }
-import ./workshop { busy_workshop }
+import ./account { joined }          // so that stet eval has it
+import ./workshop { busy_workshop }  // so that stet eval has it
 
 // Starts the server and runs a scene. Put any settings that the server needs here, as in "LIMIT=5".
 pub fn play(scene: fn()) {

@@ -14,7 +14,9 @@ pub fn fit(plate: Plate, place: Rect, name: Str, size: Str) -> Caption? {
   for lines in choices {
     for is_upright in [true, false] {
       room = if is_upright { largest(lines, width, height) } else { largest(lines, height, width) }
-      if room >= usual * 0.66 { return Caption { lines, letter_size: min(room, usual), is_upright } }
+      if room >= usual * 0.66 {
+        return Caption { lines, letter_size: min(room, usual), is_upright }
+      }
     }
   }
 

@@ -51,7 +51,9 @@ pub view Shape(plate: Plate, place: Rect, name: Str, ...g) {
         font-size="{caption.letter_size}"
       >
         has_size = caption.lines.size > 1
-        <text class="name" y={if has_size { "-0.6em" } else { "0" }}>{caption.lines[0]}</text>
+        <text class="name" y={if has_size { "-0.6em" } else { "0" }}>
+          {caption.lines[0]}
+        </text>
         if has_size { <text class="size" y="0.75em">{size}</text> }
       </g>
     }

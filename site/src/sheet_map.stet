@@ -3,11 +3,11 @@ import extra/zoomable { Zoomable }
 import ../../share/geometry { Rect }
 import ../../src/sheets { ShownOrder, ShownSheet }
 import ./drawing { Drawing, RowLines, Shape }
+import ./sketch { Preview, places_on }
 import ./words { rect_size, space_letter }
 
-pub fn places_on(sheet: ShownSheet) -> List<Rect> { sheet.orders.flat_map(order => order.places) }
-
-pub view SheetMap(sheet: ShownSheet) {
+// `chosen` is the space that the member is going for, and `preview` has their order so far.
+pub view SheetMap(sheet: ShownSheet, chosen: Rect?, preview: Preview, on.choose: Rect) {
   live plate = sheet.terms.plate
 
   <figure class="sheet-map">
@@ -19,7 +19,14 @@ pub view SheetMap(sheet: ShownSheet) {
       >
         <RowLines plate={@plate} places={places_on(sheet)}/>
         for i, space in sheet.spaces key i {
-          <Shape class="space" plate={@plate} place={space} name={space_letter(i)}/>
+          <Shape
+            class="space"
+            class.chosen={chosen == space}
+            plate={@plate}
+            place={space}
+            name={space_letter(i)}
+            on.click={on.choose(space)}
+          />
         }
         for order in sheet.orders {
           for i, place in order.places key i {
@@ -31,6 +38,11 @@ pub view SheetMap(sheet: ShownSheet) {
               place={place}
               name={if order.is_mine { order.label } else { order.owner }}
             />
+          }
+        }
+        if preview is :fits(places, _) {
+          for i, place in places key i {
+            <Shape class="ghost-piece" plate={@plate} place={place} name="New"/>
           }
         }
       </Drawing>
@@ -49,18 +61,24 @@ fn describe(order: ShownOrder, place: Rect) -> Text {
   "{order.owner}: {label}{rect_size(place)}{turned}"
 }
 
-pub view SpaceList(sheet: ShownSheet) {
+pub view SpaceList(sheet: ShownSheet, chosen: Rect?, on.choose: Rect) {
   <section>
     <hgroup>
       <h2>"Largest spaces left"</h2>
-      <p>"These already allow for the cutting gap, so a piece of just that size fits."</p>
+      <p>"Each already allows for the cutting gap. Choose one to put your piece there."</p>
     </hgroup>
     if sheet.spaces.is_empty() { <p class="empty">"Only slivers are left on this sheet."</p> }
     <ol class="spaces">
       for i, space in sheet.spaces key i {
         <li>
-          <b class="letter">{space_letter(i)}</b>
-          <span class="size">{rect_size(space)}</span>
+          <button
+            aria-label="Space {space_letter(i)}, {rect_size(space)}"
+            aria-pressed={chosen == space}
+            on.click={on.choose(space)}
+          >
+            <b class="letter">{space_letter(i)}</b>
+            <span class="size">{rect_size(space)}</span>
+          </button>
         </li>
       }
     </ol>

@@ -1,9 +1,12 @@
 // One sheet: its drawing, the room that's left on it, and its orders.
+import ../../share/geometry { Rect }
 import ../../share/measures { mm_text }
 import ../../src/sheets { ShownSheet }
 import ./claim_meter { ClaimMeter }
 import ./layout { Shell }
+import ./order_form { OrderForm }
 import ./sheet_map { SheetMap, SpaceList }
+import ./sketch { Preview, Sketch }
 import ./words { StageBadge, money, plate_size }
 
 view SheetScreen(id: Text) at "/sheets/{id}" in Shell {
@@ -11,16 +14,35 @@ view SheetScreen(id: Text) at "/sheets/{id}" in Shell {
 
   <title>{@sheet.terms.metal}</title>
   <header><SheetHeading sheet={@sheet}/></header>
+  <Workbench sheet={@sheet}/>
+}
+
+// The form and the drawing share the sketch, so that a piece appears on the sheet as it's typed.
+view Workbench(sheet: ShownSheet) {
+  var sketch = Sketch {}
+  live is_open = sheet.stage is :open
+  live preview: Preview = if @is_open { @sketch.preview(sheet) } else { :unfinished }
+
+  fn choose(space: Rect) {
+    @sketch.within = if @sketch.within == space { none } else { space }
+    Window.focus("order-width")
+  }
+
   <div class="workbench">
     <div class="stack">
-      <SheetMap sheet={@sheet}/>
-      if @sheet.stage is :open { <SpaceList sheet={@sheet}/> }
+      <SheetMap sheet={sheet} chosen={@sketch.within} preview={@preview} on.choose={choose(value)}/>
+      if @is_open {
+        <SpaceList sheet={sheet} chosen={@sketch.within} on.choose={choose(value)}/>
+      }
     </div>
     <aside class="stack">
       <div class="card stack">
-        <ClaimMeter sheet={@sheet}/>
-        if not @sheet.terms.note.is_blank() { <p class="sheet-note">{@sheet.terms.note}</p> }
+        <ClaimMeter sheet={sheet}/>
+        if not sheet.terms.note.is_blank() { <p class="sheet-note">{sheet.terms.note}</p> }
       </div>
+      if @is_open {
+        <OrderForm sheet={sheet} sketch={edit @sketch} preview={@preview}/>
+      }
     </aside>
   </div>
 }

@@ -1,0 +1,41 @@
+// An order that's still being typed, and what would come of it. This uses the server's own rules,
+// but it's only a preview, since the server decides from the layout as it is when the order comes.
+import ../../share/geometry { Blank, Rect }
+import ../../share/measures { Length, Money }
+import ../../share/placing { Quantity, Wanted, find_places }
+import ../../share/refusals
+import ../../share/shares { area_of, cost_of }
+import ../../src/sheets { ShownSheet }
+
+// A number is none while its field is blank, or has something else in it.
+pub data Sketch {
+  width: Length? = none,
+  height: Length? = none,
+  quantity: Quantity? = 1,
+  may_turn: Bool = false,
+  within: Rect? = none,
+}
+
+pub type Preview = unfinished | fits(places: List<Rect>, cost: Money) | refused(reason: Text)
+
+pub fn places_on(sheet: ShownSheet) -> List<Rect> { sheet.orders.flat_map(order => order.places) }
+
+pub fn Sketch.preview(self, sheet: ShownSheet) -> Preview {
+  (some(width), some(height), some(quantity)) = (@width, @height, @quantity) else return :unfinished
+  var wanted = Wanted {
+    blank: Blank { width, height, may_turn: @may_turn },
+    quantity,
+    within: @within,
+  }
+
+  taken = places_on(sheet)
+  if taken.size + quantity > refusals.most_pieces { return :refused(refusals.too_many_pieces) }
+
+  places = find_places(sheet.terms.plate, taken, wanted)
+  if places.size == quantity { return :fits(places, cost_of(sheet.terms, area_of(places))) }
+
+  reason = refusals.no_room(wanted, places.size)
+  wanted.blank.may_turn = true
+  would_fit = not @may_turn and find_places(sheet.terms.plate, taken, wanted).size == quantity
+  :refused(if would_fit { "{reason} There would be if you allowed turning." } else { reason })
+}
