@@ -12,7 +12,8 @@
 fieldset[name=code] { display: contents }
 
 .account-link { display: flex; align-items: center; gap: 0.5rem; color: inherit; text-decoration: none }
-.form-card { max-width: 30rem }
+.form-card { max-width: 34rem }
+input[readonly] { background: var(--muted); color: var(--muted-foreground) }
 
 /* The drawing */
 :root {

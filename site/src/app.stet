@@ -8,6 +8,7 @@ import ./people_screen
 import ./reset_screens
 import ./sheet_screen
 import ./sign_in { SignInForm }
+import ./terms_screens
 
 const config = site.Config {}
 

@@ -22,6 +22,7 @@ pub view OrderForm(sheet: ShownSheet, edit sketch: Sketch, preview: Preview) {
     toasts.show("{label} is on the sheet.", kind: :success)
   }
 
+  // allow(unchecked-edit): The fields are tied to the preview, and replace nothing that's saved.
   <form
     class="card order-form"
     aria-label="Order a piece"

@@ -18,9 +18,11 @@ pub view SheetMap(sheet: ShownSheet, chosen: Rect?, preview: Preview, on.choose:
         aria-label="The sheet, to scale. The lists below describe it."
       >
         <RowLines plate={@plate} places={places_on(sheet)}/>
+        // The list of spaces has a button for each of these, for those who use a keyboard.
         for i, space in sheet.spaces key i {
           <Shape
             class="space"
+            role="presentation"
             class.chosen={chosen == space}
             plate={@plate}
             place={space}

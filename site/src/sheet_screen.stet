@@ -1,24 +1,33 @@
 // One sheet: its drawing, the room that's left on it, and its orders.
+import icons { Icon }
 import ../../share/geometry { Rect }
 import ../../share/measures { mm_text }
+import ../../src/account
 import ../../src/sheets { ShownSheet }
 import ./claim_meter { ClaimMeter }
 import ./layout { Shell }
 import ./order_form { OrderForm }
 import ./sheet_map { SheetMap, SpaceList }
 import ./sketch { Preview, Sketch }
+import ./stage_panel { StagePanel }
 import ./words { StageBadge, money, plate_size }
 
 view SheetScreen(id: Text) at "/sheets/{id}" in Shell {
   live sheet = await Server.sheets.one(id)
+  live is_steward = await Server.account.is_steward()
 
   <title>{@sheet.terms.metal}</title>
-  <header><SheetHeading sheet={@sheet}/></header>
-  <Workbench sheet={@sheet}/>
+  <header>
+    <SheetHeading sheet={@sheet}/>
+    if @is_steward and @sheet.stage is :open {
+      <a class="button" href="/sheets/{id}/edit"><Icon name={icons.pencil}/>"Edit"</a>
+    }
+  </header>
+  <Workbench sheet={@sheet} is_steward={@is_steward}/>
 }
 
 // The form and the drawing share the sketch, so that a piece appears on the sheet as it's typed.
-view Workbench(sheet: ShownSheet) {
+view Workbench(sheet: ShownSheet, is_steward: Bool) {
   var sketch = Sketch {}
   live is_open = sheet.stage is :open
   live preview: Preview = if @is_open { @sketch.preview(sheet) } else { :unfinished }
@@ -38,7 +47,7 @@ view Workbench(sheet: ShownSheet) {
     <aside class="stack">
       <div class="card stack">
         <ClaimMeter sheet={sheet}/>
-        if not sheet.terms.note.is_blank() { <p class="sheet-note">{sheet.terms.note}</p> }
+        <StagePanel sheet={sheet} is_steward={is_steward}/>
       </div>
       if @is_open {
         <OrderForm sheet={sheet} sketch={edit @sketch} preview={@preview}/>

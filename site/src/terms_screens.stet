@@ -1,0 +1,114 @@
+// Where a steward opens a sheet, or edits one.
+import editing { Draft }
+import router
+import ../../share/measures { currency }
+import ../../share/terms { Terms }
+import ../../src/account
+import ../../src/sheets
+import ../../src/steward
+import ./layout { Field, Shell }
+
+view NewSheetScreen() at "/new-sheet" in Shell {
+  live is_steward = await Server.account.is_steward()
+  var draft = Draft<Terms>.blank()
+
+  <title>"Open a sheet"</title>
+  if not @is_steward {
+    <h1>"Only a steward can open a sheet."</h1>
+    return
+  }
+  <h1>"Open a sheet"</h1>
+  <form
+    class="card form-card"
+    edits={edit @draft}
+    key={1}
+    on.submit={
+      id = await Server.steward.open_sheet(form)
+      form.reset()
+      router.push("/sheets/{id}")
+    }
+  >
+    <TermsFields terms={edit @draft} has_orders={false}/>
+    <footer>
+      <button type="button" on.click={router.push("/")}>"Cancel"</button>
+      <button class="primary">"Open for orders"</button>
+    </footer>
+  </form>
+}
+
+view EditSheetScreen(id: Text) at "/sheets/{id}/edit" in Shell {
+  live is_steward = await Server.account.is_steward()
+  live sheet = await Server.sheets.one(id)
+  var draft = Draft.of(@sheet.terms)
+
+  <title>"Edit a sheet"</title>
+  if not @is_steward {
+    <h1>"Only a steward can edit a sheet."</h1>
+    return
+  }
+  <h1>"Edit this sheet"</h1>
+  <form
+    class="card form-card"
+    edits={edit @draft}
+    key={id}
+    on.submit={
+      await Server.steward.set_terms(id, form)
+      router.push("/sheets/{id}")
+    }
+  >
+    <TermsFields terms={edit @draft} has_orders={not @sheet.orders.is_empty()}/>
+    <footer>
+      <button type="button" on.click={router.push("/sheets/{id}")}>"Cancel"</button>
+      <button class="primary">"Save"</button>
+    </footer>
+  </form>
+}
+
+view TermsFields(edit terms: Draft<Terms>, has_orders: Bool) {
+  if has_orders {
+    <p class="alert">
+      "Members have ordered from this sheet, so its metal, size and gap are fixed, and its price can only go down."
+    </p>
+  }
+  <Field
+    label="Metal and thickness"
+    placeholder="Mild steel, 2 mm"
+    value={edit @terms.metal}
+    readonly={has_orders}
+    required
+  />
+  <div class="fields">
+    <Field
+      label="Width (mm)"
+      inputmode="decimal"
+      value={edit @terms.plate.width}
+      readonly={has_orders}
+      required
+    />
+    <Field
+      label="Height (mm)"
+      inputmode="decimal"
+      value={edit @terms.plate.height}
+      readonly={has_orders}
+      required
+    />
+    <Field
+      label="Cutting gap (mm)"
+      inputmode="decimal"
+      value={edit @terms.plate.gap}
+      readonly={has_orders}
+      required
+    />
+  </div>
+  <small class="muted">
+    "Rows run along the width. Pieces may touch the edge, so leave any clamping margin out of the size."
+  </small>
+  <div class="fields">
+    <Field label="Price ({currency})" inputmode="decimal" value={edit @terms.price} required/>
+    <Field label="Share needed (%)" inputmode="numeric" value={edit @terms.target} required/>
+  </div>
+  <small class="muted">
+    "Each order costs its share of the area. You can lock the sheet once the share needed is claimed."
+  </small>
+  <label>"Note to members (optional)" <textarea value={edit @terms.note}></textarea></label>
+}

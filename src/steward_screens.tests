@@ -1,0 +1,102 @@
+// Running a sheet through the page.
+import test_tabs { css }
+import server/scenarios { becomes_true }
+import ../share/placing { blanks }
+import ./account { joined }
+import ./fixtures { ordering, sam_and_sheet, steel }
+import ./main { play }
+import ./people { invited }
+import ./sheets
+
+with scenarios, test_tabs
+
+test "a steward opens a sheet, after mending a mistake" {
+  play(() => {
+    (sam, _) = invited("sam", :steward)
+    tab = sam.open_tab("/")
+    tab.click("Open a sheet")
+    tab.type("Metal and thickness", "Mild steel, 2 mm")
+    tab.type("Width (mm)", "1000")
+    tab.type("Height (mm)", "500")
+    tab.type("Cutting gap (mm)", "5")
+    tab.type("Price (USD)", "200")
+    tab.type("Share needed (%)", "160")
+    tab.click("Open for orders")
+    expect tab.is_visible("Enter a whole number from 1 to 100.")
+
+    tab.type("Share needed (%)", "60")
+    tab.click("Open for orders")
+    expect tab.texts(css("h1")) == ["Mild steel, 2 mm Open"]
+    expect sam.send(Server.sheets.current()).map(sheet => copy sheet.terms) == [steel()]
+  })
+}
+
+test "a steward can lower the price of a sheet with orders, but not raise it" {
+  play(() => {
+    (sam, id) = sam_and_sheet()
+    joined("ann").send(ordering(id, blanks(1, 100, 100)))
+    tab = sam.open_tab("/sheets/{id}")
+    tab.click("Edit")
+    tab.type("Price (USD)", "250")
+    tab.click("Save")
+    expect tab.has_text(css("form"), "its price can only go down.")
+
+    tab.type("Price (USD)", "150")
+    tab.type("Note to members (optional)", "Cutting on Friday")
+    tab.click("Save")
+    expect tab.has_text(css("hgroup"), "$150.00 for the whole sheet")
+    expect tab.is_visible("Cutting on Friday")
+  })
+}
+
+test "a steward locks a sheet once it's worth buying, and cuts it" {
+  play(() => {
+    (sam, id) = sam_and_sheet()
+    tab = sam.open_tab("/sheets/{id}")
+    expect tab.is_disabled("Lock the layout")
+    joined("ann").send(ordering(id, blanks(1, 600, 500)))
+    tab.reload()
+    expect tab.is_visible("60% claimed") and tab.is_visible("Worth buying")
+
+    tab.click("Lock the layout")
+    expect tab.is_visible("Locked") and tab.count(css(".space")) == 0
+    tab.click("Mark as cut")
+    tab.click("Not yet")
+    expect tab.is_visible("Locked")
+    tab.click("Mark as cut")
+    tab.click("Yes, it's cut")
+    expect tab.is_visible("Cut") and not tab.is_visible("Cancel sheet")
+  })
+}
+
+test "a steward is stopped once from locking a layout that changed while they looked" {
+  play(() => {
+    ((sam, id), ann) = (sam_and_sheet(), joined("ann"))
+    ann.send(ordering(id, blanks(1, 600, 500)))
+    tab = sam.open_tab("/sheets/{id}")
+    ann.send(ordering(id, blanks(1, 50, 50)))
+    expect becomes_true(15s, () => tab.count(css(".piece")) == 2)
+    tab.click("Lock the layout")
+    expect tab.has_text(css("body"), "has changed since") and tab.is_visible("Open")
+
+    tab.click("Lock the layout")
+    tab.click("Reopen")
+    tab.click("Cancel sheet")
+    tab.click("Yes, cancel it")
+    expect tab.is_visible("Canceled")
+  })
+}
+
+test "a member is offered none of the steward's buttons" {
+  play(() => {
+    (_, id) = sam_and_sheet()
+    tab = joined("ann").open_tab("/")
+    expect not tab.is_visible("Open a sheet") and not tab.is_visible("People")
+    tab.visit("/sheets/{id}")
+    for button in ["Edit", "Lock the layout", "Cancel sheet"] { expect not tab.is_visible(button) }
+    tab.visit("/sheets/{id}/edit")
+    expect tab.is_visible("Only a steward can edit a sheet.")
+    tab.visit("/new-sheet")
+    expect tab.is_visible("Only a steward can open a sheet.")
+  })
+}
