@@ -76,3 +76,6 @@ h1 .badge { vertical-align: middle }
 .chosen-space { display: flex; justify-content: space-between; gap: 0.5rem; padding: 0.4rem 0.6rem; border-radius: var(--radius); background: var(--free-soft) }
 .verdict p { display: flex; gap: 0.4rem; margin: 0 }
 .verdict svg { flex: none; margin-top: 0.2em }
+
+/* Tables */
+td .aside { display: block; color: var(--muted-foreground) }

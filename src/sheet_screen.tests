@@ -1,6 +1,7 @@
 // What a sheet's screen shows, against figures that were worked out by hand.
 import test_tabs { BrowserTab, css }
 import server/scenarios { becomes_true }
+import ../share/measures { Mm }
 import ../share/placing { blanks }
 import ./account { joined }
 import ./fixtures { ordering, sam_and_sheet }
@@ -9,8 +10,8 @@ import ./main { play }
 with scenarios, test_tabs
 
 // Whether the drawing has just one shape of that class there.
-pub fn is_drawn(tab: BrowserTab, class: Str, x: Int, y: Int, width: Int, height: Int) -> Bool {
-  box = "[x='{x}.0'][y='{y}.0'][width='{width}.0'][height='{height}.0']"
+pub fn is_drawn(tab: BrowserTab, class: Str, x: Mm, y: Mm, width: Mm, height: Mm) -> Bool {
+  box = "[x='{x}'][y='{y}'][width='{width}'][height='{height}']"
   tab.count(css(".{class} > rect{box}")) == 1
 }
 
@@ -48,5 +49,26 @@ test "the drawing has each piece and space in its place, and follows other peopl
     expect tab.texts(css(".space .name")) == tab.texts(css(".spaces .letter"))
     expect is_drawn(tab, "space", 710, 0, 290, 200) and is_drawn(tab, "space", 405, 115, 300, 85)
     expect tab.is_visible("22.6% claimed") and tab.is_visible("37.4% more to reach 60%")
+  })
+}
+
+test "the orders are listed with their costs, and a member withdraws only their own" {
+  play(() => {
+    ((_, id), ann, bo) = (sam_and_sheet(), joined("ann"), joined("bo"))
+    tab = ann.open_tab("/sheets/{id}")
+    expect tab.is_visible("Nobody has ordered from this sheet.")
+    ann.send(ordering(id, blanks(2, 300, 200), "Lid"))
+    bo.send(ordering(id, blanks(1, 33.3, 300, may_turn: true), "Secret"))
+    tab.reload()
+    expect tab.texts(css(".orders tbody tr"))
+      == ["ann Lid 300 × 200 mm 2 $48.00 Withdraw", "bo Private 33.3 × 300 mm Turned 1 $3.99"]
+    expect tab.is_visible("They cover $51.99 of the sheet's $200.00.")
+
+    tab.click("Withdraw Lid")
+    tab.click("Keep it")
+    expect tab.count(css(".piece")) == 3
+    tab.click("Withdraw Lid")
+    tab.click("Withdraw it")
+    expect tab.count(css(".piece")) == 1 and is_drawn(tab, "piece", 610, 0, 300, 33.3)
   })
 }

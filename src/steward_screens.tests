@@ -100,3 +100,18 @@ test "a member is offered none of the steward's buttons" {
     expect tab.is_visible("Only a steward can open a sheet.")
   })
 }
+
+test "a steward removes an order, and has to say why" {
+  play(() => {
+    (sam, id) = sam_and_sheet()
+    joined("ann").send(ordering(id, blanks(1, 100, 100), "Lid"))
+    tab = sam.open_tab("/sheets/{id}")
+    tab.click("Remove Lid")
+    tab.type("Reason, which they'll see", " ")
+    tab.click("Remove it")
+    expect tab.is_visible("Give a reason, in up to 200 characters.")
+    tab.type("Reason, which they'll see", "Ordered twice")
+    tab.click("Remove it")
+    expect tab.count(css(".piece")) == 0 and tab.count(css("dialog")) == 0
+  })
+}

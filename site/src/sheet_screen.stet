@@ -7,6 +7,7 @@ import ../../src/sheets { ShownSheet }
 import ./claim_meter { ClaimMeter }
 import ./layout { Shell }
 import ./order_form { OrderForm }
+import ./order_table { OrderTable }
 import ./sheet_map { SheetMap, SpaceList }
 import ./sketch { Preview, Sketch }
 import ./stage_panel { StagePanel }
@@ -24,6 +25,7 @@ view SheetScreen(id: Text) at "/sheets/{id}" in Shell {
     }
   </header>
   <Workbench sheet={@sheet} is_steward={@is_steward}/>
+  <OrderTable sheet={@sheet} is_steward={@is_steward}/>
 }
 
 // The form and the drawing share the sketch, so that a piece appears on the sheet as it's typed.

@@ -1,0 +1,129 @@
+// The orders on a sheet, with buttons to take one off.
+import fields
+import extra/data_table { column }
+import widgets/dialog
+import ../../share/measures { Money }
+import ../../src/orders
+import ../../src/sheets { ShownOrder, ShownSheet }
+import ../../src/steward
+import ./layout { Field }
+import ./words { blank_size, money }
+
+data OrderRow { owner: Text, area: Int, quantity: Int, cost: Money, order: ShownOrder }
+OrderRow is fields.Fields
+
+fn row_for(order: ShownOrder) -> OrderRow {
+  OrderRow {
+    owner: order.owner,
+    area: order.blank.area(),
+    quantity: order.places.size,
+    cost: order.cost,
+    order,
+  }
+}
+
+const columns = [
+  column("owner", "Member"),
+  column("order.label", "Part", cell_class: "wrap"),
+  column("area", "Size"),
+  column("quantity", "Pieces"),
+  column("cost", "Cost"),
+  data_table.actions_column("Actions", width: 110),
+]
+
+pub view OrderTable(sheet: ShownSheet, is_steward: Bool) {
+  live table = data_table.table(sheet.orders.map(row_for), row => row.order.id, columns)
+  var removing: ShownOrder? = none
+
+  <section class="orders">
+    <hgroup>
+      <h2>"Orders"</h2>
+      if not sheet.orders.is_empty() and sheet.stage is not :canceled {
+        covered = sheet.orders.sum(order => order.cost)
+        <p>"They cover {money(covered)} of the sheet's {money(sheet.terms.price)}."</p>
+      }
+    </hgroup>
+    <data_table.Table table={@table} label="Orders" empty="Nobody has ordered from this sheet.">
+      view cell(row, field) {
+        match field {
+          "order.label" => <Part order={row.order}/>
+          "area" => <Size order={row.order}/>
+          "cost" => "{money(row.cost)}"
+          "actions" => if sheet.stage is :open {
+            if row.order.is_mine {
+              <WithdrawButton id={row.order.id} label={row.order.label}/>
+            } else if is_steward {
+              <button
+                class="ghost small"
+                aria-label="Remove {row.order.label}"
+                on.click={@removing = row.order}
+              >
+                "Remove"
+              </button>
+            }
+          }
+          else => "{@table.cell_text(row, field)}"
+        }
+      }
+    </data_table.Table>
+    if @table.page_count > 1 { <data_table.Footer table={@table}/> }
+    if @removing is some(order) {
+      <RemoveDialog key={order.id} sheet_id={sheet.id} order={order} on.close={@removing = none}/>
+    }
+  </section>
+}
+
+view Part(order: ShownOrder) {
+  if order.label.is_empty() { <span class="muted">"Private"</span> } else { {order.label} }
+  if not order.note.is_blank() { <small class="aside">{order.note}</small> }
+}
+
+view Size(order: ShownOrder) {
+  turned = order.places.count(place => place.width() != order.blank.width)
+
+  {blank_size(order.blank)}
+  if turned > 0 {
+    <small class="aside">
+      if turned == order.places.size { "Turned" } else { "{turned} turned" }
+    </small>
+  }
+}
+
+// An order can't be edited, so its id says all that the member saw of it.
+pub view WithdrawButton(id: Str, label: Str) {
+  <button
+    class="ghost small"
+    aria-label="Withdraw {label}"
+    on.click={
+      is_sure = await dialog.confirm(
+        "Withdraw {label}?",
+        detail: "Someone else may then take its place on the sheet.",
+        accept: "Withdraw it",
+        decline: "Keep it",
+        is_destructive: true,
+      )
+
+      if is_sure { await Server.orders.withdraw(id) }
+    }
+  >
+    "Withdraw"
+  </button>
+}
+
+view RemoveDialog(sheet_id: Str, order: ShownOrder, on.close) {
+  <dialog.Dialog aria-label="Remove an order" on.close={on.close()}>
+    <form
+      on.submit={
+        await Server.steward.remove_order(sheet_id, order.id, form)
+        await on.close()
+      }
+    >
+      <h2>"Remove {order.owner}'s {order.label}?"</h2>
+      <Field label="Reason, which they'll see" name="reason" autocomplete="off" required autofocus/>
+      <footer>
+        <button type="button" on.click={on.close()}>"Keep it"</button>
+        <button class="danger">"Remove it"</button>
+      </footer>
+    </form>
+  </dialog.Dialog>
+}
