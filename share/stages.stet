@@ -23,3 +23,6 @@ pub table Stage.description(self) -> Str {
   :cut      => "has been cut"
   :canceled => "has been canceled"
 }
+
+// Where one member's pieces are, once their sheet has been cut.
+pub type Pickup = waiting | ready | collected

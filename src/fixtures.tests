@@ -3,7 +3,7 @@ import calls { ExportCall, Seen }
 import server/scenarios { TestClient }
 import ../share/geometry { Plate, Rect }
 import ../share/placing { Wanted }
-import ../share/stages { Stage }
+import ../share/stages { Pickup, Stage }
 import ../share/terms { Terms }
 import ./orders { Label }
 import ./people { invited }
@@ -42,4 +42,13 @@ pub fn move(steward: TestClient, sheet_id: Str, stages: [Stage]) {
 
 pub fn newest_order(member: TestClient, sheet_id: Str) -> Text {
   member.send(Server.sheets.one(sheet_id)).orders.last()?.id else panic("it has no orders")
+}
+
+// Marks the pieces of the member who has that name.
+pub fn hand_over(steward: TestClient, sheet_id: Str, name: Str, pickup: Pickup) {
+  bundles = steward.send(Server.sheets.one(sheet_id)).bundles
+  theirs = bundles.first_where(bundle => bundle.name == name) else panic("they have no pieces")
+  steward.send(
+    Server.steward.set_pickup(sheet_id, theirs.member_id, Seen.of(theirs.pickup), pickup)
+  )
 }

@@ -3,7 +3,7 @@ import calls
 import ../share/geometry { Blank, Rect, are_apart }
 import ../share/placing { Wanted }
 import ../share/shares
-import ../share/stages { Stage }
+import ../share/stages { Pickup, Stage }
 import ../share/terms { Terms }
 
 pub data Piece { order_id: Text, owner_id: Text, blank: Blank, place: Rect }
@@ -14,6 +14,7 @@ pub data Sheet {
   opened_at: Moment,
   stage: Stage = :open,
   pieces: List<Piece> = [],
+  pickups: Map<Text, Pickup> = Map(),  // by member id
 
   // This goes up when the terms, the stage or the pieces change, so that a steward can only lock or
   // cut the layout that they were looking at.
@@ -25,6 +26,11 @@ pub fn Sheet.places(self) -> List<Rect> { @pieces.map(piece => piece.place) }
 pub fn Sheet.places_of(self, order_id: Str) -> List<Rect> {
   @pieces.filter(piece => piece.order_id == order_id).map(piece => piece.place)
 }
+
+// The ids of the members who have pieces here, in the order that they came.
+pub fn Sheet.owners(self) -> List<Text> { Map.of(@pieces, piece => (piece.owner_id, true)).keys() }
+
+pub fn Sheet.pickup_of(self, member_id: Str) -> Pickup { @pickups.get(member_id) else :waiting }
 
 pub fn Sheet.is_worth_buying(self) -> Bool {
   shares.is_worth_buying(@terms, shares.area_of(@places()))
@@ -90,4 +96,14 @@ pub fn Sheet.set_terms(edit self, terms: Terms) {
 
   @terms = terms
   @revision += 1
+}
+
+// A steward can go back a step too, since it's easy to press the wrong member's button.
+pub fn Sheet.set_pickup(edit self, member_id: Str, pickup: Pickup) {
+  if @stage is not :cut {
+    fail calls.invalid("Pieces can't be ready until their sheet is cut.")
+  }
+
+  if not @owners().has(member_id) { fail calls.not_found("They have no pieces on this sheet.") }
+  @pickups[member_id] = pickup
 }

@@ -49,3 +49,8 @@ pub fn honors_offer(before: Sheet?, after: Sheet?) -> Bool {
       and now.terms.plate == was.terms.plate
       and now.terms.price <= was.terms.price)
 }
+
+pub fn is_ready_only_when_cut(before: Sheet?, after: Sheet?) -> Bool {
+  now = after else return true
+  now.stage is :cut or now.pickups.is_empty() or before?.pickups == now.pickups
+}

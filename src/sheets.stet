@@ -4,7 +4,7 @@ import ../share/geometry { Blank, Rect }
 import ../share/measures { Money }
 import ../share/shares { Share, area_of }
 import ../share/spaces { largest_spaces }
-import ../share/stages { Stage }
+import ../share/stages { Pickup, Stage }
 import ../share/terms { Terms }
 import ./access
 import ./account
@@ -14,6 +14,7 @@ import ./state { State }
 // `label` and `note` are blank unless the user may read them.
 pub data ShownOrder {
   key id: Text,
+  owner_id: Text,
   owner: Text,
   is_mine: Bool,
   blank: Blank,
@@ -21,6 +22,16 @@ pub data ShownOrder {
   cost: Money,
   label: Text,
   note: Text,
+}
+
+// All of one member's pieces on a sheet, which they collect together.
+pub data Bundle {
+  key member_id: Text,
+  name: Text,
+  is_mine: Bool,
+  pieces: Int,
+  cost: Money,
+  pickup: Pickup,
 }
 
 // The orders are oldest first, and the spaces largest first. Only an open sheet lists any spaces.
@@ -33,6 +44,7 @@ pub data ShownSheet {
   is_worth_buying: Bool,
   orders: List<ShownOrder>,
   spaces: List<Rect>,
+  bundles: List<Bundle>,
 }
 
 const spaces_listed = 6
@@ -47,6 +59,7 @@ export query one(user: User, db: State, id: Text) -> ShownSheet {
 
 fn shown(db: State, user: User, id: Str, sheet: Sheet) -> ShownSheet {
   (terms, places) = (sheet.terms, sheet.places())
+  orders = shown_orders(db, user, sheet)
   ShownSheet {
     id,
     revision: sheet.revision,
@@ -54,7 +67,8 @@ fn shown(db: State, user: User, id: Str, sheet: Sheet) -> ShownSheet {
     stage: sheet.stage,
     claimed: shares.share_of(terms, area_of(places)),
     is_worth_buying: sheet.is_worth_buying(),
-    orders: shown_orders(db, user, sheet),
+    bundles: sheet.owners().map(member_id => bundle(sheet, orders, member_id)),
+    orders,
     spaces: if sheet.stage is :open {
       largest_spaces(terms.plate, places, spaces_listed)
     } else {
@@ -74,6 +88,7 @@ fn shown_order(db: State, user: User, sheet: Sheet, piece: Piece) -> ShownOrder 
   places = sheet.places_of(piece.order_id)
   ShownOrder {
     id: piece.order_id,
+    owner_id: piece.owner_id,
     owner: account.name_of(db, piece.owner_id),
     is_mine: piece.owner_id == user.id,
     blank: piece.blank,
@@ -81,5 +96,17 @@ fn shown_order(db: State, user: User, sheet: Sheet, piece: Piece) -> ShownOrder 
     places,
     label: order?.label else "",
     note: order?.note else "",
+  }
+}
+
+fn bundle(sheet: Sheet, orders: [ShownOrder], member_id: Str) -> Bundle {
+  theirs = orders.filter(order => order.owner_id == member_id)
+  Bundle {
+    member_id,
+    name: theirs[0].owner,
+    is_mine: theirs[0].is_mine,
+    pieces: theirs.sum(order => order.places.size),
+    cost: theirs.sum(order => order.cost),
+    pickup: sheet.pickup_of(member_id),
   }
 }

@@ -11,7 +11,7 @@ import ./roles { Role }
 import ./sheet { Sheet }
 import ./sheet_rules {
   adds_only_for, changes_only_while_open, follows_stages, is_locked_in_time, displaces_nothing,
-  honors_offer, removes_only_for,
+  honors_offer, is_ready_only_when_cut, removes_only_for,
 }
 
 // A form shows the message that follows each `where`.
@@ -68,8 +68,11 @@ pub State is saved_state.Stored {
     only_own_name = names.all_changes(before.names, (member_id, _, _) => member_id == tx.user_id)
     tx.guard_rule("only a steward can set someone else's name", only_own_name or is_steward)
 
-    by_steward =
-      sheets.all_new_values(before.sheets, sheet => (sheet.terms, sheet.stage), _ => is_steward)
+    by_steward = sheets.all_new_values(
+      before.sheets,
+      sheet => (sheet.terms, sheet.stage, sheet.pickups),
+      _ => is_steward,
+    )
     kept_by_steward = tx.keeps_rule("only a steward runs a sheet", by_steward)
     proved require kept_by_steward
 
@@ -104,6 +107,10 @@ pub State is saved_state.Stored {
     lock = sheets.all_changes(before.sheets, (_, was, now) => changes_only_while_open(was, now))
     kept_lock = tx.keeps_rule("only an open sheet can be changed", lock)
     proved require kept_lock
+
+    pickups = sheets.all_changes(before.sheets, (_, was, now) => is_ready_only_when_cut(was, now))
+    kept_pickups = tx.keeps_rule("pieces are ready only after their sheet is cut", pickups)
+    proved require kept_pickups
 
     only_own_orders = orders.all_changes(before.orders, (key, _, order) => {
       key.0 == tx.user_id and (order?.owner else key.0) == key.0

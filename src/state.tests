@@ -144,3 +144,12 @@ test "only a steward says why an order was removed" {
   expect broken_rule(State {}, "ann", db => db.removals.put("1", removal))
     == "only a steward says why an order was removed"
 }
+
+test "only a steward marks pieces ready, and only after their sheet is cut" {
+  expect rule_against("sam", anns_sheet(:cut), sheet => sheet.pickups["ann"] = :ready) is none
+  expect rule_against("ann", anns_sheet(:cut), sheet => sheet.pickups["ann"] = :ready)
+    == "only a steward runs a sheet"
+  uncut = anns_sheet(each(:open, :locked, :canceled))
+  expect rule_against("sam", uncut, sheet => sheet.pickups["ann"] = :ready)
+    == "pieces are ready only after their sheet is cut"
+}

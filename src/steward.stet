@@ -2,7 +2,7 @@
 import calls { Edit, Seen }
 import server/backend { Staff, Tx }
 import server/private_rows { Private }
-import ../share/stages { Stage }
+import ../share/stages { Pickup, Stage }
 import ../share/terms { Terms }
 import ./access
 import ./sheet { Sheet }
@@ -46,5 +46,20 @@ export mutation set_stage(_: Staff, edit db: State, id: Text, seen: Seen<Int>, s
   var sheet = access.sheet(db, id)
   seen.check_unchanged(sheet.revision)
   sheet.move_to(stage)
+  db.sheets.put(id, sheet)
+}
+
+// Marks all of one member's pieces on a sheet.
+export mutation set_pickup(
+  _: Staff,
+  edit db: State,
+  id: Text,
+  member_id: Text,
+  seen: Seen<Pickup>,
+  pickup: Pickup,
+) {
+  var sheet = access.sheet(db, id)
+  seen.check_unchanged(sheet.pickup_of(member_id))
+  sheet.set_pickup(member_id, pickup)
   db.sheets.put(id, sheet)
 }

@@ -8,6 +8,7 @@ import ./claim_meter { ClaimMeter }
 import ./layout { Shell }
 import ./order_form { OrderForm }
 import ./order_table { OrderTable }
+import ./pickups { Pickups }
 import ./sheet_map { SheetMap, SpaceList }
 import ./sketch { Preview, Sketch }
 import ./stage_panel { StagePanel }
@@ -54,6 +55,7 @@ view Workbench(sheet: ShownSheet, is_steward: Bool) {
       if @is_open {
         <OrderForm sheet={sheet} sketch={edit @sketch} preview={@preview}/>
       }
+      if sheet.stage is :cut { <Pickups sheet={sheet} is_steward={is_steward}/> }
     </aside>
   </div>
 }

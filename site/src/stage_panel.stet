@@ -10,7 +10,7 @@ pub view StagePanel(sheet: ShownSheet, is_steward: Bool) {
   match sheet.stage {
     :open => if not sheet.terms.note.is_blank() { <p class="sheet-note">{sheet.terms.note}</p> }
     :locked => <p>"The layout is locked, and the sheet is waiting to be cut."</p>
-    :cut => <p>"This sheet has been cut. You'll get an email when your pieces are ready."</p>
+    :cut => <p>"This sheet has been cut."</p>
     :canceled => <p>"This sheet was canceled. Nothing will be cut, and nothing is owed."</p>
   }
   if is_steward and sheet.stage is :open | :locked { <StageButtons sheet={sheet}/> }

@@ -1,0 +1,84 @@
+// Handing out the pieces of a sheet that has been cut.
+import calls
+import icons { Icon }
+import ../../share/stages { Pickup }
+import ../../src/sheets { Bundle, ShownSheet }
+import ../../src/steward
+import ./words { money }
+
+pub view Pickups(sheet: ShownSheet, is_steward: Bool) {
+  if sheet.bundles.first_where(bundle => bundle.is_mine) is some(mine) {
+    <OwnPickup bundle={mine}/>
+  }
+  if is_steward {
+    collected = sheet.bundles.count(bundle => bundle.pickup is :collected)
+    <section class="card stack pickups">
+      <hgroup>
+        <h2>"Hand out the pieces"</h2>
+        <p>"{collected} of {sheet.bundles.size.with_noun("member", "members")} collected"</p>
+      </hgroup>
+      <ul class="list">
+        for bundle in sheet.bundles { <BundleRow sheet_id={sheet.id} bundle={bundle}/> }
+      </ul>
+    </section>
+  }
+}
+
+fn contents(bundle: Bundle) -> Text {
+  "{bundle.pieces.with_noun("piece", "pieces")} · {money(bundle.cost)}"
+}
+
+view OwnPickup(bundle: Bundle) {
+  <div class="alert own-pickup" class.success={bundle.pickup is :ready}>
+    <p>
+      <strong>
+        match bundle.pickup {
+          :waiting => "Your pieces aren't ready yet."
+          :ready => "Your pieces are ready to collect."
+          :collected => "You've collected your pieces."
+        }
+      </strong>
+      <br/>
+      {contents(bundle)}
+    </p>
+  </div>
+}
+
+view BundleRow(sheet_id: Str, bundle: Bundle) {
+  live decision = calls.deciding_on(bundle.pickup)
+
+  fn mark(pickup: Pickup) {
+    await Server.steward.set_pickup(sheet_id, bundle.member_id, @decision.seen, pickup)
+  }
+
+  <li>
+    <div>{bundle.name} <small>{contents(bundle)}</small></div>
+    match bundle.pickup {
+      :waiting => <button
+        class="small primary"
+        aria-label="Mark ready for {bundle.name}"
+        on.click={await mark(:ready)}
+      >
+        "Mark ready"
+      </button>
+      :ready => <button
+        class="small"
+        aria-label="Mark collected by {bundle.name}"
+        on.click={await mark(:collected)}
+      >
+        "Mark collected"
+      </button>
+      :collected => <span class="badge success">"Collected"</span>
+    }
+    if bundle.pickup is not :waiting {
+      <button
+        class="ghost icon small"
+        aria-label="Undo for {bundle.name}"
+        data-tip="Undo"
+        on.click={await mark(if bundle.pickup is :ready { :waiting } else { :ready })}
+      >
+        <Icon name={icons.undo_2}/>
+      </button>
+    }
+  </li>
+}
