@@ -79,3 +79,17 @@ h1 .badge { vertical-align: middle }
 
 /* Tables */
 td .aside { display: block; color: var(--muted-foreground) }
+
+/* The first screen */
+.finder { display: flex; flex-wrap: wrap; align-items: center; gap: 0.6rem 1.25rem; padding: 0.75rem 1rem; border-radius: var(--radius); background: var(--secondary) }
+.finder strong { display: flex; align-items: center; gap: 0.5rem }
+.finder > div > label { display: flex; align-items: center; gap: 0.5rem; white-space: nowrap }
+.finder > div input { width: 4.5rem; background: var(--card) }
+.sheet-cards { display: grid; grid-template-columns: repeat(auto-fill, minmax(min(19rem, 100%), 1fr)); gap: 1rem }
+.sheet-card { position: relative; display: grid; align-content: start; gap: 0.85rem }
+.sheet-card:hover { border-color: var(--ring) }
+.sheet-card :is(h3, p) { margin: 0; overflow-wrap: anywhere }
+.sheet-card .claim-meter p { margin-bottom: 0.4rem }
+.sheet-card .drawing { height: 10rem; overflow: visible }
+.sheet-card a { color: inherit; text-decoration: none }
+.sheet-card a::after { content: ""; position: absolute; inset: 0 }

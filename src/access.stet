@@ -10,8 +10,14 @@ import ./state { Order, State }
 
 pub fn is_steward(user: User) -> Bool { user.role >= Role.steward.rank() }
 
-// Every member may see every sheet. These are by id, newest first.
-pub fn sheets(db: State) -> List<(Text, Sheet)> { db.sheets.all().reversed().to_list() }
+// Every member may see every sheet. These two lists are by id, newest first.
+pub fn sheets_under_way(db: State) -> List<(Text, Sheet)> {
+  db.sheets.all_by(it => it.under_way).reversed().to_list()
+}
+
+pub fn finished_sheets(db: State) -> List<(Text, Sheet)> {
+  db.sheets.all().reversed().to_list().filter(((_, sheet)) => sheet.is_finished())
+}
 
 pub fn sheet(db: State, id: Str) -> Sheet {
   db.sheets.get(id) else fail calls.not_found("There's no such sheet.")

@@ -32,6 +32,10 @@ pub fn Sheet.owners(self) -> List<Text> { Map.of(@pieces, piece => (piece.owner_
 
 pub fn Sheet.pickup_of(self, member_id: Str) -> Pickup { @pickups.get(member_id) else :waiting }
 
+pub fn Sheet.is_finished(self) -> Bool {
+  @stage is :canceled or (@stage is :cut and @owners().all(id => @pickup_of(id) is :collected))
+}
+
 pub fn Sheet.is_worth_buying(self) -> Bool {
   shares.is_worth_buying(@terms, shares.area_of(@places()))
 }

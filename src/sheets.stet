@@ -1,6 +1,7 @@
 // What every member sees of the sheets.
+import fields
 import server/backend { User }
-import ../share/geometry { Blank, Rect }
+import ../share/geometry { Blank, Plate, Rect }
 import ../share/measures { Money }
 import ../share/shares { Share, area_of }
 import ../share/spaces { largest_spaces }
@@ -47,10 +48,34 @@ pub data ShownSheet {
   bundles: List<Bundle>,
 }
 
+pub data PastSheet {
+  id: Text,
+  metal: Text,
+  plate: Plate,
+  price: Money,
+  opened_at: Moment,
+  stage: Stage,
+  claimed: Share,
+}
+
+pub PastSheet is fields.Fields
+
 const spaces_listed = 6
 
 export query current(user: User, db: State) -> List<ShownSheet> {
-  access.sheets(db).map(((id, sheet)) => shown(db, user, id, sheet))
+  access.sheets_under_way(db).map(((id, sheet)) => shown(db, user, id, sheet))
+}
+
+export query past(_user: User, db: State) -> List<PastSheet> {
+  access.finished_sheets(db).map(((id, sheet)) => PastSheet {
+    id,
+    metal: sheet.terms.metal,
+    plate: sheet.terms.plate,
+    price: sheet.terms.price,
+    opened_at: sheet.opened_at,
+    stage: sheet.stage,
+    claimed: shares.share_of(sheet.terms, area_of(sheet.places())),
+  })
 }
 
 export query one(user: User, db: State, id: Text) -> ShownSheet {

@@ -30,10 +30,19 @@ pub type Reason = Text
 // Why a steward took an order off its sheet.
 pub data Removal { reason: Reason }
 
+// `under_way` has the sheets that aren't finished, by when they were opened.
+pub data SheetIndexes { under_way: store.Index<Moment> }
+
+pub SheetIndexes is store.Indexes<Text, Sheet> {
+  fn add_keys(edit self, _id: Text, sheet: Sheet) {
+    if not sheet.is_finished() { @under_way.add(sheet.opened_at) }
+  }
+}
+
 pub type State {
   // By user id. Show these to others, and not email addresses.
   pub names: store.Table<Text, UserName> = store.Table(),
-  pub sheets: store.Table<Text, Sheet> = store.Table(),  // by id
+  pub sheets: store.Table<Text, Sheet, store.InMemory, SheetIndexes> = store.Table(),  // by id
 
   // By the owner's id, and then the order's.
   pub orders: store.Table<(Text, Text), Private<Order>> = store.Table(),

@@ -43,6 +43,10 @@ pub view Shell(children: view()) in Layout {
           <Icon name={icons.layers}/>
           "Sheets"
         </a>
+        <a href="/past" aria-current={if @section == "past" { "page" }}>
+          <Icon name={icons.archive}/>
+          "Past sheets"
+        </a>
         if @is_steward {
           <a href="/people" aria-current={if @section == "people" { "page" }}>
             <Icon name={icons.users}/>

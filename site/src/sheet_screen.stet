@@ -1,7 +1,7 @@
 // One sheet: its drawing, the room that's left on it, and its orders.
 import icons { Icon }
 import ../../share/geometry { Rect }
-import ../../share/measures { mm_text }
+import ../../share/measures { Length, mm_text }
 import ../../src/account
 import ../../src/sheets { ShownSheet }
 import ./claim_meter { ClaimMeter }
@@ -14,7 +14,13 @@ import ./sketch { Preview, Sketch }
 import ./stage_panel { StagePanel }
 import ./words { StageBadge, money, plate_size }
 
-view SheetScreen(id: Text) at "/sheets/{id}" in Shell {
+// The query string has the part that the member was looking for room for, if any.
+view SheetScreen(
+  id: Text,
+  width: Length? = none,
+  height: Length? = none,
+  may_turn: Bool = false,
+) at "/sheets/{id}" in Shell {
   live sheet = await Server.sheets.one(id)
   live is_steward = await Server.account.is_steward()
 
@@ -25,13 +31,13 @@ view SheetScreen(id: Text) at "/sheets/{id}" in Shell {
       <a class="button" href="/sheets/{id}/edit"><Icon name={icons.pencil}/>"Edit"</a>
     }
   </header>
-  <Workbench sheet={@sheet} is_steward={@is_steward}/>
+  <Workbench sheet={@sheet} is_steward={@is_steward} first={Sketch { width, height, may_turn }}/>
   <OrderTable sheet={@sheet} is_steward={@is_steward}/>
 }
 
 // The form and the drawing share the sketch, so that a piece appears on the sheet as it's typed.
-view Workbench(sheet: ShownSheet, is_steward: Bool) {
-  var sketch = Sketch {}
+view Workbench(sheet: ShownSheet, is_steward: Bool, first: Sketch) {
+  var sketch = first
   live is_open = sheet.stage is :open
   live preview: Preview = if @is_open { @sketch.preview(sheet) } else { :unfinished }
 
