@@ -6,7 +6,7 @@ import server/backend { User }
 import server/private_rows { Private }
 import ./roles { Role }
 import ./sheet { Sheet }
-import ./state { Order, State }
+import ./state { Order, Removal, State }
 
 pub fn is_steward(user: User) -> Bool { user.role >= Role.steward.rank() }
 
@@ -25,11 +25,21 @@ pub fn sheet(db: State, id: Str) -> Sheet {
 
 // Returns none if there's no such order, or the user may not read it.
 pub fn order(db: State, user: User, owner_id: Str, id: Str) -> Order? {
-  read_order(user, try db.orders.get((owner_id, id)))
+  read_private(user, try db.orders.get((owner_id, id)))
 }
 
-// This is the only way to look inside an order, as main.stet claims.
-pub fn read_order(user: User, stored: Private<Order>) -> Order? {
+// These are by id, newest first.
+pub fn own_orders(db: State, user: User) -> List<(Text, Order)> {
+  rows = db.orders.all().under(user.id).reversed().to_list()
+  rows.filter_map(((key, stored)) => some((copy key.1, try read_private(user, stored))))
+}
+
+pub fn removal(db: State, user: User, order_id: Str) -> Removal? {
+  read_private(user, try db.removals.get(order_id))
+}
+
+// This is the only way to look inside a private row, as main.stet claims.
+pub fn read_private<T: Copy>(user: User, stored: Private<T>) -> T? {
   claim (result is not none) == (stored.owner == user.id or user.role >= Role.steward.rank())
 
   if stored.owner != user.id and not is_steward(user) { return none }

@@ -17,8 +17,8 @@ import ./people
 import ./routes
 import ./state { database }
 
-// Only access.read_order can look inside a saved order.
-claim never uses private_rows.read_as except [access.read_order]
+// Only access.read_private can look inside an order, or the reason why one was removed.
+claim never uses private_rows.read_as except [access.read_private]
 
 fn main() {
   system.private_file_modes()  // so that this machine's other users can't read what it saves

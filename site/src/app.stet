@@ -4,6 +4,7 @@ import site
 import ./layout { Layout }
 import ./account_screen
 import ./home_screen
+import ./my_pieces_screen
 import ./past_screen
 import ./people_screen
 import ./reset_screens

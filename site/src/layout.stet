@@ -43,6 +43,10 @@ pub view Shell(children: view()) in Layout {
           <Icon name={icons.layers}/>
           "Sheets"
         </a>
+        <a href="/my-pieces" aria-current={if @section == "my-pieces" { "page" }}>
+          <Icon name={icons.package}/>
+          "My pieces"
+        </a>
         <a href="/past" aria-current={if @section == "past" { "page" }}>
           <Icon name={icons.archive}/>
           "Past sheets"

@@ -1,0 +1,76 @@
+// Everything that a member has ordered.
+import extra/data_table { DataTable, column }
+import ../../src/my_pieces { OwnOrder, Progress }
+import ./layout { Shell }
+import ./order_table { WithdrawButton }
+import ./words { blank_size, money }
+
+const columns = [
+  column("label", "Part", cell_class: "wrap"),
+  column("metal", "Sheet"),
+  column("blank.width", "Size"),
+  column("quantity", "Pieces"),
+  column("cost", "Cost"),
+  column("progress", "Status", cell_class: "wrap"),
+  data_table.actions_column("Actions", width: 110),
+]
+
+view MyPiecesScreen() at "/my-pieces" in Shell {
+  live orders = await Server.my_pieces.list()
+  live table = data_table.table(@orders, order => order.id, columns)
+
+  <title>"My pieces"</title>
+  <h1>"My pieces"</h1>
+  if @orders.is_empty() {
+    <p class="empty">
+      "You haven't ordered anything yet. " <a href="/">"Find a sheet with room."</a>
+    </p>
+    return
+  }
+  <Totals orders={@orders}/>
+  <DataTable table={@table} label="My orders">
+    view cell(order, field) {
+      match field {
+        "metal" => <a href="/sheets/{order.sheet_id}">{order.metal}</a>
+        "blank.width" => "{blank_size(order.blank)}"
+        "cost" => "{money(order.cost)}"
+        "progress" => <Status order={order}/>
+        "actions" => if order.progress is :ordered {
+          <WithdrawButton id={order.id} label={order.label}/>
+        }
+        else => "{@table.cell_text(order, field)}"
+      }
+    }
+  </DataTable>
+}
+
+view Totals(orders: [OwnOrder]) {
+  <dl class="stats">
+    <Total title="Ready to collect" orders={orders} among={[:ready]}/>
+    <Total title="Being cut" orders={orders} among={[:locked, :cut]}/>
+    <Total title="On open sheets" orders={orders} among={[:ordered]}/>
+  </dl>
+}
+
+view Total(title: Str, orders: [OwnOrder], among: [Progress]) {
+  counted = orders.filter(order => among.has(order.progress))
+
+  <div>
+    <dt>{title}</dt>
+    <dd>{counted.sum(order => order.quantity).with_noun("piece", "pieces")}</dd>
+    <dd>{money(counted.sum(order => order.cost))}</dd>
+  </div>
+}
+
+view Status(order: OwnOrder) {
+  match order.progress {
+    :ordered => <span class="badge">"Ordered"</span>
+    :locked => <span class="badge warning">"Waiting to be cut"</span>
+    :cut => <span class="badge hue-1">"Cut, not ready yet"</span>
+    :ready => <span class="badge success">"Ready to collect"</span>
+    :collected => <span class="muted">"Collected"</span>
+    :removed => <span class="badge danger">"Removed by a steward"</span>
+    :canceled => <span class="badge danger">"Sheet canceled"</span>
+  }
+  if order.reason is some(reason) { <small class="aside">{reason}</small> }
+}

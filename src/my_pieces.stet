@@ -1,0 +1,61 @@
+// A member's orders on every sheet, and how far each has got.
+import fields
+import server/backend { User }
+import ../share/geometry { Blank }
+import ../share/measures { Money }
+import ../share/shares { area_of, cost_of }
+import ../share/stages { Pickup, Stage }
+import ./access
+import ./state { Order, State }
+
+pub type Progress = ready | cut | locked | ordered | collected | removed | canceled
+
+// An order that won't be cut costs nothing. `reason` is why a steward removed it, if one did.
+pub data OwnOrder {
+  id: Text,
+  label: Text,
+  sheet_id: Text,
+  metal: Text,
+  blank: Blank,
+  quantity: Int,
+  cost: Money,
+  progress: Progress,
+  reason: Text?,
+}
+
+pub OwnOrder is fields.Fields
+
+// The newest is first.
+export query list(user: User, db: State) -> List<OwnOrder> {
+  access.own_orders(db, user).map(((id, order)) => describe(db, user, id, order))
+}
+
+fn describe(db: State, user: User, id: Str, order: Order) -> OwnOrder {
+  sheet = access.sheet(db, order.sheet_id)
+  reason = access.removal(db, user, id)?.reason
+  OwnOrder {
+    id,
+    label: order.label,
+    sheet_id: order.sheet_id,
+    metal: sheet.terms.metal,
+    blank: order.blank,
+    quantity: order.quantity,
+    cost: if sheet.stage is :canceled {
+      0
+    } else {
+      cost_of(sheet.terms, area_of(sheet.places_of(id)))
+    },
+    progress: progress_of(reason is not none, sheet.stage, sheet.pickup_of(user.id)),
+    reason,
+  }
+}
+
+table progress_of(is_removed: Bool, stage: Stage, pickup: Pickup) -> Progress {
+  true | _         | _          => :removed
+  _    | :canceled | _          => :canceled
+  _    | :open     | _          => :ordered
+  _    | :locked   | _          => :locked
+  _    | :cut      | :waiting   => :cut
+  _    | :cut      | :ready     => :ready
+  _    | :cut      | :collected => :collected
+}
