@@ -4,6 +4,7 @@ import server/http
 import ./account
 import ./account_mail
 import ./my_pieces
+import ./notices
 import ./orders
 import ./people
 import ./reset
@@ -30,6 +31,7 @@ pub fn add(edit router: backend.Router) {
   backend.add_sign_out(edit router, database)
   router.background(() => account_mail.send_codes(database))
   router.background(() => account_mail.send_links(database))
+  router.background(() => notices.send_all())
 }
 
 // Says who sent each request.

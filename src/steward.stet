@@ -5,6 +5,7 @@ import server/private_rows { Private }
 import ../share/stages { Pickup, Stage }
 import ../share/terms { Terms }
 import ./access
+import ./notices
 import ./sheet { Sheet }
 import ./state { Removal, State }
 
@@ -29,6 +30,7 @@ export mutation set_terms(_: Staff, edit db: State, id: Text, change: Edit<Terms
 export mutation remove_order(
   _: Staff,
   edit db: State,
+  edit tx: Tx,
   sheet_id: Text,
   order_id: Text,
   reason: Reason,
@@ -39,13 +41,25 @@ export mutation remove_order(
   sheet.remove_order(owner_id, order_id)
   db.sheets.put(sheet_id, sheet)
   db.removals.put(order_id, Private(owner_id, Removal { reason }))
+  notices.tell(edit tx, owner_id, sheet_id, :removed)
 }
 
 // Locks, reopens, cuts or cancels a sheet, if it's still at the revision that the steward saw.
-export mutation set_stage(_: Staff, edit db: State, id: Text, seen: Seen<Int>, stage: Stage) {
+export mutation set_stage(
+  _: Staff,
+  edit db: State,
+  edit tx: Tx,
+  id: Text,
+  seen: Seen<Int>,
+  stage: Stage,
+) {
   var sheet = access.sheet(db, id)
   seen.check_unchanged(sheet.revision)
   sheet.move_to(stage)
+  if stage is :canceled {
+    for owner_id in sheet.owners() { notices.tell(edit tx, owner_id, id, :canceled) }
+  }
+
   db.sheets.put(id, sheet)
 }
 
@@ -53,13 +67,16 @@ export mutation set_stage(_: Staff, edit db: State, id: Text, seen: Seen<Int>, s
 export mutation set_pickup(
   _: Staff,
   edit db: State,
+  edit tx: Tx,
   id: Text,
   member_id: Text,
   seen: Seen<Pickup>,
   pickup: Pickup,
 ) {
   var sheet = access.sheet(db, id)
-  seen.check_unchanged(sheet.pickup_of(member_id))
+  was = sheet.pickup_of(member_id)
+  seen.check_unchanged(was)
   sheet.set_pickup(member_id, pickup)
   db.sheets.put(id, sheet)
+  if was is :waiting and pickup is :ready { notices.tell(edit tx, member_id, id, :ready) }
 }

@@ -40,6 +40,7 @@ view OwnPickup(bundle: Bundle) {
       </strong>
       <br/>
       {contents(bundle)}
+      if bundle.pickup is :waiting { " · We'll email you." }
     </p>
   </div>
 }

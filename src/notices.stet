@@ -1,0 +1,64 @@
+// Mails a member when a steward does something that they'd otherwise have to keep checking for.
+import json { Json }
+import smtp
+import server/backend { Tx }
+import server/jobs
+import server/mail
+import ./mail_settings { Mailer }
+import ./state { database }
+
+pub type News = ready | removed | canceled
+
+data Notice { member_id: Text, sheet_id: Text, news: News }
+
+News is Json
+Notice is Json { is_saved = true }
+
+data Notices {}
+
+Notices is jobs.Queue {
+  name = "notices"
+  Value = Notice
+}
+
+// The notice is saved in the same change as the news, so a crash can't lose it.
+pub fn tell(edit tx: Tx, member_id: Str, sheet_id: Str, news: News) {
+  Notices {}.add(edit tx, member_id, Notice { member_id, sheet_id, news })
+}
+
+// Sends notices until the server stops. account_mail.stet logs what's wrong with the settings.
+pub fn send_all() {
+  mailer = mail_settings.mailer() catch _ { return }
+  site_url = mail_settings.site_url() catch _ { return }
+  Notices {}.run_calls(database, :one_peer, job => send(mailer, site_url, job))
+}
+
+fn send(mailer: Mailer, site_url: Href, job: jobs.Job<Notice>) {
+  notice = job.value
+  member = database.members().get(notice.member_id) else return
+  address = smtp.Address.parse_international(member.name) else return
+  sheet = database.state().sheets.get(notice.sheet_id) else panic("no sheet is deleted")
+  link: Href = "{site_url}/my-pieces"
+  message = smtp.Mail {
+    sender: smtp.Mailbox { name: "", address: mailer.sender },
+    to: [smtp.Mailbox { name: "", address }],
+    subject: subject_of(notice.news),
+    text: "{text_of(notice.news, sheet.terms.metal)}\n\n{link}\n",
+  }
+
+  jobs.require_sent(mail.try_send_smtp(mailer.relay, job.idempotency_key, message))
+}
+
+table subject_of(news: News) -> Str {
+  :ready    => "Your pieces are ready"
+  :removed  => "A steward removed your order"
+  :canceled => "A sheet that you ordered from was canceled"
+}
+
+fn text_of(news: News, metal: Str) -> Text {
+  match news {
+    :ready => "Your pieces of {metal} have been cut, and are ready to collect."
+    :removed => "Your order for {metal} won't be cut. The steward's reason is in your list."
+    :canceled => "The sheet of {metal} won't be cut, and you owe nothing for it."
+  }
+}

@@ -1,0 +1,46 @@
+import server/scenarios { Checkpoint, checkpoint, last_as_reply, wait }
+import ../share/placing { blanks }
+import ./account { joined }
+import ./fixtures { hand_over, move, newest_order, ordering, sam_and_sheet }
+import ./main { play }
+import ./steward
+
+with scenarios
+
+fn mail_count(since: Checkpoint, name: Str) -> Int {
+  since.outgoing_calls("MAIL {name}@example.com").size
+}
+
+fn last_mail(since: Checkpoint, name: Str) -> Text {
+  "{last_as_reply(since.outgoing_calls("MAIL {name}@example.com")).body}"
+}
+
+test "a member is mailed when their own pieces are ready, but not again after an undo" {
+  play(() => {
+    ((sam, id), ann, bo) = (sam_and_sheet(), joined("ann"), joined("bo"))
+    ann.send(ordering(id, blanks(2, 300, 500)))
+    bo.send(ordering(id, blanks(1, 100, 100)))
+    since = checkpoint()
+    move(sam, id, [:locked, :cut])
+    hand_over(sam, id, "ann", :ready)
+    hand_over(sam, id, "ann", :collected)
+    hand_over(sam, id, "ann", :ready)
+    wait(1m)
+    expect mail_count(since, "ann") == 1 and mail_count(since, "bo") == 0
+    expect last_mail(since, "ann").contains("Your pieces of Mild steel, 2 mm have been cut")
+    expect last_mail(since, "ann").contains("https://app.example/my-pieces")
+  })
+}
+
+test "a member is mailed once if their order is removed, or their sheet is canceled" {
+  play(() => {
+    ((sam, id), ann, bo) = (sam_and_sheet(), joined("ann"), joined("bo"))
+    for member in [copy ann, ann, bo] { member.send(ordering(id, blanks(1, 100, 100))) }
+    since = checkpoint()
+    sam.send(Server.steward.remove_order(id, newest_order(sam, id), "Ordered by mistake"))
+    move(sam, id, [:canceled])
+    wait(1m)
+    expect mail_count(since, "ann") == 1 and last_mail(since, "ann").contains("you owe nothing")
+    expect mail_count(since, "bo") == 1 and last_mail(since, "bo").contains("The steward's reason")
+  })
+}
