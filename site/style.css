@@ -93,3 +93,9 @@ td .aside { display: block; color: var(--muted-foreground) }
 .sheet-card .drawing { height: 10rem; overflow: visible }
 .sheet-card a { color: inherit; text-decoration: none }
 .sheet-card a::after { content: ""; position: absolute; inset: 0 }
+
+/* The cut list is drawn in outline, to save ink. */
+.cut-drawing { max-height: 55vh }
+.cut-drawing .piece { fill: var(--card); stroke: var(--foreground); stroke-width: 1 }
+.cut-drawing .piece text { fill: var(--foreground) }
+@media print { .screen-only { display: none } }

@@ -66,7 +66,16 @@ test "no screen is wider than a phone" with scenarios, test_tabs {
     shop = busy_workshop()
     tab = shop.steward.open_tab("/")
     tab.resize(390, 800)
-    for address in ["/", "/sheets/{shop.filling}", "/sheets/{shop.done}"] {
+    (filling, done) = ("/sheets/{shop.filling}", "/sheets/{shop.done}")
+    for address in [
+      "/",
+      "/my-pieces",
+      "/past",
+      filling,
+      "{filling}/edit",
+      done,
+      "{done}/cut-list",
+    ] {
       tab.visit(address)
       expect not tab.overflows_horizontally(css("html"))
     }

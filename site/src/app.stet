@@ -3,6 +3,7 @@ import calls { CallError }
 import site
 import ./layout { Layout }
 import ./account_screen
+import ./cut_list_screen
 import ./home_screen
 import ./my_pieces_screen
 import ./past_screen

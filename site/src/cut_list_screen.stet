@@ -1,0 +1,120 @@
+// What a steward takes to the machine: each piece by row, with where it is and whose it is.
+import browser
+import fields
+import icons { Icon }
+import extra/data_table { column }
+import ../../share/geometry { Rect }
+import ../../share/measures { mm_text }
+import ../../share/rows { rows_of }
+import ../../src/sheets { ShownSheet }
+import ./drawing { Drawing, RowLines, Shape }
+import ./dxf
+import ./layout { Shell }
+import ./sketch { places_on }
+import ./words { plate_size, rect_size }
+
+// `mark` is the row and the position in it, as in "2.3", for writing on the piece.
+data Cut { key mark: Text, owner: Text, label: Text, note: Text, place: Rect, is_turned: Bool }
+Cut is fields.Fields
+
+fn cuts_on(sheet: ShownSheet) -> List<Cut> {
+  var pieces = List<Cut>()
+  for order in sheet.orders {
+    for place in order.places {
+      is_turned = place.width() != order.blank.width
+      pieces.push(Cut {
+        mark: "",
+        owner: order.owner,
+        label: order.label,
+        note: order.note,
+        place,
+        is_turned,
+      })
+    }
+  }
+
+  pieces.sort_by(cut => (cut.place.top, cut.place.left))
+  var cuts = List<Cut>()
+  for row_index, row in rows_of(places_on(sheet), sheet.terms.plate.gap) {
+    for i, cut in pieces.filter(piece => row.holds(piece.place)) {
+      cuts.push(Cut { ..cut, mark: "{row_index + 1}.{i + 1}" })
+    }
+  }
+
+  cuts
+}
+
+const columns = [
+  column("mark", "Mark", sortable: false),
+  column("owner", "Member"),
+  column("label", "Part", cell_class: "wrap"),
+  column("size", "Size as it lies", numeric: true, has_data: false),
+  column("place.left", "From left"),
+  column("place.top", "From top"),
+]
+
+view CutListScreen(id: Text) at "/sheets/{id}/cut-list" in Shell {
+  live sheet = await Server.sheets.one(id)
+  live plate = @sheet.terms.plate
+  live cuts = cuts_on(@sheet)
+
+  <title>"Cut list: {@sheet.terms.metal}"</title>
+  <header>
+    <hgroup>
+      <h1>"Cut list: " <a href="/sheets/{id}">{@sheet.terms.metal}</a></h1>
+      <p>
+        "{plate_size(@plate)} · {mm_text(@plate.gap)} mm cutting gap · "
+        {@cuts.size.with_noun("piece", "pieces")}
+      </p>
+    </hgroup>
+    if @sheet.stage is :locked | :cut { <TakeAway sheet={@sheet}/> }
+  </header>
+  if @sheet.stage is :open | :canceled {
+    <p class="alert warning">
+      "Don't cut from this list. This sheet {@sheet.stage.description()}."
+    </p>
+  }
+  <Drawing class="cut-drawing" plate={@plate} role="img" aria-label="The pieces, by their marks">
+    <RowLines plate={@plate} places={places_on(@sheet)}/>
+    for cut in @cuts {
+      <Shape class="piece" plate={@plate} place={cut.place} name={cut.mark}/>
+    }
+  </Drawing>
+  <CutTable cuts={@cuts}/>
+}
+
+view TakeAway(sheet: ShownSheet) {
+  fn download() {
+    text = dxf.outlines(sheet.terms.plate, places_on(sheet))
+    Files.download(File([text], "{sheet.terms.metal}.dxf"))
+  }
+
+  <div class="row screen-only">
+    <button on.click={Window.print()}><Icon name={icons.printer}/>"Print"</button>
+    <button class="primary" on.click={download()}>
+      <Icon name={icons.download}/>"Download DXF"
+    </button>
+  </div>
+}
+
+view CutTable(cuts: List<Cut>) {
+  live table = data_table.table(cuts, cut => cut.mark, columns, is_paged: false)
+
+  <data_table.Table table={@table} label="Pieces to cut" empty="This sheet has no pieces.">
+    view cell(cut, field) {
+      match field {
+        "label" => {
+          "{cut.label}"
+          if not cut.note.is_blank() { <small class="aside">{cut.note}</small> }
+        }
+        "size" => {
+          "{rect_size(cut.place)}"
+          if cut.is_turned { <small class="aside">"Turned"</small> }
+        }
+        "place.left" => "{mm_text(cut.place.left)} mm"
+        "place.top" => "{mm_text(cut.place.top)} mm"
+        else => "{@table.cell_text(cut, field)}"
+      }
+    }
+  </data_table.Table>
+}

@@ -1,0 +1,56 @@
+// What the steward cuts from.
+import test_tabs { css }
+import server/scenarios
+import ../share/placing { blanks }
+import ./account { joined }
+import ./fixtures { move, ordering, sam_and_sheet }
+import ./main { play }
+import ./sheet_screen { is_drawn }
+
+with scenarios, test_tabs
+
+test "the cut list goes row by row, whatever order the pieces were ordered in" {
+  set_time_limit(2m)
+  play(() => {
+    ((sam, id), ann, bo) = (sam_and_sheet(), joined("ann"), joined("bo"))
+    ann.send(ordering(id, blanks(2, 700, 240), "Doors"))
+    bo.send(ordering(id, blanks(1, 80.5, 290, may_turn: true), "Rail"))
+    bo.send(ordering(id, blanks(1, 290, 245), "Sign"))
+    tab = sam.open_tab("/sheets/{id}/cut-list")
+    expect tab.is_visible("Don't cut from this list. This sheet is open for orders.")
+    expect not tab.is_visible("Download DXF")
+
+    move(sam, id, [:locked])
+    tab.visit("/sheets/{id}")
+    tab.click("Cut list")
+    expect tab.texts(css("tbody tr:has(td)")) == [
+      "1.1 ann Doors 700 × 240 mm 0 mm 0 mm",
+      "1.2 bo Rail 290 × 80.5 mm Turned 705 mm 0 mm",
+      "2.1 ann Doors 700 × 240 mm 0 mm 245 mm",
+      "2.2 bo Sign 290 × 245 mm 705 mm 245 mm",
+    ]
+    expect tab.texts(css(".piece .name")) == ["1.1", "1.2", "2.1", "2.2"]
+    expect is_drawn(tab, "piece:last-child", 705, 245, 290, 245)
+  })
+}
+
+test "the DXF has each piece's outline, measured from the bottom left" {
+  set_time_limit(2m)
+  play(() => {
+    (sam, id) = sam_and_sheet()
+    sam.send(ordering(id, blanks(2, 400.5, 400)))
+    move(sam, id, [:locked])
+    tab = sam.open_tab("/sheets/{id}/cut-list")
+    tab.click("Download DXF")
+
+    // A DXF is pairs of lines: a code, and its value. 10 and 20 are a point's x and y.
+    file = copy tab.downloads()[0]
+    text = file.text()
+    pairs = text.lines().chunks(2).map(pair => (Text(pair[0]), Text(pair[1])))
+    expect pairs.filter(pair => pair.0 == "10").map(pair => copy pair.1).join(" ")
+      == "0.0 400.5 400.5 0.0 405.5 806.0 806.0 405.5"
+    expect pairs.filter(pair => pair.0 == "20").map(pair => copy pair.1).join(" ")
+      == "100.0 100.0 500.0 500.0 100.0 100.0 500.0 500.0"
+    expect text.ends_with("0\nEOF\n") and file.name == "Mild steel, 2 mm.dxf"
+  })
+}
