@@ -13,7 +13,6 @@ fieldset[name=code] { display: contents }
 
 .account-link { display: flex; align-items: center; gap: 0.5rem; color: inherit; text-decoration: none }
 .form-card { max-width: 34rem }
-input[readonly] { background: var(--muted); color: var(--muted-foreground) }
 
 /* The drawing */
 :root {
@@ -40,6 +39,7 @@ input[readonly] { background: var(--muted); color: var(--muted-foreground) }
 .space text { fill: var(--free) }
 .sheet-map .space { cursor: pointer }
 .sheet-map .space:is(:hover, .chosen) rect { fill: color-mix(in srgb, var(--free) 14%, var(--free-soft)); stroke-width: 2; stroke-dasharray: none }
+.space.filling text { visibility: hidden }
 .ghost-piece { pointer-events: none }
 .ghost-piece rect { fill: color-mix(in srgb, var(--mine) 22%, var(--card)); stroke: var(--mine); stroke-width: 2; stroke-dasharray: 6 3 }
 .ghost-piece text { fill: var(--foreground) }
@@ -51,13 +51,19 @@ input[readonly] { background: var(--muted); color: var(--muted-foreground) }
 .legend .mine::before { background: var(--mine) }
 .legend .others::before { background: var(--others) }
 .legend .free::before { border: 1px dashed var(--free); background: var(--free-soft) }
+@media (width < 40rem) {
+  .dimension { font-size: 1.25em }
+  .sheet-map .space .name { font-size: 1.9em }
+  .sheet-map .space .size { display: none }
+  .sheet-map .space .name:not(:last-child) { translate: 0 0.6em }
+}
 
 /* A sheet's screen */
 .workbench { display: grid; grid-template-columns: minmax(0, 1fr) 21rem; gap: 1.5rem 2rem; align-items: start }
 @media (width < 56rem) { .workbench { grid-template-columns: minmax(0, 1fr) } }
 h1 .badge { vertical-align: middle }
 .sheet-note { color: var(--muted-foreground); white-space: pre-line; overflow-wrap: anywhere }
-.spaces { display: grid; grid-template-columns: repeat(auto-fill, minmax(12rem, 1fr)); gap: 0.5rem; margin: 0.75rem 0 0; padding: 0; list-style: none }
+.spaces { display: grid; grid-template-columns: repeat(auto-fill, minmax(min(12rem, 45%), 1fr)); gap: 0.5rem; margin: 0.75rem 0 0; padding: 0; list-style: none }
 .spaces button { justify-content: start; gap: 0.65rem; width: 100%; height: auto; padding: 0.4rem }
 .spaces button[aria-pressed=true] { border-color: var(--free); background: var(--free-soft) }
 .letter { display: inline-grid; place-items: center; flex: none; width: 1.75rem; height: 1.75rem; border: 1px dashed var(--free); border-radius: 3px; color: var(--free) }
@@ -73,21 +79,27 @@ h1 .badge { vertical-align: middle }
 .fields { display: grid; grid-auto-flow: column; grid-auto-columns: minmax(0, 1fr); gap: 0.6rem; align-items: start }
 .fields input { width: 100%; min-width: 0 }
 .order-form { gap: 0.75rem }
+.order-form > * { margin-block: 0 }
+.order-form .primary { width: 100% }
+.form-card > small { margin-top: -0.75rem }
 .chosen-space { display: flex; justify-content: space-between; gap: 0.5rem; padding: 0.4rem 0.6rem; border-radius: var(--radius); background: var(--free-soft) }
 .verdict p { display: flex; gap: 0.4rem; margin: 0 }
 .verdict svg { flex: none; margin-top: 0.2em }
 
 /* Tables */
+.stats { margin-bottom: 1.5rem }
 td .aside { display: block; color: var(--muted-foreground) }
 
 /* The first screen */
-.finder { display: flex; flex-wrap: wrap; align-items: center; gap: 0.6rem 1.25rem; padding: 0.75rem 1rem; border-radius: var(--radius); background: var(--secondary) }
+.finder { display: flex; flex-wrap: wrap; align-items: center; gap: 0.6rem 0.9rem; padding: 0.75rem; border-radius: var(--radius); background: var(--secondary) }
 .finder strong { display: flex; align-items: center; gap: 0.5rem }
 .finder > div > label { display: flex; align-items: center; gap: 0.5rem; white-space: nowrap }
-.finder > div input { width: 4.5rem; background: var(--card) }
+.finder > div input { width: 4.1rem; background: var(--card) }
 .sheet-cards { display: grid; grid-template-columns: repeat(auto-fill, minmax(min(19rem, 100%), 1fr)); gap: 1rem }
 .sheet-card { position: relative; display: grid; align-content: start; gap: 0.85rem }
 .sheet-card:hover { border-color: var(--ring) }
+.sheet-card > * { margin-block: 0 }
+.sheet-card h3 { font-size: 1.1rem }
 .sheet-card :is(h3, p) { margin: 0; overflow-wrap: anywhere }
 .sheet-card .claim-meter p { margin-bottom: 0.4rem }
 .sheet-card .drawing { height: 10rem; overflow: visible }
@@ -99,3 +111,9 @@ td .aside { display: block; color: var(--muted-foreground) }
 .cut-drawing .piece { fill: var(--card); stroke: var(--foreground); stroke-width: 1 }
 .cut-drawing .piece text { fill: var(--foreground) }
 @media print { .screen-only { display: none } }
+
+/* What a visitor sees */
+.welcome { display: grid; grid-template-columns: minmax(0, 1fr) 24rem; align-items: center; gap: 2rem 4rem; max-width: 72rem; min-height: 90dvh; margin-inline: auto; padding: 2rem 1.25rem }
+.welcome h1 { font-size: 2.4rem }
+.welcome h1 + p { max-width: 34rem; font-size: 1.1rem }
+@media (width < 56rem) { .welcome { grid-template-columns: minmax(0, 1fr); align-content: start } }

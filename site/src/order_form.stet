@@ -57,10 +57,10 @@ pub view OrderForm(sheet: ShownSheet, edit sketch: Sketch, preview: Preview) {
       <Field label="How many" name="quantity" type="number" value={edit @sketch.quantity} required/>
     </div>
     <label><input type="checkbox" checked={edit @sketch.may_turn}/>"It may be turned to fit"</label>
+    <Verdict preview={preview}/>
     <Field label="What it's for" name="label" autocomplete="off" required/>
     <Field label="Note to the steward (optional)" name="note" autocomplete="off"/>
     <small class="muted">"Other members see only your name and the size."</small>
-    <Verdict preview={preview}/>
     <button class="primary" disabled={preview is :refused(_)}>"Place order"</button>
   </form>
 }
@@ -77,9 +77,7 @@ view ChosenSpace(space: Rect, on.clear) {
 view Verdict(preview: Preview) {
   <div class="verdict" role="status">
     match preview {
-      :unfinished => <p class="muted">
-        "Enter a size to see where it would go, and what it costs."
-      </p>
+      :unfinished => <p class="muted">"Enter a size to see its place and cost."</p>
       :fits(_, cost) => <p class="success">
         <Icon name={icons.check}/>"There's room. It costs {money(cost)}."
       </p>

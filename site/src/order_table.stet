@@ -27,7 +27,7 @@ const columns = [
   column("order.label", "Part", cell_class: "wrap"),
   column("area", "Size"),
   column("quantity", "Pieces"),
-  column("cost", "Cost"),
+  column("cost", "Cost", cell_class: "card-top"),
   data_table.actions_column("Actions", width: 110),
 ]
 

@@ -53,10 +53,14 @@ view BundleRow(sheet_id: Str, bundle: Bundle) {
   }
 
   <li>
-    <div>{bundle.name} <small>{contents(bundle)}</small></div>
+    <div>
+      {bundle.name}
+      if bundle.pickup is :ready { " " <span class="badge success">"Ready"</span> }
+      <small>{contents(bundle)}</small>
+    </div>
     match bundle.pickup {
       :waiting => <button
-        class="small primary"
+        class="small"
         aria-label="Mark ready for {bundle.name}"
         on.click={await mark(:ready)}
       >
@@ -69,7 +73,7 @@ view BundleRow(sheet_id: Str, bundle: Bundle) {
       >
         "Mark collected"
       </button>
-      :collected => <span class="badge success">"Collected"</span>
+      :collected => <span class="badge">"Collected"</span>
     }
     if bundle.pickup is not :waiting {
       <button

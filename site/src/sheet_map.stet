@@ -1,6 +1,6 @@
 // The large drawing on a sheet's screen, and the list of spaces that goes with it.
 import extra/zoomable { Zoomable }
-import ../../share/geometry { Rect }
+import ../../share/geometry { Rect, are_apart }
 import ../../src/sheets { ShownOrder, ShownSheet }
 import ./drawing { Drawing, RowLines, Shape }
 import ./sketch { Preview, places_on }
@@ -23,6 +23,7 @@ pub view SheetMap(sheet: ShownSheet, chosen: Rect?, preview: Preview, on.choose:
           <Shape
             class="space"
             role="presentation"
+            class.filling={is_filling(preview, space)}
             class.chosen={chosen == space}
             plate={@plate}
             place={space}
@@ -57,6 +58,11 @@ pub view SheetMap(sheet: ShownSheet, chosen: Rect?, preview: Preview, on.choose:
   </figure>
 }
 
+// The new pieces would cover part of this space's caption.
+fn is_filling(preview: Preview, space: Rect) -> Bool {
+  preview is :fits(places, _) and places.any(place => not are_apart(place, space, 0))
+}
+
 fn describe(order: ShownOrder, place: Rect) -> Text {
   label = if order.label.is_empty() { "" } else { "{order.label}, " }
   turned = if place.width() == order.blank.width { "" } else { ", turned" }
@@ -67,7 +73,9 @@ pub view SpaceList(sheet: ShownSheet, chosen: Rect?, on.choose: Rect) {
   <section>
     <hgroup>
       <h2>"Largest spaces left"</h2>
-      <p>"Each already allows for the cutting gap. Choose one to put your piece there."</p>
+      <p>
+        "Each allows for the cutting gap. Choose one, or just enter a size and we'll find it a place."
+      </p>
     </hgroup>
     if sheet.spaces.is_empty() { <p class="empty">"Only slivers are left on this sheet."</p> }
     <ol class="spaces">

@@ -8,11 +8,12 @@ import ../../src/steward
 
 pub view StagePanel(sheet: ShownSheet, is_steward: Bool) {
   match sheet.stage {
-    :open => if not sheet.terms.note.is_blank() { <p class="sheet-note">{sheet.terms.note}</p> }
+    :open => {}
     :locked => <p>"The layout is locked, and the sheet is waiting to be cut."</p>
     :cut => <p>"This sheet has been cut."</p>
     :canceled => <p>"This sheet was canceled. Nothing will be cut, and nothing is owed."</p>
   }
+  if not sheet.terms.note.is_blank() { <p class="sheet-note">{sheet.terms.note}</p> }
   if is_steward and sheet.stage is :open | :locked { <StageButtons sheet={sheet}/> }
 }
 
