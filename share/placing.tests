@@ -1,6 +1,9 @@
 import ./geometry { rect }
+import ./measures { Price }
 import ./rows { rows_of }
+import ./shares { cost_of }
 import ./spaces { largest_spaces }
+import ./terms { Terms }
 
 const plate = Plate { width: 1000, height: 500, gap: 5 }
 
@@ -117,4 +120,9 @@ test "letting pieces turn never fits fewer" (steps: List<Step>, width: Side, hei
   taken = after_steps(small, steps)
   fixed = find_places(small, taken, blanks(8, Mm(width), Mm(height)))
   expect find_places(small, taken, blanks(8, Mm(width), Mm(height), true)).size >= fixed.size
+}
+
+test "members together never pay more than the sheet costs" (steps: List<Step>, price: Price) {
+  whole = Terms { metal: "Tin", plate: small_plate(0), price, target: 50 }
+  expect after_steps(whole.plate, steps).sum(place => cost_of(whole, place.area())) <= price
 }

@@ -2,7 +2,8 @@ import calls { Seen }
 import server/access_test { Customer }
 import server/scenarios { anonymous }
 import server/two_worlds
-import ../share/placing { blanks }
+import ../share/geometry { rect }
+import ../share/placing { Wanted, blanks }
 import ./account { joined, signed_in }
 import ./fixtures { ordering, sam_and_sheet, steel }
 import ./main { play }
@@ -70,6 +71,7 @@ fn set_up_users(name: Str) -> Customer {
     (invited("clerk-{name}", :steward), invited("left-{name}", :steward))
   sheet_id = admin.send(Server.steward.open_sheet(steel()))
   for member in [copy user, copy leaver] { member.send(ordering(sheet_id, blanks(1, 100, 100))) }
+  user.send(ordering(sheet_id, Wanted { ..blanks(1, 100, 100), within: rect(0, 0, 1000, 500) }))
   Customer {
     people: [user],
     staff: [copy admin, copy clerk],  // They may see every user's data.

@@ -1,12 +1,14 @@
 // Ordering through the page.
 import test_tabs { BrowserTab, css }
 import server/scenarios { becomes_true, wait }
-import ../share/geometry { rect }
+import ../share/geometry { Plate, rect }
 import ../share/placing { blanks }
+import ../share/terms { Terms }
 import ./account { joined }
-import ./fixtures { layout, move, ordering, sam_and_sheet }
+import ./fixtures { layout, move, ordering, sam_and_sheet, steel }
 import ./main { play }
 import ./sheet_screen { is_drawn }
+import ./steward
 
 with scenarios, test_tabs
 
@@ -125,5 +127,19 @@ test "an order that arrives after the lock is refused, and the member is told" {
       () => tab.has_text(css("body"), "This sheet is locked for cutting, so"),
     )
     expect layout(sam, id).size == 1 and not tab.is_visible("Place order")
+  })
+}
+
+test "the page prices all of the largest and dearest sheet" {
+  play(() => {
+    (sam, _) = sam_and_sheet()
+    plate = Plate { width: 10_000, height: 10_000, gap: 0 }
+    id = sam.send(Server.steward.open_sheet(Terms { ..steel(), plate, price: 99_999.99 }))
+    tab = sam.open_tab("/sheets/{id}")
+    fill_in(tab, "9999.9", "10000")
+    expect tab.is_visible("There's room. It costs $99,998.99.")
+    tab.click("Place order")
+    expect tab.is_visible("99.9% claimed")
+      and tab.is_visible("Only slivers are left on this sheet.")
   })
 }

@@ -71,6 +71,15 @@ pub fn Sheet.move_to(edit self, stage: Stage) {
 
 // Adds all of an order's pieces, or else fails and adds none.
 pub fn Sheet.add_order(edit self, order_id: Str, owner_id: Str, wanted: Wanted) {
+  spec had = (old @pieces).size
+  claim if fails { @pieces == old @pieces } else { @pieces.size == had + wanted.quantity }
+
+  // Nobody loses a piece to this order, and its owner gets nothing but what they asked for.
+  claim @pieces[..had] == old @pieces
+  claim every piece in @pieces[had..] {
+    piece.owner_id == owner_id and piece.blank == wanted.blank and wanted.allows(piece.place)
+  }
+
   @check_is_open()
   places = placing.find_places(@terms.plate, @places(), wanted)
   if places.size < wanted.quantity { fail NoRoom { fitting: places.size } }
