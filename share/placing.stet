@@ -13,7 +13,7 @@ type Footprint = (Length, Length)
 
 // Returns a place for as many of the pieces as it can, which may be fewer than were wanted.
 pub fn find_places(plate: Plate, taken: [Rect], wanted: Wanted) -> List<Rect> {
-  claim is_fair_answer(plate, taken, wanted, result)
+  claim is_sound_placement(plate, taken, wanted, result)
 
   Blank { width, height, may_turn } = wanted.blank
   upright: Footprint = (width, height)
@@ -31,7 +31,12 @@ pub fn find_places(plate: Plate, taken: [Rect], wanted: Wanted) -> List<Rect> {
 
 // Each place is on the sheet and clear of the old pieces and the other new ones, and is what the
 // member asked for.
-pub spec fn is_fair_answer(plate: Plate, taken: [Rect], wanted: Wanted, places: [Rect]) -> Bool {
+pub spec fn is_sound_placement(
+  plate: Plate,
+  taken: [Rect],
+  wanted: Wanted,
+  places: [Rect],
+) -> Bool {
   places.size <= wanted.quantity and every i in 0..places.size {
     plate.is_free(taken, places[i])
       and wanted.blank.is_cut_by(places[i])
@@ -54,11 +59,11 @@ fn depth(places: [Rect]) -> Mm { places.map(place => place.bottom).max() else 0 
 
 fn fill(plate: Plate, taken: [Rect], wanted: Wanted, footprints: [Footprint]) -> List<Rect> {
   proved require every footprint in footprints { is_permitted(wanted.blank, footprint) }
-  claim is_fair_answer(plate, taken, wanted, result)
+  claim is_sound_placement(plate, taken, wanted, result)
 
   var places = List<Rect>(), occupied: List<Rect> = taken
   while places.size < wanted.quantity {
-    invariant occupied == taken + places and is_fair_answer(plate, taken, wanted, places)
+    invariant occupied == taken + places and is_sound_placement(plate, taken, wanted, places)
 
     place = next_place(plate, occupied, wanted, footprints) else break
     places.push(place)

@@ -29,7 +29,7 @@ pub fn follows_stages(before: Sheet?, after: Sheet?) -> Bool {
   now.stage == was.stage or was.stage.may_become(now.stage)
 }
 
-pub fn is_locked_in_time(before: Sheet?, after: Sheet?) -> Bool {
+pub fn locks_only_when_worth_buying(before: Sheet?, after: Sheet?) -> Bool {
   now = after else return true
   now.stage is not :locked or before?.stage == :locked or now.is_worth_buying()
 }

@@ -10,8 +10,8 @@ import ../share/terms { Note }
 import ./roles { Role }
 import ./sheet { Sheet }
 import ./sheet_rules {
-  adds_only_for, changes_only_while_open, follows_stages, is_locked_in_time, displaces_nothing,
-  honors_offer, is_ready_only_when_cut, removes_only_for,
+  adds_only_for, changes_only_while_open, follows_stages, locks_only_when_worth_buying,
+  displaces_nothing, honors_offer, is_ready_only_when_cut, removes_only_for,
 }
 
 // A form shows the message that follows each `where`.
@@ -69,7 +69,8 @@ pub State is saved_state.Stored {
   staff_role = Role.steward.rank()  // The lowest rank for an export that takes `Staff`.
 
   // This runs after every change, whichever mutation, job or sign-up made it. If a rule is broken,
-  // nothing is saved.
+  // nothing is saved. Each `proved require` shows that no mutation can break its rule, and has to
+  // be in this function to do so.
   fn rules(before: State, after: State, edit tx: saved_state.Tx) {
     State { names, sheets, orders, removals } = after
     is_steward = tx.role >= Role.steward.rank()
@@ -85,6 +86,7 @@ pub State is saved_state.Stored {
     kept_by_steward = tx.keeps_rule("only a steward runs a sheet", by_steward)
     proved require kept_by_steward
 
+    // Who may put pieces on a sheet, and take them off.
     pieces = sheets.all_changes(before.sheets, (_, was, now) => displaces_nothing(was, now))
     kept_pieces = tx.keeps_rule("an accepted piece is never displaced", pieces)
     proved require kept_pieces
@@ -100,6 +102,7 @@ pub State is saved_state.Stored {
     kept_removers = tx.keeps_rule("only its owner or a steward takes a piece off", removers)
     proved require kept_removers
 
+    // How a sheet goes from being opened to being handed out.
     offer = sheets.all_changes(before.sheets, (_, was, now) => honors_offer(was, now))
     kept_offer =
       tx.keeps_rule("a sheet with orders keeps its metal, size and gap, and gets no dearer", offer)
@@ -109,7 +112,8 @@ pub State is saved_state.Stored {
     kept_stages = tx.keeps_rule("a sheet goes through its stages in order", stages)
     proved require kept_stages
 
-    target = sheets.all_changes(before.sheets, (_, was, now) => is_locked_in_time(was, now))
+    target =
+      sheets.all_changes(before.sheets, (_, was, now) => locks_only_when_worth_buying(was, now))
     kept_target = tx.keeps_rule("a sheet is locked only when enough is claimed", target)
     proved require kept_target
 
@@ -121,16 +125,15 @@ pub State is saved_state.Stored {
     kept_pickups = tx.keeps_rule("pieces are ready only after their sheet is cut", pickups)
     proved require kept_pickups
 
+    // Who may write the private rows.
     only_own_orders = orders.all_changes(before.orders, (key, _, order) => {
       key.0 == tx.user_id and (order?.owner else key.0) == key.0
     })
 
     tx.guard_rule("only its owner changes an order", only_own_orders)
 
-    tx.guard_rule(
-      "only a steward says why an order was removed",
-      removals.all_changes(before.removals, (_, _, _) => is_steward),
-    )
+    removed_by_steward = removals.all_changes(before.removals, (_, _, _) => is_steward)
+    tx.guard_rule("only a steward says why an order was removed", removed_by_steward)
   }
 
   // This runs after every change too, and a new release tests it on the rows that it starts with.
