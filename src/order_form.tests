@@ -143,3 +143,17 @@ test "the page prices all of the largest and dearest sheet" {
       and tab.is_visible("Only slivers are left on this sheet.")
   })
 }
+
+test "the page says when an order would be more pieces than a sheet holds" {
+  set_time_limit(2m)
+  play(() => {
+    (sam, id) = sam_and_sheet()
+    for _ in 0..10 { sam.send(ordering(id, blanks(49, 10, 10))) }
+    tab = sam.open_tab("/sheets/{id}")
+    fill_in(tab, "10", "10")
+    tab.type("How many", "10")
+    expect tab.is_enabled("Place order")
+    tab.type("How many", "11")
+    expect tab.is_visible("A sheet holds up to 500 pieces, and this would be more.")
+  })
+}

@@ -59,5 +59,7 @@ test "a steward hands out each member's pieces, and each sees where theirs are" 
     expect desk.is_visible("1 of 2 members collected")
     desk.click("Undo for ann")
     expect desk.is_visible("0 of 2 members collected") and desk.is_enabled("Mark collected by ann")
+    desk.click("Undo for ann")
+    expect desk.is_enabled("Mark ready for ann")
   })
 }

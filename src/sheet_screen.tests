@@ -49,6 +49,8 @@ test "the drawing has each piece and space in its place, and follows other peopl
     expect tab.texts(css(".space .name")) == tab.texts(css(".spaces .letter"))
     expect is_drawn(tab, "space", 710, 0, 290, 200) and is_drawn(tab, "space", 405, 115, 300, 85)
     expect tab.is_visible("22.6% claimed") and tab.is_visible("37.4% more to reach 60%")
+    expect (tab.attribute(css(".claim-meter .fill"), "style") else "").contains("22.6%")
+    expect (tab.attribute(css(".claim-meter .target"), "style") else "").contains("60%")
   })
 }
 

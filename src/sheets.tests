@@ -5,6 +5,7 @@ import ../share/placing { blanks }
 import ./account { joined }
 import ./fixtures { hand_over, move, ordering, sam_and_sheet, steel }
 import ./main { play }
+import ./sheet_screen { is_drawn }
 import ./steward
 
 with scenarios
@@ -31,6 +32,7 @@ test "a member finds which sheet has room for a part, and takes its size there" 
     expect tab.texts(css(".outlook"))
       == ["Largest space: 1000 × 500 mm", "Largest space: 1000 × 150 mm"]
     expect tab.texts(css(".claim-meter strong")) == ["0% claimed", "69% claimed"]
+    expect is_drawn(tab, "piece:not(.mine)", 0, 0, 1000, 345)
 
     tab.type("Width (mm)", "100")
     tab.type("Height (mm)", "200")

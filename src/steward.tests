@@ -106,3 +106,20 @@ test "once a sheet has an order, a steward can lower its price, but not change w
 fn change_terms(client: scenarios.TestClient, id: Str, terms: Terms) {
   _ = client.send(Server.steward.set_terms(id, Edit.of(steel(), terms)))
 }
+
+test "a sheet isn't locked if an order was withdrawn, or its terms changed, since it was seen" {
+  play(() => {
+    ((sam, id), ann) = (sam_and_sheet(), joined("ann"))
+    ann.send(ordering(id, blanks(1, 600, 500)))
+    ann.send(ordering(id, blanks(1, 50, 50)))
+    seen = Seen.of(sam.send(Server.sheets.one(id)).revision)
+    if each(true, false) {
+      ann.send(Server.orders.withdraw(newest_order(ann, id)))
+    } else {
+      change_terms(sam, id, Terms { ..steel(), price: 150 })
+    }
+
+    expect sam.send(Server.steward.set_stage(id, seen, :locked)) fails e
+      and e.code == "changed_elsewhere"
+  })
+}

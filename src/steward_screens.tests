@@ -60,6 +60,7 @@ test "a steward locks a sheet once it's worth buying, and cuts it" {
 
     tab.click("Lock the layout")
     expect tab.is_visible("Locked") and tab.count(css(".space")) == 0
+    expect not tab.is_visible("Remove Plate")
     tab.click("Mark as cut")
     tab.click("Not yet")
     expect tab.is_visible("Locked")
