@@ -11,8 +11,8 @@ The brief is silent on these. Each has the answer that the app gives today.
 ## Rules that always hold
 ### Who may see and do what
 - A visitor who hasn't signed in sees no sheet.
-- A member sees every sheet, with each piece's size and its owner's name. They order pieces in their own name, and withdraw their own orders.
-- What a member calls their part, and their note to the steward, are seen only by them and the stewards.
+- A member sees every sheet, with each order's size, cost and owner's name, and whether it's ready. They order pieces in their own name, and withdraw their own orders.
+- What a member calls their part, their note to the steward, and the reason if it's removed, are seen only by them and the stewards.
 - Only a steward opens, edits, locks, reopens, cuts or cancels a sheet, removes someone else's order, or marks pieces ready or collected. A steward may order as any member does.
 - An admin is a steward who also gives out roles.
 
@@ -24,7 +24,7 @@ The brief is silent on these. Each has the answer that the app gives today.
 - An order gets all of its pieces or none.
 
 ### From open to ready
-- Once a sheet has an order, its metal, size and cutting gap stay as they are, and its price can only go down.
+- While a sheet has an order, its metal, size and cutting gap stay as they are, and its price can only go down.
 - A sheet is locked only when the share that it needs has been claimed.
 - Only an open sheet's layout and details can change.
 - A sheet is cut only after it's locked. A sheet that's cut or canceled stays so, and no sheet is deleted.
@@ -33,3 +33,15 @@ The brief is silent on these. Each has the answer that the app gives today.
 ## Other rules that a user would notice
 - The claimed share counts the pieces' own area, without the gaps between them.
 - A piece may touch the sheet's edge. The cutting gap is kept only between pieces.
+- A piece goes where it uses the least of the sheet's height, and then as near the top and the left as it can. It starts a row, joins one along its top line, or is tucked under another piece inside one.
+- Up to six spaces are listed, and none that's narrower than 10 mm. They're cut back so as not to overlap, so a piece that's larger than any of them may still fit.
+- An order that names no space goes wherever there's room when it arrives, which may not be where its preview was.
+- An order is for 1 to 50 pieces of one size, and a sheet holds up to 500. Lengths are from 1 to 10,000 mm, and a gap is up to 50 mm.
+- An order can't be edited. Its owner withdraws it and orders again.
+- An order is refused if the sheet's metal, size, gap or price has changed since the member saw it. Lowering a price lowers the cost of the orders that are already there.
+- A steward who locks, reopens, cuts or cancels a sheet is stopped once if it has changed since they saw it.
+- A steward can change the share needed while a sheet is open, and can reopen a locked sheet.
+- A steward has to give a reason for removing an order. It stays in its owner's list, and costs nothing. So does an order on a canceled sheet.
+- A member is mailed when their pieces are marked ready, their order is removed, or their sheet is canceled.
+- A steward can undo Ready or Collected. A sheet moves to Past sheets when everything is collected, or it's canceled.
+- The cut list offers Print and a DXF only for a sheet that's locked or cut.
