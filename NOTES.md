@@ -1,12 +1,7 @@
 # Notes
 
 ## Open questions
-The brief is silent on these. Each has the answer that the app gives today.
-
-- **Who pays for the part of a sheet that nobody claims?** The makerspace does, and keeps the offcuts. An order costs its share of the sheet's area, rounded down to a cent, so a member knows the cost when they order. The app takes no payments.
-- **Who counts as a member?** Anyone who confirms an email address, and a steward can disable them. To go by invitation only, change share/joining.stet.
-- **How strict are rows?** A piece never spans two rows, so that each row comes off the sheet in one straight cut. A piece that would only fit across two rows is refused.
-- **Which units?** Millimeters, to a tenth, and US dollars. The currency is a constant in share/measures.stet.
+None.
 
 ## Rules that always hold
 ### Who may see and do what
@@ -19,6 +14,7 @@ The brief is silent on these. Each has the answer that the app gives today.
 ### The layout
 - Pieces never overlap, cross the sheet's edge or sit closer than the cutting gap.
 - A piece is the size that was ordered, and is turned only with its owner's permission.
+- A piece never spans two rows, so that each row comes off the sheet in one straight cut. A piece that would only fit across two rows is refused.
 - A new order never displaces an accepted one. When two members go for the same space, the first gets it, and the second is told.
 - An accepted piece never moves. It leaves the sheet only if its owner withdraws it or a steward removes it.
 - An order gets all of its pieces or none.
@@ -31,6 +27,9 @@ The brief is silent on these. Each has the answer that the app gives today.
 - Pieces are marked ready only after their sheet is cut.
 
 ## Other rules that a user would notice
+- Anyone who confirms an email address is a member, and a steward can disable them.
+- Lengths are in millimeters, to a tenth, and money is in US dollars.
+- An order costs its share of the sheet's area, rounded down to a cent. The makerspace pays for the part that nobody claims, and keeps the offcuts. The app takes no payments.
 - The claimed share counts the pieces' own area, without the gaps between them.
 - A piece may touch the sheet's edge. The cutting gap is kept only between pieces.
 - A piece goes where it uses the least of the sheet's height, and then as near the top and the left as it can. It starts a row, joins one along its top line, or is tucked under another piece inside one.
