@@ -12,7 +12,7 @@ import ./steward
 
 with scenarios, test_tabs
 
-fn fill_in(tab: BrowserTab, width: Str, height: Str) {
+pub fn fill_in(tab: BrowserTab, width: Str, height: Str) {
   tab.type("Width (mm)", width)
   tab.type("Height (mm)", height)
   tab.type("What it's for", "Bracket")
