@@ -1,7 +1,7 @@
 // Chooses where an order's pieces go. The server decides with this, and the page previews with it.
 import ./geometry { Blank, Plate, Rect, are_apart, rect_between }
 import ./measures { Length, Mm }
-import ./spaces { free_spaces }
+import ./spaces { free_spaces, has_room }
 
 pub type Quantity = Int where 1 <= it <= 50, "Order from 1 to 50 at a time."
 
@@ -14,6 +14,12 @@ type Footprint = (Length, Length)
 // Returns a place for as many of the pieces as it can, which may be fewer than were wanted.
 pub fn find_places(plate: Plate, taken: [Rect], wanted: Wanted) -> List<Rect> {
   claim is_sound_placement(plate, taken, wanted, result)
+  claim is_each_best(plate, taken, wanted, result)
+
+  // Nobody is turned away while there's still a place for their next piece.
+  claim if result.size < wanted.quantity and not wanted.blank.may_turn {
+    not could_fit_another(plate, taken + result, wanted)
+  }
 
   Blank { width, height, may_turn } = wanted.blank
   upright: Footprint = (width, height)
@@ -45,6 +51,28 @@ pub spec fn is_sound_placement(
   }
 }
 
+// There's room for each piece when its turn comes, and no better place for it, lying as it does.
+pub spec fn is_each_best(plate: Plate, taken: [Rect], wanted: Wanted, places: [Rect]) -> Bool {
+  every i in 0..places.size { is_best(plate, taken + places[..i], wanted, places[i]) }
+}
+
+spec fn is_best(plate: Plate, taken: [Rect], wanted: Wanted, place: Rect) -> Bool {
+  has_room(plate, taken, place) and every other: Rect {
+    is_alike = other.width() == place.width() and other.height() == place.height()
+
+    // Of two places that are alike, the higher never uses more of the sheet's height.
+    if is_alike and wanted.allows(other) and has_room(plate, taken, other) {
+      (place.top, place.left) <= (other.top, other.left)
+    }
+  }
+}
+
+pub spec fn could_fit_another(plate: Plate, taken: [Rect], wanted: Wanted) -> Bool {
+  any place: Rect {
+    wanted.blank.is_cut_by(place) and wanted.allows(place) and has_room(plate, taken, place)
+  }
+}
+
 pub fn Wanted.allows(self, place: Rect) -> Bool {
   if @within is some(space) { space.contains(place) } else { true }
 }
@@ -60,10 +88,15 @@ fn depth(places: [Rect]) -> Mm { places.map(place => place.bottom).max() else 0 
 fn fill(plate: Plate, taken: [Rect], wanted: Wanted, footprints: [Footprint]) -> List<Rect> {
   proved require every footprint in footprints { is_permitted(wanted.blank, footprint) }
   claim is_sound_placement(plate, taken, wanted, result)
+  claim is_each_best(plate, taken, wanted, result)
+  claim result.size == wanted.quantity or every place: Rect {
+    not is_possible(plate, taken + result, wanted, footprints, place)
+  }
 
   var places = List<Rect>(), occupied: List<Rect> = taken
   while places.size < wanted.quantity {
     invariant occupied == taken + places and is_sound_placement(plate, taken, wanted, places)
+    invariant is_each_best(plate, taken, wanted, places)
 
     place = next_place(plate, occupied, wanted, footprints) else break
     places.push(place)
@@ -78,13 +111,25 @@ spec fn is_permitted(blank: Blank, footprint: Footprint) -> Bool {
     or (blank.may_turn and footprint == (blank.height, blank.width))
 }
 
+spec fn is_possible(
+  plate: Plate,
+  taken: [Rect],
+  wanted: Wanted,
+  footprints: [Footprint],
+  place: Rect,
+) -> Bool {
+  has_room(plate, taken, place)
+    and wanted.allows(place)
+    and footprints.any(((width, height)) => place.width() == width and place.height() == height)
+}
+
 // Takes the place that uses the least fresh metal, and of those the first in reading order. So rows
 // fill from the left, and small parts go in the gaps.
 fn next_place(plate: Plate, taken: [Rect], wanted: Wanted, footprints: [Footprint]) -> Rect? {
   claim if result is some(place) {
-    plate.is_free(taken, place)
-      and wanted.allows(place)
-      and footprints.has((place.width(), place.height()))
+    is_possible(plate, taken, wanted, footprints, place) and is_best(plate, taken, wanted, place)
+  } else {
+    every place: Rect { not is_possible(plate, taken, wanted, footprints, place) }
   }
 
   used = depth(taken)

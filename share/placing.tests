@@ -53,7 +53,17 @@ test "an order for a chosen space goes there or nowhere" {
 
 type Side = Int where 1 <= it <= 40
 type Few = Int where 0 <= it <= 3
-type Step = order(width: Side, height: Side, more: Few, may_turn: Bool) | withdraw(u8)
+type Edge = Int where 0 <= it <= 60
+
+// A space that was never listed. It may cover pieces, or run off the sheet.
+data Area { left: Edge, top: Edge, width: Edge, height: Edge }
+
+type Step =
+  | order(width: Side, height: Side, more: Few, may_turn: Bool)
+  | order_in(area: Area, width: Side, height: Side)
+  | withdraw(u8)
+
+fn Area.space(self) -> Rect { rect(Mm(@left), Mm(@top), Mm(@width + 30), Mm(@height + 30)) }
 
 fn small_plate(gap: Few) -> Plate { Plate { width: 90, height: 70, gap: Mm(gap) } }
 
@@ -63,6 +73,10 @@ fn after_steps(small: Plate, steps: [Step]) -> List<Rect> {
     match step {
       :order(width, height, more, may_turn) =>
         taken.append(find_places(small, taken, blanks(more + 1, Mm(width), Mm(height), may_turn)))
+      :order_in(area, width, height) => {
+        wanted = Wanted { ..blanks(1, Mm(width), Mm(height)), within: area.space() }
+        taken.append(find_places(small, taken, wanted))
+      }
       :withdraw(which) => if not taken.is_empty() { _ = taken.remove(Int(which) % taken.size) }
     }
   }
@@ -112,6 +126,46 @@ test "a piece keeps to the rows, and is refused only if no place would" (
       tried = rect(Mm(left), Mm(top), Mm(width), Mm(height))
       expect not (small.is_free(taken, tried) and keeps_to_rows(taken, tried, small.gap))
     }
+  }
+}
+
+// A slow model of a chosen space, which tries every position in reading order. For one size, the
+// first that's allowed also uses the least of the sheet's height.
+fn first_place_in(space: Rect, small: Plate, taken: [Rect], width: Mm, height: Mm) -> Rect? {
+  for top in 0..70 {
+    for left in 0..90 {
+      tried = rect(Mm(left), Mm(top), width, height)
+      if space.contains(tried)
+          and small.is_free(taken, tried)
+          and keeps_to_rows(taken, tried, small.gap) {
+        return tried
+      }
+    }
+  }
+
+  none
+}
+
+test "each piece goes to the best place in a chosen space, however the sheet has changed since" (
+  gap: Few,
+  before: List<Step>,
+  since: List<Step>,
+  unlisted: Area,
+  width: Side,
+  height: Side,
+) {
+  small = small_plate(gap)
+  taken = after_steps(small, before + since)
+  for space in largest_spaces(small, after_steps(small, before), 2) + [unlisted.space()] {
+    var expected = List<Rect>()
+    for _ in 0..4 {
+      expected.push(
+        first_place_in(space, small, taken + expected, Mm(width), Mm(height)) else break
+      )
+    }
+
+    wanted = Wanted { ..blanks(4, Mm(width), Mm(height)), within: space }
+    expect find_places(small, taken, wanted) == expected
   }
 }
 

@@ -8,6 +8,16 @@ pub data Row { top: Offset, bottom: Offset }
 
 pub fn Row.holds(self, place: Rect) -> Bool { @top <= place.top and place.bottom <= @bottom }
 
+// A piece starts a row of its own, joins one along its top line, or stays inside one.
+pub spec fn respects_rows(rows: [Row], place: Rect, gap: Gap) -> Bool {
+  every row in rows {
+    place.bottom + gap <= row.top
+      or row.bottom + gap <= place.top
+      or place.top == row.top
+      or row.holds(place)
+  }
+}
+
 // Returns the rows from the top down.
 pub fn rows_of(places: [Rect], gap: Gap) -> List<Row> {
   claim every place in places { result.any(row => row.holds(place)) }

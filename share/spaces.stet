@@ -2,7 +2,12 @@
 // just its size fits in it.
 import ./geometry { Plate, Rect, are_apart, rect_between }
 import ./measures { Gap, Mm }
-import ./rows { Row, rows_of }
+import ./rows { Row, respects_rows, rows_of }
+
+// Whether the edge, the cutting gap and the rows all allow a new piece at `place`.
+pub spec fn has_room(plate: Plate, taken: [Rect], place: Rect) -> Bool {
+  plate.is_free(taken, place) and respects_rows(rows_of(taken, plate.gap), place, plate.gap)
+}
 
 // Returns every space that a piece could have the top left corner of. They may overlap.
 pub fn free_spaces(plate: Plate, taken: [Rect]) -> List<Rect> {
