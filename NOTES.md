@@ -17,7 +17,10 @@ None.
 - A piece never spans two rows, so that each row comes off the sheet in one straight cut. A piece that would only fit across two rows is refused.
 - A new order never displaces an accepted one. When two members go for the same space, the first gets it, and the second is told.
 - An accepted piece never moves. It leaves the sheet only if its owner withdraws it or a steward removes it.
-- An order gets all of its pieces or none.
+- An order gets all of its pieces or none. A refusal gives the number that did fit.
+- No piece of an order lies outside the space that was chosen for it.
+- A piece is refused in a chosen space only if there's no place in that space that keeps the gap and keeps to the rows.
+- The preview agrees with the server, as long as the sheet hasn't changed in between.
 
 ### From open to ready
 - While a sheet has an order, its metal, size and cutting gap stay as they are, and its price can only go down.
@@ -32,7 +35,8 @@ None.
 - An order costs its share of the sheet's area, rounded down to a cent. The makerspace pays for the part that nobody claims, and keeps the offcuts. The app takes no payments.
 - The claimed share counts the pieces' own area, without the gaps between them.
 - A piece may touch the sheet's edge. The cutting gap is kept only between pieces.
-- A piece goes where it uses the least of the sheet's height, and then as near the top and the left as it can. It starts a row, joins one along its top line, or is tucked under another piece inside one.
+- A piece goes where it uses the least of the sheet's height, and then as near the top and the left as it can. It starts a row, joins one along its top line, or lies wholly inside one.
+- In a chosen space, each piece in turn goes to the best such place inside that space, so a new row may start at the space's left edge. The space counts even if it's no longer listed, so a piece may sit away from the others.
 - Up to six spaces are listed, and none that's narrower than 10 mm. They're cut back so as not to overlap, so a piece that's larger than any of them may still fit.
 - An order that names no space goes wherever there's room when it arrives, which may not be where its preview was.
 - An order is for 1 to 50 pieces of one size, and a sheet holds up to 500. Lengths are from 1 to 10,000 mm, and a gap is up to 50 mm.

@@ -49,6 +49,8 @@ pub proof fn apart_means_no_point_is_close(a: Rect, b: Rect, gap: Gap, p: (Mm, M
   claim if a.left < p.0 < a.right and a.top < p.1 < a.bottom { p != q }
 }
 
+pub fn Plate.outline(self) -> Rect { Rect { left: 0, top: 0, right: @width, bottom: @height } }
+
 // An Offset can't be negative, so only two edges could be crossed.
 pub fn Plate.holds(self, place: Rect) -> Bool { place.right <= @width and place.bottom <= @height }
 

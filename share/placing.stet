@@ -5,7 +5,8 @@ import ./spaces { free_spaces, has_room }
 
 pub type Quantity = Int where 1 <= it <= 50, "Order from 1 to 50 at a time."
 
-// `within` is the space that the member chose, or none to go anywhere.
+// `within` is the space that the member chose, which needn't still be listed, or none to go
+// anywhere.
 pub data Wanted { blank: Blank, quantity: Quantity = 1, within: Rect? = none }
 
 // A blank's width and height, as it lies on the sheet.
@@ -133,10 +134,22 @@ fn next_place(plate: Plate, taken: [Rect], wanted: Wanted, footprints: [Footprin
   }
 
   used = depth(taken)
-  free_spaces(plate, taken)
+  corners = free_spaces(plate, taken, wanted.within else plate.outline())
     .flat_map(space => footprints.filter_map(footprint => in_corner(space, footprint)))
-    .filter(place => wanted.allows(place))
-    .min_by(place => (max(used, place.bottom), place.top, place.left))
+
+  // Any place can slide up and left to the corner of its space, so only corners need trying.
+  prove every place: Rect {
+    if is_possible(plate, taken, wanted, footprints, place) {
+      corners.any(
+        corner => corner.top <= place.top
+          and corner.left <= place.left
+          and corner.width() == place.width()
+          and corner.height() == place.height()
+      )
+    }
+  }
+
+  corners.min_by(place => (max(used, place.bottom), place.top, place.left))
 }
 
 fn in_corner(space: Rect, footprint: Footprint) -> Rect? {

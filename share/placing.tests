@@ -41,10 +41,20 @@ test "an order for a chosen space goes there or nowhere" {
   in_new_row = Wanted { ..blanks(1, 100, 100), within: rect(0, 205, 1000, 295) }
   expect find_places(plate, taken, in_new_row) == [rect(0, 205, 100, 100)]
   expect find_places(plate, taken, Wanted { ..in_new_row, within: rect(0, 0, 400, 200) }).is_empty()
+}
 
-  // A made-up space can't strand a piece in the middle of the sheet.
-  expect find_places(plate, [], Wanted { ..in_new_row, within: rect(300, 200, 200, 200) })
-    .is_empty()
+test "a chosen space needn't be listed, but the edge and the rows still hold in it" {
+  one = blanks(1, 100, 100)
+  expect find_places(plate, [], Wanted { ..one, within: rect(300, 200, 200, 200) })
+    == [rect(300, 200, 100, 100)]
+  expect find_places(plate, [], Wanted { ..one, within: rect(900.1, 0, 200, 200) }).is_empty()
+
+  // These start below the row's top line, so a piece can't deepen the row.
+  taken = [rect(0, 0, 400, 200)]
+  expect find_places(plate, taken, Wanted { ..one, within: rect(500, 100, 200, 400) })
+    == [rect(500, 100, 100, 100)]
+  expect find_places(plate, taken, Wanted { ..one, within: rect(500, 100.1, 200, 400) })
+    == [rect(500, 205, 100, 100)]
 }
 
 // ## On generated sheets

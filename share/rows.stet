@@ -11,12 +11,11 @@ pub fn Row.holds(self, place: Rect) -> Bool { @top <= place.top and place.bottom
 // A piece starts a row of its own, joins one along its top line, or stays inside one.
 pub spec fn respects_rows(rows: [Row], place: Rect, gap: Gap) -> Bool {
   every row in rows {
-    place.bottom + gap <= row.top
-      or row.bottom + gap <= place.top
-      or place.top == row.top
-      or row.holds(place)
+    place.bottom + gap <= row.top or row.bottom + gap <= place.top or row.admits(place)
   }
 }
+
+pub spec fn Row.admits(self, place: Rect) -> Bool { place.top == @top or @holds(place) }
 
 // Returns the rows from the top down.
 pub fn rows_of(places: [Rect], gap: Gap) -> List<Row> {

@@ -9,42 +9,66 @@ pub spec fn has_room(plate: Plate, taken: [Rect], place: Rect) -> Bool {
   plate.is_free(taken, place) and respects_rows(rows_of(taken, plate.gap), place, plate.gap)
 }
 
-// Returns every space that a piece could have the top left corner of. They may overlap.
-pub fn free_spaces(plate: Plate, taken: [Rect]) -> List<Rect> {
-  claim every space in result { plate.is_free(taken, space) }
+pub spec fn is_in_one(spaces: [Rect], spot: Rect) -> Bool {
+  spaces.any(space => space.contains(spot))
+}
+
+// Returns every space inside `bounds` that a piece could have the top left corner of. They may
+// overlap.
+pub fn free_spaces(plate: Plate, taken: [Rect], bounds: Rect) -> List<Rect> {
+  claim every space in result { bounds.contains(space) and has_room(plate, taken, space) }
+  claim every spot: Rect {
+    if bounds.contains(spot) and has_room(plate, taken, spot) { is_in_one(result, spot) }
+  }
 
   rows = rows_of(taken, plate.gap)
   var spaces = List<Rect>(), next_top: Mm = 0
   for i, row in rows {
-    invariant every space in spaces { plate.is_free(taken, space) }
+    invariant every space in spaces { bounds.contains(space) and has_room(plate, taken, space) }
     invariant every j in 0..i { rows[j].bottom + plate.gap <= next_top }
+    invariant every spot: Rect {
+      if spot.top < next_top and bounds.contains(spot) and has_room(plate, taken, spot) {
+        is_in_one(spaces, spot)
+      }
+    }
 
     limit = if rows.get(i + 1) is some(next) { next.top - plate.gap } else { plate.height }
-    spaces.extend(room_for_a_row(plate, next_top, row.top - plate.gap))
-    spaces.extend(spaces_in_row(plate, taken, row, limit))
+    spaces.extend(room_for_a_row(plate, bounds, next_top, row.top - plate.gap))
+    spaces.extend(spaces_in_row(plate, taken, bounds, row, limit))
     next_top = row.bottom + plate.gap
   }
 
-  spaces + room_for_a_row(plate, next_top, plate.height)
+  spaces + room_for_a_row(plate, bounds, next_top, plate.height)
 }
 
-fn room_for_a_row(plate: Plate, top: Mm, bottom: Mm) -> List<Rect> {
-  claim every space in result {
-    plate.holds(space) and top <= space.top and space.bottom <= bottom
-  }
-
-  strip = rect_between(0, top, plate.width, min(bottom, plate.height)) else return []
+fn room_for_a_row(plate: Plate, bounds: Rect, top: Mm, bottom: Mm) -> List<Rect> {
+  (right, lowest) = (min(bounds.right, plate.width), min(bounds.bottom, plate.height))
+  strip = rect_between(bounds.left, max(top, bounds.top), right, min(bottom, lowest)) else return []
   [strip]
 }
 
 // A piece on the row's top line may deepen the row as far as `limit`. One that's tucked under
 // another has to stay inside it, or the rows would soon run together.
-fn spaces_in_row(plate: Plate, taken: [Rect], row: Row, limit: Mm) -> List<Rect> {
-  claim every space in result { is_clear_in_row(plate, taken, row, limit, space) }
+fn spaces_in_row(plate: Plate, taken: [Rect], bounds: Rect, row: Row, limit: Mm) -> List<Rect> {
+  claim every space in result {
+    is_clear_in_row(plate, taken, bounds, row, limit, space) and row.admits(space)
+  }
 
-  var spaces = room_for_a_row(plate, row.top, limit)
+  claim every spot: Rect {
+    if is_clear_in_row(plate, taken, bounds, row, limit, spot) and row.admits(spot) {
+      is_in_one(result, spot)
+    }
+  }
+
+  var spaces = room_for_a_row(plate, bounds, row.top, limit)
   for done, place in taken {
-    invariant every space in spaces { is_clear_in_row(plate, taken[..done], row, limit, space) }
+    invariant every space in spaces {
+      is_clear_in_row(plate, taken[..done], bounds, row, limit, space)
+    }
+
+    invariant every spot: Rect {
+      if is_clear_in_row(plate, taken, bounds, row, limit, spot) { is_in_one(spaces, spot) }
+    }
 
     if row.holds(place) { spaces = carve(spaces, place, plate.gap) }
   }
@@ -55,8 +79,16 @@ fn spaces_in_row(plate: Plate, taken: [Rect], row: Row, limit: Mm) -> List<Rect>
   })
 }
 
-spec fn is_clear_in_row(plate: Plate, taken: [Rect], row: Row, limit: Mm, space: Rect) -> Bool {
+spec fn is_clear_in_row(
+  plate: Plate,
+  taken: [Rect],
+  bounds: Rect,
+  row: Row,
+  limit: Mm,
+  space: Rect,
+) -> Bool {
   plate.holds(space)
+    and bounds.contains(space)
     and row.top <= space.top
     and space.bottom <= limit
     and every place in taken { not row.holds(place) or are_apart(space, place, plate.gap) }
@@ -65,8 +97,9 @@ spec fn is_clear_in_row(plate: Plate, taken: [Rect], row: Row, limit: Mm, space:
 // Takes `place` and the gap round it out of the spaces, and returns the largest rectangles that are
 // left.
 fn carve(spaces: [Rect], place: Rect, gap: Gap) -> List<Rect> {
-  claim every part in result {
-    are_apart(part, place, gap) and spaces.any(space => space.contains(part))
+  claim every part in result { are_apart(part, place, gap) and is_in_one(spaces, part) }
+  claim every spot: Rect {
+    if are_apart(spot, place, gap) and is_in_one(spaces, spot) { is_in_one(result, spot) }
   }
 
   var kept = spaces.filter(space => are_apart(space, place, gap))
@@ -74,8 +107,22 @@ fn carve(spaces: [Rect], place: Rect, gap: Gap) -> List<Rect> {
     .filter(space => not are_apart(space, place, gap))
     .flat_map(space => parts_around(space, place, gap))
 
+  prove every spot: Rect {
+    if are_apart(spot, place, gap) and is_in_one(spaces, spot) {
+      is_in_one(kept, spot) or is_in_one(parts, spot)
+    }
+  }
+
   // A part can only be inside one that's as large, so those go first.
-  for part in parts.sorted_by(part => -part.area()) {
+  largest_first = parts.sorted_by(part => -part.area())
+  for done, part in largest_first {
+    invariant every space in kept { are_apart(space, place, gap) and is_in_one(spaces, space) }
+    invariant every spot: Rect {
+      if are_apart(spot, place, gap) and is_in_one(spaces, spot) {
+        is_in_one(kept, spot) or is_in_one(largest_first[done..], spot)
+      }
+    }
+
     if not kept.any(space => space.contains(part)) { kept.push(part) }
   }
 
@@ -84,6 +131,12 @@ fn carve(spaces: [Rect], place: Rect, gap: Gap) -> List<Rect> {
 
 // What's left of `space` to the left of `place`, above it, to its right and below it.
 fn parts_around(space: Rect, place: Rect, gap: Gap) -> List<Rect> {
+  claim every part in result { are_apart(part, place, gap) }
+  claim are_apart(space, place, gap) or every part in result { space.contains(part) }
+  claim every spot: Rect {
+    if space.contains(spot) and are_apart(spot, place, gap) { is_in_one(result, spot) }
+  }
+
   Rect { left, top, right, bottom } = space
   sides = [
     rect_between(left, top, place.left - gap, bottom),
@@ -103,7 +156,8 @@ const narrowest_listed: Mm = 10
 pub fn largest_spaces(plate: Plate, taken: [Rect], count: Int) -> List<Rect> {
   claim every space in result { plate.is_free(taken, space) }
 
-  var listed = List<Rect>(), rest = free_spaces(plate, taken).filter(is_worth_listing)
+  var listed = List<Rect>()
+  var rest = free_spaces(plate, taken, plate.outline()).filter(is_worth_listing)
   while listed.size < count {
     invariant every space in listed { plate.is_free(taken, space) }
     invariant every space in rest { plate.is_free(taken, space) }
