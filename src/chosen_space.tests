@@ -2,6 +2,7 @@
 import test_tabs { BrowserTab, css }
 import server/scenarios { TestClient, becomes_true }
 import ../share/geometry { Rect, rect }
+import ../share/measures { Mm }
 import ../share/placing { Wanted, blanks }
 import ./account { joined }
 import ./fixtures { layout, ordering, sam_and_sheet }
@@ -77,6 +78,25 @@ test "pieces that fit a chosen space only on their sides wait for permission" {
 
     tab.click("It may be turned to fit")
     places = [rect(205, 0, 700, 120), rect(205, 125, 700, 120)]
+    expect is_previewed(tab, places)
+    tab.click("Place order")
+    expect layout(sam, id)[1..] == places
+  })
+}
+
+test "pieces that may turn use the strip that's left of a chosen space" {
+  play(() => {
+    (sam, id) = sheet_with([blanks(1, 1000, 100)])
+    tab = joined("ann").open_tab("/sheets/{id}")
+    tab.click("Space A, 1000 × 395 mm")
+    fill_in(tab, "135", "255")
+    tab.click("It may be turned to fit")
+    tab.type("How many", "11")
+    expect tab.texts(css(".verdict")) == ["There's room for only 10 of those 11 in that space."]
+
+    tab.type("How many", "8")
+    upright = List.filled_by(7, i => rect(Mm(140 * i), 105, 135, 255))
+    places = upright + [rect(0, 365, 255, 135)]
     expect is_previewed(tab, places)
     tab.click("Place order")
     expect layout(sam, id)[1..] == places
