@@ -35,7 +35,12 @@ pub fn find_places(plate: Plate, taken: [Rect], wanted: Wanted) -> List<Rect> {
   all_turned = fill(plate, taken, wanted, [turned])
   if is_better(all_turned, best, taken) { best = all_turned }
   mixed = fill(plate, taken, wanted, [upright, turned])
-  if is_better(mixed, best, taken) { mixed } else { best }
+  if is_better(mixed, best, taken) { best = mixed }
+  if best.size == wanted.quantity or wanted.within is none { return best }
+
+  // Pieces that all lie one way may leave room in the chosen space for more that lie the other.
+  rest = Wanted { ..wanted, quantity: wanted.quantity - best.size }
+  best + fill(plate, taken + best, rest, [upright, turned])
 }
 
 // Each place is on the sheet and clear of the old pieces and the other new ones, and is what the
