@@ -103,7 +103,8 @@ fn carve(spaces: [Rect], place: Rect, gap: Gap) -> List<Rect> {
   }
 
   var kept = spaces.filter(space => are_apart(space, place, gap))
-  parts = spaces
+  near = spaces.filter(space => reaches_gap(space, place, gap))
+  parts = near
     .filter(space => not are_apart(space, place, gap))
     .flat_map(space => parts_around(space, place, gap))
 
@@ -113,8 +114,11 @@ fn carve(spaces: [Rect], place: Rect, gap: Gap) -> List<Rect> {
     }
   }
 
-  // A part can only be inside one that's as large, so those go first.
+  // A part can only be inside one that's as large, so those go first. That one would reach the gap
+  // too, which rules out most of the thousands that scattered pieces can leave.
+  var rivals = near.filter(space => are_apart(space, place, gap))
   largest_first = parts.sorted_by(part => -part.area())
+  prove every part in largest_first { are_apart(part, place, gap) and is_in_one(spaces, part) }
   for done, part in largest_first {
     invariant every space in kept { are_apart(space, place, gap) and is_in_one(spaces, space) }
     invariant every spot: Rect {
@@ -123,10 +127,22 @@ fn carve(spaces: [Rect], place: Rect, gap: Gap) -> List<Rect> {
       }
     }
 
-    if not kept.any(space => space.contains(part)) { kept.push(part) }
+    invariant every space in rivals { kept.has(space) }
+
+    if rivals.any(space => space.contains(part)) { continue }
+    kept.push(part)
+    rivals.push(part)
   }
 
   kept
+}
+
+// Whether `space` overlaps `place` or the gap round it, or touches the gap's outer edge.
+fn reaches_gap(space: Rect, place: Rect, gap: Gap) -> Bool {
+  place.left <= space.right + gap
+    and space.left <= place.right + gap
+    and place.top <= space.bottom + gap
+    and space.top <= place.bottom + gap
 }
 
 // What's left of `space` to the left of `place`, above it, to its right and below it.

@@ -1,6 +1,6 @@
 #!/usr/bin/env python3
-# Fills one sheet to its limit through the built server, in the way that's slowest to place: a single
-# deep row of pieces that all differ. Then checks the layout, with arithmetic of its own.
+# Fills sheets to their limit through the built server, in the ways that are slowest to place, which
+# have all the pieces in one deep row. Then checks each layout, with arithmetic of its own.
 import http.cookiejar, itertools, json, os, random, subprocess, time, urllib.request, uuid
 
 URL = os.environ["URL"]
@@ -28,16 +28,30 @@ def wait_for_server():
     raise SystemExit("the server didn't start")
 
 
-def fill_sheet():
+def pieces(width, height, quantity=1, may_turn=False, within=None):
+    wanted = {"blank": {"width": width, "height": height, "may_turn": may_turn}, "quantity": quantity}
+    if within:
+        wanted["within"] = dict(zip(["left", "top", "right", "bottom"], within))
+    return wanted
+
+
+def all_different():
+    sizes = random.Random(1)
+    orders = [pieces(sizes.randint(20, 160), sizes.randint(20, 160), may_turn=True) for _ in range(449)]
+    return orders + [pieces(31, 47, 50, may_turn=True)]
+
+
+# A chosen space can put a piece anywhere, and two facing diagonals leave some 60,000 free spaces.
+def two_diagonals():
+    steps = [(i, 247 - i) for i in range(248)] + [(248 + i, 495 - i) for i in range(247)]
+    orders = [pieces(2, 2, within=(24 + 6 * x, 6 * y, 26 + 6 * x, 2 + 6 * y)) for x, y in steps]
+    return orders + [pieces(31, 47, 4, may_turn=True, within=(22, 0, 3000, 3000))]
+
+
+def fill_sheet(orders):
     offer = {"metal": "Steel", "plate": {"width": 3000, "height": 3000, "gap": 2}, "price": 900}
     sheet_id = call("steward/open_sheet", terms={**offer, "target": 10, "note": ""})
-    sizes = random.Random(1)
-    orders = [(20, 3000, 1, False)]
-    orders += [(sizes.randint(20, 160), sizes.randint(20, 160), 1, True) for _ in range(449)]
-    orders += [(31, 47, 50, True)]
-    for width, height, quantity, may_turn in orders:
-        blank = {"width": width, "height": height, "may_turn": may_turn}
-        wanted = {"blank": blank, "quantity": quantity}
+    for wanted in [pieces(20, 3000)] + orders:
         call("orders/place", sheet_id=sheet_id, seen=offer, wanted=wanted, label="Part", note="")
     return call("sheets/one", id=sheet_id)
 
@@ -57,7 +71,8 @@ server = subprocess.Popen([os.environ["PROGRAM"]], env={**os.environ, **settings
 try:
     wait_for_server()
     call("account/sign_in", email=settings["ADMIN_EMAIL"], password=settings["ADMIN_PASSWORD"])
-    check(fill_sheet())
+    check(fill_sheet(all_different()))
+    check(fill_sheet(two_diagonals()))
     print(f"The slowest call took {slowest:.2f} s.")
     assert slowest < 10
 finally:
