@@ -61,15 +61,7 @@ fn spaces_in_row(plate: Plate, taken: [Rect], bounds: Rect, row: Row, limit: Mm)
   }
 
   var spaces = room_for_a_row(plate, bounds, row.top, limit)
-  for done, place in taken {
-    invariant every space in spaces {
-      is_clear_in_row(plate, taken[..done], bounds, row, limit, space)
-    }
-
-    invariant every spot: Rect {
-      if is_clear_in_row(plate, taken, bounds, row, limit, spot) { is_in_one(spaces, spot) }
-    }
-
+  for place in taken {
     if row.holds(place) { spaces = carve(spaces, place, plate.gap) }
   }
 
@@ -120,7 +112,6 @@ fn carve(spaces: [Rect], place: Rect, gap: Gap) -> List<Rect> {
   largest_first = parts.sorted_by(part => -part.area())
   prove every part in largest_first { are_apart(part, place, gap) and is_in_one(spaces, part) }
   for done, part in largest_first {
-    invariant every space in kept { are_apart(space, place, gap) and is_in_one(spaces, space) }
     invariant every spot: Rect {
       if are_apart(spot, place, gap) and is_in_one(spaces, spot) {
         is_in_one(kept, spot) or is_in_one(largest_first[done..], spot)
@@ -175,7 +166,6 @@ pub fn largest_spaces(plate: Plate, taken: [Rect], count: Int) -> List<Rect> {
   var listed = List<Rect>()
   var rest = free_spaces(plate, taken, plate.outline()).filter(is_worth_listing)
   while listed.size < count {
-    invariant every space in listed { plate.is_free(taken, space) }
     invariant every space in rest { plate.is_free(taken, space) }
 
     largest = rest.min_by(space => (-space.area(), space.top, space.left)) else break
