@@ -42,6 +42,10 @@ pub fn free_spaces(plate: Plate, taken: [Rect], bounds: Rect) -> List<Rect> {
 }
 
 fn room_for_a_row(plate: Plate, bounds: Rect, top: Mm, bottom: Mm) -> List<Rect> {
+  claim every space in result {
+    plate.holds(space) and bounds.contains(space) and top <= space.top and space.bottom <= bottom
+  }
+
   (right, lowest) = (min(bounds.right, plate.width), min(bounds.bottom, plate.height))
   strip = rect_between(bounds.left, max(top, bounds.top), right, min(bottom, lowest)) else return []
   [strip]
