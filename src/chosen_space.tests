@@ -1,34 +1,21 @@
 // Ordering into a chosen space, where the page's preview and the server have to agree.
-import test_tabs { BrowserTab, css }
+import test_tabs { css }
 import server/scenarios { TestClient, becomes_true }
-import ../share/geometry { Rect, rect }
+import ../share/geometry { rect }
 import ../share/measures { Mm }
 import ../share/placing { Wanted, blanks }
 import ./account { joined }
-import ./fixtures { layout, ordering, sam_and_sheet }
+import ./fixtures { layout, ordering, sheet_with }
 import ./main { play }
-import ./order_form { fill_in }
+import ./order_form { fill_in, is_previewed }
 import ./orders
-import ./sheet_screen { is_drawn }
 import ./sheets
 
 with scenarios, test_tabs
 
-// Returns Sam, and the id of a sheet on which they've ordered these.
-fn sheet_with(earlier: [Wanted]) -> (TestClient, Text) {
-  (sam, id) = sam_and_sheet()
-  for wanted in earlier { sam.send(ordering(id, wanted)) }
-  (sam, id)
-}
-
 // Space A is the end of the first row, which has a full row under it.
 fn sheet_of_two_rows() -> (TestClient, Text) {
   sheet_with([blanks(1, 400, 300), blanks(1, 100, 100), blanks(1, 1000, 195)])
-}
-
-fn is_previewed(tab: BrowserTab, places: [Rect]) -> Bool {
-  tab.count(css(".ghost-piece")) == places.size
-    and places.all(it => is_drawn(tab, "ghost-piece", it.left, it.top, it.width(), it.height()))
 }
 
 test "new rows start at the left edge of a chosen space" {

@@ -27,6 +27,13 @@ pub fn ordering(sheet_id: Str, wanted: Wanted, label: Label = "Plate") -> Export
   Server.orders.place(sheet_id, Seen.of(steel().offer()), wanted, label, "")
 }
 
+// Returns Sam, and the id of a sheet on which they've ordered these.
+pub fn sheet_with(earlier: [Wanted]) -> (TestClient, Text) {
+  (sam, id) = sam_and_sheet()
+  for wanted in earlier { sam.send(ordering(id, wanted)) }
+  (sam, id)
+}
+
 // Where each piece on the sheet is, oldest first.
 pub fn layout(member: TestClient, sheet_id: Str) -> List<Rect> {
   member.send(Server.sheets.one(sheet_id)).orders.flat_map(order => order.places)

@@ -1,7 +1,7 @@
 // Ordering through the page.
 import test_tabs { BrowserTab, css }
 import server/scenarios { becomes_true, wait }
-import ../share/geometry { Plate, rect }
+import ../share/geometry { Plate, Rect, rect }
 import ../share/placing { blanks }
 import ../share/terms { Terms }
 import ./account { joined }
@@ -16,6 +16,11 @@ pub fn fill_in(tab: BrowserTab, width: Str, height: Str) {
   tab.type("Width (mm)", width)
   tab.type("Height (mm)", height)
   tab.type("What it's for", "Bracket")
+}
+
+pub fn is_previewed(tab: BrowserTab, places: [Rect]) -> Bool {
+  tab.count(css(".ghost-piece")) == places.size
+    and places.all(it => is_drawn(tab, "ghost-piece", it.left, it.top, it.width(), it.height()))
 }
 
 test "a member sees where their pieces would go and what they cost, and then orders them" {
