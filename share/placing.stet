@@ -17,12 +17,8 @@ pub fn find_places(plate: Plate, taken: [Rect], wanted: Wanted) -> List<Rect> {
   claim is_sound_placement(plate, taken, wanted, result)
   claim is_each_best(plate, taken, wanted, result)
 
-  // Nobody is turned away while there's still a place for their next piece, unless they
-  // name no space and allow turning.
-  claim if result.size < wanted.quantity
-      and (wanted.within is not none or not wanted.blank.may_turn) {
-    not could_fit_another(plate, taken + result, wanted)
-  }
+  // Nobody is turned away while there's still a place for their next piece.
+  claim result.size == wanted.quantity or not could_fit_another(plate, taken + result, wanted)
 
   Blank { width, height, may_turn } = wanted.blank
   upright: Footprint = (width, height)
