@@ -1,7 +1,7 @@
 # Notes
 
 ## Open questions
-- **Should an order that names no space also fill what's left with turned pieces?** Today it doesn't, since those orders were to stay as they are. So on a 1000 × 500 sheet with a 5 mm gap and one 1000 × 100 piece, eight of 135 × 255 that may turn are accepted in Space A, but with no space chosen there's "room for only 7".
+There are none.
 
 ## Rules that always hold
 ### Who may see and do what
@@ -37,7 +37,7 @@
 - A piece may touch the sheet's edge. The cutting gap is kept only between pieces.
 - A piece goes where it uses the least of the sheet's height, and then as near the top and the left as it can. It starts a row, joins one along its top line, or lies wholly inside one.
 - In a chosen space, each piece in turn goes to the best such place inside that space, so a new row may start at the space's left edge. The space counts even if it's no longer listed, so a piece may sit away from the others.
-- Pieces that may turn lie all as ordered, all turned, or each as suits it, whichever fits the most and then uses the least height. If that leaves some over in a chosen space, they go wherever they still fit in it, either way round.
+- Pieces that may turn lie all as ordered, all turned, or each as suits it, whichever fits the most and then uses the least height. If that leaves some over, they go wherever they still fit on the sheet, or in the chosen space, either way round.
 - Up to six spaces are listed, and none that's narrower than 10 mm. They're cut back so as not to overlap, so a piece that's larger than any of them may still fit.
 - An order that names no space goes wherever there's room when it arrives, which may not be where its preview was.
 - An order is for 1 to 50 pieces of one size, and a sheet holds up to 500. Lengths are from 1 to 10,000 mm, and a gap is up to 50 mm.

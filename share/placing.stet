@@ -32,9 +32,9 @@ pub fn find_places(plate: Plate, taken: [Rect], wanted: Wanted) -> List<Rect> {
   if is_better(all_turned, best, taken) { best = all_turned }
   mixed = fill(plate, taken, wanted, [upright, turned])
   if is_better(mixed, best, taken) { best = mixed }
-  if best.size == wanted.quantity or wanted.within is none { return best }
+  if best.size == wanted.quantity { return best }
 
-  // Pieces that all lie one way may leave room in the chosen space for more that lie the other.
+  // Pieces that all lie one way may leave room for more that lie the other.
   rest = Wanted { ..wanted, quantity: wanted.quantity - best.size }
   best + fill(plate, taken + best, rest, [upright, turned])
 }

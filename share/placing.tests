@@ -36,12 +36,13 @@ test "pieces all lie one way if more fit like that" {
     == [rect(0, 0, 330, 500), rect(335, 0, 330, 500), rect(670, 0, 330, 500)]
 }
 
-test "only in a chosen space do turned pieces follow those that all lie one way" {
+test "turned pieces follow those that all lie one way, with or without a chosen space" {
   (taken, anywhere) = ([rect(0, 0, 1000, 100)], blanks(8, 135, 255, may_turn: true))
-  upright = find_places(plate, taken, anywhere)
+  upright = find_places(plate, taken, blanks(8, 135, 255))
   expect upright.size == 7
-  expect find_places(plate, taken, Wanted { ..anywhere, within: rect(0, 105, 1000, 395) })
-    == upright + [rect(0, 365, 255, 135)]
+  for wanted in [anywhere, Wanted { ..anywhere, within: rect(0, 105, 1000, 395) }] {
+    expect find_places(plate, taken, wanted) == upright + [rect(0, 365, 255, 135)]
+  }
 }
 
 test "an order for a chosen space goes there or nowhere" {
