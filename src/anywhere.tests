@@ -1,13 +1,15 @@
 // Ordering with no space chosen, where the page's preview and the server have to agree.
+import tasks
 import test_tabs { BrowserTab, css }
-import server/scenarios
-import ../share/geometry { rect }
+import server/scenarios { TestClient }
+import ../share/geometry { Rect, rect }
 import ../share/measures { Mm }
-import ../share/placing { blanks }
+import ../share/placing { Wanted, blanks }
 import ./account { joined }
-import ./fixtures { layout, sheet_with }
+import ./fixtures { layout, ordering, sheet_with }
 import ./main { play }
 import ./order_form { fill_in, is_previewed }
+import ./sheets
 
 with scenarios, test_tabs
 
@@ -43,5 +45,97 @@ test "pieces that may turn are accepted though no listed space takes them all" {
     expect is_previewed(tab, places)
     tab.click("Place order")
     expect layout(sam, id)[1..] == places
+  })
+}
+
+// Space A is all that's under this piece, and Space B is the end of its row. A tall piece would
+// go beside it, and leave no room for a second row.
+fn nearly_empty_sheet() -> (TestClient, Text) { sheet_with([blanks(1, 500, 40)]) }
+
+fn two_in_space_a() -> List<Rect> { [rect(0, 45, 400, 300), rect(405, 45, 400, 300)] }
+
+test "an order that falls short on the whole sheet goes to a listed space that takes it" {
+  play(() => {
+    (sam, id) = nearly_empty_sheet()
+    tab = typing(id, "2", "400", "300")
+    expect tab.texts(css(".spaces .size")) == ["1000 × 455 mm", "495 × 40 mm"]
+    expect tab.texts(css(".verdict")) == ["There's room. It costs $96.00."]
+    expect is_previewed(tab, two_in_space_a())
+    tab.click("Place order")
+    expect layout(sam, id)[1..] == two_in_space_a()
+  })
+}
+
+test "an order that fits on the whole sheet isn't moved to a listed space" {
+  play(() => {
+    (sam, id) = nearly_empty_sheet()
+    tab = typing(id, "1", "400", "300")
+    expect is_previewed(tab, [rect(505, 0, 400, 300)])
+
+    tab.type("Height (mm)", "200")
+    tab.type("How many", "2")
+    places = [rect(505, 0, 400, 200), rect(0, 205, 400, 200)]
+    expect is_previewed(tab, places)
+    tab.click("Place order")
+    expect layout(sam, id)[1..] == places
+  })
+}
+
+test "a refusal gives the most that any try fitted, and that many can be ordered" {
+  play(() => {
+    (sam, id) = nearly_empty_sheet()
+    tab = typing(id, "3", "400", "300")
+    refusal = "There's room for only 2 of those 3 on this sheet."
+    expect tab.texts(css(".verdict")) == [refusal] and tab.is_disabled("Place order")
+    expect sam.send(ordering(id, blanks(3, 400, 300))) fails e and e.message.starts_with(refusal)
+    expect layout(sam, id).size == 1
+
+    sam.send(ordering(id, blanks(2, 400, 300)))
+    expect layout(sam, id)[1..] == two_in_space_a()
+  })
+}
+
+test "the hint about turning counts the listed spaces too" {
+  play(() => {
+    (sam, id) = nearly_empty_sheet()
+    tab = typing(id, "2", "300", "480")
+    refusal = "There's room for only 1 of those 2 on this sheet."
+    expect tab.texts(css(".verdict")) == ["{refusal} There would be if you allowed turning."]
+    expect sam.send(ordering(id, blanks(2, 300, 480))) fails e and e.message.starts_with(refusal)
+
+    tab.click("It may be turned to fit")
+    places = [rect(0, 45, 480, 300), rect(485, 45, 480, 300)]
+    expect tab.texts(css(".verdict")) == ["There's room. It costs $115.20."]
+    expect is_previewed(tab, places)
+    tab.click("Place order")
+    expect layout(sam, id)[1..] == places
+  })
+}
+
+test "of two members whose orders need the same listed space at once, one gets it" {
+  play(() => {
+    simulate(only: [], () => {
+      (sam, id) = nearly_empty_sheet()
+      members = [joined("ann"), joined("bo")]
+      replies = tasks.map_index(2, i => members[i].post_call(ordering(id, blanks(2, 400, 300))))
+      expect replies.count(reply => reply.status() == 200) == 1
+      expect replies.count(reply => reply.contains("no room for that size on this sheet.")) == 1
+      expect layout(sam, id)[1..] == two_in_space_a()
+      expect sam.send(Server.sheets.one(id)).orders.size == 2
+    })
+  })
+}
+
+test "an order for a chosen space isn't tried in the others" {
+  play(() => {
+    (sam, id) = nearly_empty_sheet()
+    tab = typing(id, "2", "400", "300")
+    tab.click("Space B, 495 × 40 mm")
+    refusal = "There's no room for that size in that space."
+    expect tab.texts(css(".verdict")) == [refusal]
+
+    wanted = Wanted { ..blanks(2, 400, 300), within: rect(505, 0, 495, 40) }
+    expect sam.send(ordering(id, wanted)) fails e and e.message.starts_with(refusal)
+    expect layout(sam, id).size == 1
   })
 }
