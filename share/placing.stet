@@ -1,7 +1,7 @@
 // Chooses where an order's pieces go. The server decides with this, and the page previews with it.
 import ./geometry { Blank, Plate, Rect, are_apart, rect_between }
 import ./measures { Length, Mm }
-import ./spaces { free_spaces, has_room }
+import ./spaces { free_spaces, has_room, listed_spaces }
 
 pub type Quantity = Int where 1 <= it <= 50, "Order from 1 to 50 at a time."
 
@@ -37,6 +37,15 @@ pub fn find_places(plate: Plate, taken: [Rect], wanted: Wanted) -> List<Rect> {
   // Pieces that all lie one way may leave room for more that lie the other.
   rest = Wanted { ..wanted, quantity: wanted.quantity - best.size }
   best + fill(plate, taken + best, rest, [upright, turned])
+}
+
+// A member never gets more pieces by choosing a listed space than by leaving the choice to us.
+pub proof fn no_listed_space_fits_more(plate: Plate, taken: [Rect], wanted: Wanted) {
+  require wanted.within is none
+  claim every space in listed_spaces(plate, taken) {
+    find_places(plate, taken, Wanted { ..wanted, within: space }).size
+      <= find_places(plate, taken, wanted).size
+  }
 }
 
 // Each place is on the sheet and clear of the old pieces and the other new ones, and is what the

@@ -188,6 +188,28 @@ test "each piece goes to the best place in a chosen space, however the sheet has
   }
 }
 
+test "an order is refused only if every listed space would refuse it, and says how many it'd take" (
+  gap: Few,
+  steps: List<Step>,
+  width: Side,
+  height: Side,
+  may_turn: Bool,
+) {
+  small = small_plate(gap)
+  taken = after_steps(small, steps.first_items(3))
+  for quantity in 1..=12 {
+    wanted = blanks(quantity, Mm(width + 10), Mm(height + 10), may_turn)
+    fitting = find_places(small, taken, wanted).size
+    for space in largest_spaces(small, taken, 6) {
+      expect find_places(small, taken, Wanted { ..wanted, within: space }).size <= fitting
+    }
+
+    if 0 < fitting < quantity {
+      expect find_places(small, taken, Wanted { ..wanted, quantity: fitting }).size == fitting
+    }
+  }
+}
+
 test "letting pieces turn never fits fewer" (steps: List<Step>, width: Side, height: Side) {
   small = small_plate(2)
   taken = after_steps(small, steps)

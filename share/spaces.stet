@@ -162,6 +162,9 @@ fn parts_around(space: Rect, place: Rect, gap: Gap) -> List<Rect> {
 // A narrower space is a sliver, which isn't worth listing.
 const narrowest_listed: Mm = 10
 
+// The spaces that members are offered, from A on.
+pub fn listed_spaces(plate: Plate, taken: [Rect]) -> List<Rect> { largest_spaces(plate, taken, 6) }
+
 // Returns up to `count` spaces, largest first. Each is cut back to be clear of those before it, so
 // that they can be drawn side by side, and all be ordered.
 pub fn largest_spaces(plate: Plate, taken: [Rect], count: Int) -> List<Rect> {

@@ -4,7 +4,7 @@ import server/backend { User }
 import ../share/geometry { Blank, Plate, Rect }
 import ../share/measures { Money }
 import ../share/shares { Share, area_of }
-import ../share/spaces { largest_spaces }
+import ../share/spaces { listed_spaces }
 import ../share/stages { Pickup, Stage }
 import ../share/terms { Terms }
 import ./access
@@ -60,8 +60,6 @@ pub data PastSheet {
 
 pub PastSheet is fields.Fields
 
-const spaces_listed = 6
-
 export query current(user: User, db: State) -> List<ShownSheet> {
   access.sheets_under_way(db).map(((id, sheet)) => shown(db, user, id, sheet))
 }
@@ -94,11 +92,7 @@ fn shown(db: State, user: User, id: Str, sheet: Sheet) -> ShownSheet {
     is_worth_buying: sheet.is_worth_buying(),
     bundles: sheet.owners().map(member_id => bundle(sheet, orders, member_id)),
     orders,
-    spaces: if sheet.stage is :open {
-      largest_spaces(terms.plate, places, spaces_listed)
-    } else {
-      []
-    },
+    spaces: if sheet.stage is :open { listed_spaces(terms.plate, places) } else { [] },
   }
 }
 
