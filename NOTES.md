@@ -17,7 +17,9 @@ There are none.
 - A piece never spans two rows, so that each row comes off the sheet in one straight cut. A piece that would only fit across two rows is refused.
 - A new order never displaces an accepted one. When two members go for the same space, the first gets it, and the second is told.
 - An accepted piece never moves. It leaves the sheet only if its owner withdraws it or a steward removes it.
-- An order gets all of its pieces or none. A refusal gives the number that did fit.
+- An order gets all of its pieces or none. A refusal gives the most that any one try fitted.
+- If a refusal says that there's room for only some number, an order for that number is accepted, as long as the sheet hasn't changed.
+- An order that names no space is never refused when choosing a listed space would have got it accepted.
 - No piece of an order lies outside the space that was chosen for it.
 - A piece is refused in a chosen space only if there's no place in that space that keeps the gap and keeps to the rows.
 - The preview agrees with the server, as long as the sheet hasn't changed in between.
@@ -39,7 +41,8 @@ There are none.
 - In a chosen space, each piece in turn goes to the best such place inside that space, so a new row may start at the space's left edge. The space counts even if it's no longer listed, so a piece may sit away from the others.
 - Pieces that may turn lie all as ordered, all turned, or each as suits it, whichever fits the most and then uses the least height. If that leaves some over, they go wherever they still fit on the sheet, or in the chosen space, either way round.
 - Up to six spaces are listed, and none that's narrower than 10 mm. They're cut back so as not to overlap, so a piece that's larger than any of them may still fit.
-- An order that names no space goes wherever there's room when it arrives, which may not be where its preview was.
+- An order that names no space is first tried on the whole sheet. If that falls short, all of it is tried afresh in each listed space, from A on, as if the member had chosen it, and the first that takes every piece gets it. If none does, the refusal says "on this sheet".
+- Those tries use the sheet and its list as they are when the order arrives, so it may not go where its preview was. The preview, and its hint about turning, make the same tries.
 - An order is for 1 to 50 pieces of one size, and a sheet holds up to 500. Lengths are from 1 to 10,000 mm, and a gap is up to 50 mm.
 - An order can't be edited. Its owner withdraws it and orders again.
 - An order is refused if the sheet's metal, size, gap or price has changed since the member saw it. Lowering a price lowers the cost of the orders that are already there.

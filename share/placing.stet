@@ -12,13 +12,60 @@ pub data Wanted { blank: Blank, quantity: Quantity = 1, within: Rect? = none }
 // A blank's width and height, as it lies on the sheet.
 type Footprint = (Length, Length)
 
-// Returns a place for as many of the pieces as it can, which may be fewer than were wanted.
+// Returns a place for as many of the pieces as it can, which may be fewer than were wanted. An
+// order that names no space gets the first try that fits the most: the whole sheet, or a listed
+// space.
 pub fn find_places(plate: Plate, taken: [Rect], wanted: Wanted) -> List<Rect> {
   claim is_sound_placement(plate, taken, wanted, result)
-  claim is_each_best(plate, taken, wanted, result)
+  claim is_full_try(plate, taken, wanted, result)
+    or (wanted.within is none and any space in listed_spaces(plate, taken) {
+      is_full_try(plate, taken, wanted.in_space(space), result)
+    })
 
-  // Nobody is turned away while there's still a place for their next piece.
-  claim result.size == wanted.quantity or not could_fit_another(plate, taken + result, wanted)
+  // Nobody is told that there's no room for a size that has a place.
+  claim not result.is_empty() or not could_fit_another(plate, taken, wanted)
+
+  claim if wanted.within is none {
+    every space in listed_spaces(plate, taken) {
+      try_once(plate, taken, wanted.in_space(space)).size <= result.size
+    }
+  } else {
+    result == try_once(plate, taken, wanted)
+  }
+
+  // If not even one piece fits on the sheet, none fits in a listed space.
+  var most = try_once(plate, taken, wanted)
+  if most.size == wanted.quantity or most.is_empty() or wanted.within is not none { return most }
+
+  // The best place for one piece can spoil the room for the next, as when it deepens a short row.
+  listed = listed_spaces(plate, taken)
+  for done, space in listed {
+    invariant most == try_once(plate, taken, wanted)
+      or any i in 0..done { most == try_once(plate, taken, wanted.in_space(listed[i])) }
+
+    invariant every i in 0..done {
+      try_once(plate, taken, wanted.in_space(listed[i])).size <= most.size
+    }
+
+    places = try_once(plate, taken, wanted.in_space(space))
+    if places.size == wanted.quantity { return places }
+    if places.size > most.size { most = places }
+  }
+
+  most
+}
+
+// A member never gets more pieces by choosing a listed space than by leaving the choice to us.
+pub proof fn no_listed_space_fits_more(plate: Plate, taken: [Rect], wanted: Wanted) {
+  require wanted.within is none
+  claim every space in listed_spaces(plate, taken) {
+    find_places(plate, taken, wanted.in_space(space)).size <= find_places(plate, taken, wanted).size
+  }
+}
+
+fn try_once(plate: Plate, taken: [Rect], wanted: Wanted) -> List<Rect> {
+  claim is_sound_placement(plate, taken, wanted, result)
+  claim is_full_try(plate, taken, wanted, result)
 
   Blank { width, height, may_turn } = wanted.blank
   upright: Footprint = (width, height)
@@ -39,15 +86,6 @@ pub fn find_places(plate: Plate, taken: [Rect], wanted: Wanted) -> List<Rect> {
   best + fill(plate, taken + best, rest, [upright, turned])
 }
 
-// A member never gets more pieces by choosing a listed space than by leaving the choice to us.
-pub proof fn no_listed_space_fits_more(plate: Plate, taken: [Rect], wanted: Wanted) {
-  require wanted.within is none
-  claim every space in listed_spaces(plate, taken) {
-    find_places(plate, taken, Wanted { ..wanted, within: space }).size
-      <= find_places(plate, taken, wanted).size
-  }
-}
-
 // Each place is on the sheet and clear of the old pieces and the other new ones, and is what the
 // member asked for.
 pub spec fn is_sound_placement(
@@ -62,6 +100,12 @@ pub spec fn is_sound_placement(
       and wanted.allows(places[i])
       and every j in 0..i { are_apart(places[i], places[j], plate.gap) }
   }
+}
+
+// Each piece gets its best place, and the try stops short only when the next has none.
+pub spec fn is_full_try(plate: Plate, taken: [Rect], wanted: Wanted, places: [Rect]) -> Bool {
+  is_each_best(plate, taken, wanted, places)
+    and (places.size == wanted.quantity or not could_fit_another(plate, taken + places, wanted))
 }
 
 // There's room for each piece when its turn comes, and no better place for it, lying as it does.
@@ -85,6 +129,8 @@ pub spec fn could_fit_another(plate: Plate, taken: [Rect], wanted: Wanted) -> Bo
     wanted.blank.is_cut_by(place) and wanted.allows(place) and has_room(plate, taken, place)
   }
 }
+
+fn Wanted.in_space(self, space: Rect) -> Wanted { Wanted { ..self, within: space } }
 
 pub fn Wanted.allows(self, place: Rect) -> Bool {
   if @within is some(space) { space.contains(place) } else { true }
