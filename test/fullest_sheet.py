@@ -1,7 +1,8 @@
 #!/usr/bin/env python3
 # Fills sheets to their limit through the built server, in the ways that are slowest to place, which
-# have all the pieces in one deep row. Then checks each layout, with arithmetic of its own.
-import http.cookiejar, itertools, json, os, random, subprocess, time, urllib.request, uuid
+# have all the pieces in one deep row. On the way, each has to refuse the largest order in time. Then
+# checks each layout, with arithmetic of its own.
+import http.cookiejar, itertools, json, os, random, re, subprocess, time, urllib.request, uuid
 
 URL = os.environ["URL"]
 opener = urllib.request.build_opener(urllib.request.HTTPCookieProcessor(http.cookiejar.CookieJar()))
@@ -13,10 +14,11 @@ def call(name, **arguments):
     headers = {"content-type": "application/json", "origin": URL, "idempotency-key": str(uuid.uuid4())}
     request = urllib.request.Request(f"{URL}/_calls/{name}", json.dumps(arguments).encode(), headers)
     began = time.monotonic()
-    with opener.open(request, timeout=30) as reply:
-        body = reply.read()
-    slowest = max(slowest, time.monotonic() - began)
-    return json.loads(body or "null")
+    try:
+        with opener.open(request, timeout=30) as reply:
+            return json.loads(reply.read() or "null")
+    finally:
+        slowest = max(slowest, time.monotonic() - began)
 
 
 def wait_for_server():
@@ -35,24 +37,38 @@ def pieces(width, height, quantity=1, may_turn=False, within=None):
     return wanted
 
 
+# Each of these has 449 pieces. With the one that makes the row deep, that leaves room for 50.
 def all_different():
     sizes = random.Random(1)
-    orders = [pieces(sizes.randint(20, 160), sizes.randint(20, 160), may_turn=True) for _ in range(449)]
-    return orders + [pieces(31, 47, 50, may_turn=True)]
+    return [pieces(sizes.randint(20, 160), sizes.randint(20, 160), may_turn=True) for _ in range(449)]
 
 
-# A chosen space can put a piece anywhere, and two facing diagonals leave some 60,000 free spaces.
-def two_diagonals():
-    steps = [(i, 247 - i) for i in range(248)] + [(248 + i, 495 - i) for i in range(247)]
-    orders = [pieces(2, 2, within=(24 + 6 * x, 6 * y, 26 + 6 * x, 2 + 6 * y)) for x, y in steps]
-    return orders + [pieces(31, 47, 4, may_turn=True, within=(22, 0, 3000, 3000))]
+# A chosen space can put a piece anywhere, and two facing diagonals leave some 50,000 free spaces.
+def two_diagonals(step, apart):
+    corners = [(step * i, step * (224 - i)) for i in range(225)]
+    corners += [(apart + x, apart + y) for x, y in corners[:224]]
+    return [pieces(1, 1, within=(24 + x, y, 25 + x, 1 + y)) for x, y in corners]
 
 
 def fill_sheet(orders):
     offer = {"metal": "Steel", "plate": {"width": 3000, "height": 3000, "gap": 2}, "price": 900}
     sheet_id = call("steward/open_sheet", terms={**offer, "target": 10, "note": ""})
-    for wanted in [pieces(20, 3000)] + orders:
+
+    def place(wanted):
         call("orders/place", sheet_id=sheet_id, seen=offer, wanted=wanted, label="Part", note="")
+
+    for wanted in [pieces(20, 3000)] + orders:
+        place(wanted)
+
+    # These have more area than the sheet, but dozens fit, so every try is made and is long.
+    try:
+        place(pieces(400, 460, 50, may_turn=True))
+        raise SystemExit("an order larger than the sheet was accepted")
+    except urllib.error.HTTPError as refusal:
+        message = json.load(refusal)["message"]
+        assert re.match(r"There's room for only \d+ of those 50 on this sheet", message), message
+
+    place(pieces(31, 47, 50, may_turn=True))
     return call("sheets/one", id=sheet_id)
 
 
@@ -72,7 +88,8 @@ try:
     wait_for_server()
     call("account/sign_in", email=settings["ADMIN_EMAIL"], password=settings["ADMIN_PASSWORD"])
     check(fill_sheet(all_different()))
-    check(fill_sheet(two_diagonals()))
+    check(fill_sheet(two_diagonals(step=6, apart=1350)))
+    check(fill_sheet(two_diagonals(step=3, apart=2300)))
     print(f"The slowest call took {slowest:.2f} s.")
     assert slowest < 10
 finally:
