@@ -50,6 +50,14 @@ def two_diagonals(step, apart):
     return [pieces(1, 1, within=(24 + x, y, 25 + x, 1 + y)) for x, y in corners]
 
 
+# How long placing takes depends on where the pieces are, and on the order that they came in.
+def drawn_diagonals(seed):
+    draw = random.Random(seed)
+    orders = two_diagonals(step=draw.randint(3, 5), apart=draw.randint(3, 1850))
+    draw.shuffle(orders)
+    return orders
+
+
 def fill_sheet(orders):
     offer = {"metal": "Steel", "plate": {"width": 3000, "height": 3000, "gap": 2}, "price": 900}
     sheet_id = call("steward/open_sheet", terms={**offer, "target": 10, "note": ""})
@@ -90,6 +98,8 @@ try:
     check(fill_sheet(all_different()))
     check(fill_sheet(two_diagonals(step=6, apart=1350)))
     check(fill_sheet(two_diagonals(step=3, apart=2300)))
+    for seed in range(3):
+        check(fill_sheet(drawn_diagonals(seed)))
     print(f"The slowest call took {slowest:.2f} s.")
     assert slowest < 10
 finally:
