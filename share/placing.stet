@@ -1,7 +1,7 @@
 // Chooses where an order's pieces go. The server decides with this, and the page previews with it.
 import ./geometry { Blank, Plate, Rect, are_apart, rect_between }
 import ./measures { Length, Mm }
-import ./spaces { free_spaces, has_room, listed_spaces }
+import ./spaces { Survey, has_room, listed_spaces }
 
 pub type Quantity = Int where 1 <= it <= 50, "Order from 1 to 50 at a time."
 
@@ -16,36 +16,18 @@ type Footprint = (Length, Length)
 // order that names no space gets the first try that fits the most: the whole sheet, or a listed
 // space.
 pub fn find_places(plate: Plate, taken: [Rect], wanted: Wanted) -> List<Rect> {
+  spec tries = tries_for(plate, taken, wanted)
   claim is_sound_placement(plate, taken, wanted, result)
-  claim is_full_try(plate, taken, wanted, result)
-    or (wanted.within is none and any space in listed_spaces(plate, taken) {
-      is_full_try(plate, taken, wanted.in_space(space), result)
-    })
-
-  // Nobody is told that there's no room for a size that has a place.
-  claim not result.is_empty() or not could_fit_another(plate, taken, wanted)
-
-  claim if wanted.within is none {
-    every space in listed_spaces(plate, taken) {
-      try_once(plate, taken, wanted.in_space(space)).size <= result.size
-    }
-  } else {
-    result == try_once(plate, taken, wanted)
-  }
+  claim is_first_with_most(plate, taken, tries, result)
 
   // If not even one piece fits on the sheet, none fits in a listed space.
   var most = try_once(plate, taken, wanted)
   if most.size == wanted.quantity or most.is_empty() or wanted.within is not none { return most }
 
   // The best place for one piece can spoil the room for the next, as when it deepens a short row.
-  listed = listed_spaces(plate, taken)
-  for done, space in listed {
-    invariant most == try_once(plate, taken, wanted)
-      or any i in 0..done { most == try_once(plate, taken, wanted.in_space(listed[i])) }
-
-    invariant every i in 0..done {
-      try_once(plate, taken, wanted.in_space(listed[i])).size <= most.size
-    }
+  for done, space in listed_spaces(plate, taken) {
+    invariant most.size < wanted.quantity
+      and is_first_with_most(plate, taken, tries[..done + 1], most)
 
     places = try_once(plate, taken, wanted.in_space(space))
     if places.size == wanted.quantity { return places }
@@ -53,6 +35,19 @@ pub fn find_places(plate: Plate, taken: [Rect], wanted: Wanted) -> List<Rect> {
   }
 
   most
+}
+
+spec fn tries_for(plate: Plate, taken: [Rect], wanted: Wanted) -> [Wanted] {
+  if wanted.within is not none { return [wanted] }
+  [wanted] + listed_spaces(plate, taken).map(space => wanted.in_space(space))
+}
+
+spec fn is_first_with_most(plate: Plate, taken: [Rect], tries: [Wanted], places: [Rect]) -> Bool {
+  every tried in tries { try_once(plate, taken, tried).size <= places.size }
+    and any i in 0..tries.size {
+      places == try_once(plate, taken, tries[i])
+        and every j in 0..i { try_once(plate, taken, tries[j]).size < places.size }
+    }
 }
 
 // A member never gets more pieces by choosing a listed space than by leaving the choice to us.
@@ -65,7 +60,11 @@ pub proof fn no_listed_space_fits_more(plate: Plate, taken: [Rect], wanted: Want
 
 fn try_once(plate: Plate, taken: [Rect], wanted: Wanted) -> List<Rect> {
   claim is_sound_placement(plate, taken, wanted, result)
-  claim is_full_try(plate, taken, wanted, result)
+  claim is_each_best(plate, taken, wanted, result)
+
+  // A try never stops while there's still a place for its next piece.
+  claim result.size == wanted.quantity or not could_fit_another(plate, taken + result, wanted)
+  claim result.is_empty() == not could_fit_another(plate, taken, wanted)
 
   Blank { width, height, may_turn } = wanted.blank
   upright: Footprint = (width, height)
@@ -100,12 +99,6 @@ pub spec fn is_sound_placement(
       and wanted.allows(places[i])
       and every j in 0..i { are_apart(places[i], places[j], plate.gap) }
   }
-}
-
-// Each piece gets its best place, and the try stops short only when the next has none.
-pub spec fn is_full_try(plate: Plate, taken: [Rect], wanted: Wanted, places: [Rect]) -> Bool {
-  is_each_best(plate, taken, wanted, places)
-    and (places.size == wanted.quantity or not could_fit_another(plate, taken + places, wanted))
 }
 
 // There's room for each piece when its turn comes, and no better place for it, lying as it does.
@@ -148,18 +141,21 @@ fn fill(plate: Plate, taken: [Rect], wanted: Wanted, footprints: [Footprint]) ->
   proved require every footprint in footprints { is_permitted(wanted.blank, footprint) }
   claim is_sound_placement(plate, taken, wanted, result)
   claim is_each_best(plate, taken, wanted, result)
+  claim result.is_empty() or is_possible(plate, taken, wanted, footprints, result[0])
   claim result.size == wanted.quantity or every place: Rect {
     not is_possible(plate, taken + result, wanted, footprints, place)
   }
 
-  var places = List<Rect>(), occupied: List<Rect> = taken
+  var places = List<Rect>(), survey = Survey(plate, taken)
   while places.size < wanted.quantity {
-    invariant occupied == taken + places and is_sound_placement(plate, taken, wanted, places)
+    invariant survey.plate == plate and survey.taken == taken + places
+    invariant is_sound_placement(plate, taken, wanted, places)
     invariant is_each_best(plate, taken, wanted, places)
+    invariant places.is_empty() or is_possible(plate, taken, wanted, footprints, places[0])
 
-    place = next_place(plate, occupied, wanted, footprints) else break
+    place = next_place(edit survey, wanted, footprints) else break
     places.push(place)
-    occupied.push(place)
+    survey.add(place)
   }
 
   places
@@ -184,15 +180,19 @@ spec fn is_possible(
 
 // Takes the place that uses the least fresh metal, and of those the first in reading order. So rows
 // fill from the left, and small parts go in the gaps.
-fn next_place(plate: Plate, taken: [Rect], wanted: Wanted, footprints: [Footprint]) -> Rect? {
+fn next_place(edit survey: Survey, wanted: Wanted, footprints: [Footprint]) -> Rect? {
+  spec plate = old survey.plate
+  spec taken = old survey.taken
+  claim survey.plate == plate and survey.taken == taken
   claim if result is some(place) {
     is_possible(plate, taken, wanted, footprints, place) and is_best(plate, taken, wanted, place)
   } else {
     every place: Rect { not is_possible(plate, taken, wanted, footprints, place) }
   }
 
-  used = depth(taken)
-  corners = free_spaces(plate, taken, wanted.within else plate.outline())
+  used = depth(survey.taken)
+  bounds = wanted.within else survey.plate.outline()
+  corners = survey.free_spaces(bounds)
     .flat_map(space => footprints.filter_map(footprint => in_corner(space, footprint)))
 
   // Any place can slide up and left to the corner of its space, so only corners need trying.

@@ -13,17 +13,51 @@ pub spec fn is_in_one(spaces: [Rect], spot: Rect) -> Bool {
   spaces.any(space => space.contains(spot))
 }
 
+// A sheet that's being searched for room. Carving the pieces out of a row's strip is the slow part,
+// so each strip is kept as it was left, and an order's next piece only carves out the one before.
+pub type Survey {
+  pub readonly plate: Plate,
+  pub readonly taken: List<Rect>,
+  carvings: Map<Rect, Carving> = Map(),
+}
+  claim every strip, carving in @carvings {
+    carving.done <= @taken.size
+      and is_left_of(strip, @taken[..carving.done], @plate.gap, carving.spaces)
+  }
+
+// What's left of a strip after the first `done` of the sheet's pieces.
+data Carving { spaces: List<Rect>, done: Size = 0 }
+
+// Whether `spaces` cover just those parts of `strip` that are clear of the pieces.
+spec fn is_left_of(strip: Rect, taken: [Rect], gap: Gap, spaces: [Rect]) -> Bool {
+  every space in spaces { is_clear_in(strip, taken, gap, space) } and every spot: Rect {
+    if is_clear_in(strip, taken, gap, spot) { is_in_one(spaces, spot) }
+  }
+}
+
+spec fn is_clear_in(strip: Rect, taken: [Rect], gap: Gap, spot: Rect) -> Bool {
+  strip.contains(spot) and taken.all(place => are_apart(spot, place, gap))
+}
+
+pub fn Survey.new(plate: Plate, taken: [Rect]) -> Survey { Survey { plate, taken } }
+
+pub fn Survey.add(edit self, place: Rect) { @taken.push(place) }
+
 // Returns every space inside `bounds` that a piece could have the top left corner of. They may
 // overlap.
-pub fn free_spaces(plate: Plate, taken: [Rect], bounds: Rect) -> List<Rect> {
+pub fn Survey.free_spaces(edit self, bounds: Rect) -> List<Rect> {
+  spec plate = old @plate
+  spec taken = old @taken
+  claim @plate == plate and @taken == taken
   claim every space in result { bounds.contains(space) and has_room(plate, taken, space) }
   claim every spot: Rect {
     if bounds.contains(spot) and has_room(plate, taken, spot) { is_in_one(result, spot) }
   }
 
-  rows = rows_of(taken, plate.gap)
+  rows = rows_of(@taken, @plate.gap)
   var spaces = List<Rect>(), next_top: Mm = 0
   for i, row in rows {
+    invariant @plate == plate and @taken == taken
     invariant every space in spaces { bounds.contains(space) and has_room(plate, taken, space) }
     invariant every j in 0..i { rows[j].bottom + plate.gap <= next_top }
     invariant every spot: Rect {
@@ -32,13 +66,13 @@ pub fn free_spaces(plate: Plate, taken: [Rect], bounds: Rect) -> List<Rect> {
       }
     }
 
-    limit = if rows.get(i + 1) is some(next) { next.top - plate.gap } else { plate.height }
-    spaces.extend(room_for_a_row(plate, bounds, next_top, row.top - plate.gap))
-    spaces.extend(spaces_in_row(plate, taken, bounds, row, limit))
-    next_top = row.bottom + plate.gap
+    limit = if rows.get(i + 1) is some(next) { next.top - @plate.gap } else { @plate.height }
+    spaces.extend(room_for_a_row(@plate, bounds, next_top, row.top - @plate.gap))
+    spaces.extend(@spaces_in_row(bounds, row, limit))
+    next_top = row.bottom + @plate.gap
   }
 
-  spaces + room_for_a_row(plate, bounds, next_top, plate.height)
+  spaces + room_for_a_row(@plate, bounds, next_top, @plate.height)
 }
 
 fn room_for_a_row(plate: Plate, bounds: Rect, top: Mm, bottom: Mm) -> List<Rect> {
@@ -53,26 +87,38 @@ fn room_for_a_row(plate: Plate, bounds: Rect, top: Mm, bottom: Mm) -> List<Rect>
 
 // A piece on the row's top line may deepen the row as far as `limit`. One that's tucked under
 // another has to stay inside it, or the rows would soon run together.
-fn spaces_in_row(plate: Plate, taken: [Rect], bounds: Rect, row: Row, limit: Mm) -> List<Rect> {
+fn Survey.spaces_in_row(edit self, bounds: Rect, row: Row, limit: Mm) -> List<Rect> {
+  claim @plate == old @plate and @taken == old @taken
   claim every space in result {
-    is_clear_in_row(plate, taken, bounds, row, limit, space) and row.admits(space)
+    is_clear_in_row(@plate, @taken, bounds, row, limit, space) and row.admits(space)
   }
 
   claim every spot: Rect {
-    if is_clear_in_row(plate, taken, bounds, row, limit, spot) and row.admits(spot) {
+    if is_clear_in_row(@plate, @taken, bounds, row, limit, spot) and row.admits(spot) {
       is_in_one(result, spot)
     }
   }
 
-  var spaces = room_for_a_row(plate, bounds, row.top, limit)
-  for place in taken {
-    if row.holds(place) { spaces = carve(spaces, place, plate.gap) }
-  }
-
-  spaces.filter_map(space => {
+  [strip] = room_for_a_row(@plate, bounds, row.top, limit) else return []
+  edit carving = @carvings.get_or_insert(strip, Carving { spaces: [strip] })
+  carving.catch_up(strip, @taken, @plate.gap)
+  carving.spaces.filter_map(space => {
     bottom = if space.top == row.top { space.bottom } else { min(space.bottom, row.bottom) }
     rect_between(space.left, space.top, space.right, bottom)
   })
+}
+
+fn Carving.catch_up(edit self, strip: Rect, taken: [Rect], gap: Gap) {
+  proved require @done <= taken.size and is_left_of(strip, taken[..@done], gap, @spaces)
+  claim @done == taken.size and is_left_of(strip, taken, gap, @spaces)
+
+  for i in @done..taken.size {
+    invariant is_left_of(strip, taken[..i], gap, @spaces)
+
+    if not are_apart(strip, taken[i], gap) { @spaces = carve(@spaces, taken[i], gap) }
+  }
+
+  @done = taken.size
 }
 
 spec fn is_clear_in_row(
@@ -83,11 +129,10 @@ spec fn is_clear_in_row(
   limit: Mm,
   space: Rect,
 ) -> Bool {
-  plate.holds(space)
+  plate.is_free(taken, space)
     and bounds.contains(space)
     and row.top <= space.top
     and space.bottom <= limit
-    and every place in taken { not row.holds(place) or are_apart(space, place, plate.gap) }
 }
 
 // Takes `place` and the gap round it out of the spaces, and returns the largest rectangles that are
@@ -170,8 +215,8 @@ pub fn listed_spaces(plate: Plate, taken: [Rect]) -> List<Rect> { largest_spaces
 pub fn largest_spaces(plate: Plate, taken: [Rect], count: Int) -> List<Rect> {
   claim every space in result { plate.is_free(taken, space) }
 
-  var listed = List<Rect>()
-  var rest = free_spaces(plate, taken, plate.outline()).filter(is_worth_listing)
+  var listed = List<Rect>(), survey = Survey(plate, taken)
+  var rest = survey.free_spaces(plate.outline()).filter(is_worth_listing)
   while listed.size < count {
     invariant every space in rest { plate.is_free(taken, space) }
 

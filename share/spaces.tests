@@ -17,7 +17,8 @@ test "there's room for a new row, at a row's end and under a short piece" {
 
 test "the last row can deepen, but one with a row under it can't" {
   first = rect(0, 0, 100, 100)
-  expect free_spaces(plate, [first], plate.outline()).has(rect(105, 0, 895, 500))
+  var survey = Survey(plate, [first])
+  expect survey.free_spaces(plate.outline()).has(rect(105, 0, 895, 500))
   expect largest_spaces(plate, [first, rect(0, 105, 1000, 395)], 5) == [rect(105, 0, 895, 100)]
 }
 
