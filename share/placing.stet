@@ -20,9 +20,11 @@ pub fn find_places(plate: Plate, taken: [Rect], wanted: Wanted) -> List<Rect> {
   claim is_sound_placement(plate, taken, wanted, result)
   claim is_first_with_most(plate, taken, tries, result)
 
-  // If not even one piece fits on the sheet, none fits in a listed space.
   var most = try_once(plate, taken, wanted)
-  if most.size == wanted.quantity or most.is_empty() or wanted.within is not none { return most }
+  if most.size == wanted.quantity or wanted.within is not none { return most }
+
+  // If not even one piece fits on the sheet, none fits in a listed space.
+  if most.is_empty() { return most }
 
   // The best place for one piece can spoil the room for the next, as when it deepens a short row.
   for done, space in listed_spaces(plate, taken) {
@@ -50,14 +52,7 @@ spec fn is_first_with_most(plate: Plate, taken: [Rect], tries: [Wanted], places:
     }
 }
 
-// A member never gets more pieces by choosing a listed space than by leaving the choice to us.
-pub proof fn no_listed_space_fits_more(plate: Plate, taken: [Rect], wanted: Wanted) {
-  require wanted.within is none
-  claim every space in listed_spaces(plate, taken) {
-    find_places(plate, taken, wanted.in_space(space)).size <= find_places(plate, taken, wanted).size
-  }
-}
-
+// Places the pieces in just the space that's named, or else on the whole sheet.
 fn try_once(plate: Plate, taken: [Rect], wanted: Wanted) -> List<Rect> {
   claim is_sound_placement(plate, taken, wanted, result)
   claim is_each_best(plate, taken, wanted, result)
@@ -103,15 +98,17 @@ pub spec fn is_sound_placement(
 
 // There's room for each piece when its turn comes, and no better place for it, lying as it does.
 pub spec fn is_each_best(plate: Plate, taken: [Rect], wanted: Wanted, places: [Rect]) -> Bool {
-  every i in 0..places.size { is_best(plate, taken + places[..i], wanted, places[i]) }
+  every i in 0..places.size {
+    is_best(plate, taken + places[..i], wanted.within, places[i])
+  }
 }
 
-spec fn is_best(plate: Plate, taken: [Rect], wanted: Wanted, place: Rect) -> Bool {
+spec fn is_best(plate: Plate, taken: [Rect], within: Rect?, place: Rect) -> Bool {
   has_room(plate, taken, place) and every other: Rect {
     is_alike = other.width() == place.width() and other.height() == place.height()
 
     // Of two places that are alike, the higher never uses more of the sheet's height.
-    if is_alike and wanted.allows(other) and has_room(plate, taken, other) {
+    if is_alike and is_inside(within, other) and has_room(plate, taken, other) {
       (place.top, place.left) <= (other.top, other.left)
     }
   }
@@ -125,8 +122,10 @@ pub spec fn could_fit_another(plate: Plate, taken: [Rect], wanted: Wanted) -> Bo
 
 fn Wanted.in_space(self, space: Rect) -> Wanted { Wanted { ..self, within: space } }
 
-pub fn Wanted.allows(self, place: Rect) -> Bool {
-  if @within is some(space) { space.contains(place) } else { true }
+pub fn Wanted.allows(self, place: Rect) -> Bool { is_inside(@within, place) }
+
+fn is_inside(within: Rect?, place: Rect) -> Bool {
+  if within is some(space) { space.contains(place) } else { true }
 }
 
 // More pieces are better, and so is using less of the sheet's height.
@@ -141,9 +140,10 @@ fn fill(plate: Plate, taken: [Rect], wanted: Wanted, footprints: [Footprint]) ->
   proved require every footprint in footprints { is_permitted(wanted.blank, footprint) }
   claim is_sound_placement(plate, taken, wanted, result)
   claim is_each_best(plate, taken, wanted, result)
-  claim result.is_empty() or is_possible(plate, taken, wanted, footprints, result[0])
+  claim result == in_turn(Survey(plate, taken), wanted.within, footprints, wanted.quantity)
+  claim result.is_empty() or is_possible(plate, taken, wanted.within, footprints, result[0])
   claim result.size == wanted.quantity or every place: Rect {
-    not is_possible(plate, taken + result, wanted, footprints, place)
+    not is_possible(plate, taken + result, wanted.within, footprints, place)
   }
 
   var places = List<Rect>(), survey = Survey(plate, taken)
@@ -151,11 +151,13 @@ fn fill(plate: Plate, taken: [Rect], wanted: Wanted, footprints: [Footprint]) ->
     invariant survey.plate == plate and survey.taken == taken + places
     invariant is_sound_placement(plate, taken, wanted, places)
     invariant is_each_best(plate, taken, wanted, places)
-    invariant places.is_empty() or is_possible(plate, taken, wanted, footprints, places[0])
+    invariant places + in_turn(survey, wanted.within, footprints, wanted.quantity - places.size)
+      == in_turn(Survey(plate, taken), wanted.within, footprints, wanted.quantity)
+    invariant places.is_empty() or is_possible(plate, taken, wanted.within, footprints, places[0])
 
-    place = next_place(edit survey, wanted, footprints) else break
+    (place, after) = place_next(survey, wanted.within, footprints) else break
     places.push(place)
-    survey.add(place)
+    survey = after
   }
 
   places
@@ -169,35 +171,42 @@ spec fn is_permitted(blank: Blank, footprint: Footprint) -> Bool {
 spec fn is_possible(
   plate: Plate,
   taken: [Rect],
-  wanted: Wanted,
+  within: Rect?,
   footprints: [Footprint],
   place: Rect,
 ) -> Bool {
   has_room(plate, taken, place)
-    and wanted.allows(place)
+    and is_inside(within, place)
     and footprints.any(((width, height)) => place.width() == width and place.height() == height)
+}
+
+// Returns the next piece's place, and the sheet with that piece on it.
+fn place_next(take survey: Survey, within: Rect?, footprints: [Footprint]) -> (Rect, Survey)? {
+  place = try next_place(edit survey, within, footprints)
+  survey.add(place)
+  (place, survey)
 }
 
 // Takes the place that uses the least fresh metal, and of those the first in reading order. So rows
 // fill from the left, and small parts go in the gaps.
-fn next_place(edit survey: Survey, wanted: Wanted, footprints: [Footprint]) -> Rect? {
+fn next_place(edit survey: Survey, within: Rect?, footprints: [Footprint]) -> Rect? {
   spec plate = old survey.plate
   spec taken = old survey.taken
   claim survey.plate == plate and survey.taken == taken
   claim if result is some(place) {
-    is_possible(plate, taken, wanted, footprints, place) and is_best(plate, taken, wanted, place)
+    is_possible(plate, taken, within, footprints, place) and is_best(plate, taken, within, place)
   } else {
-    every place: Rect { not is_possible(plate, taken, wanted, footprints, place) }
+    every place: Rect { not is_possible(plate, taken, within, footprints, place) }
   }
 
   used = depth(survey.taken)
-  bounds = wanted.within else survey.plate.outline()
+  bounds = within else survey.plate.outline()
   corners = survey.free_spaces(bounds)
     .flat_map(space => footprints.filter_map(footprint => in_corner(space, footprint)))
 
   // Any place can slide up and left to the corner of its space, so only corners need trying.
   prove every place: Rect {
-    if is_possible(plate, taken, wanted, footprints, place) {
+    if is_possible(plate, taken, within, footprints, place) {
       corners.any(
         corner => corner.top <= place.top
           and corner.left <= place.left
@@ -214,4 +223,73 @@ fn in_corner(space: Rect, footprint: Footprint) -> Rect? {
   (width, height) = footprint
   place = try rect_between(space.left, space.top, space.left + width, space.top + height)
   if space.contains(place) { place } else { none }
+}
+
+// ## Comparing one order with another
+
+// A member never gets more pieces by choosing a listed space than by leaving the choice to us.
+pub proof fn no_listed_space_fits_more(plate: Plate, taken: [Rect], wanted: Wanted) {
+  require wanted.within is none
+  claim every space in listed_spaces(plate, taken) {
+    find_places(plate, taken, wanted.in_space(space)).size <= find_places(plate, taken, wanted).size
+  }
+}
+
+// If a refusal says that there's room for only some number, an order for that number is accepted.
+pub proof fn what_fitted_is_accepted(plate: Plate, taken: [Rect], wanted: Wanted, count: Quantity) {
+  spec fewer = Wanted { ..wanted, quantity: count }
+  spec retries = tries_for(plate, taken, fewer)
+
+  require count == find_places(plate, taken, wanted).size
+
+  // Like any claim, this is about calls that return.
+  require listed_spaces(plate, taken) returns _
+  require every tried in retries { try_once(plate, taken, tried) returns _ }
+
+  claim find_places(plate, taken, fewer).size == count
+
+  spec tries = tries_for(plate, taken, wanted)
+  prove every i in 0..tries.size {
+    if try_once(plate, taken, tries[i]).size == count {
+      find_places(plate, taken, fewer).size >= count
+    }
+  } by {
+    prove retries[i] == Wanted { ..tries[i], quantity: count }
+    a_try_fits_as_many_again(plate, taken, tries[i], count)
+    prove try_once(plate, taken, retries[i]).size == count
+  }
+}
+
+proof fn a_try_fits_as_many_again(plate: Plate, taken: [Rect], wanted: Wanted, count: Quantity) {
+  require count == try_once(plate, taken, wanted).size
+  claim try_once(plate, taken, Wanted { ..wanted, quantity: count }).size == count
+}
+
+// The places of up to `count` pieces, taken one after another.
+spec fn in_turn(survey: Survey, within: Rect?, footprints: [Footprint], count: Int) -> [Rect] {
+  claim result.size <= max(count, 0)
+
+  if count <= 0 { return [] }
+  (place, after) = place_next(survey, within, footprints) else return []
+  [place] + in_turn(after, within, footprints, count - 1)
+}
+
+// The first pieces go to the same places, however many are to follow.
+proof fn fewer_go_first(
+  survey: Survey,
+  within: Rect?,
+  footprints: [Footprint],
+  few: Int,
+  many: Int,
+) {
+  about in_turn(survey, within, footprints, few), in_turn(survey, within, footprints, many)
+
+  require 0 <= few <= many
+
+  spec all = in_turn(survey, within, footprints, many)
+  claim in_turn(survey, within, footprints, few) == all[..min(few, all.size)]
+
+  if few > 0 and place_next(survey, within, footprints) is some((_, after)) {
+    fewer_go_first(after, within, footprints, few - 1, many - 1)
+  }
 }
