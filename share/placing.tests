@@ -45,6 +45,23 @@ test "turned pieces follow those that all lie one way, with or without a chosen 
   }
 }
 
+test "the first listed space that takes every piece gets the order" {
+  // Space A is too narrow. B and C are each under a short row, which one piece would deepen.
+  square = Plate { ..plate, height: 1000 }
+  taken = [
+    rect(0, 0, 600, 20), rect(0, 130, 1000, 10), rect(0, 145, 600, 20), rect(0, 277, 695, 723),
+  ]
+  expect listed_spaces(square, taken)[..3]
+    == [rect(700, 277, 300, 723), rect(0, 170, 1000, 102), rect(0, 25, 1000, 100)]
+  expect find_places(square, taken, blanks(2, 330, 100))
+    == [rect(605, 0, 330, 100), rect(605, 145, 330, 100)]
+  expect find_places(square, taken, blanks(3, 330, 100))
+    == [rect(0, 170, 330, 100), rect(335, 170, 330, 100), rect(670, 170, 330, 100)]
+
+  // One order isn't split between listed spaces, though B and C would hold six.
+  expect find_places(square, taken, blanks(6, 330, 100)).size == 3
+}
+
 test "an order for a chosen space goes there or nowhere" {
   taken = [rect(0, 0, 400, 200)]
   in_new_row = Wanted { ..blanks(1, 100, 100), within: rect(0, 205, 1000, 295) }

@@ -27,6 +27,12 @@ test "withdrawn pieces leave a hole in a row, or room for a whole row" {
   expect largest_spaces(plate, taken, 5) == [rect(0, 0, 1000, 200), rect(305, 205, 290, 295)]
 }
 
+test "six spaces are listed, if there are more" {
+  taken = List.filled_by(8, i => rect(0, Mm(60 * i), 1000, 10))
+  expect largest_spaces(plate, taken, 9).size == 8
+  expect listed_spaces(plate, taken) == largest_spaces(plate, taken, 9)[..6]
+}
+
 test "a sliver isn't listed" {
   expect largest_spaces(plate, [rect(0, 0, 985, 500)], 5) == [rect(990, 0, 10, 500)]
   expect largest_spaces(plate, [rect(0, 0, 985.1, 500)], 5).is_empty()
