@@ -1,6 +1,6 @@
 import ./geometry { rect }
 import ./measures { Price }
-import ./rows { rows_of }
+import ./rows { Row, plain_rows }
 import ./shares { cost_of }
 import ./spaces { largest_spaces }
 import ./terms { Terms }
@@ -134,9 +134,8 @@ test "every listed space can be ordered at its full size" (gap: Few, steps: List
 
 // A slow model of the rule about rows. A piece touches at most one row, and either starts on its
 // top line or stays inside it.
-fn keeps_to_rows(taken: [Rect], place: Rect, gap: Mm) -> Bool {
-  touched =
-    rows_of(taken, gap).filter(row => place.top < row.bottom + gap and row.top < place.bottom + gap)
+fn keeps_to_rows(rows: [Row], place: Rect, gap: Mm) -> Bool {
+  touched = rows.filter(row => place.top < row.bottom + gap and row.top < place.bottom + gap)
   match touched {
     [] => true
     [row] => place.top == row.top or (row.top < place.top and place.bottom <= row.bottom)
@@ -152,15 +151,16 @@ test "a piece keeps to the rows, and is refused only if no place would" (
 ) {
   small = small_plate(gap)
   taken = after_steps(small, steps)
+  rows = plain_rows(taken, small.gap)
   if find_places(small, taken, blanks(1, Mm(width), Mm(height))) is [place] {
-    expect keeps_to_rows(taken, place, small.gap)
+    expect keeps_to_rows(rows, place, small.gap)
     return
   }
 
   for left in 0..90 {
     for top in 0..70 {
       tried = rect(Mm(left), Mm(top), Mm(width), Mm(height))
-      expect not (small.is_free(taken, tried) and keeps_to_rows(taken, tried, small.gap))
+      expect not (small.is_free(taken, tried) and keeps_to_rows(rows, tried, small.gap))
     }
   }
 }
@@ -168,12 +168,13 @@ test "a piece keeps to the rows, and is refused only if no place would" (
 // A slow model of a chosen space, which tries every position in reading order. For one size, the
 // first that's allowed also uses the least of the sheet's height.
 fn first_place_in(space: Rect, small: Plate, taken: [Rect], width: Mm, height: Mm) -> Rect? {
+  rows = plain_rows(taken, small.gap)
   for top in 0..70 {
     for left in 0..90 {
       tried = rect(Mm(left), Mm(top), width, height)
       if space.contains(tried)
           and small.is_free(taken, tried)
-          and keeps_to_rows(taken, tried, small.gap) {
+          and keeps_to_rows(rows, tried, small.gap) {
         return tried
       }
     }

@@ -1,7 +1,7 @@
 // A row is a strip across the whole sheet, which comes off in one straight cut. Rows aren't saved,
 // but worked out from the pieces, so one shrinks or goes when its pieces are withdrawn.
 import ./geometry { Offset, Rect }
-import ./measures { Gap }
+import ./measures { Gap, Mm }
 
 // From the top of a row's highest piece to the bottom of its lowest.
 pub data Row { top: Offset, bottom: Offset }
@@ -17,6 +17,12 @@ pub spec fn respects_rows(rows: [Row], place: Rect, gap: Gap) -> Bool {
 
 pub spec fn Row.admits(self, place: Rect) -> Bool { place.top == @top or @holds(place) }
 
+// Whether a straight cut across the sheet, from `line` down to the gap below it, misses every
+// piece.
+pub fn can_cut_at(places: [Rect], gap: Gap, line: Mm) -> Bool {
+  places.all(place => place.bottom <= line or line <= place.top - gap)
+}
+
 // Returns the rows from the top down.
 pub fn rows_of(places: [Rect], gap: Gap) -> List<Row> {
   claim every place in places { result.any(row => row.holds(place)) }
@@ -25,11 +31,15 @@ pub fn rows_of(places: [Rect], gap: Gap) -> List<Row> {
     every j in 0..i { result[j].bottom + gap <= result[i].top }
   }
 
+  // No row could be shallower, or be cut in two.
+  claim every row in result { is_tight(places, gap, row) }
+
   var rows = List<Row>()
   from_the_top = places.sorted_by(place => place.top)
   for done, place in from_the_top {
     invariant every i in 0..done { rows.any(row => row.holds(from_the_top[i])) }
     invariant every i in done..from_the_top.size { rows.all(row => row.top <= from_the_top[i].top) }
+    invariant every row in rows { is_tight(places, gap, row) }
 
     if rows.last() is some(row) and place.top < row.bottom + gap {
       rows[rows.size - 1].bottom = max(row.bottom, place.bottom)
@@ -39,4 +49,12 @@ pub fn rows_of(places: [Rect], gap: Gap) -> List<Row> {
   }
 
   rows
+}
+
+spec fn is_tight(places: [Rect], gap: Gap, row: Row) -> Bool {
+  places.any(place => place.top == row.top)
+    and places.any(place => place.bottom == row.bottom)
+    and every line: Mm {
+      if row.top < line < row.bottom { not can_cut_at(places, gap, line) }
+    }
 }
