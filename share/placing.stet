@@ -19,6 +19,7 @@ pub fn find_places(plate: Plate, taken: [Rect], wanted: Wanted) -> List<Rect> {
   spec tries = tries_for(plate, taken, wanted)
   claim is_sound_placement(plate, taken, wanted, result)
   claim is_first_with_most(plate, taken, tries, result)
+  claim each_has_room(plate, taken, result)
 
   var most = try_once(plate, taken, wanted)
   if most.size == wanted.quantity or wanted.within is not none { return most }
@@ -93,6 +94,13 @@ pub spec fn is_sound_placement(
       and wanted.blank.is_cut_by(places[i])
       and wanted.allows(places[i])
       and every j in 0..i { are_apart(places[i], places[j], plate.gap) }
+  }
+}
+
+// The `if` only leaves out lists that are too long to exist.
+pub spec fn each_has_room(plate: Plate, taken: [Rect], places: [Rect]) -> Bool {
+  every i in 0..places.size {
+    if taken.size + i <= Size.max_items() { has_room(plate, taken + places[..i], places[i]) }
   }
 }
 

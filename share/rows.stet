@@ -23,6 +23,15 @@ pub fn can_cut_at(places: [Rect], gap: Gap, line: Mm) -> Bool {
   places.all(place => place.bottom <= line or line <= place.top - gap)
 }
 
+// Each row comes off along its top line. This is true if every such cut that could be made `before`
+// can still be made `after`, so no two rows have run together. It doesn't rest on rows_of.
+pub fn keeps_rows_apart(before: [Rect], after: [Rect], gap: Gap) -> Bool {
+  before.all(place => {
+    line = place.top - gap
+    not can_cut_at(before, gap, line) or can_cut_at(after, gap, line)
+  })
+}
+
 // Returns the rows from the top down.
 pub fn rows_of(places: [Rect], gap: Gap) -> List<Row> {
   claim every place in places { result.any(row => row.holds(place)) }
@@ -57,4 +66,24 @@ spec fn is_tight(places: [Rect], gap: Gap, row: Row) -> Bool {
     and every line: Mm {
       if row.top < line < row.bottom { not can_cut_at(places, gap, line) }
     }
+}
+
+// Pieces that each keep to the rows when their turn comes never run two rows together.
+pub proof fn respecting_rows_keeps_them_apart(before: [Rect], after: [Rect], gap: Gap) {
+  require before.size <= after.size and after[..before.size] == before
+  require every i in before.size..after.size {
+    respects_rows(rows_of(after[..i], gap), after[i], gap)
+  }
+
+  claim keeps_rows_apart(before, after, gap)
+
+  if after.size > before.size {
+    earlier = after[..after.size - 1]
+    respecting_rows_keeps_them_apart(before, earlier, gap)
+    prove every place in before {
+      if can_cut_at(earlier, gap, place.top - gap) {
+        rows_of(earlier, gap).any(row => row.top == place.top)
+      }
+    }
+  }
 }

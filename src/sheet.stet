@@ -2,6 +2,7 @@
 import calls
 import ../share/geometry { Blank, Rect, are_apart }
 import ../share/placing { Wanted }
+import ../share/rows { keeps_rows_apart }
 import ../share/shares
 import ../share/stages { Pickup, Stage }
 import ../share/terms { Terms }
@@ -80,11 +81,15 @@ pub fn Sheet.add_order(edit self, order_id: Str, owner_id: Str, wanted: Wanted) 
     piece.owner_id == owner_id and piece.blank == wanted.blank and wanted.allows(piece.place)
   }
 
+  claim keeps_rows_apart((old self).places(), @places(), @terms.plate.gap)
+
   @check_is_open()
   places = placing.find_places(@terms.plate, @places(), wanted)
   if places.size < wanted.quantity { fail NoRoom { fitting: places.size } }
   @pieces.append(places.map(place => Piece { order_id, owner_id, blank: wanted.blank, place }))
   @revision += 1
+  prove @places() == (old self).places() + places
+  proof rows.respecting_rows_keeps_them_apart((old self).places(), @places(), @terms.plate.gap)
 }
 
 pub data NoRoom { fitting: Int }

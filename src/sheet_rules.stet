@@ -1,5 +1,6 @@
 // How one change may take a sheet from `before` to `after`. `State.rules` applies these to every
 // change. A sheet is none before it's opened, and would be none after it was deleted.
+import ../share/rows { keeps_rows_apart }
 import ./sheet { Piece, Sheet }
 
 fn pieces_of(sheet: Sheet?) -> List<Piece> { sheet?.pieces else [] }
@@ -9,6 +10,11 @@ fn pieces_of(sheet: Sheet?) -> List<Piece> { sheet?.pieces else [] }
 pub fn displaces_nothing(before: Sheet?, after: Sheet?) -> Bool {
   (was, now) = (pieces_of(before), pieces_of(after))
   was.all(piece => now.has(piece)) or now.all(piece => was.has(piece))
+}
+
+pub fn joins_no_rows(before: Sheet?, after: Sheet?) -> Bool {
+  (some(was), some(now)) = (before, after) else return true
+  keeps_rows_apart(was.places(), now.places(), was.terms.plate.gap)
 }
 
 pub fn removes_only_for(user_id: Str, before: Sheet?, after: Sheet?) -> Bool {

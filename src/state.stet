@@ -11,7 +11,7 @@ import ./roles { Role }
 import ./sheet { Sheet }
 import ./sheet_rules {
   adds_only_for, changes_only_while_open, follows_stages, locks_only_when_worth_buying,
-  displaces_nothing, honors_offer, is_ready_only_when_cut, removes_only_for,
+  displaces_nothing, honors_offer, is_ready_only_when_cut, joins_no_rows, removes_only_for,
 }
 
 // A form shows the message that follows each `where`.
@@ -90,6 +90,10 @@ pub State is saved_state.Stored {
     pieces = sheets.all_changes(before.sheets, (_, was, now) => displaces_nothing(was, now))
     kept_pieces = tx.keeps_rule("an accepted piece is never displaced", pieces)
     proved require kept_pieces
+
+    rows = sheets.all_changes(before.sheets, (_, was, now) => joins_no_rows(was, now))
+    kept_rows = tx.keeps_rule("a piece never spans two rows", rows)
+    proved require kept_rows
 
     owners = sheets.all_changes(before.sheets, (_, was, now) => adds_only_for(tx.user_id, was, now))
     kept_owners = tx.keeps_rule("nobody orders in someone else's name", owners)

@@ -63,6 +63,24 @@ test "a piece is turned only with permission" {
   expect rule_against_adding("bo", turned) is none
 }
 
+test "a piece may deepen its row, but not so far that it runs into the next" {
+  two_rows = Sheet {
+    ..anns_sheet(),
+    pieces: [piece("ann", rect(0, 0, 600, 100)), piece("cy", rect(0, 200, 600, 100))],
+  }
+
+  fair = each(rect(700, 0, 9, 195), rect(700, 105, 9, 90), rect(700, 200, 9, 300))
+  expect rule_against("bo", two_rows, sheet => sheet.pieces.push(piece("bo", fair))) is none
+
+  // It makes no difference where in the list the piece is saved.
+  for bad in [rect(700, 0, 9, 195.1), rect(700, 0, 9, 500), rect(700, 104.9, 9, 100)] {
+    for at in 0..=2 {
+      expect rule_against("bo", two_rows, sheet => sheet.pieces.insert(at, piece("bo", bad)))
+        == "a piece never spans two rows"
+    }
+  }
+}
+
 test "nobody orders in someone else's name" {
   expect rule_against_adding(each("bo", "sam"), piece("ann", rect(700, 0, 9, 9)))
     == "nobody orders in someone else's name"
