@@ -249,10 +249,7 @@ pub proof fn what_fitted_is_accepted(plate: Plate, taken: [Rect], wanted: Wanted
   spec retries = tries_for(plate, taken, fewer)
 
   require count == find_places(plate, taken, wanted).size
-
-  // Like any claim, this is about calls that return.
-  require listed_spaces(plate, taken) returns _
-  require every tried in retries { try_once(plate, taken, tried) returns _ }
+  require every_try_returns(plate, taken, fewer)
 
   claim find_places(plate, taken, fewer).size == count
 
@@ -266,6 +263,12 @@ pub proof fn what_fitted_is_accepted(plate: Plate, taken: [Rect], wanted: Wanted
     a_try_fits_as_many_again(plate, taken, tries[i], count)
     prove try_once(plate, taken, retries[i]).size == count
   }
+}
+
+// Like any claim, that one is about calls that return.
+pub spec fn every_try_returns(plate: Plate, taken: [Rect], wanted: Wanted) -> Bool {
+  listed_spaces(plate, taken) returns _
+    and every tried in tries_for(plate, taken, wanted) { try_once(plate, taken, tried) returns _ }
 }
 
 proof fn a_try_fits_as_many_again(plate: Plate, taken: [Rect], wanted: Wanted, count: Quantity) {

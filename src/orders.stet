@@ -2,11 +2,13 @@
 import calls { Seen }
 import server/backend { Tx, User }
 import server/private_rows { Private }
-import ../share/placing { Wanted }
+import ../share/geometry { Rect }
+import ../share/placing { Quantity, Wanted, find_places }
 import ../share/refusals
+import ../share/spaces { listed_spaces }
 import ../share/terms { Note, Offer }
 import ./access
-import ./sheet { NoRoom }
+import ./sheet { NoRoom, Sheet }
 import ./state { Order, State }
 
 pub type Label = state.Label
@@ -23,6 +25,21 @@ export mutation place(
   label: Label,
   note: Note = "",
 ) {
+  spec before = (old db).sheets.row(sheet_id)
+  claim succeeds == (before is some(was) and accepts(was, seen.value, wanted))
+
+  // What's saved is what was asked for, in the places that were found.
+  claim if succeeds and before is some(was) {
+    db.sheets.row(sheet_id) is some(now)
+      and now.places() == was.places() + was.places_for(wanted)
+      and every piece in now.pieces[was.pieces.size..] { piece.blank == wanted.blank }
+  }
+
+  // If room is all that's lacking, the refusal gives the number that fitted.
+  claim if fails and before is some(was) and is_on_offer(was, seen.value, wanted) {
+    fails calls.CallError(e) and e.message == lack_of_room(wanted, was.places_for(wanted).size)
+  }
+
   var sheet = access.sheet(db, sheet_id)
   seen.check_unchanged(sheet.terms.offer())
   if sheet.pieces.size + wanted.quantity > refusals.most_pieces {
@@ -31,14 +48,16 @@ export mutation place(
 
   id = tx.new_id()
   sheet.add_order(id, user.id, wanted) catch NoRoom(room) {
-    fail calls.invalid(
-      "{refusals.no_room(wanted, room.fitting)} Someone may have just taken it, so nothing was ordered."
-    )
+    fail calls.invalid(lack_of_room(wanted, room.fitting))
   }
 
   db.sheets.put(sheet_id, sheet)
   order = Order { sheet_id, blank: wanted.blank, quantity: wanted.quantity, label, note }
   db.orders.insert((user.id, id), Private(user.id, order))
+}
+
+fn lack_of_room(wanted: Wanted, fitting: Int) -> Text {
+  "{refusals.no_room(wanted, fitting)} Someone may have just taken it, so nothing was ordered."
 }
 
 // The other pieces stay where they are, and the room that's freed is listed as a space.
@@ -52,4 +71,54 @@ export mutation withdraw(user: User, edit db: State, id: Text) {
   sheet.remove_order(user.id, id)
   db.sheets.put(order.sheet_id, sheet)
   db.orders.remove((user.id, id))
+}
+
+// ## Which orders are accepted
+
+pub spec fn accepts(sheet: Sheet, seen: Offer, wanted: Wanted) -> Bool {
+  is_on_offer(sheet, seen, wanted) and sheet.places_for(wanted).size == wanted.quantity
+}
+
+// Whether nothing but a lack of room could stop the order.
+pub spec fn is_on_offer(sheet: Sheet, seen: Offer, wanted: Wanted) -> Bool {
+  sheet.stage is :open
+    and (seen.metal, seen.plate, seen.price)
+      == (sheet.terms.metal, sheet.terms.plate, sheet.terms.price)
+    and sheet.pieces.size + wanted.quantity <= 500
+}
+
+// Like any claim, these two are about calls that return.
+pub proof fn naming_no_space_loses_no_order(
+  sheet: Sheet,
+  seen: Offer,
+  wanted: Wanted,
+  space: Rect,
+) {
+  spec plate = sheet.terms.plate
+  spec chosen = Wanted { ..wanted, within: space }
+
+  require wanted.within is none and listed_spaces(plate, sheet.places()).has(space)
+  require find_places(plate, sheet.places(), wanted) returns _
+
+  claim if accepts(sheet, seen, chosen) { accepts(sheet, seen, wanted) }
+
+  placing.no_listed_space_fits_more(plate, sheet.places(), wanted)
+}
+
+pub proof fn a_refusals_number_is_accepted(
+  sheet: Sheet,
+  seen: Offer,
+  wanted: Wanted,
+  count: Quantity,
+) {
+  spec plate = sheet.terms.plate
+  spec fewer = Wanted { ..wanted, quantity: count }
+
+  require is_on_offer(sheet, seen, wanted) and count == sheet.places_for(wanted).size
+  require placing.every_try_returns(plate, sheet.places(), fewer)
+  require find_places(plate, sheet.places(), fewer) returns _
+
+  claim accepts(sheet, seen, fewer)
+
+  placing.what_fitted_is_accepted(plate, sheet.places(), wanted, count)
 }

@@ -73,7 +73,13 @@ pub fn Sheet.move_to(edit self, stage: Stage) {
 // Adds all of an order's pieces, or else fails and adds none.
 pub fn Sheet.add_order(edit self, order_id: Str, owner_id: Str, wanted: Wanted) {
   spec had = (old @pieces).size
+  spec found = (old self).places_for(wanted)
   claim if fails { @pieces == old @pieces } else { @pieces.size == had + wanted.quantity }
+
+  // An open sheet takes any order that there's room for, in just the places that were found.
+  claim succeeds == (old @stage is :open and found.size == wanted.quantity)
+  claim if succeeds { @places() == (old self).places() + found }
+  claim if fails and old @stage is :open { fails NoRoom(room) and room.fitting == found.size }
 
   // Nobody loses a piece to this order, and its owner gets nothing but what they asked for.
   claim @pieces[..had] == old @pieces
@@ -93,6 +99,10 @@ pub fn Sheet.add_order(edit self, order_id: Str, owner_id: Str, wanted: Wanted) 
 }
 
 pub data NoRoom { fitting: Int }
+
+pub spec fn Sheet.places_for(self, wanted: Wanted) -> [Rect] {
+  placing.find_places(@terms.plate, @places(), wanted)
+}
 
 pub fn Sheet.remove_order(edit self, owner_id: Str, order_id: Str) {
   @check_is_open()
