@@ -13,12 +13,14 @@ import server/http
 import server/private_rows
 import server/saved_state
 import ./access
+import ./ledger
 import ./people
 import ./routes
 import ./state { database }
 
-// Only access.read_private can look inside an order, or the reason why one was removed.
-claim never uses private_rows.read_as except [access.read_private]
+// Only access.read_private can read a part's name, its note or the reason why it was removed.
+// ledger.booking_of gives only what the order's sheet shows to every member.
+claim never uses private_rows.read_as except [access.read_private, ledger.booking_of]
 
 fn main() {
   system.private_file_modes()  // so that this machine's other users can't read what it saves

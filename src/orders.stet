@@ -8,6 +8,7 @@ import ../share/refusals
 import ../share/spaces { listed_spaces }
 import ../share/terms { Note, Offer }
 import ./access
+import ./ledger
 import ./sheet { NoRoom, Sheet }
 import ./state { Order, State }
 
@@ -35,6 +36,8 @@ export mutation place(
       and every piece in now.pieces[was.pieces.size..] { piece.blank == wanted.blank }
   }
 
+  claim if succeeds and ledger.is_balanced(old db) { ledger.is_balanced(db) }
+
   // If room is all that's lacking, the refusal gives the number that fitted.
   claim if fails and before is some(was) and is_on_offer(was, seen.value, wanted) {
     fails calls.CallError(e) and e.message == lack_of_room(wanted, was.places_for(wanted).size)
@@ -53,7 +56,9 @@ export mutation place(
 
   db.sheets.put(sheet_id, sheet)
   order = Order { sheet_id, blank: wanted.blank, quantity: wanted.quantity, label, note }
+  spec key = (user.id, id)
   db.orders.insert((user.id, id), Private(user.id, order))
+  proof ledger.an_order_adds_its_pieces(old db, db, key, sheet_id)
 }
 
 fn lack_of_room(wanted: Wanted, fitting: Int) -> Text {

@@ -9,6 +9,10 @@ import ../share/terms { Terms }
 
 pub data Piece { order_id: Text, owner_id: Text, blank: Blank, place: Rect }
 
+pub fn Piece.belongs_to(self, owner_id: Str, order_id: Str) -> Bool {
+  @order_id == order_id and @owner_id == owner_id
+}
+
 // The whole layout is one row of the store, so one change sees and replaces all of it.
 pub data Sheet {
   terms: Terms,
@@ -84,7 +88,9 @@ pub fn Sheet.add_order(edit self, order_id: Str, owner_id: Str, wanted: Wanted) 
   // Nobody loses a piece to this order, and its owner gets nothing but what they asked for.
   claim @pieces[..had] == old @pieces
   claim every piece in @pieces[had..] {
-    piece.owner_id == owner_id and piece.blank == wanted.blank and wanted.allows(piece.place)
+    piece.belongs_to(owner_id, order_id)
+      and piece.blank == wanted.blank
+      and wanted.allows(piece.place)
   }
 
   claim keeps_rows_apart((old self).places(), @places(), @terms.plate.gap)
@@ -106,7 +112,7 @@ pub spec fn Sheet.places_for(self, wanted: Wanted) -> [Rect] {
 
 pub fn Sheet.remove_order(edit self, owner_id: Str, order_id: Str) {
   @check_is_open()
-  @pieces.retain(piece => piece.owner_id != owner_id or piece.order_id != order_id)
+  @pieces.retain(piece => not piece.belongs_to(owner_id, order_id))
   @revision += 1
 }
 

@@ -3,7 +3,7 @@
 import ../share/rows { keeps_rows_apart }
 import ./sheet { Piece, Sheet }
 
-fn pieces_of(sheet: Sheet?) -> List<Piece> { sheet?.pieces else [] }
+pub fn pieces_of(sheet: Sheet?) -> List<Piece> { sheet?.pieces else [] }
 
 // A change may add pieces or take some off, but never both. So nobody's piece can be moved or
 // replaced, even by a steward who is ordering.

@@ -7,6 +7,7 @@ import server/store
 import ../share/geometry { Blank }
 import ../share/placing { Quantity }
 import ../share/terms { Note }
+import ./ledger
 import ./roles { Role }
 import ./sheet { Sheet }
 import ./sheet_rules {
@@ -138,6 +139,11 @@ pub State is saved_state.Stored {
 
     removed_by_steward = removals.all_changes(before.removals, (_, _, _) => is_steward)
     tx.guard_rule("only a steward says why an order was removed", removed_by_steward)
+
+    // No mutation can break the invariants that tie an order to its pieces.
+    if not tx.skips_proof {
+      proved require if ledger.is_balanced(before) { ledger.is_balanced(after) }
+    }
   }
 
   // This runs after every change too, and a new release tests it on the rows that it starts with.
@@ -150,5 +156,17 @@ pub State is saved_state.Stored {
 
     kept_safe = checks.keeps_rule("every layout is safe to cut", stays_safe)
     proved require kept_safe
+
+    // With no sheet before, as at a start, a proof can rest on every row having been tested.
+    is_tied = if before.sheets.size() == 0 {
+      ledger.all_rows_agree(after)
+    } else {
+      ledger.edited_rows_agree(before, after)
+    }
+
+    checks.guard_rule("an order has all of its pieces, or a reason why it has none", is_tied)
+    proved require if ledger.is_balanced(before) and checks.have_passed() {
+      ledger.is_balanced(after)
+    }
   }
 }

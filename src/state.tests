@@ -26,11 +26,45 @@ fn broken_rule(before: State, user_id: Str, make_edit: fn(edit State)) -> Text? 
   tx.broken_rule.map(rule => "{rule.text()}")
 }
 
+fn order_for(pieces: [Piece]) -> Private<Order> {
+  (blank, quantity) = (pieces[0].blank, pieces.size)
+  Private(pieces[0].owner_id, Order { sheet_id: "1", blank, quantity, label: "Shim", note: "" })
+}
+
+fn removal_for(owner_id: Str) -> Private<Removal> {
+  Private(owner_id, Removal { reason: "Asked me to" })
+}
+
+// Saves the sheet as sheet 1, and brings the orders and removals into line as a mutation would.
+fn save(edit db: State, user_id: Str, sheet: Sheet) {
+  for gone in db.sheets.get("1")?.pieces else [] {
+    if not sheet.places_of(gone.order_id).is_empty() { continue }
+    if gone.owner_id == user_id {
+      db.orders.remove((gone.owner_id, gone.order_id))
+    } else {
+      db.removals.put(gone.order_id, removal_for(gone.owner_id))
+    }
+  }
+
+  for kept in sheet.pieces {
+    if db.orders.has((kept.owner_id, kept.order_id)) { continue }
+    order = order_for(sheet.pieces.filter(other => other.order_id == kept.order_id))
+    db.orders.put((kept.owner_id, kept.order_id), order)
+  }
+
+  db.sheets.put("1", sheet)
+}
+
+fn state_with(sheet: Sheet) -> State {
+  var db = State {}
+  save(edit db, "sam", sheet)
+  db
+}
+
 fn rule_against(user_id: Str, sheet: Sheet, make_edit: fn(edit Sheet)) -> Text? {
-  var before = State {}, edited = copy sheet
-  before.sheets.put("1", sheet)
+  var edited = copy sheet
   make_edit(edit edited)
-  broken_rule(before, user_id, db => db.sheets.put("1", edited))
+  broken_rule(state_with(sheet), user_id, db => save(edit db, user_id, edited))
 }
 
 fn rule_against_adding(user_id: Str, added: Piece) -> Text? {
@@ -94,10 +128,10 @@ test "nobody moves a piece or takes its place, not even a steward or its owner" 
 }
 
 test "only its owner changes an order" {
-  blank = Blank { width: 9, height: 9, may_turn: false }
-  anns = Private("ann", Order { sheet_id: "1", blank, quantity: 1, label: "Shim", note: "" })
-  expect broken_rule(State {}, "ann", db => db.orders.put(("ann", "1"), anns)) is none
-  expect broken_rule(State {}, "bo", db => db.orders.put((each("ann", "bo"), "1"), anns))
+  empty = state_with(Sheet { ..anns_sheet(), pieces: [] })
+  expect broken_rule(empty, "ann", db => save(edit db, "ann", anns_sheet())) is none
+  anns = order_for(anns_sheet().pieces)
+  expect broken_rule(empty, "bo", db => db.orders.put((each("ann", "bo"), "1"), anns))
     == "only its owner changes an order"
 }
 
@@ -157,9 +191,9 @@ test "a sheet with orders keeps its metal, size and gap, and gets no dearer" {
 }
 
 test "only a steward says why an order was removed" {
-  removal = Private("ann", Removal { reason: "Asked me to" })
-  expect broken_rule(State {}, "sam", db => db.removals.put("1", removal)) is none
-  expect broken_rule(State {}, "ann", db => db.removals.put("1", removal))
+  (before, emptied) = (state_with(anns_sheet()), Sheet { ..anns_sheet(), pieces: [] })
+  expect broken_rule(before, "sam", db => save(edit db, "sam", emptied)) is none
+  expect broken_rule(before, "ann", db => save(edit db, "sam", emptied))
     == "only a steward says why an order was removed"
 }
 
@@ -170,4 +204,85 @@ test "only a steward marks pieces ready, and only after their sheet is cut" {
   uncut = anns_sheet(each(:open, :locked, :canceled))
   expect rule_against("sam", uncut, sheet => sheet.pickups["ann"] = :ready)
     == "pieces are ready only after their sheet is cut"
+}
+
+// ## An order and its pieces
+
+const untied = "an order has all of its pieces, or a reason why it has none"
+
+// Ann has one order, for two pieces.
+fn anns_pair() -> Sheet {
+  Sheet {
+    ..anns_sheet(),
+    pieces: [piece("ann", rect(0, 0, 9, 9)), piece("ann", rect(20, 0, 9, 9))],
+  }
+}
+
+// This edits the sheet alone, and leaves the orders as they are.
+fn edit_pieces(edit db: State, make_edit: fn(edit List<Piece>)) {
+  expect db.sheets.update("1", sheet => make_edit(edit sheet.pieces))
+}
+
+test "an order's pieces can't come off in part, or gain one" {
+  before = state_with(anns_pair())
+  expect broken_rule(
+    before,
+    each("ann", "sam"),
+    db => edit_pieces(edit db, pieces => pieces.truncate(1)),
+  ) == untied
+  third = piece("ann", rect(40, 0, 9, 9))
+  expect broken_rule(before, "ann", db => edit_pieces(edit db, pieces => pieces.push(third)))
+    == untied
+}
+
+test "pieces come off only if their order is withdrawn, or its owner is given a reason" {
+  before = state_with(anns_pair())
+  expect broken_rule(
+    before,
+    each("ann", "sam"),
+    db => edit_pieces(edit db, pieces => pieces.clear()),
+  ) == untied
+
+  for reader in ["ann", "bo"] {
+    broken = broken_rule(before, "sam", db => {
+      edit_pieces(edit db, pieces => pieces.clear())
+      db.removals.put("ann's", removal_for(reader))
+    })
+
+    expect broken == if reader == "ann" { none } else { untied }
+  }
+}
+
+test "an order that's withdrawn or removed leaves no piece behind" {
+  before = state_with(anns_pair())
+  expect broken_rule(before, "ann", db => db.orders.remove(("ann", "ann's"))) == untied
+  expect broken_rule(before, "sam", db => db.removals.put("ann's", removal_for("ann"))) == untied
+}
+
+test "an order is saved with its pieces' sheet, size, permission and quantity" {
+  blank = Blank { width: 9, height: 9, may_turn: false }
+  right = Order { sheet_id: "1", blank, quantity: 2, label: "Shim", note: "" }
+  order = each(
+    right,
+    Order { ..right, sheet_id: "2" },
+    Order { ..right, blank: Blank { ..blank, width: 9.1 } },
+    Order { ..right, blank: Blank { ..blank, may_turn: true } },
+    Order { ..right, quantity: 1 },
+    Order { ..right, quantity: 3 },
+  )
+
+  broken = broken_rule(state_with(Sheet { ..anns_pair(), pieces: [] }), "ann", db => {
+    db.sheets.put("1", anns_pair())
+    db.orders.put(("ann", "ann's"), Private("ann", order))
+  })
+
+  expect broken == if order == right { none } else { untied }
+}
+
+test "neither a piece nor an order is saved without the other" {
+  empty = state_with(Sheet { ..anns_pair(), pieces: [] })
+  expect broken_rule(empty, "ann", db => db.sheets.put("1", anns_pair())) == untied
+  order = order_for(anns_pair().pieces)
+  expect broken_rule(each(empty, State {}), "ann", db => db.orders.put(("ann", "ann's"), order))
+    == untied
 }

@@ -40,7 +40,7 @@ export mutation remove_order(
     else fail calls.not_found("That order is no longer on this sheet.")
   sheet.remove_order(owner_id, order_id)
   db.sheets.put(sheet_id, sheet)
-  db.removals.put(order_id, Private(owner_id, Removal { reason }))
+  db.removals.insert(order_id, Private(owner_id, Removal { reason }))
   notices.tell(edit tx, owner_id, sheet_id, :removed)
 }
 
