@@ -60,3 +60,13 @@ pub fn is_ready_only_when_cut(before: Sheet?, after: Sheet?) -> Bool {
   now = after else return true
   now.stage is :cut or now.pickups.is_empty() or before?.pickups == now.pickups
 }
+
+// A steward locks or cuts the revision that they saw, so no two layouts may share one.
+pub fn counts_revisions(before: Sheet?, after: Sheet?) -> Bool {
+  (some(was), some(now)) = (before, after) else return true
+  now.revision > was.revision
+    or (now.revision == was.revision
+      and now.terms == was.terms
+      and now.stage == was.stage
+      and now.pieces == was.pieces)
+}

@@ -11,8 +11,9 @@ import ./ledger
 import ./roles { Role }
 import ./sheet { Sheet }
 import ./sheet_rules {
-  adds_only_for, changes_only_while_open, follows_stages, locks_only_when_worth_buying,
-  displaces_nothing, honors_offer, is_ready_only_when_cut, joins_no_rows, removes_only_for,
+  adds_only_for, changes_only_while_open, counts_revisions, follows_stages,
+  locks_only_when_worth_buying, displaces_nothing, honors_offer, is_ready_only_when_cut,
+  joins_no_rows, removes_only_for,
 }
 
 // A form shows the message that follows each `where`.
@@ -130,15 +131,30 @@ pub State is saved_state.Stored {
     kept_pickups = tx.keeps_rule("pieces are ready only after their sheet is cut", pickups)
     proved require kept_pickups
 
+    revisions = sheets.all_changes(before.sheets, (_, was, now) => counts_revisions(was, now))
+    kept_revisions = tx.keeps_rule("a sheet that has changed has a new revision", revisions)
+    proved require kept_revisions
+
     // Who may write the private rows.
     only_own_orders = orders.all_changes(before.orders, (key, _, order) => {
       key.0 == tx.user_id and (order?.owner else key.0) == key.0
     })
 
-    tx.guard_rule("only its owner changes an order", only_own_orders)
+    kept_own_orders = tx.keeps_rule("only its owner changes an order", only_own_orders)
+    proved require kept_own_orders
+
+    // Otherwise, a change could drop some pieces and lower the order's quantity to match.
+    unedited = orders.all_changes(before.orders, (_, was, now) => was is none or now is none)
+    kept_unedited = tx.keeps_rule("an order is never edited", unedited)
+    proved require kept_unedited
 
     removed_by_steward = removals.all_changes(before.removals, (_, _, _) => is_steward)
-    tx.guard_rule("only a steward says why an order was removed", removed_by_steward)
+    kept_reasons = tx.keeps_rule("only a steward says why an order was removed", removed_by_steward)
+    proved require kept_reasons
+
+    final = removals.all_old_rows(before.removals, _ => false)
+    kept_final = tx.keeps_rule("a removed order stays removed", final)
+    proved require kept_final
 
     // No mutation can break the invariants that tie an order to its pieces.
     if not tx.skips_proof {

@@ -52,7 +52,7 @@ fn save(edit db: State, user_id: Str, sheet: Sheet) {
     db.orders.put((kept.owner_id, kept.order_id), order)
   }
 
-  db.sheets.put("1", sheet)
+  db.sheets.put("1", Sheet { ..sheet, revision: (db.sheets.get("1")?.revision else 0) + 1 })
 }
 
 fn state_with(sheet: Sheet) -> State {
@@ -206,6 +206,19 @@ test "only a steward marks pieces ready, and only after their sheet is cut" {
     == "pieces are ready only after their sheet is cut"
 }
 
+test "a change to a sheet's pieces, terms or stage takes a new revision" {
+  was = anns_sheet()
+  edited = each(
+    Sheet { ..was, pieces: [] },
+    Sheet { ..was, terms: Terms { ..steel(), price: 199 } },
+    Sheet { ..was, stage: :locked },
+    Sheet { ..was, revision: 0 },
+  )
+
+  expect broken_rule(state_with(was), "sam", db => db.sheets.put("1", edited))
+    == "a sheet that has changed has a new revision"
+}
+
 // ## An order and its pieces
 
 const untied = "an order has all of its pieces, or a reason why it has none"
@@ -220,7 +233,10 @@ fn anns_pair() -> Sheet {
 
 // This edits the sheet alone, and leaves the orders as they are.
 fn edit_pieces(edit db: State, make_edit: fn(edit List<Piece>)) {
-  expect db.sheets.update("1", sheet => make_edit(edit sheet.pieces))
+  expect db.sheets.update("1", sheet => {
+    make_edit(edit sheet.pieces)
+    sheet.revision += 1
+  })
 }
 
 test "an order's pieces can't come off in part, or gain one" {
@@ -272,7 +288,7 @@ test "an order is saved with its pieces' sheet, size, permission and quantity" {
   )
 
   broken = broken_rule(state_with(Sheet { ..anns_pair(), pieces: [] }), "ann", db => {
-    db.sheets.put("1", anns_pair())
+    edit_pieces(edit db, pieces => pieces.append(anns_pair().pieces))
     db.orders.put(("ann", "ann's"), Private("ann", order))
   })
 
@@ -281,8 +297,32 @@ test "an order is saved with its pieces' sheet, size, permission and quantity" {
 
 test "neither a piece nor an order is saved without the other" {
   empty = state_with(Sheet { ..anns_pair(), pieces: [] })
-  expect broken_rule(empty, "ann", db => db.sheets.put("1", anns_pair())) == untied
+  expect broken_rule(
+    empty,
+    "ann",
+    db => edit_pieces(edit db, pieces => pieces.append(anns_pair().pieces)),
+  ) == untied
   order = order_for(anns_pair().pieces)
   expect broken_rule(each(empty, State {}), "ann", db => db.orders.put(("ann", "ann's"), order))
     == untied
+}
+
+test "an order can't be cut down to fewer pieces" {
+  broken = broken_rule(state_with(anns_pair()), "ann", db => {
+    edit_pieces(edit db, pieces => pieces.truncate(1))
+    db.orders.put(("ann", "ann's"), order_for(anns_pair().pieces[..1]))
+  })
+
+  expect broken == "an order is never edited"
+}
+
+test "a removed order keeps its reason, and its place in its owner's list" {
+  var before = state_with(anns_pair())
+  save(edit before, "sam", Sheet { ..anns_pair(), pieces: [] })
+  reworded = Private("ann", Removal { reason: "No reason" })
+  expect broken_rule(before, "sam", db => db.removals.put("ann's", reworded))
+    == "a removed order stays removed"
+  expect broken_rule(before, "sam", db => db.removals.remove("ann's"))
+    == "a removed order stays removed"
+  expect broken_rule(before, "ann", db => db.orders.remove(("ann", "ann's"))) == untied
 }
