@@ -3,7 +3,6 @@ import fields
 import server/backend { User }
 import ../share/geometry { Blank }
 import ../share/measures { Money }
-import ../share/shares { area_of, cost_of }
 import ../share/stages { Pickup, Stage }
 import ./access
 import ./state { Order, State }
@@ -40,11 +39,7 @@ fn describe(db: State, user: User, id: Str, order: Order) -> OwnOrder {
     metal: sheet.terms.metal,
     blank: order.blank,
     quantity: order.quantity,
-    cost: if sheet.stage is :canceled {
-      0
-    } else {
-      cost_of(sheet.terms, area_of(sheet.places_of(id)))
-    },
+    cost: if sheet.stage is :canceled { 0 } else { sheet.cost_of(user.id, id) },
     progress: progress_of(reason is not none, sheet.stage, sheet.pickup_of(user.id)),
     reason,
   }

@@ -1,9 +1,10 @@
 // A sheet as it's saved, with the pieces that have been accepted on it.
 import calls
 import ../share/geometry { Blank, Rect, are_apart }
+import ../share/measures { Money }
 import ../share/placing { Wanted }
 import ../share/rows { keeps_rows_apart }
-import ../share/shares
+import ../share/shares { exact_area, exact_cost }
 import ../share/stages { Pickup, Stage }
 import ../share/terms { Terms }
 
@@ -28,8 +29,28 @@ pub data Sheet {
 
 pub fn Sheet.places(self) -> List<Rect> { @pieces.map(piece => piece.place) }
 
-pub fn Sheet.places_of(self, order_id: Str) -> List<Rect> {
-  @pieces.filter(piece => piece.order_id == order_id).map(piece => piece.place)
+pub fn Sheet.places_of(self, owner_id: Str, order_id: Str) -> List<Rect> {
+  @pieces.filter(piece => piece.belongs_to(owner_id, order_id)).map(piece => piece.place)
+}
+
+// An order pays for the sizes that it asked for, and for nobody else's pieces.
+pub fn Sheet.cost_of(self, owner_id: Str, order_id: Str) -> Money {
+  spec theirs = @pieces.filter(piece => piece.belongs_to(owner_id, order_id))
+  claim if @is_safe_to_cut() { result.units == exact_cost(@terms, ordered_area(theirs)) }
+
+  area = shares.area_of(@places_of(owner_id, order_id))
+  prove if @is_safe_to_cut() { area == ordered_area(theirs) } by {
+    prove every piece in theirs {
+      exact_area(piece.place.width(), piece.place.height())
+        == exact_area(piece.blank.width, piece.blank.height)
+    }
+  }
+
+  shares.cost_of(@terms, area)
+}
+
+pub spec fn ordered_area(pieces: [Piece]) -> Int {
+  pieces.sum(piece => exact_area(piece.blank.width, piece.blank.height))
 }
 
 // The ids of the members who have pieces here, in the order that they came.
@@ -42,6 +63,12 @@ pub fn Sheet.is_finished(self) -> Bool {
 }
 
 pub fn Sheet.is_worth_buying(self) -> Bool {
+  // It's the sizes that were ordered that count, whichever way the pieces lie.
+  spec whole = exact_area(@terms.plate.width, @terms.plate.height)
+  claim if @is_safe_to_cut() {
+    result == (100 * ordered_area(@pieces) >= @terms.target * whole)
+  }
+
   shares.is_worth_buying(@terms, shares.area_of(@places()))
 }
 

@@ -104,15 +104,14 @@ fn shown_orders(db: State, user: User, sheet: Sheet) -> List<ShownOrder> {
 // Describes the order that `piece` belongs to.
 fn shown_order(db: State, user: User, sheet: Sheet, piece: Piece) -> ShownOrder {
   order = access.order(db, user, piece.owner_id, piece.order_id)
-  places = sheet.places_of(piece.order_id)
   ShownOrder {
     id: piece.order_id,
     owner_id: piece.owner_id,
     owner: account.name_of(db, piece.owner_id),
     is_mine: piece.owner_id == user.id,
     blank: piece.blank,
-    cost: shares.cost_of(sheet.terms, area_of(places)),
-    places,
+    cost: sheet.cost_of(piece.owner_id, piece.order_id),
+    places: sheet.places_of(piece.owner_id, piece.order_id),
     label: order?.label else "",
     note: order?.note else "",
   }

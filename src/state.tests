@@ -38,7 +38,7 @@ fn removal_for(owner_id: Str) -> Private<Removal> {
 // Saves the sheet as sheet 1, and brings the orders and removals into line as a mutation would.
 fn save(edit db: State, user_id: Str, sheet: Sheet) {
   for gone in db.sheets.get("1")?.pieces else [] {
-    if not sheet.places_of(gone.order_id).is_empty() { continue }
+    if not sheet.places_of(gone.owner_id, gone.order_id).is_empty() { continue }
     if gone.owner_id == user_id {
       db.orders.remove((gone.owner_id, gone.order_id))
     } else {
