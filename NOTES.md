@@ -22,6 +22,7 @@ There are none.
 - An order that names no space is never refused when choosing a listed space would have got it accepted.
 - No piece of an order lies outside the space that was chosen for it.
 - A piece is refused in a chosen space only if there's no place in that space that keeps the gap and keeps to the rows.
+- A listed space can be ordered at its full size, until the sheet has its 500 pieces.
 - The preview agrees with the server, as long as the sheet hasn't changed in between.
 
 ### From open to ready
@@ -40,7 +41,7 @@ There are none.
 - A piece goes where it uses the least of the sheet's height, and then as near the top and the left as it can. It starts a row, joins one along its top line, or lies wholly inside one.
 - In a chosen space, each piece in turn goes to the best such place inside that space, so a new row may start at the space's left edge. The space counts even if it's no longer listed, so a piece may sit away from the others.
 - Pieces that may turn lie all as ordered, all turned, or each as suits it, whichever fits the most and then uses the least height. If that leaves some over, they go wherever they still fit on the sheet, or in the chosen space, either way round.
-- Up to six spaces are listed, and none that's narrower than 10 mm. They're cut back so as not to overlap, so a piece that's larger than any of them may still fit.
+- Up to six spaces are listed, and none that's narrower than 10 mm. Each is the largest that's at least the gap from those before it, so a piece that fits in none of them may still fit on the sheet.
 - An order that names no space is first tried on the whole sheet. If that falls short, all of it is tried afresh in each listed space, from A on, as if the member had chosen it, and the first that takes every piece gets it. If none does, the refusal says "on this sheet".
 - Those tries use the sheet and its list as they are when the order arrives, so it may not go where its preview was. The preview, and its hint about turning, make the same tries.
 - An order is for 1 to 50 pieces of one size, and a sheet holds up to 500. Lengths are from 1 to 10,000 mm, and a gap is up to 50 mm.

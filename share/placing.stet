@@ -233,6 +233,13 @@ fn in_corner(space: Rect, footprint: Footprint) -> Rect? {
   if space.contains(place) { place } else { none }
 }
 
+// A piece of just a listed space's size fills that space.
+pub proof fn a_listed_space_fits_its_size(plate: Plate, taken: [Rect], space: Rect, blank: Blank) {
+  require listed_spaces(plate, taken).has(space) and blank.is_cut_by(space)
+  require try_once(plate, taken, Wanted { blank, within: space }) returns _
+  claim find_places(plate, taken, Wanted { blank, within: space }) == [space]
+}
+
 // ## Comparing one order with another
 
 // A member never gets more pieces by choosing a listed space than by leaving the choice to us.

@@ -143,6 +143,43 @@ fn keeps_to_rows(rows: [Row], place: Rect, gap: Mm) -> Bool {
   }
 }
 
+// A slow model of the next space to list, which tries every top and bottom. It returns the most
+// square millimeters that a piece of at least 10 × 10 could have, or 0 if none would fit.
+fn most_room(small: Plate, taken: [Rect], listed: [Rect]) -> Int {
+  (rows, gap) = (plain_rows(taken, small.gap), small.gap)
+  var most = 0
+  for top in 0..=60 {
+    for bottom in top + 10..=70 {
+      band = rect(0, Mm(top), 90, Mm(bottom - top))
+      if not keeps_to_rows(rows, band, gap) { continue }
+      in_the_way =
+        (taken + listed).filter(it => it.top < band.bottom + gap and band.top < it.bottom + gap)
+      for left in in_the_way.map(it => it.right + gap) + [Mm(0)] {
+        right =
+          in_the_way.filter(it => left < it.right + gap).map(it => it.left - gap).min() else 90
+        width = (right - left).units / 10
+        if width >= 10 { most = max(most, width * (bottom - top)) }
+      }
+    }
+  }
+
+  most
+}
+
+test "each listed space is the largest that's clear of those before it, and none is left out" (
+  gap: Few,
+  steps: List<Step>,
+) {
+  small = small_plate(gap)
+  taken = after_steps(small, steps)
+  listed = listed_spaces(small, taken)
+  for i, space in listed {
+    expect space.area() == 100 * most_room(small, taken, listed[..i])
+  }
+
+  expect listed.size == 6 or most_room(small, taken, listed) == 0
+}
+
 test "a piece keeps to the rows, and is refused only if no place would" (
   gap: Few,
   steps: List<Step>,

@@ -35,10 +35,7 @@ pub fn keeps_rows_apart(before: [Rect], after: [Rect], gap: Gap) -> Bool {
 // Returns the rows from the top down.
 pub fn rows_of(places: [Rect], gap: Gap) -> List<Row> {
   claim every place in places { result.any(row => row.holds(place)) }
-  claim every row in result { row.top < row.bottom }
-  claim every i in 0..result.size {
-    every j in 0..i { result[j].bottom + gap <= result[i].top }
-  }
+  claim are_in_order(result, gap)
 
   // No row could be shallower, or be cut in two.
   claim every row in result { is_tight(places, gap, row) }
@@ -58,6 +55,12 @@ pub fn rows_of(places: [Rect], gap: Gap) -> List<Row> {
   }
 
   rows
+}
+
+pub spec fn are_in_order(rows: [Row], gap: Gap) -> Bool {
+  every i in 0..rows.size {
+    rows[i].top < rows[i].bottom and every j in 0..i { rows[j].bottom + gap <= rows[i].top }
+  }
 }
 
 spec fn is_tight(places: [Rect], gap: Gap, row: Row) -> Bool {

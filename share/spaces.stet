@@ -2,7 +2,7 @@
 // just its size fits in it.
 import ./geometry { Plate, Rect, are_apart, rect_between }
 import ./measures { Gap, Mm }
-import ./rows { Row, respects_rows, rows_of }
+import ./rows { Row, are_in_order, respects_rows, rows_of }
 
 // Whether the edge, the cutting gap and the rows all allow a new piece at `place`.
 pub spec fn has_room(plate: Plate, taken: [Rect], place: Rect) -> Bool {
@@ -208,34 +208,131 @@ fn parts_around(space: Rect, place: Rect, gap: Gap) -> List<Rect> {
 const narrowest_listed: Mm = 10
 
 // The spaces that members are offered, from A on.
-pub fn listed_spaces(plate: Plate, taken: [Rect]) -> List<Rect> { largest_spaces(plate, taken, 6) }
+pub fn listed_spaces(plate: Plate, taken: [Rect]) -> List<Rect> {
+  claim are_the_largest(plate, taken, result)
+  claim result.size == 6 or (result.size < 6 and leave_no_room(plate, taken, result))
+
+  largest_spaces(plate, taken, 6)
+}
+
+// Each space is the largest that could be listed after those before it.
+pub spec fn are_the_largest(plate: Plate, taken: [Rect], listed: [Rect]) -> Bool {
+  every i in 0..listed.size {
+    could_follow(plate, taken, listed[..i], listed[i]) and every spot: Rect {
+      if could_follow(plate, taken, listed[..i], spot) { spot.area() <= listed[i].area() }
+    }
+  }
+}
+
+pub spec fn leave_no_room(plate: Plate, taken: [Rect], listed: [Rect]) -> Bool {
+  every spot: Rect { not could_follow(plate, taken, listed, spot) }
+}
+
+// There's room for a piece of just that size, which is no sliver, and is clear of what's listed.
+pub spec fn could_follow(plate: Plate, taken: [Rect], listed: [Rect], spot: Rect) -> Bool {
+  has_room(plate, taken, spot)
+    and spot.right - spot.left >= 10
+    and spot.bottom - spot.top >= 10
+    and every space in listed { are_apart(spot, space, plate.gap) }
+}
 
 // Returns up to `count` spaces, largest first. Each is cut back to be clear of those before it, so
-// that they can be drawn side by side, and all be ordered.
-pub fn largest_spaces(plate: Plate, taken: [Rect], count: Int) -> List<Rect> {
+// that they can be drawn side by side.
+pub fn largest_spaces(plate: Plate, taken: [Rect], count: Size) -> List<Rect> {
   claim every space in result { plate.is_free(taken, space) }
+  claim are_the_largest(plate, taken, result)
+  claim result.size == count or (result.size < count and leave_no_room(plate, taken, result))
 
+  rows = rows_of(taken, plate.gap)
   var listed = List<Rect>(), survey = Survey(plate, taken)
   var rest = survey.free_spaces(plate.outline()).filter(is_worth_listing)
   while listed.size < count {
-    invariant every space in rest { plate.is_free(taken, space) }
+    invariant listed.size <= count and are_the_largest(plate, taken, listed)
+    invariant every space in rest { could_follow(plate, taken, listed, space) }
+    invariant every spot: Rect {
+      if could_follow(plate, taken, listed, spot) { is_in_one(rest, spot) }
+    }
 
     largest = rest.min_by(space => (-space.area(), space.top, space.left)) else break
+    proof the_largest_beats_every_spot(rest, largest)
+    spec earlier = listed
     listed.push(largest)
-    rest = rest.filter_map(space => cut_back(space, largest, plate.gap))
+    prove are_the_largest(plate, taken, listed) by { prove listed[..earlier.size] == earlier }
+    rest = cut_all_back(rest, largest, rows, plate.gap)
   }
 
   listed
 }
 
+proof fn the_largest_beats_every_spot(spaces: [Rect], largest: Rect) {
+  require every space in spaces { space.area() <= largest.area() }
+  claim every spot: Rect {
+    if is_in_one(spaces, spot) { spot.area() <= largest.area() }
+  }
+}
+
 fn is_worth_listing(space: Rect) -> Bool { min(space.width(), space.height()) >= narrowest_listed }
 
-// The result keeps the top left corner of `space`, since that's where a piece would be put.
-fn cut_back(space: Rect, listed: Rect, gap: Gap) -> Rect? {
-  claim if result is some(part) { space.contains(part) }
+fn cut_all_back(spaces: [Rect], listed: Rect, rows: [Row], gap: Gap) -> List<Rect> {
+  proved require are_in_order(rows, gap)
+  proved require every space in spaces {
+    respects_rows(rows, space, gap) and is_worth_listing(space)
+  }
 
-  if are_apart(space, listed, gap) { return space }
-  parts_around(space, listed, gap)
-    .filter(part => part.left == space.left and part.top == space.top and is_worth_listing(part))
-    .max_by(part => part.area())
+  claim every part in result {
+    is_in_one(spaces, part) and is_left_by(listed, rows, gap, part)
+  }
+
+  claim every spot: Rect {
+    if is_in_one(spaces, spot) and is_left_by(listed, rows, gap, spot) { is_in_one(result, spot) }
+  }
+
+  spaces.flat_map(space => cut_back(space, listed, rows, gap))
+}
+
+// Returns what's left of `space` on every side of `listed`.
+fn cut_back(space: Rect, listed: Rect, rows: [Row], gap: Gap) -> List<Rect> {
+  proved require are_in_order(rows, gap)
+    and respects_rows(rows, space, gap)
+    and is_worth_listing(space)
+  claim every part in result { space.contains(part) and is_left_by(listed, rows, gap, part) }
+  claim every spot: Rect {
+    if space.contains(spot) and is_left_by(listed, rows, gap, spot) { is_in_one(result, spot) }
+  }
+
+  if are_apart(space, listed, gap) { return [space] }
+  parts = parts_around(space, listed, gap)
+  row = rows.first_where(row => row.top == space.top) else return parts.filter(is_worth_listing)
+  halves = parts.flat_map(part => split_at_foot(row, part, gap))
+  prove every spot: Rect {
+    if space.contains(spot) and is_left_by(listed, rows, gap, spot) { is_in_one(halves, spot) }
+  } by {
+    prove row.admits(spot) or row.bottom + gap <= spot.top
+    if parts.first_where(part => part.contains(spot)) is some(part) {
+      prove is_in_one(split_at_foot(row, part, gap), spot)
+    }
+  }
+
+  halves.filter(is_worth_listing)
+}
+
+spec fn is_left_by(listed: Rect, rows: [Row], gap: Gap, spot: Rect) -> Bool {
+  are_apart(spot, listed, gap) and respects_rows(rows, spot, gap) and is_worth_listing(spot)
+}
+
+// Only a piece on its top line may hang out of a row, so a part that starts lower becomes two.
+fn split_at_foot(row: Row, part: Rect, gap: Gap) -> List<Rect> {
+  claim every spot: Rect {
+    if part.contains(spot)
+        and row.top <= part.top
+        and (row.admits(spot) or row.bottom + gap <= spot.top) {
+      is_in_one(result, spot)
+    }
+  }
+
+  if part.top == row.top { return [part] }
+  Rect { left, top, right, bottom } = part
+  inside = rect_between(left, top, right, min(bottom, row.bottom))
+  under = rect_between(left, max(top, row.bottom + gap), right, bottom)
+  [inside, under].filter_map(side => side)
 }

@@ -27,6 +27,14 @@ test "withdrawn pieces leave a hole in a row, or room for a whole row" {
   expect largest_spaces(plate, taken, 5) == [rect(0, 0, 1000, 200), rect(305, 205, 290, 295)]
 }
 
+test "what's left on either side of a larger space is listed" {
+  (left, right) = (rect(0, 0, 100, 300), rect(600, 0, 400, 300))
+  under_right = rect(600, 305, 400, 195)
+  expect listed_spaces(plate, [right]) == [rect(0, 0, 595, 500), under_right]
+  expect listed_spaces(plate, [left, right])
+    == [rect(105, 0, 490, 500), under_right, rect(0, 305, 100, 195)]
+}
+
 test "six spaces are listed, if there are more" {
   taken = List.filled_by(8, i => rect(0, Mm(60 * i), 1000, 10))
   expect largest_spaces(plate, taken, 9).size == 8
