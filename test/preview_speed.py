@@ -1,0 +1,76 @@
+#!/usr/bin/env python3
+# Times the preview of the largest orders in Chromium, on sheets that have 450 pieces, and checks that
+# it says what the built server then does. The page can't be used until a preview is done.
+import os, time
+import chromium
+from full_sheets import URL, all_different, call, cookies, pieces, place, refusal, serving, sheet_with, two_diagonals
+
+# The width goes in last, so that there's just one search.
+TYPE_ORDER = """async (width, height, quantity, mayTurn) => {
+  const form = document.querySelector(".order-form");
+  const drawn = () => new Promise(done => requestAnimationFrame(() => setTimeout(done)));
+  const type = (name, text) => {
+    form.elements[name].value = text;
+    form.elements[name].dispatchEvent(new Event("input", { bubbles: true }));
+    return drawn();
+  };
+
+  await type("width", "");
+  await type("height", height);
+  await type("quantity", quantity);
+  const turning = form.querySelector("[type=checkbox]");
+  if (turning.checked != mayTurn) turning.click();
+  await drawn();
+
+  const began = performance.now();
+  await type("width", width);
+  const seconds = (performance.now() - began) / 1000;
+  const ghosts = [...document.querySelectorAll(".ghost-piece rect")];
+  const edges = box => ["x", "y", "width", "height"].map(name => Number(box.getAttribute(name)));
+  return [seconds, form.querySelector(".verdict").textContent, ghosts.map(edges)];
+}"""
+
+
+def show_sheet(tab, sheet_id):
+    tab.send("Page.navigate", url=f"{URL}/sheets/{sheet_id}")
+    for _ in range(600):
+        if tab.run("id => location.href.includes(id) && !!document.querySelector('.order-form')", sheet_id):
+            return
+        time.sleep(0.1)
+    raise SystemExit("the sheet wasn't shown")
+
+
+def time_previews(tab, name, orders, limit):
+    sheet_id = sheet_with(orders)
+    show_sheet(tab, sheet_id)
+    times = []
+
+    # Without permission to turn, the page searches again for its hint.
+    for may_turn in [True, False]:
+        seconds, verdict, _ = tab.run(TYPE_ORDER, 400, 460, 50, may_turn)
+        times.append(seconds)
+        assert verdict.startswith("There's room for only"), verdict
+        assert refusal(sheet_id, pieces(400, 460, 50, may_turn)).startswith(verdict), verdict
+
+    seconds, _, previewed = tab.run(TYPE_ORDER, 31, 47, 50, True)
+    times.append(seconds)
+    place(sheet_id, pieces(31, 47, 50, may_turn=True))
+    saved = call("sheets/one", id=sheet_id)["orders"][-1]["places"]
+    assert previewed == [[it["left"], it["top"], it["right"] - it["left"], it["bottom"] - it["top"]] for it in saved]
+
+    print(f"{name}: {times[0]:.2f} s to refuse, {times[1]:.2f} s with the hint, {times[2]:.2f} s to accept")
+    assert max(times) < limit, f"a preview took over {limit} s"
+
+
+if not chromium.PATH:
+    with open(os.environ["SKIP_FILE"], "w") as reason:
+        reason.write("Chromium isn't installed.")
+    raise SystemExit(0)
+
+with serving(), chromium.open_tab() as tab:
+    for cookie in cookies:
+        tab.send("Network.setCookie", url=URL, name=cookie.name, value=cookie.value)
+
+    # These took 0.05 s and 2.5 s when they were written. The limits allow for a slow, busy machine.
+    time_previews(tab, "packed", all_different(), limit=2)
+    time_previews(tab, "scattered", two_diagonals(step=6, apart=1350), limit=15)
