@@ -21,6 +21,24 @@ pub type Preview = unfinished | fits(places: List<Rect>, cost: Money) | refused(
 pub fn places_on(sheet: ShownSheet) -> List<Rect> { sheet.orders.flat_map(order => order.places) }
 
 pub fn Sketch.preview(self, sheet: ShownSheet) -> Preview {
+  // These are the conditions and the places that `orders.place` is proved to go by.
+  claim if (@width, @height, @quantity) is (some(width), some(height), some(quantity)) {
+    asked = Wanted {
+      blank: Blank { width, height, may_turn: @may_turn },
+      quantity,
+      within: @within,
+    }
+
+    is_within_limit = places_on(sheet).size + quantity <= 500
+    if result is :fits(shown, _) {
+      is_within_limit
+        and shown.size == quantity
+        and shown == find_places(sheet.terms.plate, places_on(sheet), asked)
+    } else {
+      not is_within_limit or find_places(sheet.terms.plate, places_on(sheet), asked).size < quantity
+    }
+  }
+
   (some(width), some(height), some(quantity)) = (@width, @height, @quantity) else return :unfinished
   var wanted = Wanted {
     blank: Blank { width, height, may_turn: @may_turn },
