@@ -23,6 +23,10 @@ pub fn sheet(db: State, id: Str) -> Sheet {
   db.sheets.get(id) else fail calls.not_found("There's no such sheet.")
 }
 
+pub fn sheet_of(db: State, order: Order) -> Sheet {
+  db.sheets.get(order.sheet_id) else panic("no sheet is deleted")
+}
+
 // Returns none if there's no such order, or the user may not read it.
 pub fn order(db: State, user: User, owner_id: Str, id: Str) -> Order? {
   read_private(user, try db.orders.get((owner_id, id)))

@@ -1,11 +1,11 @@
 import calls { Seen }
 import server/access_test { Customer }
-import server/scenarios { anonymous }
+import server/scenarios { anonymous, checkpoint, wait }
 import server/two_worlds
 import ../share/geometry { rect }
 import ../share/placing { Wanted, blanks }
 import ./account { joined, signed_in }
-import ./fixtures { ordering, sam_and_sheet, steel }
+import ./fixtures { newest_order, ordering, sam_and_sheet, steel }
 import ./main { play }
 import ./people { invited }
 import ./steward
@@ -23,7 +23,7 @@ test "each route keeps users apart" with scenarios {
   ])
 }
 
-// The test above lets a `:shared` route send anything. The next two play a scene twice, changing
+// The test above lets a `:shared` route send anything. The next three play a scene twice, changing
 // only a secret, and fail if any route then sends an outsider something different.
 test "only stewards can tell what a member's email address is" with scenarios {
   set_time_limit(5m)
@@ -53,6 +53,47 @@ test "no other member can tell what a part is called, or what its note says" wit
     )
 
     bo.send(ordering(id, wanted))
+  })
+}
+
+test "no other member can tell why an order was removed" with scenarios {
+  set_time_limit(5m)
+  two_worlds.run(play, worlds => {
+    ((sam, id), ann, bo) = (sam_and_sheet(), joined("ann"), joined("bo"))
+
+    // Bo has a removed order of his own, and each of them has another that stays.
+    for member in [copy ann, copy bo, copy bo] { member.send(ordering(id, blanks(1, 100, 100))) }
+    sam.send(Server.steward.remove_order(id, newest_order(sam, id), "Ordered twice"))
+    ann.send(ordering(id, blanks(1, 100, 100)))
+    anns = newest_order(sam, id)
+    _ = worlds.secretly_either(
+      owner: ann,
+      outsiders: [copy bo, anonymous()],
+      () => sam.post_call(Server.steward.remove_order(id, anns, "Your dues are three months late")),
+      () => sam.post_call(Server.steward.remove_order(id, anns, "Too thin")),
+    )
+
+    expect bo.send(Server.orders.withdraw(anns)) fails e and e.kind is :not_found
+  })
+}
+
+// Replies aren't the only way out of the server.
+test "a part's name, its note and a removal's reason are never logged or mailed" with scenarios {
+  play(() => {
+    ((sam, id), ann, since) = (sam_and_sheet(), joined("ann"), checkpoint())
+    offer = Seen.of(steel().offer())
+    expect ann.send(
+      Server.orders.place(id, offer, blanks(1, 2000, 9), "Rosebud", "Hush-hush")
+    ) fails _
+    ann.send(Server.orders.place(id, offer, blanks(1, 9, 9), "Rosebud", "Hush-hush"))
+    removing = Server.steward.remove_order(id, newest_order(sam, id), "Unpaid dues")
+    sam.send(removing)
+    expect sam.send(removing) fails _
+    wait(1m)
+    expect since.places_reached("Mild steel") == [:mail("ann@example.com")]
+    for secret in ["Rosebud", "Hush-hush", "Unpaid dues"] {
+      expect since.places_reached(secret).is_empty()
+    }
   })
 }
 

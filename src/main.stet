@@ -15,6 +15,7 @@ import server/saved_state
 import ./access
 import ./ledger
 import ./people
+import ./privacy  // so that it's proved
 import ./routes
 import ./state { database }
 

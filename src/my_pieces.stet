@@ -30,7 +30,7 @@ export query list(user: User, db: State) -> List<OwnOrder> {
 }
 
 fn describe(db: State, user: User, id: Str, order: Order) -> OwnOrder {
-  sheet = access.sheet(db, order.sheet_id)
+  sheet = access.sheet_of(db, order)
   reason = access.removal(db, user, id)?.reason
   OwnOrder {
     id,
