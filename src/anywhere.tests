@@ -115,15 +115,16 @@ test "the hint about turning counts the listed spaces too" {
 
 test "of two members whose orders need the same listed space at once, one gets it" {
   play(() => {
-    simulate(only: [], () => {
-      (sam, id) = nearly_empty_sheet()
-      members = [joined("ann"), joined("bo")]
-      replies = tasks.map_index(2, i => members[i].post_call(ordering(id, blanks(2, 400, 300))))
-      expect replies.count(reply => reply.status() == 200) == 1
-      expect replies.count(reply => reply.contains("no room for that size on this sheet.")) == 1
-      expect layout(sam, id)[1..] == two_in_space_a()
-      expect sam.send(Server.sheets.one(id)).orders.size == 2
-    })
+    (sam, id) = nearly_empty_sheet()
+    members = [joined("ann"), joined("bo")]
+    replies = simulate(
+      only: [],
+      () => tasks.map_index(2, i => members[i].post_call(ordering(id, blanks(2, 400, 300)))),
+    )
+    expect replies.count(reply => reply.status() == 200) == 1
+    expect replies.count(reply => reply.contains("no room for that size on this sheet.")) == 1
+    expect layout(sam, id)[1..] == two_in_space_a()
+    expect sam.send(Server.sheets.one(id)).orders.size == 2
   })
 }
 

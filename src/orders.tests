@@ -34,16 +34,17 @@ test "an order gets all of its pieces or none" {
 
 test "of four members who go for the same space at once, one gets it" {
   play(() => {
-    simulate(only: [], () => {
-      (sam, id) = sam_and_sheet()
-      sam.send(ordering(id, blanks(1, 700, 200)))
-      wanted = Wanted { ..blanks(1, 200, 150), within: rect(705, 0, 295, 200) }
-      members = ["ann", "bo", "cy", "di"].map(name => joined(name))
-      replies = tasks.map_index(members.size, i => members[i].post_call(ordering(id, wanted)))
-      expect replies.count(reply => reply.status() == 200) == 1
-      expect replies.count(reply => reply.contains("no room for that size in that space")) == 3
-      expect layout(sam, id) == [rect(0, 0, 700, 200), rect(705, 0, 200, 150)]
-    })
+    (sam, id) = sam_and_sheet()
+    sam.send(ordering(id, blanks(1, 700, 200)))
+    wanted = Wanted { ..blanks(1, 200, 150), within: rect(705, 0, 295, 200) }
+    members = ["ann", "bo", "cy", "di"].map(name => joined(name))
+    replies = simulate(
+      only: [],
+      () => tasks.map_index(members.size, i => members[i].post_call(ordering(id, wanted))),
+    )
+    expect replies.count(reply => reply.status() == 200) == 1
+    expect replies.count(reply => reply.contains("no room for that size in that space")) == 3
+    expect layout(sam, id) == [rect(0, 0, 700, 200), rect(705, 0, 200, 150)]
   })
 }
 

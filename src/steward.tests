@@ -53,19 +53,17 @@ test "a member can't open a sheet or change its stage" {
 
 test "if an order races the lock, just one of them goes through" {
   play(() => {
-    simulate(only: [], () => {
-      ((sam, id), ann) = (sam_and_sheet(), joined("ann"))
-      ann.send(ordering(id, blanks(1, 600, 500)))
-      locking =
-        Server.steward.set_stage(id, Seen.of(sam.send(Server.sheets.one(id)).revision), :locked)
-      replies = tasks.map_index(2, i => {
-        if i == 0 { sam.post_call(locking) } else { ann.post_call(ordering(id, blanks(1, 9, 9))) }
-      })
+    ((sam, id), ann) = (sam_and_sheet(), joined("ann"))
+    ann.send(ordering(id, blanks(1, 600, 500)))
+    locking =
+      Server.steward.set_stage(id, Seen.of(sam.send(Server.sheets.one(id)).revision), :locked)
+    replies = simulate(only: [], () => tasks.map_index(2, i => {
+      if i == 0 { sam.post_call(locking) } else { ann.post_call(ordering(id, blanks(1, 9, 9))) }
+    }))
 
-      expect replies.count(reply => reply.status() == 200) == 1
-      is_locked = sam.send(Server.sheets.one(id)).stage is :locked
-      expect layout(sam, id).size == if is_locked { 1 } else { 2 }
-    })
+    expect replies.count(reply => reply.status() == 200) == 1
+    is_locked = sam.send(Server.sheets.one(id)).stage is :locked
+    expect layout(sam, id).size == if is_locked { 1 } else { 2 }
   })
 }
 
