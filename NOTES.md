@@ -16,7 +16,7 @@ There are none.
 - A piece is the size that was ordered, and is turned only with its owner's permission.
 - A piece never spans two rows, so that each row comes off the sheet in one straight cut. A piece that would only fit across two rows is refused.
 - A new order never displaces an accepted one. When two members go for the same space, the first gets it, and the second is told.
-- An accepted piece never moves. It leaves the sheet only if its owner withdraws it or a steward removes it.
+- An accepted piece never moves. It leaves the sheet only if its owner withdraws it or a steward removes it with a reason, and then all of its order's pieces go.
 - An order gets all of its pieces or none. A refusal gives the most that any one try fitted.
 - If a refusal says that there's room for only some number, an order for that number is accepted, as long as the sheet hasn't changed.
 - An order that names no space is never refused when choosing a listed space would have got it accepted.
@@ -45,7 +45,7 @@ There are none.
 - An order that names no space is first tried on the whole sheet. If that falls short, all of it is tried afresh in each listed space, from A on, as if the member had chosen it, and the first that takes every piece gets it. If none does, the refusal says "on this sheet".
 - Those tries use the sheet and its list as they are when the order arrives, so it may not go where its preview was. The preview, and its hint about turning, make the same tries.
 - An order is for 1 to 50 pieces of one size, and a sheet holds up to 500. Lengths are from 1 to 10,000 mm, and a gap is up to 50 mm.
-- An order can't be edited. Its owner withdraws it and orders again.
+- An order can't be edited. Its owner withdraws it and orders again. A removal can't be undone, and nor can its reason be changed.
 - An order is refused if the sheet's metal, size, gap or price has changed since the member saw it. Lowering a price lowers the cost of the orders that are already there.
 - A steward who locks, reopens, cuts or cancels a sheet is stopped once if it has changed since they saw it.
 - A steward can change the share needed while a sheet is open, and can reopen a locked sheet.

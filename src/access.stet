@@ -42,7 +42,7 @@ pub fn removal(db: State, user: User, order_id: Str) -> Removal? {
   read_private(user, try db.removals.get(order_id))
 }
 
-// This is the only way to look inside a private row, as main.stet claims.
+// This is the only way to read what's secret in a private row, as main.stet claims.
 pub fn read_private<T: Copy>(user: User, stored: Private<T>) -> T? {
   claim (result is not none) == (stored.owner == user.id or user.role >= Role.steward.rank())
 
