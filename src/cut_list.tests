@@ -1,10 +1,12 @@
 // What the steward cuts from.
+import calls { Seen }
 import test_tabs { css }
 import server/scenarios
 import ../share/placing { blanks }
 import ./account { joined }
-import ./fixtures { move, ordering, sam_and_sheet }
+import ./fixtures { move, ordering, sam_and_sheet, steel }
 import ./main { play }
+import ./orders
 import ./sheet_screen { is_drawn }
 
 with scenarios, test_tabs
@@ -31,6 +33,20 @@ test "the cut list goes row by row, whatever order the pieces were ordered in" {
     ]
     expect tab.texts(css(".piece .name")) == ["1.1", "1.2", "2.1", "2.2"]
     expect is_drawn(tab, "piece:last-child", 705, 245, 290, 245)
+  })
+}
+
+test "a link in a member's note doesn't push the sizes off the printed list" {
+  set_time_limit(2m)
+  play(() => {
+    ((sam, id), ann) = (sam_and_sheet(), joined("ann"))
+    note = "Drawing: https://example.com/files/{"a1b2c3".repeat(20)}"
+    ann.send(Server.orders.place(id, Seen.of(steel().offer()), blanks(1, 600, 500), "Door", note))
+    move(sam, id, [:locked])
+    tab = sam.open_tab("/sheets/{id}/cut-list")
+    tab.resize(720, 1000)  // This is about the width of a printed page.
+    tab.set_printing(true)
+    expect not tab.overflows_horizontally(css("html"))
   })
 }
 
