@@ -1,0 +1,63 @@
+// What people type can be long, and can have no spaces in it, as a link doesn't.
+import calls { Seen }
+import test_tabs { BrowserTab, css }
+import server/scenarios { TestClient, anonymous, checkpoint }
+import ../share/placing { blanks }
+import ../share/terms { Terms }
+import ./account { mailed_code, signed_in }
+import ./fixtures { move, newest_order, steel }
+import ./main { play }
+import ./orders
+import ./people
+import ./reset
+import ./steward
+
+with scenarios, test_tabs
+
+// Returns a steward whose name is `name`.
+fn steward_called(name: Str) -> TestClient {
+  since = checkpoint()
+  signed_in("admin").send(Server.people.invite(name, "sam@example.com", :steward))
+  anonymous().send(Server.reset.set_password(mailed_code("sam", since), "a-password"))
+  signed_in("sam")
+}
+
+// Nothing is off the edge, has to be scrolled to sideways, or is cut short in its cell.
+fn expect_all_in_view(tab: BrowserTab) {
+  for part in ["html", ":has(> table)", "td", ".card"] {
+    expect tab.count(css(part)) == 0 or not tab.overflows_horizontally(css(part))
+  }
+}
+
+test "with the longest text in every field, each screen fits a phone, a desk and the paper" {
+  set_time_limit(3m)
+  word = each("WWWWWWWWWW", "WWWW WWWWW")
+  play(() => {
+    sam = steward_called(word.repeat(10))
+    terms = Terms { ..steel(), metal: word.repeat(6), note: word.repeat(50) }
+    ids = List.filled_by(3, _ => sam.send(Server.steward.open_sheet(terms)))
+    (offer, label, note) = (Seen.of(terms.offer()), word.repeat(6), word.repeat(50))
+    for id in ids {
+      for wanted in [blanks(1, 600.5, 500), blanks(1, 100, 100)] {
+        sam.send(Server.orders.place(id, offer, wanted, label, note))
+      }
+
+      sam.send(Server.steward.remove_order(id, newest_order(sam, id), word.repeat(20)))
+    }
+
+    move(sam, ids[1], [:locked, :cut])
+    move(sam, ids[2], [:canceled])
+    (open, cut) = ("/sheets/{ids[0]}", "/sheets/{ids[1]}")
+    tab = sam.open_tab("/")
+    for address in ["/", "/my-pieces", "/past", "/people", open, cut, "{cut}/cut-list"] {
+      tab.visit(address)
+      for (width, is_printing) in [(390, false), (1280, false), (720, true)] {
+        tab.resize(width, 1000)
+        tab.set_printing(is_printing)
+        expect_all_in_view(tab)
+      }
+
+      tab.set_printing(false)
+    }
+  })
+}
