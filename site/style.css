@@ -12,7 +12,12 @@
 fieldset[name=code] { display: contents }
 
 .account-link { display: flex; align-items: center; gap: 0.5rem; color: inherit; text-decoration: none }
+.account-link .wide-only { max-width: 12rem; overflow: hidden; text-overflow: ellipsis; white-space: nowrap }
 .form-card { max-width: 34rem }
+
+/* What people type may have no spaces, as in a link, and mustn't push anything out of view. */
+h1, h2, td.wrap, .list li > div { overflow-wrap: anywhere }
+@media print { td.wrap { min-width: 4rem } }
 
 /* The drawing */
 :root {

@@ -46,7 +46,7 @@ fn cuts_on(sheet: ShownSheet) -> List<Cut> {
 
 const columns = [
   column("mark", "Mark", sortable: false),
-  column("owner", "Member"),
+  column("owner", "Member", cell_class: "wrap"),
   column("label", "Part", cell_class: "wrap"),
   column("size", "Size as it lies", numeric: true, has_data: false),
   column("place.left", "From left"),

@@ -7,7 +7,7 @@ import ./words { blank_size, money }
 
 const columns = [
   column("label", "Part", cell_class: "wrap"),
-  column("metal", "Sheet"),
+  column("metal", "Sheet", cell_class: "wrap"),
   column("blank.width", "Size"),
   column("quantity", "Pieces"),
   column("cost", "Cost"),

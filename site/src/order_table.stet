@@ -23,7 +23,7 @@ fn row_for(order: ShownOrder) -> OrderRow {
 }
 
 const columns = [
-  column("owner", "Member"),
+  column("owner", "Member", cell_class: "wrap"),
   column("order.label", "Part", cell_class: "wrap"),
   column("area", "Size"),
   column("quantity", "Pieces"),

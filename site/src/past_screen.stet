@@ -6,7 +6,7 @@ import ./layout { Shell }
 import ./words { StageBadge, money, percent, plate_size }
 
 const columns = [
-  column("metal", "Metal"),
+  column("metal", "Metal", cell_class: "wrap"),
   column("plate.width", "Size"),
   column("opened_at", "Opened"),
   column("claimed", "Claimed"),
