@@ -4,7 +4,7 @@ import server/scenarios { becomes_true }
 import ../share/measures { Mm }
 import ../share/placing { blanks }
 import ./account { joined }
-import ./fixtures { ordering, sam_and_sheet }
+import ./fixtures { move, ordering, sam_and_sheet }
 import ./main { play }
 
 with scenarios, test_tabs
@@ -72,5 +72,15 @@ test "the orders are listed with their costs, and a member withdraws only their 
     tab.click("Withdraw Lid")
     tab.click("Withdraw it")
     expect tab.count(css(".piece")) == 1 and is_drawn(tab, "piece", 610, 0, 300, 33.3)
+  })
+}
+
+test "a canceled sheet shows that its orders cost nothing" {
+  play(() => {
+    ((sam, id), ann) = (sam_and_sheet(), joined("ann"))
+    ann.send(ordering(id, blanks(1, 600, 500), "Door"))
+    move(sam, id, [:canceled])
+    expect ann.open_tab("/sheets/{id}").texts(css(".orders tbody tr"))
+      == ["ann Door 600 × 500 mm 1 $0.00"]
   })
 }
