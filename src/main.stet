@@ -12,16 +12,21 @@ import server/earlier_pages
 import server/http
 import server/private_rows
 import server/saved_state
+import ../share/shares
 import ./access
 import ./ledger
 import ./people
 import ./privacy  // so that it's proved
 import ./routes
+import ./sheet
 import ./state { database }
 
 // Only access.read_private can read a part's name, its note or the reason why it was removed.
 // ledger.booking_of gives only what the order's sheet shows to every member.
 claim never uses private_rows.read_as except [access.read_private, ledger.booking_of]
+
+// Every cost that the server gives comes from Sheet.cost_of, so no two screens can disagree.
+claim never uses shares.cost_of except [sheet.Sheet.cost_of]
 
 fn main() {
   system.private_file_modes()  // so that this machine's other users can't read what it saves

@@ -36,7 +36,12 @@ pub fn Sheet.places_of(self, owner_id: Str, order_id: Str) -> List<Rect> {
 // An order pays for the sizes that it asked for, and for nobody else's pieces.
 pub fn Sheet.cost_of(self, owner_id: Str, order_id: Str) -> Money {
   spec theirs = @pieces.filter(piece => piece.belongs_to(owner_id, order_id))
-  claim if @is_safe_to_cut() { result.units == exact_cost(@terms, ordered_area(theirs)) }
+  claim if @is_safe_to_cut() and @stage is not :canceled {
+    result.units == exact_cost(@terms, ordered_area(theirs))
+  }
+
+  // Nobody pays for pieces that won't be cut.
+  claim if @stage is :canceled or theirs.is_empty() { result == 0 }
 
   area = shares.area_of(@places_of(owner_id, order_id))
   prove if @is_safe_to_cut() { area == ordered_area(theirs) } by {
