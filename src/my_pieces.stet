@@ -39,7 +39,7 @@ fn describe(db: State, user: User, id: Str, order: Order) -> OwnOrder {
     metal: sheet.terms.metal,
     blank: order.blank,
     quantity: order.quantity,
-    cost: if sheet.stage is :canceled { 0 } else { sheet.cost_of(user.id, id) },
+    cost: sheet.cost_of(user.id, id),
     progress: progress_of(reason is not none, sheet.stage, sheet.pickup_of(user.id)),
     reason,
   }

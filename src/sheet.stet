@@ -43,6 +43,7 @@ pub fn Sheet.cost_of(self, owner_id: Str, order_id: Str) -> Money {
   // Nobody pays for pieces that won't be cut.
   claim if @stage is :canceled or theirs.is_empty() { result == 0 }
 
+  if @stage is :canceled { return 0 }
   area = shares.area_of(@places_of(owner_id, order_id))
   prove if @is_safe_to_cut() { area == ordered_area(theirs) } by {
     prove every piece in theirs {
