@@ -1,7 +1,9 @@
-import server/scenarios { Checkpoint, checkpoint, last_as_reply, wait }
+import calls { Edit }
+import server/scenarios { Checkpoint, checkpoint, last_as_reply, set_peer, wait }
 import ../share/placing { blanks }
+import ../share/terms { Terms }
 import ./account { joined }
-import ./fixtures { hand_over, move, newest_order, ordering, sam_and_sheet }
+import ./fixtures { hand_over, move, newest_order, ordering, sam_and_sheet, steel }
 import ./main { play }
 import ./steward
 
@@ -42,5 +44,36 @@ test "a member is mailed once if their order is removed, or their sheet is cance
     wait(1m)
     expect mail_count(since, "ann") == 1 and last_mail(since, "ann").contains("you owe nothing")
     expect mail_count(since, "bo") == 1 and last_mail(since, "bo").contains("The steward's reason")
+  })
+}
+
+test "a mail that's held up isn't sent if the steward has undone Ready since" {
+  play(() => {
+    ((sam, id), ann) = (sam_and_sheet(), joined("ann"))
+    ann.send(ordering(id, blanks(2, 300, 500)))
+    move(sam, id, [:locked, :cut])
+    set_peer("smtp", :down)
+    hand_over(sam, id, "ann", :ready)
+    hand_over(sam, id, "ann", :waiting)
+    wait(1m)
+    since = checkpoint()
+    set_peer("smtp", :ok)
+    wait(20m)
+    expect mail_count(since, "ann") == 0
+  })
+}
+
+test "a mail that's held up names the metal that was ordered, though the sheet's has changed" {
+  play(() => {
+    ((sam, id), ann) = (sam_and_sheet(), joined("ann"))
+    ann.send(ordering(id, blanks(1, 100, 100)))
+    set_peer("smtp", :down)
+    sam.send(Server.steward.remove_order(id, newest_order(sam, id), "We can only get tin"))
+    _ = sam.send(Server.steward.set_terms(id, Edit.of(steel(), Terms { ..steel(), metal: "Tin" })))
+    wait(1m)
+    since = checkpoint()
+    set_peer("smtp", :ok)
+    wait(20m)
+    expect last_mail(since, "ann").starts_with("Your order for Mild steel, 2 mm won't be cut.")
   })
 }
