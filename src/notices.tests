@@ -1,10 +1,12 @@
-import calls { Edit }
+import calls { Edit, Seen }
 import server/scenarios { Checkpoint, checkpoint, last_as_reply, set_peer, wait }
 import ../share/placing { blanks }
+import ../share/stages { Pickup }
 import ../share/terms { Terms }
 import ./account { joined }
 import ./fixtures { hand_over, move, newest_order, ordering, sam_and_sheet, steel }
 import ./main { play }
+import ./orders
 import ./steward
 
 with scenarios
@@ -75,5 +77,59 @@ test "a mail that's held up names the metal that was ordered, though the sheet's
     set_peer("smtp", :ok)
     wait(20m)
     expect last_mail(since, "ann").starts_with("Your order for Mild steel, 2 mm won't be cut.")
+  })
+}
+
+// ## Whatever a steward does while the relay is down
+
+type Member = ann | bo
+type Step = mark(Member, Pickup) | remove_an_order(Member) | change_metal
+type Steps = List<Step> where 12 <= it.size <= 24
+
+test "each member is then mailed all of their news that's still true, and nothing else" (
+  steps: Steps,
+) {
+  set_time_limit(2m)
+  play(() => {
+    ((sam, cut), members) = (sam_and_sheet(), Member.all.map(it => joined(it.name)))
+    for member in members { member.send(ordering(cut, blanks(1, 300, 500))) }
+    move(sam, cut, [:locked, :cut])
+    var terms = steel(), pickups = [Pickup.waiting; 2], news = List<(Member, Text)>()
+    open = sam.send(Server.steward.open_sheet(terms))
+    ready = "Your pieces of Mild steel, 2 mm have been cut"
+    set_peer("smtp", :down, optional: true)
+    for i, step in steps {
+      match step {
+        :mark(who, pickup) => {
+          hand_over(sam, cut, who.name, pickup)
+          if pickups[Int(who)] is :waiting and pickup is :ready { news.push((who, ready)) }
+          pickups[Int(who)] = pickup
+        }
+        :remove_an_order(who) => {
+          members[Int(who)].send(
+            Server.orders.place(open, Seen.of(terms.offer()), blanks(1, 9, 9), "Shim", "")
+          )
+          sam.send(Server.steward.remove_order(open, newest_order(sam, open), "Too small"))
+          news.push((who, "Your order for {terms.metal} won't be cut"))
+        }
+        :change_metal => {
+          change = Edit.of(terms, Terms { ..terms, metal: "Alloy {i}" })
+          terms = sam.send(Server.steward.set_terms(open, change))
+        }
+      }
+    }
+
+    since = checkpoint()
+    set_peer("smtp", :ok, optional: true)
+    wait(20m)
+    news.retain(((who, text)) => text != ready or pickups[Int(who)] is not :waiting)
+    for who in Member.all {
+      mails = since.outgoing_calls("MAIL {who.name}@example.com")
+      expect mails.size == news.count(it => it.0 == who)
+      for (to, text) in news {
+        if to != who { continue }
+        expect mails.count(mail => mail.contains(text)) == news.count(it => it == (who, text))
+      }
+    }
   })
 }
