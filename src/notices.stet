@@ -9,7 +9,9 @@ import ./state { database }
 
 pub type News = ready | removed | canceled
 
-data Notice { member_id: Text, sheet_id: Text, news: News }
+// `metal` is the sheet's at the time, which can change once its last order has been removed. It's
+// none in a notice that an earlier release saved.
+data Notice { member_id: Text, sheet_id: Text, news: News, metal: Text? = none }
 
 News is Json
 Notice is Json { is_saved = true }
@@ -22,8 +24,8 @@ Notices is jobs.Queue {
 }
 
 // The notice is saved in the same change as the news, so a crash can't lose it.
-pub fn tell(edit tx: Tx, member_id: Str, sheet_id: Str, news: News) {
-  Notices {}.add(edit tx, member_id, Notice { member_id, sheet_id, news })
+pub fn tell(edit tx: Tx, member_id: Str, sheet_id: Str, metal: Str, news: News) {
+  Notices {}.add(edit tx, member_id, Notice { member_id, sheet_id, news, metal })
 }
 
 // Sends notices until the server stops. account_mail.stet logs what's wrong with the settings.
@@ -38,12 +40,16 @@ fn send(mailer: Mailer, site_url: Href, job: jobs.Job<Notice>) {
   member = database.members().get(notice.member_id) else return
   address = smtp.Address.parse_international(member.name) else return
   sheet = database.state().sheets.get(notice.sheet_id) else panic("no sheet is deleted")
+
+  // A steward may have undone Ready while this was waiting.
+  if notice.news is :ready and sheet.pickup_of(notice.member_id) is :waiting { return }
+
   link: Href = "{site_url}/my-pieces"
   message = smtp.Mail {
     sender: smtp.Mailbox { name: "", address: mailer.sender },
     to: [smtp.Mailbox { name: "", address }],
     subject: subject_of(notice.news),
-    text: "{text_of(notice.news, sheet.terms.metal)}\n\n{link}\n",
+    text: "{text_of(notice.news, notice.metal else sheet.terms.metal)}\n\n{link}\n",
   }
 
   jobs.require_sent(mail.try_send_smtp(mailer.relay, job.idempotency_key, message))

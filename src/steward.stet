@@ -41,7 +41,7 @@ export mutation remove_order(
   sheet.remove_order(owner_id, order_id)
   db.sheets.put(sheet_id, sheet)
   db.removals.insert(order_id, Private(owner_id, Removal { reason }))
-  notices.tell(edit tx, owner_id, sheet_id, :removed)
+  notices.tell(edit tx, owner_id, sheet_id, sheet.terms.metal, :removed)
 }
 
 // Locks, reopens, cuts or cancels a sheet, if it's still at the revision that the steward saw.
@@ -57,7 +57,9 @@ export mutation set_stage(
   seen.check_unchanged(sheet.revision)
   sheet.move_to(stage)
   if stage is :canceled {
-    for owner_id in sheet.owners() { notices.tell(edit tx, owner_id, id, :canceled) }
+    for owner_id in sheet.owners() {
+      notices.tell(edit tx, owner_id, id, sheet.terms.metal, :canceled)
+    }
   }
 
   db.sheets.put(id, sheet)
@@ -78,5 +80,7 @@ export mutation set_pickup(
   seen.check_unchanged(was)
   sheet.set_pickup(member_id, pickup)
   db.sheets.put(id, sheet)
-  if was is :waiting and pickup is :ready { notices.tell(edit tx, member_id, id, :ready) }
+  if was is :waiting and pickup is :ready {
+    notices.tell(edit tx, member_id, id, sheet.terms.metal, :ready)
+  }
 }
