@@ -2,6 +2,7 @@
 import test_tabs { css }
 import server/scenarios { becomes_true }
 import ../share/placing { blanks }
+import ../share/terms { Terms }
 import ./account { joined }
 import ./fixtures { ordering, sam_and_sheet, steel }
 import ./main { play }
@@ -46,6 +47,21 @@ test "a steward can lower the price of a sheet with orders, but not raise it" {
     tab.click("Save")
     expect tab.has_text(css("hgroup"), "$150.00 for the whole sheet")
     expect tab.is_visible("Cutting on Friday")
+  })
+}
+
+test "a steward can still save if the first order comes while they're changing the size" {
+  play(() => {
+    ((sam, id), ann) = (sam_and_sheet(), joined("ann"))
+    tab = sam.open_tab("/sheets/{id}/edit")
+    tab.type("Width (mm)", "500")
+    tab.type("Note to members (optional)", "Cutting on Friday")
+    ann.send(ordering(id, blanks(1, 100, 100)))
+    expect becomes_true(15s, () => tab.has_text(css("form"), "Members have ordered"))
+    expect tab.value("Width (mm)") == "1000.0"
+
+    tab.click("Save")
+    expect sam.send(Server.sheets.one(id)).terms == Terms { ..steel(), note: "Cutting on Friday" }
   })
 }
 
