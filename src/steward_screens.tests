@@ -65,6 +65,25 @@ test "a steward can still save if the first order comes while they're changing t
   })
 }
 
+test "whichever field a first order fixes, what was typed there and its price are taken back" {
+  label = each("Metal and thickness", "Width (mm)", "Height (mm)", "Cutting gap (mm)", "")
+  typed = each("40", "")
+  play(() => {
+    ((sam, id), ann) = (sam_and_sheet(), joined("ann"))
+    tab = sam.open_tab("/sheets/{id}/edit")
+    if label != "" { tab.type(label, typed) }
+    tab.type("Price (USD)", "100")
+    tab.type("Share needed (%)", "70")
+    ann.send(ordering(id, blanks(1, 100, 100)))
+    expect becomes_true(15s, () => tab.has_text(css("form"), "Members have ordered"))
+    tab.click("Save")
+
+    // A lower price can't be undone, so one that was meant for another sheet mustn't be saved.
+    expect sam.send(Server.sheets.one(id)).terms
+      == Terms { ..steel(), target: 70, price: if label == "" { 100 } else { 200 } }
+  })
+}
+
 test "a steward locks a sheet once it's worth buying, and cuts it" {
   play(() => {
     (sam, id) = sam_and_sheet()
