@@ -39,7 +39,20 @@ view NewSheetScreen() at "/new-sheet" in Shell {
 view EditSheetScreen(id: Text) at "/sheets/{id}/edit" in Shell {
   live is_steward = await Server.account.is_steward()
   live sheet = await Server.sheets.one(id)
+  live has_orders = not @sheet.orders.is_empty()
   var draft = Draft.of(@sheet.terms)
+
+  // The first order makes some fields read-only, so what was typed in them has to go. The price
+  // goes too, since it may have been meant for another sheet, and couldn't be raised again.
+  task take_back_what_is_fixed {
+    run while @has_orders
+
+    saved = @sheet.terms
+    if @draft.metal.value() == saved.metal and @draft.plate.value() == saved.plate { return }
+    @draft.metal.set(saved.metal)
+    @draft.plate.set(saved.plate)
+    @draft.price.set(saved.price)
+  }
 
   <title>"Edit a sheet"</title>
   if not @is_steward {
@@ -56,7 +69,7 @@ view EditSheetScreen(id: Text) at "/sheets/{id}/edit" in Shell {
       router.push("/sheets/{id}")
     }
   >
-    <TermsFields terms={edit @draft} has_orders={not @sheet.orders.is_empty()}/>
+    <TermsFields terms={edit @draft} has_orders={@has_orders}/>
     <footer>
       <button type="button" on.click={router.push("/sheets/{id}")}>"Cancel"</button>
       <button class="primary">"Save"</button>
