@@ -2,8 +2,9 @@
 import tasks
 import server/scenarios
 import ../share/placing { blanks }
+import ../share/stages { Pickup }
 import ./account { joined }
-import ./fixtures { layout, move, newest_order, ordering, sam_and_sheet, steel }
+import ./fixtures { hand_over, layout, move, newest_order, ordering, sam_and_sheet, steel }
 import ./main { play }
 import ./orders
 import ./sheets
@@ -40,13 +41,19 @@ test "a sheet is cut only after it's locked, and then stays cut" {
   })
 }
 
-test "a member can't open a sheet or change its stage" {
+// The access test never gets a sheet as far as being locked, so this tries each stage by hand.
+test "a member can't open a sheet, or change its stage from any other" {
   play(() => {
-    ((_, id), ann) = (sam_and_sheet(), joined("ann"))
+    ((sam, id), ann) = (sam_and_sheet(), joined("ann"))
     ann.send(ordering(id, blanks(1, 600, 500)))
+    move(sam, id, [Stage.locked, :cut][..each(0..=2)])
     expect ann.send(Server.steward.open_sheet(steel())) fails e and e.kind is :forbidden
     for stage in Stage.all {
       expect move(ann, id, [stage]) fails e and e.kind is :forbidden
+    }
+
+    for pickup in Pickup.all {
+      expect hand_over(ann, id, "ann", pickup) fails e and e.kind is :forbidden
     }
   })
 }
