@@ -11,6 +11,9 @@ pub table Role.rank(self) -> Int {
   :admin   => 5
 }
 
+// The rules and the code both go by these ranks. Whoever joins has rank 0, and is no steward.
+claim Role.member.rank() == 0 and 0 < Role.steward.rank() < Role.admin.rank()
+
 pub fn with_rank(rank: Int) -> Role {
   Role.all.filter(role => role.rank() <= rank).max_by(role => role.rank()) else :member
 }
