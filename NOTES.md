@@ -1,7 +1,14 @@
 # Notes
 
 ## Open questions
-There are none.
+The spec is silent on these. Each says what the app does today, and what it could do instead.
+
+1. **Should a printout or a DXF be tied to its layout?** If a sheet is reopened, changed and locked again after it was printed, the steward can cut the old layout and mark the new one as cut, with no warning. A member's piece is then missing. The printout and the file could have a layout number, which "Mark as cut" asks the steward to compare.
+2. **Should one member's pieces be limited?** Today ten orders of fifty 1 × 1 mm pieces cost $0.00 and use up a sheet's 500. It then refuses everyone, while it's 0% claimed and lists a huge space. With calls that they make by hand, a member can also scatter 450 pieces, so that a large order's preview freezes everyone's page for 2 to 3 s. A steward has to remove the orders one at a time. A limit for each member, such as 100 pieces on a sheet, would stop one account from doing either, but would refuse a large honest order too.
+3. **Should a disabled member's orders come off the open sheets?** Today they stay, and count toward the share, so a sheet may be bought for someone who has left. Disabling could remove them, or the steward could be warned.
+4. **Should two members be allowed the same name?** Today they are, and nobody can change theirs. The cut list and the hand-out list show only the name, so a steward could mark the wrong one ready. Stewards could be shown the email address there too.
+5. **Should a steward be asked before a price goes down?** Once a sheet has orders, $20 that's typed for $200 can't be put right without removing them all. The form could ask first.
+6. **Should every member get a list of where each piece is?** A piece that's too small for its caption shows its owner only to someone who points at it, which a keyboard can't. The cut list has that, but only stewards get a link to it.
 
 ## Rules that always hold
 ### Who may see and do what
@@ -48,8 +55,9 @@ There are none.
 - An order can't be edited. Its owner withdraws it and orders again. A removal can't be undone, and nor can its reason be changed.
 - An order is refused if the sheet's metal, size, gap or price has changed since the member saw it. Lowering a price lowers the cost of the orders that are already there.
 - A steward who locks, reopens, cuts or cancels a sheet is stopped once if it has changed since they saw it.
+- If a sheet's first order comes while a steward is changing its metal, size or gap, those fields and the price go back to what's saved. The rest of the form stays as typed.
 - A steward can change the share needed while a sheet is open, and can reopen a locked sheet.
-- A steward has to give a reason for removing an order. It stays in its owner's list, and costs nothing. So does an order on a canceled sheet.
-- A member is mailed when their pieces are marked ready, their order is removed, or their sheet is canceled.
+- A steward has to give a reason for removing an order. It stays in its owner's list, under the sheet's present metal, and costs nothing. An order on a canceled sheet stays there too, and costs nothing on any screen.
+- A member is mailed when their pieces are marked ready, their order is removed, or their sheet is canceled. A mail that's held up names the metal that they ordered, and isn't sent if Ready has been undone meanwhile.
 - A steward can undo Ready or Collected. A sheet moves to Past sheets when everything is collected, or it's canceled.
 - The cut list offers Print and a DXF only for a sheet that's locked or cut.
