@@ -25,7 +25,7 @@ import ./state { database }
 // ledger.booking_of gives only what the order's sheet shows to every member.
 claim never uses private_rows.read_as except [access.read_private, ledger.booking_of]
 
-// Every cost that the server gives comes from Sheet.cost_of, so no two screens can disagree.
+// Only Sheet.cost_of works out a cost, so that none skips its rule about pieces that won't be cut.
 claim never uses shares.cost_of except [sheet.Sheet.cost_of]
 
 fn main() {
