@@ -1,20 +1,16 @@
 # Notes
 
 ## Open questions
-The spec is silent on these. Each says what the app does today, and what it could do instead.
+The spec is silent on this. It says what the app does today, and what it could do instead.
 
-1. **Should a printout or a DXF be tied to its layout?** If a sheet is reopened, changed and locked again after it was printed, the steward can cut the old layout and mark the new one as cut, with no warning. A member's piece is then missing. The printout and the file could have a layout number, which "Mark as cut" asks the steward to compare.
-2. **Should one member's pieces be limited?** Today ten orders of fifty 1 × 1 mm pieces cost $0.00 and use up a sheet's 500. It then refuses everyone, while it's 0% claimed and lists a huge space. With calls that they make by hand, a member can also scatter 450 pieces, so that a large order's preview freezes everyone's page for 2 to 3 s. A steward has to remove the orders one at a time. A limit for each member, such as 100 pieces on a sheet, would stop one account from doing either, but would refuse a large honest order too.
-3. **Should a disabled member's orders come off the open sheets?** Today they stay, and count toward the share, so a sheet may be bought for someone who has left. Disabling could remove them, or the steward could be warned.
-4. **Should two members be allowed the same name?** Today they are, and nobody can change theirs. The cut list and the hand-out list show only the name, so a steward could mark the wrong one ready. Stewards could be shown the email address there too.
-5. **Should a steward be asked before a price goes down?** Once a sheet has orders, $20 that's typed for $200 can't be put right without removing them all. The form could ask first.
-6. **Should every member get a list of where each piece is?** A piece that's too small for its caption shows its owner only to someone who points at it, which a keyboard can't. The cut list has that, but only stewards get a link to it.
+1. **Should "Mark as cut" warn of a member who was disabled after the lock?** Today only locking asks. After that, stewards just see "Disabled" among the orders, so one who buys the sheet days later may miss it. The cut list or "Mark as cut" could name them too.
 
 ## Rules that always hold
 ### Who may see and do what
 - A visitor who hasn't signed in sees no sheet.
 - A member sees every sheet, with each order's size, cost and owner's name, and whether it's ready. They order pieces in their own name, and withdraw their own orders.
 - What a member calls their part, their note to the steward, and the reason if it's removed, are seen only by them and the stewards.
+- A member who isn't a steward never learns another's email address, or that they're disabled.
 - Only a steward opens, edits, locks, reopens, cuts or cancels a sheet, removes someone else's order, or marks pieces ready or collected. A steward may order as any member does.
 - An admin is a steward who also gives out roles.
 
@@ -24,6 +20,7 @@ The spec is silent on these. Each says what the app does today, and what it coul
 - A piece never spans two rows, so that each row comes off the sheet in one straight cut. A piece that would only fit across two rows is refused.
 - A new order never displaces an accepted one. When two members go for the same space, the first gets it, and the second is told.
 - An accepted piece never moves. It leaves the sheet only if its owner withdraws it or a steward removes it with a reason, and then all of its order's pieces go.
+- Removing all of a member's orders from a sheet takes all of them or none, and touches nobody else's, nor theirs on another sheet.
 - An order gets all of its pieces or none. A refusal gives the most that any one try fitted.
 - If a refusal says that there's room for only some number, an order for that number is accepted, as long as the sheet hasn't changed.
 - An order that names no space is never refused when choosing a listed space would have got it accepted.
@@ -36,11 +33,14 @@ The spec is silent on these. Each says what the app does today, and what it coul
 - While a sheet has an order, its metal, size and cutting gap stay as they are, and its price can only go down.
 - A sheet is locked only when the share that it needs has been claimed.
 - Only an open sheet's layout and details can change.
+- Two locks of one sheet that have the same layout number have the same pieces, in the same places, for the same members.
 - A sheet is cut only after it's locked. A sheet that's cut or canceled stays so, and no sheet is deleted.
 - Pieces are marked ready only after their sheet is cut.
 
 ## Other rules that a user would notice
 - Anyone who confirms an email address is a member, and a steward can disable them.
+- A disabled member's orders stay, and still count. Stewards see "Disabled" by their name among a sheet's orders and in the hand-out list.
+- Two members may have the same name. Where two with pieces on one sheet do, ignoring case and any spaces at the ends, stewards see each one's email address with the name: among the orders, in the cut list, in the hand-out list, and when asked about a removal or a lock.
 - Lengths are in millimeters, to a tenth, and money is in US dollars.
 - An order costs its share of the sheet's area, rounded down to a cent. The makerspace pays for the part that nobody claims, and keeps the offcuts. The app takes no payments.
 - The claimed share counts the pieces' own area, without the gaps between them.
@@ -51,13 +51,19 @@ The spec is silent on these. Each says what the app does today, and what it coul
 - Up to six spaces are listed, and none that's narrower than 10 mm. Each is the largest that's at least the gap from those before it, so a piece that fits in none of them may still fit on the sheet.
 - An order that names no space is first tried on the whole sheet. If that falls short, all of it is tried afresh in each listed space, from A on, as if the member had chosen it, and the first that takes every piece gets it. If none does, the refusal says "on this sheet".
 - Those tries use the sheet and its list as they are when the order arrives, so it may not go where its preview was. The preview, and its hint about turning, make the same tries.
-- An order is for 1 to 50 pieces of one size, and a sheet holds up to 500. Lengths are from 1 to 10,000 mm, and a gap is up to 50 mm.
+- An order is for 1 to 50 pieces of one size, and a sheet holds up to 500, with no limit for each member. Lengths are from 1 to 10,000 mm, and a gap is up to 50 mm.
 - An order can't be edited. Its owner withdraws it and orders again. A removal can't be undone, and nor can its reason be changed.
 - An order is refused if the sheet's metal, size, gap or price has changed since the member saw it. Lowering a price lowers the cost of the orders that are already there.
+- Before the price of a sheet with orders goes down, the steward is asked, with both prices, and told that it can't be raised again while there are orders. Declining saves nothing, and leaves the form as typed. Other edits don't ask. If their screen hadn't heard of the first order yet, the save is stopped once, and the next one asks.
 - A steward who locks, reopens, cuts or cancels a sheet is stopped once if it has changed since they saw it.
+- Locking a sheet on which a disabled member has pieces asks first, names those members, and gives the share that's claimed without their pieces. The steward may go ahead, however low that is. The lock is stopped once if there's a disabled member whom they weren't told of.
+- A sheet's first lock makes layout 1. A later lock takes the next number if any order was placed, withdrawn or removed since the last lock, and otherwise keeps the number. A sheet that was locked or cut when numbers came in is layout 1, and one that was open then gets 1 at its next lock.
+- A locked or cut sheet shows "Layout 2", say, on its own screen and in its cut list's heading, on paper too. Its DXF's name ends in "layout 2.dxf".
+- "Mark as cut" asks "Did you cut layout 2?", and says to compare that with the printout or the file. From layout 2 on, it also warns that those with a lower number are out of date.
 - If a sheet's first order comes while a steward is changing its metal, size or gap, those fields and the price go back to what's saved. The rest of the form stays as typed.
 - A steward can change the share needed while a sheet is open, and can reopen a locked sheet.
 - A steward has to give a reason for removing an order. It stays in its owner's list, under the sheet's present metal, and costs nothing. An order on a canceled sheet stays there too, and costs nothing on any screen.
+- A steward who removes an order whose owner has others on that open sheet may choose to remove all of them, with one reason. That choice gives their number, and isn't the default. It takes the orders that the member has there when the request arrives, and is refused if there are none. Each is then like any removed order, but the member gets one mail for all of them.
 - A member is mailed when their pieces are marked ready, their order is removed, or their sheet is canceled. A mail that's held up names the metal that they ordered, and isn't sent if Ready has been undone meanwhile.
 - A steward can undo Ready or Collected. A sheet moves to Past sheets when everything is collected, or it's canceled.
-- The cut list offers Print and a DXF only for a sheet that's locked or cut.
+- Every member gets a link to the cut list of a sheet that's locked or cut, and only then does the list offer Print and a DXF. Other members' part names and notes stay private there.
