@@ -4,7 +4,7 @@ import server/scenarios { TestClient }
 import ../share/geometry { Plate, Rect }
 import ../share/placing { Wanted }
 import ../share/stages { Pickup, Stage }
-import ../share/terms { Terms }
+import ../share/terms { Note, Terms }
 import ./orders { Label }
 import ./people { invited }
 import ./sheets
@@ -25,6 +25,21 @@ pub fn sam_and_sheet() -> (TestClient, Text) {
 
 pub fn ordering(sheet_id: Str, wanted: Wanted, label: Label = "Plate") -> ExportCall<()> {
   Server.orders.place(sheet_id, Seen.of(steel().offer()), wanted, label, "")
+}
+
+// The same, but it's called just "Steel", and is worth buying at 20%.
+pub fn plain_steel() -> Terms { Terms { ..steel(), metal: "Steel", target: 20 } }
+
+pub fn sam_and_plain_sheet() -> (TestClient, Text) {
+  (sam, _) = invited("sam", :steward)
+  id = sam.send(Server.steward.open_sheet(plain_steel()))
+  (sam, id)
+}
+
+// Orders from any sheet, as a member who is up to date.
+pub fn order(member: TestClient, id: Str, wanted: Wanted, label: Label = "Plate", note: Note = "") {
+  offer = member.send(Server.sheets.one(id)).terms.offer()
+  member.send(Server.orders.place(id, Seen.of(offer), wanted, label, note))
 }
 
 // Returns Sam, and the id of a sheet on which they've ordered these.

@@ -25,6 +25,11 @@ pub data Sheet {
   // This goes up when the terms, the stage or the pieces change, so that a steward can only lock or
   // cut the layout that they were looking at.
   revision: Int = 1,
+
+  // The number that these pieces are locked under, or will be. The first order to come or go after
+  // a lock starts the next layout, and until then `is_reopened` is true.
+  layout: Int = 1,
+  is_reopened: Bool = false,
 }
 
 pub fn Sheet.places(self) -> List<Rect> { @pieces.map(piece => piece.place) }
@@ -94,6 +99,13 @@ fn Sheet.check_is_open(self) {
   }
 }
 
+// A printout from the last lock may still be about, so other pieces need another number.
+fn Sheet.note_change_of_pieces(edit self) {
+  if @is_reopened { @layout += 1 }
+  @is_reopened = false
+  @revision += 1
+}
+
 pub fn Sheet.move_to(edit self, stage: Stage) {
   if not @stage.may_become(stage) {
     fail calls.invalid("That can't be done to a sheet that {@stage.description()}.")
@@ -104,6 +116,7 @@ pub fn Sheet.move_to(edit self, stage: Stage) {
   }
 
   @stage = stage
+  @is_reopened = stage is :open
   @revision += 1
 }
 
@@ -132,7 +145,7 @@ pub fn Sheet.add_order(edit self, order_id: Str, owner_id: Str, wanted: Wanted) 
   places = placing.find_places(@terms.plate, @places(), wanted)
   if places.size < wanted.quantity { fail NoRoom { fitting: places.size } }
   @pieces.append(places.map(place => Piece { order_id, owner_id, blank: wanted.blank, place }))
-  @revision += 1
+  @note_change_of_pieces()
   prove @places() == (old self).places() + places
   proof rows.respecting_rows_keeps_them_apart((old self).places(), @places(), @terms.plate.gap)
 }
@@ -146,7 +159,7 @@ pub spec fn Sheet.places_for(self, wanted: Wanted) -> [Rect] {
 pub fn Sheet.remove_order(edit self, owner_id: Str, order_id: Str) {
   @check_is_open()
   @pieces.retain(piece => not piece.belongs_to(owner_id, order_id))
-  @revision += 1
+  @note_change_of_pieces()
 }
 
 pub fn Sheet.set_terms(edit self, terms: Terms) {

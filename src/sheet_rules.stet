@@ -70,3 +70,12 @@ pub fn counts_revisions(before: Sheet?, after: Sheet?) -> Bool {
       and now.stage == was.stage
       and now.pieces == was.pieces)
 }
+
+// Once a layout has been locked, its number stands for just those pieces, and is never used again.
+pub fn numbers_layouts(before: Sheet?, after: Sheet?) -> Bool {
+  (some(was), some(now)) = (before, after) else return true
+  if now.layout != was.layout { return now.layout > was.layout }
+  not is_number_taken(was) or (is_number_taken(now) and now.pieces == was.pieces)
+}
+
+fn is_number_taken(sheet: Sheet) -> Bool { sheet.stage is not :open or sheet.is_reopened }

@@ -35,12 +35,14 @@ pub data Bundle {
   pickup: Pickup,
 }
 
-// The orders are oldest first, and the spaces largest first. Only an open sheet lists any spaces.
+// The orders are oldest first, and the spaces largest first. Only an open sheet lists any spaces,
+// and only one that's locked or cut has a layout number.
 pub data ShownSheet {
   key id: Text,
   revision: Int,
   terms: Terms,
   stage: Stage,
+  layout: Int?,
   claimed: Share,
   is_worth_buying: Bool,
   orders: List<ShownOrder>,
@@ -88,6 +90,7 @@ fn shown(db: State, user: User, id: Str, sheet: Sheet) -> ShownSheet {
     revision: sheet.revision,
     terms,
     stage: sheet.stage,
+    layout: if sheet.stage is :locked | :cut { sheet.layout } else { none },
     claimed: shares.share_of(terms, area_of(places)),
     is_worth_buying: sheet.is_worth_buying(),
     bundles: sheet.owners().map(member_id => bundle(sheet, orders, member_id)),

@@ -13,7 +13,7 @@ import ./sheet { Sheet }
 import ./sheet_rules {
   adds_only_for, changes_only_while_open, counts_revisions, follows_stages,
   locks_only_when_worth_buying, displaces_nothing, honors_offer, is_ready_only_when_cut,
-  joins_no_rows, removes_only_for,
+  joins_no_rows, numbers_layouts, removes_only_for,
 }
 
 // A form shows the message that follows each `where`.
@@ -136,6 +136,10 @@ pub State is saved_state.Stored {
     revisions = sheets.all_changes(before.sheets, (_, was, now) => counts_revisions(was, now))
     kept_revisions = tx.keeps_rule("a sheet that has changed has a new revision", revisions)
     proved require kept_revisions
+
+    layouts = sheets.all_changes(before.sheets, (_, was, now) => numbers_layouts(was, now))
+    kept_layouts = tx.keeps_rule("a locked layout's number is never given to another", layouts)
+    proved require kept_layouts
 
     // Who may write the private rows.
     only_own_orders = orders.all_changes(before.orders, (key, _, order) => {

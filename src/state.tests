@@ -219,6 +219,22 @@ test "a change to a sheet's pieces, terms or stage takes a new revision" {
     == "a sheet that has changed has a new revision"
 }
 
+test "a locked layout's number is never given to other pieces" {
+  reused = "a locked layout's number is never given to another"
+  locked = Sheet { ..anns_sheet(:locked), layout: 2 }
+  reopened = Sheet { ..locked, stage: :open, is_reopened: true }
+  expect rule_against("sam", locked, sheet => sheet = reopened) is none
+  expect rule_against("sam", locked, sheet => sheet.stage = :open) == reused
+  expect rule_against("bo", reopened, sheet => sheet.is_reopened = false) == reused
+
+  (layout, bos) = (each(1..=3), piece("bo", rect(700, 0, 9, 9)))
+  for pieces in [List<Piece>(), reopened.pieces + [bos]] {
+    user_id = if pieces.is_empty() { "ann" } else { "bo" }
+    expect rule_against(user_id, reopened, sheet => sheet = Sheet { ..reopened, pieces, layout })
+      == if layout == 3 { none } else { reused }
+  }
+}
+
 // ## An order and its pieces
 
 const untied = "an order has all of its pieces, or a reason why it has none"

@@ -1,18 +1,15 @@
 // A workshop with realistic data in it, for screenshots and for tests of how the screens look.
-import calls { Seen }
 import test_tabs { css }
 import server/scenarios { TestClient, anonymous, checkpoint }
 import ../share/geometry { Plate }
-import ../share/placing { Wanted, blanks }
-import ../share/terms { Note, Terms }
+import ../share/placing { blanks }
+import ../share/terms { Terms }
 import ./account { mailed_code, signed_in }
-import ./fixtures { move }
+import ./fixtures { move, order }
 import ./main { play }
-import ./orders { Label }
 import ./people
 import ./reset
 import ./roles { Role }
-import ./sheets
 import ./steward
 
 // `filling` is a sheet that's still open, and `done` one that has been cut.
@@ -54,11 +51,6 @@ fn person(name: Str, role: Role = :member) -> TestClient {
 }
 
 fn open(sam: TestClient, terms: Terms) -> Text { sam.send(Server.steward.open_sheet(terms)) }
-
-fn order(member: TestClient, id: Str, wanted: Wanted, label: Label, note: Note = "") {
-  offer = member.send(Server.sheets.one(id)).terms.offer()
-  member.send(Server.orders.place(id, Seen.of(offer), wanted, label, note))
-}
 
 test "no screen is wider than a phone" with scenarios, test_tabs {
   set_time_limit(3m)
