@@ -115,6 +115,7 @@ td .aside { display: block; color: var(--muted-foreground) }
 .cut-drawing { max-height: 55vh }
 .cut-drawing .piece { fill: var(--card); stroke: var(--foreground); stroke-width: 1 }
 .cut-drawing .piece text { fill: var(--foreground) }
+h1 .layout { white-space: nowrap }
 @media print { .screen-only { display: none } }
 
 /* What a visitor sees */

@@ -67,6 +67,6 @@ test "the DXF has each piece's outline, measured from the bottom left" {
       == "0.0 400.5 400.5 0.0 405.5 806.0 806.0 405.5"
     expect pairs.filter(pair => pair.0 == "20").map(pair => copy pair.1).join(" ")
       == "100.0 100.0 500.0 500.0 100.0 100.0 500.0 500.0"
-    expect text.ends_with("0\nEOF\n") and file.name == "Mild steel, 2 mm.dxf"
+    expect text.ends_with("0\nEOF\n") and file.name == "Mild steel, 2 mm layout 1.dxf"
   })
 }

@@ -1,6 +1,7 @@
 // The number that ties a printout to its layout.
 import calls { Edit }
-import server/scenarios { TestClient, kill, start }
+import test_tabs { css }
+import server/scenarios { TestClient, becomes_true, kill, start, wait }
 import ../share/placing { blanks }
 import ../share/terms { Terms }
 import ./account { joined }
@@ -48,6 +49,84 @@ test "a lock takes the next number only if an order has come or gone since the l
     expect number(bo, id) == 3
     move(sam, id, [:cut])
     expect number(bo, id) == 3
+  })
+}
+
+// ## On the page
+
+test "a layout's number is on its screen, its printout and its file" with test_tabs {
+  set_time_limit(2m)
+  play(() => {
+    ((sam, id), ann) = (sam_and_plain_sheet(), joined("Ann"))
+    order(ann, id, blanks(1, 500, 300))
+    tab = sam.open_tab("/sheets/{id}/cut-list")
+    expect tab.texts(css("h1")) == ["Cut list: Steel"]
+
+    for layout in 1..=2 {
+      tab.visit("/sheets/{id}")
+      expect tab.texts(css("h1")) == ["Steel Open"]
+      tab.click("Lock the layout")
+      expect tab.texts(css("h1")) == ["Steel Locked Layout {layout}"]
+      tab.click("Cut list")
+      tab.click("Download DXF")
+      expect tab.downloads().last()?.name == "Steel layout {layout}.dxf"
+      tab.set_printing(true)
+      expect tab.is_visible("Cut list: Steel · Layout {layout}")
+      tab.set_printing(false)
+      move(sam, id, [:open])
+      order(ann, id, blanks(1, 200, 100))
+    }
+
+    move(sam, id, [:locked, :cut])
+    expect ann.open_tab("/sheets/{id}").texts(css("h1")) == ["Steel Cut Layout 3"]
+  })
+}
+
+test "a steward is asked which layout they cut, and warned of any earlier one" with test_tabs {
+  play(() => {
+    ((sam, id), ann, bo) = (sam_and_plain_sheet(), joined("Ann"), joined("Bo"))
+    order(ann, id, blanks(1, 500, 300))
+    move(sam, id, [:locked])
+    tab = sam.open_tab("/sheets/{id}")
+    tab.click("Mark as cut")
+    expect tab.is_visible("Did you cut layout 1?")
+    expect tab.has_text(css("dialog"), "Compare that number with the one on your printout")
+    expect not tab.has_text(css("dialog"), "lower number")
+    tab.click("Not yet")
+
+    tab.click("Reopen")
+    order(bo, id, blanks(1, 200, 100))
+    move(sam, id, [:locked])
+    tab.reload()
+    tab.click("Mark as cut")
+    expect tab.is_visible("Did you cut layout 2?")
+    expect tab.has_text(css("dialog"), "Any with a lower number is out of date.")
+    tab.click("Yes, it's cut")
+    expect tab.texts(css("h1")) == ["Steel Cut Layout 2"]
+  })
+}
+
+test "a yes about one layout doesn't mark a later one as cut" with test_tabs {
+  play(() => {
+    ((sam, id), ann) = (sam_and_plain_sheet(), joined("Ann"))
+    order(ann, id, blanks(1, 500, 300))
+    move(sam, id, [:locked])
+    tab = sam.open_tab("/sheets/{id}")
+    tab.click("Mark as cut")
+
+    // A page that hears of the reopening takes its question back.
+    hears = each(true, false)
+    if not hears { tab.set_network(:offline) }
+    move(sam, id, [:open])
+    wait(5s)
+    order(ann, id, blanks(1, 200, 100))
+    move(sam, id, [:locked])
+    tab.set_network(:ok)
+    wait(each(0s, 1m))
+    expect tab.is_visible("Yes, it's cut") == not hears
+    if not hears { tab.click("Yes, it's cut") }
+    expect sam.send(Server.sheets.one(id)).stage is :locked
+    expect becomes_true(15s, () => tab.texts(css("h1")) == ["Steel Locked Layout 2"])
   })
 }
 

@@ -61,13 +61,16 @@ view CutListScreen(id: Text) at "/sheets/{id}/cut-list" in Shell {
   <title>"Cut list: {@sheet.terms.metal}"</title>
   <header>
     <hgroup>
-      <h1>"Cut list: " <a href="/sheets/{id}">{@sheet.terms.metal}</a></h1>
+      <h1>
+        "Cut list: " <a href="/sheets/{id}">{@sheet.terms.metal}</a>
+        if @sheet.layout is some(number) { " · " <span class="layout">"Layout {number}"</span> }
+      </h1>
       <p>
         "{plate_size(@plate)} · {mm_text(@plate.gap)} mm cutting gap · "
         {@cuts.size.with_noun("piece", "pieces")}
       </p>
     </hgroup>
-    if @sheet.stage is :locked | :cut { <TakeAway sheet={@sheet}/> }
+    if @sheet.layout is some(number) { <TakeAway sheet={@sheet} number={number}/> }
   </header>
   if @sheet.stage is :open | :canceled {
     <p class="alert warning">
@@ -83,10 +86,10 @@ view CutListScreen(id: Text) at "/sheets/{id}/cut-list" in Shell {
   <CutTable cuts={@cuts}/>
 }
 
-view TakeAway(sheet: ShownSheet) {
+view TakeAway(sheet: ShownSheet, number: Int) {
   fn download() {
     text = dxf.outlines(sheet.terms.plate, places_on(sheet))
-    Files.download(File([text], "{sheet.terms.metal}.dxf"))
+    Files.download(File([text], "{sheet.terms.metal} layout {number}.dxf"))
   }
 
   <div class="row screen-only">

@@ -72,7 +72,10 @@ view SheetHeading(sheet: ShownSheet) {
   terms = sheet.terms
 
   <hgroup>
-    <h1>{terms.metal} " " <StageBadge stage={sheet.stage}/></h1>
+    <h1>
+      {terms.metal} " " <StageBadge stage={sheet.stage}/>
+      if sheet.layout is some(number) { " " <span class="badge">"Layout {number}"</span> }
+    </h1>
     <p>
       "{plate_size(terms.plate)} · {mm_text(terms.plate.gap)} mm cutting gap · "
       "{money(terms.price)} for the whole sheet"

@@ -21,7 +21,7 @@ view StageButtons(sheet: ShownSheet) {
   live decision = calls.deciding_on(sheet.revision)
 
   fn move_to(stage: Stage) {
-    if await is_sure(stage) {
+    if await is_sure(sheet, stage) {
       await Server.steward.set_stage(sheet.id, @decision.seen, stage)
     }
   }
@@ -44,15 +44,10 @@ view StageButtons(sheet: ShownSheet) {
 }
 
 // Asks before a step that can't be undone.
-fn is_sure(stage: Stage) -> Bool {
+fn is_sure(sheet: ShownSheet, stage: Stage) -> Bool {
   match stage {
     :open | :locked => true
-    :cut => await dialog.confirm(
-      "Has this sheet been cut?",
-      detail: "It can't be reopened afterward.",
-      accept: "Yes, it's cut",
-      decline: "Not yet",
-    )
+    :cut => await was_cut(sheet.layout else panic("only a locked sheet is offered this"))
     :canceled => await dialog.confirm(
       "Cancel this sheet?",
       detail: "None of its orders will be cut. This can't be undone.",
@@ -61,4 +56,15 @@ fn is_sure(stage: Stage) -> Bool {
       is_destructive: true,
     )
   }
+}
+
+fn was_cut(layout: Int) -> Bool {
+  warning = if layout > 1 { " Any with a lower number is out of date." } else { "" }
+  await dialog.confirm(
+    "Did you cut layout {layout}?",
+    detail: "Compare that number with the one on your printout, or in your file's name.{warning} "
+      + "The sheet can't be reopened afterward.",
+    accept: "Yes, it's cut",
+    decline: "Not yet",
+  )
 }
