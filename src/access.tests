@@ -77,10 +77,24 @@ test "no other member can tell why an order was removed" with scenarios {
   })
 }
 
+test "no other member can tell why all of a member's orders were removed" with scenarios {
+  set_time_limit(5m)
+  two_worlds.run(play, worlds => {
+    ((sam, id), (ann, ann_id), bo) = (sam_and_sheet(), invited("ann"), joined("bo"))
+    for member in [copy ann, copy bo, copy ann] { member.send(ordering(id, blanks(1, 100, 100))) }
+    _ = worlds.secretly_either(
+      owner: ann,
+      outsiders: [bo, anonymous()],
+      () => sam.post_call(Server.steward.remove_all_orders(id, ann_id, "Your dues are late")),
+      () => sam.post_call(Server.steward.remove_all_orders(id, ann_id, "Too thin")),
+    )
+  })
+}
+
 // Replies aren't the only way out of the server.
 test "a part's name, its note and a removal's reason are never logged or mailed" with scenarios {
   play(() => {
-    ((sam, id), ann, since) = (sam_and_sheet(), joined("ann"), checkpoint())
+    ((sam, id), (ann, ann_id), since) = (sam_and_sheet(), invited("ann"), checkpoint())
     offer = Seen.of(steel().offer())
     expect ann.send(
       Server.orders.place(id, offer, blanks(1, 2000, 9), "Rosebud", "Hush-hush")
@@ -89,6 +103,11 @@ test "a part's name, its note and a removal's reason are never logged or mailed"
     removing = Server.steward.remove_order(id, newest_order(sam, id), "Unpaid dues")
     sam.send(removing)
     expect sam.send(removing) fails _
+    for _ in 0..2 {
+      ann.send(Server.orders.place(id, offer, blanks(1, 9, 9), "Rosebud", ""))
+    }
+
+    sam.send(Server.steward.remove_all_orders(id, ann_id, "Unpaid dues"))
     wait(1m)
     expect since.places_reached("Mild steel") == [:mail("ann@example.com")]
     for secret in ["Rosebud", "Hush-hush", "Unpaid dues"] {

@@ -7,7 +7,7 @@ import server/mail
 import ./mail_settings { Mailer }
 import ./state { database }
 
-pub type News = ready | removed | canceled
+pub type News = ready | removed | all_removed | canceled
 
 // `metal` is the sheet's at the time, which can change once its last order has been removed. It's
 // none in a notice that an earlier release saved.
@@ -56,15 +56,18 @@ fn send(mailer: Mailer, site_url: Href, job: jobs.Job<Notice>) {
 }
 
 table subject_of(news: News) -> Str {
-  :ready    => "Your pieces are ready"
-  :removed  => "A steward removed your order"
-  :canceled => "A sheet that you ordered from was canceled"
+  :ready       => "Your pieces are ready"
+  :removed     => "A steward removed your order"
+  :all_removed => "A steward removed your orders"
+  :canceled    => "A sheet that you ordered from was canceled"
 }
 
 fn text_of(news: News, metal: Str) -> Text {
   match news {
     :ready => "Your pieces of {metal} have been cut, and are ready to collect."
     :removed => "Your order for {metal} won't be cut. The steward's reason is in your list."
+    :all_removed =>
+      "Your orders on one sheet of {metal} won't be cut. " + "The steward's reason is in your list."
     :canceled => "The sheet of {metal} won't be cut, and you owe nothing for it."
   }
 }

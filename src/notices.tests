@@ -11,11 +11,11 @@ import ./steward
 
 with scenarios
 
-fn mail_count(since: Checkpoint, name: Str) -> Int {
+pub fn mail_count(since: Checkpoint, name: Str) -> Int {
   since.outgoing_calls("MAIL {name}@example.com").size
 }
 
-fn last_mail(since: Checkpoint, name: Str) -> Text {
+pub fn last_mail(since: Checkpoint, name: Str) -> Text {
   "{last_as_reply(since.outgoing_calls("MAIL {name}@example.com")).body}"
 }
 

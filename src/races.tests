@@ -10,6 +10,7 @@ import ./account { joined }
 import ./fixtures { newest_order, ordering, sam_and_sheet }
 import ./main { play }
 import ./orders
+import ./people { invited }
 import ./sheets
 import ./steward
 
@@ -18,17 +19,24 @@ with scenarios
 type Rival = ann | bo | cy
 
 // Di has ordered 60% of the sheet, and the rivals each want all the rest.
-data Scene { id: Text, sam: TestClient, di: TestClient, rivals: List<TestClient>, dis_order: Text }
+data Scene {
+  id: Text,
+  sam: TestClient,
+  di: TestClient,
+  rivals: List<TestClient>,
+  dis_order: Text,
+  di_id: Text,
+}
 
 fn set_scene() -> Scene {
-  ((sam, id), di) = (sam_and_sheet(), joined("di"))
+  ((sam, id), (di, di_id)) = (sam_and_sheet(), invited("di"))
   di.send(ordering(id, blanks(1, 600, 500)))
   rivals = Rival.all.map(rival => joined(rival.name))
   dis_order = newest_order(sam, id)
-  Scene { id, sam, di, rivals, dis_order }
+  Scene { id, sam, di, rivals, dis_order, di_id }
 }
 
-type Action = order(Rival) | withdraw | remove | lock | look
+type Action = order(Rival) | withdraw | remove | remove_all | lock | look
 
 // Returns what the caller is told.
 fn Scene.act(self, action: Action) -> Text {
@@ -38,6 +46,7 @@ fn Scene.act(self, action: Action) -> Text {
       :order(rival) => @rivals[Int(rival)].send(ordering(@id, the_rest))
       :withdraw => @di.send(Server.orders.withdraw(@dis_order))
       :remove => @sam.send(Server.steward.remove_order(@id, @dis_order, "Too large"))
+      :remove_all => @sam.send(Server.steward.remove_all_orders(@id, @di_id, "Too large"))
       :lock => @sam.send(Server.steward.set_stage(@id, Seen.of(2), :locked))
       :look => {
         sheet = @sam.send(Server.sheets.one(@id))
@@ -94,6 +103,12 @@ fn Model.act(edit self, action: Action) -> Text {
       if @is_locked { return is_locked }
       @owners.retain(owner => owner != "di")
       @is_removed = action is :remove
+    }
+    :remove_all => {
+      if @is_locked { return is_locked }
+      if not @owners.has("di") { return "They have no orders on this sheet." }
+      @owners.retain(owner => owner != "di")
+      @is_removed = true
     }
     :lock => {
       if self != Model {} { return "changed" }

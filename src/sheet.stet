@@ -162,6 +162,16 @@ pub fn Sheet.remove_order(edit self, owner_id: Str, order_id: Str) {
   @note_change_of_pieces()
 }
 
+// Returns the ids of the orders that came off, each once.
+pub fn Sheet.remove_orders_of(edit self, owner_id: Str) -> List<Text> {
+  @check_is_open()
+  theirs = @pieces.filter(piece => piece.owner_id == owner_id)
+  if theirs.is_empty() { fail calls.not_found("They have no orders on this sheet.") }
+  @pieces.retain(piece => piece.owner_id != owner_id)
+  @note_change_of_pieces()
+  Map.of(theirs, piece => (piece.order_id, true)).keys()
+}
+
 pub fn Sheet.set_terms(edit self, terms: Terms) {
   @check_is_open()
   if not @pieces.is_empty() {

@@ -5,7 +5,7 @@ import server/private_rows { Private }
 import ../share/stages { Pickup, Stage }
 import ../share/terms { Terms }
 import ./access
-import ./notices
+import ./notices { News }
 import ./sheet { Sheet }
 import ./state { Removal, State }
 
@@ -42,6 +42,26 @@ export mutation remove_order(
   db.sheets.put(sheet_id, sheet)
   db.removals.insert(order_id, Private(owner_id, Removal { reason }))
   notices.tell(edit tx, owner_id, sheet_id, sheet.terms.metal, :removed)
+}
+
+// Removes every order that the member has on the sheet by now, and mails them once.
+export mutation remove_all_orders(
+  _: Staff,
+  edit db: State,
+  edit tx: Tx,
+  sheet_id: Text,
+  member_id: Text,
+  reason: Reason,
+) {
+  var sheet = access.sheet(db, sheet_id)
+  order_ids = sheet.remove_orders_of(member_id)
+  db.sheets.put(sheet_id, sheet)
+  for order_id in order_ids {
+    db.removals.insert(order_id, Private(member_id, Removal { reason }))
+  }
+
+  news: News = if order_ids.size == 1 { :removed } else { :all_removed }
+  notices.tell(edit tx, member_id, sheet_id, sheet.terms.metal, news)
 }
 
 // Locks, reopens, cuts or cancels a sheet, if it's still at the revision that the steward saw.
