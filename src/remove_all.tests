@@ -1,7 +1,8 @@
 // Removing all of one member's orders from a sheet.
 import calls { Seen }
 import tasks
-import server/scenarios { TestClient, checkpoint, set_disk_fault, wait }
+import test_tabs { css }
+import server/scenarios { TestClient, becomes_true, checkpoint, set_disk_fault, wait }
 import ../share/geometry { rect }
 import ../share/placing { blanks }
 import ../share/refusals
@@ -111,5 +112,48 @@ test "it takes the orders that are there when it arrives, while their owner is o
 
     expect fates(ann) == List.filled_by(4, i => Text(if i <= lag { "Spam" } else { "ordered" }))
     expect layout(sam, id).size == 2 * (3 - lag)
+  })
+}
+
+// ## On the page
+
+const reason_field = "Reason, which they'll see"
+
+test "removing all of them is a choice that gives their number, and isn't the default"
+    with test_tabs {
+  play(() => {
+    ((sam, id), ann, bo) = (sam_and_plain_sheet(), joined("ann"), joined("bo"))
+    for i in 0..3 { order(ann, id, blanks(2, 9, 9), "Tag {i}") }
+    order(bo, id, blanks(2, 9, 9), "Lid")
+    order(ann, sam.send(Server.steward.open_sheet(plain_steel())), blanks(1, 9, 9))
+    tab = sam.open_tab("/sheets/{id}")
+    tab.click("Remove Lid")
+    expect tab.count(css("dialog [type=checkbox]")) == 0
+    tab.click("Keep it")
+
+    // A tick is forgotten once the question is closed.
+    all_three = "Remove all 3 of their orders on this sheet"
+    tab.click("Remove Tag 1")
+    tab.click(all_three)
+    if each(true, false) { tab.click("Keep them") } else { tab.reload() }
+    tab.click("Remove Tag 1")
+    expect not tab.is_checked(all_three)
+    tab.type(reason_field, "Just this")
+    tab.click("Remove it")
+    expect fates(ann) == ["ordered", "Just this", "ordered", "ordered"]
+
+    tab.click("Remove Tag 2")
+    tab.click("Remove all 2 of their orders on this sheet")
+    order(ann, id, blanks(2, 9, 9))
+    expect becomes_true(15s, () => tab.is_visible(all_three))
+    tab.type(reason_field, " ")
+    tab.click("Remove them all")
+    expect tab.is_visible("Give a reason, in up to 200 characters.")
+    tab.type(reason_field, "Tests")
+    tab.click("Remove them all")
+    expect fates(ann) == ["Tests", "Just this", "Tests", "ordered", "Tests"]
+    expect tab.count(css(".piece")) == 2 and tab.count(css("dialog")) == 0
+    expect ann.open_tab("/my-pieces").texts(css("td .aside"))
+      == ["Tests", "Tests", "Just this", "Tests"]
   })
 }

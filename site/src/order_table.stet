@@ -68,7 +68,7 @@ pub view OrderTable(sheet: ShownSheet, is_steward: Bool) {
     </data_table.Table>
     if @table.page_count > 1 { <data_table.Footer table={@table}/> }
     if @removing is some(order) {
-      <RemoveDialog key={order.id} sheet_id={sheet.id} order={order} on.close={@removing = none}/>
+      <RemoveDialog key={order.id} sheet={sheet} order={order} on.close={@removing = none}/>
     }
   </section>
 }
@@ -110,19 +110,38 @@ pub view WithdrawButton(id: Str, label: Str) {
   </button>
 }
 
-view RemoveDialog(sheet_id: Str, order: ShownOrder, on.close) {
+view RemoveDialog(sheet: ShownSheet, order: ShownOrder, on.close) {
+  var is_all = false
+  live count = sheet.orders.count(other => other.owner_id == order.owner_id)
+
   <dialog.Dialog aria-label="Remove an order" on.close={on.close()}>
     <form
       on.submit={
-        await Server.steward.remove_order(sheet_id, order.id, form)
+        if @is_all {
+          await Server.steward.remove_all_orders(sheet.id, order.owner_id, form)
+        } else {
+          await Server.steward.remove_order(sheet.id, order.id, form)
+        }
+
         await on.close()
       }
     >
       <h2>"Remove {order.owner}'s {order.label}?"</h2>
       <Field label="Reason, which they'll see" name="reason" autocomplete="off" required autofocus/>
+      // A ticked box stays in view, even if its owner withdraws the others meanwhile.
+      if @count > 1 or @is_all {
+        <label>
+          <input type="checkbox" checked={edit @is_all} data-never-store=""/>
+          "Remove all {@count} of their orders on this sheet"
+        </label>
+      }
       <footer>
-        <button type="button" on.click={on.close()}>"Keep it"</button>
-        <button class="danger">"Remove it"</button>
+        <button type="button" on.click={on.close()}>
+          if @is_all { "Keep them" } else { "Keep it" }
+        </button>
+        <button class="danger">
+          if @is_all { "Remove them all" } else { "Remove it" }
+        </button>
       </footer>
     </form>
   </dialog.Dialog>
