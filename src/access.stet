@@ -3,6 +3,7 @@
 // `Staff`.
 import calls
 import server/backend { User }
+import server/members { Member, Members }
 import server/private_rows { Private }
 import ./roles { Role }
 import ./sheet { Sheet }
@@ -40,6 +41,13 @@ pub fn own_orders(db: State, user: User) -> List<(Text, Order)> {
 
 pub fn removal(db: State, user: User, order_id: Str) -> Removal? {
   read_private(user, try db.removals.get(order_id))
+}
+
+// An account has its member's email address, and says whether they're disabled.
+pub fn account(accounts: Members, user: User, id: Str) -> Member? {
+  claim if user.role < Role.steward.rank() { result is none }
+
+  if is_steward(user) { accounts.get(id) } else { none }
 }
 
 // This is the only way to read what's secret in a private row, as main.stet claims.

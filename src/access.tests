@@ -7,7 +7,7 @@ import ../share/placing { Wanted, blanks }
 import ./account { joined, signed_in }
 import ./fixtures { newest_order, ordering, sam_and_sheet, steel }
 import ./main { play }
-import ./people { invited }
+import ./people { invited, invited_as }
 import ./steward
 import ./orders
 
@@ -20,10 +20,11 @@ test "each route keeps users apart" with scenarios {
     :shared("/_calls/reset/*"),
     :shared("/_calls/sheets/*"),
     :shared_input("/_calls/orders/place", "sheet_id"),
+    :shared_input("/_calls/owners/on_sheet", "id"),
   ])
 }
 
-// The test above lets a `:shared` route send anything. The next three play a scene twice, changing
+// The test above lets a `:shared` route send anything. The next few play a scene twice, changing
 // only a secret, and fail if any route then sends an outsider something different.
 test "only stewards can tell what a member's email address is" with scenarios {
   set_time_limit(5m)
@@ -37,6 +38,52 @@ test "only stewards can tell what a member's email address is" with scenarios {
     )
 
     bo.send(ordering(admin.send(Server.steward.open_sheet(steel())), blanks(1, 100, 100)))
+  })
+}
+
+// These two have outsiders sign in with every password in the scene, which isn't theirs to know.
+// The test that follows them tries a wrong one.
+const signing_in: [Str] = ["POST /_calls/account/sign_in"]
+
+test "nor can a member tell the address of another who has the same name" with scenarios {
+  set_time_limit(5m)
+  two_worlds.run(play, worlds => {
+    ((sam, id), (alex, _), bo) = (sam_and_sheet(), invited("alex"), joined("bo"))
+    for member in [copy alex, copy bo] { member.send(ordering(id, blanks(1, 100, 100))) }
+    wanted = ordering(id, blanks(1, 100, 100))
+    _ = worlds.secretly_either(
+      owner: sam,
+      outsiders: [alex, bo, anonymous()],
+      () => invited_as("Alex", "am").0.post_call(wanted),
+      () => invited_as("Alex", "al").0.post_call(wanted),
+    )
+  }, except: signing_in)
+}
+
+test "only stewards can tell that a member is disabled" with scenarios {
+  set_time_limit(5m)
+  two_worlds.run(play, worlds => {
+    ((sam, id), (ann, ann_id), bo) = (sam_and_sheet(), invited("ann"), joined("bo"))
+    for member in [ann, copy bo] { member.send(ordering(id, blanks(1, 100, 100))) }
+    _ = worlds.secretly(
+      owner: sam,
+      outsiders: [bo, anonymous()],
+      () => sam.post_call(Server.people.set_disabled(ann_id, true)),
+    )
+  }, except: signing_in)
+}
+
+test "without the password, signing in doesn't tell who has an account or is disabled"
+    with scenarios {
+  play(() => {
+    ((_, ann_id), _) = (invited("ann"), invited("bo"))
+    signed_in("admin").send(Server.people.set_disabled(ann_id, true))
+    replies = ["ann", "bo", "nobody"].map(name => {
+      reply = anonymous().post_call(Server.account.sign_in("{name}@example.com", "a-wrong-guess"))
+      "{reply.status()} {reply.body}"
+    })
+
+    expect replies[0].starts_with("400") and replies.all(reply => reply == replies[0])
   })
 }
 

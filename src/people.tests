@@ -8,10 +8,15 @@ import ./roles { Role }
 
 // Returns someone whom the admin has invited, and their account's id.
 pub fn invited(name: Str, role: Role = :member) -> (TestClient, Text) {
+  invited_as(name, name, role)
+}
+
+// `login` is the part of their address that's before the @.
+pub fn invited_as(name: Str, login: Str, role: Role = :member) -> (TestClient, Text) {
   (admin, since) = (signed_in("admin"), checkpoint())
-  admin.send(Server.people.invite(name, "{name}@example.com", role))
-  anonymous().send(Server.reset.set_password(mailed_code(name, since), "a-password"))
-  (signed_in(name), id_of(admin, name))
+  admin.send(Server.people.invite(name, "{login}@example.com", role))
+  anonymous().send(Server.reset.set_password(mailed_code(login, since), "a-password"))
+  (signed_in(login), id_of(admin, login))
 }
 
 fn id_of(staff: TestClient, name: Str) -> Text {

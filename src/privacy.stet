@@ -1,26 +1,30 @@
 // Proves that what a member is shown doesn't depend on another member's secrets, which covers a
 // count, an order or a refusal too. Nothing calls this.
 import server/backend { User }
+import server/members { Members }
 import server/private_rows { Private }
 import ./my_pieces { OwnOrder }
+import ./owners { Owner }
 import ./roles { Role }
 import ./sheets { PastSheet, ShownSheet }
 import ./state { Order, Reason, Removal, State }
 
 // Each query about sheets or orders. Add a case for a new one.
-pub type Query = current_sheets | past_sheets | one_sheet(id: Text) | own_orders
+pub type Query = current_sheets | past_sheets | one_sheet(id: Text) | owners(id: Text) | own_orders
 
 type Reply =
   | current_sheets(List<ShownSheet>)
   | past_sheets(List<PastSheet>)
   | one_sheet(ShownSheet)
+  | owners(List<Owner>)
   | own_orders(List<OwnOrder>)
 
-fn reply_to(db: State, user: User, query: Query) -> Reply {
+fn reply_to(db: State, accounts: Members, user: User, query: Query) -> Reply {
   match query {
     :current_sheets => :current_sheets(sheets.current(user, db))
     :past_sheets => :past_sheets(sheets.past(user, db))
     :one_sheet(id) => :one_sheet(sheets.one(user, db, id))
+    :owners(id) => :owners(owners.shown(db, accounts, user, id))
     :own_orders => :own_orders(my_pieces.list(user, db))
   }
 }
@@ -38,6 +42,7 @@ fn may_know(user: User, owner_id: Str) -> Bool {
 
 pub fn a_reason_changes_no_reply(
   edit db: State,
+  accounts: Members,
   user: User,
   query: Query,
   order_id: Text,
@@ -47,9 +52,9 @@ pub fn a_reason_changes_no_reply(
 
   owner_id = db.removals.get(order_id)?.owner else return proof_only(true)
   if may_know(user, owner_id) { return proof_only(true) }
-  before = outcome(() => reply_to(db, user, query))
+  before = outcome(() => reply_to(db, accounts, user, query))
   db.removals.put(order_id, Private(owner_id, Removal { reason: other }))
-  after = outcome(() => reply_to(db, user, query))
+  after = outcome(() => reply_to(db, accounts, user, query))
   proof_only(identical(before, after))
 }
 
@@ -57,6 +62,7 @@ pub fn a_reason_changes_no_reply(
 // the same rows in a table that has changed. access.tests covers that.
 pub fn a_name_or_note_changes_no_sheet(
   edit db: State,
+  accounts: Members,
   user: User,
   query: Query,
   key: (Text, Text),
@@ -66,8 +72,24 @@ pub fn a_name_or_note_changes_no_sheet(
 
   owner_id = db.orders.get(key)?.owner else return proof_only(true)
   if may_know(user, owner_id) or query is :own_orders { return proof_only(true) }
-  before = outcome(() => reply_to(db, user, query))
+  before = outcome(() => reply_to(db, accounts, user, query))
   db.orders.put(key, Private(owner_id, other))
-  after = outcome(() => reply_to(db, user, query))
+  after = outcome(() => reply_to(db, accounts, user, query))
+  proof_only(identical(before, after))
+}
+
+// The accounts have everyone's email address, and say who is disabled.
+pub fn the_accounts_change_no_reply(
+  db: State,
+  accounts: Members,
+  other: Members,
+  user: User,
+  query: Query,
+) -> ProofOnly<Bool> fails nothing {
+  claim result
+
+  if user.role >= Role.steward.rank() { return proof_only(true) }
+  before = outcome(() => reply_to(db, accounts, user, query))
+  after = outcome(() => reply_to(db, other, user, query))
   proof_only(identical(before, after))
 }

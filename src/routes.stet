@@ -6,6 +6,7 @@ import ./account_mail
 import ./my_pieces
 import ./notices
 import ./orders
+import ./owners
 import ./people
 import ./reset
 import ./sheets
@@ -24,6 +25,7 @@ pub fn add(edit router: backend.Router) {
   account.add_routes(edit router)
   my_pieces.add_routes(edit router)
   orders.add_routes(edit router)
+  owners.add_routes(edit router)
   people.add_routes(edit router)
   reset.add_routes(edit router)
   sheets.add_routes(edit router)
