@@ -1,7 +1,8 @@
 // What stewards are told about the members on a sheet: who is disabled, and which is which.
-import server/scenarios
+import test_tabs { css }
+import server/scenarios { TestClient, becomes_true }
 import ../share/placing { blanks }
-import ./fixtures { newest_order, order, plain_steel, sam_and_plain_sheet }
+import ./fixtures { move, newest_order, order, plain_steel, sam_and_plain_sheet }
 import ./main { play }
 import ./orders
 import ./people { invited, invited_as }
@@ -42,6 +43,71 @@ test "stewards get an address only while two with pieces on one sheet have the s
   })
 }
 
-fn addresses(client: scenarios.TestClient, id: Str) -> List<Text> {
+fn addresses(client: TestClient, id: Str) -> List<Text> {
   client.send(Server.owners.on_sheet(id)).map(it => it.email else "")
+}
+
+// ## On the page
+
+const members_column = "tbody td:first-child"
+
+test "stewards see who is disabled among the orders and in the hand-out list" with test_tabs {
+  play(() => {
+    ((sam, id), (ann, ann_id), (bo, _)) = (sam_and_plain_sheet(), invited("Ann"), invited("Bo"))
+    order(ann, id, blanks(1, 500, 300))
+    order(bo, id, blanks(1, 200, 100))
+    (desk, bos) = (sam.open_tab("/sheets/{id}"), bo.open_tab("/sheets/{id}"))
+    sam.send(Server.people.set_disabled(ann_id, true))
+    expect becomes_true(5s, () => desk.texts(css(members_column)) == ["Ann Disabled", "Bo"])
+    expect desk.is_visible("34% claimed")
+    sam.send(Server.people.set_disabled(ann_id, false))
+    expect becomes_true(5s, () => desk.texts(css(members_column)) == ["Ann", "Bo"])
+
+    move(sam, id, [:locked, :cut])
+    sam.send(Server.people.set_disabled(ann_id, true))
+    desk.reload()
+    expect desk.texts(css(".pickups li > div"))
+      == ["Ann Disabled 1 piece · $60.00", "Bo 1 piece · $8.00"]
+    bos.reload()
+    expect bos.texts(css(members_column)) == ["Ann", "Bo"]
+    expect not bos.received_text().contains("disabled\":")
+  })
+}
+
+test "stewards see the addresses of two with one name, wherever they could be mixed up"
+    with test_tabs {
+  set_time_limit(2m)
+  play(() => {
+    ((sam, id), (bo, _)) = (sam_and_plain_sheet(), invited("Bo"))
+    ((one, _), (other, _)) = (invited_as("Alex", "alex"), invited_as("alex", "am"))
+    for i, member in [copy one, copy other, copy bo] {
+      order(member, id, blanks(1, 300, 200), "Part {i}")
+    }
+
+    told_apart: List<Text> = ["Alex alex@example.com", "alex am@example.com", "Bo"]
+    desk = sam.open_tab("/sheets/{id}")
+    expect desk.texts(css(members_column)) == told_apart
+    for i, who in ["Alex (alex@example.com)", "alex (am@example.com)", "Bo"] {
+      desk.click("Remove Part {i}")
+      expect desk.is_visible("Remove {who}'s Part {i}?")
+      desk.click("Keep it")
+    }
+
+    move(sam, id, [:locked, :cut])
+    desk.visit("/sheets/{id}/cut-list")
+    expect desk.texts(css("tbody td:nth-child(2)")) == told_apart
+    desk.visit("/sheets/{id}")
+    expect desk.texts(css(".pickups li > div")) == told_apart.map(it => "{it} 1 piece · $24.00")
+    desk.click("Mark ready for alex (am@example.com)")
+    expect sam.send(Server.sheets.one(id)).bundles.map(it => it.pickup.name).join(" ")
+      == "waiting ready waiting"
+
+    for member in [one, other, bo] {
+      tab = member.open_tab("/sheets/{id}")
+      expect tab.texts(css(members_column)) == ["Alex", "alex", "Bo"]
+      expect not tab.received_text().contains("@example.com")
+      tab.visit("/sheets/{id}/cut-list")
+      expect not tab.received_text().contains("@example.com")
+    }
+  })
 }

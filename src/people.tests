@@ -8,7 +8,7 @@ import ./roles { Role }
 
 // Returns someone whom the admin has invited, and their account's id.
 pub fn invited(name: Str, role: Role = :member) -> (TestClient, Text) {
-  invited_as(name, name, role)
+  invited_as(name, name.lower_ascii(), role)
 }
 
 // `login` is the part of their address that's before the @.

@@ -6,25 +6,38 @@ import extra/data_table { column }
 import ../../share/geometry { Rect }
 import ../../share/measures { mm_text }
 import ../../share/rows { rows_of }
+import ../../src/owners { Owner }
 import ../../src/sheets { ShownSheet }
 import ./drawing { Drawing, RowLines, Shape }
 import ./dxf
 import ./layout { Shell }
+import ./owner_names { email_of }
 import ./sketch { places_on }
 import ./words { plate_size, rect_size }
 
 // `mark` is the row and the position in it, as in "2.3", for writing on the piece.
-data Cut { key mark: Text, owner: Text, label: Text, note: Text, place: Rect, is_turned: Bool }
+data Cut {
+  key mark: Text,
+  owner: Text,
+  email: Text?,
+  label: Text,
+  note: Text,
+  place: Rect,
+  is_turned: Bool,
+}
+
 Cut is fields.Fields
 
-fn cuts_on(sheet: ShownSheet) -> List<Cut> {
+fn cuts_on(sheet: ShownSheet, owners: [Owner]) -> List<Cut> {
   var pieces = List<Cut>()
   for order in sheet.orders {
+    email = email_of(owners, order.owner_id)
     for place in order.places {
       is_turned = place.width() != order.blank.width
       pieces.push(Cut {
         mark: "",
         owner: order.owner,
+        email,
         label: order.label,
         note: order.note,
         place,
@@ -55,8 +68,9 @@ const columns = [
 
 view CutListScreen(id: Text) at "/sheets/{id}/cut-list" in Shell {
   live sheet = await Server.sheets.one(id)
+  live owners = await Server.owners.on_sheet(id)
   live plate = @sheet.terms.plate
-  live cuts = cuts_on(@sheet)
+  live cuts = cuts_on(@sheet, @owners)
 
   <title>"Cut list: {@sheet.terms.metal}"</title>
   <header>
@@ -106,6 +120,10 @@ view CutTable(cuts: List<Cut>) {
   <data_table.Table table={@table} label="Pieces to cut" empty="This sheet has no pieces.">
     view cell(cut, field) {
       match field {
+        "owner" => {
+          "{cut.owner}"
+          if cut.email is some(email) { <small class="aside">{email}</small> }
+        }
         "label" => {
           "{cut.label}"
           if not cut.note.is_blank() { <small class="aside">{cut.note}</small> }

@@ -4,9 +4,11 @@ import extra/data_table { column }
 import widgets/dialog
 import ../../share/measures { Money }
 import ../../src/orders
+import ../../src/owners { Owner }
 import ../../src/sheets { ShownOrder, ShownSheet }
 import ../../src/steward
 import ./layout { Field }
+import ./owner_names { OwnerName, email_of, with_email }
 import ./words { blank_size, money }
 
 data OrderRow { owner: Text, area: Int, quantity: Int, cost: Money, order: ShownOrder }
@@ -31,7 +33,7 @@ const columns = [
   data_table.actions_column("Actions", width: 110),
 ]
 
-pub view OrderTable(sheet: ShownSheet, is_steward: Bool) {
+pub view OrderTable(sheet: ShownSheet, owners: [Owner], is_steward: Bool) {
   live table = data_table.table(sheet.orders.map(row_for), row => row.order.id, columns)
   var removing: ShownOrder? = none
 
@@ -46,6 +48,7 @@ pub view OrderTable(sheet: ShownSheet, is_steward: Bool) {
     <data_table.Table table={@table} label="Orders" empty="Nobody has ordered from this sheet.">
       view cell(row, field) {
         match field {
+          "owner" => <OwnerName owners={owners} id={row.order.owner_id} name={row.owner}/>
           "order.label" => <Part order={row.order}/>
           "area" => <Size order={row.order}/>
           "cost" => "{money(row.cost)}"
@@ -68,7 +71,14 @@ pub view OrderTable(sheet: ShownSheet, is_steward: Bool) {
     </data_table.Table>
     if @table.page_count > 1 { <data_table.Footer table={@table}/> }
     if @removing is some(order) {
-      <RemoveDialog key={order.id} sheet={sheet} order={order} on.close={@removing = none}/>
+      owner = with_email(order.owner, email_of(owners, order.owner_id))
+      <RemoveDialog
+        key={order.id}
+        sheet={sheet}
+        order={order}
+        owner={owner}
+        on.close={@removing = none}
+      />
     }
   </section>
 }
@@ -110,7 +120,7 @@ pub view WithdrawButton(id: Str, label: Str) {
   </button>
 }
 
-view RemoveDialog(sheet: ShownSheet, order: ShownOrder, on.close) {
+view RemoveDialog(sheet: ShownSheet, order: ShownOrder, owner: Str, on.close) {
   var is_all = false
   live count = sheet.orders.count(other => other.owner_id == order.owner_id)
 
@@ -126,7 +136,7 @@ view RemoveDialog(sheet: ShownSheet, order: ShownOrder, on.close) {
         await on.close()
       }
     >
-      <h2>"Remove {order.owner}'s {order.label}?"</h2>
+      <h2>"Remove {owner}'s {order.label}?"</h2>
       <Field label="Reason, which they'll see" name="reason" autocomplete="off" required autofocus/>
       // A ticked box stays in view, even if its owner withdraws the others meanwhile.
       if @count > 1 or @is_all {

@@ -2,11 +2,13 @@
 import calls
 import icons { Icon }
 import ../../share/stages { Pickup }
+import ../../src/owners { Owner }
 import ../../src/sheets { Bundle, ShownSheet }
 import ../../src/steward
+import ./owner_names { OwnerName, email_of, with_email }
 import ./words { money }
 
-pub view Pickups(sheet: ShownSheet, is_steward: Bool) {
+pub view Pickups(sheet: ShownSheet, owners: [Owner], is_steward: Bool) {
   if sheet.bundles.first_where(bundle => bundle.is_mine) is some(mine) {
     <OwnPickup bundle={mine}/>
   }
@@ -18,7 +20,9 @@ pub view Pickups(sheet: ShownSheet, is_steward: Bool) {
         <p>"{collected} of {sheet.bundles.size.with_noun("member", "members")} collected"</p>
       </hgroup>
       <ul class="list">
-        for bundle in sheet.bundles { <BundleRow sheet_id={sheet.id} bundle={bundle}/> }
+        for bundle in sheet.bundles {
+          <BundleRow sheet_id={sheet.id} bundle={bundle} owners={owners}/>
+        }
       </ul>
     </section>
   }
@@ -45,8 +49,9 @@ view OwnPickup(bundle: Bundle) {
   </div>
 }
 
-view BundleRow(sheet_id: Str, bundle: Bundle) {
+view BundleRow(sheet_id: Str, bundle: Bundle, owners: [Owner]) {
   live decision = calls.deciding_on(bundle.pickup)
+  live who = with_email(bundle.name, email_of(owners, bundle.member_id))
 
   fn mark(pickup: Pickup) {
     await Server.steward.set_pickup(sheet_id, bundle.member_id, @decision.seen, pickup)
@@ -54,21 +59,22 @@ view BundleRow(sheet_id: Str, bundle: Bundle) {
 
   <li>
     <div>
-      {bundle.name}
-      if bundle.pickup is :ready { " " <span class="badge success">"Ready"</span> }
+      <OwnerName owners={owners} id={bundle.member_id} name={bundle.name}>
+        if bundle.pickup is :ready { " " <span class="badge success">"Ready"</span> }
+      </OwnerName>
       <small>{contents(bundle)}</small>
     </div>
     match bundle.pickup {
       :waiting => <button
         class="small"
-        aria-label="Mark ready for {bundle.name}"
+        aria-label="Mark ready for {@who}"
         on.click={await mark(:ready)}
       >
         "Mark ready"
       </button>
       :ready => <button
         class="small"
-        aria-label="Mark collected by {bundle.name}"
+        aria-label="Mark collected by {@who}"
         on.click={await mark(:collected)}
       >
         "Mark collected"
@@ -78,7 +84,7 @@ view BundleRow(sheet_id: Str, bundle: Bundle) {
     if bundle.pickup is not :waiting {
       <button
         class="ghost icon small"
-        aria-label="Undo for {bundle.name}"
+        aria-label="Undo for {@who}"
         data-tip="Undo"
         on.click={await mark(if bundle.pickup is :ready { :waiting } else { :ready })}
       >

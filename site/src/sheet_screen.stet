@@ -3,6 +3,7 @@ import icons { Icon }
 import ../../share/geometry { Rect }
 import ../../share/measures { Length, mm_text }
 import ../../src/account
+import ../../src/owners { Owner }
 import ../../src/sheets { ShownSheet }
 import ./claim_meter { ClaimMeter }
 import ./layout { Shell }
@@ -22,6 +23,7 @@ view SheetScreen(
   may_turn: Bool = false,
 ) at "/sheets/{id}" in Shell {
   live sheet = await Server.sheets.one(id)
+  live owners = await Server.owners.on_sheet(id)
   live is_steward = await Server.account.is_steward()
 
   <title>{@sheet.terms.metal}</title>
@@ -33,12 +35,17 @@ view SheetScreen(
       <a class="button" href="/sheets/{id}/cut-list"><Icon name={icons.list_ordered}/>"Cut list"</a>
     }
   </header>
-  <Workbench sheet={@sheet} is_steward={@is_steward} first={Sketch { width, height, may_turn }}/>
-  <OrderTable sheet={@sheet} is_steward={@is_steward}/>
+  <Workbench
+    sheet={@sheet}
+    owners={@owners}
+    is_steward={@is_steward}
+    first={Sketch { width, height, may_turn }}
+  />
+  <OrderTable sheet={@sheet} owners={@owners} is_steward={@is_steward}/>
 }
 
 // The form and the drawing share the sketch, so that a piece appears on the sheet as it's typed.
-view Workbench(sheet: ShownSheet, is_steward: Bool, first: Sketch) {
+view Workbench(sheet: ShownSheet, owners: [Owner], is_steward: Bool, first: Sketch) {
   var sketch = first
   live is_open = sheet.stage is :open
   live preview: Preview = if @is_open { @sketch.preview(sheet) } else { :unfinished }
@@ -63,7 +70,9 @@ view Workbench(sheet: ShownSheet, is_steward: Bool, first: Sketch) {
       if @is_open {
         <OrderForm sheet={sheet} sketch={edit @sketch} preview={@preview}/>
       }
-      if sheet.stage is :cut { <Pickups sheet={sheet} is_steward={is_steward}/> }
+      if sheet.stage is :cut {
+        <Pickups sheet={sheet} owners={owners} is_steward={is_steward}/>
+      }
     </aside>
   </div>
 }
