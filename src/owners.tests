@@ -1,6 +1,7 @@
 // What stewards are told about the members on a sheet: who is disabled, and which is which.
+import calls { Seen }
 import test_tabs { css }
-import server/scenarios { TestClient, becomes_true }
+import server/scenarios { TestClient, becomes_true, wait }
 import ../share/placing { blanks }
 import ./fixtures { move, newest_order, order, plain_steel, sam_and_plain_sheet }
 import ./main { play }
@@ -109,5 +110,75 @@ test "stewards see the addresses of two with one name, wherever they could be mi
       tab.visit("/sheets/{id}/cut-list")
       expect not tab.received_text().contains("@example.com")
     }
+  })
+}
+
+// ## Locking a sheet that has a disabled member's pieces
+
+fn is_open(sam: TestClient, id: Str) -> Bool { sam.send(Server.sheets.one(id)).stage is :open }
+
+test "locking asks first, and gives the share without their pieces" with test_tabs {
+  play(() => {
+    ((sam, id), (ann, ann_id), (bo, _)) = (sam_and_plain_sheet(), invited("Ann"), invited("Bo"))
+    order(ann, id, blanks(1, 500, 300))
+    order(bo, id, blanks(1, 200, 100))
+    sam.send(Server.people.set_disabled(ann_id, true))
+    tab = sam.open_tab("/sheets/{id}")
+    tab.click("Lock the layout")
+    expect tab.is_visible("Lock it with pieces for 1 disabled member?")
+    expect tab.has_text(css("dialog"), "Disabled: Ann. Without their pieces, 4% of this sheet is")
+    tab.click("Leave it open")
+    expect is_open(sam, id)
+
+    if each(true, false) {
+      tab.click("Lock the layout")
+      tab.click("Lock it anyway")
+    } else {
+      sam.send(Server.people.set_disabled(ann_id, false))
+      expect becomes_true(5s, () => not tab.is_visible("Disabled"))
+      tab.click("Lock the layout")
+    }
+
+    expect tab.is_visible("Locked") and tab.is_visible("34% claimed")
+  })
+}
+
+test "a yes doesn't cover a member who was disabled after the question" with test_tabs {
+  play(() => {
+    (sam, id) = sam_and_plain_sheet()
+    members = [invited_as("Alex", "alex"), invited_as("alex", "am"), invited("Bo")]
+    for i, (member, _) in members { order(member, id, blanks(i + 1, 200, 100)) }
+    sam.send(Server.people.set_disabled(members[1].1, true))
+    tab = sam.open_tab("/sheets/{id}")
+    tab.click("Lock the layout")
+    expect tab.has_text(css("dialog"), "alex (am@example.com). Without their pieces, 16% of")
+
+    sam.send(Server.people.set_disabled(members[2].1, true))
+    wait(each(0s, 10s))
+    tab.click("Lock it anyway")
+    expect tab.has_text(css("body"), "has been disabled. Check that") and is_open(sam, id)
+    tab.click("Lock the layout")
+    expect tab.has_text(css("dialog"), "alex (am@example.com), Bo. Without their pieces, 4% of")
+    tab.click("Lock it anyway")
+    expect tab.is_visible("Locked")
+  })
+}
+
+test "the server locks it only if the steward was told of each, and other steps don't depend on that" {
+  play(() => {
+    ((sam, id), (ann, ann_id), (_, cy_id)) = (sam_and_plain_sheet(), invited("Ann"), invited("Cy"))
+    order(ann, id, blanks(1, 500, 300))
+    seen = Seen.of(sam.send(Server.sheets.one(id)).revision)
+    for member_id in [copy ann_id, copy cy_id] {
+      sam.send(Server.people.set_disabled(member_id, true))
+    }
+
+    for told_of in [List<Text>(), [cy_id].list()] {
+      expect sam.send(Server.steward.set_stage(id, seen, :locked, told_of)) fails e
+        and e.message.contains("has been disabled")
+    }
+
+    sam.send(Server.steward.set_stage(id, seen, :locked, [ann_id]))
+    move(sam, id, [each(:open, :cut, :canceled)])
   })
 }

@@ -65,6 +65,7 @@ export mutation remove_all_orders(
 }
 
 // Locks, reopens, cuts or cancels a sheet, if it's still at the revision that the steward saw.
+// Disabling a member doesn't change that, so a lock also lists the disabled ones they were told of.
 export mutation set_stage(
   _: Staff,
   edit db: State,
@@ -72,10 +73,17 @@ export mutation set_stage(
   id: Text,
   seen: Seen<Int>,
   stage: Stage,
+  told_of: List<Text> = [],
 ) {
   var sheet = access.sheet(db, id)
   seen.check_unchanged(sheet.revision)
   sheet.move_to(stage)
+  if stage is :locked and sheet.owners().any(it => is_disabled(tx, it) and not told_of.has(it)) {
+    fail calls.invalid(
+      "A member with pieces here has been disabled. Check that, and lock it again."
+    )
+  }
+
   if stage is :canceled {
     for owner_id in sheet.owners() {
       notices.tell(edit tx, owner_id, id, sheet.terms.metal, :canceled)
@@ -84,6 +92,8 @@ export mutation set_stage(
 
   db.sheets.put(id, sheet)
 }
+
+fn is_disabled(tx: Tx, member_id: Str) -> Bool { tx.members.get(member_id)?.disabled == true }
 
 // Marks all of one member's pieces on a sheet.
 export mutation set_pickup(

@@ -65,7 +65,7 @@ view Workbench(sheet: ShownSheet, owners: [Owner], is_steward: Bool, first: Sket
     <aside class="stack">
       <div class="card stack">
         <ClaimMeter sheet={sheet}/>
-        <StagePanel sheet={sheet} is_steward={is_steward}/>
+        <StagePanel sheet={sheet} owners={owners} is_steward={is_steward}/>
       </div>
       if @is_open {
         <OrderForm sheet={sheet} sketch={edit @sketch} preview={@preview}/>

@@ -2,11 +2,15 @@
 import calls
 import icons { Icon }
 import widgets/dialog
+import ../../share/shares { area_of, share_of }
 import ../../share/stages { Stage }
+import ../../src/owners { Owner }
 import ../../src/sheets { ShownSheet }
 import ../../src/steward
+import ./owner_names { is_disabled, with_email }
+import ./words { percent }
 
-pub view StagePanel(sheet: ShownSheet, is_steward: Bool) {
+pub view StagePanel(sheet: ShownSheet, owners: [Owner], is_steward: Bool) {
   match sheet.stage {
     :open => {}
     :locked => <p>"The layout is locked, and the sheet is waiting to be cut."</p>
@@ -14,15 +18,17 @@ pub view StagePanel(sheet: ShownSheet, is_steward: Bool) {
     :canceled => <p>"This sheet was canceled. Nothing will be cut, and nothing is owed."</p>
   }
   if not sheet.terms.note.is_blank() { <p class="sheet-note">{sheet.terms.note}</p> }
-  if is_steward and sheet.stage is :open | :locked { <StageButtons sheet={sheet}/> }
+  if is_steward and sheet.stage is :open | :locked { <StageButtons sheet={sheet} owners={owners}/> }
 }
 
-view StageButtons(sheet: ShownSheet) {
+view StageButtons(sheet: ShownSheet, owners: [Owner]) {
   live decision = calls.deciding_on(sheet.revision)
 
   fn move_to(stage: Stage) {
-    if await is_sure(sheet, stage) {
-      await Server.steward.set_stage(sheet.id, @decision.seen, stage)
+    disabled = owners.filter(owner => owner.is_disabled)
+    if await is_sure(sheet, disabled, stage) {
+      told_of = disabled.map(owner => copy owner.id)
+      await Server.steward.set_stage(sheet.id, @decision.seen, stage, told_of)
     }
   }
 
@@ -43,10 +49,11 @@ view StageButtons(sheet: ShownSheet) {
   </div>
 }
 
-// Asks before a step that can't be undone.
-fn is_sure(sheet: ShownSheet, stage: Stage) -> Bool {
+// Asks before a step that can't be undone, or that may buy metal for someone who has left.
+fn is_sure(sheet: ShownSheet, disabled: [Owner], stage: Stage) -> Bool {
   match stage {
-    :open | :locked => true
+    :open => true
+    :locked => disabled.is_empty() or await locks_anyway(sheet, disabled)
     :cut => await was_cut(sheet.layout else panic("only a locked sheet is offered this"))
     :canceled => await dialog.confirm(
       "Cancel this sheet?",
@@ -56,6 +63,19 @@ fn is_sure(sheet: ShownSheet, stage: Stage) -> Bool {
       is_destructive: true,
     )
   }
+}
+
+fn locks_anyway(sheet: ShownSheet, disabled: [Owner]) -> Bool {
+  names = disabled.map(owner => with_email(owner.name, owner.email)).join(", ")
+  others = sheet.orders.filter(order => not is_disabled(disabled, order.owner_id))
+  share = share_of(sheet.terms, area_of(others.flat_map(order => order.places)))
+  await dialog.confirm(
+    "Lock it with pieces for {disabled.size.with_noun("disabled member", "disabled members")}?",
+    detail: "Disabled: {names}. Without their pieces, {percent(share)} of this sheet is claimed. "
+      + "It needs {sheet.terms.target}% to be worth buying.",
+    accept: "Lock it anyway",
+    decline: "Leave it open",
+  )
 }
 
 fn was_cut(layout: Int) -> Bool {
