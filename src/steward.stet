@@ -18,9 +18,21 @@ export mutation open_sheet(_: Staff, edit db: State, edit tx: Tx, terms: Terms) 
   id
 }
 
-export mutation set_terms(_: Staff, edit db: State, id: Text, change: Edit<Terms>) -> Terms {
+// A page that `saw_no_orders` didn't ask about a lower price, which can't be undone if there are
+// any.
+export mutation set_terms(
+  _: Staff,
+  edit db: State,
+  id: Text,
+  change: Edit<Terms>,
+  saw_no_orders: Bool = false,
+) -> Terms {
   var sheet = access.sheet(db, id)
   terms = change.over(sheet.terms)
+  if saw_no_orders and not sheet.pieces.is_empty() and terms.price < sheet.terms.price {
+    fail calls.invalid("This sheet has just had its first order. Check the price, and save again.")
+  }
+
   sheet.set_terms(terms)
   db.sheets.put(id, sheet)
   terms

@@ -45,6 +45,7 @@ test "a steward can lower the price of a sheet with orders, but not raise it" {
     tab.type("Price (USD)", "150")
     tab.type("Note to members (optional)", "Cutting on Friday")
     tab.click("Save")
+    tab.click("Lower it")
     expect tab.has_text(css("hgroup"), "$150.00 for the whole sheet")
     expect tab.is_visible("Cutting on Friday")
   })
@@ -77,6 +78,7 @@ test "whichever field a first order fixes, what was typed there and its price ar
     ann.send(ordering(id, blanks(1, 100, 100)))
     expect becomes_true(15s, () => tab.has_text(css("form"), "Members have ordered"))
     tab.click("Save")
+    if label == "" { tab.click("Lower it") }
 
     // A lower price can't be undone, so one that was meant for another sheet mustn't be saved.
     expect sam.send(Server.sheets.one(id)).terms

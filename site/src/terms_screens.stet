@@ -1,12 +1,16 @@
 // Where a steward opens a sheet, or edits one.
+import calls { Edit }
 import editing { Draft }
+import form_state
 import router
-import ../../share/measures { currency }
+import widgets/dialog
+import ../../share/measures { Money, currency }
 import ../../share/terms { Terms }
 import ../../src/account
 import ../../src/sheets
 import ../../src/steward
 import ./layout { Field, Shell }
+import ./words { money }
 
 view NewSheetScreen() at "/new-sheet" in Shell {
   live is_steward = await Server.account.is_steward()
@@ -54,27 +58,35 @@ view EditSheetScreen(id: Text) at "/sheets/{id}/edit" in Shell {
     @draft.price.set(saved.price)
   }
 
+  fn save(change: Edit<Terms>) {
+    (was, now) = (@sheet.terms.price, form_state.typed(change).price)
+    if @has_orders and now < was and not await agrees_to_lower(was, now) { return }
+    _ = await Server.steward.set_terms(id, change, not @has_orders)
+    router.push("/sheets/{id}")
+  }
+
   <title>"Edit a sheet"</title>
   if not @is_steward {
     <h1>"Only a steward can edit a sheet."</h1>
     return
   }
   <h1>"Edit this sheet"</h1>
-  <form
-    class="card form-card"
-    edits={edit @draft}
-    key={id}
-    on.submit={
-      await Server.steward.set_terms(id, form)
-      router.push("/sheets/{id}")
-    }
-  >
+  <form class="card form-card" edits={edit @draft} key={id} on.submit={await save(form)}>
     <TermsFields terms={edit @draft} has_orders={@has_orders}/>
     <footer>
       <button type="button" on.click={router.push("/sheets/{id}")}>"Cancel"</button>
       <button class="primary">"Save"</button>
     </footer>
   </form>
+}
+
+fn agrees_to_lower(was: Money, now: Money) -> Bool {
+  await dialog.confirm(
+    "Lower the price from {money(was)} to {money(now)}?",
+    detail: "It can't be raised again while this sheet has orders.",
+    accept: "Lower it",
+    decline: "Go back",
+  )
 }
 
 view TermsFields(edit terms: Draft<Terms>, has_orders: Bool) {

@@ -1,0 +1,91 @@
+// Asking before a price goes down.
+import calls { Edit }
+import test_tabs { css }
+import server/scenarios { TestClient, becomes_true, wait }
+import ../share/measures { Money }
+import ../share/placing { blanks }
+import ../share/terms { Terms }
+import ./account { joined }
+import ./fixtures { order, plain_steel, sam_and_plain_sheet }
+import ./main { play }
+import ./my_pieces
+import ./sheets
+import ./steward
+
+with scenarios, test_tabs
+
+const question = "Lower the price from $200.00 to $20.00?"
+
+fn cost_for(member: TestClient) -> Money { member.send(Server.my_pieces.list())[0].cost }
+
+fn terms_of(member: TestClient, id: Str) -> Terms { member.send(Server.sheets.one(id)).terms }
+
+test "a steward is asked before the price of a sheet with orders goes down" {
+  play(() => {
+    ((sam, id), ann) = (sam_and_plain_sheet(), joined("ann"))
+    order(ann, id, blanks(1, 500, 300))
+    tab = sam.open_tab("/sheets/{id}/edit")
+    tab.type("Price (USD)", "20")
+    tab.type("Note to members (optional)", "On sale")
+    tab.click("Save")
+    expect tab.is_visible(question)
+    expect tab.is_visible("It can't be raised again while this sheet has orders.")
+    if each(true, false) { tab.click("Go back") } else { tab.press("escape") }
+    expect cost_for(ann) == 60 and terms_of(ann, id) == plain_steel()
+    expect tab.value("Price (USD)") == "20" and tab.value("Note to members (optional)") == "On sale"
+
+    tab.click("Save")
+    tab.click("Lower it")
+    expect cost_for(ann) == 6 and tab.is_visible("On sale")
+
+    // The form doesn't take what it saved for unsaved typing, or for someone else's change.
+    tab.click("Edit")
+    tab.type("Share needed (%)", "10")
+    tab.click("Save")
+    expect terms_of(ann, id) == Terms { ..plain_steel(), price: 20, target: 10, note: "On sale" }
+  })
+}
+
+test "a sheet with no orders doesn't ask" {
+  play(() => {
+    (sam, id) = sam_and_plain_sheet()
+    tab = sam.open_tab("/sheets/{id}/edit")
+    tab.type("Price (USD)", "20")
+    tab.click("Save")
+    expect terms_of(sam, id).price == 20 and tab.address() == "/sheets/{id}"
+  })
+}
+
+test "a save that's overtaken by the first order is stopped once, and then asks" {
+  play(() => {
+    ((sam, id), ann) = (sam_and_plain_sheet(), joined("ann"))
+    tab = sam.open_tab("/sheets/{id}/edit")
+    tab.type("Price (USD)", "20")
+    tab.set_network(:offline)
+    tab.click("Save")
+    order(ann, id, blanks(1, 500, 300))
+    tab.set_network(:ok)
+    expect becomes_true(30s, () => tab.has_text(css("form"), "has just had its first order"))
+    expect cost_for(ann) == 60
+
+    expect becomes_true(30s, () => tab.has_text(css("form"), "Members have ordered"))
+    wait(1s)
+    tab.click("Save")
+    expect tab.is_visible(question)
+  })
+}
+
+test "a yes about one price doesn't undo another steward's change" {
+  play(() => {
+    ((sam, id), ann) = (sam_and_plain_sheet(), joined("ann"))
+    order(ann, id, blanks(1, 500, 300))
+    tab = sam.open_tab("/sheets/{id}/edit")
+    tab.type("Price (USD)", "20")
+    tab.click("Save")
+    change = Edit.of(plain_steel(), Terms { ..plain_steel(), price: 150 })
+    _ = sam.send(Server.steward.set_terms(id, change))
+    wait(each(0s, 5s))
+    tab.click("Lower it")
+    expect terms_of(sam, id).price == 150
+  })
+}
