@@ -3,8 +3,9 @@ import calls { Seen }
 import test_tabs { css }
 import server/scenarios
 import ../share/placing { blanks }
+import ../share/stages { Stage }
 import ./account { joined }
-import ./fixtures { move, ordering, sam_and_sheet, steel }
+import ./fixtures { move, order, ordering, sam_and_plain_sheet, sam_and_sheet, steel }
 import ./main { play }
 import ./orders
 import ./sheet_screen { is_drawn }
@@ -68,5 +69,27 @@ test "the DXF has each piece's outline, measured from the bottom left" {
     expect pairs.filter(pair => pair.0 == "20").map(pair => copy pair.1).join(" ")
       == "100.0 100.0 500.0 500.0 100.0 100.0 500.0 500.0"
     expect text.ends_with("0\nEOF\n") and file.name == "Mild steel, 2 mm layout 1.dxf"
+  })
+}
+
+test "a member reaches the cut list by keyboard, and it keeps others' names and notes private" {
+  set_time_limit(2m)
+  play(() => {
+    ((sam, id), ann, bo) = (sam_and_plain_sheet(), joined("ann"), joined("bo"))
+    order(ann, id, blanks(1, 500, 300), "Rosebud", "Hush-hush")
+    order(bo, id, blanks(1, 2, 2), "Shim", "Keep it safe")
+    tab = bo.open_tab("/sheets/{id}")
+    expect not tab.is_visible("Cut list")
+
+    move(sam, id, [Stage.locked, :cut][..each(1..=2)])
+    tab.reload()
+    for _ in 0..20 {
+      if not tab.is_focused("Cut list") { tab.press("tab") }
+    }
+
+    tab.press("enter")
+    expect tab.texts(css("tbody tr:has(td)"))
+      == ["1.1 ann 500 × 300 mm 0 mm 0 mm", "1.2 bo Shim Keep it safe 2 × 2 mm 505 mm 0 mm"]
+    for secret in ["Rosebud", "Hush-hush"] { expect not tab.received_text().contains(secret) }
   })
 }

@@ -1,4 +1,5 @@
 // What a steward takes to the machine: each piece by row, with where it is and whose it is.
+// Members can read it too, which is how to find a tiny piece without a pointer.
 import browser
 import fields
 import icons { Icon }

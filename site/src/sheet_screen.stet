@@ -31,7 +31,7 @@ view SheetScreen(
     <SheetHeading sheet={@sheet}/>
     if @is_steward and @sheet.stage is :open {
       <a class="button" href="/sheets/{id}/edit"><Icon name={icons.pencil}/>"Edit"</a>
-    } else if @is_steward and @sheet.stage is :locked | :cut {
+    } else if @sheet.stage is :locked | :cut {
       <a class="button" href="/sheets/{id}/cut-list"><Icon name={icons.list_ordered}/>"Cut list"</a>
     }
   </header>
