@@ -5,10 +5,10 @@ import server/scenarios { TestClient, anonymous, checkpoint }
 import ../share/placing { blanks }
 import ../share/terms { Terms }
 import ./account { mailed_code, signed_in }
-import ./fixtures { move, newest_order, steel }
+import ./fixtures { move, newest_order, order, sam_and_plain_sheet, steel }
 import ./main { play }
 import ./orders
-import ./people
+import ./people { invited_as }
 import ./reset
 import ./steward
 
@@ -27,6 +27,16 @@ fn expect_all_in_view(tab: BrowserTab) {
   for part in ["html", ":has(> table)", "td", ".card"] {
     expect tab.count(css(part)) == 0 or not tab.overflows_horizontally(css(part))
   }
+}
+
+fn expect_fits_everywhere(tab: BrowserTab) {
+  for (width, is_printing) in [(390, false), (1280, false), (720, true)] {
+    tab.resize(width, 1000)
+    tab.set_printing(is_printing)
+    expect_all_in_view(tab)
+  }
+
+  tab.set_printing(false)
 }
 
 test "with the longest text in every field, each screen fits a phone, a desk and the paper" {
@@ -51,13 +61,37 @@ test "with the longest text in every field, each screen fits a phone, a desk and
     tab = sam.open_tab("/")
     for address in ["/", "/my-pieces", "/past", "/people", open, cut, "{cut}/cut-list"] {
       tab.visit(address)
-      for (width, is_printing) in [(390, false), (1280, false), (720, true)] {
-        tab.resize(width, 1000)
-        tab.set_printing(is_printing)
-        expect_all_in_view(tab)
-      }
+      expect_fits_everywhere(tab)
+    }
+  })
+}
 
-      tab.set_printing(false)
+test "so do the longest name and address of a disabled member, and the questions that give them" {
+  set_time_limit(3m)
+  play(() => {
+    (sam, id) = sam_and_plain_sheet()
+    for i, name in ["W".repeat(100), "w".repeat(100), "Bo"] {
+      (member, member_id) = invited_as(name, "{"w".repeat(63)}{i}")
+      order(member, id, blanks(1, 300, 200), "Part {i}")
+      sam.send(Server.people.set_disabled(member_id, true))
+    }
+
+    tab = sam.open_tab("/sheets/{id}")
+    expect not tab.bounding_box(css("td span", text: "Bo"))
+      .overlaps(tab.bounding_box(css("tr:last-child .badge")))
+    tab.resize(390, 1000)
+    for button in ["Remove Part 0", "Lock the layout"] {
+      tab.click(button)
+      expect not tab.overflows_horizontally(css("dialog"))
+      tab.press("escape")
+    }
+
+    tab.click("Lock the layout")
+    tab.click("Lock it anyway")
+    move(sam, id, [:cut])
+    for address in ["/sheets/{id}", "/sheets/{id}/cut-list"] {
+      tab.visit(address)
+      expect_fits_everywhere(tab)
     }
   })
 }

@@ -17,7 +17,8 @@ pub fn with_email(name: Str, email: Text?) -> Text {
 
 // `children` are any other badges.
 pub view OwnerName(owners: [Owner], id: Str, name: Str, children: view() = view() {}) {
-  {name}
+  // The look pulls a badge to the left if it's the first element in its cell.
+  <span>{name}</span>
   if is_disabled(owners, id) { " " <span class="badge danger">"Disabled"</span> }
   children()
   if email_of(owners, id) is some(email) { <small class="aside">{email}</small> }
