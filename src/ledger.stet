@@ -131,6 +131,47 @@ pub proof fn an_order_adds_its_pieces(before: State, after: State, key: OrderKey
   }
 }
 
+pub proof fn a_members_orders_go_with_their_pieces(
+  before: State,
+  after: State,
+  owner_id: Text,
+  sheet_id: Text,
+) {
+  spec was = pieces_of(before.sheets.row(sheet_id))
+  spec now = pieces_of(after.sheets.row(sheet_id))
+
+  require after.sheets.differs_only_at(before.sheets, sheet_id)
+  require identical(after.orders, before.orders)
+  require now == was.filter(piece => piece.owner_id != owner_id)
+  require every id: Text {
+    if was.any(piece => piece.belongs_to(owner_id, id)) {
+      after.removals.row(id)?.owner == owner_id and not before.removals.has(id)
+    } else {
+      identical(after.removals.row(id), before.removals.row(id))
+    }
+  }
+
+  claim if is_balanced(before) { is_balanced(after) }
+
+  if is_balanced(before) {
+    prove every id: Text {
+      every key: OrderKey { agrees(after, key, id, pieces_of(after.sheets.row(id))) }
+    } by {
+      prove agrees(before, key, sheet_id, was)
+      prove agrees(before, key, id, pieces_of(before.sheets.row(id)))
+      prove now.count(piece => piece.belongs_to(key.0, key.1))
+        == if key.0 == owner_id { 0 } else { was.count(piece => piece.belongs_to(key.0, key.1)) }
+      cases id == sheet_id
+    }
+
+    prove every key: OrderKey {
+      if is_removed(after, key) { after.orders.has(key) }
+    } by {
+      prove agrees(before, key, sheet_id, was)
+    }
+  }
+}
+
 proof fn testing_every_row_is_enough(db: State) {
   require every id: Text {
     if db.sheets.row(id) is some(sheet) { all_agree(db, id, sheet.pieces, sheet.pieces) }

@@ -164,6 +164,13 @@ pub fn Sheet.remove_order(edit self, owner_id: Str, order_id: Str) {
 
 // Returns the ids of the orders that came off, each once.
 pub fn Sheet.remove_orders_of(edit self, owner_id: Str) -> List<Text> {
+  claim succeeds == (old @stage is :open and (old @pieces).any(piece => piece.owner_id == owner_id))
+  claim if succeeds {
+    @pieces == (old @pieces).filter(piece => piece.owner_id != owner_id) and every id: Text {
+      result.has(id) == (old @pieces).any(piece => piece.belongs_to(owner_id, id))
+    }
+  }
+
   @check_is_open()
   theirs = @pieces.filter(piece => piece.owner_id == owner_id)
   if theirs.is_empty() { fail calls.not_found("They have no orders on this sheet.") }

@@ -79,3 +79,17 @@ pub fn numbers_layouts(before: Sheet?, after: Sheet?) -> Bool {
 }
 
 fn is_number_taken(sheet: Sheet) -> Bool { sheet.stage is not :open or sheet.is_reopened }
+
+// `history` is a sheet after each of any number of changes, from one lock to a later one.
+pub proof fn one_number_means_one_layout(history: [Sheet]) {
+  spec first = history[0]
+  spec last = history[history.size - 1]
+
+  require history.size > 0 and history[0].stage is :locked
+  require every i in 1..history.size { numbers_layouts(history[i - 1], history[i]) }
+
+  claim last.layout >= first.layout
+  claim if last.layout == first.layout { last.pieces == first.pieces and is_number_taken(last) }
+
+  if history.size > 1 { one_number_means_one_layout(history[..history.size - 1]) }
+}

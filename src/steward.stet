@@ -5,8 +5,10 @@ import server/private_rows { Private }
 import ../share/stages { Pickup, Stage }
 import ../share/terms { Terms }
 import ./access
+import ./ledger
 import ./notices { News }
 import ./sheet { Sheet }
+import ./sheet_rules { pieces_of }
 import ./state { Removal, State }
 
 pub type Reason = state.Reason
@@ -65,13 +67,50 @@ export mutation remove_all_orders(
   member_id: Text,
   reason: Reason,
 ) {
+  spec had = pieces_of((old db).sheets.row(sheet_id))
+  spec is_open = (old db).sheets.row(sheet_id)?.stage == :open
+  claim succeeds == (is_open and had.any(piece => piece.owner_id == member_id))
+  claim if fails { identical(db, old db) }
+
+  // All of their pieces go, and every other piece stays, here and on the other sheets.
+  claim if succeeds and (old db).sheets.row(sheet_id) is some(was) {
+    db.sheets.row(sheet_id) is some(now)
+      and now.pieces == had.filter(piece => piece.owner_id != member_id)
+      and (now.terms, now.stage, now.pickups) == (was.terms, was.stage, was.pickups)
+      and now.revision > was.revision
+      and now.layout == was.layout + if was.is_reopened { 1 } else { 0 }
+      and (now.is_safe_to_cut() or not was.is_safe_to_cut())
+      and db.sheets.differs_only_at((old db).sheets, sheet_id)
+      and identical(db.orders, (old db).orders)
+  }
+
+  // Just those orders are given the reason.
+  claim if succeeds {
+    every id: Text {
+      if had.any(piece => piece.belongs_to(member_id, id)) {
+        not (old db).removals.has(id)
+          and identical(db.removals.row(id), some(Private(member_id, Removal { reason })))
+      } else {
+        identical(db.removals.row(id), (old db).removals.row(id))
+      }
+    }
+  }
+
+  claim if succeeds and ledger.is_balanced(old db) { ledger.is_balanced(db) }
+  claim notices.tell.calls.size == if succeeds { 1 } else { 0 }
+
   var sheet = access.sheet(db, sheet_id)
   order_ids = sheet.remove_orders_of(member_id)
   db.sheets.put(sheet_id, sheet)
-  for order_id in order_ids {
+  for done, order_id in order_ids {
+    invariant every id: Text {
+      order_ids[..done].has(id) or identical(db.removals.row(id), (old db).removals.row(id))
+    }
+
     db.removals.insert(order_id, Private(member_id, Removal { reason }))
   }
 
+  proof ledger.a_members_orders_go_with_their_pieces(old db, db, member_id, sheet_id)
   news: News = if order_ids.size == 1 { :removed } else { :all_removed }
   notices.tell(edit tx, member_id, sheet_id, sheet.terms.metal, news)
 }
@@ -87,6 +126,12 @@ export mutation set_stage(
   stage: Stage,
   told_of: List<Text> = [],
 ) {
+  claim if succeeds and stage is :locked {
+    every piece in pieces_of(db.sheets.row(id)) {
+      (old tx).members.get(piece.owner_id)?.disabled != true or told_of.has(piece.owner_id)
+    }
+  }
+
   var sheet = access.sheet(db, id)
   seen.check_unchanged(sheet.revision)
   sheet.move_to(stage)
