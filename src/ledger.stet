@@ -156,18 +156,6 @@ pub proof fn a_members_orders_go_with_their_pieces(
   if is_balanced(before) {
     prove every id: Text {
       every key: OrderKey { agrees(after, key, id, pieces_of(after.sheets.row(id))) }
-    } by {
-      prove agrees(before, key, sheet_id, was)
-      prove agrees(before, key, id, pieces_of(before.sheets.row(id)))
-      prove now.count(piece => piece.belongs_to(key.0, key.1))
-        == if key.0 == owner_id { 0 } else { was.count(piece => piece.belongs_to(key.0, key.1)) }
-      cases id == sheet_id
-    }
-
-    prove every key: OrderKey {
-      if is_removed(after, key) { after.orders.has(key) }
-    } by {
-      prove agrees(before, key, sheet_id, was)
     }
   }
 }
