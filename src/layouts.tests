@@ -5,9 +5,10 @@ import server/scenarios { TestClient, becomes_true, kill, start, wait }
 import ../share/placing { blanks }
 import ../share/terms { Terms }
 import ./account { joined }
-import ./fixtures { move, newest_order, order, sam_and_plain_sheet }
+import ./fixtures { move, newest_order, order, plain_steel, sam_and_plain_sheet }
 import ./main { play }
 import ./orders
+import ./sheet { Sheet }
 import ./sheets { ShownOrder }
 import ./steward
 
@@ -50,6 +51,23 @@ test "a lock takes the next number only if an order has come or gone since the l
     move(sam, id, [:cut])
     expect number(bo, id) == 3
   })
+}
+
+// A row that's older than the numbers is read with their defaults.
+test "a sheet that was locked before there were numbers is layout 1" {
+  var sheet = Sheet { terms: plain_steel(), opened_at: Moment.epoch() }
+  sheet.add_order("1", "ann", blanks(1, 500, 300))
+  sheet = Sheet {
+    terms: sheet.terms,
+    opened_at: sheet.opened_at,
+    stage: :locked,
+    pieces: sheet.pieces,
+  }
+
+  expect sheet.layout == 1
+  sheet.move_to(:open)
+  sheet.add_order("2", "bo", blanks(1, 200, 100))
+  expect sheet.layout == 2
 }
 
 // ## On the page

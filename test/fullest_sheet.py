@@ -1,7 +1,7 @@
 #!/usr/bin/env python3
 # Fills sheets to their limit through the built server, in the ways that are slowest to place. On the
 # way, each has to refuse the largest order in time. Then checks each layout, with arithmetic of its
-# own.
+# own. A steward also removes all 451 orders from one of them at once.
 import itertools, re
 import full_sheets
 from full_sheets import all_different, call, drawn_diagonals, pieces, place, refusal, serving, sheet_with, two_diagonals
@@ -28,8 +28,18 @@ def check(sheet):
         assert max(across, down) >= 2, (a, b)
 
 
+def clear(sheet):
+    [owner] = call("owners/on_sheet", id=sheet["id"])
+    call("steward/remove_all_orders", sheet_id=sheet["id"], member_id=owner["id"], reason="W" * 200)
+    assert call("sheets/one", id=sheet["id"])["orders"] == []
+    listed = [order for order in call("my_pieces/list") if order["sheet_id"] == sheet["id"]]
+    assert len(listed) == len(sheet["orders"]) and all(order["progress"] == "removed" for order in listed)
+
+
 with serving():
-    check(fill_sheet(all_different()))
+    sheet = fill_sheet(all_different())
+    check(sheet)
+    clear(sheet)
     check(fill_sheet(two_diagonals(step=6, apart=1350)))
     check(fill_sheet(two_diagonals(step=3, apart=2300)))
     for seed in range(3):
