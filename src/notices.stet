@@ -67,7 +67,7 @@ fn text_of(news: News, metal: Str) -> Text {
     :ready => "Your pieces of {metal} have been cut, and are ready to collect."
     :removed => "Your order for {metal} won't be cut. The steward's reason is in your list."
     :all_removed =>
-      "Your orders on one sheet of {metal} won't be cut. " + "The steward's reason is in your list."
+      "Your orders on one sheet of {metal} won't be cut. The steward's reason is in your list."
     :canceled => "The sheet of {metal} won't be cut, and you owe nothing for it."
   }
 }
