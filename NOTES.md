@@ -1,15 +1,17 @@
 # Notes
 
 ## Open questions
-The spec is silent on this. It says what the app does today, and what it could do instead.
+The spec is silent on these. Each says what the app does today, and what it could do instead.
 
-1. **Should "Mark as cut" warn of a member who was disabled after the lock?** Today only locking asks. After that, stewards just see "Disabled" among the orders, so one who buys the sheet days later may miss it. The cut list or "Mark as cut" could name them too.
+1. **Should a disabled member's waiting orders count toward a metal's 50?** Today they do, since they keep their turn, so they can keep others off a full list until a steward removes them. They could be left out, as they are from the share on the Waiting screen.
+2. **Should a member's waiting order take the room that a steward has just cleared of their other orders?** Today it may, at once, like anyone's. A steward who wants them off the sheet has to remove their waiting orders first. "Remove all" could warn of that.
 
 ## Rules that always hold
 ### Who may see and do what
 - A visitor who hasn't signed in sees no sheet.
-- A member sees every sheet, with each order's size, cost and owner's name, and whether it's ready. They order pieces in their own name, and withdraw their own orders.
+- A member sees every sheet, with each order's size, cost and owner's name, and whether it's ready. They order pieces in their own name, and withdraw their own orders. Nothing is ordered in another's name, except the waiting order that they put on the list themselves.
 - What a member calls their part, their note to the steward, and the reason if it's removed, are seen only by them and the stewards.
+- Until it's placed, only its owner and the stewards can see a waiting order.
 - A member who isn't a steward never learns another's email address, or that they're disabled.
 - Only a steward opens, edits, locks, reopens, cuts or cancels a sheet, removes someone else's order, or marks pieces ready or collected. A steward may order as any member does.
 - An admin is a steward who also gives out roles.
@@ -20,7 +22,7 @@ The spec is silent on this. It says what the app does today, and what it could d
 - A piece never spans two rows, so that each row comes off the sheet in one straight cut. A piece that would only fit across two rows is refused.
 - A new order never displaces an accepted one. When two members go for the same space, the first gets it, and the second is told.
 - An accepted piece never moves. It leaves the sheet only if its owner withdraws it or a steward removes it with a reason, and then all of its order's pieces go.
-- Removing all of a member's orders from a sheet takes all of them or none, and touches nobody else's, nor theirs on another sheet.
+- Removing all of a member's orders from a sheet takes all of them or none, and takes nobody else's, nor theirs on another sheet or a waiting list.
 - An order gets all of its pieces or none. A refusal gives the most that any one try fitted.
 - If a refusal says that there's room for only some number, an order for that number is accepted, as long as the sheet hasn't changed.
 - An order that names no space is never refused when choosing a listed space would have got it accepted.
@@ -28,6 +30,12 @@ The spec is silent on this. It says what the app does today, and what it could d
 - A piece is refused in a chosen space only if there's no place in that space that keeps the gap and keeps to the rows.
 - A listed space can be ordered at its full size, until the sheet has its 500 pieces.
 - The preview agrees with the server, as long as the sheet hasn't changed in between.
+
+### Waiting for room
+- Nothing joins a waiting list by itself, and a waiting order is never edited. It costs nothing, and counts toward no sheet.
+- A waiting order is never lost. It leaves the list only if it's placed, its owner withdraws it, or a steward removes it with a reason.
+- It's placed at most once, whole, on an open sheet of its metal, for no more than its limit, and never while its owner is disabled. It's then an order like any other, and never returns to the list.
+- Freed room, or a new sheet, never goes to a later order while an earlier waiting one could have been placed there in its turn. That holds through a crash too.
 
 ### From open to ready
 - While a sheet has an order, its metal, size and cutting gap stay as they are, and its price can only go down.
@@ -51,12 +59,15 @@ The spec is silent on this. It says what the app does today, and what it could d
 - Up to six spaces are listed, and none that's narrower than 10 mm. Each is the largest that's at least the gap from those before it, so a piece that fits in none of them may still fit on the sheet.
 - An order that names no space is first tried on the whole sheet. If that falls short, all of it is tried afresh in each listed space, from A on, as if the member had chosen it, and the first that takes every piece gets it. If none does, the refusal says "on this sheet".
 - Those tries use the sheet and its list as they are when the order arrives, so it may not go where its preview was. The preview, and its hint about turning, make the same tries.
+- The hint is "They'd all fit if you allowed turning." if some of the pieces fit as they are, and "There would be if you allowed turning." if none does.
+- A piece that's too small or thin to see at scale gets a heavy outline on every drawing, and is drawn over its neighbors.
 - An order is for 1 to 50 pieces of one size, and a sheet holds up to 500, with no limit for each member. Lengths are from 1 to 10,000 mm, and a gap is up to 50 mm.
 - An order can't be edited. Its owner withdraws it and orders again. A removal can't be undone, and nor can its reason be changed.
 - An order is refused if the sheet's metal, size, gap or price has changed since the member saw it. Lowering a price lowers the cost of the orders that are already there.
 - Before the price of a sheet with orders goes down, the steward is asked, with both prices, and told that it can't be raised again while there are orders. Declining saves nothing, and leaves the form as typed. Other edits don't ask. If their screen hadn't heard of the first order yet, the save is stopped once, and the next one asks.
 - A steward who locks, reopens, cuts or cancels a sheet is stopped once if it has changed since they saw it.
 - Locking a sheet on which a disabled member has pieces asks first, names those members, and gives the share that's claimed without their pieces. The steward may go ahead, however low that is. The lock is stopped once if there's a disabled member whom they weren't told of.
+- While a sheet is locked, stewards see that same warning beside their buttons, for whoever is disabled by then. "Mark as cut" doesn't ask about it.
 - A sheet's first lock makes layout 1. A later lock takes the next number if any order was placed, withdrawn or removed since the last lock, and otherwise keeps the number. A sheet that was locked or cut when numbers came in is layout 1, and one that was open then gets 1 at its next lock.
 - A locked or cut sheet shows "Layout 2", say, on its own screen and in its cut list's heading, on paper too. Its DXF's name ends in "layout 2.dxf".
 - "Mark as cut" asks "Did you cut layout 2?", and says to compare that with the printout or the file. From layout 2 on, it also warns that those with a lower number are out of date.
@@ -67,3 +78,17 @@ The spec is silent on this. It says what the app does today, and what it could d
 - A member is mailed when their pieces are marked ready, their order is removed, or their sheet is canceled. A mail that's held up names the metal that they ordered, and isn't sent if Ready has been undone meanwhile.
 - A steward can undo Ready or Collected. A sheet moves to Past sheets when everything is collected, or it's canceled.
 - Every member gets a link to the cut list of a sheet that's locked or cut, and only then does the list offer Print and a DXF. Other members' part names and notes stay private there.
+
+### The waiting lists
+- Each metal has a list. Metals are the same if their names are, ignoring case and spaces at the ends.
+- A member is offered the list when an order with no chosen space has no room, or would take the sheet past 500 pieces, and on a locked, cut or canceled sheet. My pieces offers it for a canceled sheet's order, filled in, and that order stays in their list.
+- A waiting order has an order's fields, the metal that the member saw, and a limit from $0 to $100,000. The limit follows its cost on this sheet until they change it.
+- Joining is refused if the pieces wouldn't all fit this sheet even when empty, or the member has 10 waiting already, on all the lists together, or the metal has 50. The refusal says which. Like an order, it's stopped once if the sheet's metal, size, gap or price has changed since they saw it.
+- As it joins, it's tried on each open sheet of its metal, oldest first. If it's placed then, the page says where, and there's no mail.
+- Whenever a sheet is opened, reopened or edited, or orders leave it, the list for the metal that it then has is gone through once for that sheet, oldest first. Nothing else does that, not even enabling a member.
+- Each is tried as an order that names no space. It's passed over, and keeps its turn, if it doesn't all fit, would cost more than its limit, or its owner is disabled. The owner of each that's placed is mailed the metal, and the cost at that time.
+- My pieces shows it as "Waiting for room", with its limit. Withdrawing one that has been placed meanwhile takes it off its sheet, if that's still open. A steward who removes one that has been placed meanwhile is refused.
+- One that a steward removes stays in its owner's list, with the reason, under the metal that it waited for. They're mailed as for any removal.
+- The stewards' Waiting screen has each metal's orders, oldest first. It marks disabled members, and gives the addresses of any two on that screen with the same name.
+- It gives their total area, without disabled members', as a share of that metal's newest sheet, whatever its stage. That may be over 100%. "Open another like it" fills in the form from that sheet. If no sheet has that metal any more, there's neither.
+- The form for opening or editing a sheet says how many orders are waiting for the metal typed, counting disabled members', and that placing one fixes its metal, size and gap.
