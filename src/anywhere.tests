@@ -86,7 +86,7 @@ test "a refusal gives the most that any try fitted, and that many can be ordered
     (sam, id) = nearly_empty_sheet()
     tab = typing(id, "3", "400", "300")
     refusal = "There's room for only 2 of those 3 on this sheet."
-    expect tab.texts(css(".verdict")) == ["{refusal} There would be if you allowed turning."]
+    expect tab.texts(css(".verdict")) == ["{refusal} They'd all fit if you allowed turning."]
     expect tab.is_disabled("Place order")
     expect sam.send(ordering(id, blanks(3, 400, 300))) fails e and e.message.starts_with(refusal)
     expect layout(sam, id).size == 1
@@ -101,7 +101,7 @@ test "the hint about turning counts the listed spaces too" {
     (sam, id) = nearly_empty_sheet()
     tab = typing(id, "2", "300", "480")
     refusal = "There's room for only 1 of those 2 on this sheet."
-    expect tab.texts(css(".verdict")) == ["{refusal} There would be if you allowed turning."]
+    expect tab.texts(css(".verdict")) == ["{refusal} They'd all fit if you allowed turning."]
     expect sam.send(ordering(id, blanks(2, 300, 480))) fails e and e.message.starts_with(refusal)
 
     tab.click("It may be turned to fit")

@@ -98,7 +98,8 @@ fn compare(sam: TestClient, id: Str, tab: BrowserTab, attempt: Attempt) {
   expect previewed.is_empty()
   turnable = Wanted { ..wanted, blank: Blank { ..wanted.blank, may_turn: true } }
   if refusal_of(sam, id, turnable) is none {
-    expect verdict == "{refusal} There would be if you allowed turning."
+    hint = if refusal.starts_with("There's no room") { "There would be" } else { "They'd all fit" }
+    expect verdict == "{refusal} {hint} if you allowed turning."
     return
   }
 

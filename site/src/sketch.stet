@@ -55,5 +55,6 @@ pub fn Sketch.preview(self, sheet: ShownSheet) -> Preview {
   reason = refusals.no_room(wanted, places.size)
   wanted.blank.may_turn = true
   would_fit = not @may_turn and find_places(sheet.terms.plate, taken, wanted).size == quantity
-  :refused(if would_fit { "{reason} There would be if you allowed turning." } else { reason })
+  outcome = if places.is_empty() { "There would be" } else { "They'd all fit" }
+  :refused(if would_fit { "{reason} {outcome} if you allowed turning." } else { reason })
 }
