@@ -16,7 +16,7 @@ fieldset[name=code] { display: contents }
 .form-card { max-width: 34rem }
 
 /* What people type may have no spaces, as in a link, and mustn't push anything out of view. */
-h1, h2, td.wrap, .list li > div, dialog p { overflow-wrap: anywhere }
+h1, h2, td.wrap, .list li > div, dialog p, .alert { overflow-wrap: anywhere }
 @media print { td.wrap { min-width: 4rem } }
 
 /* The drawing */

@@ -88,6 +88,7 @@ test "so do the longest name and address of a disabled member, and the questions
 
     tab.click("Lock the layout")
     tab.click("Lock it anyway")
+    expect_fits_everywhere(tab)
     move(sam, id, [:cut])
     for address in ["/sheets/{id}", "/sheets/{id}/cut-list"] {
       tab.visit(address)

@@ -182,3 +182,26 @@ test "the server locks it only if the steward was told of each, and other steps 
     move(sam, id, [each(:open, :cut, :canceled)])
   })
 }
+
+test "a locked sheet shows stewards the same warning, and cutting doesn't ask" with test_tabs {
+  play(() => {
+    ((sam, id), (ann, ann_id), (bo, _)) = (sam_and_plain_sheet(), invited("Ann"), invited("Bo"))
+    order(ann, id, blanks(1, 500, 300))
+    order(bo, id, blanks(1, 200, 100))
+    move(sam, id, [:locked])
+    (desk, warnings) = (sam.open_tab("/sheets/{id}"), css(".alert"))
+    expect desk.count(warnings) == 0
+
+    sam.send(Server.people.set_disabled(ann_id, true))
+    expect becomes_true(5s, () => desk.count(warnings) == 1)
+    expect desk.texts(warnings)[0]
+      == "Disabled: Ann. Without their pieces, 4% of this sheet is claimed. "
+        + "It needs 20% to be worth buying."
+    expect bo.open_tab("/sheets/{id}").count(warnings) == 0
+
+    desk.click("Mark as cut")
+    expect not desk.has_text(css("dialog"), "Disabled")
+    desk.click("Yes, it's cut")
+    expect desk.is_visible("This sheet has been cut.") and desk.count(warnings) == 0
+  })
+}

@@ -23,15 +23,19 @@ pub view StagePanel(sheet: ShownSheet, owners: [Owner], is_steward: Bool) {
 
 view StageButtons(sheet: ShownSheet, owners: [Owner]) {
   live decision = calls.deciding_on(sheet.revision)
+  live disabled = owners.filter(owner => owner.is_disabled)
 
   fn move_to(stage: Stage) {
-    disabled = owners.filter(owner => owner.is_disabled)
-    if await is_sure(sheet, disabled, stage) {
-      told_of = disabled.map(owner => copy owner.id)
+    // This is read before the question, since a yes doesn't cover anyone who is disabled later.
+    told_of = @disabled.map(owner => copy owner.id)
+    if await is_sure(sheet, @disabled, stage) {
       await Server.steward.set_stage(sheet.id, @decision.seen, stage, told_of)
     }
   }
 
+  if sheet.stage is :locked and not @disabled.is_empty() {
+    <p class="alert warning">{warning_about(sheet, @disabled)}</p>
+  }
   <div class="row">
     if sheet.stage is :open {
       <button disabled={not sheet.is_worth_buying} on.click={await move_to(:locked)}>
@@ -65,14 +69,18 @@ fn is_sure(sheet: ShownSheet, disabled: [Owner], stage: Stage) -> Bool {
   }
 }
 
-fn locks_anyway(sheet: ShownSheet, disabled: [Owner]) -> Bool {
+fn warning_about(sheet: ShownSheet, disabled: [Owner]) -> Text {
   names = disabled.map(owner => with_email(owner.name, owner.email)).join(", ")
   others = sheet.orders.filter(order => not is_disabled(disabled, order.owner_id))
   share = share_of(sheet.terms, area_of(others.flat_map(order => order.places)))
+  "Disabled: {names}. Without their pieces, {percent(share)} of this sheet is claimed. "
+    + "It needs {sheet.terms.target}% to be worth buying."
+}
+
+fn locks_anyway(sheet: ShownSheet, disabled: [Owner]) -> Bool {
   await dialog.confirm(
     "Lock it with pieces for {disabled.size.with_noun("disabled member", "disabled members")}?",
-    detail: "Disabled: {names}. Without their pieces, {percent(share)} of this sheet is claimed. "
-      + "It needs {sheet.terms.target}% to be worth buying.",
+    detail: warning_about(sheet, disabled),
     accept: "Lock it anyway",
     decline: "Leave it open",
   )
