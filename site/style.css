@@ -47,6 +47,9 @@ h1, h2, td.wrap, .list li > div, dialog p, .alert { overflow-wrap: anywhere }
 .space.filling text { visibility: hidden }
 .ghost-piece { pointer-events: none }
 .ghost-piece rect { fill: color-mix(in srgb, var(--mine) 22%, var(--card)); stroke: var(--mine); stroke-width: 2; stroke-dasharray: 6 3 }
+.piece { --outline: color-mix(in srgb, var(--others) 45%, var(--foreground)) }
+.piece.mine, .ghost-piece { --outline: color-mix(in srgb, var(--mine) 75%, var(--foreground)) }
+:is(.piece, .ghost-piece) .tiny { stroke: var(--outline); stroke-width: 4; stroke-dasharray: none }
 .ghost-piece text { fill: var(--foreground) }
 .sheet-map { margin: 0 }
 /* This keeps the zoom buttons off the metal. */
@@ -113,7 +116,7 @@ td .aside { display: block; color: var(--muted-foreground) }
 
 /* The cut list is drawn in outline, to save ink. */
 .cut-drawing { max-height: 55vh }
-.cut-drawing .piece { fill: var(--card); stroke: var(--foreground); stroke-width: 1 }
+.cut-drawing .piece { --outline: var(--foreground); fill: var(--card); stroke: var(--foreground); stroke-width: 1 }
 .cut-drawing .piece text { fill: var(--foreground) }
 h1 .layout { white-space: nowrap }
 @media print { .screen-only { display: none } }

@@ -1,8 +1,9 @@
 // What a sheet's screen shows, against figures that were worked out by hand.
 import test_tabs { BrowserTab, css }
 import server/scenarios { becomes_true }
+import ../share/geometry { rect }
 import ../share/measures { Mm }
-import ../share/placing { blanks }
+import ../share/placing { Wanted, blanks }
 import ./account { joined }
 import ./fixtures { move, ordering, sam_and_sheet }
 import ./main { play }
@@ -82,5 +83,18 @@ test "a canceled sheet shows that its orders cost nothing" {
     move(sam, id, [:canceled])
     expect ann.open_tab("/sheets/{id}").texts(css(".orders tbody tr"))
       == ["ann Door 600 × 500 mm 1 $0.00"]
+  })
+}
+
+test "a tiny piece is outlined, and drawn over its neighbors, on every drawing" {
+  play(() => {
+    ((sam, id), ann) = (sam_and_sheet(), joined("ann"))
+    sam.send(ordering(id, Wanted { ..blanks(1, 2, 2), within: rect(499, 0, 2, 2) }))
+    sam.send(ordering(id, blanks(2, 494, 500)))
+    tab = ann.open_tab("/")
+    for address in ["/", "/sheets/{id}", "/sheets/{id}/cut-list"] {
+      tab.visit(address)
+      expect is_drawn(tab, "piece:last-of-type", 499, 0, 2, 2) and tab.count(css(".tiny")) == 1
+    }
   })
 }

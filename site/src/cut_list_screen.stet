@@ -9,7 +9,7 @@ import ../../share/measures { mm_text }
 import ../../share/rows { rows_of }
 import ../../src/owners { Owner }
 import ../../src/sheets { ShownSheet }
-import ./drawing { Drawing, RowLines, Shape }
+import ./drawing { Drawing, RowLines, Shape, is_tiny }
 import ./dxf
 import ./layout { Shell }
 import ./owner_names { email_of }
@@ -94,7 +94,7 @@ view CutListScreen(id: Text) at "/sheets/{id}/cut-list" in Shell {
   }
   <Drawing class="cut-drawing" plate={@plate} role="img" aria-label="The pieces, by their marks">
     <RowLines plate={@plate} places={places_on(@sheet)}/>
-    for cut in @cuts {
+    for cut in @cuts.sorted_by(it => is_tiny(@plate, it.place)) {
       <Shape class="piece" plate={@plate} place={cut.place} name={cut.mark}/>
     }
   </Drawing>

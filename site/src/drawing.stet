@@ -42,7 +42,7 @@ pub view Shape(plate: Plate, place: Rect, name: Str, ...g) {
   size = "{mm_text(place.width())} × {mm_text(place.height())}"
 
   <g ...>
-    <Box place={place}/>
+    <Box plate={plate} place={place}/>
     if captions.fit(plate, place, name, size) is some(caption) {
       x = F64(place.left) + F64(place.width()) / 2.0
       y = F64(place.top) + F64(place.height()) / 2.0
@@ -60,6 +60,18 @@ pub view Shape(plate: Plate, place: Rect, name: Str, ...g) {
   </g>
 }
 
-pub view Box(place: Rect, ...rect) {
-  <rect x="{place.left}" y="{place.top}" width="{place.width()}" height="{place.height()}" .../>
+// Whether it would be no more than a few pixels across. Draw those last, so that their neighbors
+// don't cover the outline that makes them visible.
+pub fn is_tiny(plate: Plate, place: Rect) -> Bool {
+  F64(min(place.width(), place.height())) < captions.letter_size(plate) / 2.0
+}
+
+pub view Box(plate: Plate, place: Rect) {
+  <rect
+    class.tiny={is_tiny(plate, place)}
+    x="{place.left}"
+    y="{place.top}"
+    width="{place.width()}"
+    height="{place.height()}"
+  />
 }

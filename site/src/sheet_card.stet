@@ -1,7 +1,7 @@
 // A sheet at a glance.
 import ../../src/sheets { ShownSheet }
 import ./claim_meter { ClaimMeter }
-import ./drawing { Box }
+import ./drawing { Box, is_tiny }
 import ./sketch { Preview, Sketch }
 import ./words { StageBadge, money, plate_size, rect_size }
 
@@ -33,12 +33,12 @@ view Thumbnail(sheet: ShownSheet, preview: Preview) {
 
   <svg class="drawing" viewBox="0 0 {plate.width} {plate.height}" aria-hidden="true">
     <rect class="metal" width="{plate.width}" height="{plate.height}"/>
-    for order in sheet.orders {
+    for order in sheet.orders.sorted_by(it => is_tiny(plate, it.places[0])) {
       <g class="piece" class.mine={order.is_mine}>
-        for i, place in order.places key i { <Box place={place}/> }
+        for i, place in order.places key i { <Box plate={plate} place={place}/> }
       </g>
     }
-    if preview is :fits([place], _) { <g class="ghost-piece"><Box place={place}/></g> }
+    if preview is :fits([place], _) { <g class="ghost-piece"><Box plate={plate} place={place}/></g> }
   </svg>
 }
 

@@ -2,7 +2,7 @@
 import extra/zoomable { Zoomable }
 import ../../share/geometry { Rect, are_apart }
 import ../../src/sheets { ShownOrder, ShownSheet }
-import ./drawing { Drawing, RowLines, Shape }
+import ./drawing { Drawing, RowLines, Shape, is_tiny }
 import ./sketch { Preview, places_on }
 import ./words { rect_size, space_letter }
 
@@ -31,7 +31,7 @@ pub view SheetMap(sheet: ShownSheet, chosen: Rect?, preview: Preview, on.choose:
             on.click={on.choose(space)}
           />
         }
-        for order in sheet.orders {
+        for order in sheet.orders.sorted_by(it => is_tiny(@plate, it.places[0])) {
           for i, place in order.places key i {
             <Shape
               class="piece"
