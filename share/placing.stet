@@ -40,6 +40,10 @@ pub fn find_places(plate: Plate, taken: [Rect], wanted: Wanted) -> List<Rect> {
   most
 }
 
+pub fn fits_when_empty(plate: Plate, blank: Blank, quantity: Quantity) -> Bool {
+  find_places(plate, [], Wanted { blank, quantity }).size == quantity
+}
+
 spec fn tries_for(plate: Plate, taken: [Rect], wanted: Wanted) -> [Wanted] {
   if wanted.within is not none { return [wanted] }
   [wanted] + listed_spaces(plate, taken).map(space => wanted.in_space(space))

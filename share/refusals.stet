@@ -7,6 +7,8 @@ pub const most_pieces = 500
 
 pub const too_many_pieces = "A sheet holds up to {most_pieces} pieces, and this would be more."
 
+pub const too_large_to_wait = "That wouldn't fit this sheet even when empty, so it can't wait."
+
 // `fitting` is how many of the pieces there was room for.
 pub fn no_room(wanted: Wanted, fitting: Int) -> Text {
   place = if wanted.within is none { "on this sheet" } else { "in that space" }

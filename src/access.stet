@@ -6,8 +6,8 @@ import server/backend { User }
 import server/members { Member, Members }
 import server/private_rows { Private }
 import ./roles { Role }
-import ./sheet { Sheet }
-import ./state { Order, Removal, State }
+import ./sheet { Sheet, metal_key }
+import ./state { Order, Removal, State, Waiting }
 
 pub fn is_steward(user: User) -> Bool { user.role >= Role.steward.rank() }
 
@@ -18,6 +18,11 @@ pub fn sheets_under_way(db: State) -> List<(Text, Sheet)> {
 
 pub fn finished_sheets(db: State) -> List<(Text, Sheet)> {
   db.sheets.all().reversed().to_list().filter(((_, sheet)) => sheet.is_finished())
+}
+
+// The ids of a metal's sheets at any stage, oldest first.
+pub fn sheets_of(db: State, metal: Str) -> List<Text> {
+  db.sheets.all_with_key(it => it.metal, metal_key(metal)).keys()
 }
 
 pub fn sheet(db: State, id: Str) -> Sheet {
@@ -37,6 +42,16 @@ pub fn order(db: State, user: User, owner_id: Str, id: Str) -> Order? {
 pub fn own_orders(db: State, user: User) -> List<(Text, Order)> {
   rows = db.orders.all().under(user.id).reversed().to_list()
   rows.filter_map(((key, stored)) => some((copy key.1, try read_private(user, stored))))
+}
+
+// These are by id too.
+pub fn own_waiting(db: State, user: User) -> List<(Text, Waiting)> {
+  rows = db.waiting.all_with_key(it => it.owner, user.id).to_list()
+  rows.filter_map(((id, stored)) => some((copy id, try read_private(user, stored))))
+}
+
+pub fn is_own_waiting(db: State, user: User, id: Str) -> Bool {
+  db.waiting.get(id)?.owner == user.id
 }
 
 pub fn removal(db: State, user: User, order_id: Str) -> Removal? {

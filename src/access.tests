@@ -5,7 +5,7 @@ import server/two_worlds
 import ../share/geometry { rect }
 import ../share/placing { Wanted, blanks }
 import ./account { joined, signed_in }
-import ./fixtures { newest_order, ordering, sam_and_sheet, steel }
+import ./fixtures { newest_order, ordering, sam_and_sheet, steel, wait_for }
 import ./main { play }
 import ./people { invited, invited_as }
 import ./steward
@@ -20,6 +20,7 @@ test "each route keeps users apart" with scenarios {
     :shared("/_calls/reset/*"),
     :shared("/_calls/sheets/*"),
     :shared_input("/_calls/orders/place", "sheet_id"),
+    :shared_input("/_calls/waiting/join", "sheet_id"),
     :shared_input("/_calls/owners/on_sheet", "id"),
   ])
 }
@@ -179,6 +180,7 @@ fn set_up_users(name: Str) -> Customer {
   sheet_id = admin.send(Server.steward.open_sheet(steel()))
   for member in [copy user, copy leaver] { member.send(ordering(sheet_id, blanks(1, 100, 100))) }
   user.send(ordering(sheet_id, Wanted { ..blanks(1, 100, 100), within: rect(0, 0, 1000, 500) }))
+  _ = wait_for(user, sheet_id, blanks(1, 1000, 500), limit: 0)
   Customer {
     people: [user],
     staff: [copy admin, copy clerk],  // They may see every user's data.

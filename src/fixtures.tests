@@ -2,13 +2,17 @@
 import calls { ExportCall, Seen }
 import server/scenarios { TestClient }
 import ../share/geometry { Plate, Rect }
-import ../share/placing { Wanted }
+import ../share/measures { Price }
+import ../share/placing { Wanted, blanks }
+import ../share/shares
 import ../share/stages { Pickup, Stage }
 import ../share/terms { Note, Terms }
+import ./my_pieces
 import ./orders { Label }
 import ./people { invited }
 import ./sheets
 import ./steward
+import ./waiting { Placed }
 
 // Half a square meter for $200, so each 100 × 100 mm is 2% of it, and costs $4.
 pub fn steel() -> Terms {
@@ -73,4 +77,33 @@ pub fn hand_over(steward: TestClient, sheet_id: Str, name: Str, pickup: Pickup) 
   steward.send(
     Server.steward.set_pickup(sheet_id, theirs.member_id, Seen.of(theirs.pickup), pickup)
   )
+}
+
+// ## Waiting
+
+// Returns Sam, a plain sheet's id, and Ann, who has left only a strip of 95 mm on it.
+pub fn sam_and_full_sheet() -> (TestClient, Text, TestClient) {
+  ((sam, id), (ann, _)) = (sam_and_plain_sheet(), invited("Ann"))
+  order(ann, id, blanks(1, 1000, 400))
+  (sam, id, ann)
+}
+
+// Joins the list from that sheet. With no `limit`, it's what the page would start with.
+pub fn wait_for(
+  member: TestClient,
+  id: Str,
+  wanted: Wanted,
+  label: Label = "Plate",
+  note: Note = "",
+  limit: Price? = none,
+) -> Placed? {
+  (terms, blank, count) = (member.send(Server.sheets.one(id)).terms, wanted.blank, wanted.quantity)
+  most = limit else shares.cost_of(terms, blank.area() * count)
+  member.send(Server.waiting.join(id, Seen.of(terms.offer()), blank, count, most, label, note))
+}
+
+// The names of the member's waiting orders, oldest first.
+pub fn still_waiting(member: TestClient) -> List<Text> {
+  own = member.send(Server.my_pieces.list()).reversed()
+  own.filter(it => it.progress is :waiting).map(it => copy it.label)
 }

@@ -20,13 +20,21 @@ import ./privacy  // so that it's proved
 import ./routes
 import ./sheet
 import ./state { database }
+import ./waiting_rules
 
 // Only access.read_private can read a part's name, its note or the reason why it was removed.
-// ledger.booking_of gives only what the order's sheet shows to every member.
-claim never uses private_rows.read_as except [access.read_private, ledger.booking_of]
+// ledger.booking_of gives only what the order's sheet shows to every member, and neither of
+// those in waiting_rules gives out a name or a note.
+claim never uses private_rows.read_as except [
+  access.read_private,
+  ledger.booking_of,
+  waiting_rules.wish_of,
+  waiting_rules.order_from,
+]
 
 // Only Sheet.cost_of works out a cost, so that none skips its rule about pieces that won't be cut.
-claim never uses shares.cost_of except [sheet.Sheet.cost_of]
+// Wish.suits only says whether a cost would be within a limit.
+claim never uses shares.cost_of except [sheet.Sheet.cost_of, waiting_rules.Wish.suits]
 
 fn main() {
   system.private_file_modes()  // so that this machine's other users can't read what it saves

@@ -5,28 +5,46 @@ import ../share/geometry { Blank }
 import ../share/measures { Money }
 import ../share/stages { Pickup, Stage }
 import ./access
-import ./state { Order, State }
+import ./state { Order, State, Waiting }
 
-pub type Progress = ready | cut | locked | ordered | collected | removed | canceled
+pub type Progress = ready | cut | locked | ordered | waiting | collected | removed | canceled
 
 // An order that won't be cut costs nothing. `reason` is why a steward removed it, if one did.
+// One that's waiting has a `limit`, and no sheet.
 pub data OwnOrder {
   id: Text,
   label: Text,
-  sheet_id: Text,
+  sheet_id: Text?,
   metal: Text,
   blank: Blank,
   quantity: Int,
   cost: Money,
   progress: Progress,
-  reason: Text?,
+  reason: Text? = none,
+  limit: Money? = none,
 }
 
 pub OwnOrder is fields.Fields
 
 // The newest is first.
 export query list(user: User, db: State) -> List<OwnOrder> {
-  access.own_orders(db, user).map(((id, order)) => describe(db, user, id, order))
+  placed = access.own_orders(db, user).map(((id, order)) => describe(db, user, id, order))
+  waiting = access.own_waiting(db, user).map(((id, it)) => describe_waiting(id, it))
+  (placed + waiting).sorted_by(order => order.id[..]).reversed()
+}
+
+fn describe_waiting(id: Str, waiting: Waiting) -> OwnOrder {
+  OwnOrder {
+    id,
+    label: waiting.order.label,
+    sheet_id: none,
+    metal: waiting.metal,
+    blank: waiting.order.blank,
+    quantity: waiting.order.quantity,
+    cost: 0,
+    progress: :waiting,
+    limit: waiting.limit,
+  }
 }
 
 fn describe(db: State, user: User, id: Str, order: Order) -> OwnOrder {

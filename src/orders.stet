@@ -65,8 +65,14 @@ fn lack_of_room(wanted: Wanted, fitting: Int) -> Text {
   "{refusals.no_room(wanted, fitting)} Someone may have just taken it, so nothing was ordered."
 }
 
-// The other pieces stay where they are, and the room that's freed is listed as a space.
+// The other pieces stay where they are, and the room that's freed is listed as a space. A waiting
+// order keeps its id when it's placed, so this finds it either way.
 export mutation withdraw(user: User, edit db: State, id: Text) {
+  if access.is_own_waiting(db, user, id) {
+    db.waiting.remove(id)
+    return
+  }
+
   order = access.order(db, user, user.id, id) else fail calls.not_found("You have no such order.")
   if db.removals.has(id) {
     fail calls.invalid("A steward has already removed that order.")

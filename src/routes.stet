@@ -12,6 +12,7 @@ import ./reset
 import ./sheets
 import ./steward
 import ./state { database }
+import ./waiting
 
 // To keep one user from filling the server, add `calls_per_tenant` (`stet doc OVERLOAD`).
 pub fn config() -> http.Config {
@@ -30,6 +31,7 @@ pub fn add(edit router: backend.Router) {
   reset.add_routes(edit router)
   sheets.add_routes(edit router)
   steward.add_routes(edit router)
+  waiting.add_routes(edit router)
   backend.add_sign_out(edit router, database)
   router.background(() => account_mail.send_codes(database))
   router.background(() => account_mail.send_links(database))

@@ -1,5 +1,6 @@
 // A sheet as it's saved, with the pieces that have been accepted on it.
 import calls
+import unicode
 import ../share/geometry { Blank, Rect, are_apart }
 import ../share/measures { Money }
 import ../share/placing { Wanted }
@@ -13,6 +14,9 @@ pub data Piece { order_id: Text, owner_id: Text, blank: Blank, place: Rect }
 pub fn Piece.belongs_to(self, owner_id: Str, order_id: Str) -> Bool {
   @order_id == order_id and @owner_id == owner_id
 }
+
+// Two names with the same key are the same metal.
+pub fn metal_key(metal: Str) -> Text { unicode.name_key(metal) }
 
 // The whole layout is one row of the store, so one change sees and replaces all of it.
 pub data Sheet {

@@ -5,16 +5,18 @@ import server/private_rows { Private }
 import server/saved_state
 import server/store
 import ../share/geometry { Blank }
+import ../share/measures { Price }
 import ../share/placing { Quantity }
-import ../share/terms { Note }
+import ../share/terms { Metal, Note }
 import ./ledger
 import ./roles { Role }
-import ./sheet { Sheet }
+import ./sheet { Sheet, metal_key }
 import ./sheet_rules {
   adds_only_for, changes_only_while_open, counts_revisions, follows_stages,
   locks_only_when_worth_buying, displaces_nothing, honors_offer, is_ready_only_when_cut,
   joins_no_rows, numbers_layouts, removes_only_for,
 }
+import ./waiting_rules { is_within_limits }
 
 // A form shows the message that follows each `where`.
 pub type UserName = Text
@@ -26,6 +28,10 @@ pub type Label = Text
 // What a member asked for, and what they said about it. Its pieces are on the sheet.
 pub data Order { sheet_id: Text, blank: Blank, quantity: Quantity, label: Label, note: Note }
 
+// An order that has no place yet, so its `sheet_id` is only the sheet that its owner joined from.
+// `limit` is the most that they'll pay for all of its pieces.
+pub data Waiting { order: Order, metal: Metal, limit: Price }
+
 pub type Reason = Text
   where not it.is_blank() and it.char_count() <= 200, "Give a reason, in up to 200 characters."
 
@@ -33,11 +39,21 @@ pub type Reason = Text
 pub data Removal { reason: Reason }
 
 // `under_way` has the sheets that aren't finished, by when they were opened.
-pub data SheetIndexes { under_way: store.Index<Moment> }
+pub data SheetIndexes { under_way: store.Index<Moment>, metal: store.Index<Text> }
 
 pub SheetIndexes is store.Indexes<Text, Sheet> {
   fn add_keys(edit self, _id: Text, sheet: Sheet) {
     if not sheet.is_finished() { @under_way.add(sheet.opened_at) }
+    @metal.add(metal_key(sheet.terms.metal))
+  }
+}
+
+pub data WaitingIndexes { owner: store.Index<Text>, metal: store.Index<Text> }
+
+pub WaitingIndexes is store.Indexes<Text, Private<Waiting>> {
+  fn add_keys(edit self, _id: Text, stored: Private<Waiting>) {
+    @owner.add(stored.owner)
+    @metal.add(metal_key(stored.read_for_index(@metal).metal))
   }
 }
 
@@ -49,6 +65,9 @@ pub type State {
   // By the owner's id, and then the order's.
   pub orders: store.Table<(Text, Text), Private<Order>> = store.Table(),
   pub removals: store.Table<Text, Private<Removal>> = store.Table(),  // by order id
+
+  // By the id that it keeps as an order. Ids sort by age, so this is the order of their turns.
+  pub waiting: store.Table<Text, Private<Waiting>, store.InMemory, WaitingIndexes> = store.Table(),
 }
 
 pub State is store.Tables
@@ -74,7 +93,7 @@ pub State is saved_state.Stored {
   // nothing is saved. Each `proved require` shows that no mutation can break its rule, and has to
   // be in this function to do so.
   fn rules(before: State, after: State, edit tx: saved_state.Tx) {
-    State { names, sheets, orders, removals } = after
+    State { names, sheets, orders, removals, waiting } = after
     is_steward = tx.role >= Role.steward.rank()
 
     only_own_name = names.all_changes(before.names, (member_id, _, _) => member_id == tx.user_id)
@@ -161,6 +180,25 @@ pub State is saved_state.Stored {
     final = removals.all_old_rows(before.removals, _ => false)
     kept_final = tx.keeps_rule("a removed order stays removed", final)
     proved require kept_final
+
+    // How an order gets on a waiting list, and off it.
+    joins = waiting.all_changes(before.waiting, (_, was, now) => {
+      now is none or (was is none and now?.owner == tx.user_id)
+    })
+
+    kept_joins = tx.keeps_rule("only its owner adds a waiting order, and nobody edits it", joins)
+    proved require kept_joins
+
+    limits = waiting.all_changes(before.waiting, (_, _, now) => {
+      is_within_limits(after, now else return true)
+    })
+
+    kept_limits = tx.keeps_rule("a member has up to 10 orders waiting, and a metal 50", limits)
+    proved require kept_limits
+
+    leaves = waiting.all_old_rows(before.waiting, stored => stored.owner == tx.user_id)
+    kept_leaves = tx.keeps_rule("a waiting order is never lost", leaves)
+    proved require kept_leaves
 
     // No mutation can break the invariants that tie an order to its pieces.
     if not tx.skips_proof {

@@ -342,3 +342,52 @@ test "a removed order keeps its reason, and its place in its owner's list" {
     == "a removed order stays removed"
   expect broken_rule(before, "ann", db => db.orders.remove(("ann", "ann's"))) == untied
 }
+
+// ## Waiting orders
+
+// Bo's is for one piece of 100 × 100, which costs $4.
+fn waiting_for(
+  owner_id: Str,
+  metal: Metal = " MILD steel, 2 mm",
+  limit: Price = 4,
+) -> Private<Waiting> {
+  blank = Blank { width: 100, height: 100, may_turn: false }
+  order = Order { sheet_id: "1", blank, quantity: 1, label: "Shim", note: "" }
+  Private(owner_id, Waiting { order, metal, limit })
+}
+
+fn with_bo_waiting(sheet: Sheet, stored: Private<Waiting> = waiting_for("bo")) -> State {
+  var db = state_with(sheet)
+  db.waiting.put("bo's", stored)
+  db
+}
+
+test "only its owner adds a waiting order, and nobody edits it" {
+  (user_id, rule) =
+    (each("bo", "ann", "sam"), "only its owner adds a waiting order, and nobody edits it")
+  expect broken_rule(State {}, user_id, db => db.waiting.put("bo's", waiting_for("bo")))
+    == if user_id == "bo" { none } else { rule }
+  dearer = waiting_for("bo", limit: 5)
+  expect broken_rule(with_bo_waiting(anns_sheet()), user_id, db => db.waiting.put("bo's", dearer))
+    == rule
+}
+
+test "a member has up to 10 orders waiting, and a metal 50" {
+  var before = State {}
+  for i in 0..50 { before.waiting.put("{i}", waiting_for("{i / 10}")) }
+  for (user_id, metal) in [("0", Metal("Tin")), ("bo", "Mild steel, 2 mm"), ("bo", "Tin")] {
+    broken = broken_rule(before, user_id, db => db.waiting.put("new", waiting_for(user_id, metal)))
+    expect broken
+      == if user_id == "bo" and metal == "Tin" {
+        none
+      } else {
+        "a member has up to 10 orders waiting, and a metal 50"
+      }
+  }
+}
+
+test "nobody but its owner can just drop a waiting order" {
+  user_id = each("bo", "ann", "sam")
+  expect broken_rule(with_bo_waiting(anns_sheet()), user_id, db => db.waiting.remove("bo's"))
+    == if user_id == "bo" { none } else { "a waiting order is never lost" }
+}

@@ -31,7 +31,11 @@ view MyPiecesScreen() at "/my-pieces" in Shell {
   <DataTable table={@table} label="My orders">
     view cell(order, field) {
       match field {
-        "metal" => <a href="/sheets/{order.sheet_id}">{order.metal}</a>
+        "metal" => if order.sheet_id is some(sheet_id) {
+          <a href="/sheets/{sheet_id}">{order.metal}</a>
+        } else {
+          {order.metal}
+        }
         "blank.width" => "{blank_size(order.blank)}"
         "cost" => "{money(order.cost)}"
         "progress" => <Status order={order}/>
@@ -65,6 +69,7 @@ view Total(title: Str, orders: [OwnOrder], among: [Progress]) {
 view Status(order: OwnOrder) {
   match order.progress {
     :ordered => <span class="badge">"Ordered"</span>
+    :waiting => <span class="badge hue-2">"Waiting for room"</span>
     :locked => <span class="badge warning">"Waiting to be cut"</span>
     :cut => <span class="badge hue-1">"Cut, not ready yet"</span>
     :ready => <span class="badge success">"Ready to collect"</span>
@@ -72,5 +77,6 @@ view Status(order: OwnOrder) {
     :removed => <span class="badge danger">"Removed by a steward"</span>
     :canceled => <span class="badge danger">"Sheet canceled"</span>
   }
+  if order.limit is some(limit) { <small class="aside">"Your limit is {money(limit)}"</small> }
   if order.reason is some(reason) { <small class="aside">{reason}</small> }
 }

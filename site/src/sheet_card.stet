@@ -38,7 +38,9 @@ view Thumbnail(sheet: ShownSheet, preview: Preview) {
         for i, place in order.places key i { <Box plate={plate} place={place}/> }
       </g>
     }
-    if preview is :fits([place], _) { <g class="ghost-piece"><Box plate={plate} place={place}/></g> }
+    if preview is :fits([place], _) {
+      <g class="ghost-piece"><Box plate={plate} place={place}/></g>
+    }
   </svg>
 }
 

@@ -1,0 +1,49 @@
+// What a waiting order asks for, and how one change may put it on its list or take it off.
+// `State.rules` applies these to every change.
+import server/private_rows { Private }
+import ../share/geometry { Blank }
+import ../share/measures { Price }
+import ../share/placing { Quantity }
+import ../share/shares
+import ../share/terms { Metal }
+import ./sheet { Sheet, metal_key }
+import ./state { Order, State, Waiting }
+
+pub const most_for_a_member = 10
+pub const most_for_a_metal = 50
+
+// The part of a waiting order that decides where it may go.
+pub data Wish { metal: Metal, blank: Blank, quantity: Quantity, limit: Price }
+
+// This leaves out the part's name and the note. The rest is private too, so no query may show it.
+pub fn wish_of(stored: Private<Waiting>) -> Wish {
+  Waiting { order, metal, limit } =
+    stored.read(private_rows.read_as(stored.owner)) else panic("its owner can read it")
+  Wish { metal, blank: order.blank, quantity: order.quantity, limit }
+}
+
+// The order that it becomes on that sheet, which has the same owner and is just as private.
+pub fn order_from(stored: Private<Waiting>, sheet_id: Str) -> Private<Order> {
+  waiting = stored.read(private_rows.read_as(stored.owner)) else panic("its owner can read it")
+  Private(stored.owner, Order { ..waiting.order, sheet_id })
+}
+
+// Whether nothing but a lack of room could keep it off this sheet.
+pub fn Wish.suits(self, sheet: Sheet) -> Bool {
+  sheet.stage is :open
+    and metal_key(sheet.terms.metal) == metal_key(@metal)
+    and shares.cost_of(sheet.terms, @blank.area() * @quantity) <= @limit
+}
+
+pub fn count_for_member(db: State, member_id: Str) -> Int {
+  db.waiting.count_by(it => it.owner, member_id)
+}
+
+pub fn count_for_metal(db: State, metal: Str) -> Int {
+  db.waiting.count_by(it => it.metal, metal_key(metal))
+}
+
+pub fn is_within_limits(db: State, stored: Private<Waiting>) -> Bool {
+  count_for_member(db, stored.owner) <= most_for_a_member
+    and count_for_metal(db, wish_of(stored).metal) <= most_for_a_metal
+}
