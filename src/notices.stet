@@ -4,10 +4,11 @@ import smtp
 import server/backend { Tx }
 import server/jobs
 import server/mail
+import ../share/measures { Money }
 import ./mail_settings { Mailer }
 import ./state { database }
 
-pub type News = ready | removed | all_removed | canceled
+pub type News = ready | removed | all_removed | canceled | placed(cost: Money)
 
 // `metal` is the sheet's at the time, which can change once its last order has been removed. It's
 // none in a notice that an earlier release saved.
@@ -26,6 +27,10 @@ Notices is jobs.Queue {
 // The notice is saved in the same change as the news, so a crash can't lose it.
 pub fn tell(edit tx: Tx, member_id: Str, sheet_id: Str, metal: Str, news: News) {
   Notices {}.add(edit tx, member_id, Notice { member_id, sheet_id, news, metal })
+}
+
+pub fn tell_placed(edit tx: Tx, member_id: Str, sheet_id: Str, metal: Str, cost: Money) {
+  Notices {}.add(edit tx, member_id, Notice { member_id, sheet_id, news: :placed(cost), metal })
 }
 
 // Sends notices until the server stops. account_mail.stet logs what's wrong with the settings.
@@ -60,6 +65,7 @@ table subject_of(news: News) -> Str {
   :removed     => "A steward removed your order"
   :all_removed => "A steward removed your orders"
   :canceled    => "A sheet that you ordered from was canceled"
+  :placed(_)   => "Your waiting order has a place"
 }
 
 fn text_of(news: News, metal: Str) -> Text {
@@ -69,5 +75,6 @@ fn text_of(news: News, metal: Str) -> Text {
     :all_removed =>
       "Your orders on one sheet of {metal} won't be cut. The steward's reason is in your list."
     :canceled => "The sheet of {metal} won't be cut, and you owe nothing for it."
+    :placed(cost) => "Your waiting order is now on a sheet of {metal}, and costs ${cost}."
   }
 }

@@ -11,6 +11,7 @@ import ./access
 import ./ledger
 import ./sheet { NoRoom, Sheet }
 import ./state { Order, State }
+import ./waiting_list
 
 pub type Label = state.Label
 
@@ -65,9 +66,9 @@ fn lack_of_room(wanted: Wanted, fitting: Int) -> Text {
   "{refusals.no_room(wanted, fitting)} Someone may have just taken it, so nothing was ordered."
 }
 
-// The other pieces stay where they are, and the room that's freed is listed as a space. A waiting
-// order keeps its id when it's placed, so this finds it either way.
-export mutation withdraw(user: User, edit db: State, id: Text) {
+// The other pieces stay where they are, and those who are waiting get the first chance at the room.
+// A waiting order keeps its id when it's placed, so this finds it either way.
+export mutation withdraw(user: User, edit db: State, edit tx: Tx, id: Text) {
   if access.is_own_waiting(db, user, id) {
     db.waiting.remove(id)
     return
@@ -82,6 +83,7 @@ export mutation withdraw(user: User, edit db: State, id: Text) {
   sheet.remove_order(user.id, id)
   db.sheets.put(order.sheet_id, sheet)
   db.orders.remove((user.id, id))
+  waiting_list.go_through(edit db, edit tx, order.sheet_id)
 }
 
 // ## Which orders are accepted

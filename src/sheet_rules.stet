@@ -1,20 +1,23 @@
 // How one change may take a sheet from `before` to `after`. `State.rules` applies these to every
 // change. A sheet is none before it's opened, and would be none after it was deleted.
+// `waited` says whether this change took a piece's order off a waiting list.
 import ../share/rows { keeps_rows_apart }
 import ./sheet { Piece, Sheet }
 
 pub fn pieces_of(sheet: Sheet?) -> List<Piece> { sheet?.pieces else [] }
 
-// A change may add pieces or take some off, but never both. So nobody's piece can be moved or
-// replaced, even by a steward who is ordering.
-pub fn displaces_nothing(before: Sheet?, after: Sheet?) -> Bool {
+// A change that takes pieces off adds none but those that were waiting. So nobody's piece can be
+// moved or replaced, even by a steward who is ordering.
+pub fn displaces_nothing(before: Sheet?, after: Sheet?, waited: fn(Piece) -> Bool) -> Bool {
   (was, now) = (pieces_of(before), pieces_of(after))
-  was.all(piece => now.has(piece)) or now.all(piece => was.has(piece))
+  was.all(piece => now.has(piece)) or now.all(piece => was.has(piece) or waited(piece))
 }
 
+// A row goes when its pieces do, so this is about the rows of those that stay.
 pub fn joins_no_rows(before: Sheet?, after: Sheet?) -> Bool {
   (some(was), some(now)) = (before, after) else return true
-  keeps_rows_apart(was.places(), now.places(), was.terms.plate.gap)
+  staying = was.pieces.filter(piece => now.pieces.has(piece)).map(piece => piece.place)
+  keeps_rows_apart(staying, now.places(), was.terms.plate.gap)
 }
 
 pub fn removes_only_for(user_id: Str, before: Sheet?, after: Sheet?) -> Bool {
@@ -23,9 +26,14 @@ pub fn removes_only_for(user_id: Str, before: Sheet?, after: Sheet?) -> Bool {
 }
 
 // A piece carries its permission to be turned, so this is what makes that the owner's own.
-pub fn adds_only_for(user_id: Str, before: Sheet?, after: Sheet?) -> Bool {
+pub fn adds_only_for(
+  user_id: Str,
+  before: Sheet?,
+  after: Sheet?,
+  waited: fn(Piece) -> Bool,
+) -> Bool {
   was = pieces_of(before)
-  pieces_of(after).all(piece => piece.owner_id == user_id or was.has(piece))
+  pieces_of(after).all(piece => piece.owner_id == user_id or was.has(piece) or waited(piece))
 }
 
 // A sheet starts out open, goes only where Stage.may_become allows, and is never deleted.
@@ -40,11 +48,16 @@ pub fn locks_only_when_worth_buying(before: Sheet?, after: Sheet?) -> Bool {
   now.stage is not :locked or before?.stage == :locked or now.is_worth_buying()
 }
 
-// The change that locks or reopens a sheet can't slip in another either.
-pub fn changes_only_while_open(before: Sheet?, after: Sheet?) -> Bool {
+// The change that locks or reopens a sheet can't slip in another either, but for the orders that
+// were waiting when it's reopened.
+pub fn changes_only_while_open(before: Sheet?, after: Sheet?, waited: fn(Piece) -> Bool) -> Bool {
   (some(was), some(now)) = (before, after) else return true
-  (was.stage is :open and now.stage is :open)
-    or (now.pieces == was.pieces and now.terms == was.terms)
+  if was.stage is :open and now.stage is :open { return true }
+  had = was.pieces.size
+  now.terms == was.terms
+    and had <= now.pieces.size
+    and now.pieces[..had] == was.pieces
+    and now.pieces[had..].all(piece => now.stage is :open and waited(piece))
 }
 
 // Members get the metal that they ordered from, and pay no more than they were told.

@@ -16,7 +16,7 @@ import ./sheet_rules {
   locks_only_when_worth_buying, displaces_nothing, honors_offer, is_ready_only_when_cut,
   joins_no_rows, numbers_layouts, removes_only_for,
 }
-import ./waiting_rules { is_within_limits }
+import ./waiting_rules { had_waited, has_left, is_within_limits, leaves_fairly }
 
 // A form shows the message that follows each `where`.
 pub type UserName = Text
@@ -110,7 +110,10 @@ pub State is saved_state.Stored {
     proved require kept_by_steward
 
     // Who may put pieces on a sheet, and take them off.
-    pieces = sheets.all_changes(before.sheets, (_, was, now) => displaces_nothing(was, now))
+    pieces = sheets.all_changes(before.sheets, (_, was, now) => {
+      displaces_nothing(was, now, piece => had_waited(before, after, piece))
+    })
+
     kept_pieces = tx.keeps_rule("an accepted piece is never displaced", pieces)
     proved require kept_pieces
 
@@ -118,7 +121,10 @@ pub State is saved_state.Stored {
     kept_rows = tx.keeps_rule("a piece never spans two rows", rows)
     proved require kept_rows
 
-    owners = sheets.all_changes(before.sheets, (_, was, now) => adds_only_for(tx.user_id, was, now))
+    owners = sheets.all_changes(before.sheets, (_, was, now) => {
+      adds_only_for(tx.user_id, was, now, piece => had_waited(before, after, piece))
+    })
+
     kept_owners = tx.keeps_rule("nobody orders in someone else's name", owners)
     proved require kept_owners
 
@@ -144,7 +150,10 @@ pub State is saved_state.Stored {
     kept_target = tx.keeps_rule("a sheet is locked only when enough is claimed", target)
     proved require kept_target
 
-    lock = sheets.all_changes(before.sheets, (_, was, now) => changes_only_while_open(was, now))
+    lock = sheets.all_changes(before.sheets, (_, was, now) => {
+      changes_only_while_open(was, now, piece => had_waited(before, after, piece))
+    })
+
     kept_lock = tx.keeps_rule("only an open sheet can be changed", lock)
     proved require kept_lock
 
@@ -162,7 +171,7 @@ pub State is saved_state.Stored {
 
     // Who may write the private rows.
     only_own_orders = orders.all_changes(before.orders, (key, _, order) => {
-      key.0 == tx.user_id and (order?.owner else key.0) == key.0
+      (key.0 == tx.user_id or has_left(before, after, key)) and (order?.owner else key.0) == key.0
     })
 
     kept_own_orders = tx.keeps_rule("only its owner changes an order", only_own_orders)
@@ -196,8 +205,11 @@ pub State is saved_state.Stored {
     kept_limits = tx.keeps_rule("a member has up to 10 orders waiting, and a metal 50", limits)
     proved require kept_limits
 
-    leaves = waiting.all_old_rows(before.waiting, stored => stored.owner == tx.user_id)
-    kept_leaves = tx.keeps_rule("a waiting order is never lost", leaves)
+    leaves = waiting.all_changes(before.waiting, (id, _, _) => {
+      leaves_fairly(tx.user_id, before, after, id)
+    })
+
+    kept_leaves = tx.keeps_rule("a waiting order is never lost, or placed on other terms", leaves)
     proved require kept_leaves
 
     // No mutation can break the invariants that tie an order to its pieces.

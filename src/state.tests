@@ -389,5 +389,77 @@ test "a member has up to 10 orders waiting, and a metal 50" {
 test "nobody but its owner can just drop a waiting order" {
   user_id = each("bo", "ann", "sam")
   expect broken_rule(with_bo_waiting(anns_sheet()), user_id, db => db.waiting.remove("bo's"))
-    == if user_id == "bo" { none } else { "a waiting order is never lost" }
+    == if user_id == "bo" { none } else { unfair }
+}
+
+const unfair = "a waiting order is never lost, or placed on other terms"
+
+// Saves `sheet` with Bo's waiting order on it too.
+fn place_bos(
+  edit db: State,
+  user_id: Str,
+  take sheet: Sheet,
+  place: Rect = rect(700, 0, 100, 100),
+) {
+  sheet.pieces.push(piece("bo", place))
+  save(edit db, user_id, sheet)
+  db.waiting.remove("bo's")
+}
+
+test "a waiting order is placed only as it was asked for, on its metal and within its limit" {
+  (user_id, fair) = (each("ann", "bo", "sam"), waiting_for("bo"))
+  for stored in [fair, waiting_for("bo", metal: "Tin"), waiting_for("bo", limit: 3.99)] {
+    before = with_bo_waiting(anns_sheet(), stored)
+    expect broken_rule(before, user_id, db => place_bos(edit db, user_id, anns_sheet()))
+      == if stored == fair { none } else { unfair }
+  }
+
+  smaller = rect(700, 0, 100, 99)
+  before = with_bo_waiting(anns_sheet())
+  expect broken_rule(before, user_id, db => place_bos(edit db, user_id, anns_sheet(), smaller))
+    == unfair
+}
+
+test "one that's placed has to leave its list, and have its pieces" {
+  before = with_bo_waiting(anns_sheet())
+  expect broken_rule(before, "ann", db => {
+    place_bos(edit db, "ann", anns_sheet())
+    db.waiting.put("bo's", waiting_for("bo"))
+  }) == "nobody orders in someone else's name"
+
+  expect broken_rule(before, "ann", db => {
+    db.orders.put(("bo", "bo's"), waiting_rules.order_from(waiting_for("bo"), "1"))
+    db.waiting.remove("bo's")
+  }) == untied
+}
+
+test "it may take the room that the same change frees, but nothing else may, and no piece moves" {
+  (before, corner) = (with_bo_waiting(anns_sheet()), rect(0, 0, 100, 100))
+  emptied = Sheet { ..anns_sheet(), pieces: [] }
+  expect broken_rule(before, "ann", db => place_bos(edit db, "ann", emptied, corner)) is none
+
+  moved = Sheet { ..emptied, pieces: [piece("ann", rect(400, 0, 600, 500))] }
+  expect broken_rule(before, "ann", db => place_bos(edit db, "ann", moved, corner))
+    == "an accepted piece is never displaced"
+}
+
+test "it may go on a sheet that's being reopened, but not on one that's locked or being locked" {
+  for (was, now) in [(Stage.locked, Stage.open), (:locked, :locked), (:open, :locked)] {
+    sheet = Sheet { ..anns_sheet(now), layout: 2 }
+    expect broken_rule(
+      with_bo_waiting(anns_sheet(was)),
+      "sam",
+      db => place_bos(edit db, "sam", sheet),
+    ) == if now is :open { none } else { "only an open sheet can be changed" }
+  }
+
+  // The steward's own order wasn't waiting.
+  own = Sheet {
+    ..anns_sheet(),
+    layout: 2,
+    pieces: anns_sheet().pieces + [piece("sam", rect(700, 0, 9, 9))],
+  }
+
+  expect rule_against("sam", anns_sheet(:locked), sheet => sheet = own)
+    == "only an open sheet can be changed"
 }

@@ -10,6 +10,7 @@ import ./notices { News }
 import ./sheet { Sheet }
 import ./sheet_rules { pieces_of }
 import ./state { Removal, State }
+import ./waiting_list
 
 pub type Reason = state.Reason
 
@@ -17,6 +18,7 @@ pub type Reason = state.Reason
 export mutation open_sheet(_: Staff, edit db: State, edit tx: Tx, terms: Terms) -> Text {
   id = tx.new_id()
   db.sheets.insert(id, Sheet { terms, opened_at: tx.now })
+  waiting_list.go_through(edit db, edit tx, id)
   id
 }
 
@@ -25,6 +27,7 @@ export mutation open_sheet(_: Staff, edit db: State, edit tx: Tx, terms: Terms) 
 export mutation set_terms(
   _: Staff,
   edit db: State,
+  edit tx: Tx,
   id: Text,
   change: Edit<Terms>,
   saw_no_orders: Bool = false,
@@ -37,6 +40,7 @@ export mutation set_terms(
 
   sheet.set_terms(terms)
   db.sheets.put(id, sheet)
+  waiting_list.go_through(edit db, edit tx, id)
   terms
 }
 
@@ -56,6 +60,7 @@ export mutation remove_order(
   db.sheets.put(sheet_id, sheet)
   db.removals.insert(order_id, Private(owner_id, Removal { reason }))
   notices.tell(edit tx, owner_id, sheet_id, sheet.terms.metal, :removed)
+  waiting_list.go_through(edit db, edit tx, sheet_id)
 }
 
 // Removes every order that the member has on the sheet by now, and mails them once.
@@ -113,6 +118,7 @@ export mutation remove_all_orders(
   proof ledger.a_members_orders_go_with_their_pieces(old db, db, member_id, sheet_id)
   news: News = if order_ids.size == 1 { :removed } else { :all_removed }
   notices.tell(edit tx, member_id, sheet_id, sheet.terms.metal, news)
+  waiting_list.go_through(edit db, edit tx, sheet_id)
 }
 
 // Locks, reopens, cuts or cancels a sheet, if it's still at the revision that the steward saw.
@@ -148,6 +154,7 @@ export mutation set_stage(
   }
 
   db.sheets.put(id, sheet)
+  if stage is :open { waiting_list.go_through(edit db, edit tx, id) }
 }
 
 fn is_disabled(tx: Tx, member_id: Str) -> Bool { tx.members.get(member_id)?.disabled == true }

@@ -6,7 +6,8 @@ import ../share/measures { Price }
 import ../share/placing { Quantity }
 import ../share/shares
 import ../share/terms { Metal }
-import ./sheet { Sheet, metal_key }
+import ./ledger { OrderKey, booking_of }
+import ./sheet { Piece, Sheet, metal_key }
 import ./state { Order, State, Waiting }
 
 pub const most_for_a_member = 10
@@ -46,4 +47,28 @@ pub fn count_for_metal(db: State, metal: Str) -> Int {
 pub fn is_within_limits(db: State, stored: Private<Waiting>) -> Bool {
   count_for_member(db, stored.owner) <= most_for_a_member
     and count_for_metal(db, wish_of(stored).metal) <= most_for_a_metal
+}
+
+// Whether the change took this order off its list, and it wasn't an order already.
+pub fn has_left(before: State, after: State, key: OrderKey) -> Bool {
+  before.waiting.get(key.1)?.owner == key.0
+    and not after.waiting.has(key.1)
+    and not before.orders.has(key)
+}
+
+pub fn had_waited(before: State, after: State, piece: Piece) -> Bool {
+  has_left(before, after, (piece.owner_id, piece.order_id))
+}
+
+// Unless its owner withdraws it, it becomes just the order that they asked for, on a sheet that
+// suits it. The ledger then sees that all of its pieces are there.
+pub fn leaves_fairly(user_id: Str, before: State, after: State, id: Str) -> Bool {
+  stored = before.waiting.get(id) else return true
+  if after.waiting.has(id) { return true }
+  key: OrderKey = (stored.owner, id)
+  (none, some(order)) = (before.orders.get(key), after.orders.get(key)) else return key.0 == user_id
+  sheet_id = booking_of(order).sheet_id
+  order == order_from(stored, sheet_id)
+    and after.sheets.get(sheet_id) is some(sheet)
+    and wish_of(stored).suits(sheet)
 }
