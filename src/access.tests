@@ -5,11 +5,15 @@ import server/two_worlds
 import ../share/geometry { rect }
 import ../share/placing { Wanted, blanks }
 import ./account { joined, signed_in }
-import ./fixtures { newest_order, ordering, sam_and_sheet, steel, wait_for }
+import ./demand { first_waiting }
+import ./fixtures {
+  move, newest_order, ordering, plain_steel, sam_and_full_sheet, sam_and_sheet, steel, wait_for,
+}
 import ./main { play }
 import ./people { invited, invited_as }
 import ./steward
 import ./orders
+import ./waiting
 
 // This fails if a user can see or change what's another's, or use what's only for staff. It finds
 // each export by itself. What the app is meant to share is listed here.
@@ -139,6 +143,28 @@ test "no other member can tell why all of a member's orders were removed" with s
   })
 }
 
+test "no other member can tell that an order is waiting, or has been removed" with scenarios {
+  set_time_limit(5m)
+  is_removed = each(false, true)
+  two_worlds.run(play, worlds => {
+    ((sam, id, ann), bo) = (sam_and_full_sheet(), joined("bo"))
+    _ = wait_for(ann, id, blanks(1, 400, 400))
+
+    // Its limit is too low for it to be placed when Ann withdraws, after which she'd rightly see
+    // it.
+    (offer, blank) = (Seen.of(plain_steel().offer()), blanks(1, 300, 200).blank)
+    _ = worlds.secretly(owner: bo, outsiders: [ann, anonymous()], () => {
+      reply = bo.post_call(Server.waiting.join(id, offer, blank, 1, 23, "Rose", "For Ann"))
+      if is_removed {
+        bos = sam.send(Server.steward.waiting_lists()).lists[0].orders[1].id
+        sam.send(Server.steward.remove_waiting(bos, "Too thin"))
+      }
+
+      reply
+    })
+  })
+}
+
 // Replies aren't the only way out of the server.
 test "a part's name, its note and a removal's reason are never logged or mailed" with scenarios {
   play(() => {
@@ -156,6 +182,15 @@ test "a part's name, its note and a removal's reason are never logged or mailed"
     }
 
     sam.send(Server.steward.remove_all_orders(id, ann_id, "Unpaid dues"))
+
+    // One waiting order is removed, and the other placed.
+    move(sam, id, [:canceled])
+    for _ in 0..2 {
+      _ = wait_for(ann, id, blanks(1, 9, 9), "Rosebud", "Hush-hush")
+    }
+
+    sam.send(Server.steward.remove_waiting(first_waiting(sam), "Unpaid dues"))
+    _ = sam.send(Server.steward.open_sheet(steel()))
     wait(1m)
     expect since.places_reached("Mild steel") == [:mail("ann@example.com")]
     for secret in ["Rosebud", "Hush-hush", "Unpaid dues"] {

@@ -42,7 +42,7 @@ fn agrees(db: State, key: OrderKey, sheet_id: Str, pieces: [Piece]) -> Bool {
     and pieces.all(piece => not piece.belongs_to(key.0, key.1) or piece.blank == booking.blank)
 }
 
-fn is_removed(db: State, key: OrderKey) -> Bool { db.removals.get(key.1)?.owner == key.0 }
+pub fn is_removed(db: State, key: OrderKey) -> Bool { db.removals.get(key.1)?.owner == key.0 }
 
 // ## Testing it
 

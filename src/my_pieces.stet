@@ -10,7 +10,7 @@ import ./state { Order, State, Waiting }
 pub type Progress = ready | cut | locked | ordered | waiting | collected | removed | canceled
 
 // An order that won't be cut costs nothing. `reason` is why a steward removed it, if one did.
-// One that's waiting has a `limit`, and no sheet.
+// One that's waiting has a `limit`, and one that has never had a place has no sheet.
 pub data OwnOrder {
   id: Text,
   label: Text,
@@ -49,12 +49,13 @@ fn describe_waiting(id: Str, waiting: Waiting) -> OwnOrder {
 
 fn describe(db: State, user: User, id: Str, order: Order) -> OwnOrder {
   sheet = access.sheet_of(db, order)
-  reason = access.removal(db, user, id)?.reason
+  removal = access.removal(db, user, id)
+  (reason, waited_for) = (removal?.reason, removal?.waited_for)
   OwnOrder {
     id,
     label: order.label,
-    sheet_id: order.sheet_id,
-    metal: sheet.terms.metal,
+    sheet_id: if waited_for is none { order.sheet_id } else { none },
+    metal: waited_for else sheet.terms.metal,
     blank: order.blank,
     quantity: order.quantity,
     cost: sheet.cost_of(user.id, id),

@@ -6,7 +6,7 @@ import ./access
 import ./account
 import ./state { database, State }
 
-// `email` is there only if another member with pieces on the sheet has the same name.
+// `email` is there only if another member who is listed with them has the same name.
 pub data Owner { key id: Text, name: Text, email: Text?, is_disabled: Bool }
 
 // This is empty unless the user is a steward. It's apart from `sheets.one`, since a query that
@@ -16,7 +16,10 @@ export query on_sheet(user: User, id: Text) -> List<Owner> {
 }
 
 pub fn shown(db: State, accounts: Members, user: User, sheet_id: Str) -> List<Owner> {
-  ids = access.sheet(db, sheet_id).owners()
+  marked(db, accounts, user, access.sheet(db, sheet_id).owners())
+}
+
+pub fn marked(db: State, accounts: Members, user: User, ids: [Text]) -> List<Owner> {
   names = ids.map(id => unicode.name_key(account.name_of(db, id)))
   ids.filter_map(id => {
     (member, name) = (try access.account(accounts, user, id), account.name_of(db, id))

@@ -35,8 +35,8 @@ pub data Waiting { order: Order, metal: Metal, limit: Price }
 pub type Reason = Text
   where not it.is_blank() and it.char_count() <= 200, "Give a reason, in up to 200 characters."
 
-// Why a steward took an order off its sheet.
-pub data Removal { reason: Reason }
+// Why a steward took an order off its sheet, or off the list for the metal that it `waited_for`.
+pub data Removal { reason: Reason, waited_for: Metal? = none }
 
 // `under_way` has the sheets that aren't finished, by when they were opened.
 pub data SheetIndexes { under_way: store.Index<Moment>, metal: store.Index<Text> }

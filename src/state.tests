@@ -463,3 +463,15 @@ test "it may go on a sheet that's being reopened, but not on one that's locked o
   expect rule_against("sam", anns_sheet(:locked), sheet => sheet = own)
     == "only an open sheet can be changed"
 }
+
+test "only a steward removes someone's waiting order, and its owner keeps it with the reason" {
+  user_id = each("ann", "sam")
+  broken = broken_rule(with_bo_waiting(anns_sheet(:locked)), user_id, db => {
+    db.orders.put(("bo", "bo's"), waiting_rules.order_from(waiting_for("bo"), "1"))
+    db.removals.put("bo's", removal_for("bo"))
+    db.waiting.remove("bo's")
+  })
+
+  expect broken
+    == if user_id == "sam" { none } else { "only a steward says why an order was removed" }
+}

@@ -1,16 +1,18 @@
-// What only a steward may do with a sheet.
+// What only a steward may do with a sheet or a waiting list.
 import calls { Edit, Seen }
-import server/backend { Staff, Tx }
+import server/backend { Staff, Tx, User }
 import server/private_rows { Private }
 import ../share/stages { Pickup, Stage }
 import ../share/terms { Terms }
 import ./access
+import ./demand { Demand }
 import ./ledger
 import ./notices { News }
 import ./sheet { Sheet }
 import ./sheet_rules { pieces_of }
-import ./state { Removal, State }
+import ./state { database, Removal, State }
 import ./waiting_list
+import ./waiting_rules { count_for_metal, order_from, wish_of }
 
 pub type Reason = state.Reason
 
@@ -177,4 +179,24 @@ export mutation set_pickup(
   if was is :waiting and pickup is :ready {
     notices.tell(edit tx, member_id, id, sheet.terms.metal, :ready)
   }
+}
+
+// ## The waiting lists
+
+// This doesn't take `db`, since a query that does can't read the accounts.
+export query waiting_lists(staff: Staff) -> Demand {
+  demand.shown(database.state(), database.members(), User.of_staff(staff))
+}
+
+export query count_waiting(_: Staff, db: State, metal: Text) -> Int { count_for_metal(db, metal) }
+
+// It becomes a removed order like any other, which stays in its owner's list.
+export mutation remove_waiting(_: Staff, edit db: State, edit tx: Tx, id: Text, reason: Reason) {
+  stored = db.waiting.get(id)
+    else fail calls.not_found("That order is no longer waiting. It may have just been placed.")
+  wish = wish_of(stored)
+  db.waiting.remove(id)
+  db.orders.insert((stored.owner, id), order_from(stored, wish.joined_from))
+  db.removals.insert(id, Private(stored.owner, Removal { reason, waited_for: wish.metal }))
+  notices.tell(edit tx, stored.owner, wish.joined_from, wish.metal, :removed)
 }

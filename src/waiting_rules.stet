@@ -6,21 +6,21 @@ import ../share/measures { Price }
 import ../share/placing { Quantity }
 import ../share/shares
 import ../share/terms { Metal }
-import ./ledger { OrderKey, booking_of }
+import ./ledger { OrderKey, booking_of, is_removed }
 import ./sheet { Piece, Sheet, metal_key }
 import ./state { Order, State, Waiting }
 
 pub const most_for_a_member = 10
 pub const most_for_a_metal = 50
 
-// The part of a waiting order that decides where it may go.
-pub data Wish { metal: Metal, blank: Blank, quantity: Quantity, limit: Price }
+// The part of a waiting order that decides where it may go. `joined_from` is a sheet's id.
+pub data Wish { metal: Metal, blank: Blank, quantity: Quantity, limit: Price, joined_from: Text }
 
 // This leaves out the part's name and the note. The rest is private too, so no query may show it.
 pub fn wish_of(stored: Private<Waiting>) -> Wish {
   Waiting { order, metal, limit } =
     stored.read(private_rows.read_as(stored.owner)) else panic("its owner can read it")
-  Wish { metal, blank: order.blank, quantity: order.quantity, limit }
+  Wish { metal, blank: order.blank, quantity: order.quantity, limit, joined_from: order.sheet_id }
 }
 
 // The order that it becomes on that sheet, which has the same owner and is just as private.
@@ -60,15 +60,15 @@ pub fn had_waited(before: State, after: State, piece: Piece) -> Bool {
   has_left(before, after, (piece.owner_id, piece.order_id))
 }
 
-// Unless its owner withdraws it, it becomes just the order that they asked for, on a sheet that
-// suits it. The ledger then sees that all of its pieces are there.
+// Unless its owner withdraws it, it becomes just the order that they asked for, which is either
+// removed with a reason or on a sheet that suits it. The ledger sees that its pieces are all there.
 pub fn leaves_fairly(user_id: Str, before: State, after: State, id: Str) -> Bool {
   stored = before.waiting.get(id) else return true
   if after.waiting.has(id) { return true }
   key: OrderKey = (stored.owner, id)
   (none, some(order)) = (before.orders.get(key), after.orders.get(key)) else return key.0 == user_id
   sheet_id = booking_of(order).sheet_id
-  order == order_from(stored, sheet_id)
-    and after.sheets.get(sheet_id) is some(sheet)
-    and wish_of(stored).suits(sheet)
+  if order != order_from(stored, sheet_id) { return false }
+  is_removed(after, key)
+    or (after.sheets.get(sheet_id) is some(sheet) and wish_of(stored).suits(sheet))
 }
