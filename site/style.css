@@ -91,6 +91,9 @@ h1 .badge { vertical-align: middle }
 .order-form .primary { width: 100% }
 .form-card > small { margin-top: -0.75rem }
 .chosen-space { display: flex; justify-content: space-between; gap: 0.5rem; padding: 0.4rem 0.6rem; border-radius: var(--radius); background: var(--free-soft) }
+.wait-offer { display: grid; gap: 0.6rem; padding: 0.75rem; border-radius: var(--radius); background: var(--secondary) }
+.wait-offer p { margin: 0; font-size: 0.875rem; overflow-wrap: anywhere }
+.wait-offer :is(input, button) { background: var(--card) }
 .verdict p { display: flex; gap: 0.4rem; margin: 0 }
 .verdict svg { flex: none; margin-top: 0.2em }
 

@@ -33,7 +33,7 @@ test "a member sees each of their own orders, how far it has got, and the totals
     tab.reload()
     expect tab.texts(css("tbody tr")).map(row => row.replace(" Mild steel, 2 mm 100 × 100 mm", ""))
       == [
-        "Part 5 6 $0.00 Sheet canceled",
+        "Part 5 6 $0.00 Sheet canceled Wait for room",
         "Part 4 5 $20.00 Collected",
         "Part 3 4 $16.00 Ready to collect",
         "Part 2 3 $12.00 Cut, not ready yet",

@@ -12,7 +12,7 @@ const columns = [
   column("quantity", "Pieces"),
   column("cost", "Cost"),
   column("progress", "Status", cell_class: "wrap"),
-  data_table.actions_column("Actions", width: 110),
+  data_table.actions_column("Actions", width: 130),
 ]
 
 view MyPiecesScreen() at "/my-pieces" in Shell {
@@ -39,13 +39,25 @@ view MyPiecesScreen() at "/my-pieces" in Shell {
         "blank.width" => "{blank_size(order.blank)}"
         "cost" => "{money(order.cost)}"
         "progress" => <Status order={order}/>
-        "actions" => if order.progress is :ordered {
-          <WithdrawButton id={order.id} label={order.label}/>
-        }
+        "actions" => <Action order={order}/>
         else => "{@table.cell_text(order, field)}"
       }
     }
   </DataTable>
+}
+
+view Action(order: OwnOrder) {
+  if order.progress is :ordered | :waiting {
+    <WithdrawButton id={order.id} label={order.label} is_waiting={order.progress is :waiting}/>
+  } else if order.progress is :canceled and order.sheet_id is some(sheet_id) {
+    <a
+      class="button ghost small"
+      aria-label="Wait for room for {order.label}"
+      href="/sheets/{sheet_id}?again={order.id}"
+    >
+      "Wait for room"
+    </a>
+  }
 }
 
 view Totals(orders: [OwnOrder]) {

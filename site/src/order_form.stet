@@ -1,39 +1,80 @@
-// The form in which a member orders pieces, and is told as they type whether there's room.
+// The form in which a member orders pieces, and is told as they type whether there's room. If
+// there isn't, or the sheet isn't open, it offers the waiting list.
 import calls
 import icons { Icon }
 import widgets/toasts
 import ../../share/geometry { Blank, Rect }
-import ../../share/measures { Length, Mm, mm_text }
+import ../../share/measures { Length, Mm, Price, mm_text }
 import ../../share/placing { Quantity, Wanted }
 import ../../share/terms { Note }
 import ../../src/orders { Label }
-import ../../src/sheets { ShownSheet }
+import ../../src/sheets { ShownOrder, ShownSheet }
+import ../../src/waiting { Placed }
 import ./layout { Field }
 import ./sketch { Preview, Sketch }
+import ./wait_offer { PlacedAtOnce, WaitOffer }
 import ./words { money, rect_size }
 
-pub view OrderForm(sheet: ShownSheet, edit sketch: Sketch, preview: Preview) {
+// `again` is an order of the member's own to fill the form in from.
+pub view OrderForm(sheet: ShownSheet, edit sketch: Sketch, preview: Preview, again: ShownOrder?) {
   live decision = calls.deciding_on(sheet.terms.offer())
+  live is_open = sheet.stage is :open
+  live offers_list = not @is_open or (preview is :refused(_) and @sketch.within is none)
+  var typed_label = again?.label else ""
+  var typed_note = again?.note else ""
+  var placed: (Text, Placed)? = none
 
-  fn send(width: Length, height: Length, quantity: Quantity, label: Label, note: Note) {
+  // If a sheet is locked as a member presses Place order, that press mustn't join the list.
+  var asked_to_wait = again is not none
+
+  // The form has a `limit` only while it offers the list.
+  fn send(width: Length, height: Length, quantity: Quantity, label: Label, note: Note, limit: Price?) {
     blank = Blank { width, height, may_turn: @sketch.may_turn }
-    wanted = Wanted { blank, quantity, within: @sketch.within }
-    await Server.orders.place(sheet.id, @decision.seen, wanted, label, note)
-    toasts.show("{label} is on the sheet.", kind: :success)
+    @placed = none
+    if limit is some(most) {
+      found = await Server.waiting.join(sheet.id, @decision.seen, blank, quantity, most, label, note)
+      @placed = found.map(it => (Text(label), copy it))
+      if found is none { toasts.show("{label} is on the waiting list.", kind: :success) }
+    } else {
+      wanted = Wanted { blank, quantity, within: @sketch.within }
+      await Server.orders.place(sheet.id, @decision.seen, wanted, label, note)
+      toasts.show("{label} is on the sheet.", kind: :success)
+    }
   }
+
+  if @placed is some((label, found)) { <PlacedAtOnce label={label} placed={found}/> }
+  if not @is_open and not @asked_to_wait {
+    <div class="card stack">
+      <p>"This sheet takes no more orders, but yours can wait for the next."</p>
+      <button
+        on.click={
+          @asked_to_wait = true
+          Window.focus("order-width")
+        }
+      >
+        "Wait for room"
+      </button>
+    </div>
+    return
+  }
+
+  title = if @is_open { "Order a piece" } else { "Wait for room" }
 
   // allow(unchecked-edit): The fields are tied to the preview, and replace nothing that's saved.
   <form
     class="card order-form"
-    aria-label="Order a piece"
+    aria-label={title}
     on.submit={
       await send(form)
       form.reset()
       @sketch = Sketch {}
+      @typed_label = ""
+      @typed_note = ""
+      @asked_to_wait = false
     }
   >
-    <h2>"Order a piece"</h2>
-    if @sketch.within is some(space) {
+    <h2>{title}</h2>
+    if @is_open and @sketch.within is some(space) {
       <ChosenSpace space={space} on.clear={@sketch.within = none}/>
     }
     <div class="fields">
@@ -57,11 +98,33 @@ pub view OrderForm(sheet: ShownSheet, edit sketch: Sketch, preview: Preview) {
       <Field label="How many" name="quantity" type="number" value={edit @sketch.quantity} required/>
     </div>
     <label><input type="checkbox" checked={edit @sketch.may_turn}/>"It may be turned to fit"</label>
-    <Verdict preview={preview}/>
-    <Field label="What it's for" name="label" autocomplete="off" required/>
-    <Field label="Note to the steward (optional)" name="note" autocomplete="off"/>
+    if @is_open { <Verdict preview={preview}/> }
+    <Field
+      label="What it's for"
+      name="label"
+      value={edit @typed_label}
+      autocomplete="off"
+      required
+    />
+    <Field
+      label="Note to the steward (optional)"
+      name="note"
+      value={edit @typed_note}
+      autocomplete="off"
+    />
     <small class="muted">"Other members see only your name and the size."</small>
-    <button class="primary" disabled={preview is :refused(_)}>"Place order"</button>
+    // This comes first, so that Enter doesn't join the list when an order has no room.
+    if @is_open {
+      <button class="primary" disabled={preview is :refused(_)}>"Place order"</button>
+    }
+    if @offers_list {
+      quote = @sketch.quote(sheet.terms)
+      <WaitOffer
+        metal={sheet.terms.metal}
+        quote={quote}
+        has_focus={again is not none and @typed_label != ""}
+      />
+    }
   </form>
 }
 

@@ -100,14 +100,18 @@ view Size(order: ShownOrder) {
 }
 
 // An order can't be edited, so its id says all that the member saw of it.
-pub view WithdrawButton(id: Str, label: Str) {
+pub view WithdrawButton(id: Str, label: Str, is_waiting: Bool = false) {
   <button
     class="ghost small"
     aria-label="Withdraw {label}"
     on.click={
       is_sure = await dialog.confirm(
         "Withdraw {label}?",
-        detail: "Someone else may then take its place on the sheet.",
+        detail: if is_waiting {
+          "It loses its turn. If it has just been given a place, it comes off that sheet."
+        } else {
+          "Someone else may then take its place on the sheet."
+        },
         accept: "Withdraw it",
         decline: "Keep it",
         is_destructive: true,

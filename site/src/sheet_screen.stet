@@ -1,10 +1,11 @@
 // One sheet: its drawing, the room that's left on it, and its orders.
 import icons { Icon }
-import ../../share/geometry { Rect }
+import ../../share/geometry { Blank, Rect }
 import ../../share/measures { Length, mm_text }
+import ../../share/placing { Quantity }
 import ../../src/account
 import ../../src/owners { Owner }
-import ../../src/sheets { ShownSheet }
+import ../../src/sheets { ShownOrder, ShownSheet }
 import ./claim_meter { ClaimMeter }
 import ./layout { Shell }
 import ./order_form { OrderForm }
@@ -15,16 +16,19 @@ import ./sketch { Preview, Sketch }
 import ./stage_panel { StagePanel }
 import ./words { StageBadge, money, plate_size }
 
-// The query string has the part that the member was looking for room for, if any.
+// The query string has the part that the member was looking for room for, if any, or the id of
+// a canceled order that they'd like to wait with `again`.
 view SheetScreen(
   id: Text,
   width: Length? = none,
   height: Length? = none,
   may_turn: Bool = false,
+  again: Text = "",
 ) at "/sheets/{id}" in Shell {
   live sheet = await Server.sheets.one(id)
   live owners = await Server.owners.on_sheet(id)
   live is_steward = await Server.account.is_steward()
+  live earlier = @sheet.orders.first_where(order => order.id == again and order.is_mine)
 
   <title>{@sheet.terms.metal}</title>
   <header>
@@ -36,16 +40,29 @@ view SheetScreen(
     }
   </header>
   <Workbench
+    key={again}
     sheet={@sheet}
     owners={@owners}
     is_steward={@is_steward}
-    first={Sketch { width, height, may_turn }}
+    first={@earlier.map(sketch_of) else Sketch { width, height, may_turn }}
+    again={@earlier}
   />
   <OrderTable sheet={@sheet} owners={@owners} is_steward={@is_steward}/>
 }
 
+fn sketch_of(order: ShownOrder) -> Sketch {
+  Blank { width, height, may_turn } = order.blank
+  Sketch { width, height, may_turn, quantity: Quantity.of(order.places.size) }
+}
+
 // The form and the drawing share the sketch, so that a piece appears on the sheet as it's typed.
-view Workbench(sheet: ShownSheet, owners: [Owner], is_steward: Bool, first: Sketch) {
+view Workbench(
+  sheet: ShownSheet,
+  owners: [Owner],
+  is_steward: Bool,
+  first: Sketch,
+  again: ShownOrder?,
+) {
   var sketch = first
   live is_open = sheet.stage is :open
   live preview: Preview = if @is_open { @sketch.preview(sheet) } else { :unfinished }
@@ -67,12 +84,10 @@ view Workbench(sheet: ShownSheet, owners: [Owner], is_steward: Bool, first: Sket
         <ClaimMeter sheet={sheet}/>
         <StagePanel sheet={sheet} owners={owners} is_steward={is_steward}/>
       </div>
-      if @is_open {
-        <OrderForm sheet={sheet} sketch={edit @sketch} preview={@preview}/>
-      }
       if sheet.stage is :cut {
         <Pickups sheet={sheet} owners={owners} is_steward={is_steward}/>
       }
+      <OrderForm sheet={sheet} sketch={edit @sketch} preview={@preview} again={again}/>
     </aside>
   </div>
 }

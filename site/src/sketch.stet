@@ -2,9 +2,10 @@
 // but it's only a preview, since the server decides from the layout as it is when the order comes.
 import ../../share/geometry { Blank, Rect }
 import ../../share/measures { Length, Money }
-import ../../share/placing { Quantity, Wanted, find_places }
+import ../../share/placing { Quantity, Wanted, find_places, fits_when_empty }
 import ../../share/refusals
 import ../../share/shares { area_of, cost_of }
+import ../../share/terms { Terms }
 import ../../src/sheets { ShownSheet }
 
 // A number is none while its field is blank, or has something else in it.
@@ -57,4 +58,14 @@ pub fn Sketch.preview(self, sheet: ShownSheet) -> Preview {
   would_fit = not @may_turn and find_places(sheet.terms.plate, taken, wanted).size == quantity
   outcome = if places.is_empty() { "There would be" } else { "They'd all fit" }
   :refused(if would_fit { "{reason} {outcome} if you allowed turning." } else { reason })
+}
+
+// What the order would cost on this sheet if there were room, which is where its limit starts.
+pub type Quote = unfinished | too_large | costs(Money)
+
+pub fn Sketch.quote(self, terms: Terms) -> Quote {
+  (some(width), some(height), some(quantity)) = (@width, @height, @quantity) else return :unfinished
+  blank = Blank { width, height, may_turn: @may_turn }
+  if not fits_when_empty(terms.plate, blank, quantity) { return :too_large }
+  :costs(cost_of(terms, blank.area() * quantity))
 }

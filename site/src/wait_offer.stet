@@ -1,0 +1,45 @@
+// The parts of the order form that offer the waiting list.
+import ../../share/measures { currency, mm_text }
+import ../../share/refusals
+import ../../src/waiting { Placed }
+import ./layout { Field }
+import ./sketch { Quote }
+import ./words { money, plate_size }
+
+// The limit follows the cost until the member types in it.
+pub view WaitOffer(metal: Str, quote: Quote, has_focus: Bool) {
+  <div class="wait-offer">
+    if quote is :too_large {
+      <p class="muted">{refusals.too_large_to_wait}</p>
+    } else {
+      <p>
+        "It can wait for room on any open sheet of {metal}. When its turn comes it's ordered for "
+        "you, and you're mailed. Until then it's free, and only you and the stewards see it."
+      </p>
+      <Field
+        label="The most you'll pay in all ({currency})"
+        name="limit"
+        inputmode="decimal"
+        value={if quote is :costs(cost) { "{cost}" } else { "" }}
+        autofocus={has_focus}
+        autocomplete="off"
+        required
+      />
+      <button>"Join the waiting list"</button>
+    }
+  </div>
+}
+
+// For an order that an open sheet had room for as it joined.
+pub view PlacedAtOnce(label: Str, placed: Placed) {
+  first = placed.places[0]
+
+  <div class="alert success placed" role="status" tabindex="-1" autofocus>
+    <p>
+      "{label} didn't have to wait. It's on a {plate_size(placed.plate)} sheet of {placed.metal}, "
+      "starting {mm_text(first.left)} mm from the left and {mm_text(first.top)} mm from the top, "
+      "for {money(placed.cost)}. "
+      <a href="/sheets/{placed.sheet_id}">"See that sheet"</a>
+    </p>
+  </div>
+}
