@@ -13,6 +13,10 @@ fieldset[name=code] { display: contents }
 
 .account-link { display: flex; align-items: center; gap: 0.5rem; color: inherit; text-decoration: none }
 .account-link .wide-only { max-width: 12rem; overflow: hidden; text-overflow: ellipsis; white-space: nowrap }
+/* On a tablet, a steward's links leave no room for the app's name or their own. */
+@media (40rem <= width < 72rem) {
+  header:has(a[href="/waiting"]) :is(.brand > span, .account-link .wide-only) { position: absolute; clip-path: inset(50%); width: 1px; overflow: hidden; white-space: nowrap }
+}
 .form-card { max-width: 34rem }
 
 /* What people type may have no spaces, as in a link, and mustn't push anything out of view. */
@@ -90,14 +94,17 @@ h1 .badge { vertical-align: middle }
 .order-form > * { margin-block: 0 }
 .order-form .primary { width: 100% }
 .form-card > small { margin-top: -0.75rem }
+.waiting-count { min-height: 1lh; margin-block: -0.5rem 0; font-size: 0.875rem; color: var(--muted-foreground) }
+.waiting-count strong { color: var(--foreground) }
 .chosen-space { display: flex; justify-content: space-between; gap: 0.5rem; padding: 0.4rem 0.6rem; border-radius: var(--radius); background: var(--free-soft) }
 .wait-offer { display: grid; gap: 0.6rem; padding: 0.75rem; border-radius: var(--radius); background: var(--secondary) }
 .wait-offer p { margin: 0; font-size: 0.875rem; overflow-wrap: anywhere }
-.wait-offer :is(input, button) { background: var(--card) }
+.wait-offer input { background: var(--card) }
 .verdict p { display: flex; gap: 0.4rem; margin: 0 }
 .verdict svg { flex: none; margin-top: 0.2em }
 
 /* Tables */
+.waiting-list > header { display: flex; flex-wrap: wrap; justify-content: space-between; align-items: center; gap: 0.5rem 1rem; margin-bottom: 0.75rem }
 .stats { margin-bottom: 1.5rem }
 td .aside { display: block; color: var(--muted-foreground) }
 

@@ -5,8 +5,9 @@ import server/scenarios { TestClient, anonymous, checkpoint }
 import ../share/placing { blanks }
 import ../share/terms { Terms }
 import ./account { mailed_code, signed_in }
-import ./fixtures { move, newest_order, order, sam_and_plain_sheet, steel }
+import ./fixtures { move, newest_order, order, sam_and_plain_sheet, steel, wait_for }
 import ./main { play }
+import ./order_form { fill_in }
 import ./orders
 import ./people { invited_as }
 import ./reset
@@ -55,14 +56,34 @@ test "with the longest text in every field, each screen fits a phone, a desk and
       sam.send(Server.steward.remove_order(id, newest_order(sam, id), word.repeat(20)))
     }
 
+    _ = wait_for(sam, ids[0], blanks(1, 1000, 500), label, note, limit: 100_000)
     move(sam, ids[1], [:locked, :cut])
     move(sam, ids[2], [:canceled])
     (open, cut) = ("/sheets/{ids[0]}", "/sheets/{ids[1]}")
     tab = sam.open_tab("/")
-    for address in ["/", "/my-pieces", "/past", "/people", open, cut, "{cut}/cut-list"] {
+    for address in [
+      "/",
+      "/my-pieces",
+      "/past",
+      "/people",
+      "/waiting",
+      open,
+      cut,
+      "{cut}/cut-list",
+    ] {
       tab.visit(address)
       expect_fits_everywhere(tab)
     }
+
+    // This order waits from the canceled sheet, and goes at once to the open one.
+    tab.visit("/sheets/{ids[2]}")
+    tab.click("Wait for room")
+    fill_in(tab, "100", "100")
+    tab.type("What it's for", label)
+    expect_fits_everywhere(tab)
+    tab.click("Join the waiting list")
+    expect tab.count(css(".placed")) == 1
+    expect_fits_everywhere(tab)
   })
 }
 

@@ -131,7 +131,7 @@ test "a canceled order is offered from My pieces, with every field filled in" {
     move(sam, id, [:canceled])
     tab = ann.open_tab("/my-pieces")
     tab.click("Wait for room for Rails")
-    expect tab.value(limit) == "48.04" and tab.is_focused(limit) and still_waiting(ann).is_empty()
+    expect tab.value(limit) == "48.04" and still_waiting(ann).is_empty()
     tab.click(join)
     [it] = sam.send(Server.steward.waiting_lists()).lists[0].orders else panic("there's one")
     expect (it.blank, it.quantity) == (blanks(2, 100, 600.5, may_turn: true).blank, 2)

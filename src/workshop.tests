@@ -5,7 +5,7 @@ import ../share/geometry { Plate }
 import ../share/placing { blanks }
 import ../share/terms { Terms }
 import ./account { mailed_code, signed_in }
-import ./fixtures { move, order }
+import ./fixtures { move, order, wait_for }
 import ./main { play }
 import ./people
 import ./reset
@@ -40,6 +40,9 @@ pub fn busy_workshop() -> Workshop {
   order(lars, filling, blanks(4, 120, 90, may_turn: true), "Caster plates")
   order(sam, filling, blanks(1, 280, 900, may_turn: true), "Bench shelf")
   order(priya, filling, blanks(3, 160, 160), "Gussets")
+  _ = wait_for(priya, filling, blanks(2, 900, 450), "Tool chest", "Any time before spring.")
+  _ = wait_for(lars, filling, blanks(1, 1200, 600, may_turn: true), "Welding table", limit: 50)
+  _ = wait_for(jo, done, blanks(4, 100, 100), "Coasters")
   Workshop { steward: sam, member: priya, filling, done }
 }
 
@@ -52,6 +55,19 @@ fn person(name: Str, role: Role = :member) -> TestClient {
 
 fn open(sam: TestClient, terms: Terms) -> Text { sam.send(Server.steward.open_sheet(terms)) }
 
+test "a steward's links fit the bar at every width" with scenarios, test_tabs {
+  set_time_limit(2m)
+  play(() => {
+    tab = person("Samantha Okafor-Whitlock", :steward).open_tab("/")
+    for width in [390, 640, 700, 768, 800, 1024, 1152, 1280] {
+      tab.resize(width, 800)
+      expect not tab.overflows_horizontally(css(".shell nav"))
+      expect not tab.bounding_box("People").overlaps(tab.bounding_box("Your account"))
+      expect tab.bounding_box(css(".brand")).height < 40.0
+    }
+  })
+}
+
 test "no screen is wider than a phone" with scenarios, test_tabs {
   set_time_limit(3m)
   play(() => {
@@ -63,6 +79,7 @@ test "no screen is wider than a phone" with scenarios, test_tabs {
       "/",
       "/my-pieces",
       "/past",
+      "/waiting",
       filling,
       "{filling}/edit",
       done,

@@ -11,6 +11,7 @@ import ./people_screen
 import ./reset_screens
 import ./sheet_screen
 import ./terms_screens
+import ./waiting_screen
 import ./welcome { Welcome }
 
 const config = site.Config {}

@@ -37,7 +37,7 @@ pub view Shell(children: view()) in Layout {
 
   <div class="shell">
     <header>
-      <a class="brand" href="/"><Icon name={icons.layout_dashboard}/>"Room on the Steel Sheet"</a>
+      <a class="brand" href="/"><Icon name={icons.layout_dashboard}/><span>"Room on the Steel Sheet"</span></a>
       <nav>
         <a href="/" aria-current={if @section == "sheets" { "page" }}>
           <Icon name={icons.layers}/>
@@ -52,6 +52,10 @@ pub view Shell(children: view()) in Layout {
           "Past sheets"
         </a>
         if @is_steward {
+          <a href="/waiting" aria-current={if @section == "waiting" { "page" }}>
+            <Icon name={icons.hourglass}/>
+            "Waiting"
+          </a>
           <a href="/people" aria-current={if @section == "people" { "page" }}>
             <Icon name={icons.users}/>
             "People"

@@ -81,7 +81,7 @@ view Total(title: Str, orders: [OwnOrder], among: [Progress]) {
 view Status(order: OwnOrder) {
   match order.progress {
     :ordered => <span class="badge">"Ordered"</span>
-    :waiting => <span class="badge hue-2">"Waiting for room"</span>
+    :waiting => <span class="badge hue-4">"Waiting for room"</span>
     :locked => <span class="badge warning">"Waiting to be cut"</span>
     :cut => <span class="badge hue-1">"Cut, not ready yet"</span>
     :ready => <span class="badge success">"Ready to collect"</span>

@@ -28,13 +28,23 @@ pub view OrderForm(sheet: ShownSheet, edit sketch: Sketch, preview: Preview, aga
   var asked_to_wait = again is not none
 
   // The form has a `limit` only while it offers the list.
-  fn send(width: Length, height: Length, quantity: Quantity, label: Label, note: Note, limit: Price?) {
+  fn send(
+    width: Length,
+    height: Length,
+    quantity: Quantity,
+    label: Label,
+    note: Note,
+    limit: Price?,
+  ) {
     blank = Blank { width, height, may_turn: @sketch.may_turn }
     @placed = none
     if limit is some(most) {
-      found = await Server.waiting.join(sheet.id, @decision.seen, blank, quantity, most, label, note)
+      found =
+        await Server.waiting.join(sheet.id, @decision.seen, blank, quantity, most, label, note)
       @placed = found.map(it => (Text(label), copy it))
-      if found is none { toasts.show("{label} is on the waiting list.", kind: :success) }
+      if found is none {
+        toasts.show("{label} is on the waiting list.", kind: :success)
+      }
     } else {
       wanted = Wanted { blank, quantity, within: @sketch.within }
       await Server.orders.place(sheet.id, @decision.seen, wanted, label, note)
@@ -46,14 +56,7 @@ pub view OrderForm(sheet: ShownSheet, edit sketch: Sketch, preview: Preview, aga
   if not @is_open and not @asked_to_wait {
     <div class="card stack">
       <p>"This sheet takes no more orders, but yours can wait for the next."</p>
-      <button
-        on.click={
-          @asked_to_wait = true
-          Window.focus("order-width")
-        }
-      >
-        "Wait for room"
-      </button>
+      <button on.click={@asked_to_wait = true}>"Wait for room"</button>
     </div>
     return
   }
@@ -85,6 +88,7 @@ pub view OrderForm(sheet: ShownSheet, edit sketch: Sketch, preview: Preview, aga
         inputmode="decimal"
         placeholder={up_to(@sketch.within?.width())}
         value={edit @sketch.width}
+        autofocus={@asked_to_wait}
         required
       />
       <Field
@@ -112,18 +116,13 @@ pub view OrderForm(sheet: ShownSheet, edit sketch: Sketch, preview: Preview, aga
       value={edit @typed_note}
       autocomplete="off"
     />
-    <small class="muted">"Other members see only your name and the size."</small>
+    if not @offers_list { <small class="muted">"Other members see only your name and the size."</small> }
     // This comes first, so that Enter doesn't join the list when an order has no room.
     if @is_open {
       <button class="primary" disabled={preview is :refused(_)}>"Place order"</button>
     }
     if @offers_list {
-      quote = @sketch.quote(sheet.terms)
-      <WaitOffer
-        metal={sheet.terms.metal}
-        quote={quote}
-        has_focus={again is not none and @typed_label != ""}
-      />
+      <WaitOffer metal={sheet.terms.metal} quote={@sketch.quote(sheet.terms)}/>
     }
   </form>
 }

@@ -14,10 +14,22 @@ import ./words { money }
 
 view NewSheetScreen() at "/new-sheet" in Shell {
   live is_steward = await Server.account.is_steward()
-  var draft = Draft<Terms>.blank()
+
+  <NewSheetForm is_steward={@is_steward} like={none}/>
+}
+
+view AnotherSheetScreen(id: Text) at "/sheets/{id}/another" in Shell {
+  live is_steward = await Server.account.is_steward()
+  live sheet = await Server.sheets.one(id)
+
+  <NewSheetForm key={id} is_steward={@is_steward} like={@sheet.terms}/>
+}
+
+view NewSheetForm(is_steward: Bool, like: Terms?) {
+  var draft = Draft<Terms>.blank().preset((edit new) => if like is some(terms) { new.set(terms) })
 
   <title>"Open a sheet"</title>
-  if not @is_steward {
+  if not is_steward {
     <h1>"Only a steward can open a sheet."</h1>
     return
   }
@@ -102,6 +114,7 @@ view TermsFields(edit terms: Draft<Terms>, has_orders: Bool) {
     readonly={has_orders}
     required
   />
+  if @terms.metal.value() is some(metal) { <WaitingCount metal={metal}/> }
   <div class="fields">
     <Field
       label="Width (mm)"
@@ -136,4 +149,20 @@ view TermsFields(edit terms: Draft<Terms>, has_orders: Bool) {
     "Each order costs its share of the area. You can lock the sheet once the share needed is claimed."
   </small>
   <label>"Note to members (optional)" <textarea value={edit @terms.note}></textarea></label>
+}
+
+view WaitingCount(metal: Text) {
+  live count = Server.steward.count_waiting(metal)
+
+  <p class="waiting-count" role="status">
+    match @count {
+      none => {}
+      some(0) => "No orders are waiting for this metal."
+      some(number) => {
+        <strong>"{number.with_noun("order is", "orders are")} waiting for this metal."</strong>
+        " Any that fit within their limits are placed at once, and placing one fixes this sheet's "
+        "metal, size and gap."
+      }
+    }
+  </p>
 }

@@ -7,7 +7,7 @@ import ./sketch { Quote }
 import ./words { money, plate_size }
 
 // The limit follows the cost until the member types in it.
-pub view WaitOffer(metal: Str, quote: Quote, has_focus: Bool) {
+pub view WaitOffer(metal: Str, quote: Quote) {
   <div class="wait-offer">
     if quote is :too_large {
       <p class="muted">{refusals.too_large_to_wait}</p>
@@ -21,11 +21,10 @@ pub view WaitOffer(metal: Str, quote: Quote, has_focus: Bool) {
         name="limit"
         inputmode="decimal"
         value={if quote is :costs(cost) { "{cost}" } else { "" }}
-        autofocus={has_focus}
         autocomplete="off"
         required
       />
-      <button>"Join the waiting list"</button>
+      <button class="primary">"Join the waiting list"</button>
     }
   </div>
 }
