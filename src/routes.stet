@@ -25,13 +25,19 @@ pub fn config() -> http.Config {
 pub fn add(edit router: backend.Router) {
   account.add_routes(edit router)
   my_pieces.add_routes(edit router)
-  orders.add_routes(edit router)
   owners.add_routes(edit router)
   people.add_routes(edit router)
   reset.add_routes(edit router)
   sheets.add_routes(edit router)
-  steward.add_routes(edit router)
-  waiting.add_routes(edit router)
+
+  // Going through a full waiting list can take more than the usual 10 s of computing, if a sheet's
+  // pieces have been scattered on purpose. That mustn't stop its orders from being taken off.
+  router.with(http.Options { time_limit: 120s }, group => {
+    orders.add_routes(edit group)
+    steward.add_routes(edit group)
+    waiting.add_routes(edit group)
+  })
+
   backend.add_sign_out(edit router, database)
   router.background(() => account_mail.send_codes(database))
   router.background(() => account_mail.send_links(database))

@@ -1,20 +1,21 @@
 # What the scripts share: the built server, and the layouts that are slowest to place on, which have
 # all their pieces in one deep row.
-import contextlib, http.cookiejar, json, os, random, subprocess, time, urllib.request, uuid
+import contextlib, http.cookiejar, json, os, random, re, subprocess, tempfile, time, urllib.request, uuid
 
 URL = os.environ["URL"]
 cookies = http.cookiejar.CookieJar()
 opener = urllib.request.build_opener(urllib.request.HTTPCookieProcessor(cookies))
+log = tempfile.NamedTemporaryFile("a")
 slowest = 0.0
 
 
-def call(name, **arguments):
+def call(name, /, **arguments):
     global slowest
     headers = {"content-type": "application/json", "origin": URL, "idempotency-key": str(uuid.uuid4())}
     request = urllib.request.Request(f"{URL}/_calls/{name}", json.dumps(arguments).encode(), headers)
     began = time.monotonic()
     try:
-        with opener.open(request, timeout=30) as reply:
+        with opener.open(request, timeout=120) as reply:
             return json.loads(reply.read() or "null")
     finally:
         slowest = max(slowest, time.monotonic() - began)
@@ -81,14 +82,32 @@ def sheet_with(orders):
     return sheet_id
 
 
+def sign_in(name):
+    call("account/sign_in", email=f"{name}@example.com", password="a-long-password")
+
+
+# The admin invites them, and they take the code from their mail, which the server logs.
+def add_member(name):
+    began = os.path.getsize(log.name)
+    call("people/invite", name=name, email=f"{name}@example.com", role="member")
+    for _ in range(300):
+        with open(log.name) as lines:
+            lines.seek(began)
+            if link := re.search(r"/reset\S*#([\w.~-]+)", lines.read()):
+                call("reset/set_password", code=link[1], password="a-long-password")
+                return sign_in("admin")
+        time.sleep(0.1)
+    raise SystemExit("no invitation was mailed")
+
+
 # Runs the server, and signs in as its admin.
 @contextlib.contextmanager
 def serving():
     settings = {"ADMIN_EMAIL": "admin@example.com", "ADMIN_PASSWORD": "a-long-password", "SMTP": "log"}
-    server = subprocess.Popen([os.environ["PROGRAM"]], env={**os.environ, **settings}, stderr=subprocess.DEVNULL)
+    server = subprocess.Popen([os.environ["PROGRAM"]], env={**os.environ, **settings}, stderr=log)
     try:
         wait_for_server()
-        call("account/sign_in", email=settings["ADMIN_EMAIL"], password=settings["ADMIN_PASSWORD"])
+        sign_in("admin")
         yield
     finally:
         server.terminate()
