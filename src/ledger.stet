@@ -131,6 +131,13 @@ pub proof fn an_order_adds_its_pieces(before: State, after: State, key: OrderKey
   }
 }
 
+pub proof fn a_piece_has_an_order(db: State, sheet_id: Text, piece: Piece) {
+  require is_balanced(db) and pieces_of(db.sheets.row(sheet_id)).has(piece)
+  claim db.orders.has((piece.owner_id, piece.order_id))
+
+  prove agrees(db, (piece.owner_id, piece.order_id), sheet_id, pieces_of(db.sheets.row(sheet_id)))
+}
+
 pub proof fn a_members_orders_go_with_their_pieces(
   before: State,
   after: State,

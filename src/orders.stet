@@ -12,6 +12,7 @@ import ./ledger
 import ./sheet { NoRoom, Sheet }
 import ./state { Order, State }
 import ./waiting_list
+import ./waiting_rules
 
 pub type Label = state.Label
 
@@ -35,6 +36,7 @@ export mutation place(
     db.sheets.row(sheet_id) is some(now)
       and now.places() == was.places() + was.places_for(wanted)
       and every piece in now.pieces[was.pieces.size..] { piece.blank == wanted.blank }
+      and (now.is_safe_to_cut() or not was.is_safe_to_cut())
   }
 
   claim if succeeds and ledger.is_balanced(old db) { ledger.is_balanced(db) }
@@ -69,6 +71,16 @@ fn lack_of_room(wanted: Wanted, fitting: Int) -> Text {
 // The other pieces stay where they are, and those who are waiting get the first chance at the room.
 // A waiting order keeps its id when it's placed, so this finds it either way.
 export mutation withdraw(user: User, edit db: State, edit tx: Tx, id: Text) {
+  // It's only ever the order that's named that leaves a list without getting a place.
+  claim if succeeds {
+    every other: Text {
+      waiting_rules.leaves_fairly(user.id, old db, db, other)
+        and if other != id and (old db).waiting.row(other) is some(stored) {
+          db.waiting.has(other) or db.orders.has((stored.owner, other))
+        }
+    }
+  }
+
   if access.is_own_waiting(db, user, id) {
     db.waiting.remove(id)
     return
@@ -83,7 +95,11 @@ export mutation withdraw(user: User, edit db: State, edit tx: Tx, id: Text) {
   sheet.remove_order(user.id, id)
   db.sheets.put(order.sheet_id, sheet)
   db.orders.remove((user.id, id))
+  spec emptied = db
+  prove if ledger.is_balanced(old db) { ledger.is_balanced(db) }
   waiting_list.go_through(edit db, edit tx, order.sheet_id)
+  proof waiting_list.refilling_joins_no_rows(old db, emptied, db, order.sheet_id)
+  proof waiting_list.refilling_loses_no_order(old db, emptied, db, order.sheet_id)
 }
 
 // ## Which orders are accepted

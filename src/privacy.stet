@@ -7,7 +7,7 @@ import ./my_pieces { OwnOrder }
 import ./owners { Owner }
 import ./roles { Role }
 import ./sheets { PastSheet, ShownSheet }
-import ./state { Order, Reason, Removal, State }
+import ./state { Order, Reason, Removal, State, Waiting }
 
 // Each query about sheets or orders. Add a case for a new one.
 pub type Query = current_sheets | past_sheets | one_sheet(id: Text) | owners(id: Text) | own_orders
@@ -74,6 +74,24 @@ pub fn a_name_or_note_changes_no_sheet(
   if may_know(user, owner_id) or query is :own_orders { return proof_only(true) }
   before = outcome(() => reply_to(db, accounts, user, query))
   db.orders.put(key, Private(owner_id, other))
+  after = outcome(() => reply_to(db, accounts, user, query))
+  proof_only(identical(before, after))
+}
+
+// So nobody else can tell that it's there. This leaves out a member's own list for the same reason.
+pub fn a_waiting_order_changes_no_sheet(
+  edit db: State,
+  accounts: Members,
+  user: User,
+  query: Query,
+  id: Text,
+  stored: Private<Waiting>,
+) -> ProofOnly<Bool> fails nothing {
+  claim result
+
+  if query is :own_orders { return proof_only(true) }
+  before = outcome(() => reply_to(db, accounts, user, query))
+  db.waiting.put(id, stored)
   after = outcome(() => reply_to(db, accounts, user, query))
   proof_only(identical(before, after))
 }

@@ -1,6 +1,7 @@
 // How one change may take a sheet from `before` to `after`. `State.rules` applies these to every
 // change. A sheet is none before it's opened, and would be none after it was deleted.
 // `waited` says whether this change took a piece's order off a waiting list.
+import ../share/geometry { Rect }
 import ../share/rows { keeps_rows_apart }
 import ./sheet { Piece, Sheet }
 
@@ -16,8 +17,11 @@ pub fn displaces_nothing(before: Sheet?, after: Sheet?, waited: fn(Piece) -> Boo
 // A row goes when its pieces do, so this is about the rows of those that stay.
 pub fn joins_no_rows(before: Sheet?, after: Sheet?) -> Bool {
   (some(was), some(now)) = (before, after) else return true
-  staying = was.pieces.filter(piece => now.pieces.has(piece)).map(piece => piece.place)
-  keeps_rows_apart(staying, now.places(), was.terms.plate.gap)
+  keeps_rows_apart(staying_places(was, now), now.places(), was.terms.plate.gap)
+}
+
+fn staying_places(was: Sheet, now: Sheet) -> List<Rect> {
+  was.pieces.filter(piece => now.pieces.has(piece)).map(piece => piece.place)
 }
 
 pub fn removes_only_for(user_id: Str, before: Sheet?, after: Sheet?) -> Bool {
@@ -105,4 +109,19 @@ pub proof fn one_number_means_one_layout(history: [Sheet]) {
   claim if last.layout == first.layout { last.pieces == first.pieces and is_number_taken(last) }
 
   if history.size > 1 { one_number_means_one_layout(history[..history.size - 1]) }
+}
+
+// `kept` has just the pieces that stay.
+pub proof fn only_staying_rows_count(was: Sheet, kept: Sheet, now: Sheet) {
+  spec staying = staying_places(was, now)
+
+  require every piece in kept.pieces { was.pieces.has(piece) }
+  require every piece in was.pieces { now.pieces.has(piece) == kept.pieces.has(piece) }
+  require keeps_rows_apart(kept.places(), now.places(), was.terms.plate.gap)
+
+  claim joins_no_rows(was, now)
+
+  prove every place in staying { kept.places().has(place) }
+  prove every piece in kept.pieces { staying.has(piece.place) }
+  prove every place in kept.places() { staying.has(place) }
 }

@@ -118,8 +118,12 @@ pub State is saved_state.Stored {
     proved require kept_pieces
 
     rows = sheets.all_changes(before.sheets, (_, was, now) => joins_no_rows(was, now))
-    kept_rows = tx.keeps_rule("a piece never spans two rows", rows)
-    proved require kept_rows
+    tx.guard_rule("a piece never spans two rows", rows)
+
+    // It's the ledger that says that no piece which was on the sheet is also a waiting order's.
+    if not tx.skips_proof {
+      proved require if ledger.is_balanced(before) { rows }
+    }
 
     owners = sheets.all_changes(before.sheets, (_, was, now) => {
       adds_only_for(tx.user_id, was, now, piece => had_waited(before, after, piece))

@@ -9,10 +9,10 @@ import ./demand { Demand }
 import ./ledger
 import ./notices { News }
 import ./sheet { Sheet }
-import ./sheet_rules { pieces_of }
+import ./sheet_rules { joins_no_rows, pieces_of }
 import ./state { database, Removal, State }
 import ./waiting_list
-import ./waiting_rules { count_for_metal, order_from, wish_of }
+import ./waiting_rules { count_for_metal, had_waited, order_from, wish_of }
 
 pub type Reason = state.Reason
 
@@ -62,7 +62,12 @@ export mutation remove_order(
   db.sheets.put(sheet_id, sheet)
   db.removals.insert(order_id, Private(owner_id, Removal { reason }))
   notices.tell(edit tx, owner_id, sheet_id, sheet.terms.metal, :removed)
+  prove sheet.is_safe_to_cut() or (old db).sheets.row(sheet_id)?.is_safe_to_cut() == false
+  spec emptied = db
+  prove if ledger.is_balanced(old db) { ledger.is_balanced(db) }
   waiting_list.go_through(edit db, edit tx, sheet_id)
+  proof waiting_list.refilling_joins_no_rows(old db, emptied, db, sheet_id)
+  proof waiting_list.refilling_loses_no_order(old db, emptied, db, sheet_id)
 }
 
 // Removes every order that the member has on the sheet by now, and mails them once.
@@ -79,16 +84,20 @@ export mutation remove_all_orders(
   claim succeeds == (is_open and had.any(piece => piece.owner_id == member_id))
   claim if fails { identical(db, old db) }
 
-  // All of their pieces go, and every other piece stays, here and on the other sheets.
+  // All of their pieces go, and every other piece stays, here and on the other sheets. Only orders
+  // that were waiting come on.
+  spec kept = had.filter(piece => piece.owner_id != member_id)
   claim if succeeds and (old db).sheets.row(sheet_id) is some(was) {
     db.sheets.row(sheet_id) is some(now)
-      and now.pieces == had.filter(piece => piece.owner_id != member_id)
+      and kept.size <= now.pieces.size
+      and now.pieces[..kept.size] == kept
+      and every piece in now.pieces[kept.size..] { had_waited(old db, db, piece) }
       and (now.terms, now.stage, now.pickups) == (was.terms, was.stage, was.pickups)
       and now.revision > was.revision
       and now.layout == was.layout + if was.is_reopened { 1 } else { 0 }
       and (now.is_safe_to_cut() or not was.is_safe_to_cut())
       and db.sheets.differs_only_at((old db).sheets, sheet_id)
-      and identical(db.orders, (old db).orders)
+      and waiting_list.moves_only_waiting(old db, db, sheet_id, was)
   }
 
   // Just those orders are given the reason.
@@ -103,7 +112,10 @@ export mutation remove_all_orders(
     }
   }
 
-  claim if succeeds and ledger.is_balanced(old db) { ledger.is_balanced(db) }
+  claim if succeeds and ledger.is_balanced(old db) {
+    ledger.is_balanced(db) and joins_no_rows((old db).sheets.row(sheet_id), db.sheets.row(sheet_id))
+  }
+
   claim notices.tell.calls.size == if succeeds { 1 } else { 0 }
 
   var sheet = access.sheet(db, sheet_id)
@@ -120,7 +132,11 @@ export mutation remove_all_orders(
   proof ledger.a_members_orders_go_with_their_pieces(old db, db, member_id, sheet_id)
   news: News = if order_ids.size == 1 { :removed } else { :all_removed }
   notices.tell(edit tx, member_id, sheet_id, sheet.terms.metal, news)
+  prove sheet.is_safe_to_cut() or (old db).sheets.row(sheet_id)?.is_safe_to_cut() == false
+  spec emptied = db
+  prove if ledger.is_balanced(old db) { ledger.is_balanced(db) }
   waiting_list.go_through(edit db, edit tx, sheet_id)
+  proof waiting_list.refilling_joins_no_rows(old db, emptied, db, sheet_id)
 }
 
 // Locks, reopens, cuts or cancels a sheet, if it's still at the revision that the steward saw.

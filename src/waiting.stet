@@ -40,12 +40,16 @@ export mutation join(
   order = Order { sheet_id, blank, quantity, label, note }
   stored = Private(user.id, Waiting { order, metal: terms.metal, limit })
   for other_id in access.sheets_of(db, terms.metal) {
+    invariant identical(db, old db)
+
     if waiting_list.try_on(edit db, other_id, id, stored) {
       return describe(db, other_id, user.id, id)
     }
   }
 
   db.waiting.insert(id, stored)
+  prove count_for_member(db, user.id) <= most_for_a_member
+  prove count_for_metal(db, terms.metal) <= most_for_a_metal
   none
 }
 

@@ -7,7 +7,7 @@ import ../share/placing { Quantity }
 import ../share/shares
 import ../share/terms { Metal }
 import ./ledger { OrderKey, booking_of, is_removed }
-import ./sheet { Piece, Sheet, metal_key }
+import ./sheet { Piece, Sheet, metal_key, ordered_area }
 import ./state { Order, State, Waiting }
 
 pub const most_for_a_member = 10
@@ -71,4 +71,23 @@ pub fn leaves_fairly(user_id: Str, before: State, after: State, id: Str) -> Bool
   if order != order_from(stored, sheet_id) { return false }
   is_removed(after, key)
     or (after.sheets.get(sheet_id) is some(sheet) and wish_of(stored).suits(sheet))
+}
+
+// `suits` goes by the size that was asked for. This is about what its owner is then charged.
+pub proof fn it_costs_no_more_than_its_limit(sheet: Sheet, key: OrderKey, wish: Wish) {
+  spec theirs = sheet.pieces.filter(piece => piece.belongs_to(key.0, key.1))
+
+  require wish.suits(sheet) and sheet.is_safe_to_cut()
+  require theirs.size == wish.quantity and every piece in theirs { piece.blank == wish.blank }
+
+  claim sheet.cost_of(key.0, key.1) <= wish.limit
+
+  areas_add_up(theirs, wish.blank)
+}
+
+proof fn areas_add_up(pieces: [Piece], blank: Blank) {
+  require every piece in pieces { piece.blank == blank }
+  claim ordered_area(pieces) == blank.area() * pieces.size
+
+  if pieces.size > 0 { areas_add_up(pieces[..pieces.size - 1], blank) }
 }

@@ -37,7 +37,9 @@ pub view Shell(children: view()) in Layout {
 
   <div class="shell">
     <header>
-      <a class="brand" href="/"><Icon name={icons.layout_dashboard}/><span>"Room on the Steel Sheet"</span></a>
+      <a class="brand" href="/">
+        <Icon name={icons.layout_dashboard}/><span>"Room on the Steel Sheet"</span>
+      </a>
       <nav>
         <a href="/" aria-current={if @section == "sheets" { "page" }}>
           <Icon name={icons.layers}/>

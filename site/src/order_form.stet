@@ -116,7 +116,9 @@ pub view OrderForm(sheet: ShownSheet, edit sketch: Sketch, preview: Preview, aga
       value={edit @typed_note}
       autocomplete="off"
     />
-    if not @offers_list { <small class="muted">"Other members see only your name and the size."</small> }
+    if not @offers_list {
+      <small class="muted">"Other members see only your name and the size."</small>
+    }
     // This comes first, so that Enter doesn't join the list when an order has no room.
     if @is_open {
       <button class="primary" disabled={preview is :refused(_)}>"Place order"</button>
