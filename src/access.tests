@@ -213,9 +213,9 @@ fn set_up_users(name: Str) -> Customer {
   ((clerk, _), (leaver, leaver_id)) =
     (invited("clerk-{name}", :steward), invited("left-{name}", :steward))
   sheet_id = admin.send(Server.steward.open_sheet(steel()))
+  _ = wait_for(user, sheet_id, blanks(1, 1000, 500), limit: 0)
   for member in [copy user, copy leaver] { member.send(ordering(sheet_id, blanks(1, 100, 100))) }
   user.send(ordering(sheet_id, Wanted { ..blanks(1, 100, 100), within: rect(0, 0, 1000, 500) }))
-  _ = wait_for(user, sheet_id, blanks(1, 1000, 500), limit: 0)
   Customer {
     people: [user],
     staff: [copy admin, copy clerk],  // They may see every user's data.
