@@ -1,10 +1,10 @@
 # Notes
 
 ## Open questions
-The spec is silent on these. Each says what the app does today, and what it could do instead.
+Each says what the app does today, and what it could do instead.
 
-1. **Should a disabled member's waiting orders count toward a metal's 50?** Today they do, since they keep their turn, so they can keep others off a full list until a steward removes them. They could be left out, as they are from the share on the Waiting screen.
-2. **Should a member's waiting order take the room that a steward has just cleared of their other orders?** Today it may, at once, like anyone's. A steward who wants them off the sheet has to remove their waiting orders first. "Remove all" could warn of that.
+1. **Should a steward be able to raise the cutting fee on orders that are already there?** The ticket lets them edit it while the sheet is open, but members have never paid more than they were told, and a waiting order no more than its limit. So today a rise that would make any order there cost more is refused. A sheet that already has orders, such as the trial sheet, can only get a fee if its price comes down by enough to cover that for each of them. It could instead be allowed with a mail to each member, or apply only to later orders.
+2. **Should a steward be asked before the fee goes down, as they are for the price?** Today they aren't, since other edits don't ask, though while there are orders it can't simply be put back. The form says so.
 
 ## Rules that always hold
 ### Who may see and do what
@@ -34,8 +34,14 @@ The spec is silent on these. Each says what the app does today, and what it coul
 ### Waiting for room
 - Nothing joins a waiting list by itself, and a waiting order is never edited. It costs nothing, and counts toward no sheet.
 - A waiting order is never lost. It leaves the list only if it's placed, its owner withdraws it, or a steward removes it with a reason.
-- It's placed at most once, whole, on an open sheet of its metal, for no more than its limit, and never while its owner is disabled. It's then an order like any other, and never returns to the list.
+- It's placed at most once, whole, on an open sheet of its metal, for no more than its limit, fee included, and never while its owner is disabled. It's then an order like any other, and never returns to the list.
 - Freed room, or a new sheet, never goes to a later order while an earlier waiting one could have been placed there in its turn. That holds through a crash too.
+
+### What an order costs
+- Every screen that gives an order's cost gives the same amount, with its sheet's cutting fee counted once for each piece.
+- The fee never counts toward a sheet's claimed share, and on a sheet with no fee an order costs just its share of the price.
+- An order that's removed, waiting or on a canceled sheet costs nothing, and has no fee.
+- No edit to a sheet makes an order that's on it cost more.
 
 ### From open to ready
 - While a sheet has an order, its metal, size and cutting gap stay as they are, and its price can only go down.
@@ -50,7 +56,9 @@ The spec is silent on these. Each says what the app does today, and what it coul
 - A disabled member's orders stay, and still count. Stewards see "Disabled" by their name among a sheet's orders and in the hand-out list.
 - Two members may have the same name. Where two with pieces on one sheet do, ignoring case and any spaces at the ends, stewards see each one's email address with the name: among the orders, in the cut list, in the hand-out list, and when asked about a removal or a lock.
 - Lengths are in millimeters, to a tenth, and money is in US dollars.
-- An order costs its share of the sheet's area, rounded down to a cent. The makerspace pays for the part that nobody claims, and keeps the offcuts. The app takes no payments.
+- An order costs its share of the sheet's area, rounded down to a cent, plus the sheet's cutting fee for each of its pieces. The makerspace pays for the part that nobody claims, and keeps the offcuts. The app takes no payments.
+- The fee is from $0.00 to $100.00, in whole cents. It starts at $0.00, which is also what a sheet from before there were fees has. A steward can edit it while the sheet is open, and the orders there follow it. A rise is refused if any of them would then cost more, at the price that's saved with it.
+- A fee is shown beside the price, on the sheet's screen and its card. The order form's preview says how much of a cost is for cutting. "They cover $56.00 of the sheet's $200.00" counts only the metal, and goes on ", plus $2.50 for cutting." With no fee, none of these mentions one.
 - The claimed share counts the pieces' own area, without the gaps between them.
 - A piece may touch the sheet's edge. The cutting gap is kept only between pieces.
 - A piece goes where it uses the least of the sheet's height, and then as near the top and the left as it can. It starts a row, joins one along its top line, or lies wholly inside one.
@@ -63,7 +71,7 @@ The spec is silent on these. Each says what the app does today, and what it coul
 - A piece that's too small or thin to see at scale gets a heavy outline on every drawing, and is drawn over its neighbors.
 - An order is for 1 to 50 pieces of one size, and a sheet holds up to 500, with no limit for each member. Lengths are from 1 to 10,000 mm, and a gap is up to 50 mm.
 - An order can't be edited. Its owner withdraws it and orders again. A removal can't be undone, and nor can its reason be changed.
-- An order is refused if the sheet's metal, size, gap or price has changed since the member saw it. Lowering a price lowers the cost of the orders that are already there.
+- An order is stopped once if the sheet's metal, size, gap, price or fee has changed since the member saw it. Lowering a price lowers the cost of the orders that are already there.
 - Before the price of a sheet with orders goes down, the steward is asked, with both prices, and told that it can't be raised again while there are orders. Declining saves nothing, and leaves the form as typed. Other edits don't ask. If their screen hadn't heard of the first order yet, the save is stopped once, and the next one asks.
 - A steward who locks, reopens, cuts or cancels a sheet is stopped once if it has changed since they saw it.
 - Locking a sheet on which a disabled member has pieces asks first, names those members, and gives the share that's claimed without their pieces. The steward may go ahead, however low that is. The lock is stopped once if there's a disabled member whom they weren't told of.
@@ -71,10 +79,10 @@ The spec is silent on these. Each says what the app does today, and what it coul
 - A sheet's first lock makes layout 1. A later lock takes the next number if any order was placed, withdrawn or removed since the last lock, and otherwise keeps the number. A sheet that was locked or cut when numbers came in is layout 1, and one that was open then gets 1 at its next lock.
 - A locked or cut sheet shows "Layout 2", say, on its own screen and in its cut list's heading, on paper too. Its DXF's name ends in "layout 2.dxf".
 - "Mark as cut" asks "Did you cut layout 2?", and says to compare that with the printout or the file. From layout 2 on, it also warns that those with a lower number are out of date.
-- If a sheet's first order comes while a steward is changing its metal, size or gap, those fields and the price go back to what's saved. The rest of the form stays as typed.
+- If a sheet's first order comes while a steward is changing its metal, size or gap, those fields, the price and the fee go back to what's saved. The rest of the form stays as typed.
 - A steward can change the share needed while a sheet is open, and can reopen a locked sheet.
 - A steward has to give a reason for removing an order. It stays in its owner's list, under the sheet's present metal, and costs nothing. An order on a canceled sheet stays there too, and costs nothing on any screen.
-- A steward who removes an order whose owner has others on that open sheet may choose to remove all of them, with one reason. That choice gives their number, and isn't the default. It takes the orders that the member has there when the request arrives, and is refused if there are none. Each is then like any removed order, but the member gets one mail for all of them.
+- A steward who removes an order whose owner has others on that open sheet may choose to remove all of them, with one reason. That choice gives their number, and isn't the default. While it's ticked, the steward is told "Any orders that they have waiting stay, and may take the room." It takes the orders that the member has there when the request arrives, and is refused if there are none. Each is then like any removed order, but the member gets one mail for all of them.
 - A member is mailed when their pieces are marked ready, their order is removed, or their sheet is canceled. A mail that's held up names the metal that they ordered, and isn't sent if Ready has been undone meanwhile.
 - A steward can undo Ready or Collected. A sheet moves to Past sheets when everything is collected, or it's canceled.
 - Every member gets a link to the cut list of a sheet that's locked or cut, and only then does the list offer Print and a DXF. Other members' part names and notes stay private there.
@@ -82,13 +90,13 @@ The spec is silent on these. Each says what the app does today, and what it coul
 ### The waiting lists
 - Each metal has a list. Metals are the same if their names are, ignoring case and spaces at the ends.
 - A member is offered the list when an order with no chosen space has no room, or would take the sheet past 500 pieces, and on a locked, cut or canceled sheet. My pieces offers it for a canceled sheet's order, filled in, and that order stays in their list.
-- A waiting order has an order's fields, the metal that the member saw, and a limit from $0 to $100,000. The limit follows its cost on this sheet until they change it.
-- Joining is refused if the pieces wouldn't all fit this sheet even when empty, or the member has 10 waiting already, on all the lists together, or the metal has 50. The refusal says which. Like an order, it's stopped once if the sheet's metal, size, gap or price has changed since they saw it.
+- A waiting order has an order's fields, the metal that the member saw, and a limit from $0 to $100,000. The limit is for the fee too. It follows the order's cost on this sheet until they change it, which they have to if that's over $100,000.
+- Joining is refused if the pieces wouldn't all fit this sheet even when empty, or the member has 10 waiting already, on all the lists together, or the metal has 50, counting disabled members'. The refusal says which. Like an order, it's stopped once if the sheet's metal, size, gap, price or fee has changed since they saw it.
 - As it joins, it's tried on each open sheet of its metal, oldest first. If it's placed then, the page says where, and there's no mail.
 - Whenever a sheet is opened, reopened or edited, or orders leave it, the list for the metal that it then has is gone through once for that sheet, oldest first. Nothing else does that, not even enabling a member.
 - Each is tried as an order that names no space. It's passed over, and keeps its turn, if it doesn't all fit, would cost more than its limit, or its owner is disabled. The owner of each that's placed is mailed the metal, and the cost at that time.
 - My pieces shows it as "Waiting for room", with its limit. Withdrawing one that has been placed meanwhile takes it off its sheet, if that's still open. A steward who removes one that has been placed meanwhile is refused.
 - One that a steward removes stays in its owner's list, with the reason, under the metal that it waited for. They're mailed as for any removal.
-- The stewards' Waiting screen has each metal's orders, oldest first. It marks disabled members, and gives the addresses of any two on that screen with the same name.
-- It gives their total area, without disabled members', as a share of that metal's newest sheet, whatever its stage. That may be over 100%. "Open another like it" fills in the form from that sheet. If no sheet has that metal any more, there's neither.
+- The stewards' Waiting screen has each metal's orders, oldest first, numbered under "In line". It marks disabled members, and gives the addresses of any two on that screen with the same name.
+- It gives their total area, without disabled members', as a share of that metal's newest sheet, whatever its stage. That may be over 100%. "Open another like it" fills in the form from that sheet, fee included. If no sheet has that metal any more, there's neither.
 - The form for opening or editing a sheet says how many orders are waiting for the metal typed, counting disabled members', and that placing one fixes its metal, size and gap.
