@@ -28,6 +28,7 @@ test "case 3: a new sheet takes those whose limit allows it, and a lower price t
     tab = sam.open_tab("/")
     tab.click("Waiting")
     expect tab.texts(css(summaries)) == ["2 orders, for 24% of the newest sheet (1000 × 500 mm)."]
+    expect tab.texts(css("th:nth-child(6)")) == ["In line"]
     expect tab.texts(css("tbody tr")) == [
       "Bo Lid Deburr it 300 × 200 mm 1 $24.00 1 Remove",
       "Cy Door 300 × 200 mm 1 $30.00 2 Remove",

@@ -10,7 +10,7 @@ import ./layout { Field, Shell }
 import ./owner_names { OwnerName, email_of, is_disabled, with_email }
 import ./words { blank_size, money, percent, plate_size }
 
-data Row { turn: Int, area: Int, order: WaitingOrder }
+data Row { in_line: Int, area: Int, order: WaitingOrder }
 Row is fields.Fields
 
 const columns = [
@@ -19,7 +19,7 @@ const columns = [
   column("area", "Size"),
   column("order.quantity", "Pieces"),
   column("order.limit", "Limit"),
-  column("turn", "Turn"),
+  column("in_line", "In line"),
   data_table.actions_column("Actions", width: 110),
 ]
 
@@ -44,7 +44,7 @@ view WaitingScreen() at "/waiting" in Shell {
 
 fn rows_for(orders: [WaitingOrder]) -> List<Row> {
   List.filled_by(orders.size, i => {
-    Row { turn: i + 1, area: orders[i].blank.area(), order: orders[i] }
+    Row { in_line: i + 1, area: orders[i].blank.area(), order: orders[i] }
   })
 }
 
