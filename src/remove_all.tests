@@ -7,7 +7,7 @@ import ../share/geometry { rect }
 import ../share/placing { blanks }
 import ../share/refusals
 import ./account { joined }
-import ./fixtures { layout, move, newest_order, order, plain_steel, sam_and_plain_sheet }
+import ./fixtures { layout, move, newest_order, order, plain_steel, sam_and_plain_sheet, wait_for }
 import ./main { play }
 import ./my_pieces
 import ./notices { last_mail, mail_count }
@@ -15,6 +15,7 @@ import ./orders
 import ./people { invited }
 import ./sheets
 import ./steward
+import ./waiting_list { orders_on }
 
 with scenarios
 
@@ -155,5 +156,26 @@ test "removing all of them is a choice that gives their number, and isn't the de
     expect tab.count(css(".piece")) == 2 and tab.count(css("dialog")) == 0
     expect ann.open_tab("/my-pieces").texts(css("td .aside"))
       == ["Tests", "Tests", "Just this", "Tests"]
+  })
+}
+
+test "while the box is ticked, the steward is told that waiting orders may take the room"
+    with test_tabs {
+  play(() => {
+    ((sam, id), (ann, _)) = (sam_and_plain_sheet(), invited("Ann"))
+    for label in ["Lid", "Base"] { order(ann, id, blanks(1, 400, 400), label) }
+    expect wait_for(ann, id, blanks(1, 500, 300)) is none
+    tab = sam.open_tab("/sheets/{id}")
+    tab.click("Remove Lid")
+    warning = "Any orders that they have waiting stay, and may take the room."
+    for is_ticked in [false, true, false] {
+      expect tab.is_visible(warning) == is_ticked
+      tab.click("Remove all 2 of their orders on this sheet")
+    }
+
+    tab.type(reason_field, "Wrong size")
+    tab.click("Remove them all")
+    expect orders_on(sam, id) == ["Ann 0 0 $60.00"]
+    expect fates(ann) == ["Wrong size", "Wrong size", "ordered"]
   })
 }

@@ -149,6 +149,9 @@ view RemoveDialog(sheet: ShownSheet, order: ShownOrder, owner: Str, on.close) {
           "Remove all {@count} of their orders on this sheet"
         </label>
       }
+      if @is_all {
+        <p class="muted" role="status">"Any orders that they have waiting stay, and may take the room."</p>
+      }
       <footer>
         <button type="button" on.click={on.close()}>
           if @is_all { "Keep them" } else { "Keep it" }
