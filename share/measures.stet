@@ -9,6 +9,7 @@ pub type Money = Decimal(2)
 pub type Length = Mm where 1 <= it <= 10_000, "Enter a length from 1 to 10,000 mm."
 pub type Gap = Mm where 0 <= it <= 50, "Enter a gap from 0 to 50 mm."
 pub type Price = Money where 0 <= it <= 100_000, "Enter a price from 0 to 100,000."
+pub type Fee = Money where 0 <= it <= 100, "Enter a fee from 0 to 100, in whole cents."
 pub type Percent = Int where 1 <= it <= 100, "Enter a whole number from 1 to 100."
 
 // Leaves the decimal off a whole number, as a drawing would.

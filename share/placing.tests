@@ -274,5 +274,5 @@ test "letting pieces turn never fits fewer" (steps: List<Step>, width: Side, hei
 
 test "members together never pay more than the sheet costs" (steps: List<Step>, price: Price) {
   whole = Terms { metal: "Tin", plate: small_plate(0), price, target: 50 }
-  expect after_steps(whole.plate, steps).sum(place => cost_of(whole, place.area())) <= price
+  expect after_steps(whole.plate, steps).sum(place => cost_of(whole, place.area(), 1)) <= price
 }

@@ -39,11 +39,27 @@ pub fn share_of(terms: Terms, area: Int) -> Share {
   Share.units(area * 1000 / terms.plate.area())
 }
 
-// The area's share of the price, rounded down to a cent.
-pub fn cost_of(terms: Terms, area: Int) -> Money {
+// What an order costs, where `area` is that of all its pieces together.
+pub fn cost_of(terms: Terms, area: Int, pieces: Int) -> Money {
+  require area >= 0 and pieces >= 0
+  claim result.units == exact_metal_cost(terms, area) + terms.fee.units * pieces
+  claim if terms.fee == 0 { result == metal_cost(terms, area) }
+
+  metal_cost(terms, area) + cutting_cost(terms, pieces)
+}
+
+pub fn cutting_cost(terms: Terms, pieces: Int) -> Money {
+  claim result.units == terms.fee.units * pieces
+
+  terms.fee * pieces
+}
+
+// The area's share of the price, rounded down to a cent. It's private, so that no screen can give
+// it as a cost and leave out the fee.
+fn metal_cost(terms: Terms, area: Int) -> Money {
   require area >= 0
   spec whole = exact_area(terms.plate.width, terms.plate.height)
-  claim result.units == exact_cost(terms, area)
+  claim result.units == exact_metal_cost(terms, area)
   claim result.units * whole <= terms.price.units * area < (result.units + 1) * whole
 
   // Nobody is paid to order, or pays more for a part of a sheet than for all of it.
@@ -54,17 +70,17 @@ pub fn cost_of(terms: Terms, area: Int) -> Money {
 }
 
 // In cents.
-pub spec fn exact_cost(terms: Terms, area: Int) -> Int {
+pub spec fn exact_metal_cost(terms: Terms, area: Int) -> Int {
   terms.price.units * area / exact_area(terms.plate.width, terms.plate.height)
 }
 
-// However a sheet is shared out, its members together never pay more than it costs.
+// However a sheet is shared out, its members together never pay more for the metal than it costs.
 pub proof fn costs_add_up_to_no_more_than_the_price(terms: Terms, areas: [Size]) {
   spec whole = exact_area(terms.plate.width, terms.plate.height)
 
   require areas.sum() <= whole
 
-  claim areas.sum(area => exact_cost(terms, area)) <= terms.price.units
+  claim areas.sum(area => exact_metal_cost(terms, area)) <= terms.price.units
 
   costs_round_down(terms, areas)
 }

@@ -9,8 +9,8 @@ const brass = Terms {
 
 test "a third of a sheet is 33.3% of it, and costs a third, rounded down" {
   third = area_of([rect(0, 0, 100, 60), rect(150, 0, 40, 100)])
-  expect share_of(brass, third) == 33.3 and cost_of(brass, third) == 16.66
-  expect cost_of(brass, brass.plate.area()) == 50
+  expect share_of(brass, third) == 33.3 and cost_of(brass, third, 2) == 16.66
+  expect cost_of(brass, brass.plate.area(), 1) == 50
 }
 
 test "a sheet is worth buying at exactly its target, and not a sliver below" {
@@ -21,5 +21,6 @@ test "a sheet is worth buying at exactly its target, and not a sliver below" {
 
 test "the largest and dearest sheet doesn't overflow" {
   vast = Terms { ..brass, plate: Plate { width: 10_000, height: 10_000, gap: 0 }, price: 100_000 }
-  expect cost_of(vast, vast.plate.area()) == 100_000 and share_of(vast, vast.plate.area()) == 100
+  expect cost_of(vast, vast.plate.area(), 1) == 100_000 and share_of(vast, vast.plate.area()) == 100
+  expect cost_of(Terms { ..vast, fee: 100 }, vast.plate.area(), 50) == 105_000
 }

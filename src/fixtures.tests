@@ -2,7 +2,7 @@
 import calls { ExportCall, Seen }
 import server/scenarios { TestClient }
 import ../share/geometry { Plate, Rect }
-import ../share/measures { Price }
+import ../share/measures { Fee, Price }
 import ../share/placing { Wanted, blanks }
 import ../share/shares
 import ../share/stages { Pickup, Stage }
@@ -37,6 +37,12 @@ pub fn plain_steel() -> Terms { Terms { ..steel(), metal: "Steel", target: 20 } 
 pub fn sam_and_plain_sheet() -> (TestClient, Text) {
   (sam, _) = invited("sam", :steward)
   id = sam.send(Server.steward.open_sheet(plain_steel()))
+  (sam, id)
+}
+
+pub fn sam_and_sheet_with_fee(fee: Fee) -> (TestClient, Text) {
+  (sam, _) = invited("sam", :steward)
+  id = sam.send(Server.steward.open_sheet(Terms { ..plain_steel(), fee }))
   (sam, id)
 }
 
@@ -98,7 +104,7 @@ pub fn wait_for(
   limit: Price? = none,
 ) -> Placed? {
   (terms, blank, count) = (member.send(Server.sheets.one(id)).terms, wanted.blank, wanted.quantity)
-  most = limit else shares.cost_of(terms, blank.area() * count)
+  most = limit else shares.cost_of(terms, blank.area() * count, count)
   member.send(Server.waiting.join(id, Seen.of(terms.offer()), blank, count, most, label, note))
 }
 

@@ -17,7 +17,7 @@ import ./waiting_rules
 pub type Label = state.Label
 
 // The server chooses the places from the layout as it is now, so a screen that's behind can't put a
-// piece on top of another. `seen` is the metal and the price that the member was shown.
+// piece on top of another. `seen` is the metal, price and fee that the member was shown.
 export mutation place(
   user: User,
   edit db: State,
@@ -111,8 +111,8 @@ pub spec fn accepts(sheet: Sheet, seen: Offer, wanted: Wanted) -> Bool {
 // Whether nothing but a lack of room could stop the order.
 pub spec fn is_on_offer(sheet: Sheet, seen: Offer, wanted: Wanted) -> Bool {
   sheet.stage is :open
-    and (seen.metal, seen.plate, seen.price)
-      == (sheet.terms.metal, sheet.terms.plate, sheet.terms.price)
+    and (seen.metal, seen.plate, seen.price, seen.fee)
+      == (sheet.terms.metal, sheet.terms.plate, sheet.terms.price, sheet.terms.fee)
     and sheet.pieces.size + wanted.quantity <= 500
 }
 

@@ -5,7 +5,7 @@ import ../share/geometry { Blank, Rect, are_apart }
 import ../share/measures { Money }
 import ../share/placing { Wanted }
 import ../share/rows { keeps_rows_apart }
-import ../share/shares { exact_area, exact_cost }
+import ../share/shares { exact_area, exact_metal_cost }
 import ../share/stages { Pickup, Stage }
 import ../share/terms { Terms }
 
@@ -42,18 +42,20 @@ pub fn Sheet.places_of(self, owner_id: Str, order_id: Str) -> List<Rect> {
   @pieces.filter(piece => piece.belongs_to(owner_id, order_id)).map(piece => piece.place)
 }
 
-// An order pays for the sizes that it asked for, and for nobody else's pieces.
+// An order pays for the sizes that it asked for and one fee for each piece, and for nobody else's
+// pieces.
 pub fn Sheet.cost_of(self, owner_id: Str, order_id: Str) -> Money {
   spec theirs = @pieces.filter(piece => piece.belongs_to(owner_id, order_id))
   claim if @is_safe_to_cut() and @stage is not :canceled {
-    result.units == exact_cost(@terms, ordered_area(theirs))
+    result.units == exact_metal_cost(@terms, ordered_area(theirs)) + @terms.fee.units * theirs.size
   }
 
   // Nobody pays for pieces that won't be cut.
   claim if @stage is :canceled or theirs.is_empty() { result == 0 }
 
   if @stage is :canceled { return 0 }
-  area = shares.area_of(@places_of(owner_id, order_id))
+  places = @places_of(owner_id, order_id)
+  area = shares.area_of(places)
   prove if @is_safe_to_cut() { area == ordered_area(theirs) } by {
     prove every piece in theirs {
       exact_area(piece.place.width(), piece.place.height())
@@ -61,7 +63,7 @@ pub fn Sheet.cost_of(self, owner_id: Str, order_id: Str) -> Money {
     }
   }
 
-  shares.cost_of(@terms, area)
+  shares.cost_of(@terms, area, places.size)
 }
 
 pub spec fn ordered_area(pieces: [Piece]) -> Int {

@@ -33,7 +33,7 @@ pub fn order_from(stored: Private<Waiting>, sheet_id: Str) -> Private<Order> {
 pub fn Wish.suits(self, sheet: Sheet) -> Bool {
   sheet.stage is :open
     and metal_key(sheet.terms.metal) == metal_key(@metal)
-    and shares.cost_of(sheet.terms, @blank.area() * @quantity) <= @limit
+    and shares.cost_of(sheet.terms, @blank.area() * @quantity, @quantity) <= @limit
 }
 
 pub fn count_for_member(db: State, member_id: Str) -> Int {

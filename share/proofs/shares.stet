@@ -3,7 +3,7 @@ part of shares
 
 proof fn costs_round_down(terms: Terms, areas: [Size]) {
   spec whole = exact_area(terms.plate.width, terms.plate.height)
-  claim areas.sum(area => exact_cost(terms, area)) * whole <= terms.price.units * areas.sum()
+  claim areas.sum(area => exact_metal_cost(terms, area)) * whole <= terms.price.units * areas.sum()
 
   if areas.size > 0 { costs_round_down(terms, areas[..areas.size - 1]) }
 }

@@ -150,7 +150,9 @@ view RemoveDialog(sheet: ShownSheet, order: ShownOrder, owner: Str, on.close) {
         </label>
       }
       if @is_all {
-        <p class="muted" role="status">"Any orders that they have waiting stay, and may take the room."</p>
+        <p class="muted" role="status">
+          "Any orders that they have waiting stay, and may take the room."
+        </p>
       }
       <footer>
         <button type="button" on.click={on.close()}>

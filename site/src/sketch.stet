@@ -51,7 +51,9 @@ pub fn Sketch.preview(self, sheet: ShownSheet) -> Preview {
   if taken.size + quantity > refusals.most_pieces { return :refused(refusals.too_many_pieces) }
 
   places = find_places(sheet.terms.plate, taken, wanted)
-  if places.size == quantity { return :fits(places, cost_of(sheet.terms, area_of(places))) }
+  if places.size == quantity {
+    return :fits(places, cost_of(sheet.terms, area_of(places), quantity))
+  }
 
   reason = refusals.no_room(wanted, places.size)
   wanted.blank.may_turn = true
@@ -67,5 +69,5 @@ pub fn Sketch.quote(self, terms: Terms) -> Quote {
   (some(width), some(height), some(quantity)) = (@width, @height, @quantity) else return :unfinished
   blank = Blank { width, height, may_turn: @may_turn }
   if not fits_when_empty(terms.plate, blank, quantity) { return :too_large }
-  :costs(cost_of(terms, blank.area() * quantity))
+  :costs(cost_of(terms, blank.area() * quantity, quantity))
 }

@@ -1,0 +1,117 @@
+// What the server charges for cutting. The numbered cases are the owner's.
+import calls { Edit, Seen }
+import server/scenarios { TestClient, checkpoint, kill, start, wait }
+import ../share/measures { Fee, Money, Price }
+import ../share/placing { blanks }
+import ../share/terms { Terms }
+import ./fixtures {
+  move, newest_order, order, plain_steel, sam_and_sheet_with_fee, still_waiting, wait_for,
+}
+import ./main { play }
+import ./my_pieces
+import ./notices { last_mail }
+import ./orders
+import ./people { invited }
+import ./sheets
+import ./steward
+import ./waiting
+import ./waiting_list { orders_on, withdraw }
+
+with scenarios
+
+// The costs in the member's own list, oldest first.
+pub fn costs_for(member: TestClient) -> List<Money> {
+  member.send(Server.my_pieces.list()).reversed().map(it => it.cost)
+}
+
+pub fn charge(sam: TestClient, id: Str, fee: Fee, price: Price = 200) {
+  was = sam.send(Server.sheets.one(id)).terms
+  _ = sam.send(Server.steward.set_terms(id, Edit.of(was, Terms { ..was, fee, price })))
+}
+
+test "case 2: an order's metal is rounded down once, and each of its pieces pays the fee" {
+  play(() => {
+    ((sam, id), (ann, _), (bo, _)) = (sam_and_sheet_with_fee(0.25), invited("Ann"), invited("Bo"))
+    order(ann, id, blanks(50, 2, 2))
+    order(bo, id, blanks(3, 33, 33))
+    expect costs_for(ann) == [12.58] and costs_for(bo) == [2.05]
+    expect sam.send(Server.sheets.one(id)).orders.map(it => it.cost) == [12.58, 2.05]
+  })
+}
+
+test "case 3: orders follow the fee and the price, and the claimed share follows neither" {
+  play(() => {
+    ((sam, id), (ann, _)) = (sam_and_sheet_with_fee(1), invited("Ann"))
+    order(ann, id, blanks(2, 300, 200))
+    expect costs_for(ann) == [50] and ann.send(Server.sheets.one(id)).claimed == 24
+    charge(sam, id, 0.25)
+    expect costs_for(ann) == [48.50] and ann.send(Server.sheets.one(id)).claimed == 24
+    charge(sam, id, 0.25, price: 100)
+    expect costs_for(ann) == [24.50] and ann.send(Server.sheets.one(id)).claimed == 24
+    kill()
+    start([])
+    expect costs_for(ann) == [24.50] and ann.send(Server.sheets.one(id)).claimed == 24
+  })
+}
+
+test "case 5: an order that's removed or canceled has no fee" {
+  play(() => {
+    ((sam, id), (ann, _), (bo, _)) = (sam_and_sheet_with_fee(1), invited("Ann"), invited("Bo"))
+    order(ann, id, blanks(1, 300, 200))
+    order(bo, id, blanks(1, 300, 200))
+    expect costs_for(ann) == [25] and costs_for(bo) == [25]
+    sam.send(Server.steward.remove_order(id, newest_order(sam, id), "No"))
+    expect costs_for(ann) == [25] and costs_for(bo) == [0]
+    move(sam, id, [:canceled])
+    expect costs_for(ann) == [0] and orders_on(sam, id) == ["Ann 0 0 $0.00"]
+  })
+}
+
+test "fees that come to more than the price don't make a sheet worth buying" {
+  play(() => {
+    (sam, id) = sam_and_sheet_with_fee(100)
+    order(sam, id, blanks(9, 100, 100))
+    expect costs_for(sam) == [936] and sam.send(Server.sheets.one(id)).claimed == 18
+    expect move(sam, id, [:locked]) fails e and e.message.contains("until 20% of it is claimed")
+  })
+}
+
+test "only a steward changes the fee, and only while the sheet is open" {
+  play(() => {
+    ((sam, id), (ann, _)) = (sam_and_sheet_with_fee(1), invited("Ann"))
+    order(ann, id, blanks(1, 500, 300))
+    expect charge(ann, id, 0) fails e and e.kind is :forbidden
+    move(sam, id, [:locked])
+    expect charge(sam, id, 0) fails e and e.message.contains("is locked for cutting")
+    expect costs_for(ann) == [61]
+  })
+}
+
+test "an order or a request to wait is refused if the fee isn't the one that was seen" {
+  play(() => {
+    (sam, id) = sam_and_sheet_with_fee(1)
+    (seen, wanted) = (Seen.of(Terms { ..plain_steel(), fee: 1 }.offer()), blanks(1, 300, 200))
+    charge(sam, id, each(0.99, 1.01))
+    expect sam.send(Server.orders.place(id, seen, wanted, "Lid")) fails e
+      and e.message.contains("has changed")
+    expect sam.send(Server.waiting.join(id, seen, wanted.blank, 1, 99, "Lid")) fails e
+      and e.message.contains("has changed")
+    expect costs_for(sam).is_empty()
+  })
+}
+
+test "a waiting order's limit has to cover each piece's fee, and a lower fee may place it" {
+  play(() => {
+    ((sam, id), (bo, _)) = (sam_and_sheet_with_fee(0.5), invited("Bo"))
+    order(sam, id, blanks(1, 1000, 400))
+    _ = wait_for(bo, id, blanks(2, 300, 200), "Lids", limit: 48.99)
+    withdraw(sam)
+    expect still_waiting(bo) == ["Lids"] and costs_for(bo) == [0]
+    expect wait_for(sam, id, blanks(2, 300, 200), limit: 49)?.cost == 49
+
+    since = checkpoint()
+    charge(sam, id, 0.49)
+    wait(1m)
+    expect costs_for(bo) == [48.98] and last_mail(since, "bo").contains("and costs $48.98.")
+  })
+}
