@@ -14,6 +14,7 @@ import ./orders
 import ./people { invited }
 import ./sheets
 import ./steward
+import ./turns { race }
 import ./waiting
 import ./waiting_list { orders_on, withdraw }
 
@@ -113,5 +114,44 @@ test "a waiting order's limit has to cover each piece's fee, and a lower fee may
     charge(sam, id, 0.49)
     wait(1m)
     expect costs_for(bo) == [48.98] and last_mail(since, "bo").contains("and costs $48.98.")
+  })
+}
+
+// ## Nobody pays more than they were told
+
+const too_dear = "That fee would make an order on this sheet cost more than its owner was told."
+
+test "the fee goes up only if a lower price makes up for it in every order" {
+  play(() => {
+    ((sam, id), (ann, _), (bo, _)) = (sam_and_sheet_with_fee(0), invited("Ann"), invited("Bo"))
+    order(ann, id, blanks(1, 500, 300))
+    order(bo, id, blanks(2, 100, 100))
+    expect charge(sam, id, 0.01) fails e and e.message == too_dear
+    expect charge(sam, id, 2.01, price: 100) fails e and e.message == too_dear
+    expect costs_for(ann) == [60] and costs_for(bo) == [8]
+    charge(sam, id, 2, price: 100)
+    expect costs_for(ann) == [32] and costs_for(bo) == [8]
+
+    withdraw(ann)
+    withdraw(bo)
+    charge(sam, id, 100)
+  })
+}
+
+test "when a higher fee races an order or a request to wait, only the first is accepted" {
+  (lag, is_waiting) = (each(0, 2), each(false, true))
+  play(() => {
+    ((sam, id), (bo, _)) = (sam_and_sheet_with_fee(0), invited("Bo"))
+    (seen, wanted) = (Seen.of(plain_steel().offer()), blanks(1, 300, 200))
+    raising =
+      Server.steward.set_terms(id, Edit.of(plain_steel(), Terms { ..plain_steel(), fee: 2 }))
+    told = race([1, lag], i => match i {
+      0 => _ = sam.send(raising)
+      _ if is_waiting => _ = bo.send(Server.waiting.join(id, seen, wanted.blank, 1, 99, "Lid"))
+      else => bo.send(Server.orders.place(id, seen, wanted, "Lid"))
+    })
+
+    expect told == [lag == 2, lag == 0]
+    expect if lag == 0 { costs_for(bo) == [24] } else { costs_for(bo).is_empty() }
   })
 }

@@ -185,6 +185,15 @@ pub fn Sheet.remove_orders_of(edit self, owner_id: Str) -> List<Text> {
   Map.of(theirs, piece => (piece.order_id, true)).keys()
 }
 
+// A higher fee does no harm if a lower price makes up for it in every order.
+pub fn Sheet.would_raise_a_cost_by_fee(self, terms: Terms) -> Bool {
+  if terms.fee <= @terms.fee { return false }
+  edited = Sheet { ..self, terms }
+  @pieces.any(piece => {
+    edited.cost_of(piece.owner_id, piece.order_id) > @cost_of(piece.owner_id, piece.order_id)
+  })
+}
+
 pub fn Sheet.set_terms(edit self, terms: Terms) {
   @check_is_open()
   if not @pieces.is_empty() {
@@ -194,6 +203,10 @@ pub fn Sheet.set_terms(edit self, terms: Terms) {
 
     if terms.price > @terms.price {
       fail calls.invalid("This sheet has orders, so its price can only go down.", field: "price")
+    }
+
+    if @would_raise_a_cost_by_fee(terms) {
+      fail calls.invalid("That fee would make an order on this sheet cost more than its owner was told.", field: "fee")
     }
   }
 

@@ -70,7 +70,8 @@ pub fn honors_offer(before: Sheet?, after: Sheet?) -> Bool {
   was.pieces.is_empty()
     or (now.terms.metal == was.terms.metal
       and now.terms.plate == was.terms.plate
-      and now.terms.price <= was.terms.price)
+      and now.terms.price <= was.terms.price
+      and not was.would_raise_a_cost_by_fee(now.terms))
 }
 
 pub fn is_ready_only_when_cut(before: Sheet?, after: Sheet?) -> Bool {

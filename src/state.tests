@@ -181,6 +181,8 @@ test "a sheet with orders keeps its metal, size and gap, and gets no dearer" {
     Terms { ..steel(), plate: Plate { ..plate, width: 2000 } },
     Terms { ..steel(), plate: Plate { ..plate, gap: 1 } },
     Terms { ..steel(), price: 200.01 },
+    Terms { ..steel(), fee: 0.01 },
+    Terms { ..steel(), price: 100, fee: 60.01 },
   )
 
   expect rule_against("sam", anns_sheet(), sheet => sheet.terms = changed)
@@ -188,6 +190,8 @@ test "a sheet with orders keeps its metal, size and gap, and gets no dearer" {
   expect rule_against("sam", Sheet { ..anns_sheet(), pieces: [] }, sheet => sheet.terms = changed)
     is none
   expect rule_against("sam", anns_sheet(), sheet => sheet.terms.price = 199) is none
+  made_up_for = Terms { ..steel(), price: 100, fee: 60 }
+  expect rule_against("sam", anns_sheet(), sheet => sheet.terms = made_up_for) is none
 }
 
 test "only a steward says why an order was removed" {

@@ -202,7 +202,7 @@ test "after any history, the sheets, the lists and the mail are the model's" (st
 // ## Calls that overlap
 
 // Runs them at once, each that many tenths of a second late, and says which were accepted.
-fn race(lags: [Int], call: concurrent fn(Int) fails CallError) -> List<Bool> {
+pub fn race(lags: [Int], call: concurrent fn(Int) fails CallError) -> List<Bool> {
   set_disk_fault(:slow(500ms))
   told = tasks.map_index(lags.size, i => {
     wait(100ms * lags[i])
