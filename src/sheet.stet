@@ -206,7 +206,10 @@ pub fn Sheet.set_terms(edit self, terms: Terms) {
     }
 
     if @would_raise_a_cost_by_fee(terms) {
-      fail calls.invalid("That fee would make an order on this sheet cost more than its owner was told.", field: "fee")
+      fail calls.invalid(
+        "That fee would make an order on this sheet cost more than its owner was told.",
+        field: "fee",
+      )
     }
   }
 

@@ -66,7 +66,7 @@ test "a steward can still save if the first order comes while they're changing t
   })
 }
 
-test "whichever field a first order fixes, what was typed there and its price are taken back" {
+test "whichever field a first order fixes, what was typed there, its price and its fee are taken back" {
   label = each("Metal and thickness", "Width (mm)", "Height (mm)", "Cutting gap (mm)", "")
   typed = each("40", "")
   play(() => {
@@ -74,6 +74,7 @@ test "whichever field a first order fixes, what was typed there and its price ar
     tab = sam.open_tab("/sheets/{id}/edit")
     if label != "" { tab.type(label, typed) }
     tab.type("Price (USD)", "100")
+    tab.type("Cutting fee for each piece (USD)", "1")
     tab.type("Share needed (%)", "70")
     ann.send(ordering(id, blanks(1, 100, 100)))
     expect becomes_true(15s, () => tab.has_text(css("form"), "Members have ordered"))
@@ -81,8 +82,8 @@ test "whichever field a first order fixes, what was typed there and its price ar
     if label == "" { tab.click("Lower it") }
 
     // A lower price can't be undone, so one that was meant for another sheet mustn't be saved.
-    expect sam.send(Server.sheets.one(id)).terms
-      == Terms { ..steel(), target: 70, price: if label == "" { 100 } else { 200 } }
+    kept = if label == "" { Terms { ..steel(), price: 100, fee: 1 } } else { steel() }
+    expect sam.send(Server.sheets.one(id)).terms == Terms { ..kept, target: 70 }
   })
 }
 

@@ -6,7 +6,8 @@ import widgets/toasts
 import ../../share/geometry { Blank, Rect }
 import ../../share/measures { Length, Mm, Price, mm_text }
 import ../../share/placing { Quantity, Wanted }
-import ../../share/terms { Note }
+import ../../share/shares { cutting_cost }
+import ../../share/terms { Note, Terms }
 import ../../src/orders { Label }
 import ../../src/sheets { ShownOrder, ShownSheet }
 import ../../src/waiting { Placed }
@@ -102,7 +103,7 @@ pub view OrderForm(sheet: ShownSheet, edit sketch: Sketch, preview: Preview, aga
       <Field label="How many" name="quantity" type="number" value={edit @sketch.quantity} required/>
     </div>
     <label><input type="checkbox" checked={edit @sketch.may_turn}/>"It may be turned to fit"</label>
-    if @is_open { <Verdict preview={preview}/> }
+    if @is_open { <Verdict preview={preview} terms={sheet.terms}/> }
     <Field
       label="What it's for"
       name="label"
@@ -138,13 +139,17 @@ view ChosenSpace(space: Rect, on.clear) {
   </p>
 }
 
-view Verdict(preview: Preview) {
+view Verdict(preview: Preview, terms: Terms) {
   <div class="verdict" role="status">
     match preview {
       :unfinished => <p class="muted">"Enter a size to see its place and cost."</p>
-      :fits(_, cost) => <p class="success">
-        <Icon name={icons.check}/>"There's room. It costs {money(cost)}."
-      </p>
+      :fits(places, cost) => {
+        cutting = cutting_cost(terms, places.size)
+        of_which = if cutting == 0 { "" } else { ", of which {money(cutting)} is for cutting" }
+        <p class="success">
+          <Icon name={icons.check}/>"There's room. It costs {money(cost)}{of_which}."
+        </p>
+      }
       :refused(reason) => <p class="danger"><Icon name={icons.ban}/>{reason}</p>
     }
   </div>

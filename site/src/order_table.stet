@@ -3,6 +3,7 @@ import fields
 import extra/data_table { column }
 import widgets/dialog
 import ../../share/measures { Money }
+import ../../share/shares { cutting_cost }
 import ../../src/orders
 import ../../src/owners { Owner }
 import ../../src/sheets { ShownOrder, ShownSheet }
@@ -41,8 +42,10 @@ pub view OrderTable(sheet: ShownSheet, owners: [Owner], is_steward: Bool) {
     <hgroup>
       <h2>"Orders"</h2>
       if not sheet.orders.is_empty() and sheet.stage is not :canceled {
-        covered = sheet.orders.sum(order => order.cost)
-        <p>"They cover {money(covered)} of the sheet's {money(sheet.terms.price)}."</p>
+        cutting = cutting_cost(sheet.terms, sheet.orders.sum(order => order.places.size))
+        covered = sheet.orders.sum(order => order.cost) - cutting
+        plus = if cutting == 0 { "" } else { ", plus {money(cutting)} for cutting" }
+        <p>"They cover {money(covered)} of the sheet's {money(sheet.terms.price)}{plus}."</p>
       }
     </hgroup>
     <data_table.Table table={@table} label="Orders" empty="Nobody has ordered from this sheet.">

@@ -3,7 +3,7 @@ import ../../src/sheets { ShownSheet }
 import ./claim_meter { ClaimMeter }
 import ./drawing { Box, is_tiny }
 import ./sketch { Preview, Sketch }
-import ./words { StageBadge, money, plate_size, rect_size }
+import ./words { StageBadge, fee_if_any, money, plate_size, rect_size }
 
 // `sketch` is the part that the member is looking for room for. The link takes it along.
 pub view SheetCard(sheet: ShownSheet, sketch: Sketch) {
@@ -16,7 +16,9 @@ pub view SheetCard(sheet: ShownSheet, sketch: Sketch) {
         <h3><a href={address_of(sheet, sketch)}>{sheet.terms.metal}</a></h3>
         if sheet.stage is not :open { <StageBadge stage={sheet.stage}/> }
       </div>
-      <p class="muted">"{plate_size(sheet.terms.plate)} · {money(sheet.terms.price)}"</p>
+      <p class="muted">
+        "{plate_size(sheet.terms.plate)} · {money(sheet.terms.price)}{fee_if_any(sheet.terms)}"
+      </p>
     </div>
     <ClaimMeter sheet={sheet}/>
     <Outlook sheet={sheet} preview={@preview}/>

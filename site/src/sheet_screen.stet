@@ -14,7 +14,7 @@ import ./pickups { Pickups }
 import ./sheet_map { SheetMap, SpaceList }
 import ./sketch { Preview, Sketch }
 import ./stage_panel { StagePanel }
-import ./words { StageBadge, money, plate_size }
+import ./words { StageBadge, fee_if_any, money, plate_size }
 
 // The query string has the part that the member was looking for room for, if any, or the id of
 // a canceled order that they'd like to wait with `again`.
@@ -102,7 +102,7 @@ view SheetHeading(sheet: ShownSheet) {
     </h1>
     <p>
       "{plate_size(terms.plate)} · {mm_text(terms.plate.gap)} mm cutting gap · "
-      "{money(terms.price)} for the whole sheet"
+      "{money(terms.price)} for the whole sheet{fee_if_any(terms)}"
     </p>
   </hgroup>
 }

@@ -59,7 +59,7 @@ view EditSheetScreen(id: Text) at "/sheets/{id}/edit" in Shell {
   var draft = Draft.of(@sheet.terms)
 
   // The first order makes some fields read-only, so what was typed in them has to go. The price
-  // goes too, since it may have been meant for another sheet, and couldn't be raised again.
+  // and the fee go too, since they may have been meant for another sheet, and couldn't be put back.
   task take_back_what_is_fixed {
     run while @has_orders
 
@@ -68,6 +68,7 @@ view EditSheetScreen(id: Text) at "/sheets/{id}/edit" in Shell {
     @draft.metal.set(saved.metal)
     @draft.plate.set(saved.plate)
     @draft.price.set(saved.price)
+    @draft.fee.set(saved.fee)
   }
 
   fn save(change: Edit<Terms>) {
@@ -104,7 +105,8 @@ fn agrees_to_lower(was: Money, now: Money) -> Bool {
 view TermsFields(edit terms: Draft<Terms>, has_orders: Bool) {
   if has_orders {
     <p class="alert">
-      "Members have ordered from this sheet, so its metal, size and gap are fixed, and its price can only go down."
+      "Members have ordered from this sheet, so its metal, size and gap are fixed, and its price can only go down. "
+      "Their orders follow the cutting fee, which can't go up if any would then cost more."
     </p>
   }
   <Field
@@ -147,6 +149,15 @@ view TermsFields(edit terms: Draft<Terms>, has_orders: Bool) {
   </div>
   <small class="muted">
     "Each order costs its share of the area. You can lock the sheet once the share needed is claimed."
+  </small>
+  <Field
+    label="Cutting fee for each piece ({currency})"
+    inputmode="decimal"
+    value={edit @terms.fee}
+    required
+  />
+  <small class="muted">
+    "This is added to each order's cost, and doesn't count toward the share needed."
   </small>
   <label>"Note to members (optional)" <textarea value={edit @terms.note}></textarea></label>
 }

@@ -4,8 +4,14 @@ import ../../share/geometry { Blank, Plate, Rect }
 import ../../share/measures { Money, currency, size_text }
 import ../../share/shares { Share }
 import ../../share/stages { Stage }
+import ../../share/terms { Terms }
 
 pub fn money(amount: Money) -> Text { locale.money(amount, currency) }
+
+// This goes after the sheet's price.
+pub fn fee_if_any(terms: Terms) -> Text {
+  if terms.fee == 0 { "" } else { ", plus {money(terms.fee)} a piece for cutting" }
+}
 
 pub fn percent(share: Share) -> Text {
   if share.units % 10 == 0 { "{share.units / 10}%" } else { "{share}%" }
