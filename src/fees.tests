@@ -119,7 +119,7 @@ test "a waiting order's limit has to cover each piece's fee, and a lower fee may
 
 // ## Nobody pays more than they were told
 
-pub const too_dear = "That fee would make an order on this sheet cost more than its owner was told."
+pub const too_dear = "That fee would raise the cost of an order that's already on this sheet."
 
 test "the fee goes up only if a lower price makes up for it in every order" {
   play(() => {

@@ -207,7 +207,7 @@ pub fn Sheet.set_terms(edit self, terms: Terms) {
 
     if @would_raise_a_cost_by_fee(terms) {
       fail calls.invalid(
-        "That fee would make an order on this sheet cost more than its owner was told.",
+        "That fee would raise the cost of an order that's already on this sheet.",
         field: "fee",
       )
     }
