@@ -2,9 +2,9 @@
 import test_tabs { BrowserTab, css }
 import server/scenarios { TestClient, becomes_true }
 import ../share/geometry { Blank, Rect, rect }
-import ../share/measures { Mm }
+import ../share/measures { Fee, Mm }
 import ../share/placing { Wanted, blanks }
-import ./fixtures { layout, ordering, sam_and_sheet }
+import ./fixtures { layout, order, sam_and_sheet_with_fee }
 import ./main { play }
 import ./order_form { fill_in }
 import ./orders
@@ -25,14 +25,15 @@ fn length(steps: Steps) -> Mm { Mm.units(335 * steps - 50) }
 
 test "whatever has been ordered and withdrawn, the server does what the preview said" (
   actions: Actions,
+  fee: Fee,
 ) {
   set_time_limit(2m)
   play(() => {
-    (sam, id) = sam_and_sheet()
+    (sam, id) = sam_and_sheet_with_fee(fee)
     tab = sam.open_tab("/sheets/{id}")
     for action in actions {
       match action {
-        :order(attempt) => compare(sam, id, tab, attempt)
+        :order(attempt) => compare(sam, id, tab, attempt, fee)
         :withdraw(which) => {
           orders = sam.send(Server.sheets.one(id)).orders
           if not orders.is_empty() {
@@ -75,7 +76,7 @@ fn previewed_places(tab: BrowserTab) -> List<Rect> {
 
 // Returns the words that the server refuses the order with, or none if it accepts it.
 fn refusal_of(sam: TestClient, id: Str, wanted: Wanted) -> Text? {
-  sam.send(ordering(id, wanted)) catch e {
+  order(sam, id, wanted) catch e {
     return Text(
       e.message.strip_suffix(" Someone may have just taken it, so nothing was ordered.")
         else panic("{e}")
@@ -85,12 +86,13 @@ fn refusal_of(sam: TestClient, id: Str, wanted: Wanted) -> Text? {
   none
 }
 
-fn compare(sam: TestClient, id: Str, tab: BrowserTab, attempt: Attempt) {
+fn compare(sam: TestClient, id: Str, tab: BrowserTab, attempt: Attempt, fee: Fee) {
   wanted = type_in(tab, sam.send(Server.sheets.one(id)).spaces, attempt)
   (verdict, previewed) = (copy tab.texts(css(".verdict"))[0], previewed_places(tab))
   refusal = refusal_of(sam, id, wanted) else {
     saved = sam.send(Server.sheets.one(id)).orders.last() else panic("it was accepted")
-    expect previewed == saved.places and verdict == "There's room. It costs ${saved.cost}."
+    cutting = if fee == 0 { "" } else { ", of which ${fee * wanted.quantity} is for cutting" }
+    expect previewed == saved.places and verdict == "There's room. It costs ${saved.cost}{cutting}."
     return
   }
 

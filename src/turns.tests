@@ -3,7 +3,7 @@ import calls { CallError, Edit, Seen }
 import tasks
 import server/scenarios { TestClient, checkpoint, kill, set_disk_fault, set_peer, start, wait }
 import ../share/geometry { Rect }
-import ../share/measures { Money, Price }
+import ../share/measures { Fee, Money, Price }
 import ../share/placing { Wanted, blanks, find_places }
 import ../share/stages { Stage }
 import ../share/terms { Metal, Terms }
@@ -42,6 +42,7 @@ fn Board.is_tin(self) -> Bool { @terms.metal.trim().lower_ascii() == "tin" }
 // Every sheet here is 1000 × 500.
 fn Board.cost(self, wanted: Wanted) -> Int {
   @terms.price.units * wanted.blank.area() * wanted.quantity / 50_000_000
+    + @terms.fee.units * wanted.quantity
 }
 
 fn Board.add(edit self, job: Job) -> Bool {
@@ -71,9 +72,17 @@ data Shop { model: Model, sam: TestClient, members: List<(TestClient, Text)>, id
 const names = ["ann", "bo", "cy"]
 const metals: [Metal; 4] = ["Steel", " STEEL ", "steel", "Tin"]
 const prices: [Price; 3] = [200, 250, 150]
+const fees: [Fee; 5] = [0, 0.01, 0, 2.5, 20]
 
 fn Shop.open(edit self, pick: Int) {
-  terms = Terms { ..plain_steel(), metal: metals[pick % 4], price: prices[pick % 3], target: 1 }
+  terms = Terms {
+    ..plain_steel(),
+    metal: metals[pick % 4],
+    price: prices[pick % 3],
+    fee: fees[pick % 5],
+    target: 1,
+  }
+
   @ids.push(@sam.send(Server.steward.open_sheet(terms)))
   @model.boards.push(Board { terms })
   @model.go_through(@ids.size - 1)
@@ -133,8 +142,16 @@ fn Shop.change_terms(edit self, at: Int, pick: Int) {
   Board { terms, stage, jobs } = copy @model.boards[at]
   if stage is not :open { return }
   metal = if jobs.is_empty() { metals[pick % 4] } else { terms.metal }
-  edited = Terms { ..terms, metal, price: min(terms.price, prices[pick % 3]) }
-  @model.boards[at].terms = @sam.send(Server.steward.set_terms(@ids[at], Edit.of(terms, edited)))
+  edited = Terms { ..terms, metal, price: min(terms.price, prices[pick % 3]), fee: fees[pick % 5] }
+  saving = Server.steward.set_terms(@ids[at], Edit.of(terms, edited))
+  if jobs.any(
+    ((job, _)) => Board { terms: edited }.cost(job.wanted) > Board { terms }.cost(job.wanted)
+  ) {
+    expect @sam.send(saving) fails e and e.message.starts_with("That fee would raise the cost")
+    return
+  }
+
+  @model.boards[at].terms = @sam.send(saving)
   @model.go_through(at)
 }
 

@@ -33,8 +33,15 @@ pub fn busy_workshop() -> Workshop {
 
   large = Plate { width: 2000, height: 1000, gap: 4 }
   note = "Going on the plasma table as soon as we have enough. Expect a little mill scale."
-  filling =
-    open(sam, Terms { metal: "Mild steel, 2 mm", plate: large, price: 118, target: 70, note })
+  filling = open(sam, Terms {
+    metal: "Mild steel, 2 mm",
+    plate: large,
+    price: 118,
+    fee: 0.35,
+    target: 70,
+    note,
+  })
+
   order(jo, filling, blanks(2, 520, 340), "Fire pit sides")
   order(priya, filling, blanks(1, 410, 220), "Amp chassis", "I'll bend it myself.")
   order(lars, filling, blanks(4, 120, 90, may_turn: true), "Caster plates")
