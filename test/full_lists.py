@@ -23,7 +23,7 @@ def fill_list(sheet_id):
         sign_in(name)
         for turn in range(10):
             wanted = pieces(368 + i + turn / 10, 420, 50, may_turn=True)
-            assert call("waiting/join", sheet_id=sheet_id, seen=OFFER, **wanted, limit=900, label="W" * 60, note="W" * 500) is None
+            assert call("waiting/join", sheet_id=sheet_id, seen=OFFER, **wanted, limit=912.5, label="W" * 60, note="W" * 500) is None
         sign_in("admin")
     assert len(timed("steward/waiting_lists")["lists"][0]["orders"]) == 50
 

@@ -58,7 +58,7 @@ def drawn_diagonals(seed):
     return orders
 
 
-OFFER = {"metal": "Steel", "plate": {"width": 3000, "height": 3000, "gap": 2}, "price": 900}
+OFFER = {"metal": "Steel", "plate": {"width": 3000, "height": 3000, "gap": 2}, "price": 900, "fee": 0.25}
 
 
 def place(sheet_id, wanted):

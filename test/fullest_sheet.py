@@ -1,8 +1,9 @@
 #!/usr/bin/env python3
 # Fills sheets to their limit through the built server, in the ways that are slowest to place. On the
 # way, each has to refuse the largest order in time. Then checks each layout, with arithmetic of its
-# own. A steward also removes all 451 orders from one of them at once.
-import itertools, re
+# own. A steward also removes all 451 orders from one of them at once, after
+# raising its fee, which has every order's cost compared.
+import itertools, re, urllib.error
 import full_sheets
 from full_sheets import all_different, call, drawn_diagonals, pieces, place, refusal, serving, sheet_with, two_diagonals
 
@@ -28,6 +29,24 @@ def check(sheet):
         assert max(across, down) >= 2, (a, b)
 
 
+def is_accepted(sheet, **edits):
+    try:
+        call("steward/set_terms", id=sheet["id"], change={"was": sheet["terms"], "now": {**sheet["terms"], **edits}})
+    except urllib.error.HTTPError as error:
+        assert error.code == 400, error
+        return False
+    return True
+
+
+# Each piece has at least 4 cents' worth of metal, so giving the metal away makes up for that much.
+def raise_fee(sheet):
+    for fee in [-0.01, 0.005, 100.01, 0.26]:
+        assert not is_accepted(sheet, fee=fee)
+    assert is_accepted(sheet, price=0, fee=0.29)
+    for order in call("sheets/one", id=sheet["id"])["orders"]:
+        assert round(order["cost"] * 100) == 29 * len(order["places"]), order
+
+
 def clear(sheet):
     [owner] = call("owners/on_sheet", id=sheet["id"])
     call("steward/remove_all_orders", sheet_id=sheet["id"], member_id=owner["id"], reason="W" * 200)
@@ -39,6 +58,7 @@ def clear(sheet):
 with serving():
     sheet = fill_sheet(all_different())
     check(sheet)
+    raise_fee(sheet)
     clear(sheet)
     check(fill_sheet(two_diagonals(step=6, apart=1350)))
     check(fill_sheet(two_diagonals(step=3, apart=2300)))
