@@ -2,7 +2,7 @@
 part proofs/shares
 
 import ./geometry { Plate, Rect, are_apart }
-import ./measures { Mm, Money }
+import ./measures { Fee, Mm, Money }
 import ./terms { Terms }
 
 // The gaps between pieces don't count.
@@ -39,6 +39,11 @@ pub fn share_of(terms: Terms, area: Int) -> Share {
   Share.units(area * 1000 / terms.plate.area())
 }
 
+pub proof fn the_fee_claims_no_share(terms: Terms, fee: Fee, area: Int) {
+  claim share_of(Terms { ..terms, fee }, area) == share_of(terms, area)
+  claim is_worth_buying(Terms { ..terms, fee }, area) == is_worth_buying(terms, area)
+}
+
 // What an order costs, where `area` is that of all its pieces together.
 pub fn cost_of(terms: Terms, area: Int, pieces: Int) -> Money {
   require area >= 0 and pieces >= 0
@@ -72,6 +77,17 @@ fn metal_cost(terms: Terms, area: Int) -> Money {
 // In cents.
 pub spec fn exact_metal_cost(terms: Terms, area: Int) -> Int {
   terms.price.units * area / exact_area(terms.plate.width, terms.plate.height)
+}
+
+pub proof fn lower_terms_cost_no_more(was: Terms, now: Terms, area: Int, pieces: Int) {
+  require area >= 0 and pieces >= 0
+  require now.plate == was.plate and now.price <= was.price and now.fee <= was.fee
+
+  claim exact_metal_cost(now, area) + now.fee.units * pieces
+    <= exact_metal_cost(was, area) + was.fee.units * pieces
+
+  prove now.price.units * area <= was.price.units * area
+  prove exact_metal_cost(now, area) <= exact_metal_cost(was, area)
 }
 
 // However a sheet is shared out, its members together never pay more for the metal than it costs.

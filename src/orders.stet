@@ -10,6 +10,7 @@ import ../share/terms { Note, Offer }
 import ./access
 import ./ledger
 import ./sheet { NoRoom, Sheet }
+import ./sheet_rules
 import ./state { Order, State }
 import ./waiting_list
 import ./waiting_rules
@@ -40,6 +41,7 @@ export mutation place(
   }
 
   claim if succeeds and ledger.is_balanced(old db) { ledger.is_balanced(db) }
+  claim if succeeds { sheet_rules.joins_no_rows(before, db.sheets.row(sheet_id)) }
 
   // If room is all that's lacking, the refusal gives the number that fitted.
   claim if fails and before is some(was) and is_on_offer(was, seen.value, wanted) {
@@ -57,6 +59,7 @@ export mutation place(
     fail calls.invalid(lack_of_room(wanted, room.fitting))
   }
 
+  proof if before is some(was) { sheet_rules.only_staying_rows_count(was, was, sheet) }
   db.sheets.put(sheet_id, sheet)
   order = Order { sheet_id, blank: wanted.blank, quantity: wanted.quantity, label, note }
   spec key = (user.id, id)

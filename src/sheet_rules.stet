@@ -3,6 +3,7 @@
 // `waited` says whether this change took a piece's order off a waiting list.
 import ../share/geometry { Rect }
 import ../share/rows { keeps_rows_apart }
+import ../share/shares
 import ./sheet { Piece, Sheet }
 
 pub fn pieces_of(sheet: Sheet?) -> List<Piece> { sheet?.pieces else [] }
@@ -72,6 +73,23 @@ pub fn honors_offer(before: Sheet?, after: Sheet?) -> Bool {
       and now.terms.plate == was.terms.plate
       and now.terms.price <= was.terms.price
       and not was.would_raise_a_cost_by_fee(now.terms))
+}
+
+// Whatever is done to the price and the fee together, an order that stays on a sheet gets no
+// dearer.
+pub proof fn no_order_gets_dearer(was: Sheet, now: Sheet, piece: Piece) {
+  spec theirs = was.pieces.filter(it => it.belongs_to(piece.owner_id, piece.order_id))
+
+  require honors_offer(was, now) and follows_stages(was, now) and was.pieces.has(piece)
+  require now.pieces.filter(it => it.belongs_to(piece.owner_id, piece.order_id)) == theirs
+
+  claim now.cost_of(piece.owner_id, piece.order_id) <= was.cost_of(piece.owner_id, piece.order_id)
+
+  spec places = was.places_of(piece.owner_id, piece.order_id)
+  prove now.places_of(piece.owner_id, piece.order_id) == places
+  if now.terms.fee <= was.terms.fee {
+    shares.lower_terms_cost_no_more(was.terms, now.terms, shares.area_of(places), places.size)
+  }
 }
 
 pub fn is_ready_only_when_cut(before: Sheet?, after: Sheet?) -> Bool {

@@ -55,6 +55,12 @@ export mutation remove_order(
   order_id: Text,
   reason: Reason,
 ) {
+  claim if succeeds {
+    every id: Text {
+      waiting_rules.leaves_fairly((old tx).user_id, old db, db, id)
+    }
+  }
+
   var sheet = access.sheet(db, sheet_id)
   owner_id = sheet.pieces.first_where(piece => piece.order_id == order_id)?.owner_id
     else fail calls.not_found("That order is no longer on this sheet.")

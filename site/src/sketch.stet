@@ -4,7 +4,7 @@ import ../../share/geometry { Blank, Rect }
 import ../../share/measures { Length, Money }
 import ../../share/placing { Quantity, Wanted, find_places, fits_when_empty }
 import ../../share/refusals
-import ../../share/shares { area_of, cost_of }
+import ../../share/shares { area_of, cost_of, exact_metal_cost }
 import ../../share/terms { Terms }
 import ../../src/sheets { ShownSheet }
 
@@ -38,6 +38,10 @@ pub fn Sketch.preview(self, sheet: ShownSheet) -> Preview {
     } else {
       not is_within_limit or find_places(sheet.terms.plate, places_on(sheet), asked).size < quantity
     }
+  }
+
+  claim if result is :fits(shown, cost) {
+    cost.units == exact_metal_cost(sheet.terms, area_of(shown)) + sheet.terms.fee.units * shown.size
   }
 
   (some(width), some(height), some(quantity)) = (@width, @height, @quantity) else return :unfinished
