@@ -162,6 +162,14 @@ export mutation set_stage(
     }
   }
 
+  // `State.rules` asks these of every change. With them here, its proof needs no long search.
+  claim if succeeds { joins_no_rows((old db).sheets.row(id), db.sheets.row(id)) }
+  claim if succeeds {
+    every other: Text {
+      waiting_rules.leaves_fairly((old tx).user_id, old db, db, other)
+    }
+  }
+
   var sheet = access.sheet(db, id)
   seen.check_unchanged(sheet.revision)
   sheet.move_to(stage)
@@ -178,7 +186,15 @@ export mutation set_stage(
   }
 
   db.sheets.put(id, sheet)
-  if stage is :open { waiting_list.go_through(edit db, edit tx, id) }
+  spec moved = db
+  if stage is :open {
+    waiting_list.go_through(edit db, edit tx, id)
+    proof waiting_list.refilling_loses_no_order(old db, moved, db, id)
+  }
+
+  proof if ((old db).sheets.row(id), db.sheets.row(id)) is (some(was), some(now)) {
+    sheet_rules.only_staying_rows_count(was, was, now)
+  }
 }
 
 fn is_disabled(tx: Tx, member_id: Str) -> Bool { tx.members.get(member_id)?.disabled == true }
