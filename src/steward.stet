@@ -55,6 +55,7 @@ export mutation remove_order(
   order_id: Text,
   reason: Reason,
 ) {
+  // No waiting order is lost as the room is refilled.
   claim if succeeds {
     every id: Text {
       waiting_rules.leaves_fairly((old tx).user_id, old db, db, id)
