@@ -1,5 +1,5 @@
 # Drives one tab of a headless Chromium, through the DevTools protocol on a pair of pipes.
-import contextlib, fcntl, json, os, select, shutil, subprocess, tempfile
+import contextlib, fcntl, json, os, select, shutil, subprocess, tempfile, time
 
 PATH = os.environ.get("CHROME_PATH") or shutil.which("chromium") or shutil.which("chromium-browser")
 
@@ -36,9 +36,32 @@ class Tab:
         assert "exceptionDetails" not in reply, reply
         return reply["result"].get("value")
 
+    def wait_until(self, function, *arguments):
+        for _ in range(600):
+            if self.run(function, *arguments):
+                return
+            time.sleep(0.1)
+        raise SystemExit(f"this never came true: {function}")
+
+
+# Returns the flags for a Chromium whose Print saves a PDF in `folder`. With --headless it does nothing.
+def set_up_printer(profile, folder):
+    printer = {"id": "Save as PDF", "origin": "local", "account": ""}
+    choices = {"version": 2, "recentDestinations": [printer], "selectedDestinationId": printer["id"], "isHeaderFooterEnabled": False}
+    preferences = {"printing": {"print_preview_sticky_settings": {"appState": json.dumps(choices)}}, "savefile": {"default_directory": folder}}
+    os.mkdir(f"{profile}/Default")
+    with open(f"{profile}/Default/Preferences", "w") as file:
+        json.dump(preferences, file)
+    return ["--ozone-platform=headless", "--kiosk-printing", "--no-first-run", "--password-store=basic"]
+
 
 @contextlib.contextmanager
-def open_tab():
+def open_tab(print_to=None):
+    if not PATH:
+        with open(os.environ["SKIP_FILE"], "w") as reason:
+            reason.write("Chromium isn't installed.")
+        raise SystemExit(0)
+
     (its_input, commands), (replies, its_output) = os.pipe(), os.pipe()
 
     # It reads descriptor 3, and writes to 4.
@@ -48,7 +71,8 @@ def open_tab():
         os.dup2(spare[1], 4)
 
     with tempfile.TemporaryDirectory(ignore_cleanup_errors=True) as profile:
-        flags = ["--headless", "--remote-debugging-pipe", "--disable-background-networking", f"--user-data-dir={profile}"]
+        flags = ["--remote-debugging-pipe", "--disable-background-networking", f"--user-data-dir={profile}"]
+        flags += set_up_printer(profile, print_to) if print_to else ["--headless"]
         if os.environ.get("STET_NO_BROWSER_SANDBOX"):  # as for Stet's own tests
             flags.append("--no-sandbox")
         browser = subprocess.Popen([PATH, *flags], preexec_fn=connect_pipes, close_fds=False, stderr=subprocess.DEVNULL)

@@ -1,7 +1,6 @@
 #!/usr/bin/env python3
 # Times the preview of the largest orders in Chromium, on sheets that have 450 pieces, and checks that
 # it says what the built server then does. The page can't be used until a preview is done.
-import os, time
 import chromium
 from full_sheets import URL, all_different, call, cookies, pieces, place, refusal, serving, sheet_with, two_diagonals
 
@@ -33,11 +32,7 @@ TYPE_ORDER = """async (width, height, quantity, mayTurn) => {
 
 def show_sheet(tab, sheet_id):
     tab.send("Page.navigate", url=f"{URL}/sheets/{sheet_id}")
-    for _ in range(600):
-        if tab.run("id => location.href.includes(id) && !!document.querySelector('.order-form')", sheet_id):
-            return
-        time.sleep(0.1)
-    raise SystemExit("the sheet wasn't shown")
+    tab.wait_until("id => location.href.includes(id) && !!document.querySelector('.order-form')", sheet_id)
 
 
 def time_previews(tab, name, orders, limit):
@@ -61,11 +56,6 @@ def time_previews(tab, name, orders, limit):
     print(f"{name}: {times[0]:.2f} s to refuse, {times[1]:.2f} s with the hint, {times[2]:.2f} s to accept")
     assert max(times) < limit, f"a preview took over {limit} s"
 
-
-if not chromium.PATH:
-    with open(os.environ["SKIP_FILE"], "w") as reason:
-        reason.write("Chromium isn't installed.")
-    raise SystemExit(0)
 
 with serving(), chromium.open_tab() as tab:
     for cookie in cookies:

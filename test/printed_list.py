@@ -1,0 +1,53 @@
+#!/usr/bin/env python3
+# Presses Print on a cut list in Chromium, and reads the paper. A page test can only turn on the print
+# styles, and DevTools' printToPDF doesn't go through the button, so neither shows what a steward gets.
+import pathlib, re, tempfile, time
+import chromium, pdf_text
+from full_sheets import URL, call, cookies, pieces, serving
+
+OFFER = {"metal": "Steel", "plate": {"width": 1000, "height": 500, "gap": 5}, "price": 200, "fee": 0}
+
+
+def locked_sheet(orders):
+    sheet_id = call("steward/open_sheet", terms={**OFFER, "target": 1, "note": ""})
+    for wanted in orders:
+        call("orders/place", sheet_id=sheet_id, seen=OFFER, wanted=wanted, label="Shim", note="")
+    call("steward/set_stage", id=sheet_id, seen=call("sheets/one", id=sheet_id)["revision"], stage="locked")
+    return sheet_id
+
+
+# Returns the mark and the place on each line of the paper. `scrolled` is from 0 at the top to 1 at the end.
+def printed_lines(sheet_id, scrolled):
+    tab.send("Page.navigate", url=f"{URL}/sheets/{sheet_id}/cut-list")
+    tab.wait_until("id => location.href.includes(id) && !!document.querySelector('tbody td')", sheet_id)
+
+    # A list that draws its rows as they come into view needs a few tries to get there.
+    for _ in range(5):
+        tab.run("part => scrollTo(0, part * document.documentElement.scrollHeight)", scrolled)
+        time.sleep(0.2)
+
+    tab.run("() => { setTimeout(() => [...document.querySelectorAll('button')].find(it => it.textContent == 'Print').click()) }")
+    lines = re.findall(r"(\d+\.\d+) Admin Shim .*? mm (?:Turned )?([\d.]+) mm ([\d.]+) mm", " ".join(pdf_text.pages(next_pdf())))
+    return [(mark, float(left), float(top)) for mark, left, top in lines]
+
+
+def next_pdf():
+    for _ in range(1200):
+        for file in pathlib.Path(tray).glob("*.pdf"):
+            if (pdf := file.read_bytes()).rstrip().endswith(b"%%EOF"):
+                file.unlink()
+                return pdf
+        time.sleep(0.1)
+    raise SystemExit("nothing was printed")
+
+
+with serving(), tempfile.TemporaryDirectory() as tray, chromium.open_tab(print_to=tray) as tab:
+    tab.send("Emulation.setDeviceMetricsOverride", width=1280, height=900, deviceScaleFactor=1, mobile=False)
+    for cookie in cookies:
+        tab.send("Network.setCookie", url=URL, name=cookie.name, value=cookie.value)
+
+    # The owner's case: forty 20 × 20 go in a row, 25 mm apart.
+    for orders, scrolled in [(2, 0), (10, 1)]:
+        lines = printed_lines(locked_sheet([pieces(20, 20, 50)] * orders), scrolled)
+        expected = [(f"{i // 40 + 1}.{i % 40 + 1}", i % 40 * 25, i // 40 * 25) for i in range(orders * 50)]
+        assert lines == expected, f"the paper has {len(lines)} lines for {len(expected)} pieces"
