@@ -1,23 +1,24 @@
 #!/usr/bin/env python3
 # Presses Print on a cut list in Chromium, and reads the paper. A page test can only turn on the print
 # styles, and DevTools' printToPDF doesn't go through the button, so neither shows what a steward gets.
-import pathlib, re, tempfile, time
+import pathlib, random, re, tempfile, time
 import chromium, pdf_text
 from full_sheets import URL, call, cookies, pieces, serving
 
 OFFER = {"metal": "Steel", "plate": {"width": 1000, "height": 500, "gap": 5}, "price": 200, "fee": 0}
 
 
-def locked_sheet(orders):
+def locked_sheet(orders, note=""):
     sheet_id = call("steward/open_sheet", terms={**OFFER, "target": 1, "note": ""})
     for wanted in orders:
-        call("orders/place", sheet_id=sheet_id, seen=OFFER, wanted=wanted, label="Shim", note="")
+        call("orders/place", sheet_id=sheet_id, seen=OFFER, wanted=wanted, label="Shim", note=note)
     call("steward/set_stage", id=sheet_id, seen=call("sheets/one", id=sheet_id)["revision"], stage="locked")
     return sheet_id
 
 
 # Returns the mark and the place on each line of the paper. `scrolled` is from 0 at the top to 1 at the end.
-def printed_lines(sheet_id, scrolled):
+def printed_lines(sheet_id, scrolled, window=(1280, 900)):
+    tab.send("Emulation.setDeviceMetricsOverride", width=window[0], height=window[1], deviceScaleFactor=1, mobile=False)
     tab.send("Page.navigate", url=f"{URL}/sheets/{sheet_id}/cut-list")
     tab.wait_until("id => location.href.includes(id) && !!document.querySelector('tbody td')", sheet_id)
 
@@ -42,7 +43,6 @@ def next_pdf():
 
 
 with serving(), tempfile.TemporaryDirectory() as tray, chromium.open_tab(print_to=tray) as tab:
-    tab.send("Emulation.setDeviceMetricsOverride", width=1280, height=900, deviceScaleFactor=1, mobile=False)
     for cookie in cookies:
         tab.send("Network.setCookie", url=URL, name=cookie.name, value=cookie.value)
 
@@ -51,3 +51,13 @@ with serving(), tempfile.TemporaryDirectory() as tray, chromium.open_tab(print_t
         lines = printed_lines(locked_sheet([pieces(20, 20, 50)] * orders), scrolled)
         expected = [(f"{i // 40 + 1}.{i % 40 + 1}", i % 40 * 25, i // 40 * 25) for i in range(orders * 50)]
         assert lines == expected, f"the paper has {len(lines)} lines for {len(expected)} pieces"
+
+    # Whatever the pieces, the window and the scrolling, the paper has each piece once, under its own mark.
+    for seed in range(6):
+        draw = random.Random(seed)
+        orders = [pieces(draw.randint(1, 25), draw.randint(1, 25), draw.randint(1, 50), may_turn=True) for _ in range(draw.randint(0, 9))]
+        sheet_id = locked_sheet([pieces(100, 50)] + orders, note="Deburr it. " * draw.choice([0, 1, 10]))
+        lines = printed_lines(sheet_id, draw.random(), window=(draw.choice([390, 800, 1920]), draw.randint(400, 1200)))
+        places = [(it["left"], it["top"]) for order in call("sheets/one", id=sheet_id)["orders"] for it in order["places"]]
+        assert sorted(line[1:] for line in lines) == sorted(places), f"seed {seed}: {len(lines)} lines for {len(places)} pieces"
+        assert len({mark for mark, _, _ in lines}) == len(places), f"seed {seed}: a mark is used twice"
