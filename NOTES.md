@@ -48,6 +48,7 @@ Each says what the app does today, and what it could do instead.
 - A sheet is locked only when the share that it needs has been claimed.
 - Only an open sheet's layout and details can change.
 - Two locks of one sheet that have the same layout number have the same pieces, in the same places, for the same members.
+- A printed cut list has every piece on the sheet, once, wherever the screen is scrolled to.
 - A sheet is cut only after it's locked. A sheet that's cut or canceled stays so, and no sheet is deleted.
 - Pieces are marked ready only after their sheet is cut.
 

@@ -6,8 +6,8 @@ def pages(pdf):
     objects = {int(number): body for number, body in re.findall(rb"(?ms)^(\d+) 0 obj\b(.*?)^endobj", pdf)}
 
     def stream(holder, name):
-        body = objects[int(re.search(name + rb" (\d+) 0 R", holder)[1])]
-        return zlib.decompressobj().decompress(body.split(b"stream\n", 1)[1]).decode("latin-1")
+        head, data = objects[int(re.search(name + rb" (\d+) 0 R", holder)[1])].split(b"stream\n", 1)
+        return (zlib.decompressobj().decompress(data) if b"/FlateDecode" in head else data).decode("latin-1")
 
     for page in objects.values():
         if re.search(rb"/Type /Page\b", page):

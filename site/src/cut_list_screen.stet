@@ -119,23 +119,30 @@ view CutTable(cuts: List<Cut>) {
   live table = data_table.table(cuts, cut => cut.mark, columns, is_paged: false)
 
   <data_table.Table table={@table} label="Pieces to cut" empty="This sheet has no pieces.">
-    view cell(cut, field) {
-      match field {
-        "owner" => {
-          "{cut.owner}"
-          if cut.email is some(email) { <small class="aside">{email}</small> }
-        }
-        "label" => {
-          "{cut.label}"
-          if not cut.note.is_blank() { <small class="aside">{cut.note}</small> }
-        }
-        "size" => {
-          "{rect_size(cut.place)}"
-          if cut.is_turned { <small class="aside">"Turned"</small> }
-        }
-        "place.left" => "{mm_text(cut.place.left)} mm"
-        "place.top" => "{mm_text(cut.place.top)} mm"
-        else => "{@table.cell_text(cut, field)}"
+    // The table's own body draws only the rows that are in view, and Print would get just those.
+    view body() {
+      for index, row in @table.page key row.id {
+        <data_table.TableRow table={@table} index={index} row={row}>
+          view cell(cut, field) {
+            match field {
+              "owner" => {
+                "{cut.owner}"
+                if cut.email is some(email) { <small class="aside">{email}</small> }
+              }
+              "label" => {
+                "{cut.label}"
+                if not cut.note.is_blank() { <small class="aside">{cut.note}</small> }
+              }
+              "size" => {
+                "{rect_size(cut.place)}"
+                if cut.is_turned { <small class="aside">"Turned"</small> }
+              }
+              "place.left" => "{mm_text(cut.place.left)} mm"
+              "place.top" => "{mm_text(cut.place.top)} mm"
+              else => "{@table.cell_text(cut, field)}"
+            }
+          }
+        </data_table.TableRow>
       }
     }
   </data_table.Table>
