@@ -1,0 +1,105 @@
+// The order form through generated histories, in which a member types while the sheet changes.
+import random
+import test_tabs { BrowserTab, css }
+import server/scenarios { TestClient, wait }
+import ../share/measures { Money }
+import ../share/placing { blanks }
+import ./fees { charge }
+import ./fixtures { move, newest_order, order, sam_and_plain_sheet }
+import ./main { play }
+import ./my_pieces
+import ./orders
+import ./people { invited }
+import ./sheets
+import ./wait_offer { join, limit }
+
+with scenarios, test_tabs
+
+// Sam's first order lets the sheet be locked, and a second one leaves only a strip of 90 mm.
+data Scene { sam: TestClient, id: Text, bo: TestClient, tab: BrowserTab }
+
+type Change = lock_or_reopen | fill_or_free | lower_price
+
+fn Scene.new() -> Scene {
+  ((sam, id), (bo, _)) = (sam_and_plain_sheet(), invited("Bo"))
+  order(sam, id, blanks(1, 1000, 100))
+  order(sam, id, blanks(1, 1000, 300))
+  Scene { tab: bo.open_tab("/sheets/{id}"), sam, id, bo }
+}
+
+fn Scene.change(self, change: Change) {
+  sheet = @sam.send(Server.sheets.one(@id))
+  match change {
+    _ if sheet.stage is :locked => move(@sam, @id, [:open])
+    :lock_or_reopen => move(@sam, @id, [:locked])
+    :fill_or_free if sheet.orders.size == 1 => order(@sam, @id, blanks(1, 1000, 300))
+    :fill_or_free => @sam.send(Server.orders.withdraw(newest_order(@sam, @id)))
+    :lower_price => charge(@sam, @id, 0, price: sheet.terms.price - 5)
+  }
+}
+
+fn Scene.type_if_shown(self, label: Str, text: Str) -> Bool {
+  is_shown = @tab.is_visible(label)
+  if is_shown { @tab.type(label, text) }
+  is_shown
+}
+
+// Withdraws Bo's one order, and returns its limit if it was waiting.
+fn Scene.take_back(self) -> Money? {
+  [own] = @bo.send(Server.my_pieces.list()) else panic("he has one")
+  @bo.send(Server.orders.withdraw(own.id))
+  own.limit
+}
+
+// The cost of what's in the form, worked out by hand, or "" if that's unfinished.
+fn Scene.cost_text(self) -> Text {
+  sizes = ["Width (mm)", "Height (mm)"].filter_map(label => @tab.value(label).to_int())
+  [width, height] = sizes else return ""
+  price = @sam.send(Server.sheets.one(@id)).terms.price
+  "{Money.units(price.units * width * height / 500_000)}"
+}
+
+fn Scene.ask_to_wait_if_offered(self) {
+  if @tab.count(css("button", text: "Wait for room")) == 1 { @tab.click("Wait for room") }
+}
+
+// The first press is stopped if the price has changed.
+fn Scene.send_with(self, button: Str) {
+  for _ in 0..2 {
+    if @bo.send(Server.my_pieces.list()).is_empty() { @tab.click(button) }
+    wait(1s)
+  }
+}
+
+test "a limit is what was last typed for this order, and otherwise its cost" (seed: u32) {
+  set_time_limit(2m)
+  play(() => {
+    scene = Scene()
+    var draw = random.new(seed), typed: Text? = none
+    for _ in 0..80 {
+      pick = draw.below(5)
+      match draw.below(10) {
+        0 | 1 => _ = scene.type_if_shown("Width (mm)", ["300", "310", "300", "1100", ""][pick])
+        2 | 3 => _ = scene.type_if_shown("Height (mm)", ["200", "50", "450", "210", ""][pick])
+        4 | 5 => {
+          text = ["10", "0", "", "9.5", "ten"][pick]
+          if scene.type_if_shown(limit, text) { typed = text }
+        }
+        6 | 7 => scene.change(Change.all[pick % 3])
+        8 => scene.ask_to_wait_if_offered()
+        else => if scene.tab.is_visible(join) and scene.cost_text() != "" {
+          scene.tab.type("What it's for", "Bracket")
+          scene.tab.type(limit, "1.50")
+          scene.send_with(join)
+          expect scene.take_back() == 1.5
+          typed = none
+        }
+      }
+
+      wait(3s)
+      if scene.tab.is_visible(limit) {
+        expect scene.tab.value(limit) == (typed else scene.cost_text())
+      }
+    }
+  })
+}
