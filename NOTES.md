@@ -33,6 +33,7 @@ Each says what the app does today, and what it could do instead.
 
 ### Waiting for room
 - Nothing joins a waiting list by itself, and a waiting order is never edited. It costs nothing, and counts toward no sheet.
+- A limit that a member has typed stays through any change to the other fields or the sheet, even while it's out of view. The next order starts afresh.
 - A waiting order is never lost. It leaves the list only if it's placed, its owner withdraws it, or a steward removes it with a reason.
 - It's placed at most once, whole, on an open sheet of its metal, for no more than its limit, fee included, and never while its owner is disabled. It's then an order like any other, and never returns to the list.
 - Freed room, or a new sheet, never goes to a later order while an earlier waiting one could have been placed there in its turn. That holds through a crash too.

@@ -2,7 +2,7 @@
 import random
 import test_tabs { BrowserTab, css }
 import server/scenarios { TestClient, wait }
-import ../share/measures { Money }
+import ../share/measures { Mm, Money }
 import ../share/placing { blanks }
 import ./fees { charge }
 import ./fixtures { move, newest_order, order, sam_and_plain_sheet }
@@ -38,10 +38,11 @@ fn Scene.change(self, change: Change) {
   }
 }
 
+// Returns whether that changed the field.
 fn Scene.type_if_shown(self, label: Str, text: Str) -> Bool {
-  is_shown = @tab.is_visible(label)
-  if is_shown { @tab.type(label, text) }
-  is_shown
+  is_change = @tab.is_visible(label) and @tab.value(label) != text
+  if is_change { @tab.type(label, text) }
+  is_change
 }
 
 // Withdraws Bo's one order, and returns its limit if it was waiting.
@@ -53,10 +54,10 @@ fn Scene.take_back(self) -> Money? {
 
 // The cost of what's in the form, worked out by hand, or "" if that's unfinished.
 fn Scene.cost_text(self) -> Text {
-  sizes = ["Width (mm)", "Height (mm)"].filter_map(label => @tab.value(label).to_int())
+  sizes = ["Width (mm)", "Height (mm)"].filter_map(label => Mm.read(@tab.value(label)))
   [width, height] = sizes else return ""
   price = @sam.send(Server.sheets.one(@id)).terms.price
-  "{Money.units(price.units * width * height / 500_000)}"
+  "{Money.units(price.units * width.units * height.units / 50_000_000)}"
 }
 
 fn Scene.ask_to_wait_if_offered(self) {
@@ -71,7 +72,10 @@ fn Scene.send_with(self, button: Str) {
   }
 }
 
-test "a limit is what was last typed for this order, and otherwise its cost" (seed: u32) {
+// A history takes a few seconds.
+type Seed = u32 where it < 24
+
+test "a limit is what was last typed for this order, and otherwise its cost" (seed: Seed) {
   set_time_limit(2m)
   play(() => {
     scene = Scene()

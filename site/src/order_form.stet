@@ -13,7 +13,7 @@ import ../../src/sheets { ShownOrder, ShownSheet }
 import ../../src/waiting { Placed }
 import ./layout { Field }
 import ./sketch { Preview, Sketch }
-import ./wait_offer { PlacedAtOnce, WaitOffer }
+import ./wait_offer { KeptLimit, PlacedAtOnce, WaitOffer }
 import ./words { money, rect_size }
 
 // `again` is an order of the member's own to fill the form in from.
@@ -23,6 +23,7 @@ pub view OrderForm(sheet: ShownSheet, edit sketch: Sketch, preview: Preview, aga
   live offers_list = not @is_open or (preview is :refused(_) and @sketch.within is none)
   var typed_label = again?.label else ""
   var typed_note = again?.note else ""
+  var typed_limit: Text? = none
   var placed: (Text, Placed)? = none
 
   // If a sheet is locked as a member presses Place order, that press mustn't join the list.
@@ -66,6 +67,7 @@ pub view OrderForm(sheet: ShownSheet, edit sketch: Sketch, preview: Preview, aga
 
   // allow(unchecked-edit): The fields are tied to the preview, and replace nothing that's saved.
   <form
+    id="order-form"
     class="card order-form"
     aria-label={title}
     on.submit={
@@ -74,6 +76,7 @@ pub view OrderForm(sheet: ShownSheet, edit sketch: Sketch, preview: Preview, aga
       @sketch = Sketch {}
       @typed_label = ""
       @typed_note = ""
+      @typed_limit = none
       @asked_to_wait = false
     }
   >
@@ -125,8 +128,9 @@ pub view OrderForm(sheet: ShownSheet, edit sketch: Sketch, preview: Preview, aga
       <button class="primary" disabled={preview is :refused(_)}>"Place order"</button>
     }
     if @offers_list {
-      <WaitOffer metal={sheet.terms.metal} quote={@sketch.quote(sheet.terms)}/>
+      <WaitOffer metal={sheet.terms.metal} quote={@sketch.quote(sheet.terms)} typed_limit={edit @typed_limit}/>
     }
+    <KeptLimit form_id="order-form" typed_limit={edit @typed_limit}/>
   </form>
 }
 

@@ -1,4 +1,5 @@
 // The parts of the order form that offer the waiting list.
+import form_state
 import ../../share/measures { currency, mm_text }
 import ../../share/refusals
 import ../../src/waiting { Placed }
@@ -6,8 +7,9 @@ import ./layout { Field }
 import ./sketch { Quote }
 import ./words { money, plate_size }
 
-// The limit follows the cost until the member types in it.
-pub view WaitOffer(metal: Str, quote: Quote) {
+// The limit follows the cost until the member types in it. The form holds what they typed, since
+// this view comes and goes.
+pub view WaitOffer(metal: Str, quote: Quote, edit typed_limit: Text?) {
   <div class="wait-offer">
     if quote is :too_large {
       <p class="muted">{refusals.too_large_to_wait}</p>
@@ -20,13 +22,26 @@ pub view WaitOffer(metal: Str, quote: Quote) {
         label="The most you'll pay in all ({currency})"
         name="limit"
         inputmode="decimal"
-        value={if quote is :costs(cost) { "{cost}" } else { "" }}
+        value={@typed_limit else if quote is :costs(cost) { "{cost}" } else { "" }}
+        on.input={@typed_limit = value}
         autocomplete="off"
         required
       />
       <button class="primary">"Join the waiting list"</button>
     }
   </div>
+}
+
+// After Back or a reload, Stet puts text back only in a field that's drawn and begins as it did
+// before, which the limit's often doesn't. So a copy goes in this one, which always does.
+pub view KeptLimit(form_id: Str, edit typed_limit: Text?) {
+  task copy_limit {
+    restart on @typed_limit
+
+    if @typed_limit is some(text) { await form_state.enter(form_id, "kept_limit", text) }
+  }
+
+  <input name="kept_limit" aria-label="Your limit" hidden on.input={@typed_limit = value}/>
 }
 
 // For an order that an open sheet had room for as it joined.
