@@ -1,8 +1,9 @@
 // What the order form sends when the sheet changes under it. The numbered cases are the owner's.
-import test_tabs { BrowserTab }
+import test_tabs { BrowserTab, css }
 import server/scenarios { TestClient, wait }
 import ../share/measures { Money }
-import ./fixtures { move, sam_and_full_sheet }
+import ../share/placing { blanks }
+import ./fixtures { layout, move, order, sam_and_full_sheet, sam_and_plain_sheet }
 import ./main { play }
 import ./my_pieces
 import ./order_form { fill_in }
@@ -53,6 +54,91 @@ test "a typed limit comes back with the rest of the form, after Back or a reload
     tab.type("Height (mm)", "210")
     come_back(tab, is_reload)
     expect tab.value("Height (mm)") == "210" and tab.value(limit) == "10"
+  })
+}
+
+// Returns Sam, a locked sheet that has room, and Bo, who has pressed "Wait for room" in his tab.
+fn bo_asking_to_wait() -> (TestClient, Text, TestClient, BrowserTab) {
+  ((sam, id), (ann, _), (bo, _)) = (sam_and_plain_sheet(), invited("Ann"), invited("Bo"))
+  order(ann, id, blanks(1, 500, 300))
+  move(sam, id, [:locked])
+  tab = bo.open_tab("/sheets/{id}")
+  tab.click("Wait for room")
+  (sam, id, bo, tab)
+}
+
+// Bo's Enter was stopped, and he's told `news`. He can still do either thing.
+fn expect_choice(bo: TestClient, tab: BrowserTab, news: Str) {
+  expect limits_of(bo).is_empty() and tab.has_text(css(".order-form"), news)
+  expect tab.value(limit) == "10" and tab.value("What it's for") == "Rail"
+  if each(false, true) {
+    tab.click(join)
+    expect limits_of(bo) == [some(10)]
+  } else {
+    tab.click("Place order")
+    expect limits_of(bo) == [none] and not tab.is_visible(join)
+  }
+}
+
+test "case 3: Enter on a request to wait doesn't order if the sheet has been reopened" {
+  delay = each(3s, 200ms)
+  play(() => {
+    (sam, id, bo, tab) = bo_asking_to_wait()
+    fill_in(tab, "300", "200")
+    tab.type(limit, "10")
+    tab.type("What it's for", "Rail")
+    move(sam, id, [:open])
+    wait(delay)
+    tab.press("enter")
+    wait(3s)
+    expect layout(sam, id).size == 1
+    expect_choice(bo, tab, "This sheet has changed, and is open for orders again.")
+  })
+}
+
+test "case 3: nor if room has been freed, even while its member was away" {
+  (delay, is_away) = each((3s, true), (3s, false), (200ms, false), (0s, false))
+  play(() => {
+    ((sam, id, ann), (bo, _)) = (sam_and_full_sheet(), invited("Bo"))
+    tab = bo.open_tab("/sheets/{id}")
+    fill_in(tab, "300", "200")
+    tab.type(limit, "10")
+    tab.type("What it's for", "Rail")
+    if is_away { tab.click("My pieces") }
+    withdraw(ann)
+    wait(delay)
+    if is_away { tab.back() }
+    tab.press_in("What it's for", "enter")
+    wait(3s)
+    expect layout(sam, id).is_empty()
+    expect_choice(bo, tab, "has changed since")
+  })
+}
+
+test "case 4: Enter on an order doesn't join the list if the sheet has been locked again" {
+  delay = each(0s, 200ms, 3s)
+  play(() => {
+    (sam, id, bo, tab) = bo_asking_to_wait()
+    move(sam, id, [:open])
+    wait(3s)
+    fill_in(tab, "300", "200")
+    expect tab.is_enabled("Place order") and not tab.is_visible(join)
+    move(sam, id, [:locked])
+    wait(delay)
+    tab.press("enter")
+    wait(3s)
+    expect limits_of(bo).is_empty()
+    expect tab.is_visible("This sheet takes no more orders, but yours can wait for the next.")
+  })
+}
+
+test "a limit of only spaces is refused, and doesn't make an order of a request to wait" {
+  play(() => {
+    (_, _, bo, tab) = bo_asking_to_wait()
+    fill_in(tab, "300", "200")
+    tab.type(limit, " ")
+    tab.click(join)
+    expect tab.is_focused(limit) and limits_of(bo).is_empty()
   })
 }
 
