@@ -8,6 +8,7 @@ import ./fees { charge }
 import ./fixtures { move, newest_order, order, sam_and_plain_sheet }
 import ./main { play }
 import ./my_pieces
+import ./order_form { fill_in }
 import ./orders
 import ./people { invited }
 import ./sheets
@@ -34,7 +35,7 @@ fn Scene.change(self, change: Change) {
     :lock_or_reopen => move(@sam, @id, [:locked])
     :fill_or_free if sheet.orders.size == 1 => order(@sam, @id, blanks(1, 1000, 300))
     :fill_or_free => @sam.send(Server.orders.withdraw(newest_order(@sam, @id)))
-    :lower_price => charge(@sam, @id, 0, price: sheet.terms.price - 5)
+    :lower_price => charge(@sam, @id, 0, price: sheet.terms.price - 1)
   }
 }
 
@@ -103,6 +104,76 @@ test "a limit is what was last typed for this order, and otherwise its cost" (se
       wait(3s)
       if scene.tab.is_visible(limit) {
         expect scene.tab.value(limit) == (typed else scene.cost_text())
+      }
+    }
+  })
+}
+
+type Sent = nothing | order | request_to_wait
+
+// What Bo's form has sent, which he then takes back.
+fn Scene.sent(self) -> Sent {
+  if @bo.send(Server.my_pieces.list()).is_empty() { return :nothing }
+  if @sam.send(Server.sheets.one(@id)).stage is :locked { move(@sam, @id, [:open]) }
+  was_placed_at_once = @tab.count(css(".placed")) == 1
+  if @take_back() is none and not was_placed_at_once { :order } else { :request_to_wait }
+}
+
+test "whatever the sheet does, Enter sends what its member was offered, or nothing" (seed: Seed) {
+  set_time_limit(2m)
+  play(() => {
+    (scene, delays) = (Scene(), [0s, 200ms, 3s])
+    tab = scene.tab
+    var draw = random.new(seed)
+    for _ in 0..10 {
+      for _ in 0..draw.below(4) {
+        scene.change(Change.all[draw.below(2)])
+        wait(3s)
+        if draw.below(2) == 0 { scene.ask_to_wait_if_offered() }
+        if draw.below(4) == 0 and tab.count(css(".spaces button")) > 0 {
+          tab.click(css(".spaces li:first-child button"))
+        }
+      }
+
+      wait(3s)
+      scene.ask_to_wait_if_offered()
+      height = ["200", "200", "50"][draw.below(3)]
+      fill_in(tab, "300", height)
+      if draw.below(2) == 0 { _ = scene.type_if_shown(limit, "1") }
+      tab.type("What it's for", "Rail")
+      (may_wait, may_order) = (tab.is_visible(join), tab.is_visible("Place order"))
+
+      // From here on Bo doesn't look at the screen, though he may correct a size.
+      changes = draw.below(4)
+      for _ in 0..changes {
+        scene.change(Change.all[draw.below(3)])
+        wait(delays[draw.below(3)])
+        if draw.below(3) == 0 and scene.type_if_shown("Height (mm)", "2") {
+          _ = scene.type_if_shown("Height (mm)", height)
+        }
+      }
+
+      tab.press("enter")
+      wait(3s)
+
+      // Where the form has both buttons, even if one is disabled, Enter mustn't choose.
+      offered: Sent = if may_wait == may_order {
+        :nothing
+      } else if may_wait {
+        :request_to_wait
+      } else {
+        :order
+      }
+
+      sent = scene.sent()
+      expect [offered, :nothing].has(sent)
+
+      // With no change, only an earlier fall in price or a chosen space that's too small can stop
+      // it.
+      if changes == 0 and sent != offered and tab.count(css(".verdict .danger")) == 0 {
+        tab.press("enter")
+        wait(3s)
+        expect scene.sent() == offered
       }
     }
   })
