@@ -49,6 +49,7 @@ fn Scene.type_if_shown(self, label: Str, text: Str) -> Bool {
 // Withdraws Bo's one order, and returns its limit if it was waiting.
 fn Scene.take_back(self) -> Money? {
   [own] = @bo.send(Server.my_pieces.list()) else panic("he has one")
+  if own.progress is :locked { move(@sam, @id, [:open]) }
   @bo.send(Server.orders.withdraw(own.id))
   own.limit
 }
@@ -114,7 +115,6 @@ type Sent = nothing | order | request_to_wait
 // What Bo's form has sent, which he then takes back.
 fn Scene.sent(self) -> Sent {
   if @bo.send(Server.my_pieces.list()).is_empty() { return :nothing }
-  if @sam.send(Server.sheets.one(@id)).stage is :locked { move(@sam, @id, [:open]) }
   was_placed_at_once = @tab.count(css(".placed")) == 1
   if @take_back() is none and not was_placed_at_once { :order } else { :request_to_wait }
 }

@@ -132,6 +132,36 @@ test "case 4: Enter on an order doesn't join the list if the sheet has been lock
   })
 }
 
+test "a member who makes their part fit can order it with Enter, whatever limit they'd typed" {
+  has_limit = each(false, true)
+  play(() => {
+    ((_, id, _), (bo, _)) = (sam_and_full_sheet(), invited("Bo"))
+    tab = bo.open_tab("/sheets/{id}")
+    fill_in(tab, "300", "200")
+    if has_limit { tab.type(limit, "1") }
+    tab.type("Height (mm)", "50")
+    expect not tab.is_visible(join)
+    tab.press("enter")
+    expect limits_of(bo) == [none]
+  })
+}
+
+test "a member is told of a reopening even if there's still no room" {
+  play(() => {
+    ((sam, id, _), (bo, _)) = (sam_and_full_sheet(), invited("Bo"))
+    tab = bo.open_tab("/sheets/{id}")
+    fill_in(tab, "300", "200")
+    move(sam, id, [:locked])
+    wait(3s)
+    tab.click("Wait for room")
+    move(sam, id, [:open])
+    wait(3s)
+    tab.press_in("What it's for", "enter")
+    expect limits_of(bo).is_empty()
+      and tab.is_focused(css("[role=alert]", showing: "is open for orders again"))
+  })
+}
+
 test "a limit of only spaces is refused, and doesn't make an order of a request to wait" {
   play(() => {
     (_, _, bo, tab) = bo_asking_to_wait()

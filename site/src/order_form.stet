@@ -16,11 +16,13 @@ import ./sketch { Preview, Sketch }
 import ./wait_offer { KeptLimit, PlacedAtOnce, WaitOffer }
 import ./words { money, rect_size }
 
+// The button that's pressed says which, so that it doesn't depend on what else is in the form.
+type Request = order | join(limit: Price)
+
 // `again` is an order of the member's own to fill the form in from.
 pub view OrderForm(sheet: ShownSheet, edit sketch: Sketch, preview: Preview, again: ShownOrder?) {
   live decision = calls.deciding_on(sheet.terms.offer())
   live is_open = sheet.stage is :open
-  live offers_list = not @is_open or (preview is :refused(_) and @sketch.within is none)
   var typed_label = again?.label else ""
   var typed_note = again?.note else ""
   var typed_limit: Text? = none
@@ -29,20 +31,49 @@ pub view OrderForm(sheet: ShownSheet, edit sketch: Sketch, preview: Preview, aga
   // If a sheet is locked as a member presses Place order, that press mustn't join the list.
   var asked_to_wait = again is not none
 
-  // The form has a `limit` only while it offers the list.
+  task forget_asking {
+    run while @is_open
+
+    @asked_to_wait = false
+  }
+
+  // Once a part has been offered the list, no change to the sheet takes that away.
+  var offered: Offered? = none
+  live is_blank = (@sketch, @typed_label, @typed_note, @typed_limit) == (Sketch {}, "", "", none)
+  live lacks_room = preview is :refused(_) and @sketch.within is none
+  live can_only_wait = @lacks_room or (not @is_open and @asked_to_wait and not @is_blank)
+  live news = if @is_open and @sketch.within is none {
+    news_since(@offered, sheet.revision, @lacks_room, has_limit: @typed_limit is not none)
+  } else {
+    none
+  }
+
+  live offers_list = not @is_open or @lacks_room or @news is not none
+
+  task track_offer {
+    restart on @can_only_wait
+
+    if not @can_only_wait {
+      // If the sheet is the same, it's the member who has changed the part.
+      if @offered?.revision == sheet.revision and @typed_limit is none { @offered = none }
+    } else if @offered is none or not @is_open {
+      @offered = Offered { revision: sheet.revision, was_open: @is_open }
+    }
+  }
+
   fn send(
+    request: Request,
     width: Length,
     height: Length,
     quantity: Quantity,
     label: Label,
     note: Note,
-    limit: Price?,
   ) {
     blank = Blank { width, height, may_turn: @sketch.may_turn }
     @placed = none
-    if limit is some(most) {
+    if request is :join(limit) {
       found =
-        await Server.waiting.join(sheet.id, @decision.seen, blank, quantity, most, label, note)
+        await Server.waiting.join(sheet.id, @decision.seen, blank, quantity, limit, label, note)
       @placed = found.map(it => (Text(label), copy it))
       if found is none {
         toasts.show("{label} is on the waiting list.", kind: :success)
@@ -58,7 +89,14 @@ pub view OrderForm(sheet: ShownSheet, edit sketch: Sketch, preview: Preview, aga
   if not @is_open and not @asked_to_wait {
     <div class="card stack">
       <p>"This sheet takes no more orders, but yours can wait for the next."</p>
-      <button on.click={@asked_to_wait = true}>"Wait for room"</button>
+      <button
+        on.click={
+          @asked_to_wait = true
+          @sketch.within = none
+        }
+      >
+        "Wait for room"
+      </button>
     </div>
     return
   }
@@ -78,6 +116,7 @@ pub view OrderForm(sheet: ShownSheet, edit sketch: Sketch, preview: Preview, aga
       @typed_note = ""
       @typed_limit = none
       @asked_to_wait = false
+      @offered = none
     }
   >
     <h2>{title}</h2>
@@ -123,15 +162,42 @@ pub view OrderForm(sheet: ShownSheet, edit sketch: Sketch, preview: Preview, aga
     if not @offers_list {
       <small class="muted">"Other members see only your name and the size."</small>
     }
-    // This comes first, so that Enter doesn't join the list when an order has no room.
+    // Enter presses the first button. So with both on offer it meets this one, or a disabled one.
+    if @news is some(text) {
+      <p id="order-news" class="alert warning" role="alert" tabindex="-1">
+        "{text} Choose whether to order or to wait."
+      </p>
+      <button hidden on.click.prevent={Window.focus("order-news")}>"Choose"</button>
+    }
     if @is_open {
-      <button class="primary" disabled={preview is :refused(_)}>"Place order"</button>
+      <button class="primary" name="request" value="order" disabled={preview is :refused(_)}>
+        "Place order"
+      </button>
     }
     if @offers_list {
-      <WaitOffer metal={sheet.terms.metal} quote={@sketch.quote(sheet.terms)} typed_limit={edit @typed_limit}/>
+      <WaitOffer
+        metal={sheet.terms.metal}
+        quote={@sketch.quote(sheet.terms)}
+        typed_limit={edit @typed_limit}
+      />
     }
     <KeptLimit form_id="order-form" typed_limit={edit @typed_limit}/>
   </form>
+}
+
+// The sheet as it was when the part in the form was offered the list.
+data Offered { revision: Int, was_open: Bool }
+
+// Returns what a member has to be told before a part that could only wait is ordered, if anything.
+fn news_since(offered: Offered?, revision: Int, lacks_room: Bool, has_limit: Bool) -> Text? {
+  match offered {
+    some(then) if not then.was_open => "This sheet has changed, and is open for orders again."
+    _ if lacks_room => none
+    some(then) if then.revision != revision => "This sheet has changed since your part had no room."
+    // Back and a reload keep a limit, but not the offer.
+    none if has_limit => "This sheet or your part has changed since you set a limit."
+    else => none
+  }
 }
 
 fn up_to(limit: Mm?) -> Text? { limit.map(length => "≤ {mm_text(length)}") }

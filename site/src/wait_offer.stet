@@ -20,14 +20,14 @@ pub view WaitOffer(metal: Str, quote: Quote, edit typed_limit: Text?) {
       </p>
       <Field
         label="The most you'll pay in all ({currency})"
-        name="limit"
+        name="request.join"
         inputmode="decimal"
         value={@typed_limit else if quote is :costs(cost) { "{cost}" } else { "" }}
         on.input={@typed_limit = value}
         autocomplete="off"
-        required
+        aria-required="true"
       />
-      <button class="primary">"Join the waiting list"</button>
+      <button class="primary" name="request" value="join">"Join the waiting list"</button>
     }
   </div>
 }
