@@ -1,0 +1,98 @@
+// Coming back to an order form that a search or a canceled order filled in. The numbered cases are
+// the owner's.
+import test_tabs { BrowserTab, css }
+import server/scenarios { TestClient }
+import ../share/geometry { rect }
+import ../share/placing { blanks }
+import ./fixtures { layout, move, order, sam_and_plain_sheet }
+import ./main { play }
+import ./people { invited }
+import ./wait_offer { join }
+import ./wait_or_order { come_back }
+
+with scenarios, test_tabs
+
+const box = "It may be turned to fit"
+
+// Returns a tab whose form has a 300 × 200 that may be turned.
+fn after_search(member: TestClient) -> BrowserTab {
+  tab = member.open_tab("/")
+  tab.type("Width (mm)", "300")
+  tab.type("Height (mm)", "200")
+  tab.click("It may be turned")
+  tab.click("Steel")
+  tab
+}
+
+// Returns a tab whose form has two of those, called Doors, with a note.
+fn after_canceled_order(sam: TestClient, id: Str, member: TestClient) -> BrowserTab {
+  order(member, id, blanks(2, 300, 200, may_turn: true), "Doors", "Deburr them")
+  move(sam, id, [:canceled])
+  tab = member.open_tab("/my-pieces")
+  tab.click("Wait for room for Doors")
+  tab
+}
+
+fn size_in(tab: BrowserTab) -> Text { "{tab.value("Width (mm)")} × {tab.value("Height (mm)")}" }
+
+test "case 5: the part that was searched for doesn't come back in place of the next" {
+  is_reload = each(false, true)
+  play(() => {
+    ((_, id), (cy, _)) = (sam_and_plain_sheet(), invited("Cy"))
+    tab = after_search(cy)
+    expect size_in(tab) == "300.0 × 200.0" and tab.is_checked(box)
+    tab.type("What it's for", "Door")
+    tab.click("Place order")
+    for (label, text) in [
+      ("What it's for", "Rail"), ("Width (mm)", "100"), ("Height (mm)", "400"),
+    ] {
+      tab.type(label, text)
+    }
+
+    come_back(tab, is_reload)
+    expect not tab.is_checked(box) and ["100 × 400", " × "].has(size_in(tab))
+    for (label, text) in [
+      ("What it's for", "Rail"), ("Width (mm)", "100"), ("Height (mm)", "400"),
+    ] {
+      tab.type(label, text)
+    }
+
+    tab.click("Place order")
+    expect layout(cy, id)[1] == rect(305, 0, 100, 400)
+  })
+}
+
+test "case 6: a box that was filled in and then cleared stays clear" {
+  (is_reload, is_canceled) = (each(false, true), each(false, true))
+  play(() => {
+    ((sam, id), (cy, _)) = (sam_and_plain_sheet(), invited("Cy"))
+    tab = if is_canceled { after_canceled_order(sam, id, cy) } else { after_search(cy) }
+    tab.click(box)
+    come_back(tab, is_reload)
+    expect not tab.is_checked(box)
+  })
+}
+
+test "a canceled order doesn't come back in place of the next part either" {
+  is_reload = each(false, true)
+  play(() => {
+    ((sam, id), (cy, _)) = (sam_and_plain_sheet(), invited("Cy"))
+    tab = after_canceled_order(sam, id, cy)
+    tab.click(join)
+    tab.click(css("button", text: "Wait for room"))
+    tab.type("Width (mm)", "100")
+    come_back(tab, is_reload)
+    expect not tab.is_checked(box) and ["100 × ", " × "].has(size_in(tab))
+    expect tab.value("How many") == "1" and tab.value("What it's for") == ""
+  })
+}
+
+test "a form that was filled in and hasn't been touched comes back as it was" {
+  (is_reload, is_canceled) = (each(false, true), each(false, true))
+  play(() => {
+    ((sam, id), (cy, _)) = (sam_and_plain_sheet(), invited("Cy"))
+    tab = if is_canceled { after_canceled_order(sam, id, cy) } else { after_search(cy) }
+    come_back(tab, is_reload)
+    expect size_in(tab) == "300.0 × 200.0" and tab.is_checked(box)
+  })
+}
