@@ -1,10 +1,13 @@
 // Coming back to an order form that a search or a canceled order filled in. The numbered cases are
 // the owner's.
+import random
 import test_tabs { BrowserTab, css }
-import server/scenarios { TestClient }
+import server/scenarios { TestClient, wait }
 import ../share/geometry { rect }
+import ../share/measures { Mm }
 import ../share/placing { blanks }
 import ./fixtures { layout, move, order, sam_and_plain_sheet }
+import ./form_histories { Seed }
 import ./main { play }
 import ./people { invited }
 import ./wait_offer { join }
@@ -17,11 +20,15 @@ const box = "It may be turned to fit"
 // Returns a tab whose form has a 300 × 200 that may be turned.
 fn after_search(member: TestClient) -> BrowserTab {
   tab = member.open_tab("/")
+  search(tab, may_turn: true)
+  tab
+}
+
+fn search(tab: BrowserTab, may_turn: Bool) {
   tab.type("Width (mm)", "300")
   tab.type("Height (mm)", "200")
-  tab.click("It may be turned")
+  if tab.is_checked("It may be turned") != may_turn { tab.click("It may be turned") }
   tab.click("Steel")
-  tab
 }
 
 // Returns a tab whose form has two of those, called Doors, with a note.
@@ -94,5 +101,64 @@ test "a form that was filled in and hasn't been touched comes back as it was" {
     tab = if is_canceled { after_canceled_order(sam, id, cy) } else { after_search(cy) }
     come_back(tab, is_reload)
     expect size_in(tab) == "300.0 × 200.0" and tab.is_checked(box)
+  })
+}
+
+// ## Any history
+
+const fields = [
+  "Width (mm)",
+  "Height (mm)",
+  "How many",
+  "What it's for",
+  "Note to the steward (optional)",
+]
+
+const empty_form = ["", "", "1.0", "", "", "false"]
+
+// What's in each field, and then the box. A number is given in one way, however it was typed.
+fn entries_in(tab: BrowserTab) -> List<Text> {
+  if tab.count(css("button", text: "Wait for room")) == 1 { tab.click("Wait for room") }
+  texts = fields.map(label => tab.value(label))
+  texts.map(text => Mm.read(text).map(number => "{number}") else copy text)
+    + ["{tab.is_checked(box)}"]
+}
+
+test "after Back or a reload, each field is as it was left, or as on an empty form" (seed: Seed) {
+  set_time_limit(2m)
+  play(() => {
+    ((sam, id), (cy, _)) = (sam_and_plain_sheet(), invited("Cy"))
+    is_canceled = seed % 2 == 1
+    tab = if is_canceled { after_canceled_order(sam, id, cy) } else { after_search(cy) }
+    var draw = random.new(seed)
+    for round in 0..8 {
+      for _ in 0..draw.below(4) {
+        _ = entries_in(tab)
+        match draw.below(5) {
+          0 | 1 => tab.type(fields[draw.below(5)], ["", "3", "40"][draw.below(3)])
+          2 => tab.click(box)
+          3 => if not is_canceled { tab.click(css(".spaces li:first-child button")) }
+          else => {
+            for i in [0, 1, 2, 3] {
+              if tab.value(fields[i]) == "" { tab.type(fields[i], "1") }
+            }
+
+            tab.press_in("What it's for", "enter")
+            wait(1s)
+          }
+        }
+      }
+
+      left = entries_in(tab)
+      come_back(tab, is_reload: draw.below(2) == 0)
+      for i, entry in entries_in(tab) { expect [left[i][..], empty_form[i]].has(entry) }
+
+      // Nothing from before gets into the form when it's filled in again.
+      if round % 2 == 0 { continue }
+      may_turn = is_canceled or draw.below(2) == 0
+      tab.click(if is_canceled { "My pieces" } else { "Sheets" })
+      if is_canceled { tab.click("Wait for room for Doors") } else { search(tab, may_turn) }
+      expect size_in(tab) == "300.0 × 200.0" and tab.is_checked(box) == may_turn
+    }
   })
 }

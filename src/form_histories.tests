@@ -75,7 +75,7 @@ fn Scene.send_with(self, button: Str) {
 }
 
 // A history takes a few seconds.
-type Seed = u32 where it < 24
+pub type Seed = u32 where it < 24
 
 test "a limit is what was last typed for this order, and otherwise its cost" (seed: Seed) {
   set_time_limit(2m)
