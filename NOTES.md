@@ -19,6 +19,7 @@ Each says what the app does today, and what it could do instead.
 ### The layout
 - Pieces never overlap, cross the sheet's edge or sit closer than the cutting gap.
 - A piece is the size that was ordered, and is turned only with its owner's permission.
+- That permission is for one part. After Back or a reload, each field of the order form is as its member left it, or as on an empty form.
 - A piece never spans two rows, so that each row comes off the sheet in one straight cut. A piece that would only fit across two rows is refused.
 - A new order never displaces an accepted one. When two members go for the same space, the first gets it, and the second is told.
 - An accepted piece never moves. It leaves the sheet only if its owner withdraws it or a steward removes it with a reason, and then all of its order's pieces go.
@@ -73,6 +74,7 @@ Each says what the app does today, and what it could do instead.
 - The hint is "They'd all fit if you allowed turning." if some of the pieces fit as they are, and "There would be if you allowed turning." if none does.
 - A piece that's too small or thin to see at scale gets a heavy outline on every drawing, and is drawn over its neighbors.
 - An order is for 1 to 50 pieces of one size, and a sheet holds up to 500, with no limit for each member. Lengths are from 1 to 10,000 mm, and a gap is up to 50 mm.
+- What a search or a canceled order has filled in comes back after Back or a reload only until some of it is changed or sent.
 - An order can't be edited. Its owner withdraws it and orders again. A removal can't be undone, and nor can its reason be changed.
 - An order is stopped once if the sheet's metal, size, gap, price or fee has changed since the member saw it. Lowering a price lowers the cost of the orders that are already there.
 - Before the price of a sheet with orders goes down, the steward is asked, with both prices, and told that it can't be raised again while there are orders. Declining saves nothing, and leaves the form as typed. Other edits don't ask. If their screen hadn't heard of the first order yet, the save is stopped once, and the next one asks.

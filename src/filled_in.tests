@@ -94,6 +94,20 @@ test "a canceled order doesn't come back in place of the next part either" {
   })
 }
 
+test "nor does a part that was still being sent when its member left" {
+  play(() => {
+    (sam, _) = sam_and_plain_sheet()
+    tab = after_search(sam)
+    tab.type("What it's for", "Door")
+    tab.set_network(:late_request(3s))
+    tab.click("Place order")
+    tab.click("My pieces")
+    wait(10s)
+    tab.back()
+    expect not tab.is_checked(box) and size_in(tab) == " × "
+  })
+}
+
 test "a form that was filled in and hasn't been touched comes back as it was" {
   (is_reload, is_canceled) = (each(false, true), each(false, true))
   play(() => {

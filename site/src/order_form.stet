@@ -19,8 +19,17 @@ import ./words { money, rect_size }
 // The button that's pressed says which, so that it doesn't depend on what else is in the form.
 type Request = order | join(limit: Price)
 
-// `again` is an order of the member's own to fill the form in from.
-pub view OrderForm(sheet: ShownSheet, edit sketch: Sketch, preview: Preview, again: ShownOrder?) {
+// The form is filled in from `first`, and from `again`, which is an order of the member's own.
+// `on.move_on` is called once any of that has been changed or sent.
+pub view OrderForm(
+  sheet: ShownSheet,
+  edit sketch: Sketch,
+  preview: Preview,
+  first: Sketch,
+  again: ShownOrder?,
+  wants_to_wait: Bool,
+  on.move_on,
+) {
   live decision = calls.deciding_on(sheet.terms.offer())
   live is_open = sheet.stage is :open
   var typed_label = again?.label else ""
@@ -28,8 +37,22 @@ pub view OrderForm(sheet: ShownSheet, edit sketch: Sketch, preview: Preview, aga
   var typed_limit: Text? = none
   var placed: (Text, Placed)? = none
 
+  // A search gives only a size and a tick, and an earlier order gives the rest too.
+  live is_other_part = (@sketch.width, @sketch.height, @sketch.may_turn)
+      != (first.width, first.height, first.may_turn)
+    or (again is some(order)
+      and (@sketch.quantity, @typed_label, @typed_note)
+        != (first.quantity, order.label, order.note))
+
+  task notice_other_part {
+    run while @is_other_part
+    restart on first
+
+    on.move_on()
+  }
+
   // If a sheet is locked as a member presses Place order, that press mustn't join the list.
-  var asked_to_wait = again is not none
+  var asked_to_wait = wants_to_wait
 
   task forget_asking {
     run while @is_open
@@ -71,6 +94,7 @@ pub view OrderForm(sheet: ShownSheet, edit sketch: Sketch, preview: Preview, aga
   ) {
     blank = Blank { width, height, may_turn: @sketch.may_turn }
     @placed = none
+    on.move_on()  // The member may have left by the time that the answer comes.
     if request is :join(limit) {
       found =
         await Server.waiting.join(sheet.id, @decision.seen, blank, quantity, limit, label, note)

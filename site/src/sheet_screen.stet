@@ -1,5 +1,6 @@
 // One sheet: its drawing, the room that's left on it, and its orders.
 import icons { Icon }
+import router
 import ../../share/geometry { Blank, Rect }
 import ../../share/measures { Length, mm_text }
 import ../../share/placing { Quantity }
@@ -17,18 +18,28 @@ import ./stage_panel { StagePanel }
 import ./words { StageBadge, fee_if_any, money, plate_size }
 
 // The query string has the part that the member was looking for room for, if any, or the id of
-// a canceled order that they'd like to wait with `again`.
+// a canceled order that they'd like to wait with `again`. With `wait`, they've asked to wait.
 view SheetScreen(
   id: Text,
   width: Length? = none,
   height: Length? = none,
   may_turn: Bool = false,
   again: Text = "",
+  wait: Bool = false,
 ) at "/sheets/{id}" in Shell {
   live sheet = await Server.sheets.one(id)
   live owners = await Server.owners.on_sheet(id)
   live is_steward = await Server.account.is_steward()
   live earlier = @sheet.orders.first_where(order => order.id == again and order.is_mine)
+
+  // Back and a reload fill the form in from the address again, so that mustn't outlast its part.
+  fn forget_part() {
+    if again != "" {
+      router.replace("/sheets/{id}?wait=true")
+    } else if width is not none or height is not none or may_turn {
+      router.replace("/sheets/{id}")
+    }
+  }
 
   <title>{@sheet.terms.metal}</title>
   <header>
@@ -40,12 +51,14 @@ view SheetScreen(
     }
   </header>
   <Workbench
-    key={again}
+    key={id}
     sheet={@sheet}
     owners={@owners}
     is_steward={@is_steward}
     first={@earlier.map(sketch_of) else Sketch { width, height, may_turn }}
     again={@earlier}
+    wants_to_wait={wait or @earlier is not none}
+    on.move_on={forget_part()}
   />
   <OrderTable sheet={@sheet} owners={@owners} is_steward={@is_steward}/>
 }
@@ -62,6 +75,8 @@ view Workbench(
   is_steward: Bool,
   first: Sketch,
   again: ShownOrder?,
+  wants_to_wait: Bool,
+  on.move_on,
 ) {
   var sketch = first
   live is_open = sheet.stage is :open
@@ -87,7 +102,15 @@ view Workbench(
       if sheet.stage is :cut {
         <Pickups sheet={sheet} owners={owners} is_steward={is_steward}/>
       }
-      <OrderForm sheet={sheet} sketch={edit @sketch} preview={@preview} again={again}/>
+      <OrderForm
+        sheet={sheet}
+        sketch={edit @sketch}
+        preview={@preview}
+        first={first}
+        again={again}
+        wants_to_wait={wants_to_wait}
+        on.move_on={on.move_on()}
+      />
     </aside>
   </div>
 }
