@@ -84,7 +84,7 @@ Each says what the app does today, and what it could do instead.
 - A sheet's first lock makes layout 1. A later lock takes the next number if any order was placed, withdrawn or removed since the last lock, and otherwise keeps the number. A sheet that was locked or cut when numbers came in is layout 1, and one that was open then gets 1 at its next lock.
 - A locked or cut sheet shows "Layout 2", say, on its own screen and in its cut list's heading, on paper too. Its DXF's name ends in "layout 2.dxf".
 - "Mark as cut" asks "Did you cut layout 2?", and says to compare that with the printout or the file. From layout 2 on, it also warns that those with a lower number are out of date.
-- If a sheet's first order comes while a steward is changing its metal, size or gap, those fields, the price and the fee go back to what's saved. The rest of the form stays as typed.
+- If a sheet's first order comes while a steward is changing its metal, size or gap, those fields, the price and the fee go back to what's saved, even if they were away and come back by Back or a reload. The rest of the form stays as typed.
 - A steward can change the share needed while a sheet is open, and can reopen a locked sheet.
 - A steward has to give a reason for removing an order. It stays in its owner's list, under the sheet's present metal, and costs nothing. An order on a canceled sheet stays there too, and costs nothing on any screen.
 - A steward who removes an order whose owner has others on that open sheet may choose to remove all of them, with one reason. That choice gives their number, and isn't the default. While it's ticked, the steward is told "Any orders that they have waiting stay, and may take the room." It takes the orders that the member has there when the request arrives, and is refused if there are none. Each is then like any removed order, but the member gets one mail for all of them.

@@ -103,6 +103,10 @@ fn agrees_to_lower(was: Money, now: Money) -> Bool {
 }
 
 view TermsFields(edit terms: Draft<Terms>, has_orders: Bool) {
+  // This is the key of the price's and the fee's fields. After Back or a reload, what was typed in
+  // them then comes back only if the metal, size and gap do, which a first order prevents.
+  live priced_sheet = (@terms.metal.value(), @terms.plate.value())
+
   if has_orders {
     <p class="alert">
       "Members have ordered from this sheet, so its metal, size and gap are fixed, and its price can only go down. "
@@ -144,13 +148,20 @@ view TermsFields(edit terms: Draft<Terms>, has_orders: Bool) {
     "Rows run along the width. Pieces may touch the edge, so leave any clamping margin out of the size."
   </small>
   <div class="fields">
-    <Field label="Price ({currency})" inputmode="decimal" value={edit @terms.price} required/>
+    <Field
+      key={@priced_sheet}
+      label="Price ({currency})"
+      inputmode="decimal"
+      value={edit @terms.price}
+      required
+    />
     <Field label="Share needed (%)" inputmode="numeric" value={edit @terms.target} required/>
   </div>
   <small class="muted">
     "Each order costs its share of the area. You can lock the sheet once the share needed is claimed."
   </small>
   <Field
+    key={@priced_sheet}
     label="Cutting fee for each piece ({currency})"
     inputmode="decimal"
     value={edit @terms.fee}
