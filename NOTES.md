@@ -1,10 +1,7 @@
 # Notes
 
 ## Open questions
-Each says what the app does today, and what it could do instead.
-
-1. **Should a steward be able to raise the cutting fee on orders that are already there?** The ticket lets them edit it while the sheet is open, but members have never paid more than they were told, and a waiting order no more than its limit. So today a rise that would make any order there cost more is refused. A sheet that already has orders, such as the trial sheet, can only get a fee if its price comes down by enough to cover that for each of them. It could instead be allowed with a mail to each member, or apply only to later orders.
-2. **Should a steward be asked before the fee goes down, as they are for the price?** Today they aren't, since other edits don't ask, though while there are orders it can't simply be put back. The form says so.
+There are none.
 
 ## Rules that always hold
 ### Who may see and do what
@@ -77,7 +74,7 @@ Each says what the app does today, and what it could do instead.
 - What a search or a canceled order has filled in comes back after Back or a reload only until some of it is changed or sent.
 - An order can't be edited. Its owner withdraws it and orders again. A removal can't be undone, and nor can its reason be changed.
 - An order is stopped once if the sheet's metal, size, gap, price or fee has changed since the member saw it. Lowering a price lowers the cost of the orders that are already there.
-- Before the price of a sheet with orders goes down, the steward is asked, with both prices, and told that it can't be raised again while there are orders. Declining saves nothing, and leaves the form as typed. Other edits don't ask. If their screen hadn't heard of the first order yet, the save is stopped once, and the next one asks.
+- Before the price or the fee of a sheet with orders goes down, the steward is asked, with both amounts. They're told that while there are orders the price can't be raised again, or the fee simply put back. If both go down, one question gives both. Declining saves nothing, and leaves the form as typed. Other edits don't ask. If their screen hadn't heard of the first order yet, the save is stopped once, and the next one asks.
 - A steward who locks, reopens, cuts or cancels a sheet is stopped once if it has changed since they saw it.
 - Locking a sheet on which a disabled member has pieces asks first, names those members, and gives the share that's claimed without their pieces. The steward may go ahead, however low that is. The lock is stopped once if there's a disabled member whom they weren't told of.
 - While a sheet is locked, stewards see that same warning beside their buttons, for whoever is disabled by then. "Mark as cut" doesn't ask about it.

@@ -116,6 +116,7 @@ test "once there's an order, the form takes a lower fee, and says why not a high
     expect tab.is_visible(too_dear) and costs_for(sam) == [50]
     tab.type(fee, "0.25")
     tab.click("Save")
+    tab.click("Lower it")
     expect tab.is_visible("They cover $48.00 of the sheet's $200.00, plus $0.50 for cutting.")
   })
 }

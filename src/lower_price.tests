@@ -1,4 +1,4 @@
-// Asking before a price goes down.
+// Asking before a price or a fee goes down.
 import calls { Edit }
 import test_tabs { css }
 import server/scenarios { TestClient, becomes_true, wait }
@@ -6,7 +6,7 @@ import ../share/measures { Money }
 import ../share/placing { blanks }
 import ../share/terms { Terms }
 import ./account { joined }
-import ./fixtures { order, plain_steel, sam_and_plain_sheet }
+import ./fixtures { order, plain_steel, sam_and_plain_sheet, sam_and_sheet_with_fee }
 import ./main { play }
 import ./my_pieces
 import ./sheets
@@ -15,6 +15,7 @@ import ./steward
 with scenarios, test_tabs
 
 const question = "Lower the price from $200.00 to $20.00?"
+const fee = "Cutting fee for each piece (USD)"
 
 fn cost_for(member: TestClient) -> Money { member.send(Server.my_pieces.list())[0].cost }
 
@@ -87,5 +88,55 @@ test "a yes about one price doesn't undo another steward's change" {
     wait(each(0s, 5s))
     tab.click("Lower it")
     expect terms_of(sam, id).price == 150
+  })
+}
+
+test "the owner's case 8: a lower fee asks too, and one question covers both" {
+  play(() => {
+    ((sam, id), ann) = (sam_and_sheet_with_fee(2), joined("ann"))
+    order(ann, id, blanks(4, 100, 100))
+    tab = sam.open_tab("/sheets/{id}/edit")
+    tab.type(fee, "1.50")
+    tab.click("Save")
+    expect tab.is_visible("Lower the cutting fee from $2.00 to $1.50?")
+    expect tab.is_visible("It can't simply be put back while this sheet has orders.")
+    tab.click("Go back")
+    expect cost_for(ann) == 24 and tab.value(fee) == "1.50"
+    tab.click("Save")
+    tab.click("Lower it")
+    expect cost_for(ann) == 22
+
+    tab.click("Edit")
+    tab.type("Price (USD)", "150")
+    tab.type(fee, "1.00")
+    tab.click("Save")
+    expect tab.is_visible(
+      "Lower the price from $200.00 to $150.00, and the cutting fee from $1.50 to $1.00?"
+    )
+    tab.click("Lower both")
+    expect cost_for(ann) == 16 and tab.address() == "/sheets/{id}"
+  })
+}
+
+test "a lower fee doesn't ask on a sheet with no orders, unless the first overtakes the save" {
+  is_overtaken = each(false, true)
+  play(() => {
+    ((sam, id), ann) = (sam_and_sheet_with_fee(2), joined("ann"))
+    tab = sam.open_tab("/sheets/{id}/edit")
+    tab.type(fee, "1.50")
+    if is_overtaken { tab.set_network(:offline) }
+    tab.click("Save")
+    if not is_overtaken {
+      expect terms_of(sam, id).fee == 1.5 and tab.address() == "/sheets/{id}"
+      return
+    }
+
+    order(ann, id, blanks(4, 100, 100))
+    tab.set_network(:ok)
+    expect becomes_true(30s, () => tab.has_text(css("form"), "has just had its first order"))
+    expect becomes_true(30s, () => tab.has_text(css("form"), "Members have ordered"))
+    wait(1s)
+    tab.click("Save")
+    expect tab.is_visible("Lower the cutting fee from $2.00 to $1.50?") and cost_for(ann) == 24
   })
 }

@@ -24,8 +24,8 @@ export mutation open_sheet(_: Staff, edit db: State, edit tx: Tx, terms: Terms) 
   id
 }
 
-// A page that `saw_no_orders` didn't ask about a lower price, which can't be undone if there are
-// any.
+// A page that `saw_no_orders` didn't ask about a lower price or fee, which can't simply be undone
+// if there are any.
 export mutation set_terms(
   _: Staff,
   edit db: State,
@@ -36,8 +36,11 @@ export mutation set_terms(
 ) -> Terms {
   var sheet = access.sheet(db, id)
   terms = change.over(sheet.terms)
-  if saw_no_orders and not sheet.pieces.is_empty() and terms.price < sheet.terms.price {
-    fail calls.invalid("This sheet has just had its first order. Check the price, and save again.")
+  is_lower = terms.price < sheet.terms.price or terms.fee < sheet.terms.fee
+  if saw_no_orders and not sheet.pieces.is_empty() and is_lower {
+    fail calls.invalid(
+      "This sheet has just had its first order. Check the price and the fee, and save again."
+    )
   }
 
   sheet.set_terms(terms)

@@ -4,7 +4,7 @@ import editing { Draft }
 import form_state
 import router
 import widgets/dialog
-import ../../share/measures { Money, currency }
+import ../../share/measures { currency }
 import ../../share/terms { Terms }
 import ../../src/account
 import ../../src/sheets
@@ -72,8 +72,7 @@ view EditSheetScreen(id: Text) at "/sheets/{id}/edit" in Shell {
   }
 
   fn save(change: Edit<Terms>) {
-    (was, now) = (@sheet.terms.price, form_state.typed(change).price)
-    if @has_orders and now < was and not await agrees_to_lower(was, now) { return }
+    if @has_orders and not await agrees_to_lower(@sheet.terms, form_state.typed(change)) { return }
     _ = await Server.steward.set_terms(id, change, not @has_orders)
     router.push("/sheets/{id}")
   }
@@ -93,11 +92,25 @@ view EditSheetScreen(id: Text) at "/sheets/{id}/edit" in Shell {
   </form>
 }
 
-fn agrees_to_lower(was: Money, now: Money) -> Bool {
+// Asks once if the price or the fee would go down, and otherwise returns true.
+fn agrees_to_lower(was: Terms, now: Terms) -> Bool {
+  price = "the price from {money(was.price)} to {money(now.price)}"
+  fee = "the cutting fee from {money(was.fee)} to {money(now.fee)}"
+  (question, warning, accept) = match (now.price < was.price, now.fee < was.fee) {
+    (false, false) => return true
+    (true, false) => ("Lower {price}?", "It can't be raised again", "Lower it")
+    (false, true) => ("Lower {fee}?", "It can't simply be put back", "Lower it")
+    (true, true) => (
+      "Lower {price}, and {fee}?",
+      "The price can't be raised again, and the fee can't simply be put back,",
+      "Lower both",
+    )
+  }
+
   await dialog.confirm(
-    "Lower the price from {money(was)} to {money(now)}?",
-    detail: "It can't be raised again while this sheet has orders.",
-    accept: "Lower it",
+    question,
+    detail: "{warning} while this sheet has orders.",
+    accept: accept,
     decline: "Go back",
   )
 }
