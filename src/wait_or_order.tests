@@ -36,7 +36,7 @@ test "case 2: a typed limit stays through other sizes and a lock, and is the one
     move(sam, id, [:locked])
     wait(5s)
     tab.click("Wait for room")
-    expect tab.value(limit) == "10"
+    expect tab.value(limit) == "10" and not tab.screen().contains("10 10")
     tab.click(join)
     move(sam, id, [:open])
     withdraw(ann)

@@ -35,6 +35,7 @@ pub view OrderForm(
   var typed_label = again?.label else ""
   var typed_note = again?.note else ""
   var typed_limit: Text? = none
+  var limit_copy = ""
   var placed: (Text, Placed)? = none
 
   // A search gives only a size and a tick, and an earlier order gives the rest too.
@@ -139,6 +140,7 @@ pub view OrderForm(
       @typed_label = ""
       @typed_note = ""
       @typed_limit = none
+      @limit_copy = ""
       @asked_to_wait = false
       @offered = none
     }
@@ -205,7 +207,7 @@ pub view OrderForm(
         typed_limit={edit @typed_limit}
       />
     }
-    <KeptLimit form_id="order-form" typed_limit={edit @typed_limit}/>
+    <KeptLimit form_id="order-form" limit_copy={edit @limit_copy} typed_limit={edit @typed_limit}/>
   </form>
 }
 

@@ -33,15 +33,24 @@ pub view WaitOffer(metal: Str, quote: Quote, edit typed_limit: Text?) {
 }
 
 // After Back or a reload, Stet puts text back only in a field that's drawn and begins as it did
-// before, which the limit's often doesn't. So a copy goes in this one, which always does.
-pub view KeptLimit(form_id: Str, edit typed_limit: Text?) {
+// before, which the limit's often doesn't. So a copy goes in this one, which always does. It's tied
+// to a var of the form's, so that a lock doesn't have the limit quoted twice as lost text.
+pub view KeptLimit(form_id: Str, edit typed_limit: Text?, edit limit_copy: Text) {
   task copy_limit {
     restart on @typed_limit
 
-    if @typed_limit is some(text) { await form_state.enter(form_id, "kept_limit", text) }
+    text = @typed_limit else return
+    @limit_copy = ""  // Only a change counts as typing, and this field may be new.
+    await form_state.enter(form_id, "kept_limit", text)
   }
 
-  <input name="kept_limit" aria-label="Your limit" hidden on.input={@typed_limit = value}/>
+  <input
+    name="kept_limit"
+    aria-label="Your limit"
+    hidden
+    value={edit @limit_copy}
+    on.input={@typed_limit = value}
+  />
 }
 
 // For an order that an open sheet had room for as it joined.
