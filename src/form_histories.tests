@@ -42,7 +42,11 @@ fn Scene.change(self, change: Change) {
 // Returns whether that changed the field.
 fn Scene.type_if_shown(self, label: Str, text: Str) -> Bool {
   is_change = @tab.is_visible(label) and @tab.value(label) != text
-  if is_change { @tab.type(label, text) }
+  if is_change {
+    @tab.click(label)  // If a lock took the last field away, the page drops keys until a click.
+    @tab.type(label, text)
+  }
+
   is_change
 }
 
