@@ -92,7 +92,7 @@ There are none.
 ### The waiting lists
 - Each metal has a list. Metals are the same if their names are, ignoring case and spaces at the ends.
 - A member is offered the list when an order with no chosen space has no room, or would take the sheet past 500 pieces, and on a locked, cut or canceled sheet. My pieces offers it for a canceled sheet's order, filled in, and that order stays in their list.
-- If the sheet is reopened, or gets room, under a part that was offered the list, the form says so and offers both. The member presses one button or the other, since Enter never chooses between them. A form that's still blank at a reopening becomes the one for ordering. After each lock they have to press "Wait for room" again.
+- If the sheet is reopened, or gets room, under a part that was offered the list, the form says so and offers both. The member presses one button or the other, since Enter never chooses between them. A form that's still blank at a reopening becomes the one for ordering. After each lock they have to press "Wait for room" again. After Back or a reload, a part counts as a request to wait only if its limit was typed.
 - A waiting order has an order's fields, the metal that the member saw, and a limit from $0 to $100,000. The limit is for the fee too. It follows the order's cost on this sheet until they change it, which they have to if that's over $100,000.
 - Joining is refused if the pieces wouldn't all fit this sheet even when empty, or the member has 10 waiting already, on all the lists together, or the metal has 50, counting disabled members'. The refusal says which. Like an order, it's stopped once if the sheet's metal, size, gap, price or fee has changed since they saw it.
 - As it joins, it's tried on each open sheet of its metal, oldest first. If it's placed then, the page says where, and there's no mail.

@@ -39,14 +39,18 @@ pub view OrderForm(
   var placed: (Text, Placed)? = none
 
   // A search gives only a size and a tick, and an earlier order gives the rest too.
-  live is_other_part = (@sketch.width, @sketch.height, @sketch.may_turn)
-      != (first.width, first.height, first.may_turn)
-    or (again is some(order)
-      and (@sketch.quantity, @typed_label, @typed_note)
-        != (first.quantity, order.label, order.note))
+  live is_first_part = @sketch.width == first.width
+    and @sketch.height == first.height
+    and @sketch.may_turn == first.may_turn
+    and match again {
+      some(order) => @sketch.quantity == first.quantity
+        and @typed_label == order.label
+        and @typed_note == order.note
+      none => true
+    }
 
   task notice_other_part {
-    run while @is_other_part
+    run while not @is_first_part
     restart on first
 
     on.move_on()
