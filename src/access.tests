@@ -5,9 +5,9 @@ import server/two_worlds
 import ../share/geometry { rect }
 import ../share/placing { Wanted, blanks }
 import ./account { joined, signed_in }
-import ./demand { first_waiting }
 import ./fixtures {
-  move, newest_order, ordering, plain_steel, sam_and_full_sheet, sam_and_sheet, steel, wait_for,
+  first_waiting, move, newest_order, ordering, plain_steel, sam_and_full_sheet, sam_and_sheet,
+  steel, wait_for,
 }
 import ./main { play }
 import ./people { invited, invited_as }

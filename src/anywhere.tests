@@ -8,7 +8,7 @@ import ../share/placing { Wanted, blanks }
 import ./account { joined }
 import ./fixtures { layout, ordering, sheet_with }
 import ./main { play }
-import ./order_form { fill_in, is_previewed }
+import ./page_fixtures { fill_in, is_previewed, turn_box }
 import ./sheets
 
 with scenarios, test_tabs
@@ -25,7 +25,7 @@ test "pieces that may turn use the strip that's left of the sheet" {
   play(() => {
     (sam, id) = sheet_with([blanks(1, 1000, 100)])
     tab = typing(id, "8", "135", "255")
-    tab.click("It may be turned to fit")
+    tab.click(turn_box)
     upright = List.filled_by(7, i => rect(Mm(140 * i), 105, 135, 255))
     places = upright + [rect(0, 365, 255, 135)]
     expect tab.texts(css(".verdict")) == ["There's room. It costs $110.16."]
@@ -39,7 +39,7 @@ test "pieces that may turn are accepted though no listed space takes them all" {
   play(() => {
     (sam, id) = sheet_with([blanks(1, 400, 100)])
     tab = typing(id, "3", "400", "250")
-    tab.click("It may be turned to fit")
+    tab.click(turn_box)
     places = [rect(405, 0, 250, 400), rect(660, 0, 250, 400), rect(0, 105, 400, 250)]
     expect tab.texts(css(".verdict")) == ["There's room. It costs $120.00."]
     expect is_previewed(tab, places)
@@ -104,7 +104,7 @@ test "the hint about turning counts the listed spaces too" {
     expect tab.texts(css(".verdict")) == ["{refusal} They'd all fit if you allowed turning."]
     expect sam.send(ordering(id, blanks(2, 300, 480))) fails e and e.message.starts_with(refusal)
 
-    tab.click("It may be turned to fit")
+    tab.click(turn_box)
     places = [rect(0, 45, 480, 300), rect(485, 45, 480, 300)]
     expect tab.texts(css(".verdict")) == ["There's room. It costs $115.20."]
     expect is_previewed(tab, places)

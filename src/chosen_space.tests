@@ -7,8 +7,8 @@ import ../share/placing { Wanted, blanks }
 import ./account { joined }
 import ./fixtures { layout, ordering, sheet_with }
 import ./main { play }
-import ./order_form { fill_in, is_previewed }
 import ./orders
+import ./page_fixtures { fill_in, is_previewed, turn_box }
 import ./sheets
 
 with scenarios, test_tabs
@@ -63,7 +63,7 @@ test "pieces that fit a chosen space only on their sides wait for permission" {
     expect tab.texts(css(".verdict"))
       == ["There's no room for that size in that space. There would be if you allowed turning."]
 
-    tab.click("It may be turned to fit")
+    tab.click(turn_box)
     places = [rect(205, 0, 700, 120), rect(205, 125, 700, 120)]
     expect is_previewed(tab, places)
     tab.click("Place order")
@@ -77,7 +77,7 @@ test "pieces that may turn use the strip that's left of a chosen space" {
     tab = joined("ann").open_tab("/sheets/{id}")
     tab.click("Space A, 1000 × 395 mm")
     fill_in(tab, "135", "255")
-    tab.click("It may be turned to fit")
+    tab.click(turn_box)
     tab.type("How many", "11")
     expect tab.texts(css(".verdict")) == ["There's room for only 10 of those 11 in that space."]
 

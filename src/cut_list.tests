@@ -8,7 +8,7 @@ import ./account { joined }
 import ./fixtures { move, order, ordering, sam_and_plain_sheet, sam_and_sheet, steel }
 import ./main { play }
 import ./orders
-import ./sheet_screen { is_drawn }
+import ./page_fixtures { is_drawn }
 
 with scenarios, test_tabs
 

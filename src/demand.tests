@@ -5,21 +5,16 @@ import ../share/geometry { Plate }
 import ../share/placing { blanks }
 import ../share/terms { Terms }
 import ./fixtures {
-  move, plain_steel, sam_and_full_sheet, sam_and_plain_sheet, still_waiting, wait_for,
+  first_waiting, last_mail, mail_count, move, orders_on, plain_steel, sam_and_full_sheet,
+  sam_and_plain_sheet, still_waiting, wait_for, withdraw,
 }
 import ./main { play }
 import ./my_pieces
-import ./notices { last_mail, mail_count }
 import ./orders
 import ./people { invited, invited_as }
 import ./steward
-import ./waiting_list { orders_on, withdraw }
 
 with scenarios
-
-pub fn first_waiting(sam: TestClient) -> Text {
-  copy sam.send(Server.steward.waiting_lists()).lists[0].orders[0].id
-}
 
 // Such as "Steel 24.0%: Bo Cy" for each metal.
 fn summary(sam: TestClient) -> List<Text> {

@@ -4,18 +4,13 @@ import test_tabs
 import server/scenarios { wait }
 import ../share/placing { blanks }
 import ../share/terms { Terms }
-import ./fees { costs_for }
-import ./fixtures { order, plain_steel }
-import ./form_histories { Seed }
+import ./fixtures { Seed, costs_for, order, plain_steel }
 import ./main { play }
+import ./page_fixtures { fee_field, metal_field, price_field }
 import ./people { invited }
 import ./steward
 
 with scenarios, test_tabs
-
-const metal = "Metal and thickness"
-const price = "Price (USD)"
-const fee = "Cutting fee for each piece (USD)"
 
 fn thick_steel() -> Terms { Terms { ..plain_steel(), metal: "Steel, 6 mm", fee: 2 } }
 
@@ -25,7 +20,7 @@ test "the owner's case 7: Back doesn't keep a price and a fee that were meant fo
     id = sam.send(Server.steward.open_sheet(thick_steel()))
     tab = sam.open_tab("/sheets/{id}")
     tab.click("Edit")
-    for (label, text) in [(metal, "Steel, 1 mm"), (price, "100"), (fee, "0.25")] {
+    for (label, text) in [(metal_field, "Steel, 1 mm"), (price_field, "100"), (fee_field, "0.25")] {
       tab.type(label, text)
     }
 
@@ -33,7 +28,8 @@ test "the owner's case 7: Back doesn't keep a price and a fee that were meant fo
     order(ann, id, blanks(4, 100, 100))
     tab.back()
     wait(3s)
-    expect [metal, price, fee].map(label => tab.value(label)) == ["Steel, 6 mm", "200.00", "2.00"]
+    expect [metal_field, price_field, fee_field].map(label => tab.value(label))
+      == ["Steel, 6 mm", "200.00", "2.00"]
     tab.click("Save")
     expect tab.address() == "/sheets/{id}" and costs_for(ann) == [24]
   })
@@ -41,12 +37,12 @@ test "the owner's case 7: Back doesn't keep a price and a fee that were meant fo
 
 // Each field, with something new to type in it. The first four are fixed by an order.
 const edits = [
-  (metal, "Steel, 1 mm"),
+  (metal_field, "Steel, 1 mm"),
   ("Width (mm)", "800"),
   ("Height (mm)", "400"),
   ("Cutting gap (mm)", "3"),
-  (price, "100"),
-  (fee, "0.25"),
+  (price_field, "100"),
+  (fee_field, "0.25"),
   ("Share needed (%)", "70"),
   ("Note to members (optional)", "Cutting on Friday"),
 ]

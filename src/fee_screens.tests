@@ -3,19 +3,17 @@ import test_tabs { css }
 import server/scenarios { becomes_true, checkpoint, wait }
 import ../share/placing { blanks }
 import ../share/terms { Terms }
-import ./fees { charge, costs_for, too_dear }
-import ./fixtures { move, order, plain_steel, sam_and_sheet_with_fee, still_waiting }
+import ./fees { charge }
+import ./fixtures {
+  costs_for, last_mail, move, order, orders_on, plain_steel, sam_and_sheet_with_fee, still_waiting,
+  too_dear,
+}
 import ./main { play }
-import ./notices { last_mail }
-import ./order_form { fill_in }
+import ./page_fixtures { fee_field, fill_in, join_button, limit_field, metal_field, price_field }
 import ./people { invited }
 import ./sheets
-import ./wait_offer { join, limit }
-import ./waiting_list { orders_on }
 
 with scenarios, test_tabs
-
-const fee = "Cutting fee for each piece (USD)"
 
 test "case 1: every screen gives the same cost, with the fee once for each piece" {
   set_time_limit(2m)
@@ -53,15 +51,15 @@ test "a new sheet's fee starts at nothing, and may be up to $100" {
   play(() => {
     (sam, _) = invited("sam", :steward)
     tab = sam.open_tab("/new-sheet")
-    expect tab.value(fee) == "0.00"
+    expect tab.value(fee_field) == "0.00"
     for (label, text) in [
-      ("Metal and thickness", "Steel"),
+      (metal_field, "Steel"),
       ("Width (mm)", "1000"),
       ("Height (mm)", "500"),
       ("Cutting gap (mm)", "5"),
-      ("Price (USD)", "200"),
+      (price_field, "200"),
       ("Share needed (%)", "20"),
-      (fee, "100"),
+      (fee_field, "100"),
     ] {
       tab.type(label, text)
     }
@@ -85,13 +83,13 @@ test "case 4: a bad fee is refused, and an order from before a new one is stoppe
 
     desk = sam.open_tab("/sheets/{id}/edit")
     for bad in ["-0.01", "0.005", "100.01"] {
-      desk.type(fee, bad)
+      desk.type(fee_field, bad)
       desk.click("Save")
-      expect desk.is_focused(fee) and desk.attribute(fee, "aria-invalid") == "true"
+      expect desk.is_focused(fee_field) and desk.attribute(fee_field, "aria-invalid") == "true"
       expect sam.send(Server.sheets.one(id)).revision == 1
     }
 
-    desk.type(fee, "2.00")
+    desk.type(fee_field, "2.00")
     desk.click("Save")
     expect tab.is_visible("There's room. It costs $24.00.")
     tab.click("Place order")
@@ -111,10 +109,10 @@ test "once there's an order, the form takes a lower fee, and says why not a high
     order(sam, id, blanks(2, 300, 200))
     tab = sam.open_tab("/sheets/{id}/edit")
     expect tab.has_text(css("form"), "which can't go up if any would then cost more.")
-    tab.type(fee, "1.01")
+    tab.type(fee_field, "1.01")
     tab.click("Save")
     expect tab.is_visible(too_dear) and costs_for(sam) == [50]
-    tab.type(fee, "0.25")
+    tab.type(fee_field, "0.25")
     tab.click("Save")
     tab.click("Lower it")
     expect tab.is_visible("They cover $48.00 of the sheet's $200.00, plus $0.50 for cutting.")
@@ -127,8 +125,8 @@ test "case 6: a limit starts with the fee in it, and another sheet like it has t
     order(ann, id, blanks(1, 1000, 400))
     (tab, since) = (bo.open_tab("/sheets/{id}"), checkpoint())
     fill_in(tab, "300", "200")
-    expect tab.value(limit) == "24.50"
-    tab.click(join)
+    expect tab.value(limit_field) == "24.50"
+    tab.click(join_button)
     tab.click("My pieces")
     expect tab.texts(css("tbody td:nth-child(5)")) == ["$0.00"]
 
@@ -151,12 +149,12 @@ test "a request to wait is stopped once by a new fee, and its limit follows that
     tab = bo.open_tab("/sheets/{id}")
     fill_in(tab, "300", "200")
     tab.type("How many", "2")
-    expect tab.value(limit) == "50.00"
+    expect tab.value(limit_field) == "50.00"
     charge(sam, id, 0.25)
-    expect becomes_true(15s, () => tab.value(limit) == "48.50")
-    tab.click(join)
+    expect becomes_true(15s, () => tab.value(limit_field) == "48.50")
+    tab.click(join_button)
     expect tab.has_text(css(".order-form"), "has changed") and still_waiting(bo).is_empty()
-    tab.click(join)
+    tab.click(join_button)
     expect still_waiting(bo) == ["Bracket"]
   })
 }

@@ -1,29 +1,21 @@
 // What the server charges for cutting. The numbered cases are the owner's.
 import calls { Edit, Seen }
 import server/scenarios { TestClient, checkpoint, kill, start, wait }
-import ../share/measures { Fee, Money, Price }
+import ../share/measures { Fee, Price }
 import ../share/placing { blanks }
 import ../share/terms { Terms }
 import ./fixtures {
-  move, newest_order, order, plain_steel, sam_and_sheet_with_fee, still_waiting, wait_for,
+  costs_for, last_mail, move, newest_order, order, orders_on, plain_steel, race,
+  sam_and_sheet_with_fee, still_waiting, too_dear, wait_for, withdraw,
 }
 import ./main { play }
-import ./my_pieces
-import ./notices { last_mail }
 import ./orders
 import ./people { invited }
 import ./sheets
 import ./steward
-import ./turns { race }
 import ./waiting
-import ./waiting_list { orders_on, withdraw }
 
 with scenarios
-
-// The costs in the member's own list, oldest first.
-pub fn costs_for(member: TestClient) -> List<Money> {
-  member.send(Server.my_pieces.list()).reversed().map(it => it.cost)
-}
 
 pub fn charge(sam: TestClient, id: Str, fee: Fee, price: Price = 200) {
   was = sam.send(Server.sheets.one(id)).terms
@@ -118,8 +110,6 @@ test "a waiting order's limit has to cover each piece's fee, and a lower fee may
 }
 
 // ## Nobody pays more than they were told
-
-pub const too_dear = "That fee would raise the cost of an order that's already on this sheet."
 
 test "the fee goes up only if a lower price makes up for it in every order" {
   play(() => {

@@ -6,16 +6,12 @@ import server/scenarios { TestClient, wait }
 import ../share/geometry { rect }
 import ../share/measures { Mm }
 import ../share/placing { blanks }
-import ./fixtures { layout, move, order, sam_and_plain_sheet }
-import ./form_histories { Seed }
+import ./fixtures { Seed, layout, move, order, sam_and_plain_sheet }
 import ./main { play }
+import ./page_fixtures { come_back, join_button, turn_box }
 import ./people { invited }
-import ./wait_offer { join }
-import ./wait_or_order { come_back }
 
 with scenarios, test_tabs
-
-const box = "It may be turned to fit"
 
 // Returns a tab whose form has a 300 × 200 that may be turned.
 fn after_search(member: TestClient) -> BrowserTab {
@@ -47,7 +43,7 @@ test "case 5: the part that was searched for doesn't come back in place of the n
   play(() => {
     ((_, id), (cy, _)) = (sam_and_plain_sheet(), invited("Cy"))
     tab = after_search(cy)
-    expect size_in(tab) == "300.0 × 200.0" and tab.is_checked(box)
+    expect size_in(tab) == "300.0 × 200.0" and tab.is_checked(turn_box)
     tab.type("What it's for", "Door")
     tab.click("Place order")
     for (label, text) in [
@@ -57,7 +53,7 @@ test "case 5: the part that was searched for doesn't come back in place of the n
     }
 
     come_back(tab, is_reload)
-    expect not tab.is_checked(box) and ["100 × 400", " × "].has(size_in(tab))
+    expect not tab.is_checked(turn_box) and ["100 × 400", " × "].has(size_in(tab))
     for (label, text) in [
       ("What it's for", "Rail"), ("Width (mm)", "100"), ("Height (mm)", "400"),
     ] {
@@ -74,9 +70,9 @@ test "case 6: a box that was filled in and then cleared stays clear" {
   play(() => {
     ((sam, id), (cy, _)) = (sam_and_plain_sheet(), invited("Cy"))
     tab = if is_canceled { after_canceled_order(sam, id, cy) } else { after_search(cy) }
-    tab.click(box)
+    tab.click(turn_box)
     come_back(tab, is_reload)
-    expect not tab.is_checked(box)
+    expect not tab.is_checked(turn_box)
   })
 }
 
@@ -85,11 +81,11 @@ test "a canceled order doesn't come back in place of the next part either" {
   play(() => {
     ((sam, id), (cy, _)) = (sam_and_plain_sheet(), invited("Cy"))
     tab = after_canceled_order(sam, id, cy)
-    tab.click(join)
+    tab.click(join_button)
     tab.click(css("button", text: "Wait for room"))
     tab.type("Width (mm)", "100")
     come_back(tab, is_reload)
-    expect not tab.is_checked(box) and ["100 × ", " × "].has(size_in(tab))
+    expect not tab.is_checked(turn_box) and ["100 × ", " × "].has(size_in(tab))
     expect tab.value("How many") == "1" and tab.value("What it's for") == ""
   })
 }
@@ -104,7 +100,7 @@ test "nor does a part that was still being sent when its member left" {
     tab.click("My pieces")
     wait(10s)
     tab.back()
-    expect not tab.is_checked(box) and size_in(tab) == " × "
+    expect not tab.is_checked(turn_box) and size_in(tab) == " × "
   })
 }
 
@@ -114,7 +110,7 @@ test "a form that was filled in and hasn't been touched comes back as it was" {
     ((sam, id), (cy, _)) = (sam_and_plain_sheet(), invited("Cy"))
     tab = if is_canceled { after_canceled_order(sam, id, cy) } else { after_search(cy) }
     come_back(tab, is_reload)
-    expect size_in(tab) == "300.0 × 200.0" and tab.is_checked(box)
+    expect size_in(tab) == "300.0 × 200.0" and tab.is_checked(turn_box)
   })
 }
 
@@ -135,7 +131,7 @@ fn entries_in(tab: BrowserTab) -> List<Text> {
   if tab.count(css("button", text: "Wait for room")) == 1 { tab.click("Wait for room") }
   texts = fields.map(label => tab.value(label))
   texts.map(text => Mm.read(text).map(number => "{number}") else copy text)
-    + ["{tab.is_checked(box)}"]
+    + ["{tab.is_checked(turn_box)}"]
 }
 
 test "after Back or a reload, each field is as it was left, or as on an empty form" (seed: Seed) {
@@ -150,7 +146,7 @@ test "after Back or a reload, each field is as it was left, or as on an empty fo
         _ = entries_in(tab)
         match draw.below(5) {
           0 | 1 => tab.type(fields[draw.below(5)], ["", "3", "40"][draw.below(3)])
-          2 => tab.click(box)
+          2 => tab.click(turn_box)
           3 => if not is_canceled { tab.click(css(".spaces li:first-child button")) }
           else => {
             for i in [0, 1, 2, 3] {
@@ -172,7 +168,7 @@ test "after Back or a reload, each field is as it was left, or as on an empty fo
       may_turn = is_canceled or draw.below(2) == 0
       tab.click(if is_canceled { "My pieces" } else { "Sheets" })
       if is_canceled { tab.click("Wait for room for Doors") } else { search(tab, may_turn) }
-      expect size_in(tab) == "300.0 × 200.0" and tab.is_checked(box) == may_turn
+      expect size_in(tab) == "300.0 × 200.0" and tab.is_checked(turn_box) == may_turn
     }
   })
 }

@@ -1,8 +1,10 @@
-// What the tests start from.
-import calls { ExportCall, Seen }
-import server/scenarios { TestClient }
+// What the tests start from, and the calls that they share. page_fixtures.tests has the helpers
+// for a tab. People come from `joined` in account.tests, and `invited` in people.tests.
+import calls { CallError, ExportCall, Seen }
+import tasks
+import server/scenarios { Checkpoint, TestClient, last_as_reply, set_disk_fault, wait }
 import ../share/geometry { Plate, Rect }
-import ../share/measures { Fee, Price }
+import ../share/measures { Fee, Money, Price, mm_text }
 import ../share/placing { Wanted, blanks }
 import ../share/shares
 import ../share/stages { Pickup, Stage }
@@ -52,6 +54,12 @@ pub fn order(member: TestClient, id: Str, wanted: Wanted, label: Label = "Plate"
   member.send(Server.orders.place(id, Seen.of(offer), wanted, label, note))
 }
 
+// Withdraws the member's oldest order.
+pub fn withdraw(member: TestClient) {
+  oldest = member.send(Server.my_pieces.list()).last() else panic("they have none")
+  member.send(Server.orders.withdraw(oldest.id))
+}
+
 // Returns Sam, and the id of a sheet on which they've ordered these.
 pub fn sheet_with(earlier: [Wanted]) -> (TestClient, Text) {
   (sam, id) = sam_and_sheet()
@@ -62,6 +70,17 @@ pub fn sheet_with(earlier: [Wanted]) -> (TestClient, Text) {
 // Where each piece on the sheet is, oldest first.
 pub fn layout(member: TestClient, sheet_id: Str) -> List<Rect> {
   member.send(Server.sheets.one(sheet_id)).orders.flat_map(order => order.places)
+}
+
+// Such as "Bo 0 0 $24.00" for each order on the sheet, with its first piece's place.
+pub fn orders_on(member: TestClient, id: Str) -> List<Text> {
+  member.send(Server.sheets.one(id)).orders
+    .map(it => "{it.owner} {mm_text(it.places[0].left)} {mm_text(it.places[0].top)} ${it.cost}")
+}
+
+// The costs in the member's own list, oldest first.
+pub fn costs_for(member: TestClient) -> List<Money> {
+  member.send(Server.my_pieces.list()).reversed().map(it => it.cost)
 }
 
 // Takes the sheet through these stages, as a steward who is up to date.
@@ -84,6 +103,8 @@ pub fn hand_over(steward: TestClient, sheet_id: Str, name: Str, pickup: Pickup) 
     Server.steward.set_pickup(sheet_id, theirs.member_id, Seen.of(theirs.pickup), pickup)
   )
 }
+
+pub const too_dear = "That fee would raise the cost of an order that's already on this sheet."
 
 // ## Waiting
 
@@ -112,4 +133,36 @@ pub fn wait_for(
 pub fn still_waiting(member: TestClient) -> List<Text> {
   own = member.send(Server.my_pieces.list()).reversed()
   own.filter(it => it.progress is :waiting).map(it => copy it.label)
+}
+
+pub fn first_waiting(sam: TestClient) -> Text {
+  copy sam.send(Server.steward.waiting_lists()).lists[0].orders[0].id
+}
+
+// ## Mail
+
+pub fn mail_count(since: Checkpoint, name: Str) -> Int {
+  since.outgoing_calls("MAIL {name}@example.com").size
+}
+
+pub fn last_mail(since: Checkpoint, name: Str) -> Text {
+  "{last_as_reply(since.outgoing_calls("MAIL {name}@example.com")).body}"
+}
+
+// ## Histories and races
+
+// A history takes a few seconds.
+pub type Seed = u32 where it < 24
+
+// Runs them at once, each that many tenths of a second late, and says which were accepted.
+pub fn race(lags: [Int], call: concurrent fn(Int) fails CallError) -> List<Bool> {
+  set_disk_fault(:slow(500ms))
+  told = tasks.map_index(lags.size, i => {
+    wait(100ms * lags[i])
+    call(i) catch _ { return false }
+    true
+  })
+
+  set_disk_fault(:ok)
+  told
 }

@@ -5,14 +5,13 @@ import server/scenarios { TestClient, wait }
 import ../share/measures { Mm, Money }
 import ../share/placing { blanks }
 import ./fees { charge }
-import ./fixtures { move, newest_order, order, sam_and_plain_sheet }
+import ./fixtures { Seed, move, newest_order, order, sam_and_plain_sheet }
 import ./main { play }
 import ./my_pieces
-import ./order_form { fill_in }
 import ./orders
+import ./page_fixtures { fill_in, join_button, limit_field }
 import ./people { invited }
 import ./sheets
-import ./wait_offer { join, limit }
 
 with scenarios, test_tabs
 
@@ -78,9 +77,6 @@ fn Scene.send_with(self, button: Str) {
   }
 }
 
-// A history takes a few seconds.
-pub type Seed = u32 where it < 24
-
 test "a limit is what was last typed for this order, and otherwise its cost" (seed: Seed) {
   set_time_limit(2m)
   play(() => {
@@ -93,22 +89,22 @@ test "a limit is what was last typed for this order, and otherwise its cost" (se
         2 | 3 => _ = scene.type_if_shown("Height (mm)", ["200", "50", "450", "210", ""][pick])
         4 | 5 => {
           text = ["10", "0", "", "9.5", "ten"][pick]
-          if scene.type_if_shown(limit, text) { typed = text }
+          if scene.type_if_shown(limit_field, text) { typed = text }
         }
         6 | 7 => scene.change(Change.all[pick % 3])
         8 => scene.ask_to_wait_if_offered()
-        else => if scene.tab.is_visible(join) and scene.cost_text() != "" {
+        else => if scene.tab.is_visible(join_button) and scene.cost_text() != "" {
           scene.tab.type("What it's for", "Bracket")
-          scene.tab.type(limit, "1.50")
-          scene.send_with(join)
+          scene.tab.type(limit_field, "1.50")
+          scene.send_with(join_button)
           expect scene.take_back() == 1.5
           typed = none
         }
       }
 
       wait(3s)
-      if scene.tab.is_visible(limit) {
-        expect scene.tab.value(limit) == (typed else scene.cost_text())
+      if scene.tab.is_visible(limit_field) {
+        expect scene.tab.value(limit_field) == (typed else scene.cost_text())
       }
     }
   })
@@ -143,9 +139,9 @@ test "whatever the sheet does, Enter sends what its member was offered, or nothi
       scene.ask_to_wait_if_offered()
       height = ["200", "200", "50"][draw.below(3)]
       fill_in(tab, "300", height)
-      if draw.below(2) == 0 { _ = scene.type_if_shown(limit, "1") }
+      if draw.below(2) == 0 { _ = scene.type_if_shown(limit_field, "1") }
       tab.type("What it's for", "Rail")
-      (may_wait, may_order) = (tab.is_visible(join), tab.is_visible("Place order"))
+      (may_wait, may_order) = (tab.is_visible(join_button), tab.is_visible("Place order"))
 
       // From here on Bo doesn't look at the screen, though he may correct a size.
       changes = draw.below(4)

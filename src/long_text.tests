@@ -7,8 +7,8 @@ import ../share/terms { Terms }
 import ./account { mailed_code, signed_in }
 import ./fixtures { move, newest_order, order, sam_and_plain_sheet, steel, wait_for }
 import ./main { play }
-import ./order_form { fill_in }
 import ./orders
+import ./page_fixtures { fill_in }
 import ./people { invited_as }
 import ./reset
 import ./steward

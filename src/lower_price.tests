@@ -9,13 +9,13 @@ import ./account { joined }
 import ./fixtures { order, plain_steel, sam_and_plain_sheet, sam_and_sheet_with_fee }
 import ./main { play }
 import ./my_pieces
+import ./page_fixtures { fee_field, price_field }
 import ./sheets
 import ./steward
 
 with scenarios, test_tabs
 
 const question = "Lower the price from $200.00 to $20.00?"
-const fee = "Cutting fee for each piece (USD)"
 
 fn cost_for(member: TestClient) -> Money { member.send(Server.my_pieces.list())[0].cost }
 
@@ -26,14 +26,14 @@ test "a steward is asked before the price of a sheet with orders goes down" {
     ((sam, id), ann) = (sam_and_plain_sheet(), joined("ann"))
     order(ann, id, blanks(1, 500, 300))
     tab = sam.open_tab("/sheets/{id}/edit")
-    tab.type("Price (USD)", "20")
+    tab.type(price_field, "20")
     tab.type("Note to members (optional)", "On sale")
     tab.click("Save")
     expect tab.is_visible(question)
     expect tab.is_visible("It can't be raised again while this sheet has orders.")
     if each(true, false) { tab.click("Go back") } else { tab.press("escape") }
     expect cost_for(ann) == 60 and terms_of(ann, id) == plain_steel()
-    expect tab.value("Price (USD)") == "20" and tab.value("Note to members (optional)") == "On sale"
+    expect tab.value(price_field) == "20" and tab.value("Note to members (optional)") == "On sale"
 
     tab.click("Save")
     tab.click("Lower it")
@@ -51,7 +51,7 @@ test "a sheet with no orders doesn't ask" {
   play(() => {
     (sam, id) = sam_and_plain_sheet()
     tab = sam.open_tab("/sheets/{id}/edit")
-    tab.type("Price (USD)", "20")
+    tab.type(price_field, "20")
     tab.click("Save")
     expect terms_of(sam, id).price == 20 and tab.address() == "/sheets/{id}"
   })
@@ -61,7 +61,7 @@ test "a save that's overtaken by the first order is stopped once, and then asks"
   play(() => {
     ((sam, id), ann) = (sam_and_plain_sheet(), joined("ann"))
     tab = sam.open_tab("/sheets/{id}/edit")
-    tab.type("Price (USD)", "20")
+    tab.type(price_field, "20")
     tab.set_network(:offline)
     tab.click("Save")
     order(ann, id, blanks(1, 500, 300))
@@ -81,7 +81,7 @@ test "a yes about one price doesn't undo another steward's change" {
     ((sam, id), ann) = (sam_and_plain_sheet(), joined("ann"))
     order(ann, id, blanks(1, 500, 300))
     tab = sam.open_tab("/sheets/{id}/edit")
-    tab.type("Price (USD)", "20")
+    tab.type(price_field, "20")
     tab.click("Save")
     change = Edit.of(plain_steel(), Terms { ..plain_steel(), price: 150 })
     _ = sam.send(Server.steward.set_terms(id, change))
@@ -96,19 +96,19 @@ test "the owner's case 8: a lower fee asks too, and one question covers both" {
     ((sam, id), ann) = (sam_and_sheet_with_fee(2), joined("ann"))
     order(ann, id, blanks(4, 100, 100))
     tab = sam.open_tab("/sheets/{id}/edit")
-    tab.type(fee, "1.50")
+    tab.type(fee_field, "1.50")
     tab.click("Save")
     expect tab.is_visible("Lower the cutting fee from $2.00 to $1.50?")
     expect tab.is_visible("It can't simply be put back while this sheet has orders.")
     tab.click("Go back")
-    expect cost_for(ann) == 24 and tab.value(fee) == "1.50"
+    expect cost_for(ann) == 24 and tab.value(fee_field) == "1.50"
     tab.click("Save")
     tab.click("Lower it")
     expect cost_for(ann) == 22
 
     tab.click("Edit")
-    tab.type("Price (USD)", "150")
-    tab.type(fee, "1.00")
+    tab.type(price_field, "150")
+    tab.type(fee_field, "1.00")
     tab.click("Save")
     expect tab.is_visible(
       "Lower the price from $200.00 to $150.00, and the cutting fee from $1.50 to $1.00?"
@@ -123,7 +123,7 @@ test "a lower fee doesn't ask on a sheet with no orders, unless the first overta
   play(() => {
     ((sam, id), ann) = (sam_and_sheet_with_fee(2), joined("ann"))
     tab = sam.open_tab("/sheets/{id}/edit")
-    tab.type(fee, "1.50")
+    tab.type(fee_field, "1.50")
     if is_overtaken { tab.set_network(:offline) }
     tab.click("Save")
     if not is_overtaken {

@@ -1,23 +1,17 @@
 import calls { Edit, Seen }
-import server/scenarios { Checkpoint, checkpoint, last_as_reply, set_peer, wait }
+import server/scenarios { checkpoint, set_peer, wait }
 import ../share/placing { blanks }
 import ../share/stages { Pickup }
 import ../share/terms { Terms }
 import ./account { joined }
-import ./fixtures { hand_over, move, newest_order, ordering, sam_and_sheet, steel }
+import ./fixtures {
+  hand_over, last_mail, mail_count, move, newest_order, ordering, sam_and_sheet, steel,
+}
 import ./main { play }
 import ./orders
 import ./steward
 
 with scenarios
-
-pub fn mail_count(since: Checkpoint, name: Str) -> Int {
-  since.outgoing_calls("MAIL {name}@example.com").size
-}
-
-pub fn last_mail(since: Checkpoint, name: Str) -> Text {
-  "{last_as_reply(since.outgoing_calls("MAIL {name}@example.com")).body}"
-}
 
 test "a member is mailed when their own pieces are ready, but not again after an undo" {
   play(() => {

@@ -1,27 +1,16 @@
 // Ordering through the page.
-import test_tabs { BrowserTab, css }
+import test_tabs { css }
 import server/scenarios { becomes_true, wait }
-import ../share/geometry { Plate, Rect, rect }
+import ../share/geometry { Plate, rect }
 import ../share/placing { blanks }
 import ../share/terms { Terms }
 import ./account { joined }
 import ./fixtures { layout, move, ordering, sam_and_sheet, steel }
 import ./main { play }
-import ./sheet_screen { is_drawn }
+import ./page_fixtures { fill_in, is_drawn, turn_box }
 import ./steward
 
 with scenarios, test_tabs
-
-pub fn fill_in(tab: BrowserTab, width: Str, height: Str) {
-  tab.type("Width (mm)", width)
-  tab.type("Height (mm)", height)
-  tab.type("What it's for", "Bracket")
-}
-
-pub fn is_previewed(tab: BrowserTab, places: [Rect]) -> Bool {
-  tab.count(css(".ghost-piece")) == places.size
-    and places.all(it => is_drawn(tab, "ghost-piece", it.left, it.top, it.width(), it.height()))
-}
 
 test "a member sees where their pieces would go and what they cost, and then orders them" {
   play(() => {
@@ -49,7 +38,7 @@ test "a piece that fits only on its side waits for permission to be turned" {
       == ["There's no room for that size on this sheet. There would be if you allowed turning."]
     expect tab.is_disabled("Place order")
 
-    tab.click("It may be turned to fit")
+    tab.click(turn_box)
     tab.click("Place order")
     expect layout(sam, id) == [rect(0, 0, 600.5, 100)]
   })

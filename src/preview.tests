@@ -6,8 +6,8 @@ import ../share/measures { Fee, Mm }
 import ../share/placing { Wanted, blanks }
 import ./fixtures { layout, order, sam_and_sheet_with_fee }
 import ./main { play }
-import ./order_form { fill_in }
 import ./orders
+import ./page_fixtures { fill_in, turn_box }
 import ./sheets
 
 with scenarios, test_tabs
@@ -60,8 +60,7 @@ fn type_in(tab: BrowserTab, spaces: [Rect], attempt: Attempt) -> Wanted {
 
   fill_in(tab, "{width}", "{height}")
   tab.type("How many", "{attempt.quantity}")
-  turning = "It may be turned to fit"
-  if tab.is_checked(turning) != attempt.may_turn { tab.click(turning) }
+  if tab.is_checked(turn_box) != attempt.may_turn { tab.click(turn_box) }
   wanted
 }
 

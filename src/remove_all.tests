@@ -7,15 +7,17 @@ import ../share/geometry { rect }
 import ../share/placing { blanks }
 import ../share/refusals
 import ./account { joined }
-import ./fixtures { layout, move, newest_order, order, plain_steel, sam_and_plain_sheet, wait_for }
+import ./fixtures {
+  last_mail, layout, mail_count, move, newest_order, order, orders_on, plain_steel,
+  sam_and_plain_sheet, wait_for,
+}
 import ./main { play }
 import ./my_pieces
-import ./notices { last_mail, mail_count }
 import ./orders
+import ./page_fixtures { reason_field }
 import ./people { invited }
 import ./sheets
 import ./steward
-import ./waiting_list { orders_on }
 
 with scenarios
 
@@ -117,8 +119,6 @@ test "it takes the orders that are there when it arrives, while their owner is o
 }
 
 // ## On the page
-
-const reason_field = "Reason, which they'll see"
 
 test "removing all of them is a choice that gives their number, and isn't the default"
     with test_tabs {

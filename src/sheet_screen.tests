@@ -1,20 +1,14 @@
 // What a sheet's screen shows, against figures that were worked out by hand.
-import test_tabs { BrowserTab, css }
+import test_tabs { css }
 import server/scenarios { becomes_true }
 import ../share/geometry { rect }
-import ../share/measures { Mm }
 import ../share/placing { Wanted, blanks }
 import ./account { joined }
 import ./fixtures { move, ordering, sam_and_sheet }
 import ./main { play }
+import ./page_fixtures { is_drawn }
 
 with scenarios, test_tabs
-
-// Whether the drawing has just one shape of that class there.
-pub fn is_drawn(tab: BrowserTab, class: Str, x: Mm, y: Mm, width: Mm, height: Mm) -> Bool {
-  box = "[x='{x}'][y='{y}'][width='{width}'][height='{height}']"
-  tab.count(css(".{class} > rect{box}")) == 1
-}
 
 test "an empty sheet shows its terms, and one space" {
   play(() => {

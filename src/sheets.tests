@@ -5,7 +5,7 @@ import ../share/placing { blanks }
 import ./account { joined }
 import ./fixtures { hand_over, move, ordering, sam_and_sheet, steel }
 import ./main { play }
-import ./sheet_screen { is_drawn }
+import ./page_fixtures { is_drawn, turn_box }
 import ./steward
 
 with scenarios
@@ -42,7 +42,7 @@ test "a member finds which sheet has room for a part, and takes its size there" 
 
     tab.click("Mild steel, 2 mm")
     expect tab.is_visible("There's room. It costs $8.00.")
-    expect tab.is_checked("It may be turned to fit")
+    expect tab.is_checked(turn_box)
   })
 }
 

@@ -6,6 +6,7 @@ import ../share/terms { Terms }
 import ./account { joined }
 import ./fixtures { ordering, sam_and_sheet, steel }
 import ./main { play }
+import ./page_fixtures { metal_field, price_field, reason_field }
 import ./people { invited }
 import ./sheets
 
@@ -16,11 +17,11 @@ test "a steward opens a sheet, after mending a mistake" {
     (sam, _) = invited("sam", :steward)
     tab = sam.open_tab("/")
     tab.click("Open a sheet")
-    tab.type("Metal and thickness", "Mild steel, 2 mm")
+    tab.type(metal_field, "Mild steel, 2 mm")
     tab.type("Width (mm)", "1000")
     tab.type("Height (mm)", "500")
     tab.type("Cutting gap (mm)", "5")
-    tab.type("Price (USD)", "200")
+    tab.type(price_field, "200")
     tab.type("Share needed (%)", "160")
     tab.click("Open for orders")
     expect tab.is_visible("Enter a whole number from 1 to 100.")
@@ -38,11 +39,11 @@ test "a steward can lower the price of a sheet with orders, but not raise it" {
     joined("ann").send(ordering(id, blanks(1, 100, 100)))
     tab = sam.open_tab("/sheets/{id}")
     tab.click("Edit")
-    tab.type("Price (USD)", "250")
+    tab.type(price_field, "250")
     tab.click("Save")
     expect tab.has_text(css("form"), "its price can only go down.")
 
-    tab.type("Price (USD)", "150")
+    tab.type(price_field, "150")
     tab.type("Note to members (optional)", "Cutting on Friday")
     tab.click("Save")
     tab.click("Lower it")
@@ -67,13 +68,13 @@ test "a steward can still save if the first order comes while they're changing t
 }
 
 test "whichever field a first order fixes, what was typed there, its price and its fee are taken back" {
-  label = each("Metal and thickness", "Width (mm)", "Height (mm)", "Cutting gap (mm)", "")
+  label = each(metal_field, "Width (mm)", "Height (mm)", "Cutting gap (mm)", "")
   typed = each("40", "")
   play(() => {
     ((sam, id), ann) = (sam_and_sheet(), joined("ann"))
     tab = sam.open_tab("/sheets/{id}/edit")
     if label != "" { tab.type(label, typed) }
-    tab.type("Price (USD)", "100")
+    tab.type(price_field, "100")
     tab.type("Cutting fee for each piece (USD)", "1")
     tab.type("Share needed (%)", "70")
     ann.send(ordering(id, blanks(1, 100, 100)))
@@ -146,10 +147,10 @@ test "a steward removes an order, and has to say why" {
     joined("ann").send(ordering(id, blanks(1, 100, 100), "Lid"))
     tab = sam.open_tab("/sheets/{id}")
     tab.click("Remove Lid")
-    tab.type("Reason, which they'll see", " ")
+    tab.type(reason_field, " ")
     tab.click("Remove it")
     expect tab.is_visible("Give a reason, in up to 200 characters.")
-    tab.type("Reason, which they'll see", "Ordered twice")
+    tab.type(reason_field, "Ordered twice")
     tab.click("Remove it")
     expect tab.count(css(".piece")) == 0 and tab.count(css("dialog")) == 0
   })

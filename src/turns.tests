@@ -1,25 +1,22 @@
 // The waiting lists against a plain model, and against calls that overlap and crashes.
-import calls { CallError, Edit, Seen }
-import tasks
-import server/scenarios { TestClient, checkpoint, kill, set_disk_fault, set_peer, start, wait }
+import calls { Edit, Seen }
+import server/scenarios { TestClient, checkpoint, kill, set_peer, start, wait }
 import ../share/geometry { Rect }
 import ../share/measures { Fee, Money, Price }
 import ../share/placing { Wanted, blanks, find_places }
 import ../share/stages { Stage }
 import ../share/terms { Metal, Terms }
 import ./account { signed_in }
-import ./demand { first_waiting }
 import ./fixtures {
-  move, newest_order, order, plain_steel, sam_and_full_sheet, still_waiting, wait_for,
+  first_waiting, mail_count, move, newest_order, order, orders_on, plain_steel, race,
+  sam_and_full_sheet, still_waiting, wait_for, withdraw,
 }
 import ./main { play }
 import ./my_pieces
-import ./notices { mail_count }
 import ./orders { Label }
 import ./people { invited }
 import ./sheets
 import ./steward
-import ./waiting_list { orders_on, withdraw }
 import ./waiting
 
 with scenarios
@@ -217,19 +214,6 @@ test "after any history, the sheets, the lists and the mail are the model's" (st
 }
 
 // ## Calls that overlap
-
-// Runs them at once, each that many tenths of a second late, and says which were accepted.
-pub fn race(lags: [Int], call: concurrent fn(Int) fails CallError) -> List<Bool> {
-  set_disk_fault(:slow(500ms))
-  told = tasks.map_index(lags.size, i => {
-    wait(100ms * lags[i])
-    call(i) catch _ { return false }
-    true
-  })
-
-  set_disk_fault(:ok)
-  told
-}
 
 test "freed room goes to the waiting order, whenever a later order, a join or a lock arrives" {
   set_time_limit(2m)

@@ -3,13 +3,11 @@ import test_tabs { BrowserTab, css }
 import server/scenarios { TestClient, wait }
 import ../share/measures { Money }
 import ../share/placing { blanks }
-import ./fixtures { layout, move, order, sam_and_full_sheet, sam_and_plain_sheet }
+import ./fixtures { layout, move, order, sam_and_full_sheet, sam_and_plain_sheet, withdraw }
 import ./main { play }
 import ./my_pieces
-import ./order_form { fill_in }
+import ./page_fixtures { come_back, fill_in, join_button, limit_field }
 import ./people { invited }
-import ./wait_offer { join, limit }
-import ./waiting_list { withdraw }
 
 with scenarios, test_tabs
 
@@ -23,21 +21,21 @@ test "case 2: a typed limit stays through other sizes and a lock, and is the one
     ((sam, id, ann), (bo, _)) = (sam_and_full_sheet(), invited("Bo"))
     tab = bo.open_tab("/sheets/{id}")
     fill_in(tab, "300", "200")
-    expect tab.value(limit) == "24.00"
+    expect tab.value(limit_field) == "24.00"
     tab.type("Height (mm)", "210")
-    expect tab.value(limit) == "25.20"
-    tab.type(limit, "10")
+    expect tab.value(limit_field) == "25.20"
+    tab.type(limit_field, "10")
     for (label, first, second) in [("Height (mm)", "", "200"), ("Width (mm)", "1100", "300")] {
       tab.type(label, first)
       tab.type(label, second)
-      expect tab.value(limit) == "10"
+      expect tab.value(limit_field) == "10"
     }
 
     move(sam, id, [:locked])
     wait(5s)
     tab.click("Wait for room")
-    expect tab.value(limit) == "10" and not tab.screen().contains("10 10")
-    tab.click(join)
+    expect tab.value(limit_field) == "10" and not tab.screen().contains("10 10")
+    tab.click(join_button)
     move(sam, id, [:open])
     withdraw(ann)
     expect limits_of(bo) == [some(10)]
@@ -50,10 +48,10 @@ test "a typed limit comes back with the rest of the form, after Back or a reload
     (sam, id, _) = sam_and_full_sheet()
     tab = sam.open_tab("/sheets/{id}")
     fill_in(tab, "300", "200")
-    tab.type(limit, "10")
+    tab.type(limit_field, "10")
     tab.type("Height (mm)", "210")
     come_back(tab, is_reload)
-    expect tab.value("Height (mm)") == "210" and tab.value(limit) == "10"
+    expect tab.value("Height (mm)") == "210" and tab.value(limit_field) == "10"
   })
 }
 
@@ -70,13 +68,13 @@ fn bo_asking_to_wait() -> (TestClient, Text, TestClient, BrowserTab) {
 // Bo's Enter was stopped, and he's told `news`. He can still do either thing.
 fn expect_choice(bo: TestClient, tab: BrowserTab, news: Str) {
   expect limits_of(bo).is_empty() and tab.has_text(css(".order-form"), news)
-  expect tab.value(limit) == "10" and tab.value("What it's for") == "Rail"
+  expect tab.value(limit_field) == "10" and tab.value("What it's for") == "Rail"
   if each(false, true) {
-    tab.click(join)
+    tab.click(join_button)
     expect limits_of(bo) == [some(10)]
   } else {
     tab.click("Place order")
-    expect limits_of(bo) == [none] and not tab.is_visible(join)
+    expect limits_of(bo) == [none] and not tab.is_visible(join_button)
   }
 }
 
@@ -85,7 +83,7 @@ test "case 3: Enter on a request to wait doesn't order if the sheet has been reo
   play(() => {
     (sam, id, bo, tab) = bo_asking_to_wait()
     fill_in(tab, "300", "200")
-    tab.type(limit, "10")
+    tab.type(limit_field, "10")
     tab.type("What it's for", "Rail")
     move(sam, id, [:open])
     wait(delay)
@@ -102,7 +100,7 @@ test "case 3: nor if room has been freed, even while its member was away" {
     ((sam, id, ann), (bo, _)) = (sam_and_full_sheet(), invited("Bo"))
     tab = bo.open_tab("/sheets/{id}")
     fill_in(tab, "300", "200")
-    tab.type(limit, "10")
+    tab.type(limit_field, "10")
     tab.type("What it's for", "Rail")
     if is_away { tab.click("My pieces") }
     withdraw(ann)
@@ -122,7 +120,7 @@ test "case 4: Enter on an order doesn't join the list if the sheet has been lock
     move(sam, id, [:open])
     wait(3s)
     fill_in(tab, "300", "200")
-    expect tab.is_enabled("Place order") and not tab.is_visible(join)
+    expect tab.is_enabled("Place order") and not tab.is_visible(join_button)
     move(sam, id, [:locked])
     wait(delay)
     tab.press("enter")
@@ -138,9 +136,9 @@ test "a member who makes their part fit can order it with Enter, whatever limit 
     ((_, id, _), (bo, _)) = (sam_and_full_sheet(), invited("Bo"))
     tab = bo.open_tab("/sheets/{id}")
     fill_in(tab, "300", "200")
-    if has_limit { tab.type(limit, "1") }
+    if has_limit { tab.type(limit_field, "1") }
     tab.type("Height (mm)", "50")
-    expect not tab.is_visible(join)
+    expect not tab.is_visible(join_button)
     tab.press("enter")
     expect limits_of(bo) == [none]
   })
@@ -166,14 +164,8 @@ test "a limit of only spaces is refused, and doesn't make an order of a request 
   play(() => {
     (_, _, bo, tab) = bo_asking_to_wait()
     fill_in(tab, "300", "200")
-    tab.type(limit, " ")
-    tab.click(join)
-    expect tab.is_focused(limit) and limits_of(bo).is_empty()
+    tab.type(limit_field, " ")
+    tab.click(join_button)
+    expect tab.is_focused(limit_field) and limits_of(bo).is_empty()
   })
-}
-
-pub fn come_back(tab: BrowserTab, is_reload: Bool) {
-  if is_reload { return tab.reload() }
-  tab.click("My pieces")
-  tab.back()
 }

@@ -5,12 +5,11 @@ import ../share/geometry { rect }
 import ../share/placing { blanks }
 import ../share/terms { Terms }
 import ./fixtures {
-  layout, move, order, plain_steel, sam_and_full_sheet, sam_and_plain_sheet, still_waiting,
-  wait_for,
+  layout, mail_count, move, order, plain_steel, sam_and_full_sheet, sam_and_plain_sheet,
+  still_waiting, wait_for,
 }
 import ./main { play }
 import ./my_pieces
-import ./notices { mail_count }
 import ./people { invited }
 import ./sheets
 import ./steward

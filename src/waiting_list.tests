@@ -1,35 +1,21 @@
 // Waiting orders get their places. The numbered cases are the owner's.
 import calls { Edit }
-import server/scenarios { TestClient, checkpoint, kill, start, wait }
+import server/scenarios { checkpoint, kill, start, wait }
 import ../share/geometry { Plate, rect }
-import ../share/measures { mm_text }
 import ../share/placing { blanks }
 import ../share/terms { Terms }
 import ./fixtures {
-  layout, move, newest_order, order, plain_steel, sam_and_full_sheet, sam_and_plain_sheet,
-  still_waiting, wait_for,
+  last_mail, layout, mail_count, move, newest_order, order, orders_on, plain_steel,
+  sam_and_full_sheet, sam_and_plain_sheet, still_waiting, wait_for, withdraw,
 }
 import ./main { play }
 import ./my_pieces
-import ./notices { last_mail, mail_count }
 import ./orders
 import ./people { invited }
 import ./sheets
 import ./steward
 
 with scenarios
-
-// Withdraws the member's oldest order.
-pub fn withdraw(member: TestClient) {
-  oldest = member.send(Server.my_pieces.list()).last() else panic("they have none")
-  member.send(Server.orders.withdraw(oldest.id))
-}
-
-// Such as "Bo 0 0 $24.00" for each order on the sheet, with its first piece's place.
-pub fn orders_on(member: TestClient, id: Str) -> List<Text> {
-  member.send(Server.sheets.one(id)).orders
-    .map(it => "{it.owner} {mm_text(it.places[0].left)} {mm_text(it.places[0].top)} ${it.cost}")
-}
 
 test "case 1: it waits through a restart, and gets the room that's freed" {
   play(() => {

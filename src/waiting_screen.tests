@@ -4,21 +4,19 @@ import server/scenarios { becomes_true, checkpoint, wait }
 import ../share/placing { blanks }
 import ../share/terms { Terms }
 import ./fixtures {
-  move, order, plain_steel, sam_and_full_sheet, sam_and_plain_sheet, still_waiting, wait_for,
+  mail_count, move, order, orders_on, plain_steel, sam_and_full_sheet, sam_and_plain_sheet,
+  still_waiting, wait_for, withdraw,
 }
 import ./main { play }
 import ./my_pieces
-import ./notices { mail_count }
+import ./page_fixtures { join_button, limit_field, metal_field, price_field, reason_field }
 import ./people { invited, invited_as }
 import ./sheets
 import ./steward
-import ./wait_offer { join, limit }
-import ./waiting_list { orders_on, withdraw }
 
 with scenarios, test_tabs
 
 const summaries = ".waiting-list hgroup p"
-const metal = "Metal and thickness"
 
 test "case 3: a new sheet takes those whose limit allows it, and a lower price takes more" {
   play(() => {
@@ -37,10 +35,10 @@ test "case 3: a new sheet takes those whose limit allows it, and a lower price t
     brass = sam.send(Server.steward.open_sheet(Terms { ..plain_steel(), metal: "Brass" }))
     expect orders_on(sam, brass).is_empty()
     tab.click("Open another like it")
-    tab.type(metal, "Brass")
+    tab.type(metal_field, "Brass")
     expect tab.is_visible("No orders are waiting for this metal.")
-    tab.type(metal, " steel ")
-    tab.type("Price (USD)", "250")
+    tab.type(metal_field, " steel ")
+    tab.type(price_field, "250")
     expect tab.is_visible("2 orders are waiting for this metal.")
     expect tab.has_text(css("form"), "placing one fixes this sheet's metal, size and gap.")
     tab.click("Open for orders")
@@ -49,7 +47,7 @@ test "case 3: a new sheet takes those whose limit allows it, and a lower price t
 
     tab.click("Edit")
     expect tab.is_visible("1 order is waiting for this metal.")
-    tab.type("Price (USD)", "200")
+    tab.type(price_field, "200")
     tab.click("Save")
     tab.click("Lower it")
     expect orders_on(sam, new) == ["Cy 0 0 $24.00", "Bo 305 0 $24.00"]
@@ -70,7 +68,7 @@ test "case 6: one owner is disabled, one order is removed, and two are withdrawn
     (desk, eds, since) = (sam.open_tab("/waiting"), ed.open_tab("/my-pieces"), checkpoint())
     sam.send(Server.people.set_disabled(bo_id, true))
     desk.click("Remove Part 1")
-    desk.type("Reason, which they'll see", "Asked me to")
+    desk.type(reason_field, "Asked me to")
     desk.click("Remove it")
     dis = di.open_tab("/my-pieces")
     dis.click("Withdraw Part 2")
@@ -109,8 +107,8 @@ test "case 7: a canceled order joins with no typing, and goes on another sheet l
     expect desk.is_visible("No orders are waiting.")
     tab = ann.open_tab("/my-pieces")
     tab.click("Wait for room for Guard")
-    expect tab.value(limit) == "60.00"
-    tab.click(join)
+    expect tab.value(limit_field) == "60.00"
+    tab.click(join_button)
 
     expect becomes_true(5s, () => desk.is_visible("Open another like it"))
     desk.click("Open another like it")
