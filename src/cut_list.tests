@@ -5,7 +5,7 @@ import server/scenarios
 import ../share/placing { blanks }
 import ../share/stages { Stage }
 import ./account { joined }
-import ./fixtures { move, order, ordering, sam_and_plain_sheet, sam_and_sheet, steel }
+import ./fixtures { move, order, ordering, plain_steel, sam_and_sheet, steel }
 import ./main { play }
 import ./orders
 import ./page_fixtures { is_drawn }
@@ -75,7 +75,7 @@ test "the DXF has each piece's outline, measured from the bottom left" {
 test "a member reaches the cut list by keyboard, and it keeps others' names and notes private" {
   set_time_limit(2m)
   play(() => {
-    ((sam, id), ann, bo) = (sam_and_plain_sheet(), joined("ann"), joined("bo"))
+    ((sam, id), ann, bo) = (sam_and_sheet(plain_steel()), joined("ann"), joined("bo"))
     order(ann, id, blanks(1, 500, 300), "Rosebud", "Hush-hush")
     order(bo, id, blanks(1, 2, 2), "Shim", "Keep it safe")
     tab = bo.open_tab("/sheets/{id}")

@@ -1,12 +1,11 @@
 // What stewards see of the waiting lists, and do with them.
-import calls { Edit }
 import server/scenarios { TestClient, checkpoint, wait }
 import ../share/geometry { Plate }
 import ../share/placing { blanks }
 import ../share/terms { Terms }
 import ./fixtures {
-  first_waiting, last_mail, mail_count, move, orders_on, plain_steel, sam_and_full_sheet,
-  sam_and_plain_sheet, still_waiting, wait_for, withdraw,
+  change_terms, first_waiting, last_mail, mail_count, move, orders_on, plain_steel,
+  sam_and_full_sheet, sam_and_sheet, still_waiting, wait_for, withdraw,
 }
 import ./main { play }
 import ./my_pieces
@@ -66,10 +65,9 @@ test "only two who are waiting and have one name are given their addresses" {
 
 test "it keeps the metal that its owner saw, when its sheet is changed and when it's removed" {
   play(() => {
-    ((sam, id), (bo, _), since) = (sam_and_plain_sheet(), invited("Bo"), checkpoint())
+    ((sam, id), (bo, _), since) = (sam_and_sheet(plain_steel()), invited("Bo"), checkpoint())
     expect wait_for(bo, id, blanks(1, 300, 200), limit: 23.99) is none
-    tin = Terms { ..plain_steel(), metal: "Tin", price: 1 }
-    _ = sam.send(Server.steward.set_terms(id, Edit.of(plain_steel(), tin)))
+    change_terms(sam, id, metal: "Tin", price: 1)
     expect summary(sam) == ["Steel no sheet: Bo"]
 
     waiting_id = first_waiting(sam)

@@ -4,7 +4,7 @@ import test_tabs
 import server/scenarios { wait }
 import ../share/placing { blanks }
 import ../share/terms { Terms }
-import ./fixtures { Seed, costs_for, order, plain_steel }
+import ./fixtures { Seed, costs_for, order, plain_steel, sam_and_sheet }
 import ./main { play }
 import ./page_fixtures { fee_field, metal_field, price_field }
 import ./people { invited }
@@ -16,8 +16,7 @@ fn thick_steel() -> Terms { Terms { ..plain_steel(), metal: "Steel, 6 mm", fee: 
 
 test "the owner's case 7: Back doesn't keep a price and a fee that were meant for another metal" {
   play(() => {
-    ((sam, _), (ann, _)) = (invited("sam", :steward), invited("Ann"))
-    id = sam.send(Server.steward.open_sheet(thick_steel()))
+    ((sam, id), (ann, _)) = (sam_and_sheet(thick_steel()), invited("Ann"))
     tab = sam.open_tab("/sheets/{id}")
     tab.click("Edit")
     for (label, text) in [(metal_field, "Steel, 1 mm"), (price_field, "100"), (fee_field, "0.25")] {

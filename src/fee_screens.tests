@@ -2,11 +2,9 @@
 import test_tabs { css }
 import server/scenarios { becomes_true, checkpoint, wait }
 import ../share/placing { blanks }
-import ../share/terms { Terms }
-import ./fees { charge }
 import ./fixtures {
-  costs_for, last_mail, move, order, orders_on, plain_steel, sam_and_sheet_with_fee, still_waiting,
-  too_dear,
+  change_terms, costs_for, last_mail, move, order, orders_on, plain_steel, sam_and_sheet,
+  still_waiting, terms_of, too_dear,
 }
 import ./main { play }
 import ./page_fixtures { fee_field, fill_in, join_button, limit_field, metal_field, price_field }
@@ -18,7 +16,8 @@ with scenarios, test_tabs
 test "case 1: every screen gives the same cost, with the fee once for each piece" {
   set_time_limit(2m)
   play(() => {
-    ((sam, id), (ann, _), (bo, _)) = (sam_and_sheet_with_fee(0.5), invited("Ann"), invited("Bo"))
+    ((sam, id), (ann, _), (bo, _)) =
+      (sam_and_sheet(plain_steel(fee: 0.5)), invited("Ann"), invited("Bo"))
     tab = ann.open_tab("/")
     expect tab.is_visible("1000 × 500 mm · $200.00, plus $0.50 a piece for cutting")
     tab.type("Width (mm)", "100")
@@ -65,15 +64,14 @@ test "a new sheet's fee starts at nothing, and may be up to $100" {
     }
 
     tab.click("Open for orders")
-    expect sam.send(Server.sheets.current()).map(it => copy it.terms)
-      == [Terms { ..plain_steel(), fee: 100 }]
+    expect sam.send(Server.sheets.current()).map(it => copy it.terms) == [plain_steel(fee: 100)]
   })
 }
 
 test "case 4: a bad fee is refused, and an order from before a new one is stopped once" {
   set_time_limit(2m)
   play(() => {
-    ((sam, id), (bo, _)) = (sam_and_sheet_with_fee(0), invited("Bo"))
+    ((sam, id), (bo, _)) = (sam_and_sheet(plain_steel()), invited("Bo"))
     tab = bo.open_tab("/")
     expect tab.is_visible("1000 × 500 mm · $200.00")
     tab.click("Steel")
@@ -105,7 +103,7 @@ test "case 4: a bad fee is refused, and an order from before a new one is stoppe
 
 test "once there's an order, the form takes a lower fee, and says why not a higher one" {
   play(() => {
-    (sam, id) = sam_and_sheet_with_fee(1)
+    (sam, id) = sam_and_sheet(plain_steel(fee: 1))
     order(sam, id, blanks(2, 300, 200))
     tab = sam.open_tab("/sheets/{id}/edit")
     expect tab.has_text(css("form"), "which can't go up if any would then cost more.")
@@ -121,7 +119,8 @@ test "once there's an order, the form takes a lower fee, and says why not a high
 
 test "case 6: a limit starts with the fee in it, and another sheet like it has the same fee" {
   play(() => {
-    ((sam, id), (ann, _), (bo, _)) = (sam_and_sheet_with_fee(0.5), invited("Ann"), invited("Bo"))
+    ((sam, id), (ann, _), (bo, _)) =
+      (sam_and_sheet(plain_steel(fee: 0.5)), invited("Ann"), invited("Bo"))
     order(ann, id, blanks(1, 1000, 400))
     (tab, since) = (bo.open_tab("/sheets/{id}"), checkpoint())
     fill_in(tab, "300", "200")
@@ -135,7 +134,7 @@ test "case 6: a limit starts with the fee in it, and another sheet like it has t
     desk.click("Open another like it")
     desk.click("Open for orders")
     new = desk.address().cut_last('/').1 else panic("it has an id")
-    expect sam.send(Server.sheets.one(new)).terms.fee == 0.5
+    expect terms_of(sam, new).fee == 0.5
     expect orders_on(sam, new) == ["Bo 0 0 $24.50"]
     wait(1m)
     expect last_mail(since, "bo").contains("and costs $24.50.")
@@ -144,13 +143,13 @@ test "case 6: a limit starts with the fee in it, and another sheet like it has t
 
 test "a request to wait is stopped once by a new fee, and its limit follows that" {
   play(() => {
-    ((sam, id), (bo, _)) = (sam_and_sheet_with_fee(1), invited("Bo"))
+    ((sam, id), (bo, _)) = (sam_and_sheet(plain_steel(fee: 1)), invited("Bo"))
     order(sam, id, blanks(1, 1000, 400))
     tab = bo.open_tab("/sheets/{id}")
     fill_in(tab, "300", "200")
     tab.type("How many", "2")
     expect tab.value(limit_field) == "50.00"
-    charge(sam, id, 0.25)
+    change_terms(sam, id, fee: 0.25)
     expect becomes_true(15s, () => tab.value(limit_field) == "48.50")
     tab.click(join_button)
     expect tab.has_text(css(".order-form"), "has changed") and still_waiting(bo).is_empty()

@@ -6,7 +6,7 @@ import server/scenarios { TestClient, wait }
 import ../share/geometry { rect }
 import ../share/measures { Mm }
 import ../share/placing { blanks }
-import ./fixtures { Seed, layout, move, order, sam_and_plain_sheet }
+import ./fixtures { Seed, layout, move, order, plain_steel, sam_and_sheet }
 import ./main { play }
 import ./page_fixtures { come_back, join_button, turn_box }
 import ./people { invited }
@@ -41,7 +41,7 @@ fn size_in(tab: BrowserTab) -> Text { "{tab.value("Width (mm)")} × {tab.value("
 test "case 5: the part that was searched for doesn't come back in place of the next" {
   is_reload = each(false, true)
   play(() => {
-    ((_, id), (cy, _)) = (sam_and_plain_sheet(), invited("Cy"))
+    ((_, id), (cy, _)) = (sam_and_sheet(plain_steel()), invited("Cy"))
     tab = after_search(cy)
     expect size_in(tab) == "300.0 × 200.0" and tab.is_checked(turn_box)
     tab.type("What it's for", "Door")
@@ -68,7 +68,7 @@ test "case 5: the part that was searched for doesn't come back in place of the n
 test "case 6: a box that was filled in and then cleared stays clear" {
   (is_reload, is_canceled) = (each(false, true), each(false, true))
   play(() => {
-    ((sam, id), (cy, _)) = (sam_and_plain_sheet(), invited("Cy"))
+    ((sam, id), (cy, _)) = (sam_and_sheet(plain_steel()), invited("Cy"))
     tab = if is_canceled { after_canceled_order(sam, id, cy) } else { after_search(cy) }
     tab.click(turn_box)
     come_back(tab, is_reload)
@@ -79,7 +79,7 @@ test "case 6: a box that was filled in and then cleared stays clear" {
 test "a canceled order doesn't come back in place of the next part either" {
   is_reload = each(false, true)
   play(() => {
-    ((sam, id), (cy, _)) = (sam_and_plain_sheet(), invited("Cy"))
+    ((sam, id), (cy, _)) = (sam_and_sheet(plain_steel()), invited("Cy"))
     tab = after_canceled_order(sam, id, cy)
     tab.click(join_button)
     tab.click(css("button", text: "Wait for room"))
@@ -92,7 +92,7 @@ test "a canceled order doesn't come back in place of the next part either" {
 
 test "nor does a part that was still being sent when its member left" {
   play(() => {
-    (sam, _) = sam_and_plain_sheet()
+    (sam, _) = sam_and_sheet(plain_steel())
     tab = after_search(sam)
     tab.type("What it's for", "Door")
     tab.set_network(:late_request(3s))
@@ -107,7 +107,7 @@ test "nor does a part that was still being sent when its member left" {
 test "a form that was filled in and hasn't been touched comes back as it was" {
   (is_reload, is_canceled) = (each(false, true), each(false, true))
   play(() => {
-    ((sam, id), (cy, _)) = (sam_and_plain_sheet(), invited("Cy"))
+    ((sam, id), (cy, _)) = (sam_and_sheet(plain_steel()), invited("Cy"))
     tab = if is_canceled { after_canceled_order(sam, id, cy) } else { after_search(cy) }
     come_back(tab, is_reload)
     expect size_in(tab) == "300.0 × 200.0" and tab.is_checked(turn_box)
@@ -137,7 +137,7 @@ fn entries_in(tab: BrowserTab) -> List<Text> {
 test "after Back or a reload, each field is as it was left, or as on an empty form" (seed: Seed) {
   set_time_limit(2m)
   play(() => {
-    ((sam, id), (cy, _)) = (sam_and_plain_sheet(), invited("Cy"))
+    ((sam, id), (cy, _)) = (sam_and_sheet(plain_steel()), invited("Cy"))
     is_canceled = seed % 2 == 1
     tab = if is_canceled { after_canceled_order(sam, id, cy) } else { after_search(cy) }
     var draw = random.new(seed)

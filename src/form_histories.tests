@@ -4,8 +4,9 @@ import test_tabs { BrowserTab, css }
 import server/scenarios { TestClient, wait }
 import ../share/measures { Mm, Money }
 import ../share/placing { blanks }
-import ./fees { charge }
-import ./fixtures { Seed, move, newest_order, order, sam_and_plain_sheet }
+import ./fixtures {
+  Seed, change_terms, move, newest_order, order, plain_steel, sam_and_sheet, terms_of,
+}
 import ./main { play }
 import ./my_pieces
 import ./orders
@@ -21,7 +22,7 @@ data Scene { sam: TestClient, id: Text, bo: TestClient, tab: BrowserTab }
 type Change = lock_or_reopen | fill_or_free | lower_price
 
 fn Scene.new() -> Scene {
-  ((sam, id), (bo, _)) = (sam_and_plain_sheet(), invited("Bo"))
+  ((sam, id), (bo, _)) = (sam_and_sheet(plain_steel()), invited("Bo"))
   order(sam, id, blanks(1, 1000, 100))
   order(sam, id, blanks(1, 1000, 300))
   Scene { tab: bo.open_tab("/sheets/{id}"), sam, id, bo }
@@ -34,7 +35,7 @@ fn Scene.change(self, change: Change) {
     :lock_or_reopen => move(@sam, @id, [:locked])
     :fill_or_free if sheet.orders.size == 1 => order(@sam, @id, blanks(1, 1000, 300))
     :fill_or_free => @sam.send(Server.orders.withdraw(newest_order(@sam, @id)))
-    :lower_price => charge(@sam, @id, 0, price: sheet.terms.price - 1)
+    :lower_price => change_terms(@sam, @id, price: sheet.terms.price - 1)
   }
 }
 
@@ -61,7 +62,7 @@ fn Scene.take_back(self) -> Money? {
 fn Scene.cost_text(self) -> Text {
   sizes = ["Width (mm)", "Height (mm)"].filter_map(label => Mm.read(@tab.value(label)))
   [width, height] = sizes else return ""
-  price = @sam.send(Server.sheets.one(@id)).terms.price
+  price = terms_of(@sam, @id).price
   "{Money.units(price.units * width.units * height.units / 50_000_000)}"
 }
 

@@ -1,11 +1,9 @@
 // The number that ties a printout to its layout.
-import calls { Edit }
 import test_tabs { css }
 import server/scenarios { TestClient, becomes_true, kill, start, wait }
 import ../share/placing { blanks }
-import ../share/terms { Terms }
 import ./account { joined }
-import ./fixtures { move, newest_order, order, plain_steel, sam_and_plain_sheet }
+import ./fixtures { change_terms, move, newest_order, order, plain_steel, sam_and_sheet }
 import ./main { play }
 import ./orders
 import ./sheet { Sheet }
@@ -16,14 +14,9 @@ with scenarios
 
 fn number(member: TestClient, id: Str) -> Int? { member.send(Server.sheets.one(id)).layout }
 
-fn change_note(sam: TestClient, id: Str, note: Str) {
-  terms = sam.send(Server.sheets.one(id)).terms
-  _ = sam.send(Server.steward.set_terms(id, Edit.of(terms, Terms { ..terms, note })))
-}
-
 test "a lock takes the next number only if an order has come or gone since the last" {
   play(() => {
-    ((sam, id), ann, bo) = (sam_and_plain_sheet(), joined("Ann"), joined("Bo"))
+    ((sam, id), ann, bo) = (sam_and_sheet(plain_steel()), joined("Ann"), joined("Bo"))
     order(ann, id, blanks(1, 500, 300))
     expect number(sam, id) is none
     move(sam, id, [:locked])
@@ -36,7 +29,7 @@ test "a lock takes the next number only if an order has come or gone since the l
     expect number(sam, id) == 2
 
     move(sam, id, [:open])
-    change_note(sam, id, "Cutting on Friday")
+    change_terms(sam, id, note: "Cutting on Friday")
     move(sam, id, [:locked])
     expect number(sam, id) == 2
 
@@ -75,7 +68,7 @@ test "a sheet that was locked before there were numbers is layout 1" {
 test "a layout's number is on its screen, its printout and its file" with test_tabs {
   set_time_limit(2m)
   play(() => {
-    ((sam, id), ann) = (sam_and_plain_sheet(), joined("Ann"))
+    ((sam, id), ann) = (sam_and_sheet(plain_steel()), joined("Ann"))
     order(ann, id, blanks(1, 500, 300))
     tab = sam.open_tab("/sheets/{id}/cut-list")
     expect tab.texts(css("h1")) == ["Cut list: Steel"]
@@ -102,7 +95,7 @@ test "a layout's number is on its screen, its printout and its file" with test_t
 
 test "a steward is asked which layout they cut, and warned of any earlier one" with test_tabs {
   play(() => {
-    ((sam, id), ann, bo) = (sam_and_plain_sheet(), joined("Ann"), joined("Bo"))
+    ((sam, id), ann, bo) = (sam_and_sheet(plain_steel()), joined("Ann"), joined("Bo"))
     order(ann, id, blanks(1, 500, 300))
     move(sam, id, [:locked])
     tab = sam.open_tab("/sheets/{id}")
@@ -126,7 +119,7 @@ test "a steward is asked which layout they cut, and warned of any earlier one" w
 
 test "a yes about one layout doesn't mark a later one as cut" with test_tabs {
   play(() => {
-    ((sam, id), ann) = (sam_and_plain_sheet(), joined("Ann"))
+    ((sam, id), ann) = (sam_and_sheet(plain_steel()), joined("Ann"))
     order(ann, id, blanks(1, 500, 300))
     move(sam, id, [:locked])
     tab = sam.open_tab("/sheets/{id}")
@@ -156,7 +149,7 @@ type Steps = List<Step> where 8 <= it.size <= 20
 test "whatever happens between locks, each has the number that the rule gives" (steps: Steps) {
   set_time_limit(2m)
   play(() => {
-    ((sam, id), bo) = (sam_and_plain_sheet(), joined("Bo"))
+    ((sam, id), bo) = (sam_and_sheet(plain_steel()), joined("Bo"))
     order(sam, id, blanks(1, 500, 300))
     var expected = 0, has_changed = true, bos = List<Text>(), seen = Map<Int, List<ShownOrder>>()
     for i, step in steps + [Step.lock_and_reopen] {
@@ -175,7 +168,7 @@ test "whatever happens between locks, each has the number that the rule gives" (
           has_changed = true
         }
         :refused_order => expect order(bo, id, blanks(1, 2000, 9)) fails _
-        :change_note => change_note(sam, id, "Note {i}")
+        :change_note => change_terms(sam, id, note: "Note {i}")
         :restart => {
           kill()
           start([])

@@ -5,7 +5,7 @@ import server/scenarios { TestClient, anonymous, checkpoint }
 import ../share/placing { blanks }
 import ../share/terms { Terms }
 import ./account { mailed_code, signed_in }
-import ./fixtures { move, newest_order, order, sam_and_plain_sheet, steel, wait_for }
+import ./fixtures { move, newest_order, order, plain_steel, sam_and_sheet, steel, wait_for }
 import ./main { play }
 import ./orders
 import ./page_fixtures { fill_in }
@@ -90,7 +90,7 @@ test "with the longest text in every field, each screen fits a phone, a desk and
 test "so do the longest name and address of a disabled member, and the questions that give them" {
   set_time_limit(3m)
   play(() => {
-    (sam, id) = sam_and_plain_sheet()
+    (sam, id) = sam_and_sheet(plain_steel())
     for i, name in ["W".repeat(100), "w".repeat(100), "Bo"] {
       (member, member_id) = invited_as(name, "{"w".repeat(63)}{i}")
       order(member, id, blanks(1, 300, 200), "Part {i}")

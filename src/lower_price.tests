@@ -1,29 +1,20 @@
 // Asking before a price or a fee goes down.
-import calls { Edit }
 import test_tabs { css }
-import server/scenarios { TestClient, becomes_true, wait }
-import ../share/measures { Money }
+import server/scenarios { becomes_true, wait }
 import ../share/placing { blanks }
 import ../share/terms { Terms }
 import ./account { joined }
-import ./fixtures { order, plain_steel, sam_and_plain_sheet, sam_and_sheet_with_fee }
+import ./fixtures { change_terms, costs_for, order, plain_steel, sam_and_sheet, terms_of }
 import ./main { play }
-import ./my_pieces
 import ./page_fixtures { fee_field, price_field }
-import ./sheets
-import ./steward
 
 with scenarios, test_tabs
 
 const question = "Lower the price from $200.00 to $20.00?"
 
-fn cost_for(member: TestClient) -> Money { member.send(Server.my_pieces.list())[0].cost }
-
-fn terms_of(member: TestClient, id: Str) -> Terms { member.send(Server.sheets.one(id)).terms }
-
 test "a steward is asked before the price of a sheet with orders goes down" {
   play(() => {
-    ((sam, id), ann) = (sam_and_plain_sheet(), joined("ann"))
+    ((sam, id), ann) = (sam_and_sheet(plain_steel()), joined("ann"))
     order(ann, id, blanks(1, 500, 300))
     tab = sam.open_tab("/sheets/{id}/edit")
     tab.type(price_field, "20")
@@ -32,12 +23,12 @@ test "a steward is asked before the price of a sheet with orders goes down" {
     expect tab.is_visible(question)
     expect tab.is_visible("It can't be raised again while this sheet has orders.")
     if each(true, false) { tab.click("Go back") } else { tab.press("escape") }
-    expect cost_for(ann) == 60 and terms_of(ann, id) == plain_steel()
+    expect costs_for(ann) == [60] and terms_of(ann, id) == plain_steel()
     expect tab.value(price_field) == "20" and tab.value("Note to members (optional)") == "On sale"
 
     tab.click("Save")
     tab.click("Lower it")
-    expect cost_for(ann) == 6 and tab.is_visible("On sale")
+    expect costs_for(ann) == [6] and tab.is_visible("On sale")
 
     // The form doesn't take what it saved for unsaved typing, or for someone else's change.
     tab.click("Edit")
@@ -49,7 +40,7 @@ test "a steward is asked before the price of a sheet with orders goes down" {
 
 test "a sheet with no orders doesn't ask" {
   play(() => {
-    (sam, id) = sam_and_plain_sheet()
+    (sam, id) = sam_and_sheet(plain_steel())
     tab = sam.open_tab("/sheets/{id}/edit")
     tab.type(price_field, "20")
     tab.click("Save")
@@ -59,7 +50,7 @@ test "a sheet with no orders doesn't ask" {
 
 test "a save that's overtaken by the first order is stopped once, and then asks" {
   play(() => {
-    ((sam, id), ann) = (sam_and_plain_sheet(), joined("ann"))
+    ((sam, id), ann) = (sam_and_sheet(plain_steel()), joined("ann"))
     tab = sam.open_tab("/sheets/{id}/edit")
     tab.type(price_field, "20")
     tab.set_network(:offline)
@@ -67,7 +58,7 @@ test "a save that's overtaken by the first order is stopped once, and then asks"
     order(ann, id, blanks(1, 500, 300))
     tab.set_network(:ok)
     expect becomes_true(30s, () => tab.has_text(css("form"), "has just had its first order"))
-    expect cost_for(ann) == 60
+    expect costs_for(ann) == [60]
 
     expect becomes_true(30s, () => tab.has_text(css("form"), "Members have ordered"))
     wait(1s)
@@ -78,13 +69,12 @@ test "a save that's overtaken by the first order is stopped once, and then asks"
 
 test "a yes about one price doesn't undo another steward's change" {
   play(() => {
-    ((sam, id), ann) = (sam_and_plain_sheet(), joined("ann"))
+    ((sam, id), ann) = (sam_and_sheet(plain_steel()), joined("ann"))
     order(ann, id, blanks(1, 500, 300))
     tab = sam.open_tab("/sheets/{id}/edit")
     tab.type(price_field, "20")
     tab.click("Save")
-    change = Edit.of(plain_steel(), Terms { ..plain_steel(), price: 150 })
-    _ = sam.send(Server.steward.set_terms(id, change))
+    change_terms(sam, id, price: 150)
     wait(each(0s, 5s))
     tab.click("Lower it")
     expect terms_of(sam, id).price == 150
@@ -93,7 +83,7 @@ test "a yes about one price doesn't undo another steward's change" {
 
 test "the owner's case 8: a lower fee asks too, and one question covers both" {
   play(() => {
-    ((sam, id), ann) = (sam_and_sheet_with_fee(2), joined("ann"))
+    ((sam, id), ann) = (sam_and_sheet(plain_steel(fee: 2)), joined("ann"))
     order(ann, id, blanks(4, 100, 100))
     tab = sam.open_tab("/sheets/{id}/edit")
     tab.type(fee_field, "1.50")
@@ -101,10 +91,10 @@ test "the owner's case 8: a lower fee asks too, and one question covers both" {
     expect tab.is_visible("Lower the cutting fee from $2.00 to $1.50?")
     expect tab.is_visible("It can't simply be put back while this sheet has orders.")
     tab.click("Go back")
-    expect cost_for(ann) == 24 and tab.value(fee_field) == "1.50"
+    expect costs_for(ann) == [24] and tab.value(fee_field) == "1.50"
     tab.click("Save")
     tab.click("Lower it")
-    expect cost_for(ann) == 22
+    expect costs_for(ann) == [22]
 
     tab.click("Edit")
     tab.type(price_field, "150")
@@ -114,14 +104,14 @@ test "the owner's case 8: a lower fee asks too, and one question covers both" {
       "Lower the price from $200.00 to $150.00, and the cutting fee from $1.50 to $1.00?"
     )
     tab.click("Lower both")
-    expect cost_for(ann) == 16 and tab.address() == "/sheets/{id}"
+    expect costs_for(ann) == [16] and tab.address() == "/sheets/{id}"
   })
 }
 
 test "a lower fee doesn't ask on a sheet with no orders, unless the first overtakes the save" {
   is_overtaken = each(false, true)
   play(() => {
-    ((sam, id), ann) = (sam_and_sheet_with_fee(2), joined("ann"))
+    ((sam, id), ann) = (sam_and_sheet(plain_steel(fee: 2)), joined("ann"))
     tab = sam.open_tab("/sheets/{id}/edit")
     tab.type(fee_field, "1.50")
     if is_overtaken { tab.set_network(:offline) }
@@ -137,6 +127,6 @@ test "a lower fee doesn't ask on a sheet with no orders, unless the first overta
     expect becomes_true(30s, () => tab.has_text(css("form"), "Members have ordered"))
     wait(1s)
     tab.click("Save")
-    expect tab.is_visible("Lower the cutting fee from $2.00 to $1.50?") and cost_for(ann) == 24
+    expect tab.is_visible("Lower the cutting fee from $2.00 to $1.50?") and costs_for(ann) == [24]
   })
 }

@@ -5,7 +5,8 @@ import ../share/stages { Pickup }
 import ../share/terms { Terms }
 import ./account { joined }
 import ./fixtures {
-  hand_over, last_mail, mail_count, move, newest_order, ordering, sam_and_sheet, steel,
+  change_terms, hand_over, last_mail, mail_count, move, newest_order, ordering, sam_and_sheet,
+  steel,
 }
 import ./main { play }
 import ./orders
@@ -65,7 +66,7 @@ test "a mail that's held up names the metal that was ordered, though the sheet's
     ann.send(ordering(id, blanks(1, 100, 100)))
     set_peer("smtp", :down)
     sam.send(Server.steward.remove_order(id, newest_order(sam, id), "We can only get tin"))
-    _ = sam.send(Server.steward.set_terms(id, Edit.of(steel(), Terms { ..steel(), metal: "Tin" })))
+    change_terms(sam, id, metal: "Tin")
     wait(1m)
     since = checkpoint()
     set_peer("smtp", :ok)

@@ -1,15 +1,12 @@
 // Orders, as anyone could send them to the server.
-import calls { Edit }
 import tasks
 import server/scenarios { anonymous, kill, start }
 import ../share/geometry { rect }
 import ../share/placing { blanks }
-import ../share/terms { Terms }
 import ./account { joined }
-import ./fixtures { layout, move, newest_order, ordering, sam_and_sheet, steel }
+import ./fixtures { change_terms, layout, move, newest_order, ordering, sam_and_sheet, steel }
 import ./main { play }
 import ./sheets
-import ./steward
 
 with scenarios
 
@@ -109,7 +106,7 @@ test "an order can't be withdrawn from a locked sheet" {
 test "an order isn't taken at a price that the member wasn't shown" {
   play(() => {
     ((sam, id), ann) = (sam_and_sheet(), joined("ann"))
-    _ = sam.send(Server.steward.set_terms(id, Edit.of(steel(), Terms { ..steel(), price: 900 })))
+    change_terms(sam, id, price: 900)
     expect ann.send(ordering(id, blanks(1, 9, 9))) fails e and e.code == "changed_elsewhere"
   })
 }

@@ -3,7 +3,7 @@ import calls { Seen }
 import test_tabs { css }
 import server/scenarios { TestClient, becomes_true, wait }
 import ../share/placing { blanks }
-import ./fixtures { move, newest_order, order, plain_steel, sam_and_plain_sheet }
+import ./fixtures { move, newest_order, order, plain_steel, sam_and_sheet }
 import ./main { play }
 import ./orders
 import ./people { invited, invited_as }
@@ -14,7 +14,8 @@ with scenarios
 
 test "a disabled member's orders stay and count, and only stewards are told" {
   play(() => {
-    ((sam, id), (ann, ann_id), (bo, _)) = (sam_and_plain_sheet(), invited("ann"), invited("bo"))
+    ((sam, id), (ann, ann_id), (bo, _)) =
+      (sam_and_sheet(plain_steel()), invited("ann"), invited("bo"))
     order(ann, id, blanks(1, 500, 300))
     order(bo, id, blanks(1, 200, 100))
     for is_disabled in [true, false] {
@@ -30,7 +31,7 @@ test "a disabled member's orders stay and count, and only stewards are told" {
 test "stewards get an address only while two with pieces on one sheet have the same name" {
   (first, second) = each(("Alex", "alex"), ("Zoë", "ZOE\u{308}"), ("Alex", " Alex "))
   play(() => {
-    ((sam, id), (bo, _)) = (sam_and_plain_sheet(), invited("bo"))
+    ((sam, id), (bo, _)) = (sam_and_sheet(plain_steel()), invited("bo"))
     ((one, _), (other, _)) = (invited_as(first, "alex"), invited_as(second, "am"))
     for member in [copy one, copy bo, copy one] { order(member, id, blanks(2, 9, 9)) }
     order(other, sam.send(Server.steward.open_sheet(plain_steel())), blanks(1, 9, 9))
@@ -54,7 +55,8 @@ const members_column = "tbody td:first-child"
 
 test "stewards see who is disabled among the orders and in the hand-out list" with test_tabs {
   play(() => {
-    ((sam, id), (ann, ann_id), (bo, _)) = (sam_and_plain_sheet(), invited("Ann"), invited("Bo"))
+    ((sam, id), (ann, ann_id), (bo, _)) =
+      (sam_and_sheet(plain_steel()), invited("Ann"), invited("Bo"))
     order(ann, id, blanks(1, 500, 300))
     order(bo, id, blanks(1, 200, 100))
     (desk, bos) = (sam.open_tab("/sheets/{id}"), bo.open_tab("/sheets/{id}"))
@@ -79,7 +81,7 @@ test "stewards see the addresses of two with one name, wherever they could be mi
     with test_tabs {
   set_time_limit(2m)
   play(() => {
-    ((sam, id), (bo, _)) = (sam_and_plain_sheet(), invited("Bo"))
+    ((sam, id), (bo, _)) = (sam_and_sheet(plain_steel()), invited("Bo"))
     ((one, _), (other, _)) = (invited_as("Alex", "alex"), invited_as("alex", "am"))
     for i, member in [copy one, copy other, copy bo] {
       order(member, id, blanks(1, 300, 200), "Part {i}")
@@ -119,7 +121,8 @@ fn is_open(sam: TestClient, id: Str) -> Bool { sam.send(Server.sheets.one(id)).s
 
 test "locking asks first, and gives the share without their pieces" with test_tabs {
   play(() => {
-    ((sam, id), (ann, ann_id), (bo, _)) = (sam_and_plain_sheet(), invited("Ann"), invited("Bo"))
+    ((sam, id), (ann, ann_id), (bo, _)) =
+      (sam_and_sheet(plain_steel()), invited("Ann"), invited("Bo"))
     order(ann, id, blanks(1, 500, 300))
     order(bo, id, blanks(1, 200, 100))
     sam.send(Server.people.set_disabled(ann_id, true))
@@ -145,7 +148,7 @@ test "locking asks first, and gives the share without their pieces" with test_ta
 
 test "a yes doesn't cover a member who was disabled after the question" with test_tabs {
   play(() => {
-    (sam, id) = sam_and_plain_sheet()
+    (sam, id) = sam_and_sheet(plain_steel())
     members = [invited_as("Alex", "alex"), invited_as("alex", "am"), invited("Bo")]
     for i, (member, _) in members { order(member, id, blanks(i + 1, 200, 100)) }
     sam.send(Server.people.set_disabled(members[1].1, true))
@@ -166,7 +169,8 @@ test "a yes doesn't cover a member who was disabled after the question" with tes
 
 test "the server locks it only if the steward was told of each, and other steps don't depend on that" {
   play(() => {
-    ((sam, id), (ann, ann_id), (_, cy_id)) = (sam_and_plain_sheet(), invited("Ann"), invited("Cy"))
+    ((sam, id), (ann, ann_id), (_, cy_id)) =
+      (sam_and_sheet(plain_steel()), invited("Ann"), invited("Cy"))
     order(ann, id, blanks(1, 500, 300))
     seen = Seen.of(sam.send(Server.sheets.one(id)).revision)
     for member_id in [copy ann_id, copy cy_id] {
@@ -185,7 +189,8 @@ test "the server locks it only if the steward was told of each, and other steps 
 
 test "a locked sheet shows stewards the same warning, and cutting doesn't ask" with test_tabs {
   play(() => {
-    ((sam, id), (ann, ann_id), (bo, _)) = (sam_and_plain_sheet(), invited("Ann"), invited("Bo"))
+    ((sam, id), (ann, ann_id), (bo, _)) =
+      (sam_and_sheet(plain_steel()), invited("Ann"), invited("Bo"))
     order(ann, id, blanks(1, 500, 300))
     order(bo, id, blanks(1, 200, 100))
     move(sam, id, [:locked])

@@ -4,7 +4,7 @@ import server/scenarios { TestClient, becomes_true }
 import ../share/geometry { Blank, Rect, rect }
 import ../share/measures { Fee, Mm }
 import ../share/placing { Wanted, blanks }
-import ./fixtures { layout, order, sam_and_sheet_with_fee }
+import ./fixtures { layout, order, plain_steel, sam_and_sheet }
 import ./main { play }
 import ./orders
 import ./page_fixtures { fill_in, turn_box }
@@ -29,7 +29,7 @@ test "whatever has been ordered and withdrawn, the server does what the preview 
 ) {
   set_time_limit(2m)
   play(() => {
-    (sam, id) = sam_and_sheet_with_fee(fee)
+    (sam, id) = sam_and_sheet(plain_steel(fee: fee))
     tab = sam.open_tab("/sheets/{id}")
     for action in actions {
       match action {

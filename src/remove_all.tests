@@ -8,8 +8,8 @@ import ../share/placing { blanks }
 import ../share/refusals
 import ./account { joined }
 import ./fixtures {
-  last_mail, layout, mail_count, move, newest_order, order, orders_on, plain_steel,
-  sam_and_plain_sheet, wait_for,
+  last_mail, layout, mail_count, move, newest_order, order, orders_on, plain_steel, sam_and_sheet,
+  wait_for,
 }
 import ./main { play }
 import ./my_pieces
@@ -24,7 +24,7 @@ with scenarios
 test "a steward clears a sheet that one member has used up, who gets one mail" {
   set_time_limit(2m)
   play(() => {
-    ((sam, id), (ann, ann_id), bo) = (sam_and_plain_sheet(), invited("ann"), joined("bo"))
+    ((sam, id), (ann, ann_id), bo) = (sam_and_sheet(plain_steel()), invited("ann"), joined("bo"))
     for _ in 0..10 { order(ann, id, blanks(50, 1, 1)) }
     expect order(bo, id, blanks(1, 200, 100)) fails e and e.message == refusals.too_many_pieces
 
@@ -49,7 +49,7 @@ fn fates(member: TestClient) -> List<Text> {
 
 test "only a steward does it, on an open sheet and with a reason, and it touches nothing else" {
   play(() => {
-    ((sam, id), (ann, ann_id), bo) = (sam_and_plain_sheet(), invited("ann"), joined("bo"))
+    ((sam, id), (ann, ann_id), bo) = (sam_and_sheet(plain_steel()), invited("ann"), joined("bo"))
     order(ann, id, blanks(1, 500, 300))
     order(bo, id, blanks(1, 200, 100))
     order(ann, id, blanks(1, 100, 100))
@@ -79,7 +79,7 @@ test "only a steward does it, on an open sheet and with a reason, and it touches
 
 test "an order that was removed earlier keeps its reason, and the next lock has a new number" {
   play(() => {
-    ((sam, id), (ann, ann_id)) = (sam_and_plain_sheet(), invited("ann"))
+    ((sam, id), (ann, ann_id)) = (sam_and_sheet(plain_steel()), invited("ann"))
     order(sam, id, blanks(1, 500, 300))
     for _ in 0..2 { order(ann, id, blanks(2, 9, 9)) }
     sam.send(Server.steward.remove_order(id, newest_order(sam, id), "Ordered twice"))
@@ -99,7 +99,7 @@ test "an order that was removed earlier keeps its reason, and the next lock has 
 test "it takes the orders that are there when it arrives, while their owner is ordering more" {
   lag = each(0..4)
   play(() => {
-    ((sam, id), (ann, ann_id)) = (sam_and_plain_sheet(), invited("ann"))
+    ((sam, id), (ann, ann_id)) = (sam_and_sheet(plain_steel()), invited("ann"))
     order(ann, id, blanks(2, 9, 9))
     placing = Server.orders.place(id, Seen.of(plain_steel().offer()), blanks(2, 9, 9), "Tag", "")
     set_disk_fault(:slow(500ms))
@@ -123,7 +123,7 @@ test "it takes the orders that are there when it arrives, while their owner is o
 test "removing all of them is a choice that gives their number, and isn't the default"
     with test_tabs {
   play(() => {
-    ((sam, id), ann, bo) = (sam_and_plain_sheet(), joined("ann"), joined("bo"))
+    ((sam, id), ann, bo) = (sam_and_sheet(plain_steel()), joined("ann"), joined("bo"))
     for i in 0..3 { order(ann, id, blanks(2, 9, 9), "Tag {i}") }
     order(bo, id, blanks(2, 9, 9), "Lid")
     order(ann, sam.send(Server.steward.open_sheet(plain_steel())), blanks(1, 9, 9))
@@ -162,7 +162,7 @@ test "removing all of them is a choice that gives their number, and isn't the de
 test "while the box is ticked, the steward is told that waiting orders may take the room"
     with test_tabs {
   play(() => {
-    ((sam, id), (ann, _)) = (sam_and_plain_sheet(), invited("Ann"))
+    ((sam, id), (ann, _)) = (sam_and_sheet(plain_steel()), invited("Ann"))
     for label in ["Lid", "Base"] { order(ann, id, blanks(1, 400, 400), label) }
     expect wait_for(ann, id, blanks(1, 500, 300)) is none
     tab = sam.open_tab("/sheets/{id}")

@@ -4,7 +4,9 @@ import server/scenarios
 import ../share/placing { blanks }
 import ../share/stages { Pickup }
 import ./account { joined }
-import ./fixtures { hand_over, layout, move, newest_order, ordering, sam_and_sheet, steel }
+import ./fixtures {
+  change_terms, hand_over, layout, move, newest_order, ordering, sam_and_sheet, steel,
+}
 import ./main { play }
 import ./orders
 import ./sheets
@@ -97,19 +99,14 @@ test "once a sheet has an order, a steward can lower its price, but not change w
   play(() => {
     ((sam, id), ann) = (sam_and_sheet(), joined("ann"))
     ann.send(ordering(id, blanks(1, 100, 100)))
-    expect change_terms(sam, id, Terms { ..steel(), price: 200.01 }) fails e
-      and e.message.contains("can only go down")
-    expect change_terms(sam, id, Terms { ..steel(), metal: "Tin" }) fails e
+    expect change_terms(sam, id, price: 200.01) fails e and e.message.contains("can only go down")
+    expect change_terms(sam, id, metal: "Tin") fails e
       and e.message.contains("its metal, size and gap can't be changed")
-    expect change_terms(ann, id, Terms { ..steel(), price: 1 }) fails e and e.kind is :forbidden
+    expect change_terms(ann, id, price: 1) fails e and e.kind is :forbidden
 
-    change_terms(sam, id, Terms { ..steel(), price: 150 })
+    change_terms(sam, id, price: 150)
     expect ann.send(Server.sheets.one(id)).orders[0].cost == 3
   })
-}
-
-fn change_terms(client: scenarios.TestClient, id: Str, terms: Terms) {
-  _ = client.send(Server.steward.set_terms(id, Edit.of(steel(), terms)))
 }
 
 test "a sheet isn't locked if an order was withdrawn, or its terms changed, since it was seen" {
@@ -121,7 +118,7 @@ test "a sheet isn't locked if an order was withdrawn, or its terms changed, sinc
     if each(true, false) {
       ann.send(Server.orders.withdraw(newest_order(ann, id)))
     } else {
-      change_terms(sam, id, Terms { ..steel(), price: 150 })
+      change_terms(sam, id, price: 150)
     }
 
     expect sam.send(Server.steward.set_stage(id, seen, :locked)) fails e

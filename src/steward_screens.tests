@@ -4,7 +4,7 @@ import server/scenarios { becomes_true }
 import ../share/placing { blanks }
 import ../share/terms { Terms }
 import ./account { joined }
-import ./fixtures { ordering, sam_and_sheet, steel }
+import ./fixtures { ordering, sam_and_sheet, steel, terms_of }
 import ./main { play }
 import ./page_fixtures { metal_field, price_field, reason_field }
 import ./people { invited }
@@ -63,7 +63,7 @@ test "a steward can still save if the first order comes while they're changing t
     expect tab.value("Width (mm)") == "1000.0"
 
     tab.click("Save")
-    expect sam.send(Server.sheets.one(id)).terms == Terms { ..steel(), note: "Cutting on Friday" }
+    expect terms_of(sam, id) == Terms { ..steel(), note: "Cutting on Friday" }
   })
 }
 
@@ -84,7 +84,7 @@ test "whichever field a first order fixes, what was typed there, its price and i
 
     // A lower price can't be undone, so one that was meant for another sheet mustn't be saved.
     kept = if label == "" { Terms { ..steel(), price: 100, fee: 1 } } else { steel() }
-    expect sam.send(Server.sheets.one(id)).terms == Terms { ..kept, target: 70 }
+    expect terms_of(sam, id) == Terms { ..kept, target: 70 }
   })
 }
 

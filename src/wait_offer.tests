@@ -3,8 +3,8 @@ import test_tabs { css }
 import server/scenarios { becomes_true, wait }
 import ../share/placing { blanks }
 import ./fixtures {
-  move, order, orders_on, plain_steel, sam_and_full_sheet, sam_and_plain_sheet, still_waiting,
-  wait_for, withdraw,
+  move, order, orders_on, plain_steel, sam_and_full_sheet, sam_and_sheet, still_waiting, wait_for,
+  withdraw,
 }
 import ./main { play }
 import ./my_pieces
@@ -81,7 +81,7 @@ test "it isn't offered for a chosen space, or for what the empty sheet couldn't 
 test "case 4: from a sheet that isn't open, it waits, or the page says where it went" {
   has_room = each(false, true)
   play(() => {
-    ((sam, id), (bo, _)) = (sam_and_plain_sheet(), invited("Bo"))
+    ((sam, id), (bo, _)) = (sam_and_sheet(plain_steel()), invited("Bo"))
     order(sam, id, blanks(1, 500, 300))
     move(sam, id, [:locked])
     if each(false, true) { move(sam, id, [:cut]) }
@@ -123,7 +123,7 @@ test "what was typed for a sheet that's then locked can wait, but only if the me
 
 test "a canceled order is offered from My pieces, with every field filled in" {
   play(() => {
-    ((sam, id), (ann, _)) = (sam_and_plain_sheet(), invited("Ann"))
+    ((sam, id), (ann, _)) = (sam_and_sheet(plain_steel()), invited("Ann"))
     order(ann, id, blanks(1, 10, 10), "Shim")
     order(ann, id, blanks(2, 100, 600.5, may_turn: true), "Rails", "Deburr them")
     move(sam, id, [:canceled])

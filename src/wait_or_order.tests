@@ -3,7 +3,7 @@ import test_tabs { BrowserTab, css }
 import server/scenarios { TestClient, wait }
 import ../share/measures { Money }
 import ../share/placing { blanks }
-import ./fixtures { layout, move, order, sam_and_full_sheet, sam_and_plain_sheet, withdraw }
+import ./fixtures { layout, move, order, plain_steel, sam_and_full_sheet, sam_and_sheet, withdraw }
 import ./main { play }
 import ./my_pieces
 import ./page_fixtures { come_back, fill_in, join_button, limit_field }
@@ -57,7 +57,7 @@ test "a typed limit comes back with the rest of the form, after Back or a reload
 
 // Returns Sam, a locked sheet that has room, and Bo, who has pressed "Wait for room" in his tab.
 fn bo_asking_to_wait() -> (TestClient, Text, TestClient, BrowserTab) {
-  ((sam, id), (ann, _), (bo, _)) = (sam_and_plain_sheet(), invited("Ann"), invited("Bo"))
+  ((sam, id), (ann, _), (bo, _)) = (sam_and_sheet(plain_steel()), invited("Ann"), invited("Bo"))
   order(ann, id, blanks(1, 500, 300))
   move(sam, id, [:locked])
   tab = bo.open_tab("/sheets/{id}")

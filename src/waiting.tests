@@ -1,11 +1,10 @@
 // Joining a waiting list, and leaving it.
-import calls { Edit }
 import server/scenarios { checkpoint, wait }
 import ../share/geometry { rect }
 import ../share/placing { blanks }
 import ../share/terms { Terms }
 import ./fixtures {
-  layout, mail_count, move, order, plain_steel, sam_and_full_sheet, sam_and_plain_sheet,
+  change_terms, layout, mail_count, move, order, plain_steel, sam_and_full_sheet, sam_and_sheet,
   still_waiting, wait_for,
 }
 import ./main { play }
@@ -51,9 +50,8 @@ test "an order that wouldn't all fit the empty sheet can't wait" {
 
 test "joining is stopped if the sheet isn't of the metal that the member saw" {
   play(() => {
-    (sam, id) = sam_and_plain_sheet()
-    tin = Terms { ..plain_steel(), metal: "Tin" }
-    _ = sam.send(Server.steward.set_terms(id, Edit.of(plain_steel(), tin)))
+    (sam, id) = sam_and_sheet(plain_steel())
+    change_terms(sam, id, metal: "Tin")
     seen = Seen.of(plain_steel().offer())
     expect sam.send(Server.waiting.join(id, seen, blanks(1, 9, 9).blank, 1, 5, "Shim")) fails e
       and e.code == "changed_elsewhere"
@@ -62,7 +60,7 @@ test "joining is stopped if the sheet isn't of the metal that the member saw" {
 
 test "as it joins, it goes to the oldest open sheet of its metal that suits, with no mail" {
   play(() => {
-    ((sam, id), (bo, _)) = (sam_and_plain_sheet(), invited("Bo"))
+    ((sam, id), (bo, _)) = (sam_and_sheet(plain_steel()), invited("Bo"))
     order(sam, id, blanks(1, 500, 300))
     move(sam, id, [:locked] + each(List<Stage>(), [Stage.cut].list(), [Stage.canceled].list()))
     ids = [("Brass", Price(200)), ("Steel", 200.25), (" STEEL ", 200), ("Steel", 100)].map(

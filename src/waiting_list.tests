@@ -6,7 +6,7 @@ import ../share/placing { blanks }
 import ../share/terms { Terms }
 import ./fixtures {
   last_mail, layout, mail_count, move, newest_order, order, orders_on, plain_steel,
-  sam_and_full_sheet, sam_and_plain_sheet, still_waiting, wait_for, withdraw,
+  sam_and_full_sheet, sam_and_sheet, still_waiting, wait_for, withdraw,
 }
 import ./main { play }
 import ./my_pieces
@@ -39,7 +39,7 @@ test "case 1: it waits through a restart, and gets the room that's freed" {
 
 test "case 2: those that fit are placed in turn, ahead of any later order" {
   play(() => {
-    (sam, id) = sam_and_plain_sheet()
+    (sam, id) = sam_and_sheet(plain_steel())
     [ann, bo, cy, di, ed] =
       ["Ann", "Bo", "Cy", "Di", "Ed"].map(name => invited(name).0) else panic("there are five")
     order(ann, id, blanks(1, 600, 400))
@@ -61,7 +61,7 @@ test "case 2: those that fit are placed in turn, ahead of any later order" {
 
 test "case 4: reopening a sheet places it, and makes a new layout" {
   play(() => {
-    ((sam, id), (ann, _), (bo, _)) = (sam_and_plain_sheet(), invited("Ann"), invited("Bo"))
+    ((sam, id), (ann, _), (bo, _)) = (sam_and_sheet(plain_steel()), invited("Ann"), invited("Bo"))
     order(ann, id, blanks(1, 500, 300))
     move(sam, id, [:locked])
     locked = sam.send(Server.sheets.one(id))
@@ -140,7 +140,7 @@ test "an edit goes through the list of the sheet's new metal, which is then fixe
 
 test "it may lie across the line where a row was, once that row has gone" {
   play(() => {
-    ((sam, id), (ann, ann_id)) = (sam_and_plain_sheet(), invited("Ann"))
+    ((sam, id), (ann, ann_id)) = (sam_and_sheet(plain_steel()), invited("Ann"))
     for _ in 0..2 { order(ann, id, blanks(1, 1000, 150)) }
     order(sam, id, blanks(1, 1000, 150))
     _ = wait_for(sam, id, blanks(1, 100, 305))
@@ -152,7 +152,7 @@ test "it may lie across the line where a row was, once that row has gone" {
 test "it's passed over if the sheet would have more than 500 pieces" {
   set_time_limit(2m)
   play(() => {
-    (sam, id) = sam_and_plain_sheet()
+    (sam, id) = sam_and_sheet(plain_steel())
     for _ in 0..10 { order(sam, id, blanks(49, 10, 10)) }
     order(sam, id, blanks(10, 10, 10))
     for count in [11, 10] { _ = wait_for(sam, id, blanks(count, 10, 10), "{count}") }

@@ -4,8 +4,8 @@ import server/scenarios { becomes_true, checkpoint, wait }
 import ../share/placing { blanks }
 import ../share/terms { Terms }
 import ./fixtures {
-  mail_count, move, order, orders_on, plain_steel, sam_and_full_sheet, sam_and_plain_sheet,
-  still_waiting, wait_for, withdraw,
+  mail_count, move, order, orders_on, plain_steel, sam_and_full_sheet, sam_and_sheet, still_waiting,
+  wait_for, withdraw,
 }
 import ./main { play }
 import ./my_pieces
@@ -100,7 +100,7 @@ test "case 6: one owner is disabled, one order is removed, and two are withdrawn
 
 test "case 7: a canceled order joins with no typing, and goes on another sheet like it" {
   play(() => {
-    ((sam, id), (ann, _)) = (sam_and_plain_sheet(), invited("Ann"))
+    ((sam, id), (ann, _)) = (sam_and_sheet(plain_steel()), invited("Ann"))
     order(ann, id, blanks(1, 500, 300), "Guard", "Deburr it")
     move(sam, id, [:canceled])
     desk = sam.open_tab("/waiting")
