@@ -14,7 +14,7 @@ with scenarios, test_tabs
 
 fn thick_steel() -> Terms { Terms { ..plain_steel(), metal: "Steel, 6 mm", fee: 2 } }
 
-test "the owner's case 7: Back doesn't keep a price and a fee that were meant for another metal" {
+test "Back doesn't keep a price and a fee that were meant for another metal" {
   play(() => {
     ((sam, id), (ann, _)) = (sam_and_sheet(thick_steel()), invited("Ann"))
     tab = sam.open_tab("/sheets/{id}")

@@ -1,4 +1,4 @@
-// Setting the cutting fee, and seeing it on each screen. The numbered cases are the owner's.
+// Setting the cutting fee, and seeing it on each screen.
 import test_tabs { css }
 import server/scenarios { becomes_true, checkpoint, wait }
 import ../share/placing { blanks }
@@ -13,7 +13,7 @@ import ./sheets
 
 with scenarios, test_tabs
 
-test "case 1: every screen gives the same cost, with the fee once for each piece" {
+test "every screen gives the same cost, with the fee once for each piece" {
   set_time_limit(2m)
   play(() => {
     ((sam, id), (ann, _), (bo, _)) =
@@ -68,7 +68,7 @@ test "a new sheet's fee starts at nothing, and may be up to $100" {
   })
 }
 
-test "case 4: a bad fee is refused, and an order from before a new one is stopped once" {
+test "a bad fee is refused, and an order from before a new one is stopped once" {
   set_time_limit(2m)
   play(() => {
     ((sam, id), (bo, _)) = (sam_and_sheet(plain_steel()), invited("Bo"))
@@ -117,7 +117,7 @@ test "once there's an order, the form takes a lower fee, and says why not a high
   })
 }
 
-test "case 6: a limit starts with the fee in it, and another sheet like it has the same fee" {
+test "a limit starts with the fee in it, and another sheet like it has the same fee" {
   play(() => {
     ((sam, id), (ann, _), (bo, _)) =
       (sam_and_sheet(plain_steel(fee: 0.5)), invited("Ann"), invited("Bo"))

@@ -1,4 +1,4 @@
-// What the server charges for cutting. The numbered cases are the owner's.
+// What the server charges for cutting.
 import calls { Edit, Seen }
 import server/scenarios { checkpoint, kill, start, wait }
 import ../share/placing { blanks }
@@ -15,7 +15,7 @@ import ./waiting
 
 with scenarios
 
-test "case 2: an order's metal is rounded down once, and each of its pieces pays the fee" {
+test "an order's metal is rounded down once, and each of its pieces pays the fee" {
   play(() => {
     ((sam, id), (ann, _), (bo, _)) =
       (sam_and_sheet(plain_steel(fee: 0.25)), invited("Ann"), invited("Bo"))
@@ -26,7 +26,7 @@ test "case 2: an order's metal is rounded down once, and each of its pieces pays
   })
 }
 
-test "case 3: orders follow the fee and the price, and the claimed share follows neither" {
+test "orders follow the fee and the price, and the claimed share follows neither" {
   play(() => {
     ((sam, id), (ann, _)) = (sam_and_sheet(plain_steel(fee: 1)), invited("Ann"))
     order(ann, id, blanks(2, 300, 200))
@@ -41,7 +41,7 @@ test "case 3: orders follow the fee and the price, and the claimed share follows
   })
 }
 
-test "case 5: an order that's removed or canceled has no fee" {
+test "an order that's removed or canceled has no fee" {
   play(() => {
     ((sam, id), (ann, _), (bo, _)) =
       (sam_and_sheet(plain_steel(fee: 1)), invited("Ann"), invited("Bo"))

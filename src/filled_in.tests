@@ -1,5 +1,4 @@
-// Coming back to an order form that a search or a canceled order filled in. The numbered cases are
-// the owner's.
+// Coming back to an order form that a search or a canceled order filled in.
 import random
 import test_tabs { BrowserTab, css }
 import server/scenarios { TestClient, wait }
@@ -38,7 +37,7 @@ fn after_canceled_order(sam: TestClient, id: Str, member: TestClient) -> Browser
 
 fn size_in(tab: BrowserTab) -> Text { "{tab.value("Width (mm)")} × {tab.value("Height (mm)")}" }
 
-test "case 5: the part that was searched for doesn't come back in place of the next" {
+test "the part that was searched for doesn't come back in place of the next" {
   is_reload = each(false, true)
   play(() => {
     ((_, id), (cy, _)) = (sam_and_sheet(plain_steel()), invited("Cy"))
@@ -65,7 +64,7 @@ test "case 5: the part that was searched for doesn't come back in place of the n
   })
 }
 
-test "case 6: a box that was filled in and then cleared stays clear" {
+test "a box that was filled in and then cleared stays clear" {
   (is_reload, is_canceled) = (each(false, true), each(false, true))
   play(() => {
     ((sam, id), (cy, _)) = (sam_and_sheet(plain_steel()), invited("Cy"))

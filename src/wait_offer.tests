@@ -14,7 +14,7 @@ import ./steward
 
 with scenarios, test_tabs
 
-test "case 1: an order with no room is offered the list, and nobody else is sent it" {
+test "an order with no room is offered the list, and nobody else is sent it" {
   play(() => {
     ((_, id, ann), (bo, _)) = (sam_and_full_sheet(), invited("Bo"))
     (anns, tab) = (ann.open_tab("/sheets/{id}"), bo.open_tab("/sheets/{id}"))
@@ -78,7 +78,7 @@ test "it isn't offered for a chosen space, or for what the empty sheet couldn't 
   })
 }
 
-test "case 4: from a sheet that isn't open, it waits, or the page says where it went" {
+test "from a sheet that isn't open, an order waits, or the page says where it went" {
   has_room = each(false, true)
   play(() => {
     ((sam, id), (bo, _)) = (sam_and_sheet(plain_steel()), invited("Bo"))

@@ -1,4 +1,4 @@
-// What the order form sends when the sheet changes under it. The numbered cases are the owner's.
+// What the order form sends when the sheet changes under it.
 import test_tabs { BrowserTab, css }
 import server/scenarios { TestClient, wait }
 import ../share/measures { Money }
@@ -16,7 +16,7 @@ fn limits_of(member: TestClient) -> List<Money?> {
   member.send(Server.my_pieces.list()).reversed().map(it => it.limit)
 }
 
-test "case 2: a typed limit stays through other sizes and a lock, and is the one that's kept to" {
+test "a typed limit stays through other sizes and a lock, and is the one that's kept to" {
   play(() => {
     ((sam, id, ann), (bo, _)) = (sam_and_full_sheet(), invited("Bo"))
     tab = bo.open_tab("/sheets/{id}")
@@ -78,7 +78,7 @@ fn expect_choice(bo: TestClient, tab: BrowserTab, news: Str) {
   }
 }
 
-test "case 3: Enter on a request to wait doesn't order if the sheet has been reopened" {
+test "Enter on a request to wait doesn't order if the sheet has been reopened" {
   delay = each(3s, 200ms)
   play(() => {
     (sam, id, bo, tab) = bo_asking_to_wait()
@@ -94,7 +94,7 @@ test "case 3: Enter on a request to wait doesn't order if the sheet has been reo
   })
 }
 
-test "case 3: nor if room has been freed, even while its member was away" {
+test "Enter on a request to wait doesn't order if room was freed, even while its member was away" {
   (delay, is_away) = each((3s, true), (3s, false), (200ms, false), (0s, false))
   play(() => {
     ((sam, id, ann), (bo, _)) = (sam_and_full_sheet(), invited("Bo"))
@@ -113,7 +113,7 @@ test "case 3: nor if room has been freed, even while its member was away" {
   })
 }
 
-test "case 4: Enter on an order doesn't join the list if the sheet has been locked again" {
+test "Enter on an order doesn't join the list if the sheet has been locked again" {
   delay = each(0s, 200ms, 3s)
   play(() => {
     (sam, id, bo, tab) = bo_asking_to_wait()

@@ -1,4 +1,4 @@
-// Waiting orders get their places. The numbered cases are the owner's.
+// Waiting orders get their places.
 import calls { Edit }
 import server/scenarios { checkpoint, kill, start, wait }
 import ../share/geometry { Plate, rect }
@@ -17,7 +17,7 @@ import ./steward
 
 with scenarios
 
-test "case 1: it waits through a restart, and gets the room that's freed" {
+test "an order waits through a restart, and gets the room that's freed" {
   play(() => {
     ((sam, id, ann), (bo, _), since) = (sam_and_full_sheet(), invited("Bo"), checkpoint())
     expect order(bo, id, blanks(1, 300, 200)) fails e and e.message.starts_with("There's no room")
@@ -37,7 +37,7 @@ test "case 1: it waits through a restart, and gets the room that's freed" {
   })
 }
 
-test "case 2: those that fit are placed in turn, ahead of any later order" {
+test "waiting orders that fit are placed in turn, ahead of any later order" {
   play(() => {
     (sam, id) = sam_and_sheet(plain_steel())
     [ann, bo, cy, di, ed] =
@@ -59,7 +59,7 @@ test "case 2: those that fit are placed in turn, ahead of any later order" {
   })
 }
 
-test "case 4: reopening a sheet places it, and makes a new layout" {
+test "reopening a sheet places a waiting order, and makes a new layout" {
   play(() => {
     ((sam, id), (ann, _), (bo, _)) = (sam_and_sheet(plain_steel()), invited("Ann"), invited("Bo"))
     order(ann, id, blanks(1, 500, 300))
@@ -74,7 +74,7 @@ test "case 4: reopening a sheet places it, and makes a new layout" {
   })
 }
 
-test "case 5: a new sheet takes only whole orders, turned only with permission" {
+test "a new sheet takes only whole orders, turned only with permission" {
   play(() => {
     (sam, id, _) = sam_and_full_sheet()
     _ = wait_for(invited("Bo").0, id, blanks(3, 300, 300))
@@ -88,7 +88,7 @@ test "case 5: a new sheet takes only whole orders, turned only with permission" 
   })
 }
 
-test "case 8: each limit has its own refusal, and the eight oldest of 50 are placed" {
+test "each limit has its own refusal, and the eight oldest of 50 are placed" {
   set_time_limit(2m)
   play(() => {
     ((sam, id, ann), square) = (sam_and_full_sheet(), blanks(1, 200, 200))

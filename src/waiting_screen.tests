@@ -18,7 +18,7 @@ with scenarios, test_tabs
 
 const summaries = ".waiting-list hgroup p"
 
-test "case 3: a new sheet takes those whose limit allows it, and a lower price takes more" {
+test "a new sheet takes the orders whose limits allow it, and a lower price takes more" {
   play(() => {
     ((sam, id, _), (bo, _), (cy, _)) = (sam_and_full_sheet(), invited("Bo"), invited("Cy"))
     _ = wait_for(bo, id, blanks(1, 300, 200), "Lid", "Deburr it")
@@ -56,7 +56,7 @@ test "case 3: a new sheet takes those whose limit allows it, and a lower price t
   })
 }
 
-test "case 6: one owner is disabled, one order is removed, and two are withdrawn" {
+test "a list follows a member's being disabled, a removal, and withdrawals early and late" {
   set_time_limit(2m)
   play(() => {
     ((sam, id, ann), (bo, bo_id)) = (sam_and_full_sheet(), invited("Bo"))
@@ -98,7 +98,7 @@ test "case 6: one owner is disabled, one order is removed, and two are withdrawn
   })
 }
 
-test "case 7: a canceled order joins with no typing, and goes on another sheet like it" {
+test "a canceled order joins with no typing, and goes on another sheet like it" {
   play(() => {
     ((sam, id), (ann, _)) = (sam_and_sheet(plain_steel()), invited("Ann"))
     order(ann, id, blanks(1, 500, 300), "Guard", "Deburr it")

@@ -81,7 +81,7 @@ test "a yes about one price doesn't undo another steward's change" {
   })
 }
 
-test "the owner's case 8: a lower fee asks too, and one question covers both" {
+test "a lower fee asks too, and one question covers both" {
   play(() => {
     ((sam, id), ann) = (sam_and_sheet(plain_steel(fee: 2)), joined("ann"))
     order(ann, id, blanks(4, 100, 100))
