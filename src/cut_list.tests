@@ -93,3 +93,20 @@ test "a member reaches the cut list by keyboard, and it keeps others' names and 
     for secret in ["Rosebud", "Hush-hush"] { expect not tab.received_text().contains(secret) }
   })
 }
+
+test "the orders give a size as it was ordered, the cut list as it lies, and a square isn't turned" {
+  set_time_limit(2m)
+  play(() => {
+    ((sam, id), ann, bo) = (sam_and_sheet(), joined("ann"), joined("bo"))
+    order(ann, id, blanks(1, 100, 600, may_turn: true))
+    order(bo, id, blanks(1, 100, 100, may_turn: true))
+    tab = sam.open_tab("/sheets/{id}")
+    expect tab.texts(css("tbody td:nth-child(3)")) == ["100 × 600 mm Turned", "100 × 100 mm"]
+    for tip in ["ann: Plate, 600 × 100 mm, turned", "bo: Plate, 100 × 100 mm"] {
+      expect tab.count(css(".piece[data-tip='{tip}']")) == 1
+    }
+
+    tab.visit("/sheets/{id}/cut-list")
+    expect tab.texts(css("tbody td:nth-child(4)")) == ["600 × 100 mm Turned", "100 × 100 mm"]
+  })
+}

@@ -113,6 +113,16 @@ test "a form that was filled in and hasn't been touched comes back as it was" {
   })
 }
 
+test "the address of another member's canceled order fills nothing in" {
+  play(() => {
+    ((sam, id), (ann, _), (bo, _)) = (sam_and_sheet(plain_steel()), invited("Ann"), invited("Bo"))
+    tab = bo.open_tab(after_canceled_order(sam, id, ann).address())
+    expect tab.address().contains("?again=") and tab.count(css(".order-form")) == 0
+    tab.click("Wait for room")
+    expect entries_in(tab) == empty_form
+  })
+}
+
 // ## Any history
 
 const fields = [
@@ -123,7 +133,7 @@ const fields = [
   "Note to the steward (optional)",
 ]
 
-const empty_form = ["", "", "1.0", "", "", "false"]
+const empty_form: List<Text> = ["", "", "1.0", "", "", "false"]
 
 // What's in each field, and then the box. A number is given in one way, however it was typed.
 fn entries_in(tab: BrowserTab) -> List<Text> {
@@ -160,7 +170,7 @@ test "after Back or a reload, each field is as it was left, or as on an empty fo
 
       left = entries_in(tab)
       come_back(tab, is_reload: draw.below(2) == 0)
-      for i, entry in entries_in(tab) { expect [left[i][..], empty_form[i]].has(entry) }
+      for i, entry in entries_in(tab) { expect [left[i][..], empty_form[i][..]].has(entry) }
 
       // Nothing from before gets into the form when it's filled in again.
       if round % 2 == 0 { continue }

@@ -4,7 +4,7 @@ import server/scenarios { becomes_true, wait }
 import ../share/placing { blanks }
 import ../share/terms { Terms }
 import ./account { joined }
-import ./fixtures { change_terms, costs_for, order, plain_steel, sam_and_sheet, terms_of }
+import ./fixtures { change_terms, costs_for, order, plain_steel, sam_and_sheet, terms_of, too_dear }
 import ./main { play }
 import ./page_fixtures { fee_field, price_field }
 
@@ -128,5 +128,26 @@ test "a lower fee doesn't ask on a sheet with no orders, unless the first overta
     wait(1s)
     tab.click("Save")
     expect tab.is_visible("Lower the cutting fee from $2.00 to $1.50?") and costs_for(ann) == [24]
+  })
+}
+
+test "a lower price with a higher fee asks about the price, and saves both or neither" {
+  play(() => {
+    ((sam, id), ann) = (sam_and_sheet(plain_steel(fee: 2)), joined("ann"))
+    order(ann, id, blanks(4, 100, 100))
+    tab = sam.open_tab("/sheets/{id}/edit")
+    tab.type(price_field, "100")
+    tab.type(fee_field, "4.01")
+    tab.click("Save")
+    expect tab.is_visible("Lower the price from $200.00 to $100.00?")
+    tab.click("Lower it")
+    expect tab.is_visible(too_dear) and terms_of(sam, id) == plain_steel(fee: 2)
+
+    tab.type(fee_field, "4.00")
+    tab.click("Save")
+    expect tab.is_visible("Lower the price from $200.00 to $100.00?")
+    tab.click("Lower it")
+    expect terms_of(sam, id) == Terms { ..plain_steel(fee: 4), price: 100 }
+    expect costs_for(ann) == [24]
   })
 }

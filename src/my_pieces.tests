@@ -3,7 +3,7 @@ import test_tabs { css }
 import server/scenarios
 import ../share/placing { blanks }
 import ./account { joined }
-import ./fixtures { hand_over, move, newest_order, ordering, sam_and_sheet, steel }
+import ./fixtures { hand_over, move, newest_order, order, ordering, sam_and_sheet, steel, wait_for }
 import ./main { play }
 import ./steward
 
@@ -56,5 +56,23 @@ test "a removed order stays in its owner's list, with the reason, and costs noth
     sam.send(Server.steward.remove_order(id, newest_order(ann, id), "Ordered twice"))
     expect ann.open_tab("/my-pieces").texts(css("tbody tr"))
       == ["Lid Mild steel, 2 mm 100 × 50 mm 2 $0.00 Removed by a steward Ordered twice"]
+  })
+}
+
+test "Withdraw says what's lost by an order that's waiting, and by one that has a place" {
+  play(() => {
+    ((_, id), cy) = (sam_and_sheet(), joined("cy"))
+    order(cy, id, blanks(1, 1000, 400), "Top")
+    _ = wait_for(cy, id, blanks(1, 300, 200), "Lid")
+    (tab, before) = (cy.open_tab("/my-pieces"), cy.send(Server.my_pieces.list()))
+    for (label, warning) in [
+      ("Lid", "It loses its turn. If it has just been given a place, it comes off that sheet."),
+      ("Top", "Someone else may then take its place on the sheet."),
+    ] {
+      tab.click("Withdraw {label}")
+      expect tab.is_visible(warning)
+      tab.click("Keep it")
+      expect not tab.is_visible(warning) and cy.send(Server.my_pieces.list()) == before
+    }
   })
 }

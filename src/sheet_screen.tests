@@ -92,3 +92,12 @@ test "a tiny piece is outlined, and drawn over its neighbors, on every drawing" 
     }
   })
 }
+
+test "an order says how many of its pieces are turned, if only some are" {
+  play(() => {
+    ((_, id), ann) = (sam_and_sheet(), joined("ann"))
+    ann.send(ordering(id, blanks(12, 400, 90, may_turn: true)))
+    expect ann.open_tab("/sheets/{id}").texts(css(".orders tbody tr"))
+      == ["ann Plate 400 × 90 mm 10 turned 12 $172.80 Withdraw"]
+  })
+}

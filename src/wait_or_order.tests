@@ -169,3 +169,36 @@ test "a limit of only spaces is refused, and doesn't make an order of a request 
     expect tab.is_focused(limit_field) and limits_of(bo).is_empty()
   })
 }
+
+test "choosing a space takes the list away, and Anywhere brings it back with the typed limit" {
+  play(() => {
+    ((_, id, _), (bo, _)) = (sam_and_full_sheet(), invited("Bo"))
+    tab = bo.open_tab("/sheets/{id}")
+    fill_in(tab, "300", "200")
+    tab.type(limit_field, "10")
+    tab.click("Space A, 1000 × 95 mm")
+    expect tab.is_visible("There's no room for that size in that space.")
+    expect tab.is_disabled("Place order") and not tab.is_visible(join_button)
+    tab.click("Anywhere")
+    expect tab.is_visible(join_button) and tab.value(limit_field) == "10"
+  })
+}
+
+test "after Back, a part that has got room is a request to wait only if its limit was typed" {
+  has_limit = each(false, true)
+  play(() => {
+    ((_, id, ann), (bo, _)) = (sam_and_full_sheet(), invited("Bo"))
+    tab = bo.open_tab("/sheets/{id}")
+    fill_in(tab, "300", "200")
+    tab.type("What it's for", "Rail")
+    if has_limit { tab.type(limit_field, "10") }
+    tab.click("My pieces")
+    withdraw(ann)
+    tab.back()
+    wait(3s)
+    news = "This sheet or your part has changed since you set a limit."
+    expect tab.value("Width (mm)") == "300" and tab.value("Height (mm)") == "200"
+    expect tab.screen().contains(news) == has_limit and tab.is_visible(join_button) == has_limit
+    expect tab.is_enabled("Place order") and tab.count(css("#order-news")) == Int(has_limit)
+  })
+}

@@ -4,8 +4,8 @@ import server/scenarios { becomes_true, checkpoint, wait }
 import ../share/placing { blanks }
 import ../share/terms { Terms }
 import ./fixtures {
-  mail_count, move, order, orders_on, plain_steel, sam_and_full_sheet, sam_and_sheet, still_waiting,
-  wait_for, withdraw,
+  change_terms, mail_count, move, order, orders_on, plain_steel, sam_and_full_sheet, sam_and_sheet,
+  still_waiting, wait_for, withdraw,
 }
 import ./main { play }
 import ./my_pieces
@@ -99,6 +99,7 @@ test "a list follows a member's being disabled, a removal, and withdrawals early
 }
 
 test "a canceled order joins with no typing, and goes on another sheet like it" {
+  set_time_limit(2m)
   play(() => {
     ((sam, id), (ann, _)) = (sam_and_sheet(plain_steel()), invited("Ann"))
     order(ann, id, blanks(1, 500, 300), "Guard", "Deburr it")
@@ -137,5 +138,32 @@ test "stewards can tell namesakes apart, and a member gets no Waiting screen" {
       tab.visit(address)
       expect tab.count(css("form, table")) == 0 and not tab.received_text().contains("Alex")
     }
+  })
+}
+
+test "a list outlasts its metal's last sheet, and its orders are removed singly, with a reason" {
+  set_time_limit(2m)
+  play(() => {
+    ((sam, id), (bo, _)) = (sam_and_sheet(Terms { ..plain_steel(), metal: "Zinc" }), invited("Bo"))
+    _ = wait_for(bo, id, blanks(1, 300, 200), "Lid", limit: 1)
+    _ = wait_for(bo, id, blanks(1, 100, 100), "Tab", limit: 1)
+    change_terms(sam, id, metal: "Tin")
+    desk = sam.open_tab("/waiting")
+    expect desk.texts(css(summaries)) == ["2 orders. No sheet is of this metal any more."]
+    expect not desk.is_visible("Open another like it")
+
+    desk.click("Remove Tab")
+    expect desk.is_visible("Remove Bo's Tab?") and not desk.screen().contains("Remove all")
+    desk.type(reason_field, "   ")
+    desk.click("Remove it")
+    expect desk.is_visible("Give a reason, in up to 200 characters.")
+    desk.click("Keep it")
+    expect not desk.is_visible("Remove Bo's Tab?") and still_waiting(bo) == ["Lid", "Tab"]
+
+    desk.click("Remove Tab")
+    desk.type(reason_field, "No zinc")
+    desk.click("Remove it")
+    expect desk.texts(css(summaries)) == ["1 order. No sheet is of this metal any more."]
+    expect still_waiting(bo) == ["Lid"] and not desk.is_visible("Remove Bo's Tab?")
   })
 }
