@@ -9,55 +9,43 @@ import ../../share/placing { Quantity, Wanted }
 import ../../share/shares { cutting_cost }
 import ../../share/terms { Note, Terms }
 import ../../src/orders { Label }
-import ../../src/sheets { ShownOrder, ShownSheet }
+import ../../src/sheets { ShownSheet }
 import ../../src/waiting { Placed }
 import ./layout { Field }
-import ./sketch { Preview, Sketch }
+import ./sketch { Preview }
+import ./typed_part { Prefill, TypedPart }
 import ./wait_offer { KeptLimit, PlacedAtOnce, WaitOffer }
 import ./words { money, rect_size }
 
 // The button that's pressed says which, so that it doesn't depend on what else is in the form.
 type Request = order | join(limit: Price)
 
-// The form is filled in from `first`, and from `again`, which is an order of the member's own.
-// `on.move_on` is called once any of that has been changed or sent.
+// `on.move_on` is called once anything that `prefill` gave has been changed or sent.
 pub view OrderForm(
   sheet: ShownSheet,
-  edit sketch: Sketch,
+  edit part: TypedPart,
   preview: Preview,
-  first: Sketch,
-  again: ShownOrder?,
-  wants_to_wait: Bool,
+  prefill: Prefill,
   on.move_on,
 ) {
   live decision = calls.deciding_on(sheet.terms.offer())
   live is_open = sheet.stage is :open
-  var typed_label = again?.label else ""
-  var typed_note = again?.note else ""
-  var typed_limit: Text? = none
-  var limit_copy = ""
   var placed: (Text, Placed)? = none
 
-  // A search gives only a size and a tick, and an earlier order gives the rest too.
-  live is_first_part = @sketch.width == first.width
-    and @sketch.height == first.height
-    and @sketch.may_turn == first.may_turn
-    and match again {
-      some(order) => @sketch.quantity == first.quantity
-        and @typed_label == order.label
-        and @typed_note == order.note
-      none => true
-    }
+  // The limit is none while it follows the cost. It can't be a field of `part`, since Back and a
+  // reload don't put text back in a field whose handler changes a record.
+  var typed_limit: Text? = none
+  var limit_copy = ""
 
   task notice_other_part {
-    run while not @is_first_part
-    restart on first
+    run while not prefill.is_still_in(@part)
+    restart on prefill
 
     on.move_on()
   }
 
   // If a sheet is locked as a member presses Place order, that press mustn't join the list.
-  var asked_to_wait = wants_to_wait
+  var asked_to_wait = prefill.wants_to_wait
 
   task forget_asking {
     run while @is_open
@@ -67,10 +55,10 @@ pub view OrderForm(
 
   // Once a part has been offered the list, no change to the sheet takes that away.
   var offered: Offered? = none
-  live is_blank = (@sketch, @typed_label, @typed_note, @typed_limit) == (Sketch {}, "", "", none)
-  live lacks_room = preview is :refused(_) and @sketch.within is none
+  live is_blank = @part == TypedPart {} and @typed_limit is none
+  live lacks_room = preview is :refused(_) and @part.sketch.within is none
   live can_only_wait = @lacks_room or (not @is_open and @asked_to_wait and not @is_blank)
-  live news = if @is_open and @sketch.within is none {
+  live news = if @is_open and @part.sketch.within is none {
     news_since(@offered, sheet.revision, @lacks_room, has_limit: @typed_limit is not none)
   } else {
     none
@@ -97,7 +85,7 @@ pub view OrderForm(
     label: Label,
     note: Note,
   ) {
-    blank = Blank { width, height, may_turn: @sketch.may_turn }
+    blank = Blank { width, height, may_turn: @part.sketch.may_turn }
     @placed = none
     on.move_on()  // The member may have left by the time that the answer comes.
     if request is :join(limit) {
@@ -108,7 +96,7 @@ pub view OrderForm(
         toasts.show("{label} is on the waiting list.", kind: :success)
       }
     } else {
-      wanted = Wanted { blank, quantity, within: @sketch.within }
+      wanted = Wanted { blank, quantity, within: @part.sketch.within }
       await Server.orders.place(sheet.id, @decision.seen, wanted, label, note)
       toasts.show("{label} is on the sheet.", kind: :success)
     }
@@ -121,7 +109,7 @@ pub view OrderForm(
       <button
         on.click={
           @asked_to_wait = true
-          @sketch.within = none
+          @part.sketch.within = none
         }
       >
         "Wait for room"
@@ -140,18 +128,15 @@ pub view OrderForm(
     on.submit={
       await send(form)
       form.reset()
-      @sketch = Sketch {}
-      @typed_label = ""
-      @typed_note = ""
+      @part = TypedPart {}
       @typed_limit = none
-      @limit_copy = ""
       @asked_to_wait = false
       @offered = none
     }
   >
     <h2>{title}</h2>
-    if @is_open and @sketch.within is some(space) {
-      <ChosenSpace space={space} on.clear={@sketch.within = none}/>
+    if @is_open and @part.sketch.within is some(space) {
+      <ChosenSpace space={space} on.clear={@part.sketch.within = none}/>
     }
     <div class="fields">
       <Field
@@ -159,8 +144,8 @@ pub view OrderForm(
         id="order-width"
         name="width"
         inputmode="decimal"
-        placeholder={up_to(@sketch.within?.width())}
-        value={edit @sketch.width}
+        placeholder={up_to(@part.sketch.within?.width())}
+        value={edit @part.sketch.width}
         autofocus={@asked_to_wait}
         required
       />
@@ -168,25 +153,27 @@ pub view OrderForm(
         label="Height (mm)"
         name="height"
         inputmode="decimal"
-        placeholder={up_to(@sketch.within?.height())}
-        value={edit @sketch.height}
+        placeholder={up_to(@part.sketch.within?.height())}
+        value={edit @part.sketch.height}
         required
       />
-      <Field label="How many" name="quantity" type="number" value={edit @sketch.quantity} required/>
+      <Field
+        label="How many"
+        name="quantity"
+        type="number"
+        value={edit @part.sketch.quantity}
+        required
+      />
     </div>
-    <label><input type="checkbox" checked={edit @sketch.may_turn}/>"It may be turned to fit"</label>
+    <label>
+      <input type="checkbox" checked={edit @part.sketch.may_turn}/>"It may be turned to fit"
+    </label>
     if @is_open { <Verdict preview={preview} terms={sheet.terms}/> }
-    <Field
-      label="What it's for"
-      name="label"
-      value={edit @typed_label}
-      autocomplete="off"
-      required
-    />
+    <Field label="What it's for" name="label" value={edit @part.label} autocomplete="off" required/>
     <Field
       label="Note to the steward (optional)"
       name="note"
-      value={edit @typed_note}
+      value={edit @part.note}
       autocomplete="off"
     />
     if not @offers_list {
@@ -207,7 +194,7 @@ pub view OrderForm(
     if @offers_list {
       <WaitOffer
         metal={sheet.terms.metal}
-        quote={@sketch.quote(sheet.terms)}
+        quote={@part.sketch.quote(sheet.terms)}
         typed_limit={edit @typed_limit}
       />
     }

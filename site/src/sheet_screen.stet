@@ -1,12 +1,11 @@
 // One sheet: its drawing, the room that's left on it, and its orders.
 import icons { Icon }
 import router
-import ../../share/geometry { Blank, Rect }
+import ../../share/geometry { Rect }
 import ../../share/measures { Length, mm_text }
-import ../../share/placing { Quantity }
 import ../../src/account
 import ../../src/owners { Owner }
-import ../../src/sheets { ShownOrder, ShownSheet }
+import ../../src/sheets { ShownSheet }
 import ./claim_meter { ClaimMeter }
 import ./layout { Shell }
 import ./order_form { OrderForm }
@@ -15,6 +14,7 @@ import ./pickups { Pickups }
 import ./sheet_map { SheetMap, SpaceList }
 import ./sketch { Preview, Sketch }
 import ./stage_panel { StagePanel }
+import ./typed_part { Prefill }
 import ./words { StageBadge, fee_if_any, money, plate_size }
 
 // The query string has the part that the member was looking for room for, if any, or the id of
@@ -30,7 +30,10 @@ view SheetScreen(
   live sheet = await Server.sheets.one(id)
   live owners = await Server.owners.on_sheet(id)
   live is_steward = await Server.account.is_steward()
-  live earlier = @sheet.orders.first_where(order => order.id == again and order.is_mine)
+  live prefill = match @sheet.orders.first_where(order => order.id == again and order.is_mine) {
+    some(order) => Prefill.of_order(order)
+    none => Prefill.of_search(Sketch { width, height, may_turn }, wait)
+  }
 
   // Back and a reload fill the form in from the address again, so that mustn't outlast its part.
   fn forget_part() {
@@ -55,35 +58,23 @@ view SheetScreen(
     sheet={@sheet}
     owners={@owners}
     is_steward={@is_steward}
-    first={@earlier.map(sketch_of) else Sketch { width, height, may_turn }}
-    again={@earlier}
-    wants_to_wait={wait or @earlier is not none}
+    prefill={@prefill}
     on.move_on={forget_part()}
   />
   <OrderTable sheet={@sheet} owners={@owners} is_steward={@is_steward}/>
 }
 
-fn sketch_of(order: ShownOrder) -> Sketch {
-  Blank { width, height, may_turn } = order.blank
-  Sketch { width, height, may_turn, quantity: Quantity.of(order.places.size) }
-}
-
-// The form and the drawing share the sketch, so that a piece appears on the sheet as it's typed.
-view Workbench(
-  sheet: ShownSheet,
-  owners: [Owner],
-  is_steward: Bool,
-  first: Sketch,
-  again: ShownOrder?,
-  wants_to_wait: Bool,
-  on.move_on,
-) {
-  var sketch = first
+// The form and the drawing share the part, so that a piece appears on the sheet as it's typed.
+view Workbench(sheet: ShownSheet, owners: [Owner], is_steward: Bool, prefill: Prefill, on.move_on) {
+  var part = prefill.part
   live is_open = sheet.stage is :open
+
+  // The preview reads this and not `part`, so that typing a name doesn't search the sheet again.
+  live sketch = @part.sketch
   live preview: Preview = if @is_open { @sketch.preview(sheet) } else { :unfinished }
 
   fn choose(space: Rect) {
-    @sketch.within = if @sketch.within == space { none } else { space }
+    @part.sketch.within = if @sketch.within == space { none } else { space }
     Window.focus("order-width")
   }
 
@@ -104,11 +95,9 @@ view Workbench(
       }
       <OrderForm
         sheet={sheet}
-        sketch={edit @sketch}
+        part={edit @part}
         preview={@preview}
-        first={first}
-        again={again}
-        wants_to_wait={wants_to_wait}
+        prefill={prefill}
         on.move_on={on.move_on()}
       />
     </aside>

@@ -39,8 +39,8 @@ pub view KeptLimit(form_id: Str, edit typed_limit: Text?, edit limit_copy: Text)
   task copy_limit {
     restart on @typed_limit
 
-    text = @typed_limit else return
     @limit_copy = ""  // Only a change counts as typing, and this field may be new.
+    text = @typed_limit else return
     await form_state.enter(form_id, "kept_limit", text)
   }
 
