@@ -115,6 +115,8 @@ test "what was typed for a sheet that's then locked can wait, but only if the me
     move(sam, id, [:locked])
     expect becomes_true(5s, () => tab.is_visible("Wait for room"))
       and not tab.is_visible(join_button)
+    wait(5s)
+    expect not tab.screen().contains("may not have been saved")
     tab.click("Wait for room")
     tab.click(join_button)
     expect still_waiting(bo) == ["Bracket"]

@@ -202,3 +202,15 @@ test "after Back, a part that has got room is a request to wait only if its limi
     expect tab.is_enabled("Place order") and tab.count(css("#order-news")) == Int(has_limit)
   })
 }
+
+test "a part that was typed for a locked sheet comes back, if that has been reopened since" {
+  is_reload = each(false, true)
+  play(() => {
+    (sam, id, _, tab) = bo_asking_to_wait()
+    fill_in(tab, "300", "200")
+    move(sam, id, [:open])
+    wait(3s)
+    come_back(tab, is_reload)
+    expect tab.value("Width (mm)") == "300" and tab.value("What it's for") == "Bracket"
+  })
+}

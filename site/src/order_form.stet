@@ -1,5 +1,5 @@
 // The form in which a member orders pieces, and is told as they type whether there's room. If
-// there isn't, or the sheet isn't open, it offers the waiting list.
+// there isn't, or the sheet isn't open, it offers the waiting list. order_mode.stet decides which.
 import calls
 import icons { Icon }
 import widgets/toasts
@@ -12,6 +12,7 @@ import ../../src/orders { Label }
 import ../../src/sheets { ShownSheet }
 import ../../src/waiting { Placed }
 import ./layout { Field }
+import ./order_mode { Offered, Situation }
 import ./sketch { Preview }
 import ./typed_part { Prefill, TypedPart }
 import ./wait_offer { KeptLimit, PlacedAtOnce, WaitOffer }
@@ -28,14 +29,36 @@ pub view OrderForm(
   prefill: Prefill,
   on.move_on,
 ) {
-  live decision = calls.deciding_on(sheet.terms.offer())
-  live is_open = sheet.stage is :open
+  // These four can't share a record. Back and a reload don't put typing back if a field's handler
+  // has changed a record, or if a var that a click changed isn't as it began.
+  var typed_limit: Text? = none  // none while it follows the cost
+  var limit_copy = ""            // for KeptLimit
+  var has_asked_to_wait = prefill.wants_to_wait
+  var offered: Offered? = none
+
   var placed: (Text, Placed)? = none
 
-  // The limit is none while it follows the cost. It can't be a field of `part`, since Back and a
-  // reload don't put text back in a field whose handler changes a record.
-  var typed_limit: Text? = none
-  var limit_copy = ""
+  live decision = calls.deciding_on(sheet.terms.offer())
+  live is_open = sheet.stage is :open
+  live situation = Situation {
+    is_open: @is_open,
+    revision: sheet.revision,
+    has_asked_to_wait: @has_asked_to_wait,
+    is_refused: preview is :refused(_),
+    has_chosen_space: @part.sketch.within is not none,
+    has_typed_limit: @typed_limit is not none,
+    is_blank: @part == TypedPart {} and @typed_limit is none,
+  }
+
+  live mode = @situation.mode(@offered)
+
+  task follow_sheet_and_part {
+    restart on @is_open, @situation.can_only_wait()
+
+    // If the sheet is locked again as a member presses Place order, that mustn't join the list.
+    if @is_open { @has_asked_to_wait = false }
+    @offered = @situation.renew(@offered)
+  }
 
   task notice_other_part {
     run while not prefill.is_still_in(@part)
@@ -44,37 +67,16 @@ pub view OrderForm(
     on.move_on()
   }
 
-  // If a sheet is locked as a member presses Place order, that press mustn't join the list.
-  var asked_to_wait = prefill.wants_to_wait
-
-  task forget_asking {
-    run while @is_open
-
-    @asked_to_wait = false
+  fn ask_to_wait() {
+    @has_asked_to_wait = true
+    @part.sketch.within = none
   }
 
-  // Once a part has been offered the list, no change to the sheet takes that away.
-  var offered: Offered? = none
-  live is_blank = @part == TypedPart {} and @typed_limit is none
-  live lacks_room = preview is :refused(_) and @part.sketch.within is none
-  live can_only_wait = @lacks_room or (not @is_open and @asked_to_wait and not @is_blank)
-  live news = if @is_open and @part.sketch.within is none {
-    news_since(@offered, sheet.revision, @lacks_room, has_limit: @typed_limit is not none)
-  } else {
-    none
-  }
-
-  live offers_list = not @is_open or @lacks_room or @news is not none
-
-  task track_offer {
-    restart on @can_only_wait
-
-    if not @can_only_wait {
-      // If the sheet is the same, it's the member who has changed the part.
-      if @offered?.revision == sheet.revision and @typed_limit is none { @offered = none }
-    } else if @offered is none or not @is_open {
-      @offered = Offered { revision: sheet.revision, was_open: @is_open }
-    }
+  fn start_over() {
+    @part = TypedPart {}
+    @typed_limit = none
+    @has_asked_to_wait = false
+    @offered = none
   }
 
   fn send(
@@ -103,17 +105,10 @@ pub view OrderForm(
   }
 
   if @placed is some((label, found)) { <PlacedAtOnce label={label} placed={found}/> }
-  if not @is_open and not @asked_to_wait {
+  if @mode is :closed {
     <div class="card stack">
       <p>"This sheet takes no more orders, but yours can wait for the next."</p>
-      <button
-        on.click={
-          @asked_to_wait = true
-          @part.sketch.within = none
-        }
-      >
-        "Wait for room"
-      </button>
+      <button on.click={ask_to_wait()}>"Wait for room"</button>
     </div>
     return
   }
@@ -128,16 +123,14 @@ pub view OrderForm(
     on.submit={
       await send(form)
       form.reset()
-      @part = TypedPart {}
-      @typed_limit = none
-      @asked_to_wait = false
-      @offered = none
+      start_over()
     }
   >
     <h2>{title}</h2>
     if @is_open and @part.sketch.within is some(space) {
       <ChosenSpace space={space} on.clear={@part.sketch.within = none}/>
     }
+    // The fields stay in this view. In one that a lock takes away, they'd be quoted as lost.
     <div class="fields">
       <Field
         label="Width (mm)"
@@ -146,7 +139,7 @@ pub view OrderForm(
         inputmode="decimal"
         placeholder={up_to(@part.sketch.within?.width())}
         value={edit @part.sketch.width}
-        autofocus={@asked_to_wait}
+        autofocus={@has_asked_to_wait}
         required
       />
       <Field
@@ -176,22 +169,17 @@ pub view OrderForm(
       value={edit @part.note}
       autocomplete="off"
     />
-    if not @offers_list {
-      <small class="muted">"Other members see only your name and the size."</small>
-    }
-    // Enter presses the first button. So with both on offer it meets this one, or a disabled one.
-    if @news is some(text) {
-      <p id="order-news" class="alert warning" role="alert" tabindex="-1">
-        "{text} Choose whether to order or to wait."
-      </p>
-      <button hidden on.click.prevent={Window.focus("order-news")}>"Choose"</button>
+    match @mode {
+      :ordering => <small class="muted">"Other members see only your name and the size."</small>
+      :choosing(news) => <AskWhich news={news}/>
+      else => {}
     }
     if @is_open {
       <button class="primary" name="request" value="order" disabled={preview is :refused(_)}>
         "Place order"
       </button>
     }
-    if @offers_list {
+    if @mode.offers_list() {
       <WaitOffer
         metal={sheet.terms.metal}
         quote={@part.sketch.quote(sheet.terms)}
@@ -202,19 +190,12 @@ pub view OrderForm(
   </form>
 }
 
-// The sheet as it was when the part in the form was offered the list.
-data Offered { revision: Int, was_open: Bool }
-
-// Returns what a member has to be told before a part that could only wait is ordered, if anything.
-fn news_since(offered: Offered?, revision: Int, lacks_room: Bool, has_limit: Bool) -> Text? {
-  match offered {
-    some(then) if not then.was_open => "This sheet has changed, and is open for orders again."
-    _ if lacks_room => none
-    some(then) if then.revision != revision => "This sheet has changed since your part had no room."
-    // Back and a reload keep a limit, but not the offer.
-    none if has_limit => "This sheet or your part has changed since you set a limit."
-    else => none
-  }
+// Enter presses a form's first button. So with both on offer it meets this one, or a disabled one.
+view AskWhich(news: Str) {
+  <p id="order-news" class="alert warning" role="alert" tabindex="-1">
+    "{news} Choose whether to order or to wait."
+  </p>
+  <button hidden on.click.prevent={Window.focus("order-news")}>"Choose"</button>
 }
 
 fn up_to(limit: Mm?) -> Text? { limit.map(length => "≤ {mm_text(length)}") }
