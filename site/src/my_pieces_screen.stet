@@ -2,7 +2,7 @@
 import extra/data_table { DataTable, column }
 import ../../src/my_pieces { OwnOrder, Progress }
 import ./layout { Shell }
-import ./order_table { WithdrawButton }
+import ./taking_off { WithdrawButton }
 import ./words { blank_size, money }
 
 const columns = [

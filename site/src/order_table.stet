@@ -1,15 +1,12 @@
 // The orders on a sheet, with buttons to take one off.
 import fields
 import extra/data_table { column }
-import widgets/dialog
 import ../../share/measures { Money }
 import ../../share/shares { cutting_cost }
-import ../../src/orders
 import ../../src/owners { Owner }
 import ../../src/sheets { ShownOrder, ShownSheet }
-import ../../src/steward
-import ./layout { Field }
 import ./owner_names { OwnerName, email_of, with_email }
+import ./taking_off { RemoveFromSheet, WithdrawButton }
 import ./words { blank_size, money }
 
 data OrderRow { owner: Text, area: Int, quantity: Int, cost: Money, order: ShownOrder }
@@ -75,7 +72,7 @@ pub view OrderTable(sheet: ShownSheet, owners: [Owner], is_steward: Bool) {
     if @table.page_count > 1 { <data_table.Footer table={@table}/> }
     if @removing is some(order) {
       owner = with_email(order.owner, email_of(owners, order.owner_id))
-      <RemoveDialog
+      <RemoveFromSheet
         key={order.id}
         sheet={sheet}
         order={order}
@@ -100,71 +97,4 @@ view Size(order: ShownOrder) {
       if turned == order.places.size { "Turned" } else { "{turned} turned" }
     </small>
   }
-}
-
-// An order can't be edited, so its id says all that the member saw of it.
-pub view WithdrawButton(id: Str, label: Str, is_waiting: Bool = false) {
-  <button
-    class="ghost small"
-    aria-label="Withdraw {label}"
-    on.click={
-      is_sure = await dialog.confirm(
-        "Withdraw {label}?",
-        detail: if is_waiting {
-          "It loses its turn. If it has just been given a place, it comes off that sheet."
-        } else {
-          "Someone else may then take its place on the sheet."
-        },
-        accept: "Withdraw it",
-        decline: "Keep it",
-        is_destructive: true,
-      )
-
-      if is_sure { await Server.orders.withdraw(id) }
-    }
-  >
-    "Withdraw"
-  </button>
-}
-
-view RemoveDialog(sheet: ShownSheet, order: ShownOrder, owner: Str, on.close) {
-  var is_all = false
-  live count = sheet.orders.count(other => other.owner_id == order.owner_id)
-
-  <dialog.Dialog aria-label="Remove an order" on.close={on.close()}>
-    <form
-      on.submit={
-        if @is_all {
-          await Server.steward.remove_all_orders(sheet.id, order.owner_id, form)
-        } else {
-          await Server.steward.remove_order(sheet.id, order.id, form)
-        }
-
-        await on.close()
-      }
-    >
-      <h2>"Remove {owner}'s {order.label}?"</h2>
-      <Field label="Reason, which they'll see" name="reason" autocomplete="off" required autofocus/>
-      // A ticked box stays in view, even if its owner withdraws the others meanwhile.
-      if @count > 1 or @is_all {
-        <label>
-          <input type="checkbox" checked={edit @is_all} data-never-store=""/>
-          "Remove all {@count} of their orders on this sheet"
-        </label>
-      }
-      if @is_all {
-        <p class="muted" role="status">
-          "Any orders that they have waiting stay, and may take the room."
-        </p>
-      }
-      <footer>
-        <button type="button" on.click={on.close()}>
-          if @is_all { "Keep them" } else { "Keep it" }
-        </button>
-        <button class="danger">
-          if @is_all { "Remove them all" } else { "Remove it" }
-        </button>
-      </footer>
-    </form>
-  </dialog.Dialog>
 }

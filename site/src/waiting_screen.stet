@@ -2,12 +2,12 @@
 // get the error page.
 import fields
 import extra/data_table { column }
-import widgets/dialog
 import ../../src/demand { MetalList, WaitingOrder }
 import ../../src/owners { Owner }
 import ../../src/steward
-import ./layout { Field, Shell }
+import ./layout { Shell }
 import ./owner_names { OwnerName, email_of, is_disabled, with_email }
+import ./taking_off { RemoveFromList }
 import ./words { blank_size, money, percent, plate_size }
 
 data Row { in_line: Int, area: Int, order: WaitingOrder }
@@ -38,7 +38,7 @@ view WaitingScreen() at "/waiting" in Shell {
   }
   if @removing is some(order) {
     owner = with_email(order.owner, email_of(@demand.owners, order.owner_id))
-    <RemoveDialog key={order.id} order={order} owner={owner} on.close={@removing = none}/>
+    <RemoveFromList key={order.id} order={order} owner={owner} on.close={@removing = none}/>
   }
 }
 
@@ -96,22 +96,4 @@ fn summary(list: MetalList, owners: [Owner]) -> Text {
   has_disabled = list.orders.any(order => is_disabled(owners, order.owner_id))
   without = if has_disabled { ", without disabled members'" } else { "" }
   "{count}, for {percent(sheet.share)} of the newest sheet ({plate_size(sheet.plate)}){without}."
-}
-
-view RemoveDialog(order: WaitingOrder, owner: Str, on.close) {
-  <dialog.Dialog aria-label="Remove a waiting order" on.close={on.close()}>
-    <form
-      on.submit={
-        await Server.steward.remove_waiting(order.id, form)
-        await on.close()
-      }
-    >
-      <h2>"Remove {owner}'s {order.label}?"</h2>
-      <Field label="Reason, which they'll see" name="reason" autocomplete="off" required autofocus/>
-      <footer>
-        <button type="button" on.click={on.close()}>"Keep it"</button>
-        <button class="danger">"Remove it"</button>
-      </footer>
-    </form>
-  </dialog.Dialog>
 }
