@@ -13,8 +13,8 @@ import ./drawing { Drawing, RowLines, Shape, is_tiny }
 import ./dxf
 import ./layout { Shell }
 import ./owner_names { email_of }
-import ./sketch { places_on }
-import ./words { plate_size, rect_size }
+import ./shown_sheet { is_turned, places_on }
+import ./words { PartName, plate_size, rect_size }
 
 // `mark` is the row and the position in it, as in "2.3", for writing on the piece.
 data Cut {
@@ -34,7 +34,6 @@ fn cuts_on(sheet: ShownSheet, owners: [Owner]) -> List<Cut> {
   for order in sheet.orders {
     email = email_of(owners, order.owner_id)
     for place in order.places {
-      is_turned = place.width() != order.blank.width
       pieces.push(Cut {
         mark: "",
         owner: order.owner,
@@ -42,7 +41,7 @@ fn cuts_on(sheet: ShownSheet, owners: [Owner]) -> List<Cut> {
         label: order.label,
         note: order.note,
         place,
-        is_turned,
+        is_turned: is_turned(order, place),
       })
     }
   }
@@ -129,10 +128,7 @@ view CutTable(cuts: List<Cut>) {
                 "{cut.owner}"
                 if cut.email is some(email) { <small class="aside">{email}</small> }
               }
-              "label" => {
-                "{cut.label}"
-                if not cut.note.is_blank() { <small class="aside">{cut.note}</small> }
-              }
+              "label" => <PartName label={cut.label} note={cut.note}/>
               "size" => {
                 "{rect_size(cut.place)}"
                 if cut.is_turned { <small class="aside">"Turned"</small> }

@@ -6,8 +6,9 @@ import ../../share/shares { cutting_cost }
 import ../../src/owners { Owner }
 import ../../src/sheets { ShownOrder, ShownSheet }
 import ./owner_names { OwnerName, email_of, with_email }
+import ./shown_sheet { is_turned }
 import ./taking_off { RemoveFromSheet, WithdrawButton }
-import ./words { blank_size, money }
+import ./words { PartName, blank_size, money }
 
 data OrderRow { owner: Text, area: Int, quantity: Int, cost: Money, order: ShownOrder }
 OrderRow is fields.Fields
@@ -49,7 +50,11 @@ pub view OrderTable(sheet: ShownSheet, owners: [Owner], is_steward: Bool) {
       view cell(row, field) {
         match field {
           "owner" => <OwnerName owners={owners} id={row.order.owner_id} name={row.owner}/>
-          "order.label" => <Part order={row.order}/>
+          "order.label" => if row.order.label.is_empty() {
+            <span class="muted">"Private"</span>
+          } else {
+            <PartName label={row.order.label} note={row.order.note}/>
+          }
           "area" => <Size order={row.order}/>
           "cost" => "{money(row.cost)}"
           "actions" => if sheet.stage is :open {
@@ -83,13 +88,8 @@ pub view OrderTable(sheet: ShownSheet, owners: [Owner], is_steward: Bool) {
   </section>
 }
 
-view Part(order: ShownOrder) {
-  if order.label.is_empty() { <span class="muted">"Private"</span> } else { {order.label} }
-  if not order.note.is_blank() { <small class="aside">{order.note}</small> }
-}
-
 view Size(order: ShownOrder) {
-  turned = order.places.count(place => place.width() != order.blank.width)
+  turned = order.places.count(place => is_turned(order, place))
 
   {blank_size(order.blank)}
   if turned > 0 {

@@ -6,6 +6,7 @@ import ../../src/owners { Owner }
 import ../../src/sheets { Bundle, ShownSheet }
 import ../../src/steward
 import ./owner_names { OwnerName, email_of, with_email }
+import ./shown_sheet { how_many_collected }
 import ./words { money }
 
 pub view Pickups(sheet: ShownSheet, owners: [Owner], is_steward: Bool) {
@@ -13,11 +14,10 @@ pub view Pickups(sheet: ShownSheet, owners: [Owner], is_steward: Bool) {
     <OwnPickup bundle={mine}/>
   }
   if is_steward {
-    collected = sheet.bundles.count(bundle => bundle.pickup is :collected)
     <section class="card stack pickups">
       <hgroup>
         <h2>"Hand out the pieces"</h2>
-        <p>"{collected} of {sheet.bundles.size.with_noun("member", "members")} collected"</p>
+        <p>{how_many_collected(sheet)}</p>
       </hgroup>
       <ul class="list">
         for bundle in sheet.bundles {

@@ -2,6 +2,7 @@
 import ../../src/sheets { ShownSheet }
 import ./claim_meter { ClaimMeter }
 import ./drawing { Box, is_tiny }
+import ./shown_sheet { how_many_collected }
 import ./sketch { Preview, Sketch }
 import ./words { StageBadge, fee_if_any, money, plate_size, rect_size }
 
@@ -58,8 +59,7 @@ view Outlook(sheet: ShownSheet, preview: Preview) {
     } else if mine?.pickup == :ready {
       <strong class="success">"Your pieces are ready to collect"</strong>
     } else if sheet.stage is :cut {
-      collected = sheet.bundles.count(bundle => bundle.pickup is :collected)
-      "{collected} of {sheet.bundles.size.with_noun("member", "members")} collected"
+      {how_many_collected(sheet)}
     } else if sheet.stage is :locked {
       "Waiting to be cut"
     } else if sheet.spaces.first() is some(largest) {

@@ -3,7 +3,8 @@ import extra/zoomable { Zoomable }
 import ../../share/geometry { Rect, are_apart }
 import ../../src/sheets { ShownOrder, ShownSheet }
 import ./drawing { Drawing, RowLines, Shape, is_tiny }
-import ./sketch { Preview, places_on }
+import ./shown_sheet { is_turned, places_on }
+import ./sketch { Preview }
 import ./words { rect_size, space_letter }
 
 // `chosen` is the space that the member is going for, and `preview` has their order so far.
@@ -65,7 +66,7 @@ fn is_filling(preview: Preview, space: Rect) -> Bool {
 
 fn describe(order: ShownOrder, place: Rect) -> Text {
   label = if order.label.is_empty() { "" } else { "{order.label}, " }
-  turned = if place.width() == order.blank.width { "" } else { ", turned" }
+  turned = if is_turned(order, place) { ", turned" } else { "" }
   "{order.owner}: {label}{rect_size(place)}{turned}"
 }
 

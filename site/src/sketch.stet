@@ -7,6 +7,7 @@ import ../../share/refusals
 import ../../share/shares { area_of, cost_of, exact_metal_cost }
 import ../../share/terms { Terms }
 import ../../src/sheets { ShownSheet }
+import ./shown_sheet { places_on }
 
 // A number is none while its field is blank, or has something else in it.
 pub data Sketch {
@@ -18,8 +19,6 @@ pub data Sketch {
 }
 
 pub type Preview = unfinished | fits(places: List<Rect>, cost: Money) | refused(reason: Text)
-
-pub fn places_on(sheet: ShownSheet) -> List<Rect> { sheet.orders.flat_map(order => order.places) }
 
 pub fn Sketch.preview(self, sheet: ShownSheet) -> Preview {
   // These are the conditions and the places that `orders.place` is proved to go by.

@@ -8,7 +8,7 @@ import ../../src/steward
 import ./layout { Shell }
 import ./owner_names { OwnerName, email_of, is_disabled, with_email }
 import ./taking_off { RemoveFromList }
-import ./words { blank_size, money, percent, plate_size }
+import ./words { PartName, blank_size, money, percent, plate_size }
 
 data Row { in_line: Int, area: Int, order: WaitingOrder }
 Row is fields.Fields
@@ -67,10 +67,7 @@ view MetalSection(list: MetalList, owners: [Owner], on.remove: WaitingOrder) {
         order = row.order
         match field {
           "order.owner" => <OwnerName owners={owners} id={order.owner_id} name={order.owner}/>
-          "order.label" => {
-            {order.label}
-            if not order.note.is_blank() { <small class="aside">{order.note}</small> }
-          }
+          "order.label" => <PartName label={order.label} note={order.note}/>
           "area" => {
             {blank_size(order.blank)}
             if order.blank.may_turn { <small class="aside">"May be turned"</small> }

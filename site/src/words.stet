@@ -1,4 +1,4 @@
-// How amounts and stages are written on every screen.
+// How amounts, parts and stages are written on every screen.
 import locale
 import ../../share/geometry { Blank, Plate, Rect }
 import ../../share/measures { Money, currency, size_text }
@@ -23,6 +23,12 @@ pub fn rect_size(rect: Rect) -> Text { size_text(rect.width(), rect.height()) }
 
 // The largest space is A.
 pub fn space_letter(index: Int) -> Text { "{Char(u8(65 + index))}" }
+
+// For a table's cell.
+pub view PartName(label: Str, note: Str) {
+  {label}
+  if not note.is_blank() { <small class="aside">{note}</small> }
+}
 
 pub view StageBadge(stage: Stage) {
   match stage {
