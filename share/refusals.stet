@@ -3,7 +3,10 @@
 import ./placing { Wanted }
 
 // Placing a piece looks at all the others, so this keeps one sheet from slowing the server.
-pub const most_pieces = 500
+const most_pieces = 500
+
+// The claims write the 500 out for themselves, so that a slip here can't change them too.
+pub fn would_be_too_many(on_sheet: Int, ordered: Int) -> Bool { on_sheet + ordered > most_pieces }
 
 pub const too_many_pieces = "A sheet holds up to {most_pieces} pieces, and this would be more."
 

@@ -4,13 +4,14 @@ import calls { CallError, Edit, ExportCall, Seen }
 import tasks
 import server/scenarios { Checkpoint, TestClient, last_as_reply, set_disk_fault, wait }
 import ../share/geometry { Plate, Rect }
+import ../share/labels { Label }
 import ../share/measures { Fee, Money, Price, mm_text }
 import ../share/placing { Wanted, blanks }
 import ../share/shares
 import ../share/stages { Pickup, Stage }
 import ../share/terms { Metal, Note, Terms }
 import ./my_pieces
-import ./orders { Label }
+import ./orders
 import ./people { invited }
 import ./sheets
 import ./steward

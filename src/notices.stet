@@ -29,6 +29,8 @@ pub fn tell(edit tx: Tx, member_id: Str, sheet_id: Str, metal: Str, news: News) 
   Notices {}.add(edit tx, member_id, Notice { member_id, sheet_id, news, metal })
 }
 
+// This doesn't call `tell`, since `steward.remove_all_orders` claims to call that just once, for
+// the member who is removed, however many waiting orders then take the room.
 pub fn tell_placed(edit tx: Tx, member_id: Str, sheet_id: Str, metal: Str, cost: Money) {
   Notices {}.add(edit tx, member_id, Notice { member_id, sheet_id, news: :placed(cost), metal })
 }

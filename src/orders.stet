@@ -3,6 +3,7 @@ import calls { Seen }
 import server/backend { Tx, User }
 import server/private_rows { Private }
 import ../share/geometry { Rect }
+import ../share/labels { Label }
 import ../share/placing { Quantity, Wanted, find_places }
 import ../share/refusals
 import ../share/spaces { listed_spaces }
@@ -14,8 +15,6 @@ import ./sheet_rules
 import ./state { Order, State }
 import ./waiting_list
 import ./waiting_rules
-
-pub type Label = state.Label
 
 // The server chooses the places from the layout as it is now, so a screen that's behind can't put a
 // piece on top of another. `seen` is the metal, price and fee that the member was shown.
@@ -50,7 +49,7 @@ export mutation place(
 
   var sheet = access.sheet(db, sheet_id)
   seen.check_unchanged(sheet.terms.offer())
-  if sheet.pieces.size + wanted.quantity > refusals.most_pieces {
+  if refusals.would_be_too_many(sheet.pieces.size, wanted.quantity) {
     fail calls.invalid(refusals.too_many_pieces)
   }
 

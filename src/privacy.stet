@@ -3,11 +3,12 @@
 import server/backend { User }
 import server/members { Members }
 import server/private_rows { Private }
+import ../share/labels { Reason }
 import ./my_pieces { OwnOrder }
 import ./owners { Owner }
 import ./roles { Role }
 import ./sheets { PastSheet, ShownSheet }
-import ./state { Order, Reason, Removal, State, Waiting }
+import ./state { Order, Removal, State, Waiting }
 
 // Each query about sheets or orders. Add a case for a new one.
 pub type Query = current_sheets | past_sheets | one_sheet(id: Text) | owners(id: Text) | own_orders

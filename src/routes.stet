@@ -31,7 +31,8 @@ pub fn add(edit router: backend.Router) {
   sheets.add_routes(edit router)
 
   // Going through a full waiting list can take more than the usual 10 s of computing, if a sheet's
-  // pieces have been scattered on purpose. That mustn't stop its orders from being taken off.
+  // pieces have been scattered on purpose. This gives it the time, but such a call is still refused
+  // with 503 if someone else makes a change meanwhile (README.md, "Known limits").
   router.with(http.Options { time_limit: 120s }, group => {
     orders.add_routes(edit group)
     steward.add_routes(edit group)

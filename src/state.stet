@@ -5,6 +5,7 @@ import server/private_rows { Private }
 import server/saved_state
 import server/store
 import ../share/geometry { Blank }
+import ../share/labels { Label, Reason }
 import ../share/measures { Price }
 import ../share/placing { Quantity }
 import ../share/terms { Metal, Note }
@@ -22,18 +23,12 @@ import ./waiting_rules { had_waited, has_left, is_within_limits, leaves_fairly }
 pub type UserName = Text
   where not it.is_blank() and it.char_count() <= 100, "Enter a name of up to 100 characters."
 
-pub type Label = Text
-  where not it.is_blank() and it.char_count() <= 60, "Name the part, in up to 60 characters."
-
 // What a member asked for, and what they said about it. Its pieces are on the sheet.
 pub data Order { sheet_id: Text, blank: Blank, quantity: Quantity, label: Label, note: Note }
 
 // An order that has no place yet, so its `sheet_id` is only the sheet that its owner joined from.
 // `limit` is the most that they'll pay for all of its pieces.
 pub data Waiting { order: Order, metal: Metal, limit: Price }
-
-pub type Reason = Text
-  where not it.is_blank() and it.char_count() <= 200, "Give a reason, in up to 200 characters."
 
 // Why a steward took an order off its sheet, or off the list for the metal that it `waited_for`.
 pub data Removal { reason: Reason, waited_for: Metal? = none }

@@ -2,6 +2,7 @@
 import calls { Edit, Seen }
 import server/backend { Staff, Tx, User }
 import server/private_rows { Private }
+import ../share/labels { Reason }
 import ../share/stages { Pickup, Stage }
 import ../share/terms { Terms }
 import ./access
@@ -13,8 +14,6 @@ import ./sheet_rules { joins_no_rows, pieces_of }
 import ./state { database, Removal, State }
 import ./waiting_list
 import ./waiting_rules { count_for_metal, had_waited, order_from, wish_of }
-
-pub type Reason = state.Reason
 
 // Returns the new sheet's id.
 export mutation open_sheet(_: Staff, edit db: State, edit tx: Tx, terms: Terms) -> Text {

@@ -2,6 +2,7 @@
 import calls { Edit, Seen }
 import server/scenarios { TestClient, checkpoint, kill, set_peer, start, wait }
 import ../share/geometry { Rect }
+import ../share/labels { Label }
 import ../share/measures { Fee, Money, Price }
 import ../share/placing { Wanted, blanks, find_places }
 import ../share/stages { Stage }
@@ -13,7 +14,7 @@ import ./fixtures {
 }
 import ./main { play }
 import ./my_pieces
-import ./orders { Label }
+import ./orders
 import ./people { invited }
 import ./sheets
 import ./steward

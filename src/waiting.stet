@@ -3,12 +3,12 @@ import calls { Seen }
 import server/backend { Tx, User }
 import server/private_rows { Private }
 import ../share/geometry { Blank, Plate, Rect }
+import ../share/labels { Label }
 import ../share/measures { Money, Price }
 import ../share/placing { Quantity }
 import ../share/refusals
 import ../share/terms { Note, Offer }
 import ./access
-import ./orders { Label }
 import ./state { Order, State, Waiting }
 import ./waiting_list
 import ./waiting_rules { count_for_member, count_for_metal, most_for_a_member, most_for_a_metal }

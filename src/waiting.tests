@@ -13,6 +13,7 @@ import ./people { invited }
 import ./sheets
 import ./steward
 import ../share/stages { Stage }
+import ./orders
 
 with scenarios
 

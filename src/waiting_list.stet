@@ -104,7 +104,7 @@ pub fn try_on(edit db: State, sheet_id: Str, id: Str, stored: Private<Waiting>) 
   var sheet = db.sheets.get(sheet_id) else panic("no sheet is deleted")
   wish = wish_of(stored)
   if not wish.suits(sheet) { return false }
-  if sheet.pieces.size + wish.quantity > refusals.most_pieces { return false }
+  if refusals.would_be_too_many(sheet.pieces.size, wish.quantity) { return false }
   wanted = Wanted { blank: wish.blank, quantity: wish.quantity }
   sheet.add_order(id, stored.owner, wanted) catch NoRoom(_) { return false }
   proof if db.sheets.row(sheet_id) is some(was) {

@@ -4,11 +4,12 @@ import calls
 import icons { Icon }
 import widgets/toasts
 import ../../share/geometry { Blank, Rect }
+import ../../share/labels { Label }
 import ../../share/measures { Length, Mm, Price, mm_text }
 import ../../share/placing { Quantity, Wanted }
 import ../../share/shares { cutting_cost }
 import ../../share/terms { Note, Terms }
-import ../../src/orders { Label }
+import ../../src/orders
 import ../../src/sheets { ShownSheet }
 import ../../src/waiting { Placed }
 import ./layout { Field }

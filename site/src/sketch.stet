@@ -51,7 +51,7 @@ pub fn Sketch.preview(self, sheet: ShownSheet) -> Preview {
   }
 
   taken = places_on(sheet)
-  if taken.size + quantity > refusals.most_pieces { return :refused(refusals.too_many_pieces) }
+  if refusals.would_be_too_many(taken.size, quantity) { return :refused(refusals.too_many_pieces) }
 
   places = find_places(sheet.terms.plate, taken, wanted)
   if places.size == quantity {
