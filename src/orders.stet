@@ -98,10 +98,8 @@ export mutation withdraw(user: User, edit db: State, edit tx: Tx, id: Text) {
   db.sheets.put(order.sheet_id, sheet)
   db.orders.remove((user.id, id))
   spec emptied = db
-  prove if ledger.is_balanced(old db) { ledger.is_balanced(db) }
   waiting_list.go_through(edit db, edit tx, order.sheet_id)
-  proof waiting_list.refilling_joins_no_rows(old db, emptied, db, order.sheet_id)
-  proof waiting_list.refilling_loses_no_order(old db, emptied, db, order.sheet_id)
+  proof waiting_list.refilling_keeps_the_rules(old db, emptied, db, order.sheet_id)
 }
 
 // ## Which orders are accepted

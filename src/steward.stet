@@ -71,12 +71,9 @@ export mutation remove_order(
   db.sheets.put(sheet_id, sheet)
   db.removals.insert(order_id, Private(owner_id, Removal { reason }))
   notices.tell(edit tx, owner_id, sheet_id, sheet.terms.metal, :removed)
-  prove sheet.is_safe_to_cut() or (old db).sheets.row(sheet_id)?.is_safe_to_cut() == false
   spec emptied = db
-  prove if ledger.is_balanced(old db) { ledger.is_balanced(db) }
   waiting_list.go_through(edit db, edit tx, sheet_id)
-  proof waiting_list.refilling_joins_no_rows(old db, emptied, db, sheet_id)
-  proof waiting_list.refilling_loses_no_order(old db, emptied, db, sheet_id)
+  proof waiting_list.refilling_keeps_the_rules(old db, emptied, db, sheet_id)
 }
 
 // Removes every order that the member has on the sheet by now, and mails them once.
@@ -141,11 +138,9 @@ export mutation remove_all_orders(
   proof ledger.a_members_orders_go_with_their_pieces(old db, db, member_id, sheet_id)
   news: News = if order_ids.size == 1 { :removed } else { :all_removed }
   notices.tell(edit tx, member_id, sheet_id, sheet.terms.metal, news)
-  prove sheet.is_safe_to_cut() or (old db).sheets.row(sheet_id)?.is_safe_to_cut() == false
   spec emptied = db
-  prove if ledger.is_balanced(old db) { ledger.is_balanced(db) }
   waiting_list.go_through(edit db, edit tx, sheet_id)
-  proof waiting_list.refilling_joins_no_rows(old db, emptied, db, sheet_id)
+  proof waiting_list.refilling_keeps_the_rules(old db, emptied, db, sheet_id)
 }
 
 // Locks, reopens, cuts or cancels a sheet, if it's still at the revision that the steward saw.

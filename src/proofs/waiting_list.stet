@@ -1,8 +1,46 @@
 // The lemmas that waiting_list.stet's claims, and its callers', rest on.
 part of waiting_list
 
-// `emptied` is the state once some orders have come off, and before the list is gone through.
-pub proof fn refilling_joins_no_rows(before: State, emptied: State, after: State, sheet_id: Text) {
+// The store's rules compare the start of a change with its end, and `go_through`'s claims cover
+// only the second half. So each call that takes orders off a sheet ends with this, which joins the
+// two. `emptied` is the state once they've come off, and before the list is gone through.
+pub proof fn refilling_keeps_the_rules(
+  before: State,
+  emptied: State,
+  after: State,
+  sheet_id: Text,
+) {
+  spec was = before.sheets.row(sheet_id)
+  spec kept = emptied.sheets.row(sheet_id)
+  spec now = after.sheets.row(sheet_id)
+
+  // The first half only takes orders off.
+  require was?.terms == kept?.terms and identical(before.waiting, emptied.waiting)
+  require every piece in pieces_of(kept) { pieces_of(was).has(piece) }
+  require kept?.is_safe_to_cut() == true or was?.is_safe_to_cut() == false
+  require if is_balanced(before) { is_balanced(emptied) }
+  require every id: Text {
+    if before.waiting.row(id) is some(stored) {
+      before.orders.has((stored.owner, id)) == emptied.orders.has((stored.owner, id))
+    }
+  }
+
+  // The second only places those that were waiting.
+  require only_places_waiting(emptied, after, sheet_id)
+  require if is_balanced(emptied) { is_balanced(after) }
+  require every piece in pieces_of(now)[pieces_of(kept).size..] { had_waited(before, after, piece) }
+
+  claim now?.is_safe_to_cut() == true or was?.is_safe_to_cut() == false
+  claim if is_balanced(before) { is_balanced(after) and joins_no_rows(was, now) }
+  claim every user_id: Text {
+    every id: Text { waiting_rules.leaves_fairly(user_id, before, after, id) }
+  }
+
+  refilling_joins_no_rows(before, emptied, after, sheet_id)
+  refilling_loses_no_order(before, emptied, after, sheet_id)
+}
+
+proof fn refilling_joins_no_rows(before: State, emptied: State, after: State, sheet_id: Text) {
   spec was = pieces_of(before.sheets.row(sheet_id))
   spec kept = pieces_of(emptied.sheets.row(sheet_id))
   spec now = pieces_of(after.sheets.row(sheet_id))
