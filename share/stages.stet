@@ -24,5 +24,7 @@ pub table Stage.description(self) -> Str {
   :canceled => "has been canceled"
 }
 
-// Where one member's pieces are, once their sheet has been cut.
+// Where one member's pieces are, once their sheet has been cut. `waiting` means "not ready yet",
+// and has nothing to do with the waiting lists. It keeps that name since it's saved, and sent in
+// calls.
 pub type Pickup = waiting | ready | collected

@@ -6,7 +6,7 @@ import ../share/geometry { Rect, rect }
 import ../share/measures { Mm }
 import ../share/placing { Wanted, blanks }
 import ./account { joined }
-import ./fixtures { layout, ordering, sheet_with }
+import ./fixtures { places_on, ordering, sheet_with }
 import ./main { play }
 import ./page_fixtures { fill_in, is_previewed, turn_box }
 import ./sheets
@@ -31,7 +31,7 @@ test "pieces that may turn use the strip that's left of the sheet" {
     expect tab.texts(css(".verdict")) == ["There's room. It costs $110.16."]
     expect is_previewed(tab, places)
     tab.click("Place order")
-    expect layout(sam, id)[1..] == places
+    expect places_on(sam, id)[1..] == places
   })
 }
 
@@ -44,7 +44,7 @@ test "pieces that may turn are accepted though no listed space takes them all" {
     expect tab.texts(css(".verdict")) == ["There's room. It costs $120.00."]
     expect is_previewed(tab, places)
     tab.click("Place order")
-    expect layout(sam, id)[1..] == places
+    expect places_on(sam, id)[1..] == places
   })
 }
 
@@ -62,7 +62,7 @@ test "an order that falls short on the whole sheet goes to a listed space that t
     expect tab.texts(css(".verdict")) == ["There's room. It costs $96.00."]
     expect is_previewed(tab, two_in_space_a())
     tab.click("Place order")
-    expect layout(sam, id)[1..] == two_in_space_a()
+    expect places_on(sam, id)[1..] == two_in_space_a()
   })
 }
 
@@ -77,7 +77,7 @@ test "an order that fits on the whole sheet isn't moved to a listed space" {
     places = [rect(505, 0, 400, 200), rect(0, 205, 400, 200)]
     expect is_previewed(tab, places)
     tab.click("Place order")
-    expect layout(sam, id)[1..] == places
+    expect places_on(sam, id)[1..] == places
   })
 }
 
@@ -89,10 +89,10 @@ test "a refusal gives the most that any try fitted, and that many can be ordered
     expect tab.texts(css(".verdict")) == ["{refusal} They'd all fit if you allowed turning."]
     expect tab.is_disabled("Place order")
     expect sam.send(ordering(id, blanks(3, 400, 300))) fails e and e.message.starts_with(refusal)
-    expect layout(sam, id).size == 1
+    expect places_on(sam, id).size == 1
 
     sam.send(ordering(id, blanks(2, 400, 300)))
-    expect layout(sam, id)[1..] == two_in_space_a()
+    expect places_on(sam, id)[1..] == two_in_space_a()
   })
 }
 
@@ -109,7 +109,7 @@ test "the hint about turning counts the listed spaces too" {
     expect tab.texts(css(".verdict")) == ["There's room. It costs $115.20."]
     expect is_previewed(tab, places)
     tab.click("Place order")
-    expect layout(sam, id)[1..] == places
+    expect places_on(sam, id)[1..] == places
   })
 }
 
@@ -123,7 +123,7 @@ test "of two members whose orders need the same listed space at once, one gets i
     )
     expect replies.count(reply => reply.status() == 200) == 1
     expect replies.count(reply => reply.contains("no room for that size on this sheet.")) == 1
-    expect layout(sam, id)[1..] == two_in_space_a()
+    expect places_on(sam, id)[1..] == two_in_space_a()
     expect sam.send(Server.sheets.one(id)).orders.size == 2
   })
 }
@@ -138,6 +138,6 @@ test "an order for a chosen space isn't tried in the others" {
 
     wanted = Wanted { ..blanks(2, 400, 300), within: rect(505, 0, 495, 40) }
     expect sam.send(ordering(id, wanted)) fails e and e.message.starts_with(refusal)
-    expect layout(sam, id).size == 1
+    expect places_on(sam, id).size == 1
   })
 }

@@ -5,7 +5,7 @@ import ../share/geometry { rect }
 import ../share/measures { Mm }
 import ../share/placing { Wanted, blanks }
 import ./account { joined }
-import ./fixtures { layout, ordering, sheet_with }
+import ./fixtures { places_on, ordering, sheet_with }
 import ./main { play }
 import ./orders
 import ./page_fixtures { fill_in, is_previewed, turn_box }
@@ -33,7 +33,7 @@ test "new rows start at the left edge of a chosen space" {
     expect tab.texts(css(".verdict")) == ["There's room. It costs $100.80."]
     expect is_previewed(tab, places)
     tab.click("Place order")
-    expect layout(sam, id)[1..] == places
+    expect places_on(sam, id)[1..] == places
   })
 }
 
@@ -49,7 +49,7 @@ test "if not all fit in a chosen space, the page and the server say how many wou
 
     wanted = Wanted { ..blanks(5, 700, 120), within: rect(205, 0, 795, 500) }
     expect ann.send(ordering(id, wanted)) fails e and e.message.starts_with(refusal)
-    expect layout(sam, id).size == 1
+    expect places_on(sam, id).size == 1
   })
 }
 
@@ -67,7 +67,7 @@ test "pieces that fit a chosen space only on their sides wait for permission" {
     places = [rect(205, 0, 700, 120), rect(205, 125, 700, 120)]
     expect is_previewed(tab, places)
     tab.click("Place order")
-    expect layout(sam, id)[1..] == places
+    expect places_on(sam, id)[1..] == places
   })
 }
 
@@ -86,7 +86,7 @@ test "pieces that may turn use the strip that's left of a chosen space" {
     places = upright + [rect(0, 365, 255, 135)]
     expect is_previewed(tab, places)
     tab.click("Place order")
-    expect layout(sam, id)[1..] == places
+    expect places_on(sam, id)[1..] == places
   })
 }
 
@@ -103,7 +103,7 @@ test "a chosen space inside a row is filled to the last tenth" {
     places = [rect(510, 0, 400, 147.5), rect(510, 152.5, 400, 147.5)]
     expect is_previewed(tab, places)
     tab.click("Place order")
-    expect layout(sam, id)[3..] == places
+    expect places_on(sam, id)[3..] == places
   })
 }
 
@@ -118,7 +118,7 @@ test "a chosen space still counts after its neighbor is withdrawn" {
     fill_in(tab, "400", "140")
     expect is_previewed(tab, [rect(510, 0, 400, 140)])
     tab.click("Place order")
-    expect layout(sam, id)[2..] == [rect(510, 0, 400, 140)]
+    expect places_on(sam, id)[2..] == [rect(510, 0, 400, 140)]
   })
 }
 
@@ -136,7 +136,7 @@ test "a chosen space that has just been filled is refused" {
     ann.click("Place order")
     expect becomes_true(10s, () => bo.has_text(css(".order-form"), "so nothing was ordered"))
     expect bo.has_text(css(".order-form"), "There's no room for that size in that space.")
-    expect layout(sam, id)[3..] == [rect(510, 0, 400, 200)] and bo.count(css(".piece.mine")) == 0
+    expect places_on(sam, id)[3..] == [rect(510, 0, 400, 200)] and bo.count(css(".piece.mine")) == 0
   })
 }
 
@@ -150,6 +150,6 @@ test "a piece in a chosen space starts a row rather than hang out of one" {
     places = [rect(205, 0, 700, 190), rect(205, 305, 700, 190)]
     expect is_previewed(tab, places)
     tab.click("Place order")
-    expect layout(sam, id)[1..] == places
+    expect places_on(sam, id)[1..] == places
   })
 }

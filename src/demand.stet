@@ -10,6 +10,7 @@ import ./owners { Owner }
 import ./sheet { metal_key }
 import ./state { State }
 
+// What a steward is sent of a saved `Waiting`, as a `ShownOrder` is of an order on a sheet.
 pub data WaitingOrder {
   key id: Text,
   owner_id: Text,

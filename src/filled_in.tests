@@ -5,7 +5,7 @@ import server/scenarios { TestClient, wait }
 import ../share/geometry { rect }
 import ../share/measures { Mm }
 import ../share/placing { blanks }
-import ./fixtures { Seed, layout, move, order, plain_steel, sam_and_sheet }
+import ./fixtures { Seed, places_on, move, order, plain_steel, sam_and_sheet }
 import ./main { play }
 import ./page_fixtures { come_back, join_button, turn_box }
 import ./people { invited }
@@ -60,7 +60,7 @@ test "the part that was searched for doesn't come back in place of the next" {
     }
 
     tab.click("Place order")
-    expect layout(cy, id)[1] == rect(305, 0, 100, 400)
+    expect places_on(cy, id)[1] == rect(305, 0, 100, 400)
   })
 }
 

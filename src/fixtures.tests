@@ -108,7 +108,7 @@ pub fn hand_over(steward: TestClient, sheet_id: Str, name: Str, pickup: Pickup) 
 pub fn terms_of(member: TestClient, id: Str) -> Terms { member.send(Server.sheets.one(id)).terms }
 
 // Where each piece on the sheet is, oldest first.
-pub fn layout(member: TestClient, sheet_id: Str) -> List<Rect> {
+pub fn places_on(member: TestClient, sheet_id: Str) -> List<Rect> {
   member.send(Server.sheets.one(sheet_id)).orders.flat_map(order => order.places)
 }
 

@@ -28,13 +28,13 @@ import ./waiting_rules
 claim never uses private_rows.read_as except [
   access.read_private,
   ledger.booking_of,
-  waiting_rules.wish_of,
+  waiting_rules.needs_of,
   waiting_rules.order_from,
 ]
 
 // Only Sheet.cost_of works out a cost, so that none skips its rule about pieces that won't be cut.
-// Wish.suits only says whether a cost would be within a limit.
-claim never uses shares.cost_of except [sheet.Sheet.cost_of, waiting_rules.Wish.suits]
+// WaitingNeeds.suits only says whether a cost would be within a limit.
+claim never uses shares.cost_of except [sheet.Sheet.cost_of, waiting_rules.WaitingNeeds.suits]
 
 fn main() {
   system.private_file_modes()  // so that this machine's other users can't read what it saves

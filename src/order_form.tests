@@ -5,7 +5,7 @@ import ../share/geometry { Plate, rect }
 import ../share/placing { blanks }
 import ../share/terms { Terms }
 import ./account { joined }
-import ./fixtures { layout, move, ordering, sam_and_sheet, steel }
+import ./fixtures { places_on, move, ordering, sam_and_sheet, steel }
 import ./main { play }
 import ./page_fixtures { fill_in, is_drawn, turn_box }
 import ./steward
@@ -19,10 +19,10 @@ test "a member sees where their pieces would go and what they cost, and then ord
     fill_in(tab, "300", "150")
     tab.type("How many", "2")
     expect tab.is_visible("There's room. It costs $36.00.")
-    expect is_drawn(tab, "ghost-piece", 305, 0, 300, 150) and layout(sam, id).is_empty()
+    expect is_drawn(tab, "ghost-piece", 305, 0, 300, 150) and places_on(sam, id).is_empty()
 
     tab.click("Place order")
-    expect layout(sam, id) == [rect(0, 0, 300, 150), rect(305, 0, 300, 150)]
+    expect places_on(sam, id) == [rect(0, 0, 300, 150), rect(305, 0, 300, 150)]
     expect tab.is_visible("Bracket is on the sheet.") and tab.is_visible("18% claimed")
     expect tab.count(css(".ghost-piece")) == 0
     expect tab.value("Width (mm)") == "" and tab.value("How many") == "1"
@@ -40,7 +40,7 @@ test "a piece that fits only on its side waits for permission to be turned" {
 
     tab.click(turn_box)
     tab.click("Place order")
-    expect layout(sam, id) == [rect(0, 0, 600.5, 100)]
+    expect places_on(sam, id) == [rect(0, 0, 600.5, 100)]
   })
 }
 
@@ -51,7 +51,7 @@ test "a mistake is explained, and what was typed stays" {
     fill_in(tab, "0", "50")
     tab.click("Place order")
     expect tab.is_visible("Enter a length from 1 to 10,000 mm.")
-    expect tab.value("Height (mm)") == "50" and layout(sam, id).is_empty()
+    expect tab.value("Height (mm)") == "50" and places_on(sam, id).is_empty()
   })
 }
 
@@ -68,7 +68,7 @@ test "a space can be chosen in the list or on the drawing" {
 
     tab.click(css(".space rect[y='205.0']"))
     tab.click("Place order")
-    expect layout(sam, id)[1] == rect(0, 205, 100, 100)
+    expect places_on(sam, id)[1] == rect(0, 205, 100, 100)
   })
 }
 
@@ -91,7 +91,7 @@ test "of two members who choose the same space, the second is told, and can go e
 
     bo.click("Anywhere")
     bo.click("Place order")
-    expect layout(sam, id)[1..] == [rect(705, 0, 200, 150), rect(0, 205, 200, 150)]
+    expect places_on(sam, id)[1..] == [rect(705, 0, 200, 150), rect(0, 205, 200, 150)]
   })
 }
 
@@ -103,7 +103,7 @@ test "an order is placed once, whatever the network does" {
     tab.set_network(each(:lost_request(1), :lost_reply(1), :repeat(5s)))
     tab.click("Place order")
     wait(45s)
-    expect layout(sam, id).size == 1 and tab.value("Width (mm)") == ""
+    expect places_on(sam, id).size == 1 and tab.value("Width (mm)") == ""
   })
 }
 
@@ -120,7 +120,7 @@ test "an order that arrives after the lock is refused, and the member is told" {
       10s,
       () => tab.has_text(css("body"), "This sheet is locked for cutting, so"),
     )
-    expect layout(sam, id).size == 1 and not tab.is_visible("Place order")
+    expect places_on(sam, id).size == 1 and not tab.is_visible("Place order")
   })
 }
 

@@ -4,7 +4,7 @@ import server/scenarios { anonymous, kill, start }
 import ../share/geometry { rect }
 import ../share/placing { blanks }
 import ./account { joined }
-import ./fixtures { change_terms, layout, move, newest_order, ordering, sam_and_sheet, steel }
+import ./fixtures { change_terms, places_on, move, newest_order, ordering, sam_and_sheet, steel }
 import ./main { play }
 import ./sheets
 
@@ -15,7 +15,8 @@ test "a later order goes round an earlier one, though it could have used the roo
     ((_, id), ann, bo) = (sam_and_sheet(), joined("ann"), joined("bo"))
     ann.send(ordering(id, blanks(1, 100, 100)))
     bo.send(ordering(id, blanks(2, 600, 200)))
-    expect layout(ann, id) == [rect(0, 0, 100, 100), rect(105, 0, 600, 200), rect(0, 205, 600, 200)]
+    expect places_on(ann, id)
+      == [rect(0, 0, 100, 100), rect(105, 0, 600, 200), rect(0, 205, 600, 200)]
     expect anonymous().send(ordering(id, blanks(1, 9, 9))) fails e and e.kind is :signed_out
   })
 }
@@ -25,7 +26,7 @@ test "an order gets all of its pieces or none" {
     ((_, id), ann) = (sam_and_sheet(), joined("ann"))
     expect ann.send(ordering(id, blanks(3, 400, 400))) fails e
       and e.message.starts_with("There's room for only 2 of those 3 on this sheet.")
-    expect layout(ann, id).is_empty()
+    expect places_on(ann, id).is_empty()
   })
 }
 
@@ -41,7 +42,7 @@ test "of four members who go for the same space at once, one gets it" {
     )
     expect replies.count(reply => reply.status() == 200) == 1
     expect replies.count(reply => reply.contains("no room for that size in that space")) == 3
-    expect layout(sam, id) == [rect(0, 0, 700, 200), rect(705, 0, 200, 150)]
+    expect places_on(sam, id) == [rect(0, 0, 700, 200), rect(705, 0, 200, 150)]
   })
 }
 
@@ -54,7 +55,7 @@ test "an order is saved once, even if the server crashes or its disk fails" {
     same_call.send(ordering(id, blanks(1, 100, 100)))
     kill()
     start([])
-    expect layout(ann, id) == [rect(0, 0, 100, 100)]
+    expect places_on(ann, id) == [rect(0, 0, 100, 100)]
   })
 }
 
@@ -87,7 +88,7 @@ test "a withdrawn order leaves a space, and the other pieces stay where they are
     }
 
     ann.send(withdrawing)
-    expect layout(ann, id) == [rect(210, 0, 790, 500)]
+    expect places_on(ann, id) == [rect(210, 0, 790, 500)]
     expect ann.send(Server.sheets.one(id)).spaces == [rect(0, 0, 205, 500)]
     expect ann.send(withdrawing) fails e and e.message == "You have no such order."
   })

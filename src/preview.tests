@@ -4,7 +4,7 @@ import server/scenarios { TestClient, becomes_true }
 import ../share/geometry { Blank, Rect, rect }
 import ../share/measures { Fee, Mm }
 import ../share/placing { Wanted, blanks }
-import ./fixtures { layout, order, plain_steel, sam_and_sheet }
+import ./fixtures { places_on, order, plain_steel, sam_and_sheet }
 import ./main { play }
 import ./orders
 import ./page_fixtures { fill_in, turn_box }
@@ -42,7 +42,7 @@ test "whatever has been ordered and withdrawn, the server does what the preview 
         }
       }
 
-      count = layout(sam, id).size
+      count = places_on(sam, id).size
       expect becomes_true(15s, () => tab.count(css(".piece")) == count)
     }
   })

@@ -8,8 +8,8 @@ import ../share/placing { blanks }
 import ../share/refusals
 import ./account { joined }
 import ./fixtures {
-  last_mail, layout, mail_count, move, newest_order, order, orders_on, plain_steel, sam_and_sheet,
-  wait_for,
+  last_mail, places_on, mail_count, move, newest_order, order, orders_on, plain_steel,
+  sam_and_sheet, wait_for,
 }
 import ./main { play }
 import ./my_pieces
@@ -38,7 +38,7 @@ test "a steward clears a sheet that one member has used up, who gets one mail" {
     expect last_mail(since, "ann").starts_with("Your orders on one sheet of Steel won't be cut.")
 
     order(bo, id, blanks(1, 200, 100))
-    expect layout(bo, id) == [rect(0, 0, 200, 100)]
+    expect places_on(bo, id) == [rect(0, 0, 200, 100)]
   })
 }
 
@@ -63,12 +63,12 @@ test "only a steward does it, on an open sheet and with a reason, and it touches
     move(sam, id, [:locked])
     expect sam.send(removing) fails e and e.message.contains("is locked for cutting")
     move(sam, id, [:open])
-    expect layout(bo, id).size == 3 and fates(ann) == ["ordered", "ordered", "ordered"]
+    expect places_on(bo, id).size == 3 and fates(ann) == ["ordered", "ordered", "ordered"]
 
     sam.send(removing)
-    expect layout(bo, id) == [rect(505, 0, 200, 100)]
+    expect places_on(bo, id) == [rect(505, 0, 200, 100)]
     expect bo.send(Server.sheets.one(id)).claimed == 4
-    expect layout(bo, second) == [rect(0, 0, 100, 100)]
+    expect places_on(bo, second) == [rect(0, 0, 100, 100)]
     expect fates(ann) == ["Left", "Left", "ordered"] and fates(bo) == ["ordered"]
 
     expect sam.send(removing) fails e and e.message == "They have no orders on this sheet."
@@ -114,7 +114,7 @@ test "it takes the orders that are there when it arrives, while their owner is o
     })
 
     expect fates(ann) == List.filled_by(4, i => Text(if i <= lag { "Spam" } else { "ordered" }))
-    expect layout(sam, id).size == 2 * (3 - lag)
+    expect places_on(sam, id).size == 2 * (3 - lag)
   })
 }
 

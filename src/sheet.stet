@@ -30,8 +30,9 @@ pub data Sheet {
   // cut the layout that they were looking at.
   revision: Int = 1,
 
-  // The number that these pieces are locked under, or will be. The first order to come or go after
-  // a lock starts the next layout, and until then `is_reopened` is true.
+  // `layout` is saved under that name, but is only the number that these pieces are locked under,
+  // or will be. The first order to come or go after a lock starts the next layout, and until then
+  // `is_reopened` is true.
   layout: Int = 1,
   is_reopened: Bool = false,
 }

@@ -36,7 +36,7 @@ pub data Bundle {
 }
 
 // The orders are oldest first, and the spaces largest first. Only an open sheet lists any spaces,
-// and only one that's locked or cut has a layout number.
+// and only one that's locked or cut has a `layout`, which is the number on its printout.
 pub data ShownSheet {
   key id: Text,
   revision: Int,

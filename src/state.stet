@@ -26,8 +26,9 @@ pub type UserName = Text
 // What a member asked for, and what they said about it. Its pieces are on the sheet.
 pub data Order { sheet_id: Text, blank: Blank, quantity: Quantity, label: Label, note: Note }
 
-// An order that has no place yet, so its `sheet_id` is only the sheet that its owner joined from.
-// `limit` is the most that they'll pay for all of its pieces.
+// A waiting order as it's saved. The rules read only its `WaitingNeeds`, and stewards are sent a
+// `WaitingOrder`. It has no place yet, so its `sheet_id` is only the sheet that its owner joined
+// from. `limit` is the most that they'll pay for all of its pieces.
 pub data Waiting { order: Order, metal: Metal, limit: Price }
 
 // Why a steward took an order off its sheet, or off the list for the metal that it `waited_for`.

@@ -13,7 +13,7 @@ import ./sheet { Sheet }
 import ./sheet_rules { joins_no_rows, pieces_of }
 import ./state { database, Removal, State }
 import ./waiting_list
-import ./waiting_rules { count_for_metal, had_waited, order_from, wish_of }
+import ./waiting_rules { count_for_metal, had_waited, order_from, needs_of }
 
 // Returns the new sheet's id.
 export mutation open_sheet(_: Staff, edit db: State, edit tx: Tx, terms: Terms) -> Text {
@@ -230,9 +230,9 @@ export query count_waiting(_: Staff, db: State, metal: Text) -> Int { count_for_
 export mutation remove_waiting(_: Staff, edit db: State, edit tx: Tx, id: Text, reason: Reason) {
   stored = db.waiting.get(id)
     else fail calls.not_found("That order is no longer waiting. It may have just been placed.")
-  wish = wish_of(stored)
+  needs = needs_of(stored)
   db.waiting.remove(id)
-  db.orders.insert((stored.owner, id), order_from(stored, wish.joined_from))
-  db.removals.insert(id, Private(stored.owner, Removal { reason, waited_for: wish.metal }))
-  notices.tell(edit tx, stored.owner, wish.joined_from, wish.metal, :removed)
+  db.orders.insert((stored.owner, id), order_from(stored, needs.joined_from))
+  db.removals.insert(id, Private(stored.owner, Removal { reason, waited_for: needs.metal }))
+  notices.tell(edit tx, stored.owner, needs.joined_from, needs.metal, :removed)
 }

@@ -5,7 +5,7 @@ import ../share/placing { blanks }
 import ../share/stages { Pickup }
 import ./account { joined }
 import ./fixtures {
-  change_terms, hand_over, layout, move, newest_order, ordering, sam_and_sheet, steel,
+  change_terms, hand_over, places_on, move, newest_order, ordering, sam_and_sheet, steel,
 }
 import ./main { play }
 import ./orders
@@ -72,7 +72,7 @@ test "if an order races the lock, just one of them goes through" {
 
     expect replies.count(reply => reply.status() == 200) == 1
     is_locked = sam.send(Server.sheets.one(id)).stage is :locked
-    expect layout(sam, id).size == if is_locked { 1 } else { 2 }
+    expect places_on(sam, id).size == if is_locked { 1 } else { 2 }
   })
 }
 
@@ -88,7 +88,7 @@ test "only a steward removes another's order, and only from an open sheet" {
 
     move(sam, id, [:open])
     sam.send(removing)
-    expect layout(ann, id).is_empty()
+    expect places_on(ann, id).is_empty()
     expect sam.send(removing) fails e and e.message == "That order is no longer on this sheet."
     expect ann.send(Server.orders.withdraw(order_id)) fails e
       and e.message == "A steward has already removed that order."

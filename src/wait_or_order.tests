@@ -3,7 +3,9 @@ import test_tabs { BrowserTab, css }
 import server/scenarios { TestClient, wait }
 import ../share/measures { Money }
 import ../share/placing { blanks }
-import ./fixtures { layout, move, order, plain_steel, sam_and_full_sheet, sam_and_sheet, withdraw }
+import ./fixtures {
+  places_on, move, order, plain_steel, sam_and_full_sheet, sam_and_sheet, withdraw,
+}
 import ./main { play }
 import ./my_pieces
 import ./page_fixtures { come_back, fill_in, join_button, limit_field }
@@ -89,7 +91,7 @@ test "Enter on a request to wait doesn't order if the sheet has been reopened" {
     wait(delay)
     tab.press("enter")
     wait(3s)
-    expect layout(sam, id).size == 1
+    expect places_on(sam, id).size == 1
     expect_choice(bo, tab, "This sheet has changed, and is open for orders again.")
   })
 }
@@ -108,7 +110,7 @@ test "Enter on a request to wait doesn't order if room was freed, even while its
     if is_away { tab.back() }
     tab.press_in("What it's for", "enter")
     wait(3s)
-    expect layout(sam, id).is_empty()
+    expect places_on(sam, id).is_empty()
     expect_choice(bo, tab, "has changed since")
   })
 }

@@ -4,7 +4,7 @@ import ../share/geometry { rect }
 import ../share/placing { blanks }
 import ../share/terms { Terms }
 import ./fixtures {
-  change_terms, layout, mail_count, move, order, plain_steel, sam_and_full_sheet, sam_and_sheet,
+  change_terms, places_on, mail_count, move, order, plain_steel, sam_and_full_sheet, sam_and_sheet,
   still_waiting, wait_for,
 }
 import ./main { play }
@@ -77,7 +77,7 @@ test "as it joins, it goes to the oldest open sheet of its metal that suits, wit
     expect placed.sheet_id == ids[2]
       and placed.places == [rect(0, 0, 200, 100)]
       and placed.cost == 8
-    expect ids.map(it => layout(bo, it).size) == [0, 0, 1, 0] and still_waiting(bo).is_empty()
+    expect ids.map(it => places_on(bo, it).size) == [0, 0, 1, 0] and still_waiting(bo).is_empty()
     wait(1m)
     expect mail_count(since, "bo") == 0
   })

@@ -13,7 +13,7 @@ import ./notices
 import ./sheet { NoRoom, Piece, Sheet, metal_key }
 import ./sheet_rules { joins_no_rows, pieces_of }
 import ./state { State, Waiting }
-import ./waiting_rules { Wish, had_waited, has_left, order_from, wish_of }
+import ./waiting_rules { WaitingNeeds, had_waited, has_left, order_from, needs_of }
 
 // Call this in the change that opens, reopens or edits a sheet, or takes orders off it. Then no
 // later order or lock can come first, and a crash can't come between the two.
@@ -75,14 +75,14 @@ fn place_in_turn(edit db: State, accounts: Members, sheet_id: Str) -> List<Order
         prove is_fair_to(old db, earlier, accounts, sheet_id, turns[i]) and turns[i] < id
         if (earlier.sheets.row(sheet_id), db.sheets.row(sheet_id), (old db).waiting.row(turns[i]))
               is (some(was), some(now), some(other))
-            and had_its_turn(had, was, turns[i], wish_of(other)) {
-          later_orders_undo_no_turn(had, was, now, turns[i], wish_of(other))
+            and had_its_turn(had, was, turns[i], needs_of(other)) {
+          later_orders_undo_no_turn(had, was, now, turns[i], needs_of(other))
         }
       }
     } else {
       prove is_fair_to(old db, db, accounts, sheet_id, id) by {
-        if db.sheets.row(sheet_id) is some(sheet) and wish_of(stored).suits(sheet) {
-          a_turn_is_had_now(had, sheet, id, wish_of(stored))
+        if db.sheets.row(sheet_id) is some(sheet) and needs_of(stored).suits(sheet) {
+          a_turn_is_had_now(had, sheet, id, needs_of(stored))
         }
       }
     }
@@ -98,14 +98,14 @@ pub fn try_on(edit db: State, sheet_id: Str, id: Str, stored: Private<Waiting>) 
   claim if is_balanced(old db) { is_balanced(db) }
   claim if succeeds and (old db).sheets.row(sheet_id) is some(was) {
     result
-      == (wish_of(stored).suits(was) and has_room(was.terms.plate, was.places(), wish_of(stored)))
+      == (needs_of(stored).suits(was) and has_room(was.terms.plate, was.places(), needs_of(stored)))
   }
 
   var sheet = db.sheets.get(sheet_id) else panic("no sheet is deleted")
-  wish = wish_of(stored)
-  if not wish.suits(sheet) { return false }
-  if refusals.would_be_too_many(sheet.pieces.size, wish.quantity) { return false }
-  wanted = Wanted { blank: wish.blank, quantity: wish.quantity }
+  needs = needs_of(stored)
+  if not needs.suits(sheet) { return false }
+  if refusals.would_be_too_many(sheet.pieces.size, needs.quantity) { return false }
+  wanted = Wanted { blank: needs.blank, quantity: needs.quantity }
   sheet.add_order(id, stored.owner, wanted) catch NoRoom(_) { return false }
   proof if db.sheets.row(sheet_id) is some(was) {
     sheet_rules.only_staying_rows_count(was, was, sheet)
@@ -153,10 +153,10 @@ spec fn is_placed(
     and after.orders.differs_only_at(before.orders, key)
     and not before.orders.has(key)
     and identical(after.orders.row(key), some(order_from(stored, sheet_id)))
-    and wish_of(stored).suits(was)
+    and needs_of(stored).suits(was)
     and extends(was, now)
     and joins_no_rows(was, now)
-    and now.pieces.size == was.pieces.size + wish_of(stored).quantity
+    and now.pieces.size == was.pieces.size + needs_of(stored).quantity
     and every piece in now.pieces[was.pieces.size..] { piece.belongs_to(stored.owner, id) }
 }
 
@@ -178,7 +178,7 @@ pub spec fn moves_only_waiting(before: State, after: State, sheet_id: Str, sheet
     identical(after.waiting.row(id), before.waiting.row(id))
       or (before.waiting.row(id) is some(stored)
         and has_left(before, after, (stored.owner, id))
-        and wish_of(stored).suits(sheet)
+        and needs_of(stored).suits(sheet)
         and identical(after.orders.row((stored.owner, id)), some(order_from(stored, sheet_id))))
   }
     and every key: OrderKey {
@@ -188,10 +188,10 @@ pub spec fn moves_only_waiting(before: State, after: State, sheet_id: Str, sheet
 
 // The orders that were placed are on the sheet oldest first, so those that were ahead of this one
 // end somewhere. There was no room for it beside those.
-spec fn had_its_turn(had: Int, now: Sheet, id: Str, wish: Wish) -> Bool {
+spec fn had_its_turn(had: Int, now: Sheet, id: Str, needs: WaitingNeeds) -> Bool {
   every ahead in had..=now.pieces.size {
     if every i in had..now.pieces.size { (i < ahead) == (now.pieces[i].order_id < id) } {
-      not has_room(now.terms.plate, now.places()[..ahead], wish)
+      not has_room(now.terms.plate, now.places()[..ahead], needs)
     }
   }
 }
@@ -202,9 +202,9 @@ spec fn is_oldest_first(had: Int, pieces: [Piece]) -> Bool {
   }
 }
 
-spec fn has_room(plate: Plate, taken: [Rect], wish: Wish) -> Bool {
-  wanted = Wanted { blank: wish.blank, quantity: wish.quantity }
-  taken.size + wish.quantity <= 500 and find_places(plate, taken, wanted).size == wish.quantity
+spec fn has_room(plate: Plate, taken: [Rect], needs: WaitingNeeds) -> Bool {
+  wanted = Wanted { blank: needs.blank, quantity: needs.quantity }
+  taken.size + needs.quantity <= 500 and find_places(plate, taken, wanted).size == needs.quantity
 }
 
 // A disabled member's order goes on waiting. Any other that the sheet suits has had its turn.
@@ -213,6 +213,6 @@ spec fn is_fair_to(before: State, after: State, accounts: Members, sheet_id: Str
     (before.sheets.row(sheet_id), after.sheets.row(sheet_id)) else return false
   stored = before.waiting.row(id) else return true
   if accounts.get(stored.owner)?.disabled == true { return after.waiting.has(id) }
-  wish = wish_of(stored)
-  not after.waiting.has(id) or not wish.suits(was) or had_its_turn(was.pieces.size, now, id, wish)
+  needs = needs_of(stored)
+  not after.waiting.has(id) or not needs.suits(was) or had_its_turn(was.pieces.size, now, id, needs)
 }

@@ -5,7 +5,7 @@ import ../share/geometry { Plate, rect }
 import ../share/placing { blanks }
 import ../share/terms { Terms }
 import ./fixtures {
-  last_mail, layout, mail_count, move, newest_order, order, orders_on, plain_steel,
+  last_mail, places_on, mail_count, move, newest_order, order, orders_on, plain_steel,
   sam_and_full_sheet, sam_and_sheet, still_waiting, wait_for, withdraw,
 }
 import ./main { play }
@@ -84,7 +84,8 @@ test "a new sheet takes only whole orders, turned only with permission" {
       and e.message.contains("can't wait")
     small = Terms { ..plain_steel(), plate: Plate { width: 700, height: 300, gap: 5 }, price: 84 }
     new = sam.send(Server.steward.open_sheet(small))
-    expect orders_on(sam, new) == ["Di 0 0 $36.00"] and layout(sam, new) == [rect(0, 0, 450, 200)]
+    expect orders_on(sam, new) == ["Di 0 0 $36.00"]
+      and places_on(sam, new) == [rect(0, 0, 450, 200)]
   })
 }
 
@@ -145,7 +146,7 @@ test "it may lie across the line where a row was, once that row has gone" {
     order(sam, id, blanks(1, 1000, 150))
     _ = wait_for(sam, id, blanks(1, 100, 305))
     sam.send(Server.steward.remove_all_orders(id, ann_id, "Moved away"))
-    expect layout(sam, id) == [rect(0, 310, 1000, 150), rect(0, 0, 100, 305)]
+    expect places_on(sam, id) == [rect(0, 310, 1000, 150), rect(0, 0, 100, 305)]
   })
 }
 
@@ -157,6 +158,6 @@ test "it's passed over if the sheet would have more than 500 pieces" {
     order(sam, id, blanks(10, 10, 10))
     for count in [11, 10] { _ = wait_for(sam, id, blanks(count, 10, 10), "{count}") }
     sam.send(Server.orders.withdraw(newest_order(sam, id)))
-    expect layout(sam, id).size == 500 and still_waiting(sam) == ["11"]
+    expect places_on(sam, id).size == 500 and still_waiting(sam) == ["11"]
   })
 }

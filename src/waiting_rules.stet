@@ -14,13 +14,25 @@ pub const most_for_a_member = 10
 pub const most_for_a_metal = 50
 
 // The part of a waiting order that decides where it may go. `joined_from` is a sheet's id.
-pub data Wish { metal: Metal, blank: Blank, quantity: Quantity, limit: Price, joined_from: Text }
+pub data WaitingNeeds {
+  metal: Metal,
+  blank: Blank,
+  quantity: Quantity,
+  limit: Price,
+  joined_from: Text,
+}
 
 // This leaves out the part's name and the note. The rest is private too, so no query may show it.
-pub fn wish_of(stored: Private<Waiting>) -> Wish {
+pub fn needs_of(stored: Private<Waiting>) -> WaitingNeeds {
   Waiting { order, metal, limit } =
     stored.read(private_rows.read_as(stored.owner)) else panic("its owner can read it")
-  Wish { metal, blank: order.blank, quantity: order.quantity, limit, joined_from: order.sheet_id }
+  WaitingNeeds {
+    metal,
+    blank: order.blank,
+    quantity: order.quantity,
+    limit,
+    joined_from: order.sheet_id,
+  }
 }
 
 // The order that it becomes on that sheet, which has the same owner and is just as private.
@@ -30,7 +42,7 @@ pub fn order_from(stored: Private<Waiting>, sheet_id: Str) -> Private<Order> {
 }
 
 // Whether nothing but a lack of room could keep it off this sheet.
-pub fn Wish.suits(self, sheet: Sheet) -> Bool {
+pub fn WaitingNeeds.suits(self, sheet: Sheet) -> Bool {
   sheet.stage is :open
     and metal_key(sheet.terms.metal) == metal_key(@metal)
     and shares.cost_of(sheet.terms, @blank.area() * @quantity, @quantity) <= @limit
@@ -46,7 +58,7 @@ pub fn count_for_metal(db: State, metal: Str) -> Int {
 
 pub fn is_within_limits(db: State, stored: Private<Waiting>) -> Bool {
   count_for_member(db, stored.owner) <= most_for_a_member
-    and count_for_metal(db, wish_of(stored).metal) <= most_for_a_metal
+    and count_for_metal(db, needs_of(stored).metal) <= most_for_a_metal
 }
 
 // Whether the change took this order off its list, and it wasn't an order already.
@@ -70,19 +82,19 @@ pub fn leaves_fairly(user_id: Str, before: State, after: State, id: Str) -> Bool
   sheet_id = booking_of(order).sheet_id
   if order != order_from(stored, sheet_id) { return false }
   is_removed(after, key)
-    or (after.sheets.get(sheet_id) is some(sheet) and wish_of(stored).suits(sheet))
+    or (after.sheets.get(sheet_id) is some(sheet) and needs_of(stored).suits(sheet))
 }
 
 // `suits` goes by the size that was asked for. This is about what its owner is then charged.
-pub proof fn it_costs_no_more_than_its_limit(sheet: Sheet, key: OrderKey, wish: Wish) {
+pub proof fn it_costs_no_more_than_its_limit(sheet: Sheet, key: OrderKey, needs: WaitingNeeds) {
   spec theirs = sheet.pieces.filter(piece => piece.belongs_to(key.0, key.1))
 
-  require wish.suits(sheet) and sheet.is_safe_to_cut()
-  require theirs.size == wish.quantity and every piece in theirs { piece.blank == wish.blank }
+  require needs.suits(sheet) and sheet.is_safe_to_cut()
+  require theirs.size == needs.quantity and every piece in theirs { piece.blank == needs.blank }
 
-  claim sheet.cost_of(key.0, key.1) <= wish.limit
+  claim sheet.cost_of(key.0, key.1) <= needs.limit
 
-  areas_add_up(theirs, wish.blank)
+  areas_add_up(theirs, needs.blank)
 }
 
 proof fn areas_add_up(pieces: [Piece], blank: Blank) {

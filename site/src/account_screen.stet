@@ -1,6 +1,6 @@
 // A user's own account.
 import ../../src/account
-import ./layout { Field, Shell }
+import ./frame { Field, Shell }
 
 view AccountScreen() at "/account" in Shell {
   var is_changed = false

@@ -1,7 +1,7 @@
 // The page. Each screen is a view with an address, in one of the files that's imported here.
 import calls { CallError }
 import site
-import ./layout { Layout }
+import ./frame { Frame }
 import ./account_screen
 import ./cut_list_screen
 import ./home_screen
@@ -18,8 +18,8 @@ const config = site.Config {}
 
 // This takes a screen's place if there's no such address, or if a query that the screen awaits is
 // refused.
-view ErrorPage(error: CallError) at else in Layout {
-  // If a session has just ended, the layout is already offering a sign-in.
+view ErrorPage(error: CallError) at else in Frame {
+  // If a session has just ended, the frame is already offering a sign-in.
   if error.kind is :signed_out and not Server.session_ended {
     <Welcome/>
   } else {

@@ -11,7 +11,7 @@ import ../../src/owners { Owner }
 import ../../src/sheets { ShownSheet }
 import ./drawing { Drawing, RowLines, Shape, is_tiny }
 import ./dxf
-import ./layout { Shell }
+import ./frame { Shell }
 import ./owner_names { email_of }
 import ./shown_sheet { is_turned, places_on }
 import ./words { PartName, plate_size, rect_size }

@@ -2,7 +2,7 @@
 import icons { Icon }
 import ../../src/account
 import ../../src/sheets
-import ./layout { Field, Shell }
+import ./frame { Field, Shell }
 import ./sheet_card { SheetCard }
 import ./sketch { Sketch }
 

@@ -1,7 +1,7 @@
 // Everything that a member has ordered.
 import extra/data_table { DataTable, column }
 import ../../src/my_pieces { OwnOrder, Progress }
-import ./layout { Shell }
+import ./frame { Shell }
 import ./taking_off { WithdrawButton }
 import ./words { blank_size, money }
 

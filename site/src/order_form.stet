@@ -12,7 +12,7 @@ import ../../share/terms { Note, Terms }
 import ../../src/orders
 import ../../src/sheets { ShownSheet }
 import ../../src/waiting { Placed }
-import ./layout { Field }
+import ./frame { Field }
 import ./order_mode { Offered, Situation }
 import ./sketch { Preview }
 import ./typed_part { Prefill, TypedPart }

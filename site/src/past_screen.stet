@@ -2,7 +2,7 @@
 import locale
 import extra/data_table { DataTable, column }
 import ../../src/sheets
-import ./layout { Shell }
+import ./frame { Shell }
 import ./words { StageBadge, money, percent, plate_size }
 
 const columns = [

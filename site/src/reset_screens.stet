@@ -1,7 +1,7 @@
 // A form that asks for a link by email, and the form that a reset link or an invitation opens.
 import router
 import ../../src/reset
-import ./layout { Field, Lobby }
+import ./frame { Field, Lobby }
 
 view ForgotPassword() at "/forgot-password" in Lobby {
   var is_sent = false

@@ -7,7 +7,7 @@ import ../../src/account
 import ../../src/owners { Owner }
 import ../../src/sheets { ShownSheet }
 import ./claim_meter { ClaimMeter }
-import ./layout { Shell }
+import ./frame { Shell }
 import ./order_form { OrderForm }
 import ./order_table { OrderTable }
 import ./pickups { Pickups }

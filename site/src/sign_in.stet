@@ -2,7 +2,7 @@
 import calls
 import ../../share/joining { anyone_may_join }
 import ../../src/account
-import ./layout { Field }
+import ./frame { Field }
 
 pub view SignInForm() {
   var is_joining = false

@@ -4,7 +4,7 @@ import ../../src/demand { WaitingOrder }
 import ../../src/orders
 import ../../src/sheets { ShownOrder, ShownSheet }
 import ../../src/steward
-import ./layout { Field }
+import ./frame { Field }
 
 // An order can't be edited, so its id says all that the member saw of it.
 pub view WithdrawButton(id: Str, label: Str, is_waiting: Bool = false) {

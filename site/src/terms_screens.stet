@@ -9,7 +9,7 @@ import ../../share/terms { Terms }
 import ../../src/account
 import ../../src/sheets
 import ../../src/steward
-import ./layout { Field, Shell }
+import ./frame { Field, Shell }
 import ./words { money }
 
 view NewSheetScreen() at "/new-sheet" in Shell {

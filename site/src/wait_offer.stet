@@ -3,7 +3,7 @@ import form_state
 import ../../share/measures { currency, mm_text }
 import ../../share/refusals
 import ../../src/waiting { Placed }
-import ./layout { Field }
+import ./frame { Field }
 import ./sketch { Quote }
 import ./words { money, plate_size }
 

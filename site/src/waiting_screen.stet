@@ -5,7 +5,7 @@ import extra/data_table { column }
 import ../../src/demand { MetalList, WaitingOrder }
 import ../../src/owners { Owner }
 import ../../src/steward
-import ./layout { Shell }
+import ./frame { Shell }
 import ./owner_names { OwnerName, email_of, is_disabled, with_email }
 import ./taking_off { RemoveFromList }
 import ./words { PartName, blank_size, money, percent, plate_size }

@@ -81,18 +81,24 @@ pub proof fn refilling_loses_no_order(before: State, emptied: State, after: Stat
   }
 }
 
-proof fn a_turn_is_had_now(had: Size, sheet: Sheet, id: Text, wish: Wish) {
+proof fn a_turn_is_had_now(had: Size, sheet: Sheet, id: Text, needs: WaitingNeeds) {
   require every i in had..sheet.pieces.size { sheet.pieces[i].order_id < id }
-  require not has_room(sheet.terms.plate, sheet.places(), wish)
-  claim had_its_turn(had, sheet, id, wish)
+  require not has_room(sheet.terms.plate, sheet.places(), needs)
+  claim had_its_turn(had, sheet, id, needs)
 
   prove sheet.places()[..sheet.pieces.size] == sheet.places()
 }
 
-proof fn later_orders_undo_no_turn(had: Size, was: Sheet, now: Sheet, id: Text, wish: Wish) {
-  require had <= was.pieces.size and extends(was, now) and had_its_turn(had, was, id, wish)
+proof fn later_orders_undo_no_turn(
+  had: Size,
+  was: Sheet,
+  now: Sheet,
+  id: Text,
+  needs: WaitingNeeds,
+) {
+  require had <= was.pieces.size and extends(was, now) and had_its_turn(had, was, id, needs)
   require every i in was.pieces.size..now.pieces.size { now.pieces[i].order_id > id }
-  claim had_its_turn(had, now, id, wish)
+  claim had_its_turn(had, now, id, needs)
 
   prove every ahead in had..=was.pieces.size { now.places()[..ahead] == was.places()[..ahead] }
 }

@@ -1,4 +1,4 @@
-// What the screens share.
+// What goes around the screens, and the field that their forms share.
 import avatar { Avatar }
 import icons { Icon }
 import router
@@ -9,7 +9,7 @@ import ../../src/account
 import ./sign_in { SignInAgain }
 
 // Goes around every screen.
-pub view Layout(children: view()) {
+pub view Frame(children: view()) {
   <title>"Room on the Steel Sheet"</title>
   if Server.session_ended { <SignInAgain/> }
 
@@ -24,10 +24,10 @@ pub view Layout(children: view()) {
 }
 
 // Goes around the screens that need no account.
-pub view Lobby(children: view()) in Layout { <main class="flow narrow">children()</main> }
+pub view Lobby(children: view()) in Frame { <main class="flow narrow">children()</main> }
 
 // Goes around the screens for members.
-pub view Shell(children: view()) in Layout {
+pub view Shell(children: view()) in Frame {
   live name = await Server.account.my_name()
   live is_steward = await Server.account.is_steward()
   live section = router.segments().first() else "sheets"
