@@ -4,8 +4,9 @@
 #     PROGRAM=tmp/main PORT=8391 URL=http://127.0.0.1:8391 DATA=$(mktemp -d) slow/scattered_list.py
 import os, sys
 sys.path.insert(0, os.path.join(os.path.dirname(__file__), "..", "test"))
-from full_lists import fill_list, go_through_list
-from full_sheets import serving, sheet_with, two_diagonals
+from helpers.crowded_list import fill_list, go_through_list
+from helpers.crowded_sheets import sheet_with, two_diagonals
+from helpers.server import serving
 
 with serving():
     sheet_id = sheet_with(two_diagonals(step=6, apart=1350))

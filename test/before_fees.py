@@ -1,8 +1,8 @@
 #!/usr/bin/env python3
-# The owner's case 7. before_fees.tar.gz is what the last release without fees saved, once the scripts'
-# admin had opened a 1000 × 500 sheet at $200, and Ann had ordered one 500 × 300.
+# Starts the built server on old data. before_fees.tar.gz is what the last release without fees saved,
+# once its admin had opened a 1000 × 500 sheet at $200, and Ann had ordered one 500 × 300.
 import os, tarfile, tempfile
-from full_sheets import call, serving, sign_in
+from helpers.server import call, serving, sign_in
 
 with tempfile.TemporaryDirectory() as folder:
     with tarfile.open(os.path.join(os.path.dirname(__file__), "before_fees.tar.gz")) as saved:

@@ -4,8 +4,9 @@
 # own. A steward also removes all 451 orders from one of them at once, after
 # raising its fee, which has every order's cost compared.
 import itertools, re, urllib.error
-import full_sheets
-from full_sheets import all_different, call, drawn_diagonals, pieces, place, refusal, serving, sheet_with, two_diagonals
+from helpers import server
+from helpers.crowded_sheets import all_different, drawn_diagonals, place, refusal, sheet_with, two_diagonals
+from helpers.server import call, pieces, serving
 
 
 def fill_sheet(orders):
@@ -64,5 +65,5 @@ with serving():
     check(fill_sheet(two_diagonals(step=3, apart=2300)))
     for seed in range(3):
         check(fill_sheet(drawn_diagonals(seed)))
-    print(f"The slowest call took {full_sheets.slowest:.2f} s.")
-    assert full_sheets.slowest < 10
+    print(f"The slowest call took {server.slowest:.2f} s.")
+    assert server.slowest < 10

@@ -1,8 +1,9 @@
 #!/usr/bin/env python3
 # Times the preview of the largest orders in Chromium, on sheets that have 450 pieces, and checks that
 # it says what the built server then does. The page can't be used until a preview is done.
-import chromium
-from full_sheets import URL, all_different, call, cookies, pieces, place, refusal, serving, sheet_with, two_diagonals
+from helpers.crowded_sheets import all_different, place, refusal, sheet_with, two_diagonals
+from helpers.page import show, signed_in_tab
+from helpers.server import call, pieces, serving
 
 # The width goes in last, so that there's just one search.
 TYPE_ORDER = """async (width, height, quantity, mayTurn) => {
@@ -30,14 +31,9 @@ TYPE_ORDER = """async (width, height, quantity, mayTurn) => {
 }"""
 
 
-def show_sheet(tab, sheet_id):
-    tab.send("Page.navigate", url=f"{URL}/sheets/{sheet_id}")
-    tab.wait_until("id => location.href.includes(id) && !!document.querySelector('.order-form')", sheet_id)
-
-
 def time_previews(tab, name, orders, limit):
     sheet_id = sheet_with(orders)
-    show_sheet(tab, sheet_id)
+    show(tab, f"/sheets/{sheet_id}", ".order-form")
     times = []
 
     # Without permission to turn, the page searches again for its hint.
@@ -57,10 +53,7 @@ def time_previews(tab, name, orders, limit):
     assert max(times) < limit, f"a preview took over {limit} s"
 
 
-with serving(), chromium.open_tab() as tab:
-    for cookie in cookies:
-        tab.send("Network.setCookie", url=URL, name=cookie.name, value=cookie.value)
-
+with serving(), signed_in_tab() as tab:
     # These took 0.05 s and 2.5 s when they were written. The limits allow for a slow, busy machine.
     time_previews(tab, "packed", all_different(), limit=2)
     time_previews(tab, "scattered", two_diagonals(step=6, apart=1350), limit=15)

@@ -2,8 +2,9 @@
 # Presses Print on a cut list in Chromium, and reads the paper. A page test can only turn on the print
 # styles, and DevTools' printToPDF doesn't go through the button, so neither shows what a steward gets.
 import pathlib, random, re, tempfile, time
-import chromium, pdf_text
-from full_sheets import URL, call, cookies, pieces, serving
+from helpers import pdf_text
+from helpers.page import show, signed_in_tab
+from helpers.server import call, pieces, serving
 
 OFFER = {"metal": "Steel", "plate": {"width": 1000, "height": 500, "gap": 5}, "price": 200, "fee": 0}
 
@@ -19,8 +20,7 @@ def locked_sheet(orders, note=""):
 # Returns the mark and the place on each line of the paper. `scrolled` is from 0 at the top to 1 at the end.
 def printed_lines(sheet_id, scrolled, window=(1280, 900)):
     tab.send("Emulation.setDeviceMetricsOverride", width=window[0], height=window[1], deviceScaleFactor=1, mobile=False)
-    tab.send("Page.navigate", url=f"{URL}/sheets/{sheet_id}/cut-list")
-    tab.wait_until("id => location.href.includes(id) && !!document.querySelector('tbody td')", sheet_id)
+    show(tab, f"/sheets/{sheet_id}/cut-list", "tbody td")
 
     # A list that draws its rows as they come into view needs a few tries to get there.
     for _ in range(5):
@@ -42,11 +42,8 @@ def next_pdf():
     raise SystemExit("nothing was printed")
 
 
-with serving(), tempfile.TemporaryDirectory() as tray, chromium.open_tab(print_to=tray) as tab:
-    for cookie in cookies:
-        tab.send("Network.setCookie", url=URL, name=cookie.name, value=cookie.value)
-
-    # The owner's case: forty 20 × 20 go in a row, 25 mm apart.
+with serving(), tempfile.TemporaryDirectory() as tray, signed_in_tab(print_to=tray) as tab:
+    # Forty 20 × 20 go in a row, 25 mm apart.
     for orders, scrolled in [(2, 0), (10, 1)]:
         lines = printed_lines(locked_sheet([pieces(20, 20, 50)] * orders), scrolled)
         expected = [(f"{i // 40 + 1}.{i % 40 + 1}", i % 40 * 25, i // 40 * 25) for i in range(orders * 50)]

@@ -1,6 +1,7 @@
-# What the scripts about waiting share: a full list, and each call that goes through it.
+# A full waiting list for a crowded sheet, and each call that goes through it.
 import time
-from full_sheets import OFFER, add_member, call, pieces, place, sign_in
+from .crowded_sheets import OFFER, place
+from .server import add_member, call, pieces, sign_in
 
 MEMBERS = ["ann", "bo", "cy", "di", "ed"]
 
