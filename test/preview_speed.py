@@ -30,6 +30,15 @@ TYPE_ORDER = """async (width, height, quantity, mayTurn) => {
   return [seconds, form.querySelector(".verdict").textContent, ghosts.map(edges)];
 }"""
 
+TYPE_NAME = """async () => {
+  const field = document.querySelector(".order-form").elements.label;
+  const began = performance.now();
+  field.value += "a";
+  field.dispatchEvent(new Event("input", { bubbles: true }));
+  await new Promise(done => requestAnimationFrame(() => setTimeout(done)));
+  return (performance.now() - began) / 1000;
+}"""
+
 
 def time_previews(tab, name, orders, limit):
     sheet_id = sheet_with(orders)
@@ -43,13 +52,17 @@ def time_previews(tab, name, orders, limit):
         assert verdict.startswith("There's room for only"), verdict
         assert refusal(sheet_id, pieces(400, 460, 50, may_turn)).startswith(verdict), verdict
 
+    # A name doesn't change the preview, so typing one mustn't search again.
+    naming = min(tab.run(TYPE_NAME) for _ in range(3))
+    assert naming < 0.5, f"a letter of the part's name took {naming:.2f} s"
+
     seconds, _, previewed = tab.run(TYPE_ORDER, 31, 47, 50, True)
     times.append(seconds)
     place(sheet_id, pieces(31, 47, 50, may_turn=True))
     saved = call("sheets/one", id=sheet_id)["orders"][-1]["places"]
     assert previewed == [[it["left"], it["top"], it["right"] - it["left"], it["bottom"] - it["top"]] for it in saved]
 
-    print(f"{name}: {times[0]:.2f} s to refuse, {times[1]:.2f} s with the hint, {times[2]:.2f} s to accept")
+    print(f"{name}: {times[0]:.2f} s to refuse, {times[1]:.2f} s with the hint, {times[2]:.2f} s to accept, {naming:.2f} s for a letter")
     assert max(times) < limit, f"a preview took over {limit} s"
 
 
