@@ -76,10 +76,21 @@ export mutation withdraw(user: User, edit db: State, edit tx: Tx, id: Text) {
   // It's only ever the order that's named that leaves a list without getting a place.
   claim if succeeds {
     every other: Text {
-      waiting_rules.leaves_fairly(user.id, old db, db, other)
-        and if other != id and (old db).waiting.row(other) is some(stored) {
-          db.waiting.has(other) or db.orders.has((stored.owner, other))
-        }
+      if other != id and (old db).waiting.row(other) is some(stored) {
+        db.waiting.has(other) or db.orders.has((stored.owner, other))
+      }
+    }
+  }
+
+  // `State.rules` asks these of every change, and its proof isn't found unless they're here.
+  claim if succeeds {
+    every other: Text { waiting_rules.leaves_fairly(user.id, old db, db, other) }
+  }
+
+  claim if succeeds and ledger.is_balanced(old db) {
+    ledger.is_balanced(db) and every sheet_id: Text {
+      identical((old db).sheets.row(sheet_id), db.sheets.row(sheet_id))
+        or sheet_rules.joins_no_rows((old db).sheets.row(sheet_id), db.sheets.row(sheet_id))
     }
   }
 
